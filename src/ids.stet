@@ -1,0 +1,11 @@
+// Each kind of id has its own type, so that two can't be swapped.
+import json { Json }
+import sql { Row }
+
+pub type MemberId = distinct Int
+pub MemberId is Json
+pub MemberId is Row
+
+// The reply to a request that adds something.
+pub data Added<T> { id: T }
+pub Added<T: Json> is Json

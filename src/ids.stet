@@ -6,6 +6,15 @@ pub type MemberId = distinct Int
 pub MemberId is Json
 pub MemberId is Row
 
+// Folders, files and comments are numbered together.
+pub type NodeId = distinct Int
+pub NodeId is Json
+pub NodeId is Row
+
+pub type LinkId = distinct Int
+pub LinkId is Json
+pub LinkId is Row
+
 // The reply to a request that adds something.
 pub data Added<T> { id: T }
 pub Added<T: Json> is Json

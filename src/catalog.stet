@@ -1,0 +1,75 @@
+// The folder trees, as plain values. A request loads just the part that it needs.
+import json { Json }
+import sql { Row }
+import ./ids { LinkId, MemberId, NodeId }
+import ./names { Name }
+
+// The client supplies it, as a hash for instance. It's only ever compared with another.
+pub type ContentId = Text where 1 <= it.size <= 255
+
+// A comment is a child of its file or folder, so it's inherited, moved and deleted as a file is.
+// Files and folders are together called items.
+pub type Kind = folder(Name) | file(Name, ContentId) | comment
+
+// A top folder has no parent.
+pub data Node { parent_id: NodeId?, owner_id: MemberId, kind: Kind }
+
+pub fn Node.name(self) -> Name? {
+  match @kind {
+    :folder(name) | :file(name, _) => name
+    :comment => none
+  }
+}
+
+pub fn Node.content_id(self) -> ContentId? {
+  if @kind is :file(_, content_id) { content_id } else { none }
+}
+
+pub fn Node.rename(edit self, name: Name) {
+  match @kind {
+    :folder(_) => @kind = :folder(name)
+    :file(_, content_id) => @kind = :file(name, content_id)
+    :comment => panic("a comment has no name")
+  }
+}
+
+pub table Role | rank: Int {
+  no_access    | 0
+  viewer       | 1
+  editor       | 2
+  owner        | 3
+}
+
+pub Role is Json
+pub Role is Row
+
+pub fn Role.includes(self, other: Role) -> Bool { @rank >= other.rank }
+
+pub data Link { file_id: NodeId, creator_id: MemberId }
+
+// Whenever it has a node, it has that node's ancestors, and the shares and links of them all.
+pub data Catalog {
+  nodes: Map<NodeId, Node> = Map(),
+  shares: Map<(NodeId, MemberId), Role> = Map(),
+  links: Map<LinkId, Link> = Map(),
+}
+
+pub fn Catalog.node(self, id: NodeId) -> read Node {
+  @nodes.get(id) else panic("the node was loaded")
+}
+
+// What's directly inside each node, oldest first.
+pub type Children { by_parent: Map<NodeId, List<NodeId>> }
+
+pub fn Catalog.children(self) -> Children {
+  var by_parent = Map<NodeId, List<NodeId>>()
+  for id in @nodes.keys().sorted_by(each_id => Int(each_id)) {
+    if @node(id).parent_id is some(parent_id) { by_parent.get_or_insert(parent_id, []).push(id) }
+  }
+
+  Children { by_parent }
+}
+
+pub fn Children.of(self, id: NodeId) -> [NodeId] {
+  if @by_parent.get(id) is some(ids) { ids } else { [] }
+}

@@ -1,0 +1,119 @@
+// Catalogs for tests, built by hand or from generated steps, and a plain model of access to them.
+import ./access { Holder }
+import ./catalog { Catalog, Kind, Link, Node, Role }
+import ./ids { LinkId, MemberId, NodeId }
+import ./names { Name }
+
+pub const ann = MemberId(1)
+pub const bo = MemberId(2)
+pub const cy = MemberId(3)
+pub const dee = MemberId(4)
+
+pub fn add(edit sample: Catalog, parent_id: NodeId?, owner_id: MemberId, kind: Kind) -> NodeId {
+  id = NodeId(sample.nodes.size + 1)
+  sample.nodes[id] = Node { parent_id, owner_id, kind }
+  id
+}
+
+pub fn add_link(edit sample: Catalog, file_id: NodeId) -> LinkId {
+  id = LinkId(sample.links.size + 1)
+  sample.links[id] = Link { file_id, creator_id: sample.node(file_id).owner_id }
+  id
+}
+
+// There are few of each, so that names and contents often meet.
+const sample_names: List<Name> = ["a", "A", "b.txt", "B.TXT", "a (2)", "b (2).txt"]
+pub type NameIndex = Int where 0 <= it < 6
+pub type ContentIndex = Int where 0 <= it < 3
+pub type Someone = Int where 1 <= it <= 4
+
+// Each acts on a folder or an item that's picked by its `u8`.
+pub type Step =
+  | folder(u8, NameIndex)
+  | file(u8, NameIndex, ContentIndex, Someone)
+  | comment(u8, Someone)
+  | share(u8, Someone, Bool)
+  | link(u8)
+
+// Two top folders, 1 of Ann's and 2 of Bo's, with whatever the steps add to them.
+pub fn grown(steps: [Step]) -> Catalog {
+  var sample = Catalog {}
+  for owner_id in [ann, bo] { _ = add(edit sample, none, owner_id, :folder("top")) }
+  for step in steps {
+    match step {
+      :folder(at, name) => {
+        parent_id = pick_folder(sample, at)
+        owner_id = sample.node(parent_id).owner_id
+        add_if_free(edit sample, Node { parent_id, owner_id, kind: :folder(sample_names[name]) })
+      }
+      :file(at, name, content, who) => {
+        kind = Kind.file(sample_names[name], "content {content}")
+        node = Node { parent_id: pick_folder(sample, at), owner_id: MemberId(who), kind }
+        add_if_free(edit sample, node)
+      }
+      :comment(at, who) => {
+        id = pick_item(sample, at)
+        _ = add(edit sample, id, MemberId(who), :comment)
+      }
+      :share(at, who, may_edit) => {
+        id = pick_item(sample, at)
+        sample.shares[(id, MemberId(who))] = if may_edit { :editor } else { :viewer }
+      }
+      :link(at) => {
+        id = pick_item(sample, at)
+        if sample.node(id).kind is :file(_, _) { _ = add_link(edit sample, id) }
+      }
+    }
+  }
+
+  sample
+}
+
+pub fn pick_folder(sample: Catalog, at: u8) -> NodeId {
+  folder_ids = sample.nodes.keys().filter(id => sample.node(id).kind is :folder(_))
+  folder_ids[Int(at) % folder_ids.size]
+}
+
+pub fn pick_item(sample: Catalog, at: u8) -> NodeId {
+  item_ids = sample.nodes.keys().filter(id => sample.node(id).kind is not :comment)
+  item_ids[Int(at) % item_ids.size]
+}
+
+fn add_if_free(edit sample: Catalog, node: Node) {
+  if sample.nodes.any((_, other) => clash(node, other)) { return }
+  _ = add(edit sample, node.parent_id, node.owner_id, node.kind)
+}
+
+pub fn clash(a: Node, b: Node) -> Bool {
+  a.parent_id is not none
+    and a.parent_id == b.parent_id
+    and a.name() is some(first)
+    and b.name() is some(second)
+    and first.equals_no_case_ascii(second)
+}
+
+pub fn all_holders(sample: Catalog) -> List<Holder> {
+  members: List<Holder> = [:member(ann), :member(bo), :member(cy), :member(dee)]
+  members + sample.links.keys().map(id => Holder.link(id))
+}
+
+// The rule in its own words. It looks upward from the node, and shares nothing with access.stet.
+pub fn model_role(sample: Catalog, id: NodeId, holder: Holder) -> Role {
+  node = sample.nodes.get(id) else return :no_access
+  :member(member_id) = holder else {
+    opens_it = sample.links.any((link_id, link) => holder == :link(link_id) and link.file_id == id)
+    return if opens_it { :viewer } else { :no_access }
+  }
+
+  if node.owner_id == member_id { return :owner }
+  var may_view = false, may_edit = false, at = some(id)
+  while at is some(above) {
+    share = sample.shares.get((above, member_id))
+    if share == :viewer { may_view = true }
+    if share == :editor or sample.node(above).owner_id == member_id { may_edit = true }
+    at = sample.node(above).parent_id
+  }
+
+  if may_edit and node.kind is not :comment { return :editor }
+  if may_edit or may_view { :viewer } else { :no_access }
+}

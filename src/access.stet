@@ -45,7 +45,7 @@ pub fn Access.holders(self) -> List<Holder> { @direct.keys() }
 // A holder has the highest of their roles, direct or inherited. This only visits what they can see,
 // so a folder whose files are each shared with someone else is still quick.
 pub fn Access.roles_of(self, holder: Holder) -> Roles {
-  var roles = Roles(), pending = copy @direct.get(holder) else []
+  var roles = Roles(), pending = copy @direct.get(holder) else return Roles()
   while pending.pop() is some((id, role)) {
     if role_in(roles, id).includes(role) { continue }
     roles[id] = role

@@ -1,0 +1,33 @@
+// A change to the catalog, before it's saved. Every write is described as one of these.
+import ./catalog { Catalog }
+import ./ids { NodeId }
+
+// `after` has any node of `before` that's neither deleted nor folded into another.
+pub data Change { before: Catalog, after: Catalog, folds: Folds = Folds.new() }
+
+pub fn Change.new(before: Catalog, make: fn(edit Catalog)) -> Change {
+  var after = copy before
+  make(edit after)
+  Change { before, after }
+}
+
+// The items that a merge folds away, each with its heir, which is the item that it becomes.
+pub type Folds {
+  pub readonly heirs: Map<NodeId, NodeId> = Map(),
+  by_heir: Map<NodeId, List<NodeId>> = Map(),
+}
+  claim every id, heir_id in @heirs { @by_heir.get(heir_id) is some(ids) and ids.has(id) }
+
+pub fn Folds.new() -> Folds { Folds {} }
+
+pub fn Folds.add(edit self, id: NodeId, heir_id: NodeId) {
+  @by_heir.get_or_insert(heir_id, []).push(id)
+  @heirs[id] = heir_id
+}
+
+// A node that isn't folded away is its own heir.
+pub fn Folds.heir(self, id: NodeId) -> NodeId { @heirs.get(id) else id }
+
+pub fn Folds.folded_into(self, heir_id: NodeId) -> List<NodeId> {
+  copy @by_heir.get(heir_id) else []
+}

@@ -1,0 +1,159 @@
+// How a change alters access, and whose confirmation it needs. Only an Approved can be saved.
+import ./access { Access, Holder, Roles, role_in }
+import ./catalog { Catalog, Role }
+import ./changes { Change }
+import ./ids { MemberId, NodeId }
+
+// For an item that's folded away, `after` is the role on its heir.
+pub data AccessChange { holder: Holder, node_id: NodeId, before: Role, after: Role }
+
+pub fn AccessChange.is_gain(self) -> Bool { @after.rank > @before.rank }
+
+// A change, with all that it does to access. New nodes aren't listed: whoever adds one chooses to
+// show it to those who can see its parent.
+pub type Review { pub readonly change: Change, pub readonly access_changes: List<AccessChange> }
+  // It lists every change in anyone's role on any node.
+  claim every holder: Holder {
+    lists_all(
+      @access_changes,
+      @change,
+      holder,
+      roles(@change.before, holder),
+      roles(@change.after, holder),
+    )
+  }
+
+  // It lists nothing that won't happen.
+  claim every entry in @access_changes {
+    is_accurate(
+      entry,
+      @change,
+      roles(@change.before, entry.holder),
+      roles(@change.after, entry.holder),
+    )
+  }
+
+spec fn is_accurate(entry: AccessChange, change: Change, had: Roles, has: Roles) -> Bool {
+  change.before.nodes.has(entry.node_id)
+    and entry.before == role_in(had, entry.node_id)
+    and entry.after == role_in(has, change.folds.heir(entry.node_id))
+    and entry.before != entry.after
+}
+
+spec fn roles(within: Catalog, holder: Holder) -> Roles { Access(within).roles_of(holder) }
+
+spec fn lists_all(
+  entries: [AccessChange],
+  change: Change,
+  holder: Holder,
+  had: Roles,
+  has: Roles,
+) -> Bool {
+  every node_id, _ in change.before.nodes {
+    (before, after) = (role_in(had, node_id), role_in(has, change.folds.heir(node_id)))
+    before == after or entries.has(AccessChange { holder, node_id, before, after })
+  }
+}
+
+// The list is in order of holder and node, so the same outcome always gives the same list.
+pub fn Review.new(take change: Change) -> Review {
+  (before, after) = (Access(change.before), Access(change.after))
+  var holders = Set.of(before.holders())
+  holders.extend(after.holders())
+  var access_changes = List<AccessChange>()
+  in_order = holders.keys().sorted_by(sort_key)
+  for at, holder in in_order {
+    invariant every entry in access_changes {
+      is_accurate(
+        entry,
+        change,
+        roles(change.before, entry.holder),
+        roles(change.after, entry.holder),
+      )
+    }
+
+    invariant every done in in_order[..at] {
+      lists_all(access_changes, change, done, roles(change.before, done), roles(change.after, done))
+    }
+
+    access_changes.append(
+      changes_for(change, holder, before.roles_of(holder), after.roles_of(holder))
+    )
+  }
+
+  prove every holder: Holder { holders.has(holder) == in_order.has(holder) }
+  prove every holder: Holder {
+    holders.has(holder) or roles(change.before, holder).is_empty()
+  }
+
+  prove every holder: Holder {
+    holders.has(holder) or roles(change.after, holder).is_empty()
+  }
+
+  Review { change, access_changes }
+}
+
+fn sort_key(holder: Holder) -> (Int, Int) {
+  match holder {
+    :member(id) => (0, Int(id))
+    :link(id) => (1, Int(id))
+  }
+}
+
+fn changes_for(change: Change, holder: Holder, had: Roles, has: Roles) -> List<AccessChange> {
+  claim lists_all(result, change, holder, had, has)
+  claim every entry in result {
+    entry.holder == holder and is_accurate(entry, change, had, has)
+  }
+
+  seen_at_some_time(change, had, has).filter_map(node_id => {
+    (before, after) = (role_in(had, node_id), role_in(has, change.folds.heir(node_id)))
+    if before == after or not change.before.nodes.has(node_id) { return none }
+    AccessChange { holder, node_id, before, after }
+  })
+}
+
+// The nodes that a holder saw before, or whose heirs they see afterward.
+fn seen_at_some_time(change: Change, had: Roles, has: Roles) -> List<NodeId> {
+  claim every id: NodeId {
+    if had.has(id) or has.has(change.folds.heir(id)) { result.has(id) }
+  }
+
+  var seen = Set.of(had.keys())
+  seen.extend(has.keys())
+  seen.extend(has.keys().flat_map(id => change.folds.folded_into(id)))
+  seen.keys().sorted_by(id => Int(id))
+}
+
+// The owners of everything that someone would gain access to.
+pub fn Review.owners_to_ask(self) -> Set<MemberId> {
+  claim every entry in @access_changes {
+    if entry.is_gain() and @change.before.nodes.get(entry.node_id) is some(node) {
+      result.has(node.owner_id)
+    }
+  }
+
+  var owners = Set<MemberId>()
+  for entry in @access_changes {
+    if entry.is_gain() { owners.add(@change.before.node(entry.node_id).owner_id) }
+  }
+
+  owners
+}
+
+pub type Approved { pub readonly review: Review, pub readonly confirmed_by: Set<MemberId> }
+  // Nobody gains access to a node without its owner's confirmation.
+  claim every holder: Holder {
+    every id, node in @review.change.before.nodes {
+      had = role_in(roles(@review.change.before, holder), id)
+      has = role_in(roles(@review.change.after, holder), @review.change.folds.heir(id))
+      has.rank <= had.rank or @confirmed_by.has(node.owner_id)
+    }
+  }
+
+pub fn approve(take review: Review, take confirmed_by: Set<MemberId>) -> Approved? {
+  claim (result is not none) == (old confirmed_by).has_all((old review).owners_to_ask())
+
+  if not confirmed_by.has_all(review.owners_to_ask()) { return none }
+  Approved { review, confirmed_by }
+}

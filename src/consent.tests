@@ -1,0 +1,46 @@
+import ./samples { add, add_link, ann, bo, cy, dee }
+
+test "sharing a folder needs everyone who has a file or a comment in it" {
+  var sample = Catalog {}
+  top = add(edit sample, none, ann, :folder("Project"))
+  file = add(edit sample, top, bo, :file("plan.txt", "x"))
+  _ = add(edit sample, file, cy, :comment)
+
+  review = Review(Change(sample, after => after.shares[(top, dee)] = :viewer))
+  expect review.owners_to_ask() == Set.of([ann, bo, cy])
+  expect approve(review, Set.of(each([ann, bo], [ann, cy], [bo, cy]))) is none
+  expect approve(review, Set.of([ann, bo, cy])) is not none
+}
+
+test "a higher role and a new link are gains, and a lower role isn't" {
+  var sample = Catalog {}
+  top = add(edit sample, none, ann, :folder("Project"))
+  file = add(edit sample, top, bo, :file("plan.txt", "x"))
+  sample.shares[(file, cy)] = :viewer
+  sample.shares[(file, dee)] = :editor
+
+  raised = Review(Change(sample, after => after.shares[(file, cy)] = :editor))
+  expect raised.owners_to_ask() == Set.of([bo])
+  linked = Review(Change(sample, after => { _ = add_link(edit after, file) }))
+  expect linked.owners_to_ask() == Set.of([bo])
+  lowered = Review(Change(sample, after => after.shares[(file, dee)] = :viewer))
+  expect lowered.owners_to_ask().is_empty()
+  expect lowered.access_changes
+    == [AccessChange { holder: :member(dee), node_id: file, before: :editor, after: :viewer }]
+}
+
+test "whoever sees a folded file's heir gains that file" {
+  var before = Catalog {}
+  top = add(edit before, none, ann, :folder("Project"))
+  kept = add(edit before, top, ann, :file("a", "x"))
+  folded = add(edit before, top, bo, :file("b", "x"))
+  before.shares[(kept, cy)] = :viewer
+  var change = Change(before, after => { _ = after.nodes.swap_remove(folded) })
+  change.folds.add(folded, kept)
+
+  expect Review(change).access_changes == [
+    AccessChange { holder: :member(ann), node_id: folded, before: :editor, after: :owner },
+    AccessChange { holder: :member(bo), node_id: folded, before: :owner, after: :no_access },
+    AccessChange { holder: :member(cy), node_id: folded, before: :no_access, after: :viewer },
+  ]
+}

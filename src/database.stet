@@ -19,5 +19,26 @@ pub Migrations is db.Schema {
           token_hash bytea unique)
         """,
     ),
+    db.step(
+      "create_node",
+      """
+        create sequence node_ids;
+        create table node (
+          id bigint primary key,
+          parent_id bigint references node,
+          owner_id bigint not null references account,
+          kind text not null check (kind in ('folder', 'file', 'comment')),
+          name text,
+          name_key text,
+          content_id text,
+          constraint names_differ unique (parent_id, name_key),
+          constraint only_folders_on_top check (parent_id is not null or kind = 'folder'),
+          constraint items_have_names check (
+            (name is null) = (kind = 'comment') and (name_key is null) = (name is null)),
+          constraint files_have_content check ((content_id is not null) = (kind = 'file')));
+        create index node_by_parent on node (parent_id, id);
+        create index top_folder_by_owner on node (owner_id, id) where parent_id is null
+        """,
+    ),
   ]
 }

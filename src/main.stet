@@ -10,9 +10,11 @@ import server/db { Db }
 import server/http
 import ./accounts
 import ./database
+import ./items
 
 fn add_routes(edit router: http.Router<Text>) {
   accounts.add_routes(edit router)
+  items.add_routes(edit router)
   router.health("/healthz", () => true)
 }
 

@@ -1,32 +1,18 @@
 // These tests run the real server beside an empty database, on a simulated network and clock.
-import json
 import keys { FakeKeys }
+import tasks
 import server/db { Schema }
-import server/scenarios { TestClient, anonymous, as_user }
+import server/scenarios { anonymous }
 import server/test_db
+import ./clients { admin, admin_token, join }
 
 with scenarios
-
-const admin_token: Str = "the admin's token for tests"
 
 // The test database accepts any client, so its password is empty.
 with Keys, KeyChecks =
   FakeKeys.with_keys([("DATABASE_URL", "".bytes), ("ADMIN_TOKEN", admin_token.bytes)])
 
 fn with_server(scene: fn()) { test_db.run(main, database.Migrations.steps, scene) }
-
-fn with_token(name: Str, token: Str) -> TestClient {
-  as_user(name).with_header("authorization", "Bearer {token}")
-}
-
-fn admin() -> TestClient { with_token("admin", admin_token) }
-
-data Person { id: Int, http: TestClient }
-
-fn join(name: Str) -> Person {
-  id = admin().post("/members", json.object().put("name", name).finish()).int_at("id")
-  Person { id, http: with_token(name, admin().post("/members/{id}/token", "").text_at("token")) }
-}
 
 test "only the admin hands out tokens, and a new token ends the last one" {
   with_server(() => {
@@ -37,5 +23,38 @@ test "only the admin hands out tokens, and a new token ends the last one" {
     expect ann.http.post("/members/{ann.id}/token", "").status() == 403
     expect admin().post("/members/{ann.id}/token", "").status() == 201
     expect ann.http.get("/members").status() == 401
+  })
+}
+
+test "folders hold files and folders, which only their owner sees" {
+  with_server(() => {
+    (ann, bo) = (join("ann"), join("bo"))
+    top = ann.folder(none, "Project")
+    art = ann.folder(top, "Art")
+    logo = ann.file(art, "logo.svg", "c1")
+
+    expect ann.get("/items/{logo}").body
+      == `{"id":3,"kind":"file","parent_id":2,"name":"logo.svg","content_id":"c1","owner_id":1,"role":"owner"}`
+    expect ann.get("/folders").int_at("items.0.id") == top and ann.names_in(top) == ["Art"]
+
+    expect bo.get("/folders").int_at("items.size") == 0
+    expect bo.get("/items/{logo}").status() == 404
+    expect bo.get("/items/{top}/children").status() == 404
+    expect bo.try_file(top, "x", "c1").status() == 404
+    expect ann.try_file(logo, "x", "c1").status() == 409
+    expect ann.try_file(top, "a/b", "c1").status() == 400
+    expect admin().get("/items/{logo}").status() == 403
+  })
+}
+
+test "a folder refuses a name that differs only in case, even if both come at once" {
+  with_server(() => {
+    ann = join("ann")
+    top = ann.folder(none, "Project")
+    _ = ann.folder(top, "Été")
+    expect ann.try_file(top, "éTÉ", "c1").text_at("code") == "name_taken"
+
+    statuses = tasks.map_index(2, i => ann.try_file(top, ["a.txt", "A.TXT"][i], "c1").status())
+    expect statuses.sorted() == [201, 409]
   })
 }

@@ -1,0 +1,39 @@
+// People who call the server in a test.
+import json
+import server/scenarios { Reply, TestClient, as_user }
+
+pub const admin_token: Str = "the admin's token for tests"
+
+fn with_token(name: Str, token: Str) -> TestClient {
+  as_user(name).with_header("authorization", "Bearer {token}")
+}
+
+pub fn admin() -> TestClient { with_token("admin", admin_token) }
+
+pub data Person { id: Int, http: TestClient }
+
+pub fn join(name: Str) -> Person {
+  id = admin().post("/members", json.object().put("name", name).finish()).int_at("id")
+  Person { id, http: with_token(name, admin().post("/members/{id}/token", "").text_at("token")) }
+}
+
+pub fn Person.get(self, path: Str) -> Reply { @http.get(path) }
+
+pub fn Person.folder(self, parent_id: Int?, name: Str) -> Int {
+  body = json.object().put("parent_id", parent_id).put("name", name).finish()
+  @http.post("/folders", body).int_at("id")
+}
+
+pub fn Person.try_file(self, parent_id: Int, name: Str, content_id: Str) -> Reply {
+  body = json.object().put("parent_id", parent_id).put("name", name).put("content_id", content_id)
+  @http.post("/files", body.finish())
+}
+
+pub fn Person.file(self, parent_id: Int, name: Str, content_id: Str) -> Int {
+  @try_file(parent_id, name, content_id).int_at("id")
+}
+
+pub fn Person.names_in(self, folder_id: Int) -> List<Text> {
+  page = @get("/items/{folder_id}/children")
+  List.filled_by(page.int_at("items.size"), i => page.text_at("items.{i}.name")).sorted()
+}

@@ -1,0 +1,86 @@
+// The routes for files and folders.
+import error
+import json { Json }
+import server/db { Page, Tx }
+import server/http { Created }
+import server/verbs { Verbs }
+import ./accounts { Member, Paging }
+import ./catalog { Catalog, ContentId, Node }
+import ./changes { Change }
+import ./ids { Added, NodeId }
+import ./names { Name }
+import ./storage { Listed }
+import ./views { ShownItem, View }
+
+pub fn add_routes(edit router: http.Router<Text>) {
+  router.change("POST /folders", add_folder)
+  router.change("POST /files", add_file)
+  router.query("GET /folders", list_top_folders)
+  router.query("GET /items/:id", show_item)
+  router.query("GET /items/:id/children", list_children)
+}
+
+pub fn view_of(edit tx: Tx, me: Member, node_ids: [NodeId]) -> View {
+  View(storage.load(edit tx, node_ids), me.id)
+}
+
+data NewFolder is Json { parent_id: NodeId?, name: Name }
+
+// Every folder in a tree has the same owner, so that an editor whose share ends doesn't keep seeing
+// what others put in a folder that they once made.
+fn add_folder(me: Member, edit tx: Tx, new: NewFolder) -> Created<Added<NodeId>> {
+  parent_id = new.parent_id else {
+    node = Node { parent_id: none, owner_id: me.id, kind: :folder(new.name) }
+    return add_node(edit tx, me, Catalog {}, node)
+  }
+
+  seen = view_of(edit tx, me, [parent_id])
+  owner_id = seen.folder(parent_id, :editor).owner_id
+  add_node(edit tx, me, seen.catalog, Node { parent_id, owner_id, kind: :folder(new.name) })
+}
+
+data NewFile is Json { parent_id: NodeId, name: Name, content_id: ContentId }
+
+fn add_file(me: Member, edit tx: Tx, new: NewFile) -> Created<Added<NodeId>> {
+  seen = view_of(edit tx, me, [new.parent_id])
+  _ = seen.folder(new.parent_id, :editor)
+  node = Node { parent_id: new.parent_id, owner_id: me.id, kind: :file(new.name, new.content_id) }
+  add_node(edit tx, me, seen.catalog, node)
+}
+
+fn add_node(edit tx: Tx, me: Member, before: Catalog, node: Node) -> Created<Added<NodeId>> {
+  id = storage.new_node_id(edit tx)
+  check_name_is_free(edit tx, id, node)
+  storage.save_for(edit tx, me.id, Change(before, after => after.nodes[id] = node))
+  Created(Added { id })
+}
+
+// The table's unique key would refuse a clash too, but less clearly.
+fn check_name_is_free(edit tx: Tx, id: NodeId, node: Node) {
+  (some(parent_id), some(name)) = (node.parent_id, node.name()) else return
+  if storage.find_by_name(edit tx, parent_id, name) is some(other_id) and other_id != id {
+    fail error.conflict("The folder already has that name.", code: "name_taken")
+  }
+}
+
+fn show_item(me: Member, edit tx: Tx, id: NodeId) -> ShownItem {
+  error.found(view_of(edit tx, me, [id]).show_item(id))
+}
+
+fn list_top_folders(me: Member, edit tx: Tx, paging: Paging) -> Page<ShownItem> {
+  page = storage.top_folders(edit tx, me.id, paging.page())
+  show_page(edit tx, me, page)
+}
+
+fn list_children(me: Member, edit tx: Tx, id: NodeId, paging: Paging) -> Page<ShownItem> {
+  _ = view_of(edit tx, me, [id]).folder(id, :viewer)
+  page = storage.items_in(edit tx, id, paging.page())
+  show_page(edit tx, me, page)
+}
+
+// Leaves out any that the member can't see.
+pub fn show_page(edit tx: Tx, me: Member, page: Page<Listed>) -> Page<ShownItem> {
+  item_ids = page.items.map(listed => listed.id)
+  seen = view_of(edit tx, me, item_ids)
+  Page { items: item_ids.filter_map(id => seen.show_item(id)), next: page.next }
+}

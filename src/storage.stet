@@ -1,0 +1,144 @@
+// Loads parts of the catalog from the database, and saves changes to them. No other module can name
+// these tables, and `save` only takes a change that has been approved.
+import error
+import sql { Row }
+import server/db { Page, PageRequest, Tx }
+import server/row
+import server/tables
+import ./catalog { Catalog, ContentId, Kind, Node }
+import ./changes { Change }
+import ./consent { Approved, Review }
+import ./ids { MemberId, NodeId }
+import ./names { Name }
+
+type Nodes {}
+Nodes is tables.Shared { name = "node" }
+
+type StoredKind = folder | file | comment
+StoredKind is Row
+
+data NodeRow is Row {
+  id: NodeId,
+  parent_id: NodeId?,
+  owner_id: MemberId,
+  kind: StoredKind,
+  name: Name?,
+  name_key: Text?,
+  content_id: ContentId?,
+}
+
+fn NodeRow.new(id: NodeId, node: Node) -> NodeRow {
+  NodeRow {
+    id,
+    parent_id: node.parent_id,
+    owner_id: node.owner_id,
+    kind: match node.kind {
+      :folder(_) => :folder
+      :file(_, _) => :file
+      :comment => :comment
+    },
+    name: node.name(),
+    name_key: node.name().map(name => names.key(name)),
+    content_id: node.content_id(),
+  }
+}
+
+fn NodeRow.node(self) -> Node {
+  kind: Kind = match (@kind, @name, @content_id) {
+    (:folder, some(name), none) => :folder(name)
+    (:file, some(name), some(content_id)) => :file(name, content_id)
+    (:comment, none, none) => :comment
+    else => panic("the table's constraints tie these columns to the kind")
+  }
+
+  Node { parent_id: @parent_id, owner_id: @owner_id, kind }
+}
+
+// ## Loading
+// The recursive queries take each step by a subquery, so that it uses an index. Postgres may run a
+// join as a scan of the whole table for each level of the tree.
+
+// These nodes and their ancestors. Any that doesn't exist is left out.
+pub fn load(edit tx: Tx, node_ids: [NodeId]) -> Catalog {
+  rows = tx.all<NodeRow>("""
+    with recursive above (id) as (
+      select unnest({node_ids}::bigint[])
+      union
+      select (select node.parent_id from {Nodes.rows()} where node.id = above.id) from above)
+    select * from {Nodes.rows()} where node.id = any(array(select id from above))
+    """)
+
+  Catalog { nodes: Map.of(rows, stored => (stored.id, stored.node())) }
+}
+
+// Like `load`, with everything that's inside those nodes too.
+pub fn load_trees(edit tx: Tx, node_ids: [NodeId]) -> Catalog {
+  inside = tx.all<NodeId>("""
+    with recursive below (id) as (
+      select unnest({node_ids}::bigint[])
+      union
+      select unnest(array(select node.id from {Nodes.rows()} where node.parent_id = below.id))
+      from below)
+    select id from below where id is not null
+    """)
+
+  load(edit tx, inside)
+}
+
+pub data Listed is Row { id: NodeId }
+
+pub fn items_in(edit tx: Tx, folder_id: NodeId, wanted: PageRequest) -> Page<Listed> {
+  tx.page<Listed>(Nodes.rows().where("parent_id = {folder_id} and kind <> 'comment'"), "id", wanted)
+}
+
+pub fn top_folders(edit tx: Tx, owner_id: MemberId, wanted: PageRequest) -> Page<Listed> {
+  tx.page<Listed>(Nodes.rows().where("owner_id = {owner_id} and parent_id is null"), "id", wanted)
+}
+
+pub fn find_by_name(edit tx: Tx, folder_id: NodeId, name: Name) -> NodeId? {
+  tx.one<NodeId>(
+    "select id from {Nodes.rows()} where parent_id = {folder_id} and name_key = {names.key(name)}"
+  )
+}
+
+// ## Saving
+
+pub fn new_node_id(edit tx: Tx) -> NodeId {
+  row.required(tx.execute_one<NodeId>("select nextval('node_ids')"))
+}
+
+// Saves what a member has asked for directly. Asking is their own confirmation, and nobody else's.
+pub fn save_for(edit tx: Tx, member_id: MemberId, take change: Change) {
+  approved = consent.approve(Review(change), Set.of([member_id]))
+    else fail error.forbidden("Only its owner can give access to that.")
+  save(edit tx, approved)
+}
+
+pub fn save(edit tx: Tx, approved: Approved) {
+  (before, after) = (approved.review.change.before, approved.review.change.after)
+  nodes = written(before.nodes, after.nodes).map(id => NodeRow(id, after.node(id)))
+  _ = tx.insert_all(Nodes.rows(), nodes, on_conflict: """
+    (id) do update set parent_id = excluded.parent_id, owner_id = excluded.owner_id,
+      name = excluded.name, name_key = excluded.name_key, content_id = excluded.content_id
+    """)
+
+  gone = removed(before.nodes, after.nodes)
+  if not gone.is_empty() {
+    tx.execute("delete from {Nodes.rows()} where id = any({gone})")
+  }
+}
+
+fn written<K: Key + Copy + Owned, V: Equal + Owned>(
+  before: Map<K, V>,
+  after: Map<K, V>,
+) -> List<K> {
+  after.filter_map((key, value) => if before.get(key) is some(was) and was == value {
+    none
+  } else {
+    key
+  })
+}
+
+fn removed<K: Key + Copy + Owned, V: Owned>(before: Map<K, V>, after: Map<K, V>) -> List<K> {
+  before.keys().filter(key => not after.has(key))
+}

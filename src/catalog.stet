@@ -58,6 +58,14 @@ pub fn Catalog.node(self, id: NodeId) -> read Node {
   @nodes.get(id) else panic("the node was loaded")
 }
 
+// Deletes a node and all that's inside it, with their shares and links.
+pub fn Catalog.delete(edit self, id: NodeId) {
+  doomed = Set.of(@children().tree_of(id))
+  @nodes.retain((node_id, _) => not doomed.has(node_id))
+  @shares.retain(((node_id, _), _) => not doomed.has(node_id))
+  @links.retain((_, link) => not doomed.has(link.file_id))
+}
+
 // What's directly inside each node, oldest first.
 pub type Children { by_parent: Map<NodeId, List<NodeId>> }
 
@@ -72,4 +80,15 @@ pub fn Catalog.children(self) -> Children {
 
 pub fn Children.of(self, id: NodeId) -> [NodeId] {
   if @by_parent.get(id) is some(ids) { ids } else { [] }
+}
+
+// A node and all that's inside it, at any depth.
+pub fn Children.tree_of(self, id: NodeId) -> List<NodeId> {
+  var found = List<NodeId>(), pending: List<NodeId> = [id]
+  while pending.pop() is some(next) {
+    found.push(next)
+    pending.extend(@of(next))
+  }
+
+  found
 }

@@ -37,3 +37,7 @@ pub fn Person.names_in(self, folder_id: Int) -> List<Text> {
   page = @get("/items/{folder_id}/children")
   List.filled_by(page.int_at("items.size"), i => page.text_at("items.{i}.name")).sorted()
 }
+
+pub fn Person.comment(self, item_id: Int, text: Str) -> Int {
+  @http.post("/items/{item_id}/comments", json.object().put("text", text).finish()).int_at("id")
+}

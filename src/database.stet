@@ -40,5 +40,14 @@ pub Migrations is db.Schema {
         create index top_folder_by_owner on node (owner_id, id) where parent_id is null
         """,
     ),
+    db.step(
+      "create_comment_text",
+      """
+        create table comment_text (
+          id bigint primary key references node on delete cascade,
+          text text not null,
+          created_at timestamptz not null default now())
+        """,
+    ),
   ]
 }

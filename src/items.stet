@@ -18,6 +18,9 @@ pub fn add_routes(edit router: http.Router<Text>) {
   router.query("GET /folders", list_top_folders)
   router.query("GET /items/:id", show_item)
   router.query("GET /items/:id/children", list_children)
+  router.change("PUT /items/:id/name", rename)
+  router.change("PUT /items/:id/content", replace_content)
+  router.change("DELETE /items/:id", delete_item)
 }
 
 pub fn view_of(edit tx: Tx, me: Member, node_ids: [NodeId]) -> View {
@@ -61,6 +64,49 @@ fn check_name_is_free(edit tx: Tx, id: NodeId, node: Node) {
   if storage.find_by_name(edit tx, parent_id, name) is some(other_id) and other_id != id {
     fail error.conflict("The folder already has that name.", code: "name_taken")
   }
+}
+
+data NewName is Json { name: Name }
+
+fn rename(me: Member, edit tx: Tx, id: NodeId, new: NewName) {
+  seen = view_of(edit tx, me, [id])
+  var node = seen.item(id, :viewer)
+  if not seen.may_rename(id) {
+    fail error.forbidden("Only an editor of its folder can rename it.")
+  }
+
+  node.rename(new.name)
+  check_name_is_free(edit tx, id, node)
+  storage.save_for(edit tx, me.id, Change(seen.catalog, after => after.nodes[id] = node))
+}
+
+// The client names the content that it replaces, so that it can't overwrite a version it never saw.
+data NewContent is Json { content_id: ContentId, replaces: ContentId }
+
+fn replace_content(me: Member, edit tx: Tx, id: NodeId, new: NewContent) {
+  seen = view_of(edit tx, me, [id])
+  (name, content_id) = seen.file(id, :editor)
+  if content_id != new.replaces {
+    fail error.conflict("The file has other content by now.", code: "content_changed")
+  }
+
+  node = Node { ..seen.catalog.node(id), kind: :file(name, new.content_id) }
+  storage.save_for(edit tx, me.id, Change(seen.catalog, after => after.nodes[id] = node))
+}
+
+fn delete_item(me: Member, edit tx: Tx, id: NodeId) {
+  seen = view_of(edit tx, me, [id])
+  _ = seen.item(id, :viewer)
+  delete_node(edit tx, seen, id)
+}
+
+pub fn delete_node(edit tx: Tx, seen: View, id: NodeId) {
+  if not seen.may_delete(id) {
+    fail error.forbidden("Only its owner, or an editor of what it's in, can delete it.")
+  }
+
+  before = storage.load_trees(edit tx, [id])
+  storage.save_for(edit tx, seen.member_id, Change(before, after => after.delete(id)))
 }
 
 fn show_item(me: Member, edit tx: Tx, id: NodeId) -> ShownItem {

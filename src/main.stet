@@ -9,12 +9,14 @@ import server/config
 import server/db { Db }
 import server/http
 import ./accounts
+import ./comments
 import ./database
 import ./items
 
 fn add_routes(edit router: http.Router<Text>) {
   accounts.add_routes(edit router)
   items.add_routes(edit router)
+  comments.add_routes(edit router)
   router.health("/healthz", () => true)
 }
 

@@ -58,3 +58,41 @@ test "a folder refuses a name that differs only in case, even if both come at on
     expect statuses.sorted() == [201, 409]
   })
 }
+
+test "a file is renamed, and its content is only replaced by someone who knows it" {
+  with_server(() => {
+    ann = join("ann")
+    top = ann.folder(none, "Project")
+    (plan, _) = (ann.file(top, "plan.txt", "c1"), ann.file(top, "notes.txt", "c2"))
+
+    expect ann.http.put("/items/{plan}/name", `{"name":"NOTES.txt"}`).status() == 409
+    expect ann.http.put("/items/{plan}/name", `{"name":"Plan.txt"}`).status() == 204
+    expect ann.names_in(top) == ["Plan.txt", "notes.txt"]
+
+    update = `{"content_id":"c3","replaces":"c1"}`
+    expect ann.http.put("/items/{plan}/content", update).status() == 204
+    expect ann.http.put("/items/{plan}/content", update).text_at("code") == "content_changed"
+    expect ann.http.put("/items/{top}/content", update).text_at("code") == "not_a_file"
+    expect ann.get("/items/{plan}").text_at("content_id") == "c3"
+  })
+}
+
+test "comments are listed apart from files, and go with a deleted folder" {
+  with_server(() => {
+    (ann, bo) = (join("ann"), join("bo"))
+    top = ann.folder(none, "Project")
+    art = ann.folder(top, "Art")
+    (first, second) = (ann.comment(art, "Too blue"), ann.comment(art, "Better"))
+    expect ann.get("/items/{art}/comments").text_at("items.1.text") == "Better"
+    expect ann.names_in(art).is_empty()
+    expect ann.get("/items/{first}").status() == 404 and ann.get("/comments/{art}").status() == 404
+    expect bo.get("/comments/{first}").status() == 404
+    expect bo.http.delete("/comments/{first}").status() == 404
+
+    expect ann.http.delete("/comments/{first}").status() == 204
+    expect ann.get("/items/{art}/comments").int_at("items.size") == 1
+    expect ann.http.delete("/items/{art}").status() == 204
+    expect ann.get("/comments/{second}").status() == 404 and ann.names_in(top).is_empty()
+    expect test_db.rows("select id from comment_text").is_empty()
+  })
+}

@@ -91,6 +91,10 @@ pub fn items_in(edit tx: Tx, folder_id: NodeId, wanted: PageRequest) -> Page<Lis
   tx.page<Listed>(Nodes.rows().where("parent_id = {folder_id} and kind <> 'comment'"), "id", wanted)
 }
 
+pub fn comments_on(edit tx: Tx, item_id: NodeId, wanted: PageRequest) -> Page<Listed> {
+  tx.page<Listed>(Nodes.rows().where("parent_id = {item_id} and kind = 'comment'"), "id", wanted)
+}
+
 pub fn top_folders(edit tx: Tx, owner_id: MemberId, wanted: PageRequest) -> Page<Listed> {
   tx.page<Listed>(Nodes.rows().where("owner_id = {owner_id} and parent_id is null"), "id", wanted)
 }

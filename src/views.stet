@@ -1,9 +1,11 @@
 // What one member may see of a catalog, and may do to it. Replies about nodes are made here.
 import error
 import json { Json }
+import sql { Row }
 import ./access { Access, Roles }
-import ./catalog { Catalog, Node, Role }
+import ./catalog { Catalog, ContentId, Node, Role }
 import ./ids { MemberId, NodeId }
+import ./names { Name }
 
 pub type View { pub readonly catalog: Catalog, pub readonly member_id: MemberId, roles: Roles }
 
@@ -35,9 +37,51 @@ pub fn View.folder(self, id: NodeId, needed: Role) -> Node {
   node
 }
 
+pub fn View.file(self, id: NodeId, needed: Role) -> (Name, ContentId) {
+  :file(name, content_id) =
+    @item(id, needed).kind else fail error.conflict("That isn't a file.", code: "not_a_file")
+  (name, content_id)
+}
+
+// Owning a file isn't enough, since a clash would give away what else is in its folder.
+pub fn View.may_rename(self, id: NodeId) -> Bool {
+  if @catalog.node(id).parent_id is none { @role(id) == :owner } else { @edits_parent_of(id) }
+}
+
+pub fn View.may_delete(self, id: NodeId) -> Bool { @role(id) == :owner or @edits_parent_of(id) }
+
+fn View.edits_parent_of(self, id: NodeId) -> Bool {
+  @catalog.node(id).parent_id is some(parent_id) and @role(parent_id).includes(:editor)
+}
+
 // A parent that the member can't see is left out.
 fn View.shown_parent(self, node: Node) -> NodeId? {
   if node.parent_id is some(id) and @sees(id) { id } else { none }
+}
+
+pub data ShownComment is Json {
+  id: NodeId,
+  item_id: NodeId?,
+  author_id: MemberId,
+  text: Text,
+  created_at: Moment,
+}
+
+pub data Remark is Row { id: NodeId, text: Text, created_at: Moment }
+
+pub fn View.show_comment(self, remark: Remark) -> ShownComment? {
+  claim if result is some(shown) { shown.id == remark.id and @sees(remark.id) }
+  claim if result is some(shown) and shown.item_id is some(item_id) { @sees(item_id) }
+
+  if not @sees(remark.id) { return none }
+  node = @catalog.node(remark.id)
+  ShownComment {
+    id: remark.id,
+    item_id: @shown_parent(node),
+    author_id: node.owner_id,
+    text: remark.text,
+    created_at: remark.created_at,
+  }
 }
 
 pub type ItemKind = folder | file

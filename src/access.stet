@@ -39,8 +39,12 @@ pub fn Access.new(catalog: Catalog) -> Access {
   Access { catalog, children: catalog.children(), direct }
 }
 
-// Everyone who can see anything.
-pub fn Access.holders(self) -> List<Holder> { @direct.keys() }
+// Everyone who can see anything in one catalog or the other.
+pub fn holders_of_either(first: Access, second: Access) -> Set<Holder> {
+  var holders = Set.of(first.direct.keys())
+  holders.extend(second.direct.keys())
+  holders
+}
 
 // A holder has the highest of their roles, direct or inherited. This only visits what they can see,
 // so a folder whose files are each shared with someone else is still quick.

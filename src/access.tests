@@ -27,7 +27,7 @@ test "roles agree with the plain model" (steps: List<samples.Step>) {
   for holder in samples.all_holders(sample) {
     roles = found.roles_of(holder)
     expect roles.all((_, role) => role != :no_access)
-    expect roles.is_empty() or found.holders().has(holder)
+    expect roles.is_empty() or holders_of_either(found, found).has(holder)
     for id, _ in sample.nodes {
       expect role_in(roles, id) == samples.model_role(sample, id, holder)
     }

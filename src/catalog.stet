@@ -71,7 +71,7 @@ pub type Children { by_parent: Map<NodeId, List<NodeId>> }
 
 pub fn Catalog.children(self) -> Children {
   var by_parent = Map<NodeId, List<NodeId>>()
-  for id in @nodes.keys().sorted_by(each_id => Int(each_id)) {
+  for id in ids.oldest_first(@nodes.keys()) {
     if @node(id).parent_id is some(parent_id) { by_parent.get_or_insert(parent_id, []).push(id) }
   }
 
@@ -79,7 +79,7 @@ pub fn Catalog.children(self) -> Children {
 }
 
 pub fn Children.of(self, id: NodeId) -> [NodeId] {
-  if @by_parent.get(id) is some(ids) { ids } else { [] }
+  if @by_parent.get(id) is some(child_ids) { child_ids } else { [] }
 }
 
 // A node and all that's inside it, at any depth.

@@ -58,8 +58,7 @@ spec fn lists_all(
 // The list is in order of holder and node, so the same outcome always gives the same list.
 pub fn Review.new(take change: Change) -> Review {
   (before, after) = (Access(change.before), Access(change.after))
-  var holders = Set.of(before.holders())
-  holders.extend(after.holders())
+  holders = access.holders_of_either(before, after)
   var access_changes = List<AccessChange>()
   in_order = holders.keys().sorted_by(sort_key)
   for at, holder in in_order {
@@ -122,7 +121,7 @@ fn seen_at_some_time(change: Change, had: Roles, has: Roles) -> List<NodeId> {
   var seen = Set.of(had.keys())
   seen.extend(has.keys())
   seen.extend(has.keys().flat_map(id => change.folds.folded_into(id)))
-  seen.keys().sorted_by(id => Int(id))
+  ids.oldest_first(seen.keys())
 }
 
 // The owners of everything that someone would gain access to.

@@ -49,5 +49,18 @@ pub Migrations is db.Schema {
           created_at timestamptz not null default now())
         """,
     ),
+    db.step(
+      "create_feed",
+      """
+        create table feed (
+          member_id bigint primary key references account,
+          position bigint not null);
+        create table feed_batch (
+          member_id bigint not null references account,
+          position bigint not null,
+          notices text not null,
+          primary key (member_id, position))
+        """,
+    ),
   ]
 }

@@ -11,6 +11,8 @@ pub type NodeId = distinct Int
 pub NodeId is Json
 pub NodeId is Row
 
+pub fn oldest_first(node_ids: [NodeId]) -> List<NodeId> { node_ids.sorted_by(id => Int(id)) }
+
 pub type LinkId = distinct Int
 pub LinkId is Json
 pub LinkId is Row

@@ -12,11 +12,13 @@ import ./accounts
 import ./comments
 import ./database
 import ./items
+import ./sync
 
 fn add_routes(edit router: http.Router<Text>) {
   accounts.add_routes(edit router)
   items.add_routes(edit router)
   comments.add_routes(edit router)
+  sync.add_routes(edit router)
   router.health("/healthz", () => true)
 }
 

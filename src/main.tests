@@ -96,3 +96,24 @@ test "comments are listed apart from files, and go with a deleted folder" {
     expect test_db.rows("select id from comment_text").is_empty()
   })
 }
+
+test "the feed has a member's own changes in order, as things are now" {
+  with_server(() => {
+    (ann, bo) = (join("ann"), join("bo"))
+    top = ann.folder(none, "Project")
+    plan = ann.file(top, "plan.txt", "c1")
+    _ = ann.comment(plan, "Draft")
+
+    first = ann.get("/changes")
+    expect [0, 1, 2].map(i => first.text_at("changes.{i}.type")) == ["item", "item", "comment"]
+    expect first.int_at("next") == 3 and first.json_at("has_more") == "false"
+    expect bo.get("/changes").body == `{"changes":[],"next":0,"has_more":false}`
+    expect ann.get("/changes?after=3").int_at("changes.size") == 0
+    expect ann.get("/changes?after=4").text_at("code") == "bad_position"
+
+    _ = ann.http.delete("/items/{plan}")
+    expect ann.get("/changes?after=3").json_at("changes")
+      == `[{"type":"removed","id":2},{"type":"removed","id":3}]`
+    expect not ann.get("/changes").contains("plan.txt")
+  })
+}

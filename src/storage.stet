@@ -8,8 +8,10 @@ import server/tables
 import ./catalog { Catalog, ContentId, Kind, Node }
 import ./changes { Change }
 import ./consent { Approved, Review }
+import ./feed
 import ./ids { MemberId, NodeId }
 import ./names { Name }
+import ./notices
 
 type Nodes {}
 Nodes is tables.Shared { name = "node" }
@@ -130,17 +132,15 @@ pub fn save(edit tx: Tx, approved: Approved) {
   if not gone.is_empty() {
     tx.execute("delete from {Nodes.rows()} where id = any({gone})")
   }
+
+  feed.publish(edit tx, notices.of_change(approved.review.change))
 }
 
 fn written<K: Key + Copy + Owned, V: Equal + Owned>(
   before: Map<K, V>,
   after: Map<K, V>,
 ) -> List<K> {
-  after.filter_map((key, value) => if before.get(key) is some(was) and was == value {
-    none
-  } else {
-    key
-  })
+  after.keys().filter(key => not before.has(key) or before[key] != after[key])
 }
 
 fn removed<K: Key + Copy + Owned, V: Owned>(before: Map<K, V>, after: Map<K, V>) -> List<K> {

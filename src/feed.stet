@@ -1,0 +1,62 @@
+// Each member's notices, in order. A position counts that member's notices alone, so it tells them
+// nothing of anyone else's.
+import json
+import sql { Row }
+import server/db { Tx }
+import server/tables
+import ./ids { MemberId }
+import ./notices { Notice, Notices }
+
+// Two transactions that add to one feed both write its row here, so positions are committed in
+// order, and a reader can't pass one that has yet to appear.
+type Feeds {}
+Feeds is tables.Shared { name = "feed" }
+data Feed is Row { member_id: MemberId, position: Int }
+
+// A large merge has millions of notices, so a row holds many. Its position is that of the last.
+type Batches {}
+Batches is tables.Shared { name = "feed_batch" }
+data Batch is Row { member_id: MemberId, position: Int, notices: json.AsText<List<Notice>> }
+
+const batch_size = 250
+
+// This is at least a batch, so that a page always makes progress.
+const page_size = 2 * batch_size
+
+pub fn publish(edit tx: Tx, news: Notices) {
+  if news.is_empty() { return }
+  member_ids = news.keys().sorted_by(id => Int(id))
+  stored = tx.all<Feed>("select * from {Feeds.rows()} where member_id = any({member_ids})")
+  positions = Map.of(stored, each_feed => (each_feed.member_id, each_feed.position))
+
+  var feeds = List<Feed>(), batches = List<Batch>()
+  for member_id in member_ids {
+    var position = positions.get(member_id) else 0
+    for chunk in news[member_id].chunks(batch_size) {
+      position += chunk.size
+      batches.push(Batch { member_id, position, notices: json.AsText(copy chunk) })
+    }
+
+    feeds.push(Feed { member_id, position })
+  }
+
+  _ = tx.insert_all(Feeds.rows(), feeds, "(member_id) do update set position = excluded.position")
+  _ = tx.insert_all(Batches.rows(), batches)
+}
+
+pub data Unread { notices: List<Notice>, position: Int, has_more: Bool }
+
+// Returns none for a position that the feed hasn't reached.
+pub fn read_after(edit tx: Tx, member_id: MemberId, after: Size) -> Unread? {
+  end = tx.one<Int>("select position from {Feeds.rows()} where member_id = {member_id}") else 0
+  if after > end { return none }
+  batches = tx.all<Batch>("""
+    select * from {Batches.rows()}
+    where member_id = {member_id} and position > {after} and position <= {after + page_size}
+    order by position
+    """)
+
+  position = batches.last()?.position else after
+  notices = batches.flat_map(batch => copy batch.notices.value)
+  Unread { notices, position, has_more: position < end }
+}

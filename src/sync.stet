@@ -1,0 +1,51 @@
+// The route by which a member's client keeps its copy of the catalog up to date.
+import error
+import json { Json }
+import server/db { Tx }
+import server/http
+import server/verbs { Verbs }
+import ./accounts { Member }
+import ./comments
+import ./feed
+import ./ids { NodeId }
+import ./items
+import ./notices { Notice }
+import ./views { ShownComment, ShownItem }
+
+pub fn add_routes(edit router: http.Router<Text>) { router.query("GET /changes", list_changes) }
+
+data Since is http.Query { after: Size = 0 }
+
+// A node that was deleted looks the same as one that the member may no longer see.
+data Removed { id: NodeId, merged_into: NodeId? }
+
+type Entry = item(ShownItem) | comment(ShownComment) | removed(Removed)
+Entry is Json { tag = :member("type") }
+
+data Changes is Json { changes: List<Entry>, next: Int, has_more: Bool }
+
+// Each node is shown as it is now, so an old notice can't show what has since been hidden.
+fn list_changes(me: Member, edit tx: Tx, since: Since) -> Changes {
+  unread = feed.read_after(edit tx, me.id, since.after) else fail error.conflict(
+    "The feed hasn't got that far. Start again from 0.",
+    code: "bad_position",
+  )
+  node_ids = unread.notices.map(node_of)
+  seen = items.view_of(edit tx, me, node_ids)
+  remarks = Map.of(comments.show_all(edit tx, seen, node_ids), shown => (shown.id, copy shown))
+
+  changes = unread.notices.map(notice => match notice {
+    :folded(id, heir_id) => Entry.removed(Removed { id, merged_into: heir_id })
+    :node(id) if seen.show_item(id) is some(shown) => :item(shown)
+    :node(id) if remarks.get(id) is some(shown) => :comment(shown)
+    :node(id) => :removed(Removed { id, merged_into: none })
+  })
+
+  Changes { changes, next: unread.position, has_more: unread.has_more }
+}
+
+fn node_of(notice: Notice) -> NodeId {
+  match notice {
+    :node(id) | :folded(id, _) => id
+  }
+}

@@ -1,0 +1,97 @@
+// What each person is shown of a proposed change, and whether they've confirmed just that.
+import codec
+import json { Json }
+import sha256
+import ./access { Access, Holder }
+import ./catalog { Kind, Role }
+import ./changes { Change }
+import ./consent { AccessChange, Review }
+import ./ids { LinkId, MemberId, NodeId }
+
+// One holder's role goes from `before` to `after` on each of these nodes.
+pub data RoleChange is Json {
+  member_id: MemberId?,
+  link_id: LinkId?,
+  before: Role,
+  after: Role,
+  folders: List<NodeId> = [],
+  files: List<NodeId> = [],
+  comments: List<NodeId> = [],
+}
+
+pub data Preview is Json { access: List<RoleChange> = [] }
+
+// A confirmation names its preview by this, so it doesn't count for any other outcome.
+pub fn Preview.digest(self) -> Text { codec.hex(sha256.sha256(json.encode(self))) }
+
+// A proposal, worked out on the catalog as it is now.
+pub type Draft {
+  pub readonly review: Review,
+  needed: Set<MemberId>,
+  previews: Map<MemberId, Preview>,
+}
+
+// The `deciders` have to confirm in any case, and are shown the changes to all that they can see.
+// Anyone else is shown the changes to what they own, so no other change undoes their confirmation.
+pub fn Draft.new(take change: Change, deciders: Set<MemberId>) -> Draft {
+  before = Access(change.before)
+  sights = Map.of(deciders.keys(), id => (id, before.roles_of(:member(id))))
+  review = Review(change)
+
+  var tallies = Map<MemberId, Tally>()
+  for entry in review.access_changes {
+    node = review.change.before.node(entry.node_id)
+    if not deciders.has(node.owner_id) {
+      tallies.get_or_insert(node.owner_id, Tally {}).add(entry, node.kind)
+    }
+
+    for id, sight in sights {
+      if sight.has(entry.node_id) { tallies.get_or_insert(id, Tally {}).add(entry, node.kind) }
+    }
+  }
+
+  var previews = Map<MemberId, Preview>()
+  for id, tally in tallies { previews[id] = Preview { access: tally.groups.values() } }
+  Draft { needed: deciders.union(review.owners_to_ask()), review, previews }
+}
+
+type Tally { groups: Map<(Holder, Role, Role), RoleChange> = Map() }
+
+fn Tally.add(edit self, entry: AccessChange, kind: Kind) {
+  edit group = @groups.get_or_insert_by(
+    (entry.holder, entry.before, entry.after),
+    () => RoleChange {
+      member_id: if entry.holder is :member(id) { id } else { none },
+      link_id: if entry.holder is :link(id) { id } else { none },
+      before: entry.before,
+      after: entry.after,
+    },
+  )
+
+  match kind {
+    :folder(_) => group.folders.push(entry.node_id)
+    :file(_, _) => group.files.push(entry.node_id)
+    :comment => group.comments.push(entry.node_id)
+  }
+}
+
+pub fn Draft.preview_for(self, member_id: MemberId) -> Preview {
+  @previews.get(member_id) else Preview {}
+}
+
+pub fn Draft.digest_for(self, member_id: MemberId) -> Text {
+  if @previews.get(member_id) is some(preview) { preview.digest() } else { Preview {}.digest() }
+}
+
+// Of the digests that members have sent, those that still match.
+pub fn Draft.confirmed_by(self, digests: Map<MemberId, Text>) -> Set<MemberId> {
+  claim every id: MemberId {
+    result.has(id) == (digests.get(id) is some(digest) and digest == @digest_for(id))
+  }
+
+  Set.of(digests.keys().filter(id => digests[id] == @digest_for(id)))
+}
+
+pub fn Draft.waiting_for(self, confirmed_by: Set<MemberId>) -> List<MemberId> {
+  @needed.difference(confirmed_by).keys().sorted_by(id => Int(id))
+}

@@ -39,6 +39,12 @@ pub fn Access.new(catalog: Catalog) -> Access {
   Access { catalog, children: catalog.children(), direct }
 }
 
+// The members who can see anything, in order.
+pub fn Access.members(self) -> List<MemberId> {
+  member_ids = @direct.keys().filter_map(holder => if holder is :member(id) { id } else { none })
+  member_ids.sorted_by(id => Int(id))
+}
+
 // Everyone who can see anything in one catalog or the other.
 pub fn holders_of_either(first: Access, second: Access) -> Set<Holder> {
   var holders = Set.of(first.direct.keys())

@@ -77,6 +77,10 @@ fn list_members(_: SignedIn<Text>, edit tx: Tx, paging: Paging) -> Page<Colleagu
   tx.page<Colleague>(Accounts.rows(), "id", paging.page())
 }
 
+pub fn exists(edit tx: Tx, id: MemberId) -> Bool {
+  tx.find<Colleague>(Accounts.rows(), id) is not none
+}
+
 // The member's last token stops working.
 fn replace_token(_: Staff<Text>, edit tx: Tx, id: MemberId) -> http.Response {
   token = auth.new_token()

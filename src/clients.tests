@@ -41,3 +41,24 @@ pub fn Person.names_in(self, folder_id: Int) -> List<Text> {
 pub fn Person.comment(self, item_id: Int, text: Str) -> Int {
   @http.post("/items/{item_id}/comments", json.object().put("text", text).finish()).int_at("id")
 }
+
+pub fn Person.share(self, item_id: Int, other: Person, role: Str) -> Reply {
+  body = json.object().put("member_id", other.id).put("role", role).finish()
+  @http.post("/items/{item_id}/shares", body)
+}
+
+pub fn Person.role_on(self, item_id: Int) -> Text {
+  reply = @get("/items/{item_id}")
+  if reply.status() == 404 { "no_access" } else { reply.text_at("role") }
+}
+
+pub fn Person.preview(self, proposal_id: Int) -> Reply { @get("/proposals/{proposal_id}/preview") }
+
+pub fn Person.confirm_digest(self, proposal_id: Int, digest: Str) -> Reply {
+  @http.post("/proposals/{proposal_id}/confirm", json.object().put("digest", digest).finish())
+}
+
+// Reads the preview, and confirms it.
+pub fn Person.confirm(self, proposal_id: Int) -> Reply {
+  @confirm_digest(proposal_id, @preview(proposal_id).text_at("digest"))
+}

@@ -62,5 +62,33 @@ pub Migrations is db.Schema {
           primary key (member_id, position))
         """,
     ),
+    db.step(
+      "create_share",
+      """
+        create table share (
+          node_id bigint not null references node,
+          member_id bigint not null references account,
+          role text not null check (role in ('viewer', 'editor')),
+          primary key (node_id, member_id));
+        create index share_by_member on share (member_id, node_id)
+        """,
+    ),
+    db.step(
+      "create_proposal",
+      """
+        create table proposal (
+          id bigserial primary key,
+          requester_id bigint not null references account,
+          request text not null,
+          status text not null check (status in ('open', 'applied', 'declined')));
+        create index open_proposal_by_requester on proposal (requester_id) where status = 'open';
+        create table party (
+          proposal_id bigint not null references proposal,
+          member_id bigint not null references account,
+          digest text,
+          primary key (proposal_id, member_id));
+        create index party_by_member on party (member_id, proposal_id)
+        """,
+    ),
   ]
 }

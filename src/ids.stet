@@ -17,6 +17,10 @@ pub type LinkId = distinct Int
 pub LinkId is Json
 pub LinkId is Row
 
+pub type ProposalId = distinct Int
+pub ProposalId is Json
+pub ProposalId is Row
+
 // The reply to a request that adds something.
 pub data Added<T> { id: T }
 pub Added<T: Json> is Json

@@ -12,6 +12,8 @@ import ./accounts
 import ./comments
 import ./database
 import ./items
+import ./proposals
+import ./sharing
 import ./sync
 
 fn add_routes(edit router: http.Router<Text>) {
@@ -19,6 +21,8 @@ fn add_routes(edit router: http.Router<Text>) {
   items.add_routes(edit router)
   comments.add_routes(edit router)
   sync.add_routes(edit router)
+  proposals.add_routes(edit router)
+  sharing.add_routes(edit router)
   router.health("/healthz", () => true)
 }
 

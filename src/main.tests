@@ -117,3 +117,61 @@ test "the feed has a member's own changes in order, as things are now" {
     expect not ann.get("/changes").contains("plan.txt")
   })
 }
+
+test "a share gives its role and no more, until it ends" {
+  with_server(() => {
+    (ann, bo, cy) = (join("ann"), join("bo"), join("cy"))
+    top = ann.folder(none, "Project")
+    art = ann.folder(top, "Art")
+    logo = ann.file(art, "logo.svg", "c1")
+    expect ann.share(art, bo, "viewer").text_at("status") == "applied"
+    expect [top, art, logo].map(id => bo.role_on(id)) == ["no_access", "viewer", "viewer"]
+    expect bo.get("/shared").int_at("items.0.id") == art
+    expect not bo.get("/items/{art}").contains("parent_id")
+    expect bo.get("/items/{logo}/members").body
+      == `[{"member_id":1,"role":"owner"},{"member_id":2,"role":"viewer"}]`
+    expect bo.try_file(art, "x", "c2").status() == 403
+    expect bo.http.delete("/items/{logo}").status() == 403
+    expect bo.http.put("/items/{logo}/name", `{"name":"x"}`).status() == 403
+    expect bo.http.put("/items/{logo}/content", `{"content_id":"x","replaces":"c1"}`).status()
+      == 403
+
+    _ = ann.share(art, bo, "editor")
+    (drafts, sketch) = (bo.folder(art, "Drafts"), bo.file(art, "sketch.svg", "c2"))
+    expect bo.share(art, cy, "viewer").status() == 403
+    expect bo.http.delete("/items/{art}").status() == 403
+    expect ann.share(art, ann, "viewer").text_at("code") == "bad_member"
+
+    expect ann.http.delete("/items/{art}/shares/{bo.id}").status() == 204
+    expect [logo, drafts, sketch].map(id => bo.role_on(id)) == ["no_access", "no_access", "owner"]
+    expect bo.http.put("/items/{sketch}/name", `{"name":"logo.svg"}`).status() == 403
+    expect not bo.get("/changes").contains("logo.svg")
+  })
+}
+
+test "sharing a colleague's comment waits for them, and they can decline" {
+  with_server(() => {
+    (ann, bo, cy) = (join("ann"), join("bo"), join("cy"))
+    top = ann.folder(none, "Project")
+    _ = ann.share(top, bo, "viewer")
+    remark = bo.comment(top, "Don't tell Cy")
+    position = bo.get("/changes").int_at("next")
+
+    asked = ann.share(top, cy, "viewer")
+    id = asked.int_at("id")
+    expect asked.json_at("waiting_for") == "[{bo.id}]" and cy.role_on(top) == "no_access"
+    expect bo.get("/changes?after={position}").int_at("changes.0.id") == id
+    expect bo.get("/proposals").text_at("items.0.request.type") == "share"
+    expect bo.preview(id).json_at("access.0.comments") == "[{remark}]"
+    expect cy.preview(id).status() == 404 and cy.get("/proposals").int_at("items.size") == 0
+    expect bo.confirm_digest(id, ann.preview(id).text_at("digest")).text_at("code")
+      == "preview_changed"
+
+    expect bo.http.post("/proposals/{id}/decline", "").status() == 204
+    expect bo.preview(id).text_at("code") == "closed" and cy.role_on(top) == "no_access"
+
+    again = ann.share(top, cy, "viewer").int_at("id")
+    expect bo.confirm(again).text_at("status") == "applied"
+    expect cy.get("/comments/{remark}").text_at("text") == "Don't tell Cy"
+  })
+}

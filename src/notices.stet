@@ -3,10 +3,10 @@ import json { Json }
 import ./access { Access, Roles, role_in }
 import ./catalog { Catalog, Node, Role }
 import ./changes { Change }
-import ./ids { MemberId, NodeId }
+import ./ids { MemberId, NodeId, ProposalId }
 
 // A notice only has ids. What it shows is decided when it's read, by what its member may see then.
-pub type Notice = node(NodeId) | folded(id: NodeId, heir_id: NodeId)
+pub type Notice = node(NodeId) | folded(id: NodeId, heir_id: NodeId) | proposal(ProposalId)
 pub Notice is Json { is_saved = true }
 
 pub type Notices = Map<MemberId, List<Notice>>

@@ -5,7 +5,7 @@ import sql { Row }
 import server/db { Page, PageRequest, Tx }
 import server/row
 import server/tables
-import ./catalog { Catalog, ContentId, Kind, Node }
+import ./catalog { Catalog, ContentId, Kind, Node, Role }
 import ./changes { Change }
 import ./consent { Approved, Review }
 import ./feed
@@ -56,6 +56,10 @@ fn NodeRow.node(self) -> Node {
   Node { parent_id: @parent_id, owner_id: @owner_id, kind }
 }
 
+type Shares {}
+Shares is tables.Shared { name = "share" }
+data ShareRow is Row { node_id: NodeId, member_id: MemberId, role: Role }
+
 // ## Loading
 // The recursive queries take each step by a subquery, so that it uses an index. Postgres may run a
 // join as a scan of the whole table for each level of the tree.
@@ -70,7 +74,12 @@ pub fn load(edit tx: Tx, node_ids: [NodeId]) -> Catalog {
     select * from {Nodes.rows()} where node.id = any(array(select id from above))
     """)
 
-  Catalog { nodes: Map.of(rows, stored => (stored.id, stored.node())) }
+  loaded = rows.map(stored => stored.id)
+  shares = tx.all<ShareRow>("select * from {Shares.rows()} where node_id = any({loaded})")
+  Catalog {
+    nodes: Map.of(rows, stored => (stored.id, stored.node())),
+    shares: Map.of(shares, stored => ((stored.node_id, stored.member_id), stored.role)),
+  }
 }
 
 // Like `load`, with everything that's inside those nodes too.
@@ -101,6 +110,11 @@ pub fn top_folders(edit tx: Tx, owner_id: MemberId, wanted: PageRequest) -> Page
   tx.page<Listed>(Nodes.rows().where("owner_id = {owner_id} and parent_id is null"), "id", wanted)
 }
 
+pub fn shared_with(edit tx: Tx, member_id: MemberId, wanted: PageRequest) -> Page<Listed> {
+  rows: sql.Rows<Listed> = "select node_id as id from {Shares.rows()} where member_id = {member_id}"
+  tx.page<Listed>(rows, "id", wanted)
+}
+
 pub fn find_by_name(edit tx: Tx, folder_id: NodeId, name: Name) -> NodeId? {
   tx.one<NodeId>(
     "select id from {Nodes.rows()} where parent_id = {folder_id} and name_key = {names.key(name)}"
@@ -128,12 +142,30 @@ pub fn save(edit tx: Tx, approved: Approved) {
       name = excluded.name, name_key = excluded.name_key, content_id = excluded.content_id
     """)
 
+  save_shares(edit tx, before, after)
+
   gone = removed(before.nodes, after.nodes)
   if not gone.is_empty() {
     tx.execute("delete from {Nodes.rows()} where id = any({gone})")
   }
 
   feed.publish(edit tx, notices.of_change(approved.review.change))
+}
+
+fn save_shares(edit tx: Tx, before: Catalog, after: Catalog) {
+  rows = written(before.shares, after.shares).map(((node_id, member_id)) => {
+    ShareRow { node_id, member_id, role: after.shares[(node_id, member_id)] }
+  })
+
+  _ = tx.insert_all(Shares.rows(), rows, "(node_id, member_id) do update set role = excluded.role")
+
+  gone = removed(before.shares, after.shares)
+  if gone.is_empty() { return }
+  (node_ids, member_ids) = (gone.map(key => key.0), gone.map(key => key.1))
+  tx.execute("""
+    delete from {Shares.rows()} where (node_id, member_id) in
+      (select * from unnest({node_ids}::bigint[], {member_ids}::bigint[]))
+    """)
 }
 
 fn written<K: Key + Copy + Owned, V: Equal + Owned>(

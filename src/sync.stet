@@ -9,7 +9,7 @@ import ./comments
 import ./feed
 import ./ids { NodeId }
 import ./items
-import ./notices { Notice }
+import ./proposals { Proposal }
 import ./views { ShownComment, ShownItem }
 
 pub fn add_routes(edit router: http.Router<Text>) { router.query("GET /changes", list_changes) }
@@ -19,7 +19,7 @@ data Since is http.Query { after: Size = 0 }
 // A node that was deleted looks the same as one that the member may no longer see.
 data Removed { id: NodeId, merged_into: NodeId? }
 
-type Entry = item(ShownItem) | comment(ShownComment) | removed(Removed)
+type Entry = item(ShownItem) | comment(ShownComment) | removed(Removed) | proposal(Proposal)
 Entry is Json { tag = :member("type") }
 
 data Changes is Json { changes: List<Entry>, next: Int, has_more: Bool }
@@ -30,22 +30,20 @@ fn list_changes(me: Member, edit tx: Tx, since: Since) -> Changes {
     "The feed hasn't got that far. Start again from 0.",
     code: "bad_position",
   )
-  node_ids = unread.notices.map(node_of)
+  node_ids = unread.notices.filter_map(notice => if notice is :node(id) { id } else { none })
   seen = items.view_of(edit tx, me, node_ids)
   remarks = Map.of(comments.show_all(edit tx, seen, node_ids), shown => (shown.id, copy shown))
+  proposal_ids =
+    unread.notices.filter_map(notice => if notice is :proposal(id) { id } else { none })
+  proposed = Map.of(proposals.find_all(edit tx, me, proposal_ids), found => (found.id, copy found))
 
   changes = unread.notices.map(notice => match notice {
     :folded(id, heir_id) => Entry.removed(Removed { id, merged_into: heir_id })
+    :proposal(id) => :proposal(proposed.get(id) else panic("only its parties are told of it"))
     :node(id) if seen.show_item(id) is some(shown) => :item(shown)
     :node(id) if remarks.get(id) is some(shown) => :comment(shown)
     :node(id) => :removed(Removed { id, merged_into: none })
   })
 
   Changes { changes, next: unread.position, has_more: unread.has_more }
-}
-
-fn node_of(notice: Notice) -> NodeId {
-  match notice {
-    :node(id) | :folded(id, _) => id
-  }
 }

@@ -1,0 +1,188 @@
+// A proposal is a change that may need several people's confirmation. Only the request is stored.
+// It's worked out afresh each time, and applied in the transaction of the last confirmation.
+import error
+import json { Json }
+import sql { Row }
+import server/db { Page, Tx }
+import server/http
+import server/row
+import server/tables
+import server/verbs { Verbs }
+import ./accounts { Member, Paging }
+import ./consent
+import ./feed
+import ./ids { MemberId, ProposalId }
+import ./notices { Notices }
+import ./previews { Draft, RoleChange }
+import ./sharing { ShareRequest }
+import ./storage
+
+pub fn add_routes(edit router: http.Router<Text>) {
+  router.query("GET /proposals", list_proposals)
+  router.query("GET /proposals/:id", show_proposal)
+  router.query("GET /proposals/:id/preview", show_preview)
+  router.change("POST /proposals/:id/confirm", confirm)
+  router.change("POST /proposals/:id/decline", decline)
+}
+
+pub type Request = share(ShareRequest)
+
+pub Request is Json {
+  tag = :member("type")
+  is_saved = true
+}
+
+pub type Status = open | applied | declined
+pub Status is Json
+pub Status is Row
+
+pub data Proposal is Json, Row {
+  id: ProposalId,
+  requester_id: MemberId,
+  request: json.AsText<Request>,
+  status: Status,
+}
+
+type Proposals {}
+Proposals is tables.Shared { name = "proposal" }
+
+// The requester, and everyone who has been asked. `digest` is of the preview that they confirmed.
+type Parties {}
+Parties is tables.Shared { name = "party" }
+data Party is Row { proposal_id: ProposalId, member_id: MemberId, digest: Text? }
+
+fn known_to(me: Member) -> sql.Rows<Proposals> {
+  mine = Parties.rows().where("member_id = {me.id}").read_only()
+  Proposals.rows().where("id in (select party.proposal_id from {mine})").read_only()
+}
+
+pub fn find_all(edit tx: Tx, me: Member, proposal_ids: [ProposalId]) -> List<Proposal> {
+  tx.all<Proposal>("select * from {known_to(me)} where id = any({proposal_ids})")
+}
+
+fn list_proposals(me: Member, edit tx: Tx, paging: Paging) -> Page<Proposal> {
+  tx.page<Proposal>(known_to(me), "id desc", paging.page())
+}
+
+fn show_proposal(me: Member, edit tx: Tx, id: ProposalId) -> Proposal {
+  error.found(tx.find<Proposal>(known_to(me), id))
+}
+
+fn find_open(edit tx: Tx, me: Member, id: ProposalId) -> Proposal {
+  proposal = show_proposal(me, edit tx, id)
+  if proposal.status != :open {
+    fail error.conflict("It has already been applied or declined.", code: "closed")
+  }
+
+  proposal
+}
+
+// The requester's right to ask is checked each time, so a proposal doesn't outlast it.
+fn draft_of(edit tx: Tx, proposal: Proposal) -> Draft {
+  drafted = match proposal.request.value {
+    :share(request) => sharing.draft(edit tx, proposal.requester_id, request)
+  } catch error.Error { status: 403 | 404, .. } {
+    fail error.conflict("It's about something that its requester no longer has.", code: "lapsed")
+  }
+
+  drafted
+}
+
+fn digests_of(edit tx: Tx, id: ProposalId) -> Map<MemberId, Text> {
+  parties = tx.all<Party>("select * from {Parties.rows()} where proposal_id = {id}")
+  Map.of_pairs(parties.filter_map(party => (party.member_id, try party.digest)))
+}
+
+// Who else is being asked would show who has things in folders that are hidden from a party.
+fn shown_to(me: Member, proposal: Proposal, waiting_for: [MemberId]) -> List<MemberId> {
+  waiting_for.filter(id => id == me.id or proposal.requester_id == me.id)
+}
+
+data ShownPreview is Json { digest: Text, waiting_for: List<MemberId>, access: List<RoleChange> }
+
+fn show_preview(me: Member, edit tx: Tx, id: ProposalId) -> ShownPreview {
+  proposal = find_open(edit tx, me, id)
+  draft = draft_of(edit tx, proposal)
+  waiting_for = draft.waiting_for(draft.confirmed_by(digests_of(edit tx, id)))
+  preview = draft.preview_for(me.id)
+  ShownPreview {
+    digest: preview.digest(),
+    waiting_for: shown_to(me, proposal, waiting_for),
+    access: preview.access,
+  }
+}
+
+// Nobody else hears of it until the requester has confirmed it.
+pub fn open(edit tx: Tx, me: Member, request: Request) -> Proposal {
+  proposal = row.required(tx.execute_one<Proposal>("""
+    insert into {Proposals.rows()} (requester_id, request, status)
+    values ({me.id}, {json.AsText(request)}, 'open') returning *
+    """))
+  tx.insert(Parties.rows(), Party { proposal_id: proposal.id, member_id: me.id, digest: none })
+  proposal
+}
+
+pub data Progress is Json { id: ProposalId, status: Status, waiting_for: List<MemberId> }
+
+type Digest = Text where it.size == 64
+data Confirmation is Json { digest: Digest }
+
+fn confirm(me: Member, edit tx: Tx, id: ProposalId, sent: Confirmation) -> Progress {
+  proposal = find_open(edit tx, me, id)
+  draft = draft_of(edit tx, proposal)
+  if sent.digest != draft.digest_for(me.id) {
+    fail error.conflict("The preview has changed. Read it again.", code: "preview_changed")
+  }
+
+  confirm_draft(edit tx, me, proposal, draft)
+}
+
+// Records the member's confirmation. Then it applies the draft, or asks those who are still needed.
+pub fn confirm_draft(edit tx: Tx, me: Member, proposal: Proposal, take draft: Draft) -> Progress {
+  id = proposal.id
+  tx.must_change("""
+    update {Parties.rows()} set digest = {draft.digest_for(me.id)}
+    where proposal_id = {id} and member_id = {me.id}
+    """)
+
+  confirmed_by = draft.confirmed_by(digests_of(edit tx, id))
+  waiting_for = draft.waiting_for(confirmed_by)
+  if not waiting_for.is_empty() {
+    ask(edit tx, id, waiting_for)
+    return Progress { id, status: :open, waiting_for: shown_to(me, proposal, waiting_for) }
+  }
+
+  approved = consent.approve(draft.review, confirmed_by) else panic("every owner has confirmed")
+  storage.save(edit tx, approved)
+  close(edit tx, id, :applied)
+  Progress { id, status: :applied, waiting_for: [] }
+}
+
+// Tells those who haven't been asked yet, and those whose confirmation has lapsed.
+fn ask(edit tx: Tx, id: ProposalId, member_ids: [MemberId]) {
+  already_asked = tx.all<MemberId>(
+    "select member_id from {Parties.rows()} where proposal_id = {id} and digest is null"
+  )
+  to_ask = member_ids.filter(member_id => not already_asked.has(member_id))
+  parties = to_ask.map(member_id => Party { proposal_id: id, member_id, digest: none })
+  _ = tx.insert_all(Parties.rows(), parties, "(proposal_id, member_id) do update set digest = null")
+  notify(edit tx, id, to_ask)
+}
+
+// Any party may, which is also how the requester cancels it, or an owner takes their word back.
+fn decline(me: Member, edit tx: Tx, id: ProposalId) {
+  _ = find_open(edit tx, me, id)
+  close(edit tx, id, :declined)
+}
+
+fn close(edit tx: Tx, id: ProposalId, status: Status) {
+  tx.must_change("update {Proposals.rows()} set status = {status} where id = {id}")
+  party_ids = tx.all<MemberId>("select member_id from {Parties.rows()} where proposal_id = {id}")
+  notify(edit tx, id, party_ids)
+}
+
+fn notify(edit tx: Tx, id: ProposalId, member_ids: [MemberId]) {
+  var news = Notices()
+  for member_id in member_ids { news[member_id] = [:proposal(id)] }
+  feed.publish(edit tx, news)
+}

@@ -45,7 +45,7 @@ pub Role is Row
 
 pub fn Role.includes(self, other: Role) -> Bool { @rank >= other.rank }
 
-pub data Link { file_id: NodeId, creator_id: MemberId }
+pub data Link is Row { file_id: NodeId, creator_id: MemberId }
 
 // Whenever it has a node, it has that node's ancestors, and the shares and links of them all.
 pub data Catalog {

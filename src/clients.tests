@@ -1,6 +1,6 @@
 // People who call the server in a test.
 import json
-import server/scenarios { Reply, TestClient, as_user }
+import server/scenarios { Reply, TestClient, anonymous, as_user }
 
 pub const admin_token: Str = "the admin's token for tests"
 
@@ -62,3 +62,9 @@ pub fn Person.confirm_digest(self, proposal_id: Int, digest: Str) -> Reply {
 pub fn Person.confirm(self, proposal_id: Int) -> Reply {
   @confirm_digest(proposal_id, @preview(proposal_id).text_at("digest"))
 }
+
+pub fn Person.link(self, file_id: Int) -> Text {
+  @http.post("/items/{file_id}/links", "").text_at("token")
+}
+
+pub fn open_link(token: Str) -> Reply { anonymous().get("/open/{token}") }

@@ -90,5 +90,19 @@ pub Migrations is db.Schema {
         create index party_by_member on party (member_id, proposal_id)
         """,
     ),
+    db.step(
+      "create_link",
+      """
+        create sequence link_ids;
+        create table link (
+          id bigint primary key,
+          file_id bigint not null references node,
+          creator_id bigint not null references account);
+        create index link_by_file on link (file_id);
+        create table link_token (
+          id bigint primary key references link on delete cascade,
+          hash bytea not null unique)
+        """,
+    ),
   ]
 }

@@ -12,6 +12,7 @@ import ./accounts
 import ./comments
 import ./database
 import ./items
+import ./links
 import ./proposals
 import ./sharing
 import ./sync
@@ -23,6 +24,7 @@ fn add_routes(edit router: http.Router<Text>) {
   sync.add_routes(edit router)
   proposals.add_routes(edit router)
   sharing.add_routes(edit router)
+  links.add_routes(edit router)
   router.health("/healthz", () => true)
 }
 

@@ -4,7 +4,7 @@ import tasks
 import server/db { Schema }
 import server/scenarios { anonymous }
 import server/test_db
-import ./clients { admin, admin_token, join }
+import ./clients { admin, admin_token, join, open_link }
 
 with scenarios
 
@@ -173,5 +173,28 @@ test "sharing a colleague's comment waits for them, and they can decline" {
     again = ann.share(top, cy, "viewer").int_at("id")
     expect bo.confirm(again).text_at("status") == "applied"
     expect cy.get("/comments/{remark}").text_at("text") == "Don't tell Cy"
+  })
+}
+
+test "only a file's owner links to it, and a link opens just that file until it's deleted" {
+  with_server(() => {
+    (ann, bo, cy) = (join("ann"), join("bo"), join("cy"))
+    top = ann.folder(none, "Project")
+    _ = (ann.share(top, bo, "editor"), ann.share(top, cy, "viewer"))
+    plan = bo.file(top, "plan.txt", "c1")
+    expect ann.http.post("/items/{plan}/links", "").status() == 403
+    expect ann.http.post("/items/{top}/links", "").text_at("code") == "not_a_file"
+
+    (first, second) = (bo.link(plan), bo.link(plan))
+    expect open_link(first).body == `{"name":"plan.txt","content_id":"c1"}`
+    expect open_link("made-up").status() == 404
+    expect cy.get("/items/{plan}/links").body == "[]"
+
+    id = ann.get("/items/{plan}/links").int_at("0.id")
+    expect cy.http.delete("/links/{id}").status() == 404
+    expect ann.http.delete("/links/{id}").status() == 204
+    expect open_link(first).status() == 404 and open_link(second).status() == 200
+    _ = ann.http.delete("/items/{top}")
+    expect open_link(second).status() == 404
   })
 }

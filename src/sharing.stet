@@ -61,6 +61,10 @@ fn end_share(me: Member, edit tx: Tx, id: NodeId, member_id: MemberId) {
   before = storage.load_trees(edit tx, [id])
   storage.save_for(edit tx, me.id, Change(before, after => {
     _ = after.shares.swap_remove((id, member_id))
+
+    // Otherwise they could go on following a file through a link of their own.
+    kept = Access(after).roles_of(:member(member_id))
+    after.links.retain((_, link) => link.creator_id != member_id or kept.has(link.file_id))
   }))
 }
 

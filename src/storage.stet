@@ -5,11 +5,11 @@ import sql { Row }
 import server/db { Page, PageRequest, Tx }
 import server/row
 import server/tables
-import ./catalog { Catalog, ContentId, Kind, Node, Role }
+import ./catalog { Catalog, ContentId, Kind, Link, Node, Role }
 import ./changes { Change }
 import ./consent { Approved, Review }
 import ./feed
-import ./ids { MemberId, NodeId }
+import ./ids { LinkId, MemberId, NodeId }
 import ./names { Name }
 import ./notices
 
@@ -60,6 +60,10 @@ type Shares {}
 Shares is tables.Shared { name = "share" }
 data ShareRow is Row { node_id: NodeId, member_id: MemberId, role: Role }
 
+type Links {}
+Links is tables.Shared { name = "link" }
+data LinkRow is Row { id: LinkId, link: Link }
+
 // ## Loading
 // The recursive queries take each step by a subquery, so that it uses an index. Postgres may run a
 // join as a scan of the whole table for each level of the tree.
@@ -76,9 +80,11 @@ pub fn load(edit tx: Tx, node_ids: [NodeId]) -> Catalog {
 
   loaded = rows.map(stored => stored.id)
   shares = tx.all<ShareRow>("select * from {Shares.rows()} where node_id = any({loaded})")
+  links = tx.all<LinkRow>("select * from {Links.rows()} where file_id = any({loaded}) order by id")
   Catalog {
     nodes: Map.of(rows, stored => (stored.id, stored.node())),
     shares: Map.of(shares, stored => ((stored.node_id, stored.member_id), stored.role)),
+    links: Map.of(links, stored => (stored.id, stored.link)),
   }
 }
 
@@ -121,10 +127,18 @@ pub fn find_by_name(edit tx: Tx, folder_id: NodeId, name: Name) -> NodeId? {
   )
 }
 
+pub fn file_of_link(edit tx: Tx, id: LinkId) -> NodeId? {
+  tx.one<NodeId>("select file_id from {Links.rows()} where id = {id}")
+}
+
 // ## Saving
 
 pub fn new_node_id(edit tx: Tx) -> NodeId {
   row.required(tx.execute_one<NodeId>("select nextval('node_ids')"))
+}
+
+pub fn new_link_id(edit tx: Tx) -> LinkId {
+  row.required(tx.execute_one<LinkId>("select nextval('link_ids')"))
 }
 
 // Saves what a member has asked for directly. Asking is their own confirmation, and nobody else's.
@@ -143,6 +157,7 @@ pub fn save(edit tx: Tx, approved: Approved) {
     """)
 
   save_shares(edit tx, before, after)
+  save_links(edit tx, before, after)
 
   gone = removed(before.nodes, after.nodes)
   if not gone.is_empty() {
@@ -166,6 +181,16 @@ fn save_shares(edit tx: Tx, before: Catalog, after: Catalog) {
     delete from {Shares.rows()} where (node_id, member_id) in
       (select * from unnest({node_ids}::bigint[], {member_ids}::bigint[]))
     """)
+}
+
+fn save_links(edit tx: Tx, before: Catalog, after: Catalog) {
+  rows = written(before.links, after.links).map(id => LinkRow { id, link: after.links[id] })
+  _ = tx.insert_all(Links.rows(), rows, "(id) do update set file_id = excluded.file_id")
+
+  gone = removed(before.links, after.links)
+  if not gone.is_empty() {
+    tx.execute("delete from {Links.rows()} where id = any({gone})")
+  }
 }
 
 fn written<K: Key + Copy + Owned, V: Equal + Owned>(

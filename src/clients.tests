@@ -68,3 +68,7 @@ pub fn Person.link(self, file_id: Int) -> Text {
 }
 
 pub fn open_link(token: Str) -> Reply { anonymous().get("/open/{token}") }
+
+pub fn Person.star(self, item_id: Int) {
+  expect @http.put("/items/{item_id}/star", "").status() == 204
+}

@@ -104,5 +104,15 @@ pub Migrations is db.Schema {
           hash bytea not null unique)
         """,
     ),
+    db.step(
+      "create_star",
+      """
+        create table star (
+          member_id bigint not null references account,
+          node_id bigint not null references node on delete cascade,
+          primary key (member_id, node_id));
+        create index star_by_node on star (node_id)
+        """,
+    ),
   ]
 }

@@ -44,6 +44,12 @@ pub fn publish(edit tx: Tx, news: Notices) {
   _ = tx.insert_all(Batches.rows(), batches)
 }
 
+pub fn tell(edit tx: Tx, member_ids: [MemberId], notice: Notice) {
+  var news = Notices()
+  for member_id in member_ids { news[member_id] = [notice] }
+  publish(edit tx, news)
+}
+
 pub data Unread { notices: List<Notice>, position: Int, has_more: Bool }
 
 // Returns none for a position that the feed hasn't reached.

@@ -9,6 +9,7 @@ import ./catalog { Catalog, ContentId, Node }
 import ./changes { Change }
 import ./ids { Added, NodeId }
 import ./names { Name }
+import ./stars
 import ./storage { Listed }
 import ./views { ShownItem, View }
 
@@ -110,7 +111,9 @@ pub fn delete_node(edit tx: Tx, seen: View, id: NodeId) {
 }
 
 fn show_item(me: Member, edit tx: Tx, id: NodeId) -> ShownItem {
-  error.found(view_of(edit tx, me, [id]).show_item(id))
+  seen = view_of(edit tx, me, [id])
+  [shown] = show_all(edit tx, seen, [id]) else fail error.not_found()
+  shown
 }
 
 fn list_top_folders(me: Member, edit tx: Tx, paging: Paging) -> Page<ShownItem> {
@@ -124,9 +127,14 @@ fn list_children(me: Member, edit tx: Tx, id: NodeId, paging: Paging) -> Page<Sh
   show_page(edit tx, me, page)
 }
 
-// Leaves out any that the member can't see.
 pub fn show_page(edit tx: Tx, me: Member, page: Page<Listed>) -> Page<ShownItem> {
   item_ids = page.items.map(listed => listed.id)
   seen = view_of(edit tx, me, item_ids)
-  Page { items: item_ids.filter_map(id => seen.show_item(id)), next: page.next }
+  Page { items: show_all(edit tx, seen, item_ids), next: page.next }
+}
+
+// Leaves out any id that isn't an item's, or that the member can't see.
+pub fn show_all(edit tx: Tx, seen: View, node_ids: [NodeId]) -> List<ShownItem> {
+  starred = stars.among(edit tx, seen.member_id, node_ids)
+  node_ids.filter_map(id => seen.show_item(id, is_starred: starred.has(id)))
 }

@@ -15,6 +15,7 @@ import ./items
 import ./links
 import ./proposals
 import ./sharing
+import ./stars
 import ./sync
 
 fn add_routes(edit router: http.Router<Text>) {
@@ -25,6 +26,7 @@ fn add_routes(edit router: http.Router<Text>) {
   proposals.add_routes(edit router)
   sharing.add_routes(edit router)
   links.add_routes(edit router)
+  stars.add_routes(edit router)
   router.health("/healthz", () => true)
 }
 

@@ -34,7 +34,7 @@ test "folders hold files and folders, which only their owner sees" {
     logo = ann.file(art, "logo.svg", "c1")
 
     expect ann.get("/items/{logo}").body
-      == `{"id":3,"kind":"file","parent_id":2,"name":"logo.svg","content_id":"c1","owner_id":1,"role":"owner"}`
+      == `{"id":3,"kind":"file","parent_id":2,"name":"logo.svg","content_id":"c1","owner_id":1,"role":"owner","is_starred":false}`
     expect ann.get("/folders").int_at("items.0.id") == top and ann.names_in(top) == ["Art"]
 
     expect bo.get("/folders").int_at("items.size") == 0
@@ -196,5 +196,26 @@ test "only a file's owner links to it, and a link opens just that file until it'
     expect open_link(first).status() == 404 and open_link(second).status() == 200
     _ = ann.http.delete("/items/{top}")
     expect open_link(second).status() == 404
+  })
+}
+
+test "a star is its member's alone, and is hidden while its item is" {
+  with_server(() => {
+    (ann, bo) = (join("ann"), join("bo"))
+    top = ann.folder(none, "Project")
+    expect bo.http.put("/items/{top}/star", "").status() == 404
+    _ = ann.share(top, bo, "viewer")
+    position = ann.get("/changes").int_at("next")
+    for _ in 0..2 { bo.star(top) }
+    expect bo.get("/starred").json_at("items.0.is_starred") == "true"
+    expect ann.get("/items/{top}").json_at("is_starred") == "false"
+    expect ann.get("/changes?after={position}").int_at("changes.size") == 0
+
+    _ = bo.http.delete("/items/{top}/shares/{bo.id}")
+    expect bo.get("/starred").int_at("items.size") == 0
+    _ = ann.share(top, bo, "viewer")
+    expect bo.get("/starred").int_at("items.size") == 1
+    expect bo.http.delete("/items/{top}/star").status() == 204
+    expect bo.get("/starred").int_at("items.size") == 0
   })
 }

@@ -12,7 +12,6 @@ import ./accounts { Member, Paging }
 import ./consent
 import ./feed
 import ./ids { MemberId, ProposalId }
-import ./notices { Notices }
 import ./previews { Draft, RoleChange }
 import ./sharing { ShareRequest }
 import ./storage
@@ -166,7 +165,7 @@ fn ask(edit tx: Tx, id: ProposalId, member_ids: [MemberId]) {
   to_ask = member_ids.filter(member_id => not already_asked.has(member_id))
   parties = to_ask.map(member_id => Party { proposal_id: id, member_id, digest: none })
   _ = tx.insert_all(Parties.rows(), parties, "(proposal_id, member_id) do update set digest = null")
-  notify(edit tx, id, to_ask)
+  feed.tell(edit tx, to_ask, :proposal(id))
 }
 
 // Any party may, which is also how the requester cancels it, or an owner takes their word back.
@@ -178,11 +177,5 @@ fn decline(me: Member, edit tx: Tx, id: ProposalId) {
 fn close(edit tx: Tx, id: ProposalId, status: Status) {
   tx.must_change("update {Proposals.rows()} set status = {status} where id = {id}")
   party_ids = tx.all<MemberId>("select member_id from {Parties.rows()} where proposal_id = {id}")
-  notify(edit tx, id, party_ids)
-}
-
-fn notify(edit tx: Tx, id: ProposalId, member_ids: [MemberId]) {
-  var news = Notices()
-  for member_id in member_ids { news[member_id] = [:proposal(id)] }
-  feed.publish(edit tx, news)
+  feed.tell(edit tx, party_ids, :proposal(id))
 }

@@ -32,6 +32,7 @@ fn list_changes(me: Member, edit tx: Tx, since: Since) -> Changes {
   )
   node_ids = unread.notices.filter_map(notice => if notice is :node(id) { id } else { none })
   seen = items.view_of(edit tx, me, node_ids)
+  listed = Map.of(items.show_all(edit tx, seen, node_ids), shown => (shown.id, copy shown))
   remarks = Map.of(comments.show_all(edit tx, seen, node_ids), shown => (shown.id, copy shown))
   proposal_ids =
     unread.notices.filter_map(notice => if notice is :proposal(id) { id } else { none })
@@ -40,7 +41,7 @@ fn list_changes(me: Member, edit tx: Tx, since: Since) -> Changes {
   changes = unread.notices.map(notice => match notice {
     :folded(id, heir_id) => Entry.removed(Removed { id, merged_into: heir_id })
     :proposal(id) => :proposal(proposed.get(id) else panic("only its parties are told of it"))
-    :node(id) if seen.show_item(id) is some(shown) => :item(shown)
+    :node(id) if listed.get(id) is some(shown) => :item(shown)
     :node(id) if remarks.get(id) is some(shown) => :comment(shown)
     :node(id) => :removed(Removed { id, merged_into: none })
   })

@@ -94,9 +94,10 @@ pub data ShownItem is Json {
   content_id: Text?,
   owner_id: MemberId,
   role: Role,
+  is_starred: Bool,
 }
 
-pub fn View.show_item(self, id: NodeId) -> ShownItem? {
+pub fn View.show_item(self, id: NodeId, is_starred: Bool) -> ShownItem? {
   claim if result is some(shown) { shown.id == id and @sees(id) }
   claim if result is some(shown) and shown.parent_id is some(parent_id) { @sees(parent_id) }
 
@@ -110,5 +111,6 @@ pub fn View.show_item(self, id: NodeId) -> ShownItem? {
     content_id: node.content_id().map(content_id => copy content_id[..]),
     owner_id: node.owner_id,
     role: @role(id),
+    is_starred,
   }
 }

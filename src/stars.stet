@@ -1,0 +1,50 @@
+// Stars, which only their own member sees. One on an item that they can't see is kept, but hidden.
+import sql { Row }
+import server/db { Page, Tx }
+import server/http
+import server/tables
+import server/verbs { Verbs }
+import ./accounts { Member, Paging }
+import ./feed
+import ./ids { MemberId, NodeId }
+import ./items
+import ./storage { Listed }
+import ./views { ShownItem }
+
+pub fn add_routes(edit router: http.Router<Text>) {
+  router.change("PUT /items/:id/star", add_star)
+  router.change("DELETE /items/:id/star", remove_star)
+  router.query("GET /starred", list_starred)
+}
+
+type Stars {}
+Stars is tables.Shared { name = "star" }
+data Star is Row { member_id: MemberId, node_id: NodeId }
+
+fn of_member(member_id: MemberId) -> sql.Writable<Stars, sql.Everyone> {
+  Stars.rows().where("member_id = {member_id}")
+}
+
+fn add_star(me: Member, edit tx: Tx, id: NodeId) {
+  _ = items.view_of(edit tx, me, [id]).item(id, :viewer)
+  added = tx.insert_all(Stars.rows(), [Star { member_id: me.id, node_id: id }], "do nothing")
+  if added > 0 { feed.tell(edit tx, [me.id], :node(id)) }
+}
+
+fn remove_star(me: Member, edit tx: Tx, id: NodeId) {
+  _ = items.view_of(edit tx, me, [id]).item(id, :viewer)
+  removed = tx.execute_and_count("delete from {of_member(me.id)} where node_id = {id}")
+  if removed > 0 { feed.tell(edit tx, [me.id], :node(id)) }
+}
+
+pub fn among(edit tx: Tx, member_id: MemberId, node_ids: [NodeId]) -> Set<NodeId> {
+  Set.of(
+    tx.all<NodeId>("select node_id from {of_member(member_id)} where node_id = any({node_ids})")
+  )
+}
+
+fn list_starred(me: Member, edit tx: Tx, paging: Paging) -> Page<ShownItem> {
+  rows: sql.Rows<Listed> = "select node_id as id from {of_member(me.id)}"
+  page = tx.page<Listed>(rows, "id", paging.page())
+  items.show_page(edit tx, me, page)
+}

@@ -1,0 +1,142 @@
+import ./consent { AccessChange, Review }
+import ./samples { add, add_link, ann, bo, cy, dee }
+
+const source = NodeId(1)
+const target = NodeId(2)
+
+// Ann's source and Bo's target. A file is written "Art/logo.svg=content", after its folder "Art".
+fn two_folders(source_paths: [Str], target_paths: [Str]) -> Catalog {
+  var sample = samples.grown([])
+  for (top_id, paths) in [(source, source_paths), (target, target_paths)] {
+    owner_id = sample.node(top_id).owner_id
+    var folders = Map<Text, NodeId>()
+    for text in paths {
+      (path, content) = text.cut('=')
+      (first, last) = path.cut_last('/')
+      parent_id = if last is none { top_id } else { folders[first] }
+      name: Name = last else first
+      kind: catalog.Kind = if content is some(found) { :file(name, found) } else { :folder(name) }
+      folders[path] = add(edit sample, parent_id, owner_id, kind)
+    }
+  }
+
+  sample
+}
+
+fn paths_in(sample: Catalog, folder_id: NodeId) -> List<Text> {
+  var paths = List<Text>()
+  for id, node in sample.nodes {
+    if node.parent_id != folder_id { continue }
+    match node.kind {
+      :folder(name) => paths += [copy name[..]] + paths_in(sample, id).map(path => "{name}/{path}")
+      :file(name, content_id) => paths.push("{name}={content_id}")
+      :comment => {}
+    }
+  }
+
+  paths.sorted()
+}
+
+fn poured(source_paths: [Str], target_paths: [Str]) -> List<Text> {
+  paths_in(pour(two_folders(source_paths, target_paths), source, target).after, target)
+}
+
+expect poured([], []).is_empty()
+expect poured(["a=1", "Art", "Art/b=2"], []) == ["Art", "Art/b=2", "a=1"]
+
+test "subfolders pair by name at any depth, and keep the target's spelling" {
+  expect poured(["ART", "ART/x", "ART/x/a=1"], ["Art", "Art/X", "Art/X/b=2"])
+    == ["Art", "Art/X", "Art/X/a=1", "Art/X/b=2"]
+}
+
+test "files fold by content, within a pair of folders" {
+  expect poured(["A=1", "copy=1"], ["a=1"]) == ["a=1"]
+  expect poured(["a=1"], ["a=2", "b=1"]) == ["a=2", "b=1"]
+  expect poured(["a=1", "b=1"], []) == ["a=1", "b=1"]
+  expect poured(["a=1"], ["Art", "Art/a=1"]) == ["Art", "Art/a=1", "a=1"]
+}
+
+test "a true clash renames the source's item, and displaces nothing" {
+  expect poured(["A.txt=1"], ["a.txt=2"]) == ["A (2).txt=1", "a.txt=2"]
+  expect poured(["a.txt=1", "A (2).txt=3"], ["a.txt=2", "a (3).TXT=4"])
+    == ["A (2).txt=3", "a (3).TXT=4", "a (4).txt=1", "a.txt=2"]
+  expect poured(["v1.0", "v1.0/a=1", "b=2"], ["v1.0=3", "B"])
+    == ["B", "b (2)=2", "v1.0 (2)", "v1.0 (2)/a=1", "v1.0=3"]
+}
+
+test "a file folds into its namesake, or else the oldest copy" {
+  folds = pour(two_folders(["b=1", "c=1"], ["a=1", "B=1"]), source, target).folds
+  expect folds.heir(NodeId(3)) == NodeId(6) and folds.heir(NodeId(4)) == NodeId(5)
+}
+
+test "a folded file's own people keep it, and a folded folder's don't" {
+  var sample = two_folders(["a=1"], ["a=1"])
+  (folded, heir) = (NodeId(3), NodeId(4))
+  sample.shares[(source, cy)] = :editor
+  sample.shares[(folded, dee)] = :viewer
+  link = add_link(edit sample, folded)
+  remark = add(edit sample, folded, cy, :comment)
+
+  after = pour(sample, source, target).after
+  expect after.shares == Map.of_pairs([((heir, ann), Role.editor), ((heir, dee), :viewer)])
+  expect after.links[link].file_id == heir and after.node(remark).parent_id == heir
+}
+
+test "the check refuses a fold that would lose something" {
+  var sample = two_folders(["a=1"], ["a=2", "b=1"])
+  _ = add(edit sample, source, ann, :comment)
+  var folds = Folds.new()
+  folds.add(NodeId(3), NodeId(5))
+  expect loses_nothing(sample, folds)
+
+  (id, heir_id) = each((3, 4), (3, 2), (3, 3), (3, 99), (5, 3), (6, 2))
+  folds.add(NodeId(id), NodeId(heir_id))
+  expect not loses_nothing(sample, folds)
+}
+
+fn is_within(sample: Catalog, id: NodeId, folder_id: NodeId) -> Bool {
+  id == folder_id
+    or (sample.node(id).parent_id is some(parent_id) and is_within(sample, parent_id, folder_id))
+}
+
+test "any merge keeps the rules" (steps: List<samples.Step>, from: u8, into: u8) {
+  before = samples.grown(steps)
+  picked = (samples.pick_folder(before, from), samples.pick_folder(before, into))
+  are_nested = is_within(before, picked.0, picked.1) or is_within(before, picked.1, picked.0)
+  (from_id, into_id) = if are_nested { (source, target) } else { picked }
+  change = pour(before, from_id, into_id)
+  after = change.after
+
+  expect not after.nodes.has(from_id)
+  for id, node in before.nodes {
+    heir_id = change.folds.heir(id)
+    expect after.node(heir_id).content_id() == node.content_id()
+    if is_within(before, id, from_id) {
+      expect is_within(after, heir_id, into_id)
+    } else {
+      expect after.node(id) == node
+    }
+  }
+
+  for id, node in after.nodes {
+    expect after.nodes.all((other_id, other) => other_id == id or not samples.clash(node, other))
+    if node.kind is :folder(_) and node.parent_id is some(parent_id) {
+      expect node.owner_id == after.node(parent_id).owner_id
+    }
+  }
+
+  expect after.shares.all(((id, _), _) => after.nodes.has(id))
+
+  var expected = Set<AccessChange>()
+  for holder in samples.all_holders(before) {
+    for node_id, _ in before.nodes {
+      had = samples.model_role(before, node_id, holder)
+      has = samples.model_role(after, change.folds.heir(node_id), holder)
+      if had != has {
+        expected.add(AccessChange { holder, node_id, before: had, after: has })
+      }
+    }
+  }
+
+  expect Set.of(Review(change).access_changes) == expected
+}

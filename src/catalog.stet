@@ -58,6 +58,13 @@ pub fn Catalog.node(self, id: NodeId) -> read Node {
   @nodes.get(id) else panic("the node was loaded")
 }
 
+// A folder counts as being within itself.
+pub fn Catalog.is_within(self, id: NodeId, folder_id: NodeId) -> Bool {
+  var at = id
+  while at != folder_id { at = @node(at).parent_id else return false }
+  true
+}
+
 // Deletes a node and all that's inside it, with their shares and links.
 pub fn Catalog.delete(edit self, id: NodeId) {
   doomed = Set.of(@children().tree_of(id))

@@ -72,3 +72,14 @@ pub fn open_link(token: Str) -> Reply { anonymous().get("/open/{token}") }
 pub fn Person.star(self, item_id: Int) {
   expect @http.put("/items/{item_id}/star", "").status() == 204
 }
+
+pub fn Person.try_merge(self, source_id: Int, target_id: Int) -> Reply {
+  @http.post(
+    "/merges",
+    json.object().put("source_id", source_id).put("target_id", target_id).finish(),
+  )
+}
+
+pub fn Person.merge(self, source_id: Int, target_id: Int) -> Int {
+  @try_merge(source_id, target_id).int_at("id")
+}

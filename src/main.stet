@@ -13,6 +13,7 @@ import ./comments
 import ./database
 import ./items
 import ./links
+import ./merges
 import ./proposals
 import ./sharing
 import ./stars
@@ -27,6 +28,7 @@ fn add_routes(edit router: http.Router<Text>) {
   sharing.add_routes(edit router)
   links.add_routes(edit router)
   stars.add_routes(edit router)
+  merges.add_routes(edit router)
   router.health("/healthz", () => true)
 }
 

@@ -219,3 +219,107 @@ test "a star is its member's alone, and is hidden while its item is" {
     expect bo.get("/starred").int_at("items.size") == 0
   })
 }
+
+test "a merge is previewed, confirmed by each owner, and then told to each member" {
+  with_server(() => {
+    (ann, bo, cy) = (join("ann"), join("bo"), join("cy"))
+    (source, target) = (ann.folder(none, "Draft"), ann.folder(none, "Final"))
+    _ = (ann.share(source, bo, "editor"), ann.share(target, cy, "viewer"))
+    (old_art, art) = (ann.folder(source, "ART"), ann.folder(target, "Art"))
+    (old_logo, logo) = (ann.file(old_art, "old.svg", "c1"), ann.file(art, "logo.svg", "c1"))
+    (plan, _) = (ann.file(source, "Plan.txt", "c2"), ann.file(target, "plan.txt", "c3"))
+    remark = bo.comment(old_logo, "Too blue")
+    (folded_link, renamed_link) = (ann.link(old_logo), ann.link(plan))
+    ann.star(old_logo)
+    positions = [ann, bo, cy].map(person => person.get("/changes").int_at("next"))
+
+    id = ann.merge(source, target)
+    preview = ann.preview(id)
+    expect List.filled_by(preview.int_at("steps.size"), i => preview.json_at("steps.{i}")) == [
+      `{"action":"pair","id":1,"name":"Draft","into_id":2}`,
+      `{"action":"pair","id":3,"name":"ART","into_id":4}`,
+      `{"action":"fold","id":5,"name":"old.svg","into_id":6}`,
+      `{"action":"rename","id":7,"name":"Plan.txt","into_id":2,"new_name":"Plan (2).txt"}`,
+    ]
+    expect [0, 1, 2].map(i => preview.json_at("access.{i}")) == [
+      `{"member_id":2,"before":"editor","after":"no_access","folders":[1,3],"files":[5,7],"comments":[]}`,
+      `{"member_id":3,"before":"no_access","after":"viewer","folders":[1,3],"files":[5,7],"comments":[9]}`,
+      `{"link_id":1,"before":"no_access","after":"viewer","folders":[],"files":[6],"comments":[]}`,
+    ]
+    expect preview.int_at("access.size") == 3 and bo.preview(id).status() == 404
+
+    expect ann.confirm(id).json_at("waiting_for") == "[{bo.id}]"
+    expect ann.names_in(source) == ["ART", "Plan.txt"] and cy.role_on(plan) == "no_access"
+    expect bo.preview(id).json_at("steps") == "[]" and bo.preview(id).int_at("access.size") == 1
+    expect bo.confirm(id).text_at("status") == "applied"
+
+    expect ann.role_on(source) == "no_access"
+    expect cy.names_in(target) == ["Art", "Plan (2).txt", "plan.txt"]
+      and cy.names_in(art) == ["logo.svg"]
+    expect cy.get("/items/{logo}/comments").int_at("items.0.id") == remark
+    expect ann.get("/starred").int_at("items.0.id") == logo
+    expect open_link(folded_link).text_at("content_id") == "c1"
+    expect open_link(renamed_link).text_at("content_id") == "c2"
+
+    expect ann.get("/changes?after={positions[0]}")
+      .contains(`{"type":"removed","id":5,"merged_into":6}`)
+    told_bo = bo.get("/changes?after={positions[1]}")
+    expect told_bo.contains(`{"type":"removed","id":5}`) and not told_bo.contains("Plan (2).txt")
+    told_cy = cy.get("/changes?after={positions[2]}")
+    expect [0, 1].map(i => told_cy.int_at("changes.{i}.id")) == [plan, remark]
+    expect told_cy.int_at("changes.size") == 2
+  })
+}
+
+test "a merge needs an owner of one folder who edits the other, and both owners' word" {
+  with_server(() => {
+    (ann, bo, cy) = (join("ann"), join("bo"), join("cy"))
+    (source, target) = (ann.folder(none, "Draft"), bo.folder(none, "Final"))
+    art = ann.folder(source, "Art")
+    expect ann.try_merge(source, target).status() == 404
+    _ = bo.share(target, ann, "viewer")
+    expect ann.try_merge(source, target).status() == 403
+    _ = (
+      bo.share(target, ann, "editor"),
+      bo.share(target, cy, "editor"),
+      ann.share(source, cy, "editor"),
+    )
+    expect cy.try_merge(source, target).status() == 403
+    for (from, into) in [(source, source), (source, art), (art, source)] {
+      expect ann.try_merge(from, into).text_at("code") == "nested"
+    }
+
+    id = ann.merge(source, target)
+    expect ann.confirm(id).json_at("waiting_for") == "[{bo.id}]"
+    expect not bo.preview(id).contains("Art")
+    digest = bo.preview(id).text_at("digest")
+
+    _ = bo.http.delete("/items/{target}/shares/{ann.id}")
+    expect bo.confirm_digest(id, digest).text_at("code") == "lapsed"
+    _ = bo.share(target, ann, "editor")
+    expect bo.confirm(id).text_at("status") == "applied"
+    expect bo.role_on(art) == "owner" and ann.role_on(art) == "editor"
+  })
+}
+
+test "a confirmation doesn't cover someone who joins the target afterward" {
+  with_server(() => {
+    (ann, bo, cy, dee) = (join("ann"), join("bo"), join("cy"), join("dee"))
+    (source, target) = (ann.folder(none, "Draft"), ann.folder(none, "Final"))
+    _ = (ann.share(source, bo, "editor"), ann.share(target, cy, "viewer"))
+    secret = bo.file(source, "secret.txt", "c1")
+    id = ann.merge(source, target)
+    _ = ann.confirm(id)
+    seen_by_bo = bo.preview(id).text_at("digest")
+
+    _ = ann.share(target, dee, "viewer")
+    expect bo.confirm_digest(id, seen_by_bo).text_at("code") == "preview_changed"
+    position = ann.get("/changes").int_at("next")
+    expect bo.confirm(id).text_at("status") == "open" and dee.role_on(secret) == "no_access"
+    expect ann.get("/changes?after={position}").int_at("changes.0.id") == id
+
+    _ = ann.http.delete("/items/{target}/shares/{cy.id}")
+    expect ann.confirm(id).json_at("waiting_for") == "[{bo.id}]"
+    expect bo.confirm(id).text_at("status") == "applied" and dee.role_on(secret) == "viewer"
+  })
+}

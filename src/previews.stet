@@ -19,7 +19,12 @@ pub data RoleChange is Json {
   comments: List<NodeId> = [],
 }
 
-pub data Preview is Json { access: List<RoleChange> = [] }
+// A folder pairs and a file folds into the item `into_id`. Anything else moves into that folder
+// with all that's in it, and is renamed if it has to be.
+pub type Action = pair | fold | move | rename
+pub data Step is Json { action: Action, id: NodeId, name: Text, into_id: NodeId, new_name: Text? }
+
+pub data Preview is Json { steps: List<Step> = [], access: List<RoleChange> = [] }
 
 // A confirmation names its preview by this, so it doesn't count for any other outcome.
 pub fn Preview.digest(self) -> Text { codec.hex(sha256.sha256(json.encode(self))) }
@@ -52,7 +57,34 @@ pub fn Draft.new(take change: Change, deciders: Set<MemberId>) -> Draft {
 
   var previews = Map<MemberId, Preview>()
   for id, tally in tallies { previews[id] = Preview { access: tally.groups.values() } }
+
+  // A step tells what the target holds, so it's only shown to someone who sees both of its ends.
+  steps =
+    ids.oldest_first(review.change.before.nodes.keys()).filter_map(id => step_of(review.change, id))
+  for id, sight in sights {
+    previews.get_or_insert(id, Preview {}).steps =
+      steps.filter(step => sight.has(step.id) and sight.has(step.into_id))
+  }
+
   Draft { needed: deciders.union(review.owners_to_ask()), review, previews }
+}
+
+fn step_of(change: Change, id: NodeId) -> Step? {
+  was = change.before.node(id)
+  name = try was.name()
+  if change.folds.heirs.get(id) is some(into_id) {
+    action: Action = if was.kind is :folder(_) { :pair } else { :fold }
+    return Step { action, id, name, into_id, new_name: none }
+  }
+
+  now = change.after.node(id)
+  if now.parent_id == was.parent_id { return none }
+  (into_id, new_name) = (try now.parent_id, try now.name())
+  if new_name == name {
+    return Step { action: :move, id, name, into_id, new_name: none }
+  }
+
+  Step { action: :rename, id, name, into_id, new_name }
 }
 
 type Tally { groups: Map<(Holder, Role, Role), RoleChange> = Map() }

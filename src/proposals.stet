@@ -12,8 +12,10 @@ import ./accounts { Member, Paging }
 import ./consent
 import ./feed
 import ./ids { MemberId, ProposalId }
-import ./previews { Draft, RoleChange }
+import ./merges { MergeRequest }
+import ./previews { Draft, RoleChange, Step }
 import ./sharing { ShareRequest }
+import ./stars
 import ./storage
 
 pub fn add_routes(edit router: http.Router<Text>) {
@@ -24,7 +26,7 @@ pub fn add_routes(edit router: http.Router<Text>) {
   router.change("POST /proposals/:id/decline", decline)
 }
 
-pub type Request = share(ShareRequest)
+pub type Request = share(ShareRequest) | merge(MergeRequest)
 
 pub Request is Json {
   tag = :member("type")
@@ -78,13 +80,12 @@ fn find_open(edit tx: Tx, me: Member, id: ProposalId) -> Proposal {
 
 // The requester's right to ask is checked each time, so a proposal doesn't outlast it.
 fn draft_of(edit tx: Tx, proposal: Proposal) -> Draft {
-  drafted = match proposal.request.value {
+  match proposal.request.value {
     :share(request) => sharing.draft(edit tx, proposal.requester_id, request)
+    :merge(request) => merges.draft(edit tx, proposal.requester_id, request)
   } catch error.Error { status: 403 | 404, .. } {
     fail error.conflict("It's about something that its requester no longer has.", code: "lapsed")
   }
-
-  drafted
 }
 
 fn digests_of(edit tx: Tx, id: ProposalId) -> Map<MemberId, Text> {
@@ -97,7 +98,12 @@ fn shown_to(me: Member, proposal: Proposal, waiting_for: [MemberId]) -> List<Mem
   waiting_for.filter(id => id == me.id or proposal.requester_id == me.id)
 }
 
-data ShownPreview is Json { digest: Text, waiting_for: List<MemberId>, access: List<RoleChange> }
+data ShownPreview is Json {
+  digest: Text,
+  waiting_for: List<MemberId>,
+  steps: List<Step>,
+  access: List<RoleChange>,
+}
 
 fn show_preview(me: Member, edit tx: Tx, id: ProposalId) -> ShownPreview {
   proposal = find_open(edit tx, me, id)
@@ -107,6 +113,7 @@ fn show_preview(me: Member, edit tx: Tx, id: ProposalId) -> ShownPreview {
   ShownPreview {
     digest: preview.digest(),
     waiting_for: shown_to(me, proposal, waiting_for),
+    steps: preview.steps,
     access: preview.access,
   }
 }
@@ -152,6 +159,7 @@ pub fn confirm_draft(edit tx: Tx, me: Member, proposal: Proposal, take draft: Dr
   }
 
   approved = consent.approve(draft.review, confirmed_by) else panic("every owner has confirmed")
+  stars.carry_over(edit tx, approved.review.change)  // first, since saving deletes what's folded
   storage.save(edit tx, approved)
   close(edit tx, id, :applied)
   Progress { id, status: :applied, waiting_for: [] }

@@ -4,10 +4,13 @@ import server/db { Page, Tx }
 import server/http
 import server/tables
 import server/verbs { Verbs }
+import ./access { Access }
 import ./accounts { Member, Paging }
+import ./changes { Change }
 import ./feed
 import ./ids { MemberId, NodeId }
 import ./items
+import ./notices { Notice, Notices }
 import ./storage { Listed }
 import ./views { ShownItem }
 
@@ -35,6 +38,28 @@ fn remove_star(me: Member, edit tx: Tx, id: NodeId) {
   _ = items.view_of(edit tx, me, [id]).item(id, :viewer)
   removed = tx.execute_and_count("delete from {of_member(me.id)} where node_id = {id}")
   if removed > 0 { feed.tell(edit tx, [me.id], :node(id)) }
+}
+
+// Copies each star on an item that's folded away to its heir.
+pub fn carry_over(edit tx: Tx, change: Change) {
+  if change.folds.heirs.is_empty() { return }
+  folded_ids = change.folds.heirs.keys()
+  found = tx.all<Star>("select * from {Stars.rows()} where node_id = any({folded_ids})")
+  carried =
+    Set.of(found.map(star => Star { ..star, node_id: change.folds.heir(star.node_id) })).keys()
+  _ = tx.insert_all(Stars.rows(), carried, "do nothing")
+
+  after = Access(change.after)
+  var news = Notices()
+  for member_id, own in carried.group_by(star => star.member_id) {
+    roles = after.roles_of(:member(member_id))
+    seen = own.filter(star => roles.has(star.node_id))
+    if not seen.is_empty() {
+      news[member_id] = seen.map(star => Notice.node(star.node_id))
+    }
+  }
+
+  feed.publish(edit tx, news)
 }
 
 pub fn among(edit tx: Tx, member_id: MemberId, node_ids: [NodeId]) -> Set<NodeId> {

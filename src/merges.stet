@@ -1,0 +1,44 @@
+// Asking for a merge. The proposal's routes then preview it and confirm it.
+import error
+import json { Json }
+import server/db { Tx }
+import server/http { Created }
+import server/verbs { Verbs }
+import ./accounts { Member }
+import ./ids { Added, MemberId, NodeId, ProposalId }
+import ./pour
+import ./previews { Draft }
+import ./proposals
+import ./storage
+import ./views { View }
+
+pub fn add_routes(edit router: http.Router<Text>) { router.change("POST /merges", propose) }
+
+pub data MergeRequest is Json { source_id: NodeId, target_id: NodeId }
+
+fn propose(me: Member, edit tx: Tx, request: MergeRequest) -> Created<Added<ProposalId>> {
+  _ = folder_owners(edit tx, me.id, request)
+  Created(Added { id: proposals.open(edit tx, me, :merge(request)).id })
+}
+
+pub fn draft(edit tx: Tx, requester_id: MemberId, request: MergeRequest) -> Draft {
+  deciders = folder_owners(edit tx, requester_id, request)
+  before = storage.load_trees(edit tx, [request.source_id, request.target_id])
+  Draft(pour.pour(before, request.source_id, request.target_id), deciders)
+}
+
+// Fails unless the requester may ask for this merge.
+fn folder_owners(edit tx: Tx, requester_id: MemberId, request: MergeRequest) -> Set<MemberId> {
+  folder_ids = [request.source_id, request.target_id]
+  seen = View(storage.load(edit tx, folder_ids), requester_id)
+  var owners = Set<MemberId>()
+  for id in folder_ids { owners.add(seen.folder(id, :editor).owner_id) }
+  if not owners.has(requester_id) { fail error.forbidden("You have to own one of the folders.") }
+
+  if seen.catalog.is_within(request.source_id, request.target_id)
+      or seen.catalog.is_within(request.target_id, request.source_id) {
+    fail error.conflict("One folder is the other, or is inside it.", code: "nested")
+  }
+
+  owners
+}

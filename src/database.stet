@@ -114,5 +114,13 @@ pub Migrations is db.Schema {
         create index star_by_node on star (node_id)
         """,
     ),
+    db.step(
+      "create_tree",
+      """
+        create table tree (
+          id bigint primary key references node on delete cascade,
+          size bigint not null check (size > 0))
+        """,
+    ),
   ]
 }

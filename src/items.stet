@@ -9,6 +9,7 @@ import ./catalog { Catalog, ContentId, Node }
 import ./changes { Change }
 import ./ids { Added, NodeId }
 import ./names { Name }
+import ./quotas
 import ./stars
 import ./storage { Listed }
 import ./views { ShownItem, View }
@@ -34,6 +35,10 @@ data NewFolder is Json { parent_id: NodeId?, name: Name }
 // what others put in a folder that they once made.
 fn add_folder(me: Member, edit tx: Tx, new: NewFolder) -> Created<Added<NodeId>> {
   parent_id = new.parent_id else {
+    if storage.count_top_folders(edit tx, me.id) >= quotas.max_top_folders {
+      fail quotas.exceeded("You have too many top folders.")
+    }
+
     node = Node { parent_id: none, owner_id: me.id, kind: :folder(new.name) }
     return add_node(edit tx, me, Catalog {}, node)
   }

@@ -1,7 +1,8 @@
 // These tests run the real server beside an empty database, on a simulated network and clock.
 import keys { FakeKeys }
+import sql
 import tasks
-import server/db { Schema }
+import server/db { Db, Schema }
 import server/scenarios { anonymous }
 import server/test_db
 import ./clients { admin, admin_token, join, open_link }
@@ -321,5 +322,53 @@ test "a confirmation doesn't cover someone who joins the target afterward" {
     _ = ann.http.delete("/items/{target}/shares/{cy.id}")
     expect ann.confirm(id).json_at("waiting_for") == "[{bo.id}]"
     expect bo.confirm(id).text_at("status") == "applied" and dee.role_on(secret) == "viewer"
+  })
+}
+
+// Sends a statement straight to the scene's database.
+fn force(statement: sql.Statement) -> Int {
+  with db.Pool = db.new_pool(), Db = test_db.of_scene() { db.execute(statement) }
+}
+
+test "a full tree refuses to grow, even by a merge, until there's room" {
+  with_server(() => {
+    ann = join("ann")
+    (source, target) = (ann.folder(none, "Draft"), ann.folder(none, "Final"))
+    _ = ann.file(source, "a", "c1")
+    _ = force("update tree set size = 49999 where id = {target}")
+    last = ann.file(target, "b", "c2")
+    expect ann.try_file(target, "c", "c3").text_at("code") == "over_quota"
+
+    id = ann.merge(source, target)
+    expect ann.preview(id).text_at("code") == "over_quota"
+    _ = ann.http.delete("/items/{last}")
+    expect ann.confirm(id).text_at("status") == "applied"
+    expect test_db.rows("select size from tree") == [[some("50000")]]
+  })
+}
+
+test "links, proposals and top folders have their quotas" {
+  with_server(() => {
+    (ann, bo) = (join("ann"), join("bo"))
+    (source, target) = (ann.folder(none, "Draft"), ann.folder(none, "Final"))
+    file = ann.file(source, "a", "c1")
+    _ = force(
+      "insert into link select nextval('link_ids'), {file}, {ann.id} from generate_series(1, 99)"
+    )
+    _ = ann.link(file)
+    expect ann.share(source, bo, "viewer").text_at("code") == "over_quota"
+
+    _ = force(
+      "insert into proposal (requester_id, request, status) select {ann.id}, '', 'open' from generate_series(1, 99)"
+    )
+    _ = ann.merge(source, target)
+    expect ann.try_merge(source, target).text_at("code") == "over_quota"
+
+    _ = force("""
+      insert into node (id, owner_id, kind, name, name_key)
+      select nextval('node_ids'), {ann.id}, 'folder', 'a', 'a' from generate_series(1, 997)
+      """)
+    _ = ann.folder(none, "Last")
+    expect ann.http.post("/folders", `{"name":"More"}`).text_at("code") == "over_quota"
   })
 }

@@ -9,6 +9,7 @@ import ./ids { Added, MemberId, NodeId, ProposalId }
 import ./pour
 import ./previews { Draft }
 import ./proposals
+import ./quotas
 import ./storage
 import ./views { View }
 
@@ -24,7 +25,9 @@ fn propose(me: Member, edit tx: Tx, request: MergeRequest) -> Created<Added<Prop
 pub fn draft(edit tx: Tx, requester_id: MemberId, request: MergeRequest) -> Draft {
   deciders = folder_owners(edit tx, requester_id, request)
   before = storage.load_trees(edit tx, [request.source_id, request.target_id])
-  Draft(pour.pour(before, request.source_id, request.target_id), deciders)
+  change = pour.pour(before, request.source_id, request.target_id)
+  _ = quotas.check(edit tx, change)
+  Draft(change, deciders)
 }
 
 // Fails unless the requester may ask for this merge.

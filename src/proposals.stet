@@ -14,6 +14,7 @@ import ./feed
 import ./ids { MemberId, ProposalId }
 import ./merges { MergeRequest }
 import ./previews { Draft, RoleChange, Step }
+import ./quotas
 import ./sharing { ShareRequest }
 import ./stars
 import ./storage
@@ -120,6 +121,13 @@ fn show_preview(me: Member, edit tx: Tx, id: ProposalId) -> ShownPreview {
 
 // Nobody else hears of it until the requester has confirmed it.
 pub fn open(edit tx: Tx, me: Member, request: Request) -> Proposal {
+  pending = tx.one<Int>(
+    "select count(*) from {Proposals.rows()} where requester_id = {me.id} and status = 'open'"
+  )
+  if row.required(pending) >= quotas.max_open_proposals {
+    fail quotas.exceeded("You have too many open proposals. Decline some.")
+  }
+
   proposal = row.required(tx.execute_one<Proposal>("""
     insert into {Proposals.rows()} (requester_id, request, status)
     values ({me.id}, {json.AsText(request)}, 'open') returning *

@@ -12,6 +12,7 @@ import ./ids { MemberId, NodeId }
 import ./items
 import ./previews { Draft }
 import ./proposals { Progress }
+import ./quotas
 import ./storage
 import ./views { ShownItem, View }
 
@@ -47,6 +48,7 @@ pub fn draft(edit tx: Tx, requester_id: MemberId, request: ShareRequest) -> Draf
 
   before = storage.load_trees(edit tx, [request.item_id])
   change = Change(before, after => after.shares[(request.item_id, request.member_id)] = role)
+  _ = quotas.check(edit tx, change)
   Draft(change, deciders: Set.of([requester_id]))
 }
 

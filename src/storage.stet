@@ -12,6 +12,7 @@ import ./feed
 import ./ids { LinkId, MemberId, NodeId }
 import ./names { Name }
 import ./notices
+import ./quotas
 
 type Nodes {}
 Nodes is tables.Shared { name = "node" }
@@ -116,6 +117,14 @@ pub fn top_folders(edit tx: Tx, owner_id: MemberId, wanted: PageRequest) -> Page
   tx.page<Listed>(Nodes.rows().where("owner_id = {owner_id} and parent_id is null"), "id", wanted)
 }
 
+pub fn count_top_folders(edit tx: Tx, owner_id: MemberId) -> Int {
+  row.required(
+    tx.one<Int>(
+      "select count(*) from {Nodes.rows()} where owner_id = {owner_id} and parent_id is null"
+    )
+  )
+}
+
 pub fn shared_with(edit tx: Tx, member_id: MemberId, wanted: PageRequest) -> Page<Listed> {
   rows: sql.Rows<Listed> = "select node_id as id from {Shares.rows()} where member_id = {member_id}"
   tx.page<Listed>(rows, "id", wanted)
@@ -150,6 +159,7 @@ pub fn save_for(edit tx: Tx, member_id: MemberId, take change: Change) {
 
 pub fn save(edit tx: Tx, approved: Approved) {
   (before, after) = (approved.review.change.before, approved.review.change.after)
+  trees = quotas.check(edit tx, approved.review.change)
   nodes = written(before.nodes, after.nodes).map(id => NodeRow(id, after.node(id)))
   _ = tx.insert_all(Nodes.rows(), nodes, on_conflict: """
     (id) do update set parent_id = excluded.parent_id, owner_id = excluded.owner_id,
@@ -164,6 +174,7 @@ pub fn save(edit tx: Tx, approved: Approved) {
     tx.execute("delete from {Nodes.rows()} where id = any({gone})")
   }
 
+  quotas.save(edit tx, trees)
   feed.publish(edit tx, notices.of_change(approved.review.change))
 }
 

@@ -77,6 +77,9 @@ fn list_members(_: SignedIn<Text>, edit tx: Tx, paging: Paging) -> Page<Colleagu
   tx.page<Colleague>(Accounts.rows(), "id", paging.page())
 }
 
+// Has a member's requests take turns, so that two can't both take the last of a quota.
+pub fn lock(edit tx: Tx, id: MemberId) { _ = tx.find_for_update<Colleague>(Accounts.rows(), id) }
+
 pub fn exists(edit tx: Tx, id: MemberId) -> Bool {
   tx.find<Colleague>(Accounts.rows(), id) is not none
 }

@@ -27,7 +27,7 @@ type CommentText = Text where 1 <= it.char_count() <= 10_000
 data NewComment is Json { text: CommentText }
 
 fn add_comment(me: Member, edit tx: Tx, id: NodeId, new: NewComment) -> Created<Added<NodeId>> {
-  seen = items.view_of(edit tx, me, [id])
+  seen = items.view_to_change(edit tx, me, id)
   _ = seen.item(id, :viewer)
   comment_id = storage.new_node_id(edit tx)
   node = Node { parent_id: id, owner_id: me.id, kind: :comment }
@@ -57,7 +57,7 @@ fn show_comment(me: Member, edit tx: Tx, id: NodeId) -> ShownComment {
 }
 
 fn delete_comment(me: Member, edit tx: Tx, id: NodeId) {
-  seen = items.view_of(edit tx, me, [id])
+  seen = items.view_to_change(edit tx, me, id)
   if not seen.sees(id) or seen.catalog.node(id).kind is not :comment { fail error.not_found() }
   items.delete_node(edit tx, seen, id)
 }

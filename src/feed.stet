@@ -7,7 +7,7 @@ import server/tables
 import ./ids { MemberId }
 import ./notices { Notice, Notices }
 
-// Two transactions that add to one feed both write its row here, so positions are committed in
+// Two transactions that add to one feed both lock its row here, so positions are committed in
 // order, and a reader can't pass one that has yet to appear.
 type Feeds {}
 Feeds is tables.Shared { name = "feed" }
@@ -23,25 +23,29 @@ const batch_size = 250
 // This is at least a batch, so that a page always makes progress.
 const page_size = 2 * batch_size
 
+// It locks the members' feeds, so a transaction should call it once, at its end.
 pub fn publish(edit tx: Tx, news: Notices) {
   if news.is_empty() { return }
   member_ids = news.keys().sorted_by(id => Int(id))
-  stored = tx.all<Feed>("select * from {Feeds.rows()} where member_id = any({member_ids})")
-  positions = Map.of(stored, each_feed => (each_feed.member_id, each_feed.position))
+  growth = member_ids.map(member_id => Feed { member_id, position: news[member_id].size })
+  _ = tx.insert_all(
+    Feeds.rows(),
+    growth,
+    "(member_id) do update set position = feed.position + excluded.position",
+  )
 
-  var feeds = List<Feed>(), batches = List<Batch>()
-  for member_id in member_ids {
-    var position = positions.get(member_id) else 0
+  var batches = List<Batch>()
+  for grown in tx.all<Feed>("select * from {Feeds.rows()} where member_id = any({member_ids})") {
+    member_id = grown.member_id
+    var position = grown.position - news[member_id].size
     for chunk in news[member_id].chunks(batch_size) {
       position += chunk.size
       batches.push(Batch { member_id, position, notices: json.AsText(copy chunk) })
     }
-
-    feeds.push(Feed { member_id, position })
   }
 
-  _ = tx.insert_all(Feeds.rows(), feeds, "(member_id) do update set position = excluded.position")
-  _ = tx.insert_all(Batches.rows(), batches)
+  // A thousand at a time, so that other requests get their turns.
+  for some_batches in batches.chunks(1_000) { _ = tx.insert_all(Batches.rows(), some_batches) }
 }
 
 pub fn tell(edit tx: Tx, member_ids: [MemberId], notice: Notice) {

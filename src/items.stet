@@ -22,11 +22,17 @@ pub fn add_routes(edit router: http.Router<Text>) {
   router.query("GET /items/:id/children", list_children)
   router.change("PUT /items/:id/name", rename)
   router.change("PUT /items/:id/content", replace_content)
-  router.change("DELETE /items/:id", delete_item)
+  router.with(quotas.whole_trees, group => group.change("DELETE /items/:id", delete_item))
 }
 
 pub fn view_of(edit tx: Tx, me: Member, node_ids: [NodeId]) -> View {
   View(storage.load(edit tx, node_ids), me.id)
+}
+
+// Locks the node's tree first, so that what the view shows is still true at the commit.
+pub fn view_to_change(edit tx: Tx, me: Member, id: NodeId) -> View {
+  storage.lock(edit tx, [id])
+  view_of(edit tx, me, [id])
 }
 
 data NewFolder is Json { parent_id: NodeId?, name: Name }
@@ -35,7 +41,7 @@ data NewFolder is Json { parent_id: NodeId?, name: Name }
 // what others put in a folder that they once made.
 fn add_folder(me: Member, edit tx: Tx, new: NewFolder) -> Created<Added<NodeId>> {
   parent_id = new.parent_id else {
-    if storage.count_top_folders(edit tx, me.id) >= quotas.max_top_folders {
+    if storage.lock_top_folders(edit tx, me.id) >= quotas.max_top_folders {
       fail quotas.exceeded("You have too many top folders.")
     }
 
@@ -43,7 +49,7 @@ fn add_folder(me: Member, edit tx: Tx, new: NewFolder) -> Created<Added<NodeId>>
     return add_node(edit tx, me, Catalog {}, node)
   }
 
-  seen = view_of(edit tx, me, [parent_id])
+  seen = view_to_change(edit tx, me, parent_id)
   owner_id = seen.folder(parent_id, :editor).owner_id
   add_node(edit tx, me, seen.catalog, Node { parent_id, owner_id, kind: :folder(new.name) })
 }
@@ -51,7 +57,7 @@ fn add_folder(me: Member, edit tx: Tx, new: NewFolder) -> Created<Added<NodeId>>
 data NewFile is Json { parent_id: NodeId, name: Name, content_id: ContentId }
 
 fn add_file(me: Member, edit tx: Tx, new: NewFile) -> Created<Added<NodeId>> {
-  seen = view_of(edit tx, me, [new.parent_id])
+  seen = view_to_change(edit tx, me, new.parent_id)
   _ = seen.folder(new.parent_id, :editor)
   node = Node { parent_id: new.parent_id, owner_id: me.id, kind: :file(new.name, new.content_id) }
   add_node(edit tx, me, seen.catalog, node)
@@ -75,7 +81,7 @@ fn check_name_is_free(edit tx: Tx, id: NodeId, node: Node) {
 data NewName is Json { name: Name }
 
 fn rename(me: Member, edit tx: Tx, id: NodeId, new: NewName) {
-  seen = view_of(edit tx, me, [id])
+  seen = view_to_change(edit tx, me, id)
   var node = seen.item(id, :viewer)
   if not seen.may_rename(id) {
     fail error.forbidden("Only an editor of its folder can rename it.")
@@ -90,7 +96,7 @@ fn rename(me: Member, edit tx: Tx, id: NodeId, new: NewName) {
 data NewContent is Json { content_id: ContentId, replaces: ContentId }
 
 fn replace_content(me: Member, edit tx: Tx, id: NodeId, new: NewContent) {
-  seen = view_of(edit tx, me, [id])
+  seen = view_to_change(edit tx, me, id)
   (name, content_id) = seen.file(id, :editor)
   if content_id != new.replaces {
     fail error.conflict("The file has other content by now.", code: "content_changed")
@@ -101,7 +107,7 @@ fn replace_content(me: Member, edit tx: Tx, id: NodeId, new: NewContent) {
 }
 
 fn delete_item(me: Member, edit tx: Tx, id: NodeId) {
-  seen = view_of(edit tx, me, [id])
+  seen = view_to_change(edit tx, me, id)
   _ = seen.item(id, :viewer)
   delete_node(edit tx, seen, id)
 }

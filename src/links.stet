@@ -27,7 +27,7 @@ type Tokens {}
 Tokens is tables.Shared { name = "link_token" }
 
 fn add_link(me: Member, edit tx: Tx, id: NodeId) -> http.Response {
-  seen = items.view_of(edit tx, me, [id])
+  seen = items.view_to_change(edit tx, me, id)
   _ = seen.file(id, :owner)
   link_id = storage.new_link_id(edit tx)
   link = Link { file_id: id, creator_id: me.id }
@@ -55,12 +55,20 @@ fn list_links(me: Member, edit tx: Tx, id: NodeId) -> List<ShownLink> {
 }
 
 fn delete_link(me: Member, edit tx: Tx, id: LinkId) {
-  file_id = error.found(storage.file_of_link(edit tx, id))
-  seen = items.view_of(edit tx, me, [file_id])
+  seen = view_with_link(edit tx, me, id)
   if not may_manage(seen, seen.catalog.links[id]) { fail error.not_found() }
   storage.save_for(edit tx, me.id, Change(seen.catalog, after => {
     _ = after.links.swap_remove(id)
   }))
+}
+
+// A merge may move the link to another file while this waits for its lock.
+fn view_with_link(edit tx: Tx, me: Member, id: LinkId) -> View {
+  loop {
+    file_id = error.found(storage.file_of_link(edit tx, id))
+    seen = items.view_to_change(edit tx, me, file_id)
+    if seen.catalog.links.has(id) { return seen }
+  }
 }
 
 data OpenedFile is Json { name: Text, content_id: Text }
@@ -69,7 +77,7 @@ fn open_link(_: Anyone, edit tx: Tx, token: Str) -> OpenedFile {
   hash = sha256.sha256(token)
   link_id = error.found(tx.one<LinkId>("select id from {Tokens.rows()} where hash = {hash}"))
   file_id = storage.file_of_link(edit tx, link_id) else panic("a token is deleted with its link")
-  loaded = storage.load(edit tx, [file_id])
-  :file(name, content_id) = loaded.node(file_id).kind else panic("a link is to a file")
+  some(:file(name, content_id)) =
+    storage.find_node(edit tx, file_id)?.kind else panic("a link is to a file")
   OpenedFile { name, content_id }
 }

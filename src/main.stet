@@ -17,7 +17,14 @@ import ./merges
 import ./proposals
 import ./sharing
 import ./stars
+import ./storage
 import ./sync
+
+// No route saves without having taken a lock in the same transaction. A new top folder has no tree
+// yet, so it locks its owner's list of them.
+claim before storage.save(_, _, _) inside db.change {
+  (storage.lock returned _) or (storage.lock_top_folders returned _)
+}
 
 fn add_routes(edit router: http.Router<Text>) {
   accounts.add_routes(edit router)
@@ -42,14 +49,16 @@ fn main() {
     fail config.invalid("ADMIN_TOKEN", "it's under 16 bytes, so it could be guessed")
   }
 
-  http_config = http.Config { max_body: 65_536, staff_role: accounts.admin_rank }
+  // The body has room for the longest comment, and the CPU time for a walk up the deepest tree.
+  http_config = http.Config { max_body: 131_072, staff_role: accounts.admin_rank, cpu: 5s }
 
   // Check the settings first, since a migration can't be undone.
   http_config.validate(host)
 
-  // Transactions behave as if they ran one at a time, across all copies of the server. So what a
-  // handler has checked is still true when it commits.
-  var opened = db.open_from_settings(db.all_serializable())
+  // Writes take turns by locking their trees. Were transactions serializable instead, a large merge
+  // would conflict with its members' small writes elsewhere, and lose to them every time.
+  var opened = db.open_from_settings(db.all_read_committed())
+  opened.idle_transaction_timeout = 60s  // A large merge is worked out between two statements.
   opened.migrate<database.Migrations>()
 
   // Up to four cores serve requests. They share what's created above, and the database's

@@ -11,7 +11,7 @@ import server/verbs { Verbs }
 import ./accounts { Member, Paging }
 import ./consent
 import ./feed
-import ./ids { MemberId, ProposalId }
+import ./ids { MemberId, NodeId, ProposalId }
 import ./merges { MergeRequest }
 import ./previews { Draft, RoleChange, Step }
 import ./quotas
@@ -22,9 +22,11 @@ import ./storage
 pub fn add_routes(edit router: http.Router<Text>) {
   router.query("GET /proposals", list_proposals)
   router.query("GET /proposals/:id", show_proposal)
-  router.query("GET /proposals/:id/preview", show_preview)
-  router.change("POST /proposals/:id/confirm", confirm)
   router.change("POST /proposals/:id/decline", decline)
+  router.with(quotas.whole_trees, group => {
+    group.query("GET /proposals/:id/preview", show_preview)
+    group.change("POST /proposals/:id/confirm", confirm)
+  })
 }
 
 pub type Request = share(ShareRequest) | merge(MergeRequest)
@@ -32,6 +34,13 @@ pub type Request = share(ShareRequest) | merge(MergeRequest)
 pub Request is Json {
   tag = :member("type")
   is_saved = true
+}
+
+fn Request.item_ids(self) -> List<NodeId> {
+  match self {
+    :share(request) => [request.item_id]
+    :merge(request) => [request.source_id, request.target_id]
+  }
 }
 
 pub type Status = open | applied | declined
@@ -53,9 +62,9 @@ type Parties {}
 Parties is tables.Shared { name = "party" }
 data Party is Row { proposal_id: ProposalId, member_id: MemberId, digest: Text? }
 
-fn known_to(me: Member) -> sql.Rows<Proposals> {
+fn known_to(me: Member) -> sql.Writable<Proposals, sql.Everyone> {
   mine = Parties.rows().where("member_id = {me.id}").read_only()
-  Proposals.rows().where("id in (select party.proposal_id from {mine})").read_only()
+  Proposals.rows().where("id in (select party.proposal_id from {mine})")
 }
 
 pub fn find_all(edit tx: Tx, me: Member, proposal_ids: [ProposalId]) -> List<Proposal> {
@@ -70,13 +79,17 @@ fn show_proposal(me: Member, edit tx: Tx, id: ProposalId) -> Proposal {
   error.found(tx.find<Proposal>(known_to(me), id))
 }
 
-fn find_open(edit tx: Tx, me: Member, id: ProposalId) -> Proposal {
-  proposal = show_proposal(me, edit tx, id)
+fn still_open(take found: Proposal?) -> Proposal {
+  proposal = error.found(found)
   if proposal.status != :open {
     fail error.conflict("It has already been applied or declined.", code: "closed")
   }
 
   proposal
+}
+
+fn lock_open(edit tx: Tx, me: Member, id: ProposalId) -> Proposal {
+  still_open(tx.find_for_update<Proposal>(known_to(me), id))
 }
 
 // The requester's right to ask is checked each time, so a proposal doesn't outlast it.
@@ -107,12 +120,12 @@ data ShownPreview is Json {
 }
 
 fn show_preview(me: Member, edit tx: Tx, id: ProposalId) -> ShownPreview {
-  proposal = find_open(edit tx, me, id)
+  proposal = still_open(tx.find<Proposal>(known_to(me), id))
   draft = draft_of(edit tx, proposal)
   waiting_for = draft.waiting_for(draft.confirmed_by(digests_of(edit tx, id)))
   preview = draft.preview_for(me.id)
   ShownPreview {
-    digest: preview.digest(),
+    digest: draft.digest_for(me.id),
     waiting_for: shown_to(me, proposal, waiting_for),
     steps: preview.steps,
     access: preview.access,
@@ -121,6 +134,7 @@ fn show_preview(me: Member, edit tx: Tx, id: ProposalId) -> ShownPreview {
 
 // Nobody else hears of it until the requester has confirmed it.
 pub fn open(edit tx: Tx, me: Member, request: Request) -> Proposal {
+  accounts.lock(edit tx, me.id)
   pending = tx.one<Int>(
     "select count(*) from {Proposals.rows()} where requester_id = {me.id} and status = 'open'"
   )
@@ -142,7 +156,8 @@ type Digest = Text where it.size == 64
 data Confirmation is Json { digest: Digest }
 
 fn confirm(me: Member, edit tx: Tx, id: ProposalId, sent: Confirmation) -> Progress {
-  proposal = find_open(edit tx, me, id)
+  proposal = lock_open(edit tx, me, id)
+  storage.lock(edit tx, proposal.request.value.item_ids())
   draft = draft_of(edit tx, proposal)
   if sent.digest != draft.digest_for(me.id) {
     fail error.conflict("The preview has changed. Read it again.", code: "preview_changed")
@@ -167,9 +182,14 @@ pub fn confirm_draft(edit tx: Tx, me: Member, proposal: Proposal, take draft: Dr
   }
 
   approved = consent.approve(draft.review, confirmed_by) else panic("every owner has confirmed")
-  stars.carry_over(edit tx, approved.review.change)  // first, since saving deletes what's folded
-  storage.save(edit tx, approved)
-  close(edit tx, id, :applied)
+
+  // The stars go first, since saving deletes the items that they're on.
+  var news = stars.carry_over(edit tx, approved.review.change)
+  for party_id in close(edit tx, id, :applied) {
+    news.get_or_insert(party_id, []).push(:proposal(id))
+  }
+
+  storage.save(edit tx, approved, news)
   Progress { id, status: :applied, waiting_for: [] }
 }
 
@@ -186,12 +206,13 @@ fn ask(edit tx: Tx, id: ProposalId, member_ids: [MemberId]) {
 
 // Any party may, which is also how the requester cancels it, or an owner takes their word back.
 fn decline(me: Member, edit tx: Tx, id: ProposalId) {
-  _ = find_open(edit tx, me, id)
-  close(edit tx, id, :declined)
+  _ = lock_open(edit tx, me, id)
+  party_ids = close(edit tx, id, :declined)
+  feed.tell(edit tx, party_ids, :proposal(id))
 }
 
-fn close(edit tx: Tx, id: ProposalId, status: Status) {
+// Returns the parties, who are to be told.
+fn close(edit tx: Tx, id: ProposalId, status: Status) -> List<MemberId> {
   tx.must_change("update {Proposals.rows()} set status = {status} where id = {id}")
-  party_ids = tx.all<MemberId>("select member_id from {Parties.rows()} where proposal_id = {id}")
-  feed.tell(edit tx, party_ids, :proposal(id))
+  tx.all<MemberId>("select member_id from {Parties.rows()} where proposal_id = {id}")
 }

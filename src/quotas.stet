@@ -3,6 +3,7 @@
 import error
 import sql { Row }
 import server/db { Tx }
+import server/http
 import server/tables
 import ./catalog { Catalog }
 import ./changes { Change }
@@ -17,6 +18,9 @@ const max_grants = 100
 // For each member.
 pub const max_top_folders = 1_000
 pub const max_open_proposals = 100
+
+// For the routes that load whole trees. The largest merge takes about 10 s and 700 MB.
+pub const whole_trees = http.Options { cpu: 60s, memory: 2 << 30, time_limit: 3m }
 
 pub fn exceeded(reason: error.Sentence) -> error.Error {
   error.conflict(reason, code: "over_quota")

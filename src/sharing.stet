@@ -17,10 +17,12 @@ import ./storage
 import ./views { ShownItem, View }
 
 pub fn add_routes(edit router: http.Router<Text>) {
-  router.change("POST /items/:id/shares", share)
-  router.change("DELETE /items/:id/shares/:member_id", end_share)
   router.query("GET /items/:id/members", list_members)
   router.query("GET /shared", list_shared)
+  router.with(quotas.whole_trees, group => {
+    group.change("POST /items/:id/shares", share)
+    group.change("DELETE /items/:id/shares/:member_id", end_share)
+  })
 }
 
 pub type SharedRole = viewer | editor
@@ -30,6 +32,7 @@ pub data ShareRequest { item_id: NodeId, member_id: MemberId, role: SharedRole }
 // Asking is the requester's confirmation, so it applies at once if all that it opens is theirs.
 fn share(me: Member, edit tx: Tx, id: NodeId, new: NewShare) -> Created<Progress> {
   request = ShareRequest { item_id: id, member_id: new.member_id, role: new.role }
+  storage.lock(edit tx, [id])
   drafted = draft(edit tx, me.id, request)
   proposal = proposals.open(edit tx, me, :share(request))
   Created(proposals.confirm_draft(edit tx, me, proposal, drafted))
@@ -53,7 +56,7 @@ pub fn draft(edit tx: Tx, requester_id: MemberId, request: ShareRequest) -> Draf
 }
 
 fn end_share(me: Member, edit tx: Tx, id: NodeId, member_id: MemberId) {
-  seen = items.view_of(edit tx, me, [id])
+  seen = items.view_to_change(edit tx, me, id)
   _ = seen.item(id, :viewer)
   if member_id != me.id and not seen.may_delete(id) {
     fail error.forbidden("Only someone who could delete it can end another member's share.")

@@ -29,20 +29,20 @@ fn of_member(member_id: MemberId) -> sql.Writable<Stars, sql.Everyone> {
 }
 
 fn add_star(me: Member, edit tx: Tx, id: NodeId) {
-  _ = items.view_of(edit tx, me, [id]).item(id, :viewer)
+  _ = items.view_to_change(edit tx, me, id).item(id, :viewer)
   added = tx.insert_all(Stars.rows(), [Star { member_id: me.id, node_id: id }], "do nothing")
   if added > 0 { feed.tell(edit tx, [me.id], :node(id)) }
 }
 
 fn remove_star(me: Member, edit tx: Tx, id: NodeId) {
-  _ = items.view_of(edit tx, me, [id]).item(id, :viewer)
+  _ = items.view_to_change(edit tx, me, id).item(id, :viewer)
   removed = tx.execute_and_count("delete from {of_member(me.id)} where node_id = {id}")
   if removed > 0 { feed.tell(edit tx, [me.id], :node(id)) }
 }
 
-// Copies each star on an item that's folded away to its heir.
-pub fn carry_over(edit tx: Tx, change: Change) {
-  if change.folds.heirs.is_empty() { return }
+// Copies each star on an item that's folded away to its heir. Returns the notices to publish.
+pub fn carry_over(edit tx: Tx, change: Change) -> Notices {
+  if change.folds.heirs.is_empty() { return Notices() }
   folded_ids = change.folds.heirs.keys()
   found = tx.all<Star>("select * from {Stars.rows()} where node_id = any({folded_ids})")
   carried =
@@ -59,7 +59,7 @@ pub fn carry_over(edit tx: Tx, change: Change) {
     }
   }
 
-  feed.publish(edit tx, news)
+  news
 }
 
 pub fn among(edit tx: Tx, member_id: MemberId, node_ids: [NodeId]) -> Set<NodeId> {

@@ -5,13 +5,14 @@ import sql { Row }
 import server/db { Page, PageRequest, Tx }
 import server/row
 import server/tables
+import ./accounts
 import ./catalog { Catalog, ContentId, Kind, Link, Node, Role }
 import ./changes { Change }
 import ./consent { Approved, Review }
 import ./feed
 import ./ids { LinkId, MemberId, NodeId }
 import ./names { Name }
-import ./notices
+import ./notices { Notices }
 import ./quotas
 
 type Nodes {}
@@ -69,16 +70,39 @@ data LinkRow is Row { id: LinkId, link: Link }
 // The recursive queries take each step by a subquery, so that it uses an index. Postgres may run a
 // join as a scan of the whole table for each level of the tree.
 
+// These nodes and their ancestors, as a subquery.
+fn with_ancestors(node_ids: [NodeId]) -> sql.Rows<NodeRow> {
+  """
+    select * from {Nodes.rows()} where node.id = any(array(
+      with recursive above (id) as (
+        select unnest({node_ids}::bigint[])
+        union
+        select (select node.parent_id from {Nodes.rows()} where node.id = above.id) from above)
+      select id from above))
+    """
+}
+
+// Keeps every other write out of these nodes' trees until the commit. A write has to call this
+// before it loads what it will change.
+pub fn lock(edit tx: Tx, node_ids: [NodeId]) {
+  var locked = Set<NodeId>()
+
+  // A merge may move a node to another tree while this waits, so it looks again afterward.
+  loop {
+    top_ids =
+      tx.all<NodeId>("select id from {with_ancestors(node_ids)} found where parent_id is null")
+    if top_ids.all(id => locked.has(id)) { return }
+    locked.extend(
+      tx.all<NodeId>(
+        "select id from {Nodes.rows()} where id = any({top_ids}) order by id for no key update"
+      )
+    )
+  }
+}
+
 // These nodes and their ancestors. Any that doesn't exist is left out.
 pub fn load(edit tx: Tx, node_ids: [NodeId]) -> Catalog {
-  rows = tx.all<NodeRow>("""
-    with recursive above (id) as (
-      select unnest({node_ids}::bigint[])
-      union
-      select (select node.parent_id from {Nodes.rows()} where node.id = above.id) from above)
-    select * from {Nodes.rows()} where node.id = any(array(select id from above))
-    """)
-
+  rows = tx.all<NodeRow>("select * from {with_ancestors(node_ids)} found")
   loaded = rows.map(stored => stored.id)
   shares = tx.all<ShareRow>("select * from {Shares.rows()} where node_id = any({loaded})")
   links = tx.all<LinkRow>("select * from {Links.rows()} where file_id = any({loaded}) order by id")
@@ -117,7 +141,9 @@ pub fn top_folders(edit tx: Tx, owner_id: MemberId, wanted: PageRequest) -> Page
   tx.page<Listed>(Nodes.rows().where("owner_id = {owner_id} and parent_id is null"), "id", wanted)
 }
 
-pub fn count_top_folders(edit tx: Tx, owner_id: MemberId) -> Int {
+// Keeps a member from adding another until the commit, and returns how many they have.
+pub fn lock_top_folders(edit tx: Tx, owner_id: MemberId) -> Int {
+  accounts.lock(edit tx, owner_id)
   row.required(
     tx.one<Int>(
       "select count(*) from {Nodes.rows()} where owner_id = {owner_id} and parent_id is null"
@@ -134,6 +160,11 @@ pub fn find_by_name(edit tx: Tx, folder_id: NodeId, name: Name) -> NodeId? {
   tx.one<NodeId>(
     "select id from {Nodes.rows()} where parent_id = {folder_id} and name_key = {names.key(name)}"
   )
+}
+
+// One node, without the ancestors that say who may see it.
+pub fn find_node(edit tx: Tx, id: NodeId) -> Node? {
+  tx.find<NodeRow>(Nodes.rows(), id).map(stored => stored.node())
 }
 
 pub fn file_of_link(edit tx: Tx, id: LinkId) -> NodeId? {
@@ -154,10 +185,11 @@ pub fn new_link_id(edit tx: Tx) -> LinkId {
 pub fn save_for(edit tx: Tx, member_id: MemberId, take change: Change) {
   approved = consent.approve(Review(change), Set.of([member_id]))
     else fail error.forbidden("Only its owner can give access to that.")
-  save(edit tx, approved)
+  save(edit tx, approved, Notices())
 }
 
-pub fn save(edit tx: Tx, approved: Approved) {
+// `other_news` is published along with the change's own notices.
+pub fn save(edit tx: Tx, approved: Approved, other_news: Notices) {
   (before, after) = (approved.review.change.before, approved.review.change.after)
   trees = quotas.check(edit tx, approved.review.change)
   nodes = written(before.nodes, after.nodes).map(id => NodeRow(id, after.node(id)))
@@ -175,7 +207,9 @@ pub fn save(edit tx: Tx, approved: Approved) {
   }
 
   quotas.save(edit tx, trees)
-  feed.publish(edit tx, notices.of_change(approved.review.change))
+  var news = notices.of_change(approved.review.change)
+  for member_id, more in other_news { news.get_or_insert(member_id, []).extend(more) }
+  feed.publish(edit tx, news)
 }
 
 fn save_shares(edit tx: Tx, before: Catalog, after: Catalog) {

@@ -1,0 +1,5 @@
+#!/bin/sh
+# The largest trees, each shared with as many members as the quotas allow.
+# It needs PROGRAM, PORT and an empty database in DATABASE_URL, as the scripts in test/ do.
+set -e
+MEMBERS=100 exec "$(dirname "$0")/../test/largest.py"

@@ -1,0 +1,111 @@
+#!/usr/bin/env python3
+"""Merges, shares and deletes trees of the largest size. MEMBERS is how many share each side."""
+import contextlib
+import os
+import threading
+import time
+from concurrent.futures import ThreadPoolExecutor
+
+from support.service import running, sql
+
+SIZE = 49_800  # With 100 shares and a top folder, this nearly fills a tree.
+MEMBERS = int(os.environ.get("MEMBERS", 10))
+
+
+@contextlib.contextmanager
+def timed(title):
+    start = time.monotonic()
+    yield
+    print(f"{title}: {time.monotonic() - start:.1f} s", flush=True)
+
+
+@contextlib.contextmanager
+def kept_busy(member):
+    """The member keeps renaming a folder of their own, which adds to their feed each time."""
+    folder, stop = member.folder("Busy"), threading.Event()
+
+    def rename():
+        longest = 0
+        while not stop.wait(0.05):
+            start = time.monotonic()
+            member.call("PUT", f"/items/{folder}/name", {"name": f"Busy {start}"})
+            longest = max(longest, time.monotonic() - start)
+        return longest
+
+    with ThreadPoolExecutor(1) as pool:
+        renaming = pool.submit(rename)
+        try:
+            yield
+        finally:
+            stop.set()
+        print(f"longest other write: {renaming.result():.1f} s")
+
+
+def filled(owner, members, count, parent, kind, name, content):
+    """A top folder with `count` nodes, whose columns are SQL over their number n and their id.
+
+    They go straight into the database, since that many requests would take minutes.
+    """
+    top = owner.folder("Project")
+    for member in members:
+        owner.call("POST", f"/items/{top}/shares", {"member_id": member.id, "role": "viewer"})
+    sql(f"""
+        insert into node (id, parent_id, owner_id, kind, name, name_key, content_id)
+        select id, {parent}, {owner.id}, '{kind}', {name}, {name}, {content}
+        from (select {top} as top, {top} + n as id, n from generate_series(1, {count}) n) numbered;
+        select setval('node_ids', {top + count});
+        update tree set size = size + {count} where id = {top}""")
+    return top
+
+
+def merge(title, owner, source, target):
+    proposal = owner.call("POST", "/merges", {"source_id": source, "target_id": target})["id"]
+    with timed(f"preview of {title}"):
+        preview = owner.call("GET", f"/proposals/{proposal}/preview")
+    with timed(f"merge of {title}"):
+        done = owner.call("POST", f"/proposals/{proposal}/confirm", {"digest": preview["digest"]})
+    assert done["status"] == "applied"
+    return preview
+
+
+def actions(preview, action):
+    return sum(step["action"] == action for step in preview["steps"])
+
+
+with running(int(os.environ["PORT"])) as admin:
+    ann = admin.join("ann")
+    leaving = [admin.join(f"leaving {n}") for n in range(MEMBERS)]
+    joining = [admin.join(f"joining {n}") for n in range(MEMBERS)]
+
+    # Everyone on one side loses every file, and everyone on the other gains it.
+    source = filled(ann, leaving, SIZE, "top", "file", "'file ' || n", "n::text")
+    target = filled(ann, joining, 0, "top", "file", "''", "''")
+    position = joining[0].changes()[1]
+    preview = merge("files that move", ann, source, target)
+    assert sum(len(group["files"]) for group in preview["access"]) == 2 * MEMBERS * SIZE
+    with timed("reading the feed"):
+        assert len({entry["id"] for entry in joining[0].changes(position)[0]}) == SIZE
+
+    source = filled(ann, leaving, SIZE, "top", "file", "'copy ' || n", "n::text")
+    with kept_busy(joining[0]), kept_busy(leaving[0]):
+        assert actions(merge("files that fold", ann, source, target), "fold") == SIZE
+
+    with timed("ending a share"):
+        ann.call("DELETE", f"/items/{target}/shares/{joining[0].id}")
+    with timed("sharing"):
+        ann.call("POST", f"/items/{target}/shares", {"member_id": leaving[0].id, "role": "editor"})
+    with timed("deleting"):
+        ann.call("DELETE", f"/items/{target}")
+
+    # The names are all cut to the same stem, so each needs the next number.
+    half, long_name = SIZE // 2, "repeat('a', 250) || n"
+    source = filled(ann, [], half, "top", "file", long_name, "'old ' || n")
+    target = filled(ann, [], half, "top", "file", long_name, "'new ' || n")
+    assert actions(merge("long names that clash", ann, source, target), "rename") == half
+
+    source, target = (filled(ann, [], SIZE, "id - 1", "folder", "'a'", "null") for _ in range(2))
+    assert actions(merge("two chains of folders", ann, source, target), "pair") == SIZE + 1
+    with timed("adding to the deepest folder"):
+        deepest = ann.folder("b", target + SIZE)
+    with timed("reading it"):
+        assert ann.call("GET", f"/items/{deepest}")["role"] == "owner"

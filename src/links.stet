@@ -66,7 +66,10 @@ fn delete_link(me: Member, edit tx: Tx, id: LinkId) {
 fn view_with_link(edit tx: Tx, me: Member, id: LinkId) -> View {
   loop {
     file_id = error.found(storage.file_of_link(edit tx, id))
-    seen = items.view_to_change(edit tx, me, file_id)
+    seen = items.view_to_change(edit tx, me, file_id) catch error.Error { status: 404, .. } {
+      continue
+    }
+
     if seen.catalog.links.has(id) { return seen }
   }
 }

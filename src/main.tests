@@ -372,3 +372,79 @@ test "links, proposals and top folders have their quotas" {
     expect ann.http.post("/folders", `{"name":"More"}`).text_at("code") == "over_quota"
   })
 }
+
+test "a share that races with a merge never opens a file behind its owner's back" {
+  with_server(() => {
+    (ann, bo, cy) = (join("ann"), join("bo"), join("cy"))
+    (source, target) = (ann.folder(none, "Draft"), ann.folder(none, "Final"))
+    _ = (ann.share(source, bo, "editor"), ann.share(target, bo, "editor"))
+    secret = bo.file(source, "secret.txt", "c1")
+    id = ann.merge(source, target)
+    digest = ann.preview(id).text_at("digest")
+
+    (merged, shared) = simulate(only: [], () => {
+      tasks.all(() => ann.confirm_digest(id, digest), () => ann.share(target, cy, "viewer"))
+    })
+
+    expect cy.role_on(secret) == "no_access"
+    if merged.status() == 200 {
+      expect merged.text_at("status") == "applied" and shared.json_at("waiting_for") == "[{bo.id}]"
+    } else {
+      expect merged.text_at("code") == "preview_changed" and shared.text_at("status") == "applied"
+    }
+  })
+}
+
+test "what's added during a merge is either carried over or refused" {
+  with_server(() => {
+    ann = join("ann")
+    (source, target) = (ann.folder(none, "Draft"), ann.folder(none, "Final"))
+    inner = ann.folder(source, "Inner")
+    (folded, heir) = (ann.file(source, "a", "c1"), ann.file(target, "a", "c1"))
+    id = ann.merge(source, target)
+    digest = ann.preview(id).text_at("digest")
+
+    statuses = simulate(only: [], () => tasks.map_index(4, i => match i {
+      0 => ann.confirm_digest(id, digest).status()
+      1 => ann.http.put("/items/{folded}/star", "").status()
+      2 => ann.http.post("/items/{folded}/comments", `{"text":"Late"}`).status()
+      else => ann.try_file(inner, "b", "c2").status()
+    }))
+
+    expect statuses[0] == 200 and statuses[3] == 201 and ann.names_in(inner) == ["b"]
+    expect statuses[1] == if ann.get("/starred").int_at("items.size") == 1 { 204 } else { 404 }
+    comments = ann.get("/items/{heir}/comments").int_at("items.size")
+    expect statuses[2] == if comments == 1 { 201 } else { 404 }
+    expect test_db.rows("select size from tree") == test_db.rows("select count(*) from node")
+  })
+}
+
+test "of two folders that are poured into each other at once, one is left with everything" {
+  with_server(() => {
+    ann = join("ann")
+    tops = [ann.folder(none, "One"), ann.folder(none, "Two")]
+    _ = (ann.file(tops[0], "a", "c1"), ann.file(tops[1], "b", "c2"))
+    merges = [ann.merge(tops[0], tops[1]), ann.merge(tops[1], tops[0])]
+    digests = merges.map(id => ann.preview(id).text_at("digest"))
+
+    replies =
+      simulate(only: [], () => tasks.map_index(2, i => ann.confirm_digest(merges[i], digests[i])))
+    loser = replies.find_where(reply => reply.status() == 409) else panic("both were applied")
+    expect replies[loser].text_at("code") == "lapsed" and replies[1 - loser].status() == 200
+    expect ann.names_in(tops[loser]) == ["a", "b"]
+  })
+}
+
+test "the last two owners confirm at once, and it's applied once" {
+  with_server(() => {
+    (ann, others) = (join("ann"), [join("bo"), join("cy")])
+    (top, dee) = (ann.folder(none, "Project"), join("dee"))
+    for other in others { _ = ann.share(top, other, "viewer") }
+    for other in others { _ = other.comment(top, "Hello") }
+    id = ann.share(top, dee, "viewer").int_at("id")
+
+    statuses =
+      simulate(only: [], () => tasks.map_index(2, i => others[i].confirm(id).text_at("status")))
+    expect statuses.sorted() == ["applied", "open"] and dee.role_on(top) == "viewer"
+  })
+}

@@ -98,8 +98,12 @@ fn draft_of(edit tx: Tx, proposal: Proposal) -> Draft {
     :share(request) => sharing.draft(edit tx, proposal.requester_id, request)
     :merge(request) => merges.draft(edit tx, proposal.requester_id, request)
   } catch error.Error { status: 403 | 404, .. } {
-    fail error.conflict("It's about something that its requester no longer has.", code: "lapsed")
+    fail lapsed()
   }
+}
+
+fn lapsed() -> error.Error {
+  error.conflict("It's about something that its requester no longer has.", code: "lapsed")
 }
 
 fn digests_of(edit tx: Tx, id: ProposalId) -> Map<MemberId, Text> {
@@ -157,7 +161,10 @@ data Confirmation is Json { digest: Digest }
 
 fn confirm(me: Member, edit tx: Tx, id: ProposalId, sent: Confirmation) -> Progress {
   proposal = lock_open(edit tx, me, id)
-  storage.lock(edit tx, proposal.request.value.item_ids())
+  storage.lock(edit tx, proposal.request.value.item_ids()) catch error.Error { status: 404, .. } {
+    fail lapsed()
+  }
+
   draft = draft_of(edit tx, proposal)
   if sent.digest != draft.digest_for(me.id) {
     fail error.conflict("The preview has changed. Read it again.", code: "preview_changed")

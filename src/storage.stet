@@ -83,14 +83,18 @@ fn with_ancestors(node_ids: [NodeId]) -> sql.Rows<NodeRow> {
 }
 
 // Keeps every other write out of these nodes' trees until the commit. A write has to call this
-// before it loads what it will change.
+// before it loads what it will change. A node that doesn't exist gets 404, since it could otherwise
+// appear before that load, in a tree that isn't locked.
 pub fn lock(edit tx: Tx, node_ids: [NodeId]) {
   var locked = Set<NodeId>()
 
   // A merge may move a node to another tree while this waits, so it looks again afterward.
   loop {
-    top_ids =
-      tx.all<NodeId>("select id from {with_ancestors(node_ids)} found where parent_id is null")
+    found = tx.all<NodeRow>("""
+      select * from {with_ancestors(node_ids)} found where parent_id is null or id = any({node_ids})
+      """)
+    if not node_ids.all(id => found.any(stored => stored.id == id)) { fail error.not_found() }
+    top_ids = found.filter(stored => stored.parent_id is none).map(stored => stored.id)
     if top_ids.all(id => locked.has(id)) { return }
     locked.extend(
       tx.all<NodeId>(

@@ -19,9 +19,13 @@ pub fn join(name: Str) -> Person {
 
 pub fn Person.get(self, path: Str) -> Reply { @http.get(path) }
 
-pub fn Person.folder(self, parent_id: Int?, name: Str) -> Int {
+pub fn Person.try_folder(self, parent_id: Int?, name: Str) -> Reply {
   body = json.object().put("parent_id", parent_id).put("name", name).finish()
-  @http.post("/folders", body).int_at("id")
+  @http.post("/folders", body)
+}
+
+pub fn Person.folder(self, parent_id: Int?, name: Str) -> Int {
+  @try_folder(parent_id, name).int_at("id")
 }
 
 pub fn Person.try_file(self, parent_id: Int, name: Str, content_id: Str) -> Reply {

@@ -1,11 +1,16 @@
 // These tests run the real server beside an empty database, on a simulated network and clock.
+import json
 import keys { FakeKeys }
 import sql
 import tasks
 import server/db { Db, Schema }
-import server/scenarios { anonymous }
+import server/scenarios { Reply, anonymous }
 import server/test_db
-import ./clients { admin, admin_token, join, open_link }
+import ./audit { Heirs, Replica }
+import ./catalog { Catalog }
+import ./clients { Person, admin, admin_token, join, open_link }
+import ./ids { MemberId, NodeId }
+import ./samples { ContentIndex, NameIndex, Someone, pick_folder, pick_item, sample_names }
 
 with scenarios
 
@@ -446,5 +451,161 @@ test "the last two owners confirm at once, and it's applied once" {
     statuses =
       simulate(only: [], () => tasks.map_index(2, i => others[i].confirm(id).text_at("status")))
     expect statuses.sorted() == ["applied", "open"] and dee.role_on(top) == "viewer"
+  })
+}
+
+// ## Generated histories
+
+// Each acts on a folder or an item that's picked by its `u8`. The last `Someone` of a share is who
+// gets it, and the last of a merge is an owner who never answers, if there is one.
+type Action =
+  | add_folder(u8, NameIndex)
+  | add_file(u8, NameIndex, ContentIndex, Someone)
+  | rename(u8, NameIndex, Someone)
+  | comment(u8, Someone)
+  | star(u8, Someone)
+  | link(u8)
+  | delete(u8, Someone)
+  | share(u8, Bool, Someone)
+  | end_share(u8, Someone)
+  | merge(u8, u8, Someone?)
+
+type Actions = List<Action> where it.size <= 10
+
+// Two projects that overlap. Ann owns the first, and edits the second, which is Bo's.
+fn set_up_projects(people: [Person]) {
+  [ann, bo, cy, dee] = people else panic("there are four")
+  (source, target) = (ann.folder(none, "Draft"), bo.folder(none, "Final"))
+  _ = (
+    bo.share(target, ann, "editor"),
+    bo.share(target, dee, "viewer"),
+    ann.share(source, cy, "editor"),
+  )
+  (old_art, art) = (ann.folder(source, "A"), bo.folder(target, "a"))
+  folded = cy.file(old_art, "b.txt", "content 0")
+  _ = (
+    bo.file(art, "a", "content 0"),
+    ann.file(source, "b.txt", "content 1"),
+    bo.file(target, "B.TXT", "content 2"),
+  )
+  _ = (cy.link(folded), ann.comment(folded, "Hello"))
+  cy.star(folded)
+}
+
+// Who confirmed an action, and what it folded.
+data Outcome { confirmed_by: List<Person>, heirs: Heirs = Heirs() }
+
+// Everyone who's asked confirms, apart from `silent`. Returns them all.
+fn gather(people: [Person], requester: Person, progress: Reply, silent: Someone?) -> List<Person> {
+  asked =
+    List.filled_by(progress.int_at("waiting_for.size"), i => progress.int_at("waiting_for.{i}"))
+  willing = people.filter(person => asked.has(person.id) and person.id != silent)
+  for person in willing { expect person.confirm(progress.int_at("id")).status() == 200 }
+  willing + [requester]
+}
+
+fn owner_of(people: [Person], stored: Catalog, id: NodeId) -> Person {
+  people[Int(stored.node(id).owner_id) - 1]
+}
+
+fn act(people: [Person], before: Catalog, action: Action) -> Outcome {
+  (id, who): (NodeId, Someone?) = match action {
+    :add_folder(at, _) | :merge(at, _, _) => (pick_folder(before, at), none)
+    :add_file(at, _, _, who) => (pick_folder(before, at), some(who))
+    :link(at) | :share(at, _, _) | :end_share(at, _) => (pick_item(before, at), none)
+    :rename(at, _, who) | :comment(at, who) | :star(at, who) | :delete(at, who) =>
+      (pick_item(before, at), some(who))
+  }
+
+  actor = if who is some(n) { people[n - 1] } else { owner_of(people, before, id) }
+  reply = match action {
+    :add_folder(_, name) => actor.try_folder(Int(id), sample_names[name])
+    :add_file(_, name, content, _) =>
+      actor.try_file(Int(id), sample_names[name], "content {content}")
+    :rename(_, name, _) =>
+      actor.http.put("/items/{id}/name", json.object().put("name", sample_names[name]).finish())
+    :comment(_, _) => actor.http.post("/items/{id}/comments", `{"text":"Hello"}`)
+    :star(_, _) => actor.http.put("/items/{id}/star", "")
+    :link(_) => actor.http.post("/items/{id}/links", "")
+    :delete(_, _) => actor.http.delete("/items/{id}")
+    :share(_, may_edit, other) =>
+      actor.share(Int(id), people[other - 1], if may_edit { "editor" } else { "viewer" })
+    :end_share(_, other) => actor.http.delete("/items/{id}/shares/{other}")
+    :merge(_, into, _) => actor.try_merge(Int(id), Int(pick_folder(before, into)))
+  }
+
+  expect reply.status() is (201 | 204 | 403 | 404 | 409)
+  if reply.status() >= 400 {
+    expect audit.stored_catalog() == before
+    return Outcome { confirmed_by: [] }
+  }
+
+  expect samples.model_role(before, id, :member(MemberId(actor.id))) != :no_access
+  match action {
+    :share(_, _, _) => Outcome { confirmed_by: gather(people, actor, reply, none) }
+    :merge(_, _, silent) => finish_merge(people, before, actor, reply.int_at("id"), silent)
+    else => Outcome { confirmed_by: [actor] }
+  }
+}
+
+fn finish_merge(
+  people: [Person],
+  before: Catalog,
+  requester: Person,
+  id: Int,
+  silent: Someone?,
+) -> Outcome {
+  (preview, stars) = (requester.preview(id), audit.stored_stars())
+  expect audit.stored_catalog() == before
+  progress = requester.confirm_digest(id, preview.text_at("digest"))
+  confirmed_by = gather(people, requester, progress, silent)
+  after = audit.stored_catalog()
+  if confirmed_by.size <= progress.int_at("waiting_for.size") {
+    expect after == before
+    return Outcome { confirmed_by }
+  }
+
+  heirs = audit.heirs_in(preview)
+  expect requester.get("/proposals/{id}").text_at("status") == "applied"
+  expect audit.shifts_in(preview) == audit.shifts_between(before, after, heirs)
+  expect audit.stored_stars()
+    == Set.of(stars.map(((member_id, on)) => (member_id, heirs.get(on) else on)))
+  for node_id, node in before.nodes {
+    expect after.node(heirs.get(node_id) else node_id).content_id() == node.content_id()
+  }
+
+  for link_id, link in before.links {
+    expect after.node(after.links[link_id].file_id).content_id()
+      == before.node(link.file_id).content_id()
+  }
+
+  Outcome { confirmed_by, heirs }
+}
+
+test "the rules hold after every step of any history that ends in a merge" (actions: Actions) {
+  set_time_limit(5m)
+  with_server(() => {
+    people = ["ann", "bo", "cy", "dee"].map(name => join(name))
+    set_up_projects(people)
+    var replicas = people.map(person => Replica(person)), before = audit.stored_catalog()
+    for edit replica in replicas { replica.catch_up() }
+
+    for action in actions + [Action.merge(0, 1, none)] {
+      if before.nodes.is_empty() { break }
+      outcome = act(people, before, action)
+      (after, stars) = (audit.stored_catalog(), audit.stored_stars())
+      audit.expect_tidy(after)
+      for (_, id, had, has) in audit.shifts_between(before, after, outcome.heirs) {
+        owner = owner_of(people, before, id)
+        expect had.includes(has) or outcome.confirmed_by.any(person => person.id == owner.id)
+      }
+
+      for edit replica in replicas {
+        replica.catch_up()
+        replica.expect_exact(after, stars)
+      }
+
+      before = after
+    }
   })
 }

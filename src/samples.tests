@@ -22,7 +22,7 @@ pub fn add_link(edit sample: Catalog, file_id: NodeId) -> LinkId {
 }
 
 // There are few of each, so that names and contents often meet.
-const sample_names: List<Name> = ["a", "A", "b.txt", "B.TXT", "a (2)", "b (2).txt"]
+pub const sample_names: List<Name> = ["a", "A", "b.txt", "B.TXT", "a (2)", "b (2).txt"]
 pub type NameIndex = Int where 0 <= it < 6
 pub type ContentIndex = Int where 0 <= it < 3
 pub type Someone = Int where 1 <= it <= 4

@@ -6,3 +6,6 @@ limits src/main.stet
   may connect to $DATABASE_URL
 
   nobody may use db.unchecked
+
+  // These are the only two that say who has confirmed a change.
+  only src/storage, src/proposals may use src/consent.approve

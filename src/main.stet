@@ -58,7 +58,10 @@ fn main() {
   // Writes take turns by locking their trees. Were transactions serializable instead, a large merge
   // would conflict with its members' small writes elsewhere, and lose to them every time.
   var opened = db.open_from_settings(db.all_read_committed())
-  opened.idle_transaction_timeout = 60s  // A large merge is worked out between two statements.
+
+  // The largest merge is worked out in a few seconds between two statements. This is also how long
+  // a transaction whose connection has gone silent keeps its locks.
+  opened.idle_transaction_timeout = 30s
   opened.migrate<database.Migrations>()
 
   // Up to four cores serve requests. They share what's created above, and the database's

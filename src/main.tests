@@ -1,10 +1,12 @@
 // These tests run the real server beside an empty database, on a simulated network and clock.
+import error
 import json
 import keys { FakeKeys }
 import sql
 import tasks
+import server/access_test { Customer }
 import server/db { Db, Schema }
-import server/scenarios { Reply, anonymous }
+import server/scenarios { Reply, anonymous, wait }
 import server/test_db
 import ./audit { Heirs, Replica }
 import ./catalog { Catalog }
@@ -454,6 +456,71 @@ test "the last two owners confirm at once, and it's applied once" {
   })
 }
 
+test "whatever fails, a merge is all done or not at all, and a retry finishes it" {
+  set_time_limit(5m)
+  with_server(() => {
+    ann = join("ann")
+    (source, target) = (ann.folder(none, "Draft"), ann.folder(none, "Final"))
+    folded = ann.file(source, "a", "c1")
+    _ = (ann.file(source, "b", "c2"), ann.file(target, "a", "c1"), ann.file(target, "B", "c3"))
+    token = ann.link(folded)
+    ann.star(folded)
+    id = ann.merge(source, target)
+    (digest, before) = (ann.preview(id).text_at("digest"), audit.stored_catalog())
+    retrying = Person { ..ann, http: ann.http.with_header("idempotency-key", "k") }
+
+    _ = simulate(() => retrying.confirm_digest(id, digest))
+    wait(31s)  // By now the database has ended any transaction that was cut off.
+    is_applied = ann.get("/proposals/{id}").text_at("status") == "applied"
+    expect is_applied == (audit.stored_catalog() != before)
+
+    expect retrying.confirm_digest(id, digest).text_at("status") == "applied"
+    expect ann.names_in(target) == ["B", "a", "b (2)"]
+    expect open_link(token).text_at("content_id") == "c1" and audit.stored_stars().size == 1
+    expect ann.get("/changes").body.count("merged_into") == 2
+  })
+}
+
+test "the database itself refuses two names with one key" {
+  with_server(() => {
+    ann = join("ann")
+    top = ann.folder(none, "Project")
+    (_, second) = (ann.file(top, "a", "c1"), ann.file(top, "b", "c2"))
+    expect force(
+      "update node set name = 'A', name_key = 'a' where id = {second}"
+    ) fails error.Error { status: 409, .. }
+  })
+}
+
+fn set_up_team(name: Str) -> Customer {
+  (owner, colleague) = (join(name), join("{name} colleague"))
+  (source, target) = (owner.folder(none, "{name} draft"), owner.folder(none, "{name} final"))
+  file = owner.file(source, "{name}.txt", "{name} content")
+  _ = owner.share(source, colleague, "editor")
+  _ = owner.http.put(
+    "/items/{file}/content",
+    json.object().put("content_id", "{name} newer").put("replaces", "{name} content").finish(),
+  )
+  _ = colleague.share(colleague.folder(none, "{name} notes"), owner, "viewer")
+  _ = owner.comment(file, "{name} comment")
+  _ = open_link(owner.link(file))
+  owner.star(file)
+  _ = owner.preview(owner.merge(source, target))
+  Customer { people: [owner.http, colleague.http] }
+}
+
+// This finds each route by itself, including any that's added later.
+test "each route keeps teams apart" {
+  set_time_limit(10m)
+  access_test.run(with_server, set_up_team, [
+    :shared_reply("GET /members"),
+    :untested("POST /members/:id/token"),  // Only the admin can call it.
+    :shared_input("GET /open/:token", "token"),
+    :shared_input("POST /items/:id/shares", "member_id"),
+    :grants_access("POST /items/:id/shares"),
+  ])
+}
+
 // ## Generated histories
 
 // Each acts on a folder or an item that's picked by its `u8`. The last `Someone` of a share is who
@@ -582,8 +649,7 @@ fn finish_merge(
   Outcome { confirmed_by, heirs }
 }
 
-test "the rules hold after every step of any history that ends in a merge" (actions: Actions) {
-  set_time_limit(5m)
+fn check_history(actions: [Action]) {
   with_server(() => {
     people = ["ann", "bo", "cy", "dee"].map(name => join(name))
     set_up_projects(people)
@@ -608,4 +674,29 @@ test "the rules hold after every step of any history that ends in a merge" (acti
       before = after
     }
   })
+}
+
+test "the rules hold after every step of any history that ends in a merge" (actions: Actions) {
+  set_time_limit(5m)
+  check_history(actions)
+}
+
+test "the rules hold through a history with every kind of step" {
+  check_history([
+    :share(0, false, 4),
+    :share(0, true, 4),
+    :comment(4, 4),
+    :star(5, 4),
+    :add_folder(2, 4),
+    :add_file(4, 0, 1, 3),
+    :share(5, false, 1),
+    :link(5),
+    :rename(6, 5, 3),
+    :merge(0, 1, 3),
+    :end_share(0, 3),
+    :merge(2, 3, none),
+    :end_share(3, 3),
+    :delete(5, 1),
+    :end_share(0, 4),
+  ])
 }

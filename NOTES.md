@@ -16,3 +16,34 @@
 4. Nobody gains access to my file or my comment unless I confirmed it.
 5. The preview lists every change in access. Nothing moves until it's confirmed, and then exactly that happens, all of it or none.
 6. I get every change that I'm allowed to see, and nothing that I'm not.
+
+## Other rules
+
+Roles
+- A role on a folder reaches all that's in it. A folder's owner is an editor of other people's files in it.
+- A viewer may read, comment and star. An editor may also add to a folder, replace a file's content, and rename or delete what's in a folder. Only an item's owner may share it or link to it.
+- Whoever may delete an item may end its shares and links. A member may always end their own.
+- Adding a file or a comment is its owner's consent to those who can see its place then.
+- People keep their own files and comments when their share ends, but can't rename those files.
+- Ending a share also deletes that member's links to files that they no longer see.
+- Every member can list all members' names. The admin has no folders, but can make a token for anyone.
+
+Names
+- A name has 1 to 255 bytes, with no slash, control character or outer space, and isn't "." or "..".
+- Names are compared by Unicode's case folding, and however their accents were typed. Top folders may share a name.
+
+Merges
+- The requester has to own one folder and be able to edit the other, until it's applied. Neither folder may be inside the other. Both folders' owners have to confirm.
+- A higher role is a gain. So is a link that comes to open another file, and so is seeing the item that another was folded into.
+- The source folder is paired with the target, and is gone afterward. A pair keeps the target's spelling.
+- A file folds into the copy of the same name if there is one, and else into the oldest.
+- In a clash the source's item is renamed, to the first free "plan (2).txt". A file and a folder clash too. A long name is cut to fit.
+- What moves keeps its id and its own shares. Files keep their owners, and folders pass to the target's.
+- A paired folder's shares end. A folded file's shares pass to the file that stays, and its owner becomes an editor of that.
+- The folders' owners are shown the changes to all that they can see, and a step only if they see both of its ends. Anyone else who's asked is shown only the changes to what they own.
+- Nobody else hears of a proposal until its requester has confirmed it.
+
+Feeds, stars and links
+- A feed's entry shows its item as it is when it's read. One that's hidden by then looks the same as one that was deleted.
+- A star on an item that its member can't see is kept, but hidden.
+- A link shows its file's present name and content identifier, and no comments.

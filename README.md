@@ -1,3 +1,95 @@
 # Pouring one folder into another
 
-A file syncing catalog that merges two folder trees, as an HTTP service on Postgres. SPEC.md describes it.
+A file syncing catalog, as an HTTP service on Postgres. It merges one folder tree into another: subfolders pair by name, files with the same content identifier fold together, true clashes are renamed, and comments, stars and links carry over. A preview shows who would gain or lose access, and nothing moves until the owners have confirmed. It stores content identifiers, and not contents.
+
+## Running it
+
+Build it with `stet build`. It needs Postgres 14 or later, and makes its own tables. Several copies can share one database.
+
+    export ADMIN_TOKEN=$(openssl rand -hex 16)
+    DATABASE_URL=postgres://… tmp/main      # or, on a development database: kit/bin/with-database tmp/main
+
+It listens on HOST and PORT, which are 127.0.0.1 and 8080 by default. On an empty database, in a shell with the same ADMIN_TOKEN:
+
+```sh
+call() { token=$1 path=$2; shift 2; curl -s "127.0.0.1:8080$path" -H "Authorization: Bearer $token" "$@"; echo; }
+field() { python3 -c "import json, sys; print(json.load(sys.stdin)['$1'])"; }
+
+call $ADMIN_TOKEN /members --json '{"name": "ann"}'
+call $ADMIN_TOKEN /members --json '{"name": "bo"}'
+ann=$(call $ADMIN_TOKEN /members/1/token -X POST | field token)
+
+call $ann /folders --json '{"name": "Draft"}'
+call $ann /folders --json '{"name": "Final"}'
+call $ann /files --json '{"parent_id": 1, "name": "Plan.txt", "content_id": "c1"}'
+call $ann /files --json '{"parent_id": 2, "name": "plan.txt", "content_id": "c2"}'
+
+call $ann /merges --json '{"source_id": 1, "target_id": 2}'
+call $ann /items/2/shares --json '{"member_id": 2, "role": "viewer"}'
+call $ann /proposals/1/preview      # Plan.txt becomes "Plan (2).txt", and Bo gains access to it.
+digest=$(call $ann /proposals/1/preview | field digest)
+call $ann /proposals/1/confirm --json "{\"digest\": \"$digest\"}"
+call $ann /changes
+```
+
+## The API
+
+Send a token as `Authorization: Bearer …`. An item is a file or a folder, and one that you can't see gets 404. A 409 has a `code`. Lists of any length take `limit`, and `after` from the last page's `next`. A write can be retried under an `Idempotency-Key`, unless it makes a token.
+
+| Route | Body | What it does |
+|-|-|-|
+| `POST /members` | `name` | The admin adds a member |
+| `POST /members/:id/token` | | The admin replaces a member's token |
+| `GET /members` | | Everyone's id and name |
+| `POST /folders` | `name`, `parent_id` | Adds a folder, or with no parent a top folder |
+| `POST /files` | `parent_id`, `name`, `content_id` | Adds a file |
+| `GET /folders`, `/shared`, `/starred` | | Your top folders, what's shared with you, and what you've starred |
+| `GET /items/:id`, `/items/:id/children` | | An item, and what's in it |
+| `PUT /items/:id/name` | `name` | Renames it |
+| `PUT /items/:id/content` | `content_id`, `replaces` | Replaces a file's content, if that's still `replaces` |
+| `DELETE /items/:id` | | Deletes it, with all that's in it |
+| `POST`, `GET /items/:id/comments` | `text` | Adds a comment, or lists them |
+| `GET`, `DELETE /comments/:id` | | Shows or deletes one |
+| `PUT`, `DELETE /items/:id/star` | | Stars it, or takes the star off |
+| `POST`, `GET /items/:id/links` | | Makes a link to a file and shows its `token` once, or lists them |
+| `DELETE /links/:id` | | Ends a link |
+| `GET /open/:token` | | Shows a link's file to anyone |
+| `GET /items/:id/members` | | Who has which role on it |
+| `POST /items/:id/shares` | `member_id`, `role` | Proposes a share, as `viewer` or `editor`, and confirms it for you |
+| `DELETE /items/:id/shares/:member_id` | | Ends a share |
+| `POST /merges` | `source_id`, `target_id` | Proposes a merge |
+| `GET /proposals`, `/proposals/:id` | | Those that you made or were asked about: `open`, `applied` or `declined` |
+| `GET /proposals/:id/preview` | | Its `steps`, its changes in `access`, who it's `waiting_for`, and a `digest` |
+| `POST /proposals/:id/confirm` | `digest` | Confirms that preview. The last confirmation applies it |
+| `POST /proposals/:id/decline` | | Closes it, for everyone |
+| `GET /changes?after=0` | | Your feed: `item`, `comment`, `removed` (perhaps with `merged_into`) and `proposal` entries. Go on from `next` while it `has_more` |
+
+A confirmation counts only while your preview stays the same. If that changes, you're asked again when someone next confirms.
+
+## What's checked, and how
+
+**Proved**
+- The list that previews are made from has every change in any member's or link's role on the items and comments that were loaded, and none that won't happen.
+- A change is approved only if the owner of everything that someone gains is among those who confirmed, and the function that saves takes only an approved change.
+- A name that settles a clash is none of those that the merge has found in that folder, or put there. Finding them is only tested.
+- The two functions that show an item or a comment, in the feed and elsewhere, show nothing to a member who has no role on it, and never name a parent on which they have none.
+- No route saves a change to the catalog without having taken a lock in the same transaction.
+
+Those take roles as `src/access.stet` works them out. That it does so rightly is only tested.
+
+**Checked on every call**
+- A merge's plan may only fold an item into one that stays and has the same content. Given that check, it's proved that the merged catalog has every file's content, that every link opens the same content, and that every comment follows its item.
+- The database refuses two names in a folder that differ only in case. Folding their case is the service's job, and is tested.
+
+**Only tested**
+- Inherited roles, against a plain model.
+- Pairing, folding and renaming, carrying stars over, and who may use each route.
+- Each person's part of a preview, and finding who has confirmed it.
+- Loading and saving the right rows, and locking the right trees. Tests race merges with other writes, and cut them off with crashes and network faults.
+- The feed: over generated histories, a copy that's built from it alone has just what its member may see.
+
+## Size
+
+A top folder holds 50,000 items, comments, shares and links in all. An item can have 100 shares and links, counting those of the folders above it. A member can have 1,000 top folders and 100 open proposals. Feeds and closed proposals are never trimmed.
+
+The largest merge (slow/largest.sh: 49,800 files, which 100 members lose and 100 gain) takes 3 to 6 s to preview and 5 to 10 s to apply, in 700 MB. If all 100 have starred every file, it takes 100 s. Other writes to those two trees wait for it, and other requests on its core can wait for a few seconds.

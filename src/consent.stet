@@ -60,6 +60,16 @@ pub fn Review.new(take change: Change) -> Review {
   (before, after) = (Access(change.before), Access(change.after))
   holders = access.holders_of_either(before, after)
   var access_changes = List<AccessChange>()
+
+  // Anyone else sees nothing, before or after.
+  prove every holder: Holder {
+    holders.has(holder) or roles(change.before, holder).is_empty()
+  }
+
+  prove every holder: Holder {
+    holders.has(holder) or roles(change.after, holder).is_empty()
+  }
+
   in_order = holders.keys().sorted_by(sort_key)
   for at, holder in in_order {
     invariant every entry in access_changes {
@@ -81,14 +91,6 @@ pub fn Review.new(take change: Change) -> Review {
   }
 
   prove every holder: Holder { holders.has(holder) == in_order.has(holder) }
-  prove every holder: Holder {
-    holders.has(holder) or roles(change.before, holder).is_empty()
-  }
-
-  prove every holder: Holder {
-    holders.has(holder) or roles(change.after, holder).is_empty()
-  }
-
   Review { change, access_changes }
 }
 

@@ -171,6 +171,7 @@ test "sharing a colleague's comment waits for them, and they can decline" {
     expect bo.get("/changes?after={position}").int_at("changes.0.id") == id
     expect bo.get("/proposals").text_at("items.0.request.type") == "share"
     expect bo.preview(id).json_at("access.0.comments") == "[{remark}]"
+    expect not ann.preview(id).contains("shares")
     expect cy.preview(id).status() == 404 and cy.get("/proposals").int_at("items.size") == 0
     expect bo.confirm_digest(id, ann.preview(id).text_at("digest")).text_at("code")
       == "preview_changed"
@@ -329,6 +330,121 @@ test "a confirmation doesn't cover someone who joins the target afterward" {
     _ = ann.http.delete("/items/{target}/shares/{cy.id}")
     expect ann.confirm(id).json_at("waiting_for") == "[{bo.id}]"
     expect bo.confirm(id).text_at("status") == "applied" and dee.role_on(secret) == "viewer"
+  })
+}
+
+// Ann owns Draft, which Bo can't see. Bo owns Final, and Ann is an editor of it.
+fn draft_and_final() -> (Person, Person, Int, Int) {
+  (ann, bo) = (join("ann"), join("bo"))
+  (source, target) = (ann.folder(none, "Draft"), bo.folder(none, "Final"))
+  _ = bo.share(target, ann, "editor")
+  (ann, bo, source, target)
+}
+
+fn share_entry(item_id: Int, member: Person, before: Str, after: Str) -> Text {
+  entry = json.object().put("item_id", item_id).put("member_id", member.id)
+  entry.put("before", before).put("after", after).finish()
+}
+
+test "a share that a fold creates is previewed, even if its member has that role already" {
+  with_server(() => {
+    (ann, bo, source, target) = draft_and_final()
+    (_, kept) = (ann.file(source, "f", "c1"), bo.file(target, "g", "c1"))
+    id = ann.merge(source, target)
+    expect ann.confirm(id).json_at("waiting_for") == "[{bo.id}]"
+
+    entry = share_entry(kept, ann, "no_access", "editor")
+    for person in [ann, bo] { expect person.preview(id).json_at("shares") == "[{entry}]" }
+    expect bo.confirm(id).text_at("status") == "applied"
+    expect bo.get("/items/{kept}/members").json_at("0")
+      == `{"member_id":1,"role":"editor","share":"editor"}`
+  })
+}
+
+test "a merge that shares a colleague's file waits for them, and they can decline" {
+  with_server(() => {
+    (ann, bo, source, target) = draft_and_final()
+    di = join("di")
+    _ = bo.share(target, di, "editor")
+    (_, kept) = (ann.file(source, "f", "c1"), di.file(target, "g", "c1"))
+    (id, before) = (ann.merge(source, target), audit.stored_catalog())
+    expect ann.confirm(id).json_at("waiting_for") == "[{bo.id},{di.id}]"
+
+    preview = di.preview(id)
+    expect preview.json_at("shares") == "[{share_entry(kept, ann, "no_access", "editor")}]"
+    expect preview.json_at("access") == "[]"
+    expect bo.confirm(id).text_at("status") == "open"
+    expect di.http.post("/proposals/{id}/decline", "").status() == 204
+    expect audit.stored_catalog() == before
+  })
+}
+
+test "a share that a fold raises is previewed, and one that stays the same isn't" {
+  role = each("viewer", "editor")
+  with_server(() => {
+    (ann, bo, source, target) = draft_and_final()
+    (_, kept) = (ann.file(source, "f", "c1"), bo.file(target, "g", "c1"))
+    _ = bo.share(kept, ann, role)
+    id = ann.merge(source, target)
+    _ = ann.confirm(id)
+
+    entries = if role == "viewer" { share_entry(kept, ann, "viewer", "editor") } else { "" }
+    for person in [ann, bo] { expect person.preview(id).json_at("shares") == "[{entries}]" }
+  })
+}
+
+test "a folded file's shares are previewed in order, and their members aren't asked" {
+  with_server(() => {
+    (ann, bo, source, target) = draft_and_final()
+    cy = join("cy")
+    (folded, kept) = (ann.file(source, "f", "c1"), bo.file(target, "g", "c1"))
+    _ = ann.share(folded, cy, "viewer")
+    id = ann.merge(source, target)
+    expect ann.confirm(id).json_at("waiting_for") == "[{bo.id}]"
+
+    preview = bo.preview(id)
+    entries = [
+      share_entry(kept, ann, "no_access", "editor"),
+      share_entry(kept, cy, "no_access", "viewer"),
+    ]
+    expect preview.json_at("shares") == "[{entries.join(",")}]"
+    expect preview.json_at("access")
+      == `[{"member_id":3,"before":"no_access","after":"viewer","folders":[],"files":[4],"comments":[]}]`
+    expect cy.preview(id).status() == 404
+  })
+}
+
+test "the source's owner isn't shown a share of a file that they can't see" {
+  with_server(() => {
+    (ann, bo) = (join("ann"), join("bo"))
+    (source, target) = (ann.folder(none, "Draft"), bo.folder(none, "Final"))
+    _ = ann.share(source, bo, "editor")
+    (_, kept) = (ann.file(source, "f", "c1"), bo.file(target, "g", "c1"))
+    id = bo.merge(source, target)
+    _ = bo.confirm(id)
+    expect bo.preview(id).int_at("shares.size") == 1 and ann.preview(id).json_at("shares") == "[]"
+
+    _ = bo.share(kept, ann, "viewer")
+    expect ann.preview(id).json_at("shares") == "[{share_entry(kept, ann, "viewer", "editor")}]"
+  })
+}
+
+test "a confirmation doesn't cover a share that wasn't in its preview" {
+  with_server(() => {
+    (ann, bo, source, target) = draft_and_final()
+    (cy, di) = (join("cy"), join("di"))
+    _ = (bo.share(target, cy, "viewer"), bo.share(target, di, "editor"))
+    (folded, _) = (ann.file(source, "f", "c1"), di.file(target, "g", "c1"))
+    id = ann.merge(source, target)
+    _ = ann.confirm(id)
+    digest = di.preview(id).text_at("digest")
+    _ = di.confirm_digest(id, digest)
+
+    _ = ann.share(folded, cy, "viewer")  // Cy sees Di's file already, so only `shares` shows this.
+    expect ann.confirm(id).json_at("waiting_for") == "[{bo.id},{di.id}]"
+    expect di.confirm_digest(id, digest).text_at("code") == "preview_changed"
+    expect bo.confirm(id).text_at("status") == "open"
+    expect di.confirm(id).text_at("status") == "applied"
   })
 }
 

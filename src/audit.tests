@@ -102,6 +102,61 @@ pub fn shifts_between(before: Catalog, after: Catalog, heirs: Heirs) -> Set<Shif
   shifts
 }
 
+// ## What a merge's previews promised
+
+// An item, a member, and their share's role before and after.
+type Raise = (NodeId, MemberId, Role, Role)
+
+fn raises_in(preview: Reply) -> List<Raise> {
+  document = json.parse(preview.body)
+  document.at("shares")
+    .items()
+    .map(
+      entry => (
+        NodeId(entry.at("item_id").int()),
+        MemberId(entry.at("member_id").int()),
+        role(entry.at("before").text()),
+        role(entry.at("after").text()),
+      )
+    )
+}
+
+fn raises_between(before: Catalog, after: Catalog) -> List<Raise> {
+  var raises = List<Raise>()
+  for (id, member_id), has in after.shares {
+    had = before.shares.get((id, member_id)) else :no_access
+    if not had.includes(has) { raises.push((id, member_id, had, has)) }
+  }
+
+  raises.sorted_by(raise => (Int(raise.0), Int(raise.1)))
+}
+
+fn sees(stored: Catalog, member_id: MemberId, id: NodeId) -> Bool {
+  model_role(stored, id, :member(member_id)) != :no_access
+}
+
+// A merge that was applied, with the preview that each person confirmed.
+pub data Merged {
+  before: Catalog,
+  after: Catalog,
+  source_id: NodeId,
+  target_id: NodeId,
+  previews: Map<MemberId, Reply>,
+}
+
+// Each new or higher share was confirmed by its file's owner, and shown to just the right people.
+pub fn Merged.expect_shares_shown(self) {
+  raises = raises_between(@before, @after)
+  for (id, _, _, _) in raises { expect @previews.has(@before.node(id).owner_id) }
+
+  folder_owners = [@source_id, @target_id].map(id => @before.node(id).owner_id)
+  for me, preview in @previews {
+    expect raises_in(preview) == raises.filter(((id, _, _, _)) => {
+      @before.node(id).owner_id == me or (folder_owners.has(me) and sees(@before, me, id))
+    })
+  }
+}
+
 // ## A client's copy
 
 // A comment has no role here, since its JSON has none.
@@ -156,7 +211,7 @@ pub fn Replica.expect_exact(self, stored: Catalog, stars: Set<(MemberId, NodeId)
   for id, node in stored.nodes {
     has = model_role(stored, id, :member(me))
     if has == :no_access { continue }
-    sees_parent = node.parent_id is some(up) and model_role(stored, up, :member(me)) != :no_access
+    sees_parent = node.parent_id is some(up) and sees(stored, me, up)
     expected[id] = Copied {
       node: Node { ..node, parent_id: if sees_parent { node.parent_id } else { none } },
       role: if node.kind is :comment { none } else { has },

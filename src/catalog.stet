@@ -58,6 +58,11 @@ pub fn Catalog.node(self, id: NodeId) -> read Node {
   @nodes.get(id) else panic("the node was loaded")
 }
 
+// The role that a member was given on this very item, whatever they have through its folders.
+pub fn Catalog.share_of(self, id: NodeId, member_id: MemberId) -> Role {
+  @shares.get((id, member_id)) else :no_access
+}
+
 // A folder counts as being within itself.
 pub fn Catalog.is_within(self, id: NodeId, folder_id: NodeId) -> Bool {
   var at = id

@@ -152,6 +152,15 @@ pub type Approved { pub readonly review: Review, pub readonly confirmed_by: Set<
     }
   }
 
+  // Nor a share of it, which would outlast any role that they have through a folder.
+  claim every member_id: MemberId {
+    every id, node in @review.change.before.nodes {
+      had = @review.change.before.share_of(id, member_id)
+      has = @review.change.after.share_of(id, member_id)
+      has.rank <= had.rank or @confirmed_by.has(node.owner_id)
+    }
+  }
+
 pub fn approve(take review: Review, take confirmed_by: Set<MemberId>) -> Approved? {
   claim (result is not none) == (old confirmed_by).has_all((old review).owners_to_ask())
 

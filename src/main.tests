@@ -8,7 +8,7 @@ import server/access_test { Customer }
 import server/db { Db, Schema }
 import server/scenarios { Reply, anonymous, wait }
 import server/test_db
-import ./audit { Heirs, Replica }
+import ./audit { Heirs, Merged, Replica }
 import ./catalog { Catalog }
 import ./clients { Person, admin, admin_token, join, open_link }
 import ./ids { MemberId, NodeId }
@@ -676,15 +676,21 @@ fn set_up_projects(people: [Person]) {
 }
 
 // Who confirmed an action, and what it folded.
-data Outcome { confirmed_by: List<Person>, heirs: Heirs = Heirs() }
+data Outcome { confirmed_by: List<MemberId>, heirs: Heirs = Heirs() }
 
-// Everyone who's asked confirms, apart from `silent`. Returns them all.
-fn gather(people: [Person], requester: Person, progress: Reply, silent: Someone?) -> List<Person> {
+// Everyone who's asked confirms, apart from `silent`. Returns the previews that they confirmed.
+fn gather(people: [Person], progress: Reply, silent: Someone?) -> Map<MemberId, Reply> {
+  id = progress.int_at("id")
   asked =
     List.filled_by(progress.int_at("waiting_for.size"), i => progress.int_at("waiting_for.{i}"))
-  willing = people.filter(person => asked.has(person.id) and person.id != silent)
-  for person in willing { expect person.confirm(progress.int_at("id")).status() == 200 }
-  willing + [requester]
+  var previews = Map<MemberId, Reply>()
+  for person in people.filter(person => asked.has(person.id) and person.id != silent) {
+    preview = person.preview(id)
+    expect person.confirm_digest(id, preview.text_at("digest")).status() == 200
+    previews[MemberId(person.id)] = preview
+  }
+
+  previews
 }
 
 fn owner_of(people: [Person], stored: Catalog, id: NodeId) -> Person {
@@ -723,11 +729,12 @@ fn act(people: [Person], before: Catalog, action: Action) -> Outcome {
     return Outcome { confirmed_by: [] }
   }
 
-  expect samples.model_role(before, id, :member(MemberId(actor.id))) != :no_access
+  actor_id = MemberId(actor.id)
+  expect samples.model_role(before, id, :member(actor_id)) != :no_access
   match action {
-    :share(_, _, _) => Outcome { confirmed_by: gather(people, actor, reply, none) }
+    :share(_, _, _) => Outcome { confirmed_by: gather(people, reply, none).keys() + [actor_id] }
     :merge(_, _, silent) => finish_merge(people, before, actor, reply.int_at("id"), silent)
-    else => Outcome { confirmed_by: [actor] }
+    else => Outcome { confirmed_by: [actor_id] }
   }
 }
 
@@ -741,15 +748,22 @@ fn finish_merge(
   (preview, stars) = (requester.preview(id), audit.stored_stars())
   expect audit.stored_catalog() == before
   progress = requester.confirm_digest(id, preview.text_at("digest"))
-  confirmed_by = gather(people, requester, progress, silent)
-  after = audit.stored_catalog()
+  var previews = gather(people, progress, silent)
+  previews[MemberId(requester.id)] = preview
+  (confirmed_by, after) = (previews.keys(), audit.stored_catalog())
   if confirmed_by.size <= progress.int_at("waiting_for.size") {
     expect after == before
     return Outcome { confirmed_by }
   }
 
+  proposal = requester.get("/proposals/{id}")
+  expect proposal.text_at("status") == "applied"
+  source_id = NodeId(proposal.int_at("request.source_id"))
+  target_id = NodeId(proposal.int_at("request.target_id"))
+  merged = Merged { before, after, source_id, target_id, previews }
+  merged.expect_shares_shown()
+
   heirs = audit.heirs_in(preview)
-  expect requester.get("/proposals/{id}").text_at("status") == "applied"
   expect audit.shifts_in(preview) == audit.shifts_between(before, after, heirs)
   expect audit.stored_stars()
     == Set.of(stars.map(((member_id, on)) => (member_id, heirs.get(on) else on)))
@@ -778,8 +792,7 @@ fn check_history(actions: [Action]) {
       (after, stars) = (audit.stored_catalog(), audit.stored_stars())
       audit.expect_tidy(after)
       for (_, id, had, has) in audit.shifts_between(before, after, outcome.heirs) {
-        owner = owner_of(people, before, id)
-        expect had.includes(has) or outcome.confirmed_by.any(person => person.id == owner.id)
+        expect had.includes(has) or outcome.confirmed_by.has(before.node(id).owner_id)
       }
 
       for edit replica in replicas {

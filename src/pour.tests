@@ -138,5 +138,11 @@ test "any merge keeps the rules" (steps: List<samples.Step>, from: u8, into: u8)
     }
   }
 
-  expect Set.of(Review(change).access_changes) == expected
+  review = Review(change)
+  expect Set.of(review.access_changes) == expected
+  for (id, member_id), role in after.shares {
+    if before.shares.get((id, member_id)) != role {
+      expect review.owners_to_ask().has(before.node(id).owner_id)
+    }
+  }
 }

@@ -16,6 +16,7 @@
 4. Nobody gains access to my file or my comment unless I confirmed it.
 5. The preview lists every change in access. Nothing moves until it's confirmed, and then exactly that happens, all of it or none.
 6. I get every change that I'm allowed to see, and nothing that I'm not.
+7. A merge never creates or raises a share of my file unless my preview listed it and I confirmed.
 
 ## Other rules
 
@@ -33,7 +34,7 @@ Names
 - Names are compared by Unicode's case folding, and however their accents were typed. Top folders may share a name.
 
 Merges
-- The requester has to own one folder and be able to edit the other, until it's applied. Neither folder may be inside the other. Both folders' owners have to confirm.
+- The requester has to own one folder and be able to edit the other, until it's applied. Neither folder may be inside the other. Both folders' owners have to confirm, and so does the owner of each file on which it creates or raises a share.
 - A higher role is a gain. So is a link that comes to open another file, and so is seeing the item that another was folded into.
 - The source folder is paired with the target, and is gone afterward. A pair keeps the target's spelling.
 - A file folds into the copy of the same name if there is one, and else into the oldest.
@@ -41,6 +42,7 @@ Merges
 - What moves keeps its id and its own shares. Files keep their owners, and folders pass to the target's.
 - A paired folder's shares end. A folded file's shares pass to the file that stays, and its owner becomes an editor of that.
 - The folders' owners are shown the changes to all that they can see, and a step only if they see both of its ends. Anyone else who's asked is shown only the changes to what they own.
+- A share that the merge creates or raises is listed even if its member has that role through a folder. It's shown to its file's owner, to either folder's owner who can see that file now, and to nobody else.
 - Nobody else hears of a proposal until its requester has confirmed it.
 
 Feeds, stars and links

@@ -59,10 +59,12 @@ Send a token as `Authorization: Bearer …`. An item is a file or a folder, and 
 | `DELETE /items/:id/shares/:member_id` | | Ends a share |
 | `POST /merges` | `source_id`, `target_id` | Proposes a merge |
 | `GET /proposals`, `/proposals/:id` | | Those that you made or were asked about: `open`, `applied` or `declined` |
-| `GET /proposals/:id/preview` | | Its `steps`, its changes in `access`, who it's `waiting_for`, and a `digest` |
+| `GET /proposals/:id/preview` | | Its `steps`, its changes in `access`, who it's `waiting_for`, and a `digest`. A merge's has more, as below |
 | `POST /proposals/:id/confirm` | `digest` | Confirms that preview. The last confirmation applies it |
 | `POST /proposals/:id/decline` | | Closes it, for everyone |
 | `GET /changes?after=0` | | Your feed: `item`, `comment`, `removed` (perhaps with `merged_into`) and `proposal` entries. Go on from `next` while it `has_more` |
+
+A merge's preview also has `shares`, which lists each share that it would create or raise on a file that stays, in order of item and then member. An entry has `item_id`, `member_id`, and the share's role `before` and `after`, with `no_access` for no share.
 
 A confirmation counts only while your preview stays the same. If that changes, you're asked again when someone next confirms.
 
@@ -70,7 +72,8 @@ A confirmation counts only while your preview stays the same. If that changes, y
 
 **Proved**
 - The list that previews are made from has every change in any member's or link's role on the items and comments that were loaded, and none that won't happen.
-- A change is approved only if the owner of everything that someone gains is among those who confirmed, and the function that saves takes only an approved change.
+- A change is approved only if the owner of everything that someone gains, or gets a new or higher share of, is among those who confirmed, and the function that saves takes only an approved change.
+- Each share that a merge creates or raises is in the preview that's worked out for its file's owner. It's in anyone else's only if the file is among what they were found to see. Finding that is only tested.
 - A name that settles a clash is none of those that the merge has found in that folder, or put there. Finding them is only tested.
 - The two functions that show an item or a comment, in the feed and elsewhere, show nothing to a member who has no role on it, and never name a parent on which they have none.
 - No route saves a change to the catalog without having taken a lock in the same transaction.
@@ -84,7 +87,7 @@ Those take roles as `src/access.stet` works them out. That it does so rightly is
 **Only tested**
 - Inherited roles, against a plain model.
 - Pairing, folding and renaming, carrying stars over, and who may use each route.
-- Each person's part of a preview, and finding who has confirmed it.
+- The rest of each person's preview, sending it to them, and finding who has confirmed it.
 - Loading and saving the right rows, and locking the right trees. Tests race merges with other writes, and cut them off with crashes and network faults.
 - The feed: over generated histories, a copy that's built from it alone has just what its member may see.
 

@@ -1,4 +1,5 @@
 // How a change alters access, and whose confirmation it needs. Only an Approved can be saved.
+import json { Json }
 import ./access { Access, Holder, Roles, role_in }
 import ./catalog { Catalog, Role }
 import ./changes { Change }
@@ -126,11 +127,45 @@ fn seen_at_some_time(change: Change, had: Roles, has: Roles) -> List<NodeId> {
   ids.oldest_first(seen.keys())
 }
 
-// The owners of everything that someone would gain access to.
+// A share that's created or raised. If its member has that role through a folder, it changes no
+// access yet, but it keeps the item open to them once the folder no longer does.
+pub data ShareGain is Json { item_id: NodeId, member_id: MemberId, before: Role, after: Role }
+
+// They're in order of item, and then of member.
+pub fn Review.share_gains(self) -> List<ShareGain> {
+  // It lists every one.
+  claim every (item_id, member_id), after in @change.after.shares {
+    before = @change.before.share_of(item_id, member_id)
+    after.rank <= before.rank or result.has(ShareGain { item_id, member_id, before, after })
+  }
+
+  // It lists nothing else.
+  claim every gain in result {
+    gain.before == @change.before.share_of(gain.item_id, gain.member_id)
+      and gain.after == @change.after.share_of(gain.item_id, gain.member_id)
+      and gain.after.rank > gain.before.rank
+  }
+
+  in_order = @change.after.shares.keys().sorted_by(key => (Int(key.0), Int(key.1)))
+  in_order.filter_map(((item_id, member_id)) => {
+    before = @change.before.share_of(item_id, member_id)
+    after = @change.after.share_of(item_id, member_id)
+    if after.rank > before.rank { ShareGain { item_id, member_id, before, after } } else { none }
+  })
+}
+
+// The owners of everything that someone would gain access to, or a share of.
 pub fn Review.owners_to_ask(self) -> Set<MemberId> {
   claim every entry in @access_changes {
     if entry.is_gain() and @change.before.nodes.get(entry.node_id) is some(node) {
       result.has(node.owner_id)
+    }
+  }
+
+  claim every member_id: MemberId {
+    every id, node in @change.before.nodes {
+      (had, has) = (@change.before.share_of(id, member_id), @change.after.share_of(id, member_id))
+      has.rank <= had.rank or result.has(node.owner_id)
     }
   }
 
@@ -139,6 +174,7 @@ pub fn Review.owners_to_ask(self) -> Set<MemberId> {
     if entry.is_gain() { owners.add(@change.before.node(entry.node_id).owner_id) }
   }
 
+  for gain in @share_gains() { owners.add(@change.before.node(gain.item_id).owner_id) }
   owners
 }
 

@@ -2,10 +2,10 @@
 import codec
 import json { Json }
 import sha256
-import ./access { Access, Holder }
+import ./access { Access, Holder, Roles }
 import ./catalog { Kind, Role }
 import ./changes { Change }
-import ./consent { AccessChange, Review }
+import ./consent { AccessChange, Review, ShareGain }
 import ./ids { LinkId, MemberId, NodeId }
 
 // One holder's role goes from `before` to `after` on each of these nodes.
@@ -24,7 +24,11 @@ pub data RoleChange is Json {
 pub type Action = pair | fold | move | rename
 pub data Step is Json { action: Action, id: NodeId, name: Text, into_id: NodeId, new_name: Text? }
 
-pub data Preview is Json { steps: List<Step> = [], access: List<RoleChange> = [] }
+pub data Preview is Json {
+  steps: List<Step> = [],
+  access: List<RoleChange> = [],
+  shares: List<ShareGain> = [],  // only in a merge
+}
 
 // A confirmation names its preview by this, so it doesn't count for any other outcome.
 pub fn Preview.digest(self) -> Text { codec.hex(sha256.sha256(json.encode(self))) }
@@ -33,12 +37,15 @@ pub fn Preview.digest(self) -> Text { codec.hex(sha256.sha256(json.encode(self))
 pub type Draft {
   pub readonly review: Review,
   needed: Set<MemberId>,
+  sights: Map<MemberId, Roles>,  // what each decider can see now
   previews: Map<MemberId, Preview>,
 }
 
 // The `deciders` have to confirm in any case, and are shown the changes to all that they can see.
 // Anyone else is shown the changes to what they own, so no other change undoes their confirmation.
 pub fn Draft.new(take change: Change, deciders: Set<MemberId>) -> Draft {
+  claim every _, preview in result.previews { preview.shares.is_empty() }
+
   before = Access(change.before)
   sights = Map.of(deciders.keys(), id => (id, before.roles_of(:member(id))))
   review = Review(change)
@@ -66,7 +73,41 @@ pub fn Draft.new(take change: Change, deciders: Set<MemberId>) -> Draft {
       steps.filter(step => sight.has(step.id) and sight.has(step.into_id))
   }
 
-  Draft { needed: deciders.union(review.owners_to_ask()), review, previews }
+  Draft { needed: deciders.union(review.owners_to_ask()), review, sights, previews }
+}
+
+// A merge's previews also list the shares that it makes, since nobody asked for those by name.
+pub fn Draft.of_merge(take change: Change, deciders: Set<MemberId>) -> Draft {
+  // Each of those is in the preview of its file's owner.
+  claim every gain in result.review.share_gains() {
+    result.review.change.before.nodes.get(gain.item_id) is some(file)
+      and lists(result.previews, file.owner_id, gain)
+  }
+
+  // Nobody is shown a share of a file that they neither own nor can see as a decider.
+  claim every id, preview in result.previews {
+    every gain in preview.shares {
+      result.review.change.before.nodes.get(gain.item_id)?.owner_id == id
+        or (result.sights.get(id) is some(sight) and sight.has(gain.item_id))
+    }
+  }
+
+  var draft = Draft(change, deciders)
+  for gain in draft.review.share_gains() {
+    owner_id = draft.review.change.before.node(gain.item_id).owner_id
+    draft.previews.get_or_insert(owner_id, Preview {}).shares.push(gain)
+    for id, sight in draft.sights {
+      if id != owner_id and sight.has(gain.item_id) {
+        draft.previews.get_or_insert(id, Preview {}).shares.push(gain)
+      }
+    }
+  }
+
+  draft
+}
+
+spec fn lists(previews: Map<MemberId, Preview>, member_id: MemberId, gain: ShareGain) -> Bool {
+  previews.get(member_id) is some(preview) and preview.shares.has(gain)
 }
 
 fn step_of(change: Change, id: NodeId) -> Step? {

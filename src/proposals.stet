@@ -9,7 +9,7 @@ import server/row
 import server/tables
 import server/verbs { Verbs }
 import ./accounts { Member, Paging }
-import ./consent
+import ./consent { ShareGain }
 import ./feed
 import ./ids { MemberId, NodeId, ProposalId }
 import ./merges { MergeRequest }
@@ -121,6 +121,7 @@ data ShownPreview is Json {
   waiting_for: List<MemberId>,
   steps: List<Step>,
   access: List<RoleChange>,
+  shares: List<ShareGain>?,
 }
 
 fn show_preview(me: Member, edit tx: Tx, id: ProposalId) -> ShownPreview {
@@ -133,6 +134,7 @@ fn show_preview(me: Member, edit tx: Tx, id: ProposalId) -> ShownPreview {
     waiting_for: shown_to(me, proposal, waiting_for),
     steps: preview.steps,
     access: preview.access,
+    shares: if proposal.request.value is :merge(_) { preview.shares } else { none },
   }
 }
 

@@ -171,7 +171,7 @@ test "sharing a colleague's comment waits for them, and they can decline" {
     expect bo.get("/changes?after={position}").int_at("changes.0.id") == id
     expect bo.get("/proposals").text_at("items.0.request.type") == "share"
     expect bo.preview(id).json_at("access.0.comments") == "[{remark}]"
-    expect not ann.preview(id).contains("shares")
+    expect not ann.preview(id).contains("shares") and not ann.preview(id).contains("arriving")
     expect cy.preview(id).status() == 404 and cy.get("/proposals").int_at("items.size") == 0
     expect bo.confirm_digest(id, ann.preview(id).text_at("digest")).text_at("code")
       == "preview_changed"
@@ -355,6 +355,7 @@ test "a share that a fold creates is previewed, even if its member has that role
 
     entry = share_entry(kept, ann, "no_access", "editor")
     for person in [ann, bo] { expect person.preview(id).json_at("shares") == "[{entry}]" }
+    expect bo.preview(id).json_at("arriving") == `{"folders":0,"files":0,"comments":0}`
     expect bo.confirm(id).text_at("status") == "applied"
     expect bo.get("/items/{kept}/members").json_at("0")
       == `{"member_id":1,"role":"editor","share":"editor"}`
@@ -372,7 +373,7 @@ test "a merge that shares a colleague's file waits for them, and they can declin
 
     preview = di.preview(id)
     expect preview.json_at("shares") == "[{share_entry(kept, ann, "no_access", "editor")}]"
-    expect preview.json_at("access") == "[]"
+    expect preview.json_at("access") == "[]" and not preview.contains("arriving")
     expect bo.confirm(id).text_at("status") == "open"
     expect di.http.post("/proposals/{id}/decline", "").status() == 204
     expect audit.stored_catalog() == before
@@ -445,6 +446,92 @@ test "a confirmation doesn't cover a share that wasn't in its preview" {
     expect di.confirm_digest(id, digest).text_at("code") == "preview_changed"
     expect bo.confirm(id).text_at("status") == "open"
     expect di.confirm(id).text_at("status") == "applied"
+  })
+}
+
+// Docs pairs, logo.png folds, plan.txt is renamed and Art moves. Returns Draft's plan.txt.
+fn add_docs_and_art(ann: Person, bo: Person, source: Int, target: Int) -> Int {
+  (old_docs, docs) = (ann.folder(source, "Docs"), bo.folder(target, "docs"))
+  plan = ann.file(old_docs, "plan.txt", "c1")
+  _ = ann.comment(ann.file(old_docs, "logo.png", "c2"), "Too blue")
+  _ = ann.file(ann.folder(source, "Art"), "a.png", "c3")
+  _ = (bo.file(docs, "Plan.txt", "c9"), bo.file(docs, "logo.png", "c2"))
+  plan
+}
+
+test "the target's owner is told how much arrives unseen, and not what it is" {
+  with_server(() => {
+    (ann, bo, source, target) = draft_and_final()
+    _ = ann.comment(add_docs_and_art(ann, bo, source, target), "Too long")
+    id = ann.merge(source, target)
+    _ = ann.confirm(id)
+
+    expect bo.preview(id).body.cut(',').1
+      == `"waiting_for":[2],"steps":[],"access":[],"shares":[{"item_id":11,"member_id":1,"before":"no_access","after":"editor"}],"arriving":{"folders":1,"files":2,"comments":2}}`
+    expect not ann.preview(id).contains("arriving")
+  })
+}
+
+test "a confirmation doesn't cover a file that's added to the source afterward" {
+  with_server(() => {
+    (ann, bo, source, target) = draft_and_final()
+    cy = join("cy")
+    _ = ann.share(source, cy, "viewer")
+    _ = cy.comment(add_docs_and_art(ann, bo, source, target), "Too long")
+    id = ann.merge(source, target)
+    _ = ann.confirm(id)
+    digest = bo.preview(id).text_at("digest")
+    expect bo.confirm_digest(id, digest).text_at("status") == "open"
+
+    _ = ann.file(source, "new.txt", "c4")
+    expect ann.confirm(id).json_at("waiting_for") == "[{bo.id},{cy.id}]"
+    refusal = bo.confirm_digest(id, digest)
+    expect refusal.status() == 409 and refusal.text_at("code") == "preview_changed"
+    expect bo.preview(id).json_at("arriving") == `{"folders":1,"files":3,"comments":2}`
+  })
+}
+
+test "someone who owns it all is shown no shares, and nothing arriving unseen" {
+  with_server(() => {
+    ann = join("ann")
+    (source, target) = (ann.folder(none, "Draft"), ann.folder(none, "Final"))
+    _ = (ann.file(source, "f", "c1"), ann.file(source, "h", "c2"), ann.file(target, "g", "c1"))
+    id = ann.merge(source, target)
+    expect ann.preview(id).json_at("shares") == "[]"
+    expect ann.preview(id).json_at("arriving") == `{"folders":0,"files":0,"comments":0}`
+    expect ann.confirm(id).text_at("status") == "applied"
+  })
+}
+
+test "what the target's owner can see already isn't counted, even in a hidden folder" {
+  with_server(() => {
+    (ann, bo, source, target) = draft_and_final()
+    art = ann.folder(source, "Art")
+    (seen, _) = (ann.file(art, "a", "c1"), ann.file(art, "b", "c2"))
+    _ = (ann.comment(seen, "Seen"), ann.comment(source, "Unseen"), ann.share(seen, bo, "viewer"))
+    id = ann.merge(source, target)
+    _ = ann.confirm(id)
+    expect bo.preview(id).json_at("arriving") == `{"folders":1,"files":1,"comments":1}`
+  })
+}
+
+test "a file that races with the target's owner's confirmation never arrives uncounted" {
+  with_server(() => {
+    (ann, bo, source, target) = draft_and_final()
+    id = ann.merge(source, target)
+    _ = ann.confirm(id)
+    digest = bo.preview(id).text_at("digest")
+
+    (merged, added) = simulate(only: [], () => {
+      tasks.all(() => bo.confirm_digest(id, digest), () => ann.try_file(source, "late", "c1"))
+    })
+
+    expect bo.names_in(target).is_empty()
+    if merged.status() == 200 {
+      expect merged.text_at("status") == "applied" and added.status() == 404
+    } else {
+      expect merged.text_at("code") == "preview_changed" and added.status() == 201
+    }
   })
 }
 

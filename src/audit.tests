@@ -157,6 +157,15 @@ pub fn Merged.expect_shares_shown(self) {
   }
 }
 
+// The target's owner confirmed just as much as arrived unseen, and nobody else was told of it.
+pub fn Merged.expect_arrivals_counted(self) {
+  owner_id = @before.node(@target_id).owner_id
+  (folders, files, comments) = samples.model_arrivals(@before, @after, @target_id)
+  counts = json.object().put("folders", folders).put("files", files).put("comments", comments)
+  expect @previews[owner_id].json_at("arriving") == counts.finish()
+  expect @previews.all((me, preview) => me == owner_id or not preview.contains("arriving"))
+}
+
 // ## A client's copy
 
 // A comment has no role here, since its JSON has none.

@@ -849,6 +849,7 @@ fn finish_merge(
   target_id = NodeId(proposal.int_at("request.target_id"))
   merged = Merged { before, after, source_id, target_id, previews }
   merged.expect_shares_shown()
+  merged.expect_arrivals_counted()
 
   heirs = audit.heirs_in(preview)
   expect audit.shifts_in(preview) == audit.shifts_between(before, after, heirs)

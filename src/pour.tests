@@ -1,5 +1,5 @@
 import ./consent { AccessChange, Review }
-import ./samples { add, add_link, ann, bo, cy, dee }
+import ./samples { add, add_link, ann, bo, cy, dee, is_within }
 
 const source = NodeId(1)
 const target = NodeId(2)
@@ -92,11 +92,6 @@ test "the check refuses a fold that would lose something" {
   (id, heir_id) = each((3, 4), (3, 2), (3, 3), (3, 99), (5, 3), (6, 2))
   folds.add(NodeId(id), NodeId(heir_id))
   expect not loses_nothing(sample, folds)
-}
-
-fn is_within(sample: Catalog, id: NodeId, folder_id: NodeId) -> Bool {
-  id == folder_id
-    or (sample.node(id).parent_id is some(parent_id) and is_within(sample, parent_id, folder_id))
 }
 
 test "any merge keeps the rules" (steps: List<samples.Step>, from: u8, into: u8) {

@@ -1,4 +1,5 @@
 import ./catalog { Catalog }
+import ./pour
 import ./samples { add, ann, bo, cy, dee }
 
 const top = NodeId(1)
@@ -35,4 +36,29 @@ test "a confirmation lapses only if its own preview changes" {
 
   _ = add(edit sample, top, bo, :file("secret.txt", "y"))
   expect shared_with_dee(sample).confirmed_by(digests) == Set.of([cy])
+}
+
+const target = NodeId(2)
+
+// Ann's top folder, poured into Bo's.
+fn merge_of(steps: [samples.Step]) -> Draft {
+  Draft.of_merge(pour.pour(samples.grown(steps), top, target), Set.of([ann, bo]))
+}
+
+fn arrivals_in(draft: Draft) -> (Int, Int, Int) {
+  samples.model_arrivals(draft.review.change.before, draft.review.change.after, target)
+}
+
+test "whatever happens next, a confirmation only counts for the same arrivals and shares" (
+  steps: List<samples.Step>,
+  next: samples.Step,
+) {
+  (first, second) = (merge_of(steps), merge_of(steps + [next]))
+  digests = Map.of([ann, bo, cy, dee], id => (id, first.digest_for(id)))
+  confirmed_by = second.confirmed_by(digests)
+  if confirmed_by.has(bo) { expect arrivals_in(second) == arrivals_in(first) }
+  for gain in second.review.share_gains() {
+    owner_id = second.review.change.before.node(gain.item_id).owner_id
+    if confirmed_by.has(owner_id) { expect first.preview_for(owner_id).shares.has(gain) }
+  }
 }

@@ -92,6 +92,26 @@ pub fn clash(a: Node, b: Node) -> Bool {
     and first.equals_no_case_ascii(second)
 }
 
+pub fn is_within(sample: Catalog, id: NodeId, folder_id: NodeId) -> Bool {
+  id == folder_id
+    or (sample.node(id).parent_id is some(parent_id) and is_within(sample, parent_id, folder_id))
+}
+
+// The folders, files and comments that end up in the target, and that its owner didn't see before.
+pub fn model_arrivals(before: Catalog, after: Catalog, target_id: NodeId) -> (Int, Int, Int) {
+  owner = Holder.member(before.node(target_id).owner_id)
+  kinds = after.nodes.filter_map((id, node) => {
+    is_unseen = model_role(before, id, owner) == :no_access
+    if is_unseen and is_within(after, id, target_id) { node.kind } else { none }
+  })
+
+  (
+    kinds.count(kind => kind is :folder(_)),
+    kinds.count(kind => kind is :file(_, _)),
+    kinds.count(kind => kind is :comment),
+  )
+}
+
 pub fn all_holders(sample: Catalog) -> List<Holder> {
   members: List<Holder> = [:member(ann), :member(bo), :member(cy), :member(dee)]
   members + sample.links.keys().map(id => Holder.link(id))

@@ -7,6 +7,7 @@
 - **Which files fold together?** Here a file folds into one with the same content identifier in the folder that its own is paired with, whatever their names. Copies in unrelated subfolders, or on one side only, stay apart.
 - **Do the source folder's members join the target?** Here they don't, and the preview shows them losing access. To keep them, share the target with them first.
 - **Can a link be to a folder?** Here it can't. The spec only says what a link to a file does.
+- **May someone who's asked about a merge know its two folders' ids?** Here a proposal shows its request to them all, so they get the id of a folder that they can't see, though nothing else of it. Their preview doesn't have that id.
 
 ## Rules that must always hold
 
@@ -17,6 +18,8 @@
 5. The preview lists every change in access. Nothing moves until it's confirmed, and then exactly that happens, all of it or none.
 6. I get every change that I'm allowed to see, and nothing that I'm not.
 7. A merge never creates or raises a share of my file unless my preview listed it and I confirmed.
+8. If my confirmation lets a merge into my folder, as many unseen folders, files and comments arrive as my preview said.
+9. Of what I can't see, a preview tells me only those three numbers, and how it would change the shares of what I can see, and access to that.
 
 ## Other rules
 

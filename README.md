@@ -66,6 +66,8 @@ Send a token as `Authorization: Bearer …`. An item is a file or a folder, and 
 
 A merge's preview also has `shares`, which lists each share that it would create or raise on a file that stays, in order of item and then member. An entry has `item_id`, `member_id`, and the share's role `before` and `after`, with `no_access` for no share.
 
+The target's owner, and nobody else, also gets `arriving`. Its `folders`, `files` and `comments` count what they can't see now and would have in the target afterward, at any depth. A folder that pairs and a file that folds aren't counted, but their comments are.
+
 A confirmation counts only while your preview stays the same. If that changes, you're asked again when someone next confirms.
 
 ## What's checked, and how
@@ -89,6 +91,7 @@ Those take roles as `src/access.stet` works them out. That it does so rightly is
 - Pairing, folding and renaming, carrying stars over, and who may use each route.
 - The rest of each person's preview, sending it to them, and finding who has confirmed it.
 - Loading and saving the right rows, and locking the right trees. Tests race merges with other writes, and cut them off with crashes and network faults.
+- The counts in `arriving`, and who gets `shares`: over generated histories, each preview that was confirmed is compared with what was saved.
 - The feed: over generated histories, a copy that's built from it alone has just what its member may see.
 
 ## Size

@@ -27,7 +27,7 @@ pub fn draft(edit tx: Tx, requester_id: MemberId, request: MergeRequest) -> Draf
   before = storage.load_trees(edit tx, [request.source_id, request.target_id])
   change = pour.pour(before, request.source_id, request.target_id)
   _ = quotas.check(edit tx, change)
-  Draft.of_merge(change, deciders)
+  Draft.of_merge(change, deciders, request.target_id)
 }
 
 // Fails unless the requester may ask for this merge.

@@ -3,7 +3,7 @@ import codec
 import json { Json }
 import sha256
 import ./access { Access, Holder, Roles }
-import ./catalog { Kind, Role }
+import ./catalog { Catalog, Kind, Role }
 import ./changes { Change }
 import ./consent { AccessChange, Review, ShareGain }
 import ./ids { LinkId, MemberId, NodeId }
@@ -24,10 +24,14 @@ pub data RoleChange is Json {
 pub type Action = pair | fold | move | rename
 pub data Step is Json { action: Action, id: NodeId, name: Text, into_id: NodeId, new_name: Text? }
 
+// How much would come into the target that its owner can't see now. They're told no more of it.
+pub data Arrivals is Json { folders: Int, files: Int, comments: Int }
+
 pub data Preview is Json {
   steps: List<Step> = [],
   access: List<RoleChange> = [],
   shares: List<ShareGain> = [],  // only in a merge
+  arriving: Arrivals? = none,    // only for the owner of a merge's target
 }
 
 // A confirmation names its preview by this, so it doesn't count for any other outcome.
@@ -76,38 +80,67 @@ pub fn Draft.new(take change: Change, deciders: Set<MemberId>) -> Draft {
   Draft { needed: deciders.union(review.owners_to_ask()), review, sights, previews }
 }
 
-// A merge's previews also list the shares that it makes, since nobody asked for those by name.
-pub fn Draft.of_merge(take change: Change, deciders: Set<MemberId>) -> Draft {
-  // Each of those is in the preview of its file's owner.
-  claim every gain in result.review.share_gains() {
-    result.review.change.before.nodes.get(gain.item_id) is some(file)
-      and lists(result.previews, file.owner_id, gain)
-  }
-
-  // Nobody is shown a share of a file that they neither own nor can see as a decider.
-  claim every id, preview in result.previews {
-    every gain in preview.shares {
-      result.review.change.before.nodes.get(gain.item_id)?.owner_id == id
-        or (result.sights.get(id) is some(sight) and sight.has(gain.item_id))
-    }
-  }
+// The `deciders` are the two folders' owners.
+pub fn Draft.of_merge(take change: Change, deciders: Set<MemberId>, target_id: NodeId) -> Draft {
+  claim tells_owners(result.review, result.previews)
+  claim tells_no_outsider(result.review, result.sights, result.previews)
 
   var draft = Draft(change, deciders)
-  for gain in draft.review.share_gains() {
-    owner_id = draft.review.change.before.node(gain.item_id).owner_id
-    draft.previews.get_or_insert(owner_id, Preview {}).shares.push(gain)
-    for id, sight in draft.sights {
-      if id != owner_id and sight.has(gain.item_id) {
-        draft.previews.get_or_insert(id, Preview {}).shares.push(gain)
-      }
-    }
-  }
-
+  receiver_id = draft.review.change.before.node(target_id).owner_id
+  arriving = arrivals(draft.review.change.after, target_id, draft.sights[receiver_id])
+  draft.previews.get_or_insert(receiver_id, Preview {}).arriving = arriving
+  draft.list_shares()
   draft
 }
 
-spec fn lists(previews: Map<MemberId, Preview>, member_id: MemberId, gain: ShareGain) -> Bool {
-  previews.get(member_id) is some(preview) and preview.shares.has(gain)
+// A merge's previews list the shares that it creates or raises, since nobody asked for those.
+fn Draft.list_shares(edit self) {
+  proved require every _, preview in @previews { preview.shares.is_empty() }
+  claim tells_owners(@review, @previews)
+  claim tells_no_outsider(@review, @sights, @previews)
+
+  for gain in @review.share_gains() {
+    owner_id = @review.change.before.node(gain.item_id).owner_id
+    @previews.get_or_insert(owner_id, Preview {}).shares.push(gain)
+    for id, sight in @sights {
+      if id != owner_id and sight.has(gain.item_id) {
+        @previews.get_or_insert(id, Preview {}).shares.push(gain)
+      }
+    }
+  }
+}
+
+// Each of those shares is in the preview of its file's owner.
+spec fn tells_owners(review: Review, previews: Map<MemberId, Preview>) -> Bool {
+  every gain in review.share_gains() {
+    review.change.before.nodes.get(gain.item_id) is some(file)
+      and previews.get(file.owner_id) is some(preview)
+      and preview.shares.has(gain)
+  }
+}
+
+// Nobody is shown a share of a file that they neither own nor can see as a decider.
+spec fn tells_no_outsider(
+  review: Review,
+  sights: Map<MemberId, Roles>,
+  previews: Map<MemberId, Preview>,
+) -> Bool {
+  every id, preview in previews {
+    every gain in preview.shares {
+      review.change.before.nodes.get(gain.item_id)?.owner_id == id
+        or (sights.get(id) is some(sight) and sight.has(gain.item_id))
+    }
+  }
+}
+
+// What pairs or folds is gone from `after`, so it isn't counted, though its comments are.
+fn arrivals(after: Catalog, target_id: NodeId, sight: Roles) -> Arrivals {
+  unseen = after.children().tree_of(target_id).filter(id => not sight.has(id))
+  Arrivals {
+    folders: unseen.count(id => after.node(id).kind is :folder(_)),
+    files: unseen.count(id => after.node(id).kind is :file(_, _)),
+    comments: unseen.count(id => after.node(id).kind is :comment),
+  }
 }
 
 fn step_of(change: Change, id: NodeId) -> Step? {

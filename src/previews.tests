@@ -42,7 +42,7 @@ const target = NodeId(2)
 
 // Ann's top folder, poured into Bo's.
 fn merge_of(steps: [samples.Step]) -> Draft {
-  Draft.of_merge(pour.pour(samples.grown(steps), top, target), Set.of([ann, bo]))
+  Draft.of_merge(pour.pour(samples.grown(steps), top, target), Set.of([ann, bo]), target)
 }
 
 fn arrivals_in(draft: Draft) -> (Int, Int, Int) {

@@ -13,7 +13,7 @@ import ./consent { ShareGain }
 import ./feed
 import ./ids { MemberId, NodeId, ProposalId }
 import ./merges { MergeRequest }
-import ./previews { Draft, RoleChange, Step }
+import ./previews { Arrivals, Draft, RoleChange, Step }
 import ./quotas
 import ./sharing { ShareRequest }
 import ./stars
@@ -122,6 +122,7 @@ data ShownPreview is Json {
   steps: List<Step>,
   access: List<RoleChange>,
   shares: List<ShareGain>?,
+  arriving: Arrivals?,
 }
 
 fn show_preview(me: Member, edit tx: Tx, id: ProposalId) -> ShownPreview {
@@ -135,6 +136,7 @@ fn show_preview(me: Member, edit tx: Tx, id: ProposalId) -> ShownPreview {
     steps: preview.steps,
     access: preview.access,
     shares: if proposal.request.value is :merge(_) { preview.shares } else { none },
+    arriving: preview.arriving,
   }
 }
 

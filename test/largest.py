@@ -58,8 +58,13 @@ def filled(owner, members, count, parent, kind, name, content):
     return top
 
 
-def merge(title, owner, source, target):
-    proposal = owner.call("POST", "/merges", {"source_id": source, "target_id": target})["id"]
+def merge(title, owner, source, target, requester=None):
+    """Returns the owner's preview. If someone else is the requester, they confirm first."""
+    request = {"source_id": source, "target_id": target}
+    proposal = (requester or owner).call("POST", "/merges", request)["id"]
+    if requester:
+        digest = requester.call("GET", f"/proposals/{proposal}/preview")["digest"]
+        requester.call("POST", f"/proposals/{proposal}/confirm", {"digest": digest})
     with timed(f"preview of {title}"):
         preview = owner.call("GET", f"/proposals/{proposal}/preview")
     with timed(f"merge of {title}"):
@@ -102,6 +107,16 @@ with running(int(os.environ["PORT"])) as admin:
     source = filled(ann, [], half, "top", "file", long_name, "'old ' || n")
     target = filled(ann, [], half, "top", "file", long_name, "'new ' || n")
     assert actions(merge("long names that clash", ann, source, target), "rename") == half
+
+    # Bo can't see Ann's files. Each one either arrives, or folds and leaves her a share.
+    bo = admin.join("bo")
+    for title, count, folded in [("unseen files", SIZE, 0), ("files that make shares", half, half)]:
+        source = filled(ann, [], count, "top", "file", "'file ' || n", "n::text")
+        target = filled(bo, [], folded, "top", "file", "'file ' || n", "n::text")
+        bo.call("POST", f"/items/{target}/shares", {"member_id": ann.id, "role": "editor"})
+        preview = merge(title, bo, source, target, requester=ann)
+        assert preview["arriving"] == {"folders": 0, "files": count - folded, "comments": 0}
+        assert [share["item_id"] - target for share in preview["shares"]] == [*range(1, folded + 1)]
 
     source, target = (filled(ann, [], SIZE, "id - 1", "folder", "'a'", "null") for _ in range(2))
     assert actions(merge("two chains of folders", ann, source, target), "pair") == SIZE + 1

@@ -19,7 +19,7 @@
 6. I get every change that I'm allowed to see, and nothing that I'm not.
 7. A merge never creates or raises a share of my file unless my preview listed it and I confirmed.
 8. If my confirmation lets a merge into my folder, as many unseen folders, files and comments arrive as my preview said.
-9. Of what I can't see, a preview tells me only those three numbers, and how it would change the shares of what I can see, and access to that.
+9. A preview tells me nothing of what I can't see, apart from those three numbers and the shares and changes in access that are listed for me.
 
 ## Other rules
 

@@ -19,6 +19,20 @@ pub fn join(name: Str) -> Person {
 
 pub fn Person.get(self, path: Str) -> Reply { @http.get(path) }
 
+// Follows a list's `next` to its end.
+pub fn Person.pages(self, path: Str, limit: Int) -> List<Reply> {
+  var pages = List<Reply>(), after = ""
+  loop {
+    page = @get("{path}?limit={limit}&after={after}")
+    pages.push(page)
+    after = json.parse(page.body).at("next").opt_text() else return pages
+  }
+}
+
+pub fn ids_in(page: Reply) -> List<Int> {
+  List.filled_by(page.int_at("items.size"), i => page.int_at("items.{i}.id"))
+}
+
 pub fn Person.try_folder(self, parent_id: Int?, name: Str) -> Reply {
   body = json.object().put("parent_id", parent_id).put("name", name).finish()
   @http.post("/folders", body)

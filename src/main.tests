@@ -8,6 +8,7 @@ import server/access_test { Customer }
 import server/db { Db, Schema }
 import server/scenarios { Reply, anonymous, wait }
 import server/test_db
+import server/two_worlds
 import ./audit { Heirs, Merged, Replica }
 import ./catalog { Catalog }
 import ./clients { Person, admin, admin_token, join, open_link }
@@ -226,6 +227,24 @@ test "a star is its member's alone, and is hidden while its item is" {
     expect bo.get("/starred").int_at("items.size") == 1
     expect bo.http.delete("/items/{top}/star").status() == 204
     expect bo.get("/starred").int_at("items.size") == 0
+  })
+}
+
+test "pages of stars are full, and end at the last one that's visible" {
+  with_server(() => {
+    (ann, bo) = (join("ann"), join("bo"))
+    tops = List.filled_by(12, _ => ann.folder(none, "Project"))
+    kept = [tops[5], tops[6], tops[7], tops[10]]
+    for top in tops {
+      _ = ann.share(top, bo, "viewer")
+      bo.star(top)
+      if not kept.has(top) { _ = ann.http.delete("/items/{top}/shares/{bo.id}") }
+    }
+
+    for limit in 1..=5 {
+      pages = bo.pages("/starred", limit).map(page => clients.ids_in(page))
+      expect pages == kept.chunks(limit).map(chunk => copy chunk)
+    }
   })
 }
 
@@ -722,6 +741,28 @@ test "each route keeps teams apart" {
     :shared_input("POST /items/:id/shares", "member_id"),
     :grants_access("POST /items/:id/shares"),
   ])
+}
+
+// ## What's hidden inside a team
+
+test "a member can't tell whether an item that they once starred still exists" {
+  set_time_limit(5m)
+  two_worlds.run(with_server, worlds => {
+    (ann, bo) = (join("ann"), join("bo"))
+    tops = ["First", "Second", "Third", "Fourth"].map(name => ann.folder(none, name))
+    for top in tops {
+      _ = ann.share(top, bo, "viewer")
+      bo.star(top)
+    }
+
+    for top in [tops[0], tops[3]] { _ = ann.http.delete("/items/{top}/shares/{bo.id}") }
+    _ = worlds.secretly(owner: ann.http, outsiders: [bo.http], () => {
+      _ = ann.http.delete("/items/{tops[0]}")
+      ann.http.delete("/items/{tops[3]}")
+    })
+
+    worlds.also_get(["/starred?limit=1", "/starred?limit=2"])
+  })
 }
 
 // ## Generated histories

@@ -1,6 +1,6 @@
 // Stars, which only their own member sees. One on an item that they can't see is kept, but hidden.
 import sql { Row }
-import server/db { Page, Tx }
+import server/db { Page, PageRequest, Tx }
 import server/http
 import server/tables
 import server/verbs { Verbs }
@@ -68,8 +68,32 @@ pub fn among(edit tx: Tx, member_id: MemberId, node_ids: [NodeId]) -> Set<NodeId
   )
 }
 
+// The page is cut from visible stars alone, so neither its size nor its `next` tells of the others.
 fn list_starred(me: Member, edit tx: Tx, paging: Paging) -> Page<ShownItem> {
-  rows: sql.Rows<Listed> = "select node_id as id from {of_member(me.id)}"
+  visible_ids = first_visible(edit tx, me, paging.page())
+  rows: sql.Rows<Listed> = "select unnest({visible_ids}::bigint[]) as id"
   page = tx.page<Listed>(rows, "id", paging.page())
   items.show_page(edit tx, me, page)
+}
+
+// Each batch is twice the last, up to this, so that a long run of hidden stars takes few queries.
+const max_batch_size = 16_000
+
+// The visible stars from the page's start on: enough to fill it and begin the next, if they exist.
+fn first_visible(edit tx: Tx, me: Member, wanted: PageRequest) -> List<NodeId> {
+  rows: sql.Rows<Listed> = "select node_id as id from {of_member(me.id)}"
+  first = tx.page<Listed>(rows, "id", PageRequest { ..wanted, limit: 1 })
+  var from = Int(first.items.first()?.id else return [])
+  var visible_ids = List<NodeId>(), batch_size = wanted.limit + 1
+  loop {
+    batch = tx.all<NodeId>("""
+      select node_id from {of_member(me.id)} where node_id >= {from}
+      order by node_id limit {batch_size}
+      """)
+    seen = items.view_of(edit tx, me, batch)
+    visible_ids.extend(batch.filter(id => seen.sees(id)))
+    if visible_ids.size > wanted.limit or batch.size < batch_size { return visible_ids }
+    from = Int(batch[batch.size - 1]) + 1
+    batch_size = min(2 * batch_size, max_batch_size)
+  }
 }

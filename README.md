@@ -73,6 +73,7 @@ A confirmation counts only while your preview stays the same. If that changes, y
 ## What's checked, and how
 
 **Proved**
+- Roles are inherited rightly. In the rows that were loaded, a member sees just what they own or were given, and all that's inside that. They edit an item just if they own it or a folder above it, or were made an editor of one of those. A link opens its file and nothing else. The proofs below rest on this one.
 - The list that previews are made from has every change in any member's or link's role on the items and comments that were loaded, and none that won't happen.
 - A change is approved only if the owner of everything that someone gains, or gets a new or higher share of, is among those who confirmed, and the function that saves takes only an approved change.
 - Each share that a merge creates or raises is in the preview that's worked out for its file's owner. It's in anyone else's only if the file is among what they were found to see. Finding that is only tested.
@@ -80,14 +81,11 @@ A confirmation counts only while your preview stays the same. If that changes, y
 - The two functions that show an item or a comment, in the feed and elsewhere, show nothing to a member who has no role on it, and never name a parent on which they have none.
 - No route saves a change to the catalog without having taken a lock in the same transaction.
 
-Those take roles as `src/access.stet` works them out. That it does so rightly is only tested.
-
 **Checked on every call**
 - A merge's plan may only fold an item into one that stays and has the same content. Given that check, it's proved that the merged catalog has every file's content, that every link opens the same content, and that every comment follows its item.
 - The database refuses two names in a folder that differ only in case. Folding their case is the service's job, and is tested.
 
 **Only tested**
-- Inherited roles, against a plain model.
 - Pairing, folding and renaming, carrying stars over, and who may use each route.
 - The rest of each person's preview, sending it to them, and finding who has confirmed it.
 - Loading and saving the right rows, and locking the right trees. Tests race merges with other writes, and cut them off with crashes and network faults.

@@ -81,9 +81,37 @@ pub fn Catalog.delete(edit self, id: NodeId) {
 // What's directly inside each node, oldest first.
 pub type Children { by_parent: Map<NodeId, List<NodeId>> }
 
+pub spec fn Children.agree_with(self, within: Catalog) -> Bool {
+  opaque
+  (every id, node in within.nodes {
+    if node.parent_id is some(parent_id) { @of(parent_id).has(id) }
+  })
+    and every parent_id: NodeId {
+      every id in @of(parent_id) {
+        within.nodes.get(id) is some(node) and node.parent_id == parent_id
+      }
+    }
+}
+
 pub fn Catalog.children(self) -> Children {
+  claim result.agree_with(self)
+
   var by_parent = Map<NodeId, List<NodeId>>()
-  for id in ids.oldest_first(@nodes.keys()) {
+  in_order = ids.oldest_first(@nodes.keys())
+  prove every id, _ in @nodes { in_order.has(id) }
+  for at, id in in_order {
+    invariant every done in in_order[..at] {
+      if @nodes.get(done) is some(node) and node.parent_id is some(parent_id) {
+        by_parent.get(parent_id) is some(child_ids) and child_ids.has(done)
+      }
+    }
+
+    invariant every parent_id, child_ids in by_parent {
+      every child_id in child_ids {
+        @nodes.get(child_id) is some(node) and node.parent_id == parent_id
+      }
+    }
+
     if @node(id).parent_id is some(parent_id) { by_parent.get_or_insert(parent_id, []).push(id) }
   }
 

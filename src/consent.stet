@@ -41,6 +41,7 @@ spec fn is_accurate(entry: AccessChange, change: Change, had: Roles, has: Roles)
     and entry.before != entry.after
 }
 
+// `roles_of` is proved to follow the rule in access.stet.
 spec fn roles(within: Catalog, holder: Holder) -> Roles { Access(within).roles_of(holder) }
 
 spec fn lists_all(
@@ -174,7 +175,12 @@ pub fn Review.owners_to_ask(self) -> Set<MemberId> {
     if entry.is_gain() { owners.add(@change.before.node(entry.node_id).owner_id) }
   }
 
-  for gain in @share_gains() { owners.add(@change.before.node(gain.item_id).owner_id) }
+  gains = @share_gains()
+  for gain in gains { owners.add(@change.before.node(gain.item_id).owner_id) }
+  prove every gain in gains {
+    if @change.before.nodes.get(gain.item_id) is some(node) { owners.has(node.owner_id) }
+  }
+
   owners
 }
 

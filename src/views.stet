@@ -8,6 +8,7 @@ import ./ids { MemberId, NodeId }
 import ./names { Name }
 
 pub type View { pub readonly catalog: Catalog, pub readonly member_id: MemberId, roles: Roles }
+  claim access.follow_the_rule(@roles, @catalog, :member(@member_id))
 
 pub fn View.new(take within: Catalog, member_id: MemberId) -> View {
   roles = Access(within).roles_of(:member(member_id))

@@ -77,7 +77,7 @@ A confirmation counts only while your preview stays the same. If that changes, y
 - The list that previews are made from has every change in any member's or link's role on the items and comments that were loaded, and none that won't happen.
 - A change is approved only if the owner of everything that someone gains, or gets a new or higher share of, is among those who confirmed, and the function that saves takes only an approved change.
 - Each share that a merge creates or raises is in the preview that's worked out for its file's owner. It's in anyone else's only if the file is among what they were found to see. Finding that is only tested.
-- A name that settles a clash is none of those that the merge has found in that folder, or put there. Finding them is only tested.
+- If no folder had two names that differ only in case before a merge, none has in the merged catalog. That takes two names to clash when Unicode's case folding makes them equal, which is only tested.
 - The two functions that show an item or a comment, in the feed and elsewhere, show nothing to a member who has no role on it, and never name a parent on which they have none.
 - No route saves a change to the catalog without having taken a lock in the same transaction.
 
@@ -86,7 +86,8 @@ A confirmation counts only while your preview stays the same. If that changes, y
 - The database refuses two names in a folder that differ only in case. Folding their case is the service's job, and is tested.
 
 **Only tested**
-- Pairing, folding and renaming, carrying stars over, and who may use each route.
+- Pairing, folding and renaming, against a plain model.
+- Carrying stars over, and who may use each route.
 - The rest of each person's preview, sending it to them, and finding who has confirmed it.
 - Loading and saving the right rows, and locking the right trees. Tests race merges with other writes, and cut them off with crashes and network faults.
 - The counts in `arriving`, and who gets `shares`: over generated histories, each preview that was confirmed is compared with what was saved.

@@ -29,6 +29,9 @@ pub fn pour(take before: Catalog, source_id: NodeId, target_id: NodeId) -> Chang
     }
   }
 
+  // If no folder had two names that clash, none has now.
+  claim if has_unique_names(old before) { has_unique_names(result.after) }
+
   claim identical(result.before, old before)
 
   planned = plan(before, source_id, target_id)
@@ -51,6 +54,20 @@ pub fn pour(take before: Catalog, source_id: NodeId, target_id: NodeId) -> Chang
   Change { after, before, folds: planned.folds }
 }
 
+pub spec fn has_unique_names(within: Catalog) -> Bool {
+  every id, node in within.nodes {
+    every other_id, other in within.nodes {
+      if id != other_id and node.parent_id is not none and node.parent_id == other.parent_id {
+        not is_clash(node.name(), other.name())
+      }
+    }
+  }
+}
+
+spec fn is_clash(first: Name?, second: Name?) -> Bool {
+  first is some(one) and second is some(other) and names.key(one) == names.key(other)
+}
+
 // Each heir stays, and has the same content as what's folded into it. No comment is folded away.
 fn loses_nothing(before: Catalog, folds: Folds) -> Bool {
   every id, heir_id in folds.heirs {
@@ -67,46 +84,43 @@ fn loses_nothing(before: Catalog, folds: Folds) -> Bool {
 type Plan {
   poured: Set<NodeId>,  // the source, and all that's in it
   new_owner_id: MemberId,
-  folds: Folds = Folds.new(),
-  new_names: Map<NodeId, Name> = Map(),
+  folds: Folds,
+  new_names: Map<NodeId, Name>,  // of each item that moves to another folder
 }
 
 fn plan(before: Catalog, source_id: NodeId, target_id: NodeId) -> Plan {
+  claim names_every_mover(before, result.folds, result.new_names)
+  claim clash_with_nothing(before, result.folds, result.new_names)
+
   children = before.children()
-  var planned = Plan {
+  folds = pair_up(before, children, source_id, target_id)
+  Plan {
     poured: Set.of(children.tree_of(source_id)),
     new_owner_id: before.node(target_id).owner_id,
+    new_names: settle_names(before, children, folds),
+    folds,
   }
+}
 
-  planned.folds.add(source_id, target_id)
-  var pairs: List<(NodeId, NodeId)> = [(source_id, target_id)]
+fn pair_up(before: Catalog, children: Children, source_id: NodeId, target_id: NodeId) -> Folds {
+  var folds = Folds.new(), pairs: List<(NodeId, NodeId)> = [(source_id, target_id)]
+  folds.add(source_id, target_id)
   while pairs.pop() is some((from_id, into_id)) {
-    var folder = Destination(before, children.of(into_id))
-    var clashing = List<(NodeId, Name)>()
+    folder = Destination(before, children.of(into_id))
     for id in children.of(from_id) {
       node = before.node(id)
       name = node.name() else continue  // A comment just follows its folder.
-      if folder.twin_of(before, name, node.content_id()) is some(twin_id) {
-        planned.folds.add(id, twin_id)
-        if node.kind is :folder(_) { pairs.push((id, twin_id)) }
-      } else if not folder.taken.add(name) {
-        clashing.push((id, name))
-      }
-    }
-
-    // These go last, so that a new name never displaces an item that could have kept its own.
-    for (id, name) in clashing {
-      is_file = before.node(id).kind is :file(_, _)
-      planned.new_names[id] = folder.taken.add_numbered(name, keeps_extension: is_file)
+      twin_id = folder.twin_of(before, name, node.content_id()) else continue
+      folds.add(id, twin_id)
+      if node.kind is :folder(_) { pairs.push((id, twin_id)) }
     }
   }
 
-  planned
+  folds
 }
 
 // What a folder of the target already holds.
 type Destination {
-  taken: Taken = Taken.new(),
   by_key: Map<Text, NodeId> = Map(),
   oldest_by_content: Map<ContentId, NodeId> = Map(),
 }
@@ -116,7 +130,6 @@ fn Destination.new(before: Catalog, child_ids: [NodeId]) -> Destination {
   for id in child_ids {
     node = before.node(id)
     name = node.name() else continue
-    _ = folder.taken.add(name)
     folder.by_key[names.key(name)] = id
     if node.content_id() is some(content_id) {
       _ = folder.oldest_by_content.get_or_insert(content_id, id)
@@ -136,6 +149,119 @@ fn Destination.twin_of(self, before: Catalog, name: Name, content_id: ContentId?
   @oldest_by_content.get(try content_id)
 }
 
+// ## Naming
+
+// The folder that an item moves to, if its own is folded away and it isn't.
+fn new_folder(before: Catalog, folds: Folds, id: NodeId) -> NodeId? {
+  node = try before.nodes.get(id)
+  if folds.heirs.has(id) or node.kind is :comment { return none }
+  folds.heirs.get(try node.parent_id)
+}
+
+spec fn names_every_mover(before: Catalog, folds: Folds, new_names: Map<NodeId, Name>) -> Bool {
+  every id, _ in before.nodes { new_folder(before, folds, id) is none or new_names.has(id) }
+}
+
+// No new name clashes with one that's in its folder already, or with another that's going there.
+spec fn clash_with_nothing(before: Catalog, folds: Folds, new_names: Map<NodeId, Name>) -> Bool {
+  every id, name in new_names {
+    new_folder(before, folds, id) is some(into_id)
+      and (every _, node in before.nodes {
+        node.parent_id != into_id or not is_clash(node.name(), name)
+      })
+      and every other_id, other in new_names {
+        other_id == id
+          or new_folder(before, folds, other_id) != into_id
+          or not is_clash(other, name)
+      }
+  }
+}
+
+// An item keeps its name if that's free in its new folder, and is numbered otherwise.
+fn settle_names(before: Catalog, children: Children, folds: Folds) -> Map<NodeId, Name> {
+  proved require children.agree_with(before)
+  claim names_every_mover(before, folds, result)
+  claim clash_with_nothing(before, folds, result)
+
+  var taken = Map<NodeId, Taken>(), new_names = Map<NodeId, Name>()
+  var clashing = List<NodeId>()
+  in_order = ids.oldest_first(before.nodes.keys())
+  prove every id, _ in before.nodes { in_order.has(id) }
+  for at, id in in_order {
+    invariant are_taken(before, folds, new_names, taken)
+    invariant clash_with_nothing(before, folds, new_names)
+    invariant every done in in_order[..at] {
+      new_folder(before, folds, done) is none or new_names.has(done) or clashing.has(done)
+    }
+
+    into_id = new_folder(before, folds, id) else continue
+    name = before.node(id).name() else panic("only items move")
+    if not taken.has(into_id) { taken[into_id] = names_in(before, children, into_id) }
+    if taken[into_id].add(name) { new_names[id] = name } else { clashing.push(id) }
+  }
+
+  // These go last, so that a new name never displaces an item that could have kept its own.
+  for at, id in clashing {
+    invariant are_taken(before, folds, new_names, taken)
+    invariant clash_with_nothing(before, folds, new_names)
+    invariant every other_id, _ in before.nodes {
+      new_folder(before, folds, other_id) is none
+        or new_names.has(other_id)
+        or clashing[at..].has(other_id)
+    }
+
+    node = before.node(id)
+    into_id = new_folder(before, folds, id) else panic("only an item that moves can clash")
+    name = node.name() else panic("only items move")
+    new_names[id] = taken[into_id].add_numbered(name, keeps_extension: node.kind is :file(_, _))
+  }
+
+  new_names
+}
+
+// Each folder in `taken` has the names that were in it, and those that have been given out there.
+spec fn are_taken(
+  before: Catalog,
+  folds: Folds,
+  new_names: Map<NodeId, Name>,
+  taken: Map<NodeId, Taken>,
+) -> Bool {
+  (every _, node in before.nodes {
+    if node.parent_id is some(parent_id)
+        and taken.get(parent_id) is some(folder)
+        and node.name() is some(name) {
+      folder.keys.has(names.key(name))
+    }
+  })
+    and every id, name in new_names {
+      new_folder(before, folds, id) is some(into_id)
+        and taken.get(into_id) is some(folder)
+        and folder.keys.has(names.key(name))
+    }
+}
+
+fn names_in(before: Catalog, children: Children, folder_id: NodeId) -> Taken {
+  proved require children.agree_with(before)
+  claim every _, node in before.nodes {
+    if node.parent_id == folder_id and node.name() is some(name) {
+      result.keys.has(names.key(name))
+    }
+  }
+
+  var taken = Taken.new()
+  for at, id in children.of(folder_id) {
+    invariant every done in children.of(folder_id)[..at] {
+      if before.nodes.get(done) is some(node) and node.name() is some(name) {
+        taken.keys.has(names.key(name))
+      }
+    }
+
+    if before.node(id).name() is some(name) { _ = taken.add(name) }
+  }
+
+  taken
+}
+
 // ## Carrying out
 
 fn carry_out(before: Catalog, planned: Plan) -> Catalog {
@@ -146,6 +272,12 @@ fn carry_out(before: Catalog, planned: Plan) -> Catalog {
 
   claim every id, link in before.links {
     result.links.get(id) is some(kept) and kept.file_id == planned.folds.heir(link.file_id)
+  }
+
+  claim every id, kept in result.nodes {
+    not planned.folds.heirs.has(id)
+      and before.nodes.get(id) is some(node)
+      and is_placed(id, node, kept, planned)
   }
 
   var nodes = Map<NodeId, Node>()
@@ -168,9 +300,16 @@ spec fn is_kept(node: Node, kept: Node, folds: Folds) -> Bool {
     }
 }
 
+spec fn is_placed(id: NodeId, node: Node, kept: Node, planned: Plan) -> Bool {
+  kept.parent_id == node.parent_id.map(parent_id => planned.folds.heir(parent_id))
+    and kept.name()
+      == if planned.new_names.has(id) { planned.new_names.get(id) } else { node.name() }
+}
+
 // A node that isn't folded away, as it is after the merge.
 fn Plan.settled(self, id: NodeId, take node: Node) -> Node {
   claim is_kept(old node, result, @folds)
+  claim is_placed(id, old node, result, self)
 
   if node.parent_id is some(parent_id) { node.parent_id = @folds.heir(parent_id) }
   if node.kind is :folder(_) and @poured.has(id) { node.owner_id = @new_owner_id }

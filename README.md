@@ -78,6 +78,7 @@ A confirmation counts only while your preview stays the same. If that changes, y
 - A change is approved only if the owner of everything that someone gains, or gets a new or higher share of, is among those who confirmed, and the function that saves takes only an approved change.
 - Each share that a merge creates or raises is in the preview that's worked out for its file's owner. It's in anyone else's only if the file is among what they were found to see. Finding that is only tested.
 - If no folder had two names that differ only in case before a merge, none has in the merged catalog. That takes two names to clash when Unicode's case folding makes them equal, which is only tested.
+- No route saves a merge until it has asked the database for the stars on everything that pairs or folds, and has sent it each of those on the item that stays.
 - The two functions that show an item or a comment, in the feed and elsewhere, show nothing to a member who has no role on it, and never name a parent on which they have none.
 - No route saves a change to the catalog without having taken a lock in the same transaction.
 
@@ -87,7 +88,7 @@ A confirmation counts only while your preview stays the same. If that changes, y
 
 **Only tested**
 - Pairing, folding and renaming, against a plain model.
-- Carrying stars over, and who may use each route.
+- Who may use each route.
 - The rest of each person's preview, sending it to them, and finding who has confirmed it.
 - Loading and saving the right rows, and locking the right trees. Tests race merges with other writes, and cut them off with crashes and network faults.
 - The counts in `arriving`, and who gets `shares`: over generated histories, each preview that was confirmed is compared with what was saved.

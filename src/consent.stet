@@ -59,6 +59,8 @@ spec fn lists_all(
 
 // The list is in order of holder and node, so the same outcome always gives the same list.
 pub fn Review.new(take change: Change) -> Review {
+  claim identical(result.change, old change)
+
   (before, after) = (Access(change.before), Access(change.after))
   holders = access.holders_of_either(before, after)
   var access_changes = List<AccessChange>()

@@ -26,6 +26,13 @@ claim before storage.save(_, _, _) inside db.change {
   (storage.lock returned _) or (storage.lock_top_folders returned _)
 }
 
+// Saving deletes a folded item with its stars, so no route does that until they've been carried
+// over.
+claim before storage.save(_, approved, _) inside db.change {
+  approved.review.change.folds.heirs.is_empty()
+    or any stars.carry_over(_, change) returned _ { identical(change, approved.review.change) }
+}
+
 fn add_routes(edit router: http.Router<Text>) {
   accounts.add_routes(edit router)
   items.add_routes(edit router)

@@ -6,7 +6,7 @@ import server/tables
 import server/verbs { Verbs }
 import ./access { Access }
 import ./accounts { Member, Paging }
-import ./changes { Change }
+import ./changes { Change, Folds }
 import ./feed
 import ./ids { MemberId, NodeId }
 import ./items
@@ -30,7 +30,7 @@ fn of_member(member_id: MemberId) -> sql.Writable<Stars, sql.Everyone> {
 
 fn add_star(me: Member, edit tx: Tx, id: NodeId) {
   _ = items.view_to_change(edit tx, me, id).item(id, :viewer)
-  added = tx.insert_all(Stars.rows(), [Star { member_id: me.id, node_id: id }], "do nothing")
+  added = save_all(edit tx, [Star { member_id: me.id, node_id: id }])
   if added > 0 { feed.tell(edit tx, [me.id], :node(id)) }
 }
 
@@ -42,12 +42,18 @@ fn remove_star(me: Member, edit tx: Tx, id: NodeId) {
 
 // Copies each star on an item that's folded away to its heir. Returns the notices to publish.
 pub fn carry_over(edit tx: Tx, change: Change) -> Notices {
+  // It looks on every folded item, and saves each star that it finds there, and no other.
+  claim if succeeds and not change.folds.heirs.is_empty() {
+    any stars_on(_, node_ids) returned found {
+      (every id, _ in change.folds.heirs { node_ids.has(id) })
+        and any save_all(_, saved) returned _ { are_carried(found, change.folds, saved) }
+    }
+  }
+
   if change.folds.heirs.is_empty() { return Notices() }
-  folded_ids = change.folds.heirs.keys()
-  found = tx.all<Star>("select * from {Stars.rows()} where node_id = any({folded_ids})")
-  carried =
-    Set.of(found.map(star => Star { ..star, node_id: change.folds.heir(star.node_id) })).keys()
-  _ = tx.insert_all(Stars.rows(), carried, "do nothing")
+  found = stars_on(edit tx, change.folds.heirs.keys())
+  carried = on_heirs(found, change.folds)
+  _ = save_all(edit tx, carried)
 
   after = Access(change.after)
   var news = Notices()
@@ -61,6 +67,30 @@ pub fn carry_over(edit tx: Tx, change: Change) -> Notices {
 
   news
 }
+
+spec fn are_carried(found: [Star], folds: Folds, carried: [Star]) -> Bool {
+  (every star in found {
+    carried.has(Star { ..star, node_id: folds.heir(star.node_id) })
+  })
+    and every star in carried {
+      any was in found {
+        was.member_id == star.member_id and folds.heir(was.node_id) == star.node_id
+      }
+    }
+}
+
+fn on_heirs(found: [Star], folds: Folds) -> List<Star> {
+  claim are_carried(found, folds, result)
+
+  Set.of(found.map(star => Star { ..star, node_id: folds.heir(star.node_id) })).keys()
+}
+
+fn stars_on(edit tx: Tx, node_ids: [NodeId]) -> List<Star> {
+  tx.all<Star>("select * from {Stars.rows()} where node_id = any({node_ids})")
+}
+
+// Returns how many were new.
+fn save_all(edit tx: Tx, stars: [Star]) -> Int { tx.insert_all(Stars.rows(), stars, "do nothing") }
 
 pub fn among(edit tx: Tx, member_id: MemberId, node_ids: [NodeId]) -> Set<NodeId> {
   Set.of(

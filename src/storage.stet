@@ -187,6 +187,8 @@ pub fn new_link_id(edit tx: Tx) -> LinkId {
 
 // Saves what a member has asked for directly. Asking is their own confirmation, and nobody else's.
 pub fn save_for(edit tx: Tx, member_id: MemberId, take change: Change) {
+  proved require change.folds.heirs.is_empty()
+
   approved = consent.approve(Review(change), Set.of([member_id]))
     else fail error.forbidden("Only its owner can give access to that.")
   save(edit tx, approved, Notices())

@@ -80,7 +80,7 @@ A confirmation counts only while your preview stays the same. If that changes, y
 - If no folder had two names that differ only in case before a merge, none has in the merged catalog. That takes two names to clash when Unicode's case folding makes them equal, which is only tested.
 - No route saves a merge until it has asked the database for the stars on everything that pairs or folds, and has sent it each of those on the item that stays.
 - The two functions that show an item or a comment, in the feed and elsewhere, show nothing to a member who has no role on it, and never name a parent on which they have none.
-- No route saves a change to the catalog without having taken a lock in the same transaction.
+- No route saves a change to the catalog unless it's a change to just what it loaded, in the same transaction, after asking to lock the trees of those very nodes. Stars are added and carried over under those locks too.
 
 **Checked on every call**
 - A merge's plan may only fold an item into one that stays and has the same content. Given that check, it's proved that the merged catalog has every file's content, that every link opens the same content, and that every comment follows its item.
@@ -90,7 +90,7 @@ A confirmation counts only while your preview stays the same. If that changes, y
 - Pairing, folding and renaming, against a plain model.
 - Who may use each route.
 - The rest of each person's preview, sending it to them, and finding who has confirmed it.
-- Loading and saving the right rows, and locking the right trees. Tests race merges with other writes, and cut them off with crashes and network faults.
+- The SQL that loads and saves rows, and that finds a node's tree and locks it. Tests hold a tree's lock against each kind of write, race merges with other writes, and cut them off with crashes and network faults.
 - The counts in `arriving`, and who gets `shares`: over generated histories, each preview that was confirmed is compared with what was saved.
 - The feed: over generated histories, a copy that's built from it alone has just what its member may see.
 

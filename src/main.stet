@@ -9,6 +9,7 @@ import server/config
 import server/db { Db }
 import server/http
 import ./accounts
+import ./catalog { Catalog }
 import ./comments
 import ./database
 import ./items
@@ -20,10 +21,23 @@ import ./stars
 import ./storage
 import ./sync
 
-// No route saves without having taken a lock in the same transaction. A new top folder has no tree
-// yet, so it locks its owner's list of them.
-claim before storage.save(_, _, _) inside db.change {
-  (storage.lock returned _) or (storage.lock_top_folders returned _)
+// A route only saves a change to what it loaded in the same transaction, after it had locked the
+// trees of those very nodes. A new top folder has no tree yet, so it locks its owner's list of
+// them.
+claim before storage.save(_, approved, _) inside db.change {
+  was_loaded_under_lock(approved.review.change.before)
+    or (approved.review.change.before.nodes.is_empty() and storage.lock_top_folders returned _)
+}
+
+spec fn was_loaded_under_lock(before: Catalog) -> Bool {
+  last storage.lock(_, locked_ids) returned _ and after storage.lock(_, _) returned _ {
+    (any storage.load(_, node_ids) returned loaded {
+      node_ids == locked_ids and identical(loaded, before)
+    })
+      or any storage.load_trees(_, node_ids) returned loaded {
+        node_ids == locked_ids and identical(loaded, before)
+      }
+  }
 }
 
 // Saving deletes a folded item with its stars, so no route does that until they've been carried
@@ -32,6 +46,15 @@ claim before storage.save(_, approved, _) inside db.change {
   approved.review.change.folds.heirs.is_empty()
     or any stars.carry_over(_, change) returned _ { identical(change, approved.review.change) }
 }
+
+// Stars take the same locks, so none can be added between a merge's look at them and its commit.
+claim before stars.carry_over(_, change) inside db.change { was_loaded_under_lock(change.before) }
+
+claim before stars.save_one(_, star) inside db.change {
+  last storage.lock(_, locked_ids) returned _ and locked_ids.has(star.node_id)
+}
+
+claim never uses stars.save_all except [stars.carry_over, stars.save_one]
 
 fn add_routes(edit router: http.Router<Text>) {
   accounts.add_routes(edit router)

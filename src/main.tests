@@ -678,6 +678,86 @@ test "the last two owners confirm at once, and it's applied once" {
   })
 }
 
+// Holds a tree's lock for a while, as another write would. It may then move a node to a new parent.
+fn hold_tree(top_id: Int, duration: Duration, moved: (Int, Int)? = none) {
+  with db.Pool = db.new_pool(), Db = test_db.of_scene() {
+    db.transaction_no_retry(tx => {
+      _ = tx.one<Int>("select id from node where id = {top_id} for no key update")
+      _ = tasks.sleep(duration)
+      if moved is some((id, parent_id)) {
+        tx.execute("update node set parent_id = {parent_id} where id = {id}")
+      }
+    })
+  }
+}
+
+// Sends a write soon after `hold` has begun, and returns how long after that it was answered.
+fn time_behind(hold: concurrent fn(), write: concurrent fn() -> Reply) -> Duration {
+  start = Clock.now()
+  (_, end) = tasks.all(hold, () => {
+    _ = tasks.sleep(500ms)
+    expect write().status() is 200..=204
+    Clock.now()
+  })
+
+  end - start
+}
+
+test "each write waits for the trees that it changes, and for no other" {
+  held = each(0..3)
+  with_server(() => {
+    (ann, bo) = (join("ann"), join("bo"))
+    tops = ["Draft", "Final", "Other"].map(name => ann.folder(none, name))
+    (source, target) = (ann.folder(tops[0], "Inner"), ann.folder(tops[1], "Inner"))
+    (file, spare) = (ann.file(source, "a", "c1"), ann.file(source, "b", "c2"))
+    (remark, _) = (ann.comment(file, "Hello"), ann.link(file))
+    for step in 0..13 {
+      took = time_behind(
+        () => hold_tree(tops[held], 2s),
+        () => match step {
+          0 => ann.try_folder(source, "c")
+          1 => ann.try_file(source, "d", "c3")
+          2 => ann.http.put("/items/{file}/name", `{"name":"e"}`)
+          3 => ann.http.put("/items/{file}/content", `{"content_id":"c4","replaces":"c1"}`)
+          4 => ann.http.delete("/items/{spare}")
+          5 => ann.http.post("/items/{file}/comments", `{"text":"Hello"}`)
+          6 => ann.http.delete("/comments/{remark}")
+          7 => ann.http.put("/items/{file}/star", "")
+          8 => ann.http.delete("/items/{file}/star")
+          9 => ann.http.post("/items/{file}/links", "")
+          10 => ann.http.delete("/links/1")
+          11 => ann.share(file, bo, "viewer")
+          else => ann.http.delete("/items/{file}/shares/{bo.id}")
+        },
+      )
+
+      expect (took >= 2s) == (held == 0)
+    }
+
+    id = ann.merge(source, target)
+    expect (time_behind(() => hold_tree(tops[held], 2s), () => ann.confirm(id)) >= 2s) == (held < 2)
+  })
+}
+
+test "a write whose item moves to another tree while it waits then waits for that tree" {
+  with_server(() => {
+    ann = join("ann")
+    (source, target) = (ann.folder(none, "Draft"), ann.folder(none, "Final"))
+    inner = ann.folder(source, "Inner")
+    took = time_behind(
+      () => {
+        _ = tasks.all(
+          () => hold_tree(source, 1s, moved: (inner, target)),
+          () => hold_tree(target, 2s),
+        )
+      },
+      () => ann.http.post("/items/{inner}/comments", `{"text":"Hello"}`),
+    )
+
+    expect took >= 2s
+  })
+}
+
 test "whatever fails, a merge is all done or not at all, and a retry finishes it" {
   set_time_limit(5m)
   with_server(() => {

@@ -23,6 +23,13 @@ fn propose(me: Member, edit tx: Tx, request: MergeRequest) -> Created<Added<Prop
 }
 
 pub fn draft(edit tx: Tx, requester_id: MemberId, request: MergeRequest) -> Draft {
+  claim if succeeds {
+    any storage.load_trees(_, node_ids) returned loaded {
+      node_ids == [request.source_id, request.target_id]
+        and identical(loaded, result.review.change.before)
+    }
+  }
+
   deciders = folder_owners(edit tx, requester_id, request)
   before = storage.load_trees(edit tx, [request.source_id, request.target_id])
   change = pour.pour(before, request.source_id, request.target_id)

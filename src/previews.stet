@@ -48,6 +48,7 @@ pub type Draft {
 // The `deciders` have to confirm in any case, and are shown the changes to all that they can see.
 // Anyone else is shown the changes to what they own, so no other change undoes their confirmation.
 pub fn Draft.new(take change: Change, deciders: Set<MemberId>) -> Draft {
+  claim identical(result.review.change, old change)
   claim every _, preview in result.previews { preview.shares.is_empty() }
 
   before = Access(change.before)
@@ -82,6 +83,7 @@ pub fn Draft.new(take change: Change, deciders: Set<MemberId>) -> Draft {
 
 // The `deciders` are the two folders' owners.
 pub fn Draft.of_merge(take change: Change, deciders: Set<MemberId>, target_id: NodeId) -> Draft {
+  claim identical(result.review.change, old change)
   claim tells_owners(result.review, result.previews)
   claim tells_no_outsider(result.review, result.sights, result.previews)
 

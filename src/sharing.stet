@@ -39,6 +39,12 @@ fn share(me: Member, edit tx: Tx, id: NodeId, new: NewShare) -> Created<Progress
 }
 
 pub fn draft(edit tx: Tx, requester_id: MemberId, request: ShareRequest) -> Draft {
+  claim if succeeds {
+    any storage.load_trees(_, node_ids) returned loaded {
+      node_ids == [request.item_id] and identical(loaded, result.review.change.before)
+    }
+  }
+
   _ = View(storage.load(edit tx, [request.item_id]), requester_id).item(request.item_id, :owner)
   if request.member_id == requester_id or not accounts.exists(edit tx, request.member_id) {
     fail error.conflict("It can only be shared with another member.", code: "bad_member")

@@ -30,8 +30,8 @@ fn of_member(member_id: MemberId) -> sql.Writable<Stars, sql.Everyone> {
 
 fn add_star(me: Member, edit tx: Tx, id: NodeId) {
   _ = items.view_to_change(edit tx, me, id).item(id, :viewer)
-  added = save_all(edit tx, [Star { member_id: me.id, node_id: id }])
-  if added > 0 { feed.tell(edit tx, [me.id], :node(id)) }
+  is_new = save_one(edit tx, Star { member_id: me.id, node_id: id })
+  if is_new { feed.tell(edit tx, [me.id], :node(id)) }
 }
 
 fn remove_star(me: Member, edit tx: Tx, id: NodeId) {
@@ -91,6 +91,8 @@ fn stars_on(edit tx: Tx, node_ids: [NodeId]) -> List<Star> {
 
 // Returns how many were new.
 fn save_all(edit tx: Tx, stars: [Star]) -> Int { tx.insert_all(Stars.rows(), stars, "do nothing") }
+
+fn save_one(edit tx: Tx, star: Star) -> Bool { save_all(edit tx, [star]) > 0 }
 
 pub fn among(edit tx: Tx, member_id: MemberId, node_ids: [NodeId]) -> Set<NodeId> {
   Set.of(

@@ -7,7 +7,7 @@ import ./access { Holder }
 import ./catalog { Catalog, Kind, Link, Node, Role }
 import ./clients { Person }
 import ./ids { LinkId, MemberId, NodeId }
-import ./samples { model_role }
+import ./samples { Modeled, model_role }
 
 fn text(cell: Text?) -> Text { cell else panic("it isn't null") }
 fn number(cell: Text?) -> Int { text(cell).to_int() else panic("it's a number") }
@@ -60,17 +60,7 @@ pub fn expect_tidy(stored: Catalog) {
 pub type Heirs = Map<NodeId, NodeId>
 pub type Shift = (Holder, NodeId, Role, Role)
 
-pub fn heirs_in(preview: Reply) -> Heirs {
-  var heirs = Heirs()
-  for i in 0..preview.int_at("steps.size") {
-    if preview.text_at("steps.{i}.action") is not ("pair" | "fold") { continue }
-    heirs[NodeId(preview.int_at("steps.{i}.id"))] = NodeId(preview.int_at("steps.{i}.into_id"))
-  }
-
-  heirs
-}
-
-pub fn shifts_in(preview: Reply) -> Set<Shift> {
+fn shifts_in(preview: Reply, before: Catalog) -> Set<Shift> {
   var shifts = Set<Shift>()
   document = json.parse(preview.body)
   for group in document.at("access").items() {
@@ -82,11 +72,20 @@ pub fn shifts_in(preview: Reply) -> Set<Shift> {
 
     (had, has) = (role(group.at("before").text()), role(group.at("after").text()))
     for list in ["folders", "files", "comments"] {
-      for id in group.at(list).items() { shifts.add((holder, NodeId(id.int()), had, has)) }
+      for listed in group.at(list).items() {
+        id = NodeId(listed.int())
+        expect list == list_for(before.node(id).kind) and shifts.add((holder, id, had, has))
+      }
     }
   }
 
   shifts
+}
+
+table list_for(kind: Kind) -> Str {
+  :folder(_)  => "folders"
+  :file(_, _) => "files"
+  :comment    => "comments"
 }
 
 pub fn shifts_between(before: Catalog, after: Catalog, heirs: Heirs) -> Set<Shift> {
@@ -102,7 +101,7 @@ pub fn shifts_between(before: Catalog, after: Catalog, heirs: Heirs) -> Set<Shif
   shifts
 }
 
-// ## What a merge's previews promised
+// ## What a proposal's previews promised
 
 // An item, a member, and their share's role before and after.
 type Raise = (NodeId, MemberId, Role, Role)
@@ -131,40 +130,108 @@ fn raises_between(before: Catalog, after: Catalog) -> List<Raise> {
   raises.sorted_by(raise => (Int(raise.0), Int(raise.1)))
 }
 
-fn sees(stored: Catalog, member_id: MemberId, id: NodeId) -> Bool {
+pub fn sees(stored: Catalog, member_id: MemberId, id: NodeId) -> Bool {
   model_role(stored, id, :member(member_id)) != :no_access
 }
 
-// A merge that was applied, with the preview that each person confirmed.
-pub data Merged {
+// A proposal that was applied, with the last preview that each person confirmed.
+pub data Applied {
   before: Catalog,
   after: Catalog,
-  source_id: NodeId,
-  target_id: NodeId,
+  deciders: List<MemberId>,  // a share's requester, or the owners of a merge's folders
+  model: Modeled = Modeled {},
   previews: Map<MemberId, Reply>,
 }
 
-// Each new or higher share was confirmed by its file's owner, and shown to just the right people.
-pub fn Merged.expect_shares_shown(self) {
-  raises = raises_between(@before, @after)
-  for (id, _, _, _) in raises { expect @previews.has(@before.node(id).owner_id) }
+// Those whose word it needed. Anyone else's confirmation may be out of date.
+pub fn Applied.needed(self) -> Set<MemberId> {
+  var needed = Set.of(@deciders)
+  for (_, id, had, has) in shifts_between(@before, @after, @model.heirs) {
+    if not had.includes(has) { needed.add(@before.node(id).owner_id) }
+  }
 
-  folder_owners = [@source_id, @target_id].map(id => @before.node(id).owner_id)
-  for me, preview in @previews {
-    expect raises_in(preview) == raises.filter(((id, _, _, _)) => {
-      @before.node(id).owner_id == me or (folder_owners.has(me) and sees(@before, me, id))
-    })
+  for (id, _, _, _) in raises_between(@before, @after) { needed.add(@before.node(id).owner_id) }
+  needed
+}
+
+fn Applied.decides_on(self, me: MemberId, id: NodeId) -> Bool {
+  @deciders.has(me) and sees(@before, me, id)
+}
+
+fn Applied.is_told_of(self, me: MemberId, id: NodeId) -> Bool {
+  @before.node(id).owner_id == me or @decides_on(me, id)
+}
+
+// Each of them confirmed just the steps and the changes in access that then happened.
+pub fn Applied.expect_as_confirmed(self) {
+  shifts = shifts_between(@before, @after, @model.heirs)
+  for me in @needed() {
+    expect @previews.has(me)
+    expect shifts_in(@previews[me], @before) == shifts.filter(shift => @is_told_of(me, shift.1))
+    steps = ids.oldest_first(@before.nodes.keys()).filter_map(id => @step_for(me, id))
+    expect @previews[me].json_at("steps") == "[{steps.join(",")}]"
+  }
+}
+
+fn Applied.step_for(self, me: MemberId, id: NodeId) -> Text? {
+  (was, now) = (@before.node(id), @after.nodes.get(id))
+  name = try was.name()
+  (action, into_id) = if now is some(moved) {
+    if moved.parent_id == was.parent_id and moved.name() == name { return none }
+    (if moved.name() == name { "move" } else { "rename" }, try moved.parent_id)
+  } else {
+    (if was.kind is :folder(_) { "pair" } else { "fold" }, @model.heirs[id])
+  }
+
+  if not @decides_on(me, id) or not @decides_on(me, into_id) { return none }
+  step = json.object().put("action", action).put("id", id).put("name", name).put("into_id", into_id)
+  if action == "rename" { step.put("new_name", now?.name()).finish() } else { step.finish() }
+}
+
+// Each new or higher share was confirmed by its file's owner, and shown to just the right people.
+pub fn Applied.expect_shares_shown(self) {
+  raises = raises_between(@before, @after)
+  for me in @needed() {
+    expect raises_in(@previews[me]) == raises.filter(raise => @is_told_of(me, raise.0))
   }
 }
 
 // The target's owner confirmed just as much as arrived unseen, and nobody else was told of it.
-pub fn Merged.expect_arrivals_counted(self) {
-  owner_id = @before.node(@target_id).owner_id
-  (folders, files, comments) = samples.model_arrivals(@before, @after, @target_id)
+pub fn Applied.expect_arrivals_counted(self, target_id: NodeId) {
+  owner_id = @before.node(target_id).owner_id
+  (folders, files, comments) = samples.model_arrivals(@before, @after, target_id)
   counts = json.object().put("folders", folders).put("files", files).put("comments", comments)
   expect @previews[owner_id].json_at("arriving") == counts.finish()
-  expect @previews.all((me, preview) => me == owner_id or not preview.contains("arriving"))
+  expect @needed().all(me => me == owner_id or not @previews[me].contains("arriving"))
 }
+
+// It folded, moved and renamed what the model does, and lost nothing.
+pub fn Applied.expect_all_kept(self) {
+  expect @after.nodes.size == @before.nodes.size - @model.heirs.size
+  for id, node in @before.nodes {
+    expect @after.node(@heir(id)).content_id() == node.content_id()
+    if @model.heirs.has(id) { continue }
+    kept = @after.node(id)
+    expect kept.parent_id == node.parent_id.map(parent_id => @heir(parent_id))
+    expect kept.owner_id
+      == if node.kind is :folder(_) and kept.parent_id is some(parent_id) {
+        @after.node(parent_id).owner_id
+      } else {
+        node.owner_id
+      }
+
+    if node.name() is some(name) {
+      expect kept.name() is some(now) and now == (@model.moves.get(id)?.1 else copy name[..])
+    }
+  }
+
+  for link_id, link in @before.links {
+    expect @after.links[link_id] == Link { ..link, file_id: @heir(link.file_id) }
+    expect @after.node(@heir(link.file_id)).content_id() == @before.node(link.file_id).content_id()
+  }
+}
+
+pub fn Applied.heir(self, id: NodeId) -> NodeId { @model.heirs.get(id) else id }
 
 // ## A client's copy
 

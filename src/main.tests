@@ -9,11 +9,9 @@ import server/db { Db, Schema }
 import server/scenarios { Reply, anonymous, wait }
 import server/test_db
 import server/two_worlds
-import ./audit { Heirs, Merged, Replica }
-import ./catalog { Catalog }
+import ./audit
 import ./clients { Person, admin, admin_token, join, open_link }
-import ./ids { MemberId, NodeId }
-import ./samples { ContentIndex, NameIndex, Someone, pick_folder, pick_item, sample_names }
+import ./histories { Action }
 
 with scenarios
 
@@ -847,192 +845,50 @@ test "a member can't tell whether an item that they once starred still exists" {
 
 // ## Generated histories
 
-// Each acts on a folder or an item that's picked by its `u8`. The last `Someone` of a share is who
-// gets it, and the last of a merge is an owner who never answers, if there is one.
-type Action =
-  | add_folder(u8, NameIndex)
-  | add_file(u8, NameIndex, ContentIndex, Someone)
-  | rename(u8, NameIndex, Someone)
-  | comment(u8, Someone)
-  | star(u8, Someone)
-  | link(u8)
-  | delete(u8, Someone)
-  | share(u8, Bool, Someone)
-  | end_share(u8, Someone)
-  | merge(u8, u8, Someone?)
-
 type Actions = List<Action> where it.size <= 10
 
-// Two projects that overlap. Ann owns the first, and edits the second, which is Bo's.
-fn set_up_projects(people: [Person]) {
-  [ann, bo, cy, dee] = people else panic("there are four")
-  (source, target) = (ann.folder(none, "Draft"), bo.folder(none, "Final"))
-  _ = (
-    bo.share(target, ann, "editor"),
-    bo.share(target, dee, "viewer"),
-    ann.share(source, cy, "editor"),
-  )
-  (old_art, art) = (ann.folder(source, "A"), bo.folder(target, "a"))
-  folded = cy.file(old_art, "b.txt", "content 0")
-  _ = (
-    bo.file(art, "a", "content 0"),
-    ann.file(source, "b.txt", "content 1"),
-    bo.file(target, "B.TXT", "content 2"),
-  )
-  _ = (cy.link(folded), ann.comment(folded, "Hello"))
-  cy.star(folded)
-}
-
-// Who confirmed an action, and what it folded.
-data Outcome { confirmed_by: List<MemberId>, heirs: Heirs = Heirs() }
-
-// Everyone who's asked confirms, apart from `silent`. Returns the previews that they confirmed.
-fn gather(people: [Person], progress: Reply, silent: Someone?) -> Map<MemberId, Reply> {
-  id = progress.int_at("id")
-  asked =
-    List.filled_by(progress.int_at("waiting_for.size"), i => progress.int_at("waiting_for.{i}"))
-  var previews = Map<MemberId, Reply>()
-  for person in people.filter(person => asked.has(person.id) and person.id != silent) {
-    preview = person.preview(id)
-    expect person.confirm_digest(id, preview.text_at("digest")).status() == 200
-    previews[MemberId(person.id)] = preview
-  }
-
-  previews
-}
-
-fn owner_of(people: [Person], stored: Catalog, id: NodeId) -> Person {
-  people[Int(stored.node(id).owner_id) - 1]
-}
-
-fn act(people: [Person], before: Catalog, action: Action) -> Outcome {
-  (id, who): (NodeId, Someone?) = match action {
-    :add_folder(at, _) | :merge(at, _, _) => (pick_folder(before, at), none)
-    :add_file(at, _, _, who) => (pick_folder(before, at), some(who))
-    :link(at) | :share(at, _, _) | :end_share(at, _) => (pick_item(before, at), none)
-    :rename(at, _, who) | :comment(at, who) | :star(at, who) | :delete(at, who) =>
-      (pick_item(before, at), some(who))
-  }
-
-  actor = if who is some(n) { people[n - 1] } else { owner_of(people, before, id) }
-  reply = match action {
-    :add_folder(_, name) => actor.try_folder(Int(id), sample_names[name])
-    :add_file(_, name, content, _) =>
-      actor.try_file(Int(id), sample_names[name], "content {content}")
-    :rename(_, name, _) =>
-      actor.http.put("/items/{id}/name", json.object().put("name", sample_names[name]).finish())
-    :comment(_, _) => actor.http.post("/items/{id}/comments", `{"text":"Hello"}`)
-    :star(_, _) => actor.http.put("/items/{id}/star", "")
-    :link(_) => actor.http.post("/items/{id}/links", "")
-    :delete(_, _) => actor.http.delete("/items/{id}")
-    :share(_, may_edit, other) =>
-      actor.share(Int(id), people[other - 1], if may_edit { "editor" } else { "viewer" })
-    :end_share(_, other) => actor.http.delete("/items/{id}/shares/{other}")
-    :merge(_, into, _) => actor.try_merge(Int(id), Int(pick_folder(before, into)))
-  }
-
-  expect reply.status() is (201 | 204 | 403 | 404 | 409)
-  if reply.status() >= 400 {
-    expect audit.stored_catalog() == before
-    return Outcome { confirmed_by: [] }
-  }
-
-  actor_id = MemberId(actor.id)
-  expect samples.model_role(before, id, :member(actor_id)) != :no_access
-  match action {
-    :share(_, _, _) => Outcome { confirmed_by: gather(people, reply, none).keys() + [actor_id] }
-    :merge(_, _, silent) => finish_merge(people, before, actor, reply.int_at("id"), silent)
-    else => Outcome { confirmed_by: [actor_id] }
-  }
-}
-
-fn finish_merge(
-  people: [Person],
-  before: Catalog,
-  requester: Person,
-  id: Int,
-  silent: Someone?,
-) -> Outcome {
-  (preview, stars) = (requester.preview(id), audit.stored_stars())
-  expect audit.stored_catalog() == before
-  progress = requester.confirm_digest(id, preview.text_at("digest"))
-  var previews = gather(people, progress, silent)
-  previews[MemberId(requester.id)] = preview
-  (confirmed_by, after) = (previews.keys(), audit.stored_catalog())
-  if confirmed_by.size <= progress.int_at("waiting_for.size") {
-    expect after == before
-    return Outcome { confirmed_by }
-  }
-
-  proposal = requester.get("/proposals/{id}")
-  expect proposal.text_at("status") == "applied"
-  source_id = NodeId(proposal.int_at("request.source_id"))
-  target_id = NodeId(proposal.int_at("request.target_id"))
-  merged = Merged { before, after, source_id, target_id, previews }
-  merged.expect_shares_shown()
-  merged.expect_arrivals_counted()
-
-  heirs = audit.heirs_in(preview)
-  expect audit.shifts_in(preview) == audit.shifts_between(before, after, heirs)
-  expect audit.stored_stars()
-    == Set.of(stars.map(((member_id, on)) => (member_id, heirs.get(on) else on)))
-  for node_id, node in before.nodes {
-    expect after.node(heirs.get(node_id) else node_id).content_id() == node.content_id()
-  }
-
-  for link_id, link in before.links {
-    expect after.node(after.links[link_id].file_id).content_id()
-      == before.node(link.file_id).content_id()
-  }
-
-  Outcome { confirmed_by, heirs }
-}
-
-fn check_history(actions: [Action]) {
-  with_server(() => {
-    people = ["ann", "bo", "cy", "dee"].map(name => join(name))
-    set_up_projects(people)
-    var replicas = people.map(person => Replica(person)), before = audit.stored_catalog()
-    for edit replica in replicas { replica.catch_up() }
-
-    for action in actions + [Action.merge(0, 1, none)] {
-      if before.nodes.is_empty() { break }
-      outcome = act(people, before, action)
-      (after, stars) = (audit.stored_catalog(), audit.stored_stars())
-      audit.expect_tidy(after)
-      for (_, id, had, has) in audit.shifts_between(before, after, outcome.heirs) {
-        expect had.includes(has) or outcome.confirmed_by.has(before.node(id).owner_id)
-      }
-
-      for edit replica in replicas {
-        replica.catch_up()
-        replica.expect_exact(after, stars)
-      }
-
-      before = after
-    }
-  })
-}
+fn check_history(actions: [Action]) { with_server(() => histories.check(actions)) }
 
 test "the rules hold after every step of any history that ends in a merge" (actions: Actions) {
   set_time_limit(5m)
   check_history(actions)
 }
 
+type FewActions = List<Action> where it.size <= 3
+
+test "the rules hold whatever happens between a merge's confirmations" (
+  between: [FewActions; 3],
+  is_bo_first: Bool,
+) {
+  set_time_limit(5m)
+  (second, third) = if is_bo_first { (2, 3) } else { (3, 2) }
+  start: List<Action> = [:merge(0, 1, false, :nobody)]
+  check_history(
+    start
+      + between[0]
+      + [Action.confirm(0, second), :read_preview(0, third)]
+      + between[1]
+      + [Action.confirm(0, third)]
+      + between[2]
+  )
+}
+
 test "the rules hold through a history with every kind of step" {
   check_history([
-    :share(0, false, 4),
-    :share(0, true, 4),
+    :share(0, false, 4, :everyone),
+    :share(0, true, 4, :everyone),
     :comment(4, 4),
     :star(5, 4),
     :add_folder(2, 4),
     :add_file(4, 0, 1, 3),
-    :share(5, false, 1),
+    :share(5, false, 1, :everyone),
     :link(5),
     :rename(6, 5, 3),
-    :merge(0, 1, 3),
+    :merge(0, 1, false, :all_but(3)),
+    :read_preview(0, 3),
     :end_share(0, 3),
-    :merge(2, 3, none),
+    :confirm(0, 3),
+    :merge(2, 3, false, :everyone),
     :end_share(3, 3),
     :delete(5, 1),
     :end_share(0, 4),

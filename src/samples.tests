@@ -137,3 +137,58 @@ pub fn model_role(sample: Catalog, id: NodeId, holder: Holder) -> Role {
   if may_edit and node.kind is not :comment { return :editor }
   if may_edit or may_view { :viewer } else { :no_access }
 }
+
+// ## A plain model of a merge
+// It follows NOTES.md, and shares nothing with pour.stet.
+
+// `moves` has the new folder and name of each item that moves out of a folder that pairs.
+pub data Modeled { heirs: Map<NodeId, NodeId> = Map(), moves: Map<NodeId, (NodeId, Text)> = Map() }
+
+pub fn model_merge(before: Catalog, source_id: NodeId, target_id: NodeId) -> Modeled {
+  var model = Modeled {}
+  model.pour(before, source_id, target_id)
+  model
+}
+
+fn items_in(sample: Catalog, folder_id: NodeId) -> List<(NodeId, Text)> {
+  sample.nodes.filter_map((id, node) => {
+    if node.parent_id == folder_id { (id, copy (try node.name())[..]) } else { none }
+  })
+}
+
+fn Modeled.pour(edit self, before: Catalog, from_id: NodeId, into_id: NodeId) {
+  @heirs[from_id] = into_id
+  present = items_in(before, into_id)
+  var moving = List<(NodeId, Text)>()
+  for (id, name) in items_in(before, from_id) {
+    content_id = before.node(id).content_id()
+    alike = present.filter(item => before.node(item.0).content_id() == content_id)
+    namesake = alike.first_where(item => item.1.equals_no_case_ascii(name))?.0
+    match (content_id, namesake else alike.first()?.0) {
+      (some(_), some(copy_id)) => @heirs[id] = copy_id
+      _ if namesake is some(folder_id) => @pour(before, id, folder_id)
+      else => moving.push((id, name))
+    }
+  }
+
+  var in_use = (present + moving).map(item => item.1.lower_ascii())
+  for (id, name) in moving {
+    var new_name = copy name
+    if present.any(item => item.1.equals_no_case_ascii(name)) {
+      (stem, extension) = if before.node(id).kind is :file(_, _) {
+        name.cut_last('.')
+      } else {
+        (name[..], none)
+      }
+
+      for number in 2..99 {
+        new_name = "{stem} ({number}){extension.map(text => ".{text}") else ""}"
+        if not in_use.has(new_name.lower_ascii()) { break }
+      }
+
+      in_use.push(new_name.lower_ascii())
+    }
+
+    @moves[id] = (into_id, new_name)
+  }
+}

@@ -1,24 +1,29 @@
 // Plays a list of actions on a running server, and checks the rules after each one.
 import json
+import random
 import server/scenarios { Reply }
 import ./audit { Applied, Heirs, Replica }
-import ./catalog { Catalog, Role }
+import ./catalog { Catalog, Link, Node, Role }
 import ./clients { Person, join }
-import ./ids { MemberId, NodeId }
+import ./ids { LinkId, MemberId, NodeId }
 import ./samples {
   ContentIndex, NameIndex, Someone, is_within, model_role, pick_folder, pick_item, sample_names,
 }
 
-// Each acts on a folder, an item or an open proposal that's picked by its `u8`.
+// Each acts on a folder, an item, a link or an open proposal that's picked by its `u8`.
 pub type Action =
-  | add_folder(u8, NameIndex)
+  | add_folder(u8, NameIndex, Someone)
   | add_file(u8, NameIndex, ContentIndex, Someone)
   | rename(u8, NameIndex, Someone)
+  | replace(u8, ContentIndex, Someone)
   | comment(u8, Someone)
+  | delete_comment(u8, Someone)
   | star(u8, Someone)
+  | unstar(u8, Someone)
   | link(u8)
+  | end_link(u8, Someone)
   | delete(u8, Someone)
-  | end_share(u8, Someone)
+  | end_share(u8, of: Someone, by: Someone?)  // by its item's owner, unless it names another
   | share(u8, may_edit: Bool, to: Someone, Pace)
   | merge(u8, into: u8, by_target_owner: Bool, Pace)
   | read_preview(u8, Someone)
@@ -86,6 +91,36 @@ pub fn check(actions: [Action]) {
   history.play(:merge(0, 1, false, :everyone))
 }
 
+// Generated lists are short, and often delete all there is. These keep adding more than they
+// remove.
+pub fn drawn(seed: u64, count: Int) -> List<Action> {
+  var rng = random.new(seed)
+  List.filled_by(count, _ => {
+    (at, who, other) = (u8(rng.below(256)), rng.below(4) + 1, rng.below(4) + 1)
+    (name, content) = (rng.below(6), rng.below(3))
+    pace = [Pace.everyone, :all_but(other), :nobody][rng.below(3)]
+    match rng.below(40) {
+      0..=4 => :add_folder(at, name, who)
+      5..=11 => :add_file(at, name, content, who)
+      12 => :rename(at, name, who)
+      13..=14 => :replace(at, content, who)
+      15..=16 => :comment(at, who)
+      17 => :delete_comment(at, who)
+      18..=19 => :star(at, who)
+      20 => :unstar(at, who)
+      21 => :link(at)
+      22 => :end_link(at, who)
+      23 => :delete(at, who)
+      24..=25 => :end_share(at, other, if at % 2 == 0 { who } else { none })
+      26..=29 => :share(at, rng.below(3) > 0, who, pace)
+      30..=33 => :merge(at, u8(rng.below(256)), rng.below(3) == 0, pace)
+      34..=35 => :read_preview(at, who)
+      36..=38 => :confirm(at, who)
+      else => :finish(at, pace)
+    }
+  })
+}
+
 pub fn History.play(edit self, action: Action) {
   if @stored.nodes.is_empty() { return }
   outcome = @act(action)
@@ -132,39 +167,157 @@ fn History.act(edit self, action: Action) -> Outcome {
 
 // ## Writes that need nobody else
 
+// The reply and the rows have to be just what the plain rules say.
 fn History.write(self, action: Action) -> Outcome {
+  (id, actor) = @subject_of(action) else return Outcome {}
+  reply = @send(action, id, actor)
+  me = MemberId(actor.id)
+  if not is_allowed(@stored, me, id, action) {
+    // A link is hidden from those who may not end it.
+    is_hidden = action is :end_link(_, _) or not audit.sees(@stored, me, id)
+    expect if is_hidden { reply.status() == 404 } else { reply.status() is (403 | 404 | 409) }
+    return @unchanged()
+  }
+
+  expect reply.status() is (201 | 204)
+  after =
+    written(@stored, me, id, action, if reply.status() == 201 { reply.int_at("id") } else { 0 })
+  var stars = @stars.filter(star => after.nodes.has(star.1))
+  if action is :star(_, _) { stars.add((me, id)) }
+  if action is :unstar(_, _) { _ = stars.swap_remove((me, id)) }
+  expect audit.stored_catalog() == after and audit.stored_stars() == stars
+  Outcome { confirmed_by: Set.of([me]) }
+}
+
+fn pick<T: Copy>(choices: [T], at: u8) -> T? {
+  if choices.is_empty() { none } else { copy choices[Int(at) % choices.size] }
+}
+
+fn pick_link(stored: Catalog, at: u8) -> LinkId? {
+  pick(stored.links.keys().sorted_by(id => Int(id)), at)
+}
+
+// The node that it acts on, and who acts.
+fn History.subject_of(self, action: Action) -> (NodeId, Person)? {
+  files = @stored.nodes.keys().filter(id => @stored.node(id).kind is :file(_, _))
+  comments = @stored.nodes.keys().filter(id => @stored.node(id).kind is :comment)
   (id, who): (NodeId, Someone?) = match action {
-    :add_folder(at, _) => (pick_folder(@stored, at), none)
-    :add_file(at, _, _, who) => (pick_folder(@stored, at), some(who))
-    :link(at) | :end_share(at, _) => (pick_item(@stored, at), none)
-    :rename(at, _, who) | :comment(at, who) | :star(at, who) | :delete(at, who) =>
-      (pick_item(@stored, at), some(who))
+    :add_folder(at, _, who) | :add_file(at, _, _, who) => (pick_folder(@stored, at), some(who))
+    :rename(at, _, who)
+      | :comment(at, who)
+      | :star(at, who)
+      | :unstar(at, who)
+      | :delete(at, who) => (pick_item(@stored, at), some(who))
+    :replace(at, _, who) => (try pick(files, at), some(who))
+    :delete_comment(at, who) => (try pick(comments, at), some(who))
+    :link(at) => (pick_item(@stored, at), none)
+    :end_link(at, who) => (@stored.links[try pick_link(@stored, at)].file_id, some(who))
+    :end_share(at, _, who) => (pick_item(@stored, at), who)
     else => panic("it's about a proposal")
   }
 
-  actor = if who is some(n) { @people[n - 1] } else { @owner_of(id) }
-  reply = match action {
-    :add_folder(_, name) => actor.try_folder(Int(id), sample_names[name])
+  (id, if who is some(n) { @people[n - 1] } else { @owner_of(id) })
+}
+
+fn History.send(self, action: Action, id: NodeId, actor: Person) -> Reply {
+  match action {
+    :add_folder(_, name, _) => actor.try_folder(Int(id), sample_names[name])
     :add_file(_, name, content, _) =>
       actor.try_file(Int(id), sample_names[name], "content {content}")
     :rename(_, name, _) =>
       actor.http.put("/items/{id}/name", json.object().put("name", sample_names[name]).finish())
+    :replace(_, content, _) => {
+      body = json.object().put("content_id", "content {content}")
+      actor.http.put(
+        "/items/{id}/content",
+        body.put("replaces", @stored.node(id).content_id()).finish(),
+      )
+    }
     :comment(_, _) => actor.http.post("/items/{id}/comments", `{"text":"Hello"}`)
+    :delete_comment(_, _) => actor.http.delete("/comments/{id}")
     :star(_, _) => actor.http.put("/items/{id}/star", "")
+    :unstar(_, _) => actor.http.delete("/items/{id}/star")
     :link(_) => actor.http.post("/items/{id}/links", "")
+    :end_link(at, _) =>
+      actor.http.delete("/links/{pick_link(@stored, at) else panic("it has one")}")
     :delete(_, _) => actor.http.delete("/items/{id}")
-    :end_share(_, other) => actor.http.delete("/items/{id}/shares/{other}")
+    :end_share(_, other, _) => actor.http.delete("/items/{id}/shares/{other}")
     else => panic("it's about a proposal")
   }
+}
 
-  expect reply.status() is (201 | 204 | 403 | 404 | 409)
-  if reply.status() >= 400 { return @unchanged() }
-  expect audit.sees(@stored, MemberId(actor.id), id)
-  Outcome { confirmed_by: Set.of([MemberId(actor.id)]) }
+// Who may do what, as NOTES.md says.
+fn is_allowed(stored: Catalog, me: MemberId, id: NodeId, action: Action) -> Bool {
+  (node, role) = (stored.node(id), model_role(stored, id, :member(me)))
+  edits_parent = node.parent_id is some(parent_id)
+    and model_role(stored, parent_id, :member(me)).includes(:editor)
+  may_delete = role == :owner or edits_parent
+  match action {
+    :add_folder(_, name, _) | :add_file(_, name, _, _) =>
+      role.includes(:editor) and bearer_of(stored, id, name) is none
+    :rename(_, name, _) => {
+      parent_id = node.parent_id else return role == :owner
+      edits_parent and (bearer_of(stored, parent_id, name) else id) == id
+    }
+    :replace(_, _, _) => role.includes(:editor)
+    :link(_) => role == :owner and node.kind is :file(_, _)
+    :end_link(at, _) => may_delete
+      or (pick_link(stored, at) is some(link_id) and stored.links[link_id].creator_id == me)
+    :delete(_, _) | :delete_comment(_, _) => may_delete
+    :end_share(_, other, _) =>
+      stored.shares.has((id, MemberId(other))) and (may_delete or me == MemberId(other))
+    else => role != :no_access
+  }
+}
+
+fn bearer_of(stored: Catalog, folder_id: NodeId, name: NameIndex) -> NodeId? {
+  samples.items_in(stored, folder_id)
+    .first_where(item => item.1.equals_no_case_ascii(sample_names[name]))?.0
+}
+
+// The catalog after a write that's allowed. `new_id` is the id of anything that it adds.
+fn written(before: Catalog, me: MemberId, id: NodeId, action: Action, new_id: Int) -> Catalog {
+  var after = copy before
+  child = Node { parent_id: id, owner_id: me, kind: :comment }
+  match action {
+    :add_folder(_, name, _) => after.nodes[NodeId(new_id)] = Node {
+      ..child,
+      owner_id: before.node(id).owner_id,
+      kind: :folder(sample_names[name]),
+    }
+    :add_file(_, name, content, _) => after.nodes[NodeId(new_id)] = Node {
+      ..child,
+      kind: :file(sample_names[name], "content {content}"),
+    }
+    :comment(_, _) => after.nodes[NodeId(new_id)] = child
+    :rename(_, name, _) => after.nodes[id].rename(sample_names[name])
+    :replace(_, content, _) => if before.node(id).kind is :file(name, _) {
+      after.nodes[id].kind = :file(name, "content {content}")
+    }
+    :link(_) => after.links[LinkId(new_id)] = Link { file_id: id, creator_id: me }
+    :end_link(at, _) => after.links.retain((link_id, _) => link_id != pick_link(before, at))
+    :delete(_, _) | :delete_comment(_, _) => {
+      after.nodes.retain((node_id, _) => not is_within(before, node_id, id))
+      after.shares.retain((key, _) => not is_within(before, key.0, id))
+      after.links.retain((_, link) => not is_within(before, link.file_id, id))
+    }
+    :end_share(_, other, _) => {
+      leaver_id = MemberId(other)
+      _ = after.shares.swap_remove((id, leaver_id))
+      after.links = before.links.filter((_, link) => {
+        link.creator_id != leaver_id
+          or not is_within(before, link.file_id, id)
+          or audit.sees(after, leaver_id, link.file_id)
+      })
+    }
+    else => {}
+  }
+
+  after
 }
 
 fn History.unchanged(self) -> Outcome {
-  expect audit.stored_catalog() == @stored
+  expect audit.stored_catalog() == @stored and audit.stored_stars() == @stars
   Outcome {}
 }
 

@@ -854,6 +854,13 @@ test "the rules hold after every step of any history that ends in a merge" (acti
   check_history(actions)
 }
 
+type Seed = u8 where it < 32  // A run takes a second or two.
+
+test "the rules hold after every step of a long history" (seed: Seed) {
+  set_time_limit(5m)
+  check_history(histories.drawn(seed, 80))
+}
+
 type FewActions = List<Action> where it.size <= 3
 
 test "the rules hold whatever happens between a merge's confirmations" (
@@ -879,18 +886,23 @@ test "the rules hold through a history with every kind of step" {
     :share(0, true, 4, :everyone),
     :comment(4, 4),
     :star(5, 4),
-    :add_folder(2, 4),
+    :add_folder(2, 4, 1),
     :add_file(4, 0, 1, 3),
     :share(5, false, 1, :everyone),
     :link(5),
     :rename(6, 5, 3),
     :merge(0, 1, false, :all_but(3)),
     :read_preview(0, 3),
-    :end_share(0, 3),
+    :end_share(0, 3, none),
     :confirm(0, 3),
     :merge(2, 3, false, :everyone),
-    :end_share(3, 3),
+    :end_share(3, 3, none),
     :delete(5, 1),
-    :end_share(0, 4),
+    :end_share(0, 4, none),
+    :replace(0, 2, 1),
+    :unstar(5, 4),
+    :delete_comment(0, 2),
+    :end_link(0, 2),
+    :finish(0, :all_but(2)),
   ])
 }

@@ -150,7 +150,7 @@ pub fn model_merge(before: Catalog, source_id: NodeId, target_id: NodeId) -> Mod
   model
 }
 
-fn items_in(sample: Catalog, folder_id: NodeId) -> List<(NodeId, Text)> {
+pub fn items_in(sample: Catalog, folder_id: NodeId) -> List<(NodeId, Text)> {
   sample.nodes.filter_map((id, node) => {
     if node.parent_id == folder_id { (id, copy (try node.name())[..]) } else { none }
   })

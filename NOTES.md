@@ -44,7 +44,7 @@ Merges
 - In a clash the source's item is renamed, to the first free "plan (2).txt". A file and a folder clash too. A long name is cut to fit.
 - What moves keeps its id and its own shares. Files keep their owners, and folders pass to the target's.
 - A paired folder's shares end. A folded file's shares pass to the file that stays, and its owner becomes an editor of that.
-- The folders' owners are shown the changes to all that they can see, and a step only if they see both of its ends. Anyone else who's asked is shown only the changes to what they own.
+- The folders' owners are shown the changes to all that they can see, and a step only if they see both of its ends. A step has its `new_name` only if they see the folder that the item leaves, since the number would tell what else is there. Anyone else who's asked is shown only the changes to what they own.
 - A share that the merge creates or raises is listed even if its member has that role through a folder. It's shown to its file's owner, to either folder's owner who can see that file now, and to nobody else.
 - Nobody else hears of a proposal until its requester has confirmed it.
 

@@ -185,7 +185,12 @@ fn Applied.step_for(self, me: MemberId, id: NodeId) -> Text? {
 
   if not @decides_on(me, id) or not @decides_on(me, into_id) { return none }
   step = json.object().put("action", action).put("id", id).put("name", name).put("into_id", into_id)
-  if action == "rename" { step.put("new_name", now?.name()).finish() } else { step.finish() }
+  sees_folder = was.parent_id is some(parent_id) and @decides_on(me, parent_id)
+  if action == "rename" and sees_folder {
+    step.put("new_name", now?.name()).finish()
+  } else {
+    step.finish()
+  }
 }
 
 // Each new or higher share was confirmed by its file's owner, and shown to just the right people.

@@ -843,6 +843,24 @@ test "a member can't tell whether an item that they once starred still exists" {
   })
 }
 
+test "the number in a new name doesn't tell the target's owner of a hidden file's name" {
+  hidden_name = each("plan (2).txt", "other.txt")
+  with_server(() => {
+    (ann, bo, source, target) = draft_and_final()
+    cy = join("cy")
+    _ = ann.share(source, cy, "editor")
+    (plan, _) = (ann.file(source, "plan.txt", "c1"), bo.file(target, "plan.txt", "c2"))
+    _ = (ann.share(plan, bo, "viewer"), cy.file(source, hidden_name, "c3"))
+    id = ann.merge(source, target)
+    _ = ann.confirm(id)
+
+    expect bo.preview(id).json_at("steps")
+      == `[{"action":"rename","id":3,"name":"plan.txt","into_id":2}]`
+    expect ann.preview(id).text_at("steps.1.new_name")
+      == if hidden_name == "other.txt" { "plan (2).txt" } else { "plan (3).txt" }
+  })
+}
+
 // ## Generated histories
 
 type Actions = List<Action> where it.size <= 10

@@ -70,12 +70,11 @@ pub fn Draft.new(take change: Change, deciders: Set<MemberId>) -> Draft {
   var previews = Map<MemberId, Preview>()
   for id, tally in tallies { previews[id] = Preview { access: tally.groups.values() } }
 
-  // A step tells what the target holds, so it's only shown to someone who sees both of its ends.
   steps =
     ids.oldest_first(review.change.before.nodes.keys()).filter_map(id => step_of(review.change, id))
   for id, sight in sights {
     previews.get_or_insert(id, Preview {}).steps =
-      steps.filter(step => sight.has(step.id) and sight.has(step.into_id))
+      steps.filter_map(step => step.as_seen(review.change.before, sight))
   }
 
   Draft { needed: deciders.union(review.owners_to_ask()), review, sights, previews }
@@ -161,6 +160,15 @@ fn step_of(change: Change, id: NodeId) -> Step? {
   }
 
   Step { action: :rename, id, name, into_id, new_name }
+}
+
+// A step tells what the target holds, so it's only shown to someone who sees both of its ends. A
+// new name's number skips those of the item's siblings, so that takes seeing its present folder
+// too.
+fn Step.as_seen(self, before: Catalog, sight: Roles) -> Step? {
+  if not sight.has(@id) or not sight.has(@into_id) { return none }
+  sees_siblings = before.node(@id).parent_id is some(parent_id) and sight.has(parent_id)
+  if sees_siblings { self } else { Step { ..self, new_name: none } }
 }
 
 type Tally { groups: Map<(Holder, Role, Role), RoleChange> = Map() }

@@ -1,4 +1,4 @@
-import ./catalog { Catalog }
+import ./catalog { Catalog, Node }
 import ./pour
 import ./samples { add, ann, bo, cy, dee }
 
@@ -41,9 +41,11 @@ test "a confirmation lapses only if its own preview changes" {
 const target = NodeId(2)
 
 // Ann's top folder, poured into Bo's.
-fn merge_of(steps: [samples.Step]) -> Draft {
-  Draft.of_merge(pour.pour(samples.grown(steps), top, target), Set.of([ann, bo]), target)
+fn draft_of(sample: Catalog) -> Draft {
+  Draft.of_merge(pour.pour(sample, top, target), Set.of([ann, bo]), target)
 }
+
+fn merge_of(steps: [samples.Step]) -> Draft { draft_of(samples.grown(steps)) }
 
 fn arrivals_in(draft: Draft) -> (Int, Int, Int) {
   samples.model_arrivals(draft.review.change.before, draft.review.change.after, target)
@@ -61,4 +63,32 @@ test "whatever happens next, a confirmation only counts for the same arrivals an
     owner_id = second.review.change.before.node(gain.item_id).owner_id
     if confirmed_by.has(owner_id) { expect first.preview_for(owner_id).shares.has(gain) }
   }
+}
+
+// The same catalog, with other names and contents for each file that's hidden from the member, and
+// without the comments that are. A new name is picked by `shift`, if it's free.
+fn with_other_secrets(sample: Catalog, me: MemberId, shift: samples.NameIndex) -> Catalog {
+  var other = copy sample
+  for id, node in sample.nodes {
+    if samples.model_role(sample, id, :member(me)) != :no_access { continue }
+    if node.kind is :comment { _ = other.nodes.swap_remove(id) }
+    if node.kind is not :file(_, _) { continue }
+    changed = Node { ..node, kind: :file(samples.sample_names[(Int(id) + shift) % 6], "secret") }
+    if not other.nodes.any((_, sibling) => samples.clash(changed, sibling)) {
+      other.nodes[id] = changed
+    }
+  }
+
+  other
+}
+
+test "the target's owner is shown the same steps, whatever the hidden files are" (
+  steps: List<samples.Step>,
+  shift: samples.NameIndex,
+) {
+  // Bo sees one file of Ann's, whose name clashes with one of his.
+  start: List<samples.Step> = [:file(0, 2, 0, 1), :file(1, 3, 1, 2), :share(2, 2, false)]
+  first = samples.grown(start + steps)
+  second = with_other_secrets(first, bo, shift)
+  expect draft_of(first).preview_for(bo).steps == draft_of(second).preview_for(bo).steps
 }

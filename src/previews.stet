@@ -41,8 +41,66 @@ pub fn Preview.digest(self) -> Text { codec.hex(sha256.sha256(json.encode(self))
 pub type Draft {
   pub readonly review: Review,
   needed: Set<MemberId>,
-  sights: Map<MemberId, Roles>,  // what each decider can see now
+  sights: Sights,
   previews: Map<MemberId, Preview>,
+}
+  // A decider is shown just the changes in access to what they see, and anyone else just those to
+  // what they own.
+  claim shows_what_is_due(@previews, @review, @sights)
+
+  // Only a decider is shown a step, and only if they see both of its ends.
+  claim every id, preview in @previews {
+    every step in preview.steps {
+      @sights.get(id) is some(sight) and sight.has(step.id) and sight.has(step.into_id)
+    }
+  }
+
+  // What a decider is taken to see is what the rule gives them.
+  claim every id, sight in @sights {
+    access.follow_the_rule(sight, @review.change.before, :member(id))
+  }
+
+// What each decider can see now.
+type Sights = Map<MemberId, Roles>
+
+spec fn shows_what_is_due(
+  previews: Map<MemberId, Preview>,
+  review: Review,
+  sights: Sights,
+) -> Bool {
+  every id: MemberId {
+    every entry: AccessChange {
+      (previews.get(id) is some(preview) and are_listing(preview.access, entry))
+        == (review.access_changes.has(entry)
+          and is_for(id, entry.node_id, review.change.before, sights))
+    }
+  }
+}
+
+spec fn are_listing(groups: [RoleChange], entry: AccessChange) -> Bool {
+  opaque
+  any group in groups {
+    group.is_of(entry.holder, entry.before, entry.after) and group.names(entry.node_id)
+  }
+}
+
+spec fn is_for(id: MemberId, node_id: NodeId, before: Catalog, sights: Sights) -> Bool {
+  if sights.get(id) is some(sight) {
+    sight.has(node_id)
+  } else {
+    before.nodes.get(node_id)?.owner_id == id
+  }
+}
+
+spec fn RoleChange.names(self, id: NodeId) -> Bool {
+  @folders.has(id) or @files.has(id) or @comments.has(id)
+}
+
+spec fn RoleChange.is_of(self, holder: Holder, before: Role, after: Role) -> Bool {
+  @before == before and @after == after and match holder {
+    :member(id) => @member_id == id and @link_id is none
+    :link(id) => @link_id == id and @member_id is none
+  }
 }
 
 // The `deciders` have to confirm in any case, and are shown the changes to all that they can see.
@@ -50,34 +108,99 @@ pub type Draft {
 pub fn Draft.new(take change: Change, deciders: Set<MemberId>) -> Draft {
   claim identical(result.review.change, old change)
   claim every _, preview in result.previews { preview.shares.is_empty() }
+  claim every id in deciders { result.sights.has(id) }
 
-  before = Access(change.before)
-  sights = Map.of(deciders.keys(), id => (id, before.roles_of(:member(id))))
   review = Review(change)
-
-  var tallies = Map<MemberId, Tally>()
-  for entry in review.access_changes {
-    node = review.change.before.node(entry.node_id)
-    if not deciders.has(node.owner_id) {
-      tallies.get_or_insert(node.owner_id, Tally {}).add(entry, node.kind)
-    }
-
-    for id, sight in sights {
-      if sight.has(entry.node_id) { tallies.get_or_insert(id, Tally {}).add(entry, node.kind) }
-    }
-  }
-
+  sights = sights_of(review.change.before, deciders)
   var previews = Map<MemberId, Preview>()
-  for id, tally in tallies { previews[id] = Preview { access: tally.groups.values() } }
+  tallies = tallies_of(review, sights)
+  for id, tally in tallies {
+    invariant every reader_id: MemberId {
+      every entry: AccessChange {
+        (previews.get(reader_id) is some(preview) and are_listing(preview.access, entry))
+          == (tallies.get(reader_id) is some(done) and not _rest.has(reader_id) and done.has(entry))
+      }
+    }
+
+    previews[id] = Preview { access: tally.role_changes() }
+  }
 
   steps =
     ids.oldest_first(review.change.before.nodes.keys()).filter_map(id => step_of(review.change, id))
   for id, sight in sights {
+    invariant shows_what_is_due(previews, review, sights)
+
     previews.get_or_insert(id, Preview {}).steps =
       steps.filter_map(step => step.as_seen(review.change.before, sight))
   }
 
   Draft { needed: deciders.union(review.owners_to_ask()), review, sights, previews }
+}
+
+fn sights_of(before: Catalog, deciders: Set<MemberId>) -> Sights {
+  claim every id: MemberId { result.has(id) == deciders.has(id) }
+  claim every id, sight in result { access.follow_the_rule(sight, before, :member(id)) }
+
+  found = Access(before)
+  var sights = Sights()
+  for id in deciders { sights[id] = found.roles_of(:member(id)) }
+  sights
+}
+
+fn tallies_of(review: Review, sights: Sights) -> Map<MemberId, Tally> {
+  claim has_tallied(result, review.access_changes, review.change.before, sights)
+  claim has_nothing_else(result, review, sights)
+
+  before = review.change.before
+  var tallies = Map<MemberId, Tally>()
+  for at, entry in review.access_changes {
+    invariant has_tallied(tallies, review.access_changes[..at], before, sights)
+    invariant has_nothing_else(tallies, review, sights)
+
+    node = before.node(entry.node_id)
+    if not sights.has(node.owner_id) {
+      tallies.get_or_insert(node.owner_id, Tally {}).add(entry, node.kind)
+    }
+
+    for id, sight in sights {
+      invariant has_tallied(tallies, review.access_changes[..at], before, sights)
+      invariant has_nothing_else(tallies, review, sights)
+      invariant every reader_id: MemberId {
+        if is_for(reader_id, entry.node_id, before, sights) and not _rest.has(reader_id) {
+          tallies.get(reader_id) is some(tally) and tally.has(entry)
+        }
+      }
+
+      if sight.has(entry.node_id) { tallies.get_or_insert(id, Tally {}).add(entry, node.kind) }
+    }
+  }
+
+  tallies
+}
+
+spec fn has_tallied(
+  tallies: Map<MemberId, Tally>,
+  entries: [AccessChange],
+  before: Catalog,
+  sights: Sights,
+) -> Bool {
+  every entry in entries {
+    every id: MemberId {
+      if is_for(id, entry.node_id, before, sights) {
+        tallies.get(id) is some(tally) and tally.has(entry)
+      }
+    }
+  }
+}
+
+spec fn has_nothing_else(tallies: Map<MemberId, Tally>, review: Review, sights: Sights) -> Bool {
+  every id, tally in tallies {
+    every entry: AccessChange {
+      if tally.has(entry) {
+        review.access_changes.has(entry) and is_for(id, entry.node_id, review.change.before, sights)
+      }
+    }
+  }
 }
 
 // The `deciders` are the two folders' owners.
@@ -123,7 +246,7 @@ spec fn tells_owners(review: Review, previews: Map<MemberId, Preview>) -> Bool {
 // Nobody is shown a share of a file that they neither own nor can see as a decider.
 spec fn tells_no_outsider(
   review: Review,
-  sights: Map<MemberId, Roles>,
+  sights: Sights,
   previews: Map<MemberId, Preview>,
 ) -> Bool {
   every id, preview in previews {
@@ -172,8 +295,22 @@ fn Step.as_seen(self, before: Catalog, sight: Roles) -> Step? {
 }
 
 type Tally { groups: Map<(Holder, Role, Role), RoleChange> = Map() }
+  claim every key, group in @groups { group.is_of(key.0, key.1, key.2) }
+
+spec fn Tally.has(self, entry: AccessChange) -> Bool {
+  @groups.get((entry.holder, entry.before, entry.after)) is some(group)
+    and group.names(entry.node_id)
+}
+
+fn Tally.role_changes(self) -> List<RoleChange> {
+  claim every entry: AccessChange { are_listing(result, entry) == @has(entry) }
+
+  @groups.values()
+}
 
 fn Tally.add(edit self, entry: AccessChange, kind: Kind) {
+  claim every other: AccessChange { @has(other) == (other == entry or (old self).has(other)) }
+
   edit group = @groups.get_or_insert_by(
     (entry.holder, entry.before, entry.after),
     () => RoleChange {

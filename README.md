@@ -80,7 +80,8 @@ A confirmation counts only while your preview stays the same. If that changes, y
 - Each share that a merge creates or raises is in the preview that's worked out for its file's owner. It's in anyone else's only if they own one of the folders and can see the file.
 - If no folder had two names that differ only in case before a merge, none has in the merged catalog. That takes two names to clash when Unicode's case folding makes them equal, which is only tested.
 - No route saves a merge until it has asked the database for the stars on everything that pairs or folds, and has sent it each of those on the item that stays.
-- The two functions that show an item or a comment, in the feed and elsewhere, show nothing to a member who has no role on it, and never name a parent on which they have none.
+- The two functions that show an item or a comment, in the feed and elsewhere, show it just if the member has a role on it, and never name a parent on which they have none.
+- Whenever a change is saved, each member is sent a notice of everything that now looks different to them. The notices that are worked out for it are of nothing else, and only say what an item was folded into if their member can see that.
 - No route saves a change to the catalog unless it's a change to just what it loaded, in the same transaction, after asking to lock the trees of those very nodes. Stars are added and carried over under those locks too.
 
 **Checked on every call**

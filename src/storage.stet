@@ -196,6 +196,14 @@ pub fn save_for(edit tx: Tx, member_id: MemberId, take change: Change) {
 
 // `other_news` is published along with the change's own notices.
 pub fn save(edit tx: Tx, approved: Approved, other_news: Notices) {
+  // It publishes each notice of the change.
+  claim if succeeds {
+    any notices.of_change(change) returned due {
+      identical(change, approved.review.change)
+        and any feed.publish(_, news) returned _ { has_all_of(news, due) }
+    }
+  }
+
   (before, after) = (approved.review.change.before, approved.review.change.after)
   trees = quotas.check(edit tx, approved.review.change)
   nodes = written(before.nodes, after.nodes).map(id => NodeRow(id, after.node(id)))
@@ -213,9 +221,18 @@ pub fn save(edit tx: Tx, approved: Approved, other_news: Notices) {
   }
 
   quotas.save(edit tx, trees)
-  var news = notices.of_change(approved.review.change)
+  feed.publish(edit tx, joined(notices.of_change(approved.review.change), other_news))
+}
+
+fn joined(take news: Notices, other_news: Notices) -> Notices {
+  claim has_all_of(result, old news)
+
   for member_id, more in other_news { news.get_or_insert(member_id, []).extend(more) }
-  feed.publish(edit tx, news)
+  news
+}
+
+spec fn has_all_of(news: Notices, due: Notices) -> Bool {
+  every member_id, own in due { news.get(member_id) is some(told) and own.is_prefix_of(told) }
 }
 
 fn save_shares(edit tx: Tx, before: Catalog, after: Catalog) {

@@ -71,6 +71,7 @@ pub data ShownComment is Json {
 pub data Remark is Row { id: NodeId, text: Text, created_at: Moment }
 
 pub fn View.show_comment(self, remark: Remark) -> ShownComment? {
+  claim (result is not none) == @sees(remark.id)
   claim if result is some(shown) { shown.id == remark.id and @sees(remark.id) }
   claim if result is some(shown) and shown.item_id is some(item_id) { @sees(item_id) }
 
@@ -99,6 +100,10 @@ pub data ShownItem is Json {
 }
 
 pub fn View.show_item(self, id: NodeId, is_starred: Bool) -> ShownItem? {
+  claim if @sees(id) and @catalog.nodes.get(id) is some(node) and node.kind is not :comment {
+    result is not none
+  }
+
   claim if result is some(shown) { shown.id == id and @sees(id) }
   claim if result is some(shown) and shown.parent_id is some(parent_id) { @sees(parent_id) }
 

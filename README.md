@@ -76,6 +76,7 @@ A confirmation counts only while your preview stays the same. If that changes, y
 - Roles are inherited rightly. In the rows that were loaded, a member sees just what they own or were given, and all that's inside that. They edit an item just if they own it or a folder above it, or were made an editor of one of those. A link opens its file and nothing else. The proofs below rest on this one.
 - The list that previews are made from has every change in any member's or link's role on the items and comments that were loaded, and none that won't happen.
 - A change is approved only if the owner of everything that someone gains, or gets a new or higher share of, is among those who confirmed, and the function that saves takes only an approved change.
+- Those who count as having confirmed a proposal each have the digest of their own preview of that very change on record, and a confirmation is only recorded for its sender and the preview that they named. Any other write counts as confirmed by its caller alone.
 - The preview that's worked out for you has just those of the changes that are to what you own. If you own either folder of a merge, or asked for a share, it has just those to what you can see. Both ends of each of its steps are things that you can see.
 - Each share that a merge creates or raises is in the preview that's worked out for its file's owner. It's in anyone else's only if they own one of the folders and can see the file.
 - If no folder had two names that differ only in case before a merge, none has in the merged catalog. That takes two names to clash when Unicode's case folding makes them equal, which is only tested.

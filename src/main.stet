@@ -40,6 +40,11 @@ spec fn was_loaded_under_lock(before: Catalog) -> Bool {
   }
 }
 
+// Asking directly only counts as the confirmation of the member who's calling.
+claim before storage.save_for(_, member_id, _) inside db.change {
+  any accounts.Member.admit(_, _, _) returned me { me.id == member_id }
+}
+
 // Saving deletes a folded item with its stars, so no route does that until they've been carried
 // over.
 claim before storage.save(_, approved, _) inside db.change {

@@ -40,7 +40,7 @@ pub fn Preview.digest(self) -> Text { codec.hex(sha256.sha256(json.encode(self))
 // A proposal, worked out on the catalog as it is now.
 pub type Draft {
   pub readonly review: Review,
-  needed: Set<MemberId>,
+  pub readonly needed: Set<MemberId>,
   sights: Sights,
   previews: Map<MemberId, Preview>,
 }
@@ -108,7 +108,8 @@ spec fn RoleChange.is_of(self, holder: Holder, before: Role, after: Role) -> Boo
 pub fn Draft.new(take change: Change, deciders: Set<MemberId>) -> Draft {
   claim identical(result.review.change, old change)
   claim every _, preview in result.previews { preview.shares.is_empty() }
-  claim every id in deciders { result.sights.has(id) }
+  claim every id: MemberId { result.sights.has(id) == deciders.has(id) }
+  claim result.needed.has_all(deciders)
 
   review = Review(change)
   sights = sights_of(review.change.before, deciders)
@@ -206,6 +207,8 @@ spec fn has_nothing_else(tallies: Map<MemberId, Tally>, review: Review, sights: 
 // The `deciders` are the two folders' owners.
 pub fn Draft.of_merge(take change: Change, deciders: Set<MemberId>, target_id: NodeId) -> Draft {
   claim identical(result.review.change, old change)
+  claim every id: MemberId { result.sights.has(id) == deciders.has(id) }
+  claim result.needed.has_all(deciders)
   claim tells_owners(result.review, result.previews)
   claim tells_no_outsider(result.review, result.sights, result.previews)
 
@@ -346,5 +349,7 @@ pub fn Draft.confirmed_by(self, digests: Map<MemberId, Text>) -> Set<MemberId> {
 }
 
 pub fn Draft.waiting_for(self, confirmed_by: Set<MemberId>) -> List<MemberId> {
+  claim result.is_empty() == confirmed_by.has_all(@needed)
+
   @needed.difference(confirmed_by).keys().sorted_by(id => Int(id))
 }

@@ -164,6 +164,11 @@ type Digest = Text where it.size == 64
 data Confirmation is Json { digest: Digest }
 
 fn confirm(me: Member, edit tx: Tx, id: ProposalId, sent: Confirmation) -> Progress {
+  // A confirmation is only recorded for its sender, and for the preview that they named.
+  claim before confirm_draft(_, member, _, draft) {
+    member.id == me.id and sent.digest == draft.digest_for(me.id)
+  }
+
   proposal = lock_open(edit tx, me, id)
   storage.lock(edit tx, proposal.request.value.item_ids()) catch error.Error { status: 404, .. } {
     fail lapsed()
@@ -179,6 +184,18 @@ fn confirm(me: Member, edit tx: Tx, id: ProposalId, sent: Confirmation) -> Progr
 
 // Records the member's confirmation. Then it applies the draft, or asks those who are still needed.
 pub fn confirm_draft(edit tx: Tx, me: Member, proposal: Proposal, take draft: Draft) -> Progress {
+  // What's saved is this draft, and everyone who's needed or counted has the digest of their own
+  // preview of it on record.
+  claim before storage.save(_, approved, _) {
+    identical(approved.review, (old draft).review)
+      and approved.confirmed_by.has_all((old draft).needed)
+      and any digests_of(_, asked_id) returned digests {
+        asked_id == proposal.id and every member_id in approved.confirmed_by {
+          digests.get(member_id) == (old draft).digest_for(member_id)
+        }
+      }
+  }
+
   id = proposal.id
   tx.must_change("""
     update {Parties.rows()} set digest = {draft.digest_for(me.id)}

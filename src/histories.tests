@@ -444,3 +444,87 @@ fn History.judge(self, pending: Pending) -> Outcome {
     == Set.of(@stars.map(((member_id, on)) => (member_id, applied.heir(on))))
   Outcome { confirmed_by: Set.of(pending.confirmed.keys()), heirs: applied.model.heirs }
 }
+
+// ## What's hidden
+
+// After some history, the others do things that are hidden from the watcher. None of the watcher's
+// replies may change.
+pub fn check_hidden(start: [Action], watcher: Someone, later: [Action]) {
+  var history = History()
+  for action in start { history.play(action) }
+  history.leave_traces(watcher)
+
+  // The ids include those that are hidden, deleted or not yet given out.
+  last_id = (history.stored.nodes.keys().map(id => Int(id)).max() else 0) + 3
+  before = all_reads(history.people[watcher - 1], last_id)
+  for action in later {
+    if history.is_hidden_from(watcher, action) { history.play(action) }
+  }
+
+  for path, reply in all_reads(history.people[watcher - 1], last_id) {
+    expect (path, reply) == (path, before[path])
+  }
+}
+
+// They star all that they see, and then leave one share, so their stars and feed name hidden
+// things.
+fn History.leave_traces(edit self, watcher: Someone) {
+  item_ids = @stored.nodes.keys().filter(id => @stored.node(id).kind is not :comment)
+  for at, id in item_ids {
+    if audit.sees(@stored, MemberId(watcher), id) { @play(:star(u8(at), watcher)) }
+  }
+
+  if item_ids.find_where(id => @stored.shares.has((id, MemberId(watcher)))) is some(at) {
+    @play(:end_share(u8(at), watcher, watcher))
+  }
+}
+
+fn History.is_hidden_from(self, watcher: Someone, action: Action) -> Bool {
+  if @stored.nodes.is_empty() { return false }
+  me = MemberId(watcher)
+  match action {
+    :read_preview(_, _) | :confirm(_, _) | :finish(_, _) => false
+    :share(at, _, other, _) => other != watcher and @sees_nothing_in(me, pick_item(@stored, at))
+    :merge(from, into, _, _) =>
+      [from, into].all(at => @sees_nothing_in(me, pick_folder(@stored, at)))
+    else => {
+      (id, actor) = @subject_of(action) else return false
+      role = model_role(@stored, id, :member(me))
+      actor.id != watcher and match action {
+        :star(_, _) | :unstar(_, _) => true
+        :link(_) => not role.includes(:editor)
+        :delete(_, _) | :end_share(_, _, _) => @sees_nothing_in(me, id)
+        else => role == :no_access
+      }
+    }
+  }
+}
+
+fn History.sees_nothing_in(self, me: MemberId, top_id: NodeId) -> Bool {
+  not @stored.nodes.any((id, _) => is_within(@stored, id, top_id) and audit.sees(@stored, me, id))
+}
+
+// Each route that reads, apart from a preview, which may count what's hidden.
+fn all_reads(reader: Person, last_id: Int) -> Map<Text, Text> {
+  var paths: List<Text> = ["/changes"]
+  var lists: List<Text> = ["/folders", "/shared", "/starred", "/proposals"]
+  for id in 1..=last_id {
+    paths += [
+      "/items/{id}",
+      "/items/{id}/members",
+      "/items/{id}/links",
+      "/comments/{id}",
+      "/proposals/{id}",
+    ]
+    lists += ["/items/{id}/children", "/items/{id}/comments"]
+  }
+
+  var replies = Map.of(paths, path => (copy path, shown(reader.get(path))))
+  for path in lists {
+    replies[path] = reader.pages(path, limit: 1).map(page => shown(page)).join("\n")
+  }
+
+  replies
+}
+
+fn shown(reply: Reply) -> Text { "{reply.status()} {reply.body}" }

@@ -833,6 +833,8 @@ test "a member can't tell whether an item that they once starred still exists" {
       bo.star(top)
     }
 
+    // This gives Bo a proposal's id and a digest to try.
+    _ = ann.confirm_digest(ann.merge(tops[1], tops[2]), "0".repeat(64))
     for top in [tops[0], tops[3]] { _ = ann.http.delete("/items/{top}/shares/{bo.id}") }
     _ = worlds.secretly(owner: ann.http, outsiders: [bo.http], () => {
       _ = ann.http.delete("/items/{tops[0]}")
@@ -841,6 +843,55 @@ test "a member can't tell whether an item that they once starred still exists" {
 
     worlds.also_get(["/starred?limit=1", "/starred?limit=2"])
   })
+}
+
+test "a colleague who's asked about a merge can't tell what else it has in it" {
+  set_time_limit(5m)
+  two_worlds.run(with_server, worlds => {
+    (ann, bo, source, target) = draft_and_final()
+    cy = join("cy")
+    _ = ann.share(source, cy, "editor")
+    (own, hidden) = (cy.file(source, "cy.txt", "c1"), ann.file(source, "ann.txt", "c2"))
+    _ = (bo.file(target, "bo.txt", "c3"), ann.http.delete("/items/{source}/shares/{cy.id}"))
+    id = ann.merge(source, target)
+    _ = ann.confirm(id)
+
+    // In one world, Ann's file folds into Bo's, and has a star and another name.
+    _ = worlds.secretly(owner: ann.http, outsiders: [cy.http], () => {
+      ann.star(hidden)
+      _ = ann.http.put("/items/{hidden}/content", `{"content_id":"c3","replaces":"c2"}`)
+      ann.http.put("/items/{hidden}/name", `{"name":"secret.txt"}`)
+    })
+
+    _ = ann.confirm(id)
+    expect cy.confirm(id).text_at("status") == "open" and cy.role_on(own) == "owner"
+  })
+}
+
+test "the target's owner can't tell what arrives, but only how much" {
+  set_time_limit(5m)
+  two_worlds.run(
+    with_server,
+    worlds => {
+      (ann, bo, source, target) = draft_and_final()
+      plan = add_docs_and_art(ann, bo, source, target)
+      id = ann.merge(source, target)
+
+      // In one world a file clashes and has a comment. In the other, the comment is on the folder.
+      _ = worlds.secretly_either(
+        owner: ann.http,
+        outsiders: [bo.http],
+        () => ann.http.post("/items/{plan}/comments", `{"text":"Too long"}`),
+        () => {
+          _ = ann.http.put("/items/{plan}/name", `{"name":"secret.txt"}`)
+          ann.http.post("/items/{source}/comments", `{"text":"Secret"}`)
+        },
+      )
+
+      expect ann.confirm(id).text_at("status") == "open" and bo.preview(id).status() == 200
+    },
+    except: ["POST /proposals/:id/confirm"],
+  )  // His confirmation applies it, and then it's all his to see.
 }
 
 test "the number in a new name doesn't tell the target's owner of a hidden file's name" {
@@ -877,6 +928,14 @@ type Seed = u8 where it < 32  // A run takes a second or two.
 test "the rules hold after every step of a long history" (seed: Seed) {
   set_time_limit(5m)
   check_history(histories.drawn(seed, 80))
+}
+
+test "no reply changes when others do what's hidden from its reader" (seed: Seed) {
+  set_time_limit(5m)
+  actions = histories.drawn(seed, 100)
+  with_server(
+    () => histories.check_hidden(actions[..20], watcher: Int(seed) % 4 + 1, later: actions[20..])
+  )
 }
 
 type FewActions = List<Action> where it.size <= 3

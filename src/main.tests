@@ -889,6 +889,7 @@ test "the target's owner can't tell what arrives, but only how much" {
       )
 
       expect ann.confirm(id).text_at("status") == "open" and bo.preview(id).status() == 200
+      _ = bo.http.put("/items/{plan}/content", `{"content_id":"c4","replaces":"c1"}`)
     },
     except: ["POST /proposals/:id/confirm"],
   )  // His confirmation applies it, and then it's all his to see.

@@ -95,8 +95,16 @@ with running(int(os.environ["PORT"])) as admin:
     with kept_busy(joining[0]), kept_busy(leaving[0]):
         assert actions(merge("files that fold", ann, source, target), "fold") == SIZE
 
+    # Their one visible star comes after a whole tree of hidden ones.
+    sql(f"insert into star select {joining[0].id}, id from node where parent_id = {target}")
     with timed("ending a share"):
         ann.call("DELETE", f"/items/{target}/shares/{joining[0].id}")
+    own = joining[0].folder("Own")
+    joining[0].call("PUT", f"/items/{own}/star")
+    with timed("listing stars"):
+        page = joining[0].call("GET", "/starred?limit=1")
+    assert [item["id"] for item in page["items"]] == [own] and "next" not in page
+
     with timed("sharing"):
         ann.call("POST", f"/items/{target}/shares", {"member_id": leaving[0].id, "role": "editor"})
     with timed("deleting"):
@@ -124,3 +132,7 @@ with running(int(os.environ["PORT"])) as admin:
         deepest = ann.folder("b", target + SIZE)
     with timed("reading it"):
         assert ann.call("GET", f"/items/{deepest}")["role"] == "owner"
+
+    sql(f"insert into star select {bo.id}, id from node where id between {target} and {deepest}")
+    with timed("listing hidden stars on the whole chain"):
+        assert bo.call("GET", "/starred?limit=1") == {"items": []}

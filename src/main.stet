@@ -40,6 +40,9 @@ spec fn was_loaded_under_lock(before: Catalog) -> Bool {
   }
 }
 
+// These two have their own claims about who counts as having confirmed.
+claim never uses storage.save except [storage.save_for, proposals.confirm_draft]
+
 // Asking directly only counts as the confirmation of the member who's calling.
 claim before storage.save_for(_, member_id, _) inside db.change {
   any accounts.Member.admit(_, _, _) returned me { me.id == member_id }

@@ -72,30 +72,34 @@ A confirmation counts only while your preview stays the same. If that changes, y
 
 ## What's checked, and how
 
-**Proved**
-- Roles are inherited rightly. In the rows that were loaded, a member sees just what they own or were given, and all that's inside that. They edit an item just if they own it or a folder above it, or were made an editor of one of those. A link opens its file and nothing else. The proofs below rest on this one.
-- The list that previews are made from has every change in any member's or link's role on the items and comments that were loaded, and none that won't happen.
-- A change is approved only if the owner of everything that someone gains, or gets a new or higher share of, is among those who confirmed, and the function that saves takes only an approved change.
-- Those who count as having confirmed a proposal each have the digest of their own preview of that very change on record, and a confirmation is only recorded for its sender and the preview that they named. Any other write counts as confirmed by its caller alone.
-- The preview that's worked out for you has just those of the changes that are to what you own. If you own either folder of a merge, or asked for a share, it has just those to what you can see. Both ends of each of its steps are things that you can see.
-- Each share that a merge creates or raises is in the preview that's worked out for its file's owner. It's in anyone else's only if they own one of the folders and can see the file.
-- If no folder had two names that differ only in case before a merge, none has in the merged catalog. That takes two names to clash when Unicode's case folding makes them equal, which is only tested.
-- No route saves a merge until it has asked the database for the stars on everything that pairs or folds, and has sent it each of those on the item that stays.
-- The two functions that show an item or a comment, in the feed and elsewhere, show it just if the member has a role on it, and never name a parent on which they have none.
-- Whenever a change is saved, each member is sent a notice of everything that now looks different to them. The notices that are worked out for it are of nothing else, and only say what an item was folded into if their member can see that.
-- No route saves a change to the catalog unless it's a change to just what it loaded, in the same transaction, after asking to lock the trees of those very nodes. Stars are added and carried over under those locks too.
+The numbers are those of the rules in NOTES.md.
+
+**Proved.** These proofs are about the rows that a request loaded and the values that it sends to the database. None can see what a SQL statement does, and none shows that a request comes to an end.
+- Roles are inherited rightly. A member sees just what they own or were given, and all that's inside that. They edit an item just if they own it or a folder above it, or were made an editor of one of those. A link opens its file and nothing else. The other proofs about access use these roles.
+- (1) No route saves a merge until it has asked for the stars on everything that pairs or folds, and has sent each of those back on the item that stays.
+- (2) If no folder had two names with the same key before a merge, none has in the merged catalog. That names which differ only in case have the same key is only tested.
+- (4, 7) A change is approved only if the owner of everything that someone gains, or gets a new or higher share of, is among those who confirmed, and the function that saves takes only an approved change.
+- (4, 5) Those who count as having confirmed a proposal each have the digest of their own preview of that very change on record. The route that confirms only goes on if it was sent the digest of its caller's preview. Any other write counts as confirmed by its caller alone.
+- (5) The list that previews are made from has every change in any member's or link's role on the items and comments, and none that won't happen.
+- (5, 9) A proposal's *deciders* are the owners of a merge's folders, or the member who asks for a share. The preview that's worked out for a decider has just the changes in access to what they can see, and only steps whose two ends they can see. Anyone else's has just the changes to what they own, and no steps. Finding the deciders is only tested.
+- (7, 9) Each share that a merge creates or raises is in the preview that's worked out for its file's owner. It's in anyone else's only if they're a decider who can see the file.
+- (6) Saving a change hands the feed a notice for each member of everything that now looks different to them. The notices that are worked out for it are of nothing else, and only say what an item was folded into if their member can see that. Notices of stars and proposals are only tested.
+- (6) The two functions that show an item or a comment, in the feed and elsewhere, show it just if the member has a role on it, and never name a parent on which they have none.
+- A route only saves a change to what it loaded in the same transaction, after it had asked to lock the trees of those very nodes. For a new top folder, it has asked to lock a member's list of them instead. Stars are added and carried over under the trees' locks too.
 
 **Checked on every call**
-- A merge's plan may only fold an item into one that stays and has the same content. Given that check, it's proved that the merged catalog has every file's content, that every link opens the same content, and that every comment follows its item.
-- The database refuses two names in a folder that differ only in case. Folding their case is the service's job, and is tested.
+- (1, 3) A merge's plan may only fold an item into one that stays and has the same content. Given that check, it's proved that the merged catalog has every file's content, that every link opens the same content, and that every comment follows its item.
+- (2) The database refuses two names in a folder that have the same key, whichever route writes them.
 
 **Only tested**
-- Pairing, folding and renaming, against a plain model.
-- Who may use each route.
-- The rest of each person's preview, sending it to them, and finding who has confirmed it.
-- The SQL that loads and saves rows, and that finds a node's tree and locks it. Tests hold a tree's lock against each kind of write, race merges with other writes, and cut them off with crashes and network faults.
-- The counts in `arriving`, and who gets `shares`: over generated histories, each preview that was confirmed is compared with what was saved.
-- The feed: over generated histories, a copy that's built from it alone has just what its member may see.
+- Which items pair, fold and are renamed, against a plain model.
+- Who may use each route, and the SQL that loads and saves rows. Generated histories of up to 80 steps have every kind of write to the catalog. Each has to be accepted just when the rules allow it, and its rows are compared with a plain model.
+- (5, 7, 8) The rest of each preview, including `arriving`, and sending it. In those histories things change between one confirmation and the next. When a proposal is applied, what each owner who was needed last confirmed is compared with what was saved.
+- (5) The SQL that finds a node's tree and locks it. Tests hold a tree's lock against each kind of write, race merges with other writes, and cut them off with crashes and network faults.
+- (6) Storing and reading the feed. In those histories, a copy that's built from it alone has just what its member may see.
+- (6, 9) That a reply doesn't depend on what's hidden from its reader. Every read but the preview has to stay the same while others do generated things that are hidden from the reader. Three scenes are played with and without a secret, and compare previews and writes too. The target's owner has to get the same steps whatever the hidden files are.
+
+**Not kept hidden.** A step tells something of the hidden folders around its ends. Ids, quotas, a lapsed proposal and the time that a reply takes also tell a little. NOTES.md has these as open questions.
 
 ## Size
 

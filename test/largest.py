@@ -6,7 +6,7 @@ import threading
 import time
 from concurrent.futures import ThreadPoolExecutor
 
-from support.service import running, sql
+from support.service import filled, running, sql
 
 SIZE = 49_800  # With 100 shares and a top folder, this nearly fills a tree.
 MEMBERS = int(os.environ.get("MEMBERS", 10))
@@ -39,23 +39,6 @@ def kept_busy(member):
         finally:
             stop.set()
         print(f"longest other write: {renaming.result():.1f} s")
-
-
-def filled(owner, members, count, parent, kind, name, content):
-    """A top folder with `count` nodes, whose columns are SQL over their number n and their id.
-
-    They go straight into the database, since that many requests would take minutes.
-    """
-    top = owner.folder("Project")
-    for member in members:
-        owner.call("POST", f"/items/{top}/shares", {"member_id": member.id, "role": "viewer"})
-    sql(f"""
-        insert into node (id, parent_id, owner_id, kind, name, name_key, content_id)
-        select id, {parent}, {owner.id}, '{kind}', {name}, {name}, {content}
-        from (select {top} as top, {top} + n as id, n from generate_series(1, {count}) n) numbered;
-        select setval('node_ids', {top + count});
-        update tree set size = size + {count} where id = {top}""")
-    return top
 
 
 def merge(title, owner, source, target, requester=None):

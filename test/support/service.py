@@ -72,3 +72,20 @@ def running(port):
 def sql(statement):
     command = ["psql", os.environ["DATABASE_URL"], "-qAt", "-v", "ON_ERROR_STOP=1", "-c", statement]
     return subprocess.run(command, check=True, stdout=subprocess.PIPE, text=True).stdout.strip()
+
+
+def filled(owner, members, count, parent, kind, name, content):
+    """A top folder with `count` nodes, whose columns are SQL over their number n and their id.
+
+    They go straight into the database, since that many requests would take minutes.
+    """
+    top = owner.folder("Project")
+    for member in members:
+        owner.call("POST", f"/items/{top}/shares", {"member_id": member.id, "role": "viewer"})
+    sql(f"""
+        insert into node (id, parent_id, owner_id, kind, name, name_key, content_id)
+        select id, {parent}, {owner.id}, '{kind}', {name}, {name}, {content}
+        from (select {top} as top, {top} + n as id, n from generate_series(1, {count}) n) numbered;
+        select setval('node_ids', {top + count});
+        update tree set size = size + {count} where id = {top}""")
+    return top

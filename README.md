@@ -98,6 +98,7 @@ The numbers are those of the rules in NOTES.md.
 - (5) The SQL that finds a node's tree and locks it. Tests hold a tree's lock against each kind of write, race merges with other writes, and cut them off with crashes and network faults.
 - (6) Storing and reading the feed. In those histories, a copy that's built from it alone has just what its member may see.
 - (6, 9) That a reply doesn't depend on what's hidden from its reader. Every read but the preview has to stay the same while others do generated things that are hidden from the reader. Three scenes are played with and without a secret, and compare previews and writes too. The target's owner has to get the same steps whatever the hidden files are.
+- That work on a whole tree reads each row only a few times, even when Postgres's statistics are lopsided.
 
 **Not kept hidden.** A step tells something of the hidden folders around its ends. Ids, quotas, a lapsed proposal and the time that a reply takes also tell a little. NOTES.md has these as open questions.
 

@@ -119,6 +119,10 @@ pub fn load(edit tx: Tx, node_ids: [NodeId]) -> Catalog {
 
 // Like `load`, with everything that's inside those nodes too.
 pub fn load_trees(edit tx: Tx, node_ids: [NodeId]) -> Catalog {
+  // If most nodes are in a few folders, Postgres expects every node to have that many children, and
+  // scans the whole table for each. It would do so to delete them too, so this lasts to the commit.
+  _ = tx.one<Text>("select set_config('enable_seqscan', 'off', true)")
+
   inside = tx.all<NodeId>("""
     with recursive below (id) as (
       select unnest({node_ids}::bigint[])

@@ -43,6 +43,7 @@ def kept_busy(member):
 
 def merge(title, owner, source, target, requester=None):
     """Returns the owner's preview. If someone else is the requester, they confirm first."""
+    sql("analyze node")  # as Postgres soon would by itself
     request = {"source_id": source, "target_id": target}
     proposal = (requester or owner).call("POST", "/merges", request)["id"]
     if requester:

@@ -1,10 +1,24 @@
 #!/usr/bin/env python3
-"""Nobody can break a member's feed by sharing the bottoms of the deepest trees with them."""
+"""Each list that spans trees can be read to its end, however deep those trees are."""
 import os
 
-from support.service import filled, running
+from support.service import filled, running, sql
 
 TREES, DEPTH = 6, 49_800
+
+
+def listed(member, path):
+    ids, after = [], ""
+    while after is not None:
+        page = member.call("GET", f"{path}?limit=500&after={after}")
+        ids += [item["id"] for item in page["items"]]
+        after = page.get("next")
+    return ids
+
+
+def told(member):
+    return [(entry["type"], entry["id"]) for entry in member.changes()[0]]
+
 
 with running(int(os.environ["PORT"])) as admin:
     ann, bo = admin.join("ann"), admin.join("bo")
@@ -13,5 +27,14 @@ with running(int(os.environ["PORT"])) as admin:
         bottom = filled(ann, [], DEPTH, "id - 1", "folder", "repeat('a', 255)", "null") + DEPTH
         ann.call("POST", f"/items/{bottom}/shares", {"member_id": bo.id, "role": "viewer"})
         bottoms.append(bottom)
+    own = bo.folder("Own")
+    sql(f"insert into star select {bo.id}, unnest(array{bottoms + [own]})")
 
-    assert [entry["id"] for entry in bo.changes()[0]] == bottoms
+    assert listed(bo, "/shared") == bottoms
+    assert listed(bo, "/starred") == bottoms + [own]
+    assert told(bo) == [("item", id) for id in bottoms + [own]]
+
+    # The trees are still loaded once they're hidden, to find that out.
+    sql("delete from share")
+    assert listed(bo, "/starred") == [own]
+    assert told(bo) == [("removed", id) for id in bottoms] + [("item", own)]

@@ -3,7 +3,7 @@
 ## Open questions about the spec
 
 - **Does rule 9 rule out a step whose ends I can see, but not the folders around them?** Here it's shown, as it always has been. But it tells me that my item's hidden folder has the same name as the one that it pairs with, and a fold tells me that no hidden copy came first. To close that, steps would only go to someone who sees both of the merge's folders, and the target's owner wouldn't be told of an arriving item that's been shared with them.
-- **May I tell how much is hidden from me?** Here I can, a little. Ids are given out in order, so a gap counts what others have added. A refusal at a quota, even of a preview, counts hidden items too. A proposal that I'm asked about says that it has lapsed, even if the cause is hidden. And hidden stars make my list of stars slower.
+- **May I tell how much is hidden from me?** Here I can, a little. Ids are given out in order, so a gap counts what others have added. A refusal at a quota, even of a preview, counts hidden items too. A proposal that I'm asked about says that it has lapsed, even if the cause is hidden. Hidden stars make my list of stars slower. And a page is cut short if its items have over 100,000 folders above them, hidden or not.
 - **Who owns what?** Here a file belongs to whoever added it, a comment to its author, and every folder to the owner of the top folder that it's in. So one merge may need several people's confirmation.
 - **Does "nobody gains access without its owner's confirmation" cover plain sharing too?** Here it does. Sharing a folder that holds a colleague's file or comment waits for that colleague. If they never answer, the way out is to delete what they own.
 - **Which files fold together?** Here a file folds into one with the same content identifier in the folder that its own is paired with, whatever their names. Copies in unrelated subfolders, or on one side only, stay apart.

@@ -34,7 +34,7 @@ call $ann /changes
 
 ## The API
 
-Send a token as `Authorization: Bearer …`. An item is a file or a folder, and one that you can't see gets 404. A 409 has a `code`. Lists of any length take `limit`, and `after` from the last page's `next`. A write can be retried under an `Idempotency-Key`, unless it makes a token.
+Send a token as `Authorization: Bearer …`. An item is a file or a folder, and one that you can't see gets 404. A 409 has a `code`. Lists of any length take `limit`, and `after` from the last page's `next`. A page of very deep items may be short, so go on while there's a `next`. A write can be retried under an `Idempotency-Key`, unless it makes a token.
 
 | Route | Body | What it does |
 |-|-|-|
@@ -99,8 +99,9 @@ The numbers are those of the rules in NOTES.md.
 - (6) Storing and reading the feed. In those histories, a copy that's built from it alone has just what its member may see.
 - (6, 9) That a reply doesn't depend on what's hidden from its reader. Every read but the preview has to stay the same while others do generated things that are hidden from the reader. Three scenes are played with and without a secret, and compare previews and writes too. The target's owner has to get the same steps whatever the hidden files are.
 - That work on a whole tree reads each row only a few times, even when Postgres's statistics are lopsided.
+- (6) That the feed, shares and stars can be read to their ends when they reach into many of the deepest trees.
 
-**Not kept hidden.** A step tells something of the hidden folders around its ends. Ids, quotas, a lapsed proposal and the time that a reply takes also tell a little. NOTES.md has these as open questions.
+**Not kept hidden.** A step tells something of the hidden folders around its ends. Ids, quotas, a lapsed proposal, a short page and the time that a reply takes also tell a little. NOTES.md has these as open questions.
 
 ## Size
 

@@ -54,7 +54,8 @@ pub fn tell(edit tx: Tx, member_ids: [MemberId], notice: Notice) {
   publish(edit tx, news)
 }
 
-pub data Unread { notices: List<Notice>, position: Int, has_more: Bool }
+// `notices` are the next ones after the position that was asked for, and `end` is the feed's last.
+pub data Unread { notices: List<Notice>, end: Int }
 
 // Returns none for a position that the feed hasn't reached.
 pub fn read_after(edit tx: Tx, member_id: MemberId, after: Size) -> Unread? {
@@ -66,7 +67,7 @@ pub fn read_after(edit tx: Tx, member_id: MemberId, after: Size) -> Unread? {
     order by position
     """)
 
-  position = batches.last()?.position else after
-  notices = batches.flat_map(batch => copy batch.notices.value)
-  Unread { notices, position, has_more: position < end }
+  // The last page may have ended partway through the first of these.
+  notices = batches.flat_map(batch => copy batch.notices.value.last_items(batch.position - after))
+  Unread { notices, end }
 }

@@ -125,6 +125,21 @@ test "the feed has a member's own changes in order, as things are now" {
   })
 }
 
+test "the feed goes on from any position, even among the entries of one change" {
+  with_server(() => {
+    (ann, bo) = (join("ann"), join("bo"))
+    top = ann.folder(none, "Project")
+    for name in ["a", "b"] { _ = ann.file(top, name, "c1") }
+    _ = (ann.share(top, bo, "viewer"), ann.file(top, "c", "c1"))
+    for after in 0..=4 {
+      page = bo.get("/changes?after={after}")
+      expect List.filled_by(page.int_at("changes.size"), i => page.int_at("changes.{i}.id"))
+        == [1, 2, 3, 4][after..]
+      expect page.int_at("next") == 4
+    }
+  })
+}
+
 test "a share gives its role and no more, until it ends" {
   with_server(() => {
     (ann, bo, cy) = (join("ann"), join("bo"), join("cy"))

@@ -104,7 +104,7 @@ pub fn among(edit tx: Tx, member_id: MemberId, node_ids: [NodeId]) -> Set<NodeId
 fn list_starred(me: Member, edit tx: Tx, paging: Paging) -> Page<ShownItem> {
   visible_ids = first_visible(edit tx, me, paging.page())
   rows: sql.Rows<Listed> = "select unnest({visible_ids}::bigint[]) as id"
-  page = tx.page<Listed>(rows, "id", paging.page())
+  page = storage.loadable_page(edit tx, rows, paging.page())
   items.show_page(edit tx, me, page)
 }
 
@@ -122,6 +122,11 @@ fn first_visible(edit tx: Tx, me: Member, wanted: PageRequest) -> List<NodeId> {
       select node_id from {of_member(me.id)} where node_id >= {from}
       order by node_id limit {batch_size}
       """)
+    if not storage.can_load(edit tx, batch) {
+      batch_size = batch.size / 2
+      continue
+    }
+
     seen = items.view_of(edit tx, me, batch)
     visible_ids.extend(batch.filter(id => seen.sees(id)))
     if visible_ids.size > wanted.limit or batch.size < batch_size { return visible_ids }

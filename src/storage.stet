@@ -70,16 +70,32 @@ data LinkRow is Row { id: LinkId, link: Link }
 // The recursive queries take each step by a subquery, so that it uses an index. Postgres may run a
 // join as a scan of the whole table for each level of the tree.
 
-// These nodes and their ancestors, as a subquery.
+// The ids of these nodes and their ancestors, as a subquery.
+fn ids_above(node_ids: [NodeId]) -> sql.Rows<Listed> {
+  """
+    with recursive above (id) as (
+      select unnest({node_ids}::bigint[])
+      union
+      select (select node.parent_id from {Nodes.rows()} where node.id = above.id) from above)
+    select id from above where id is not null
+    """
+}
+
 fn with_ancestors(node_ids: [NodeId]) -> sql.Rows<NodeRow> {
   """
-    select * from {Nodes.rows()} where node.id = any(array(
-      with recursive above (id) as (
-        select unnest({node_ids}::bigint[])
-        union
-        select (select node.parent_id from {Nodes.rows()} where node.id = above.id) from above)
-      select id from above))
+    select * from {Nodes.rows()}
+    where node.id = any(array(select path.id from {ids_above(node_ids)} path))
     """
+}
+
+// This is two whole trees, and takes under half of a request's memory.
+const max_loaded = 100_000
+
+// Ask this before loading nodes from many trees, since each of them may be very deep.
+pub fn can_load(edit tx: Tx, node_ids: [NodeId]) -> Bool {
+  node_ids.size <= 1
+    or tx.one<NodeId>("select id from {ids_above(node_ids)} path offset {max_loaded} limit 1")
+      is none
 }
 
 // Keeps every other write out of these nodes' trees until the commit. A write has to call this
@@ -161,7 +177,17 @@ pub fn lock_top_folders(edit tx: Tx, owner_id: MemberId) -> Int {
 
 pub fn shared_with(edit tx: Tx, member_id: MemberId, wanted: PageRequest) -> Page<Listed> {
   rows: sql.Rows<Listed> = "select node_id as id from {Shares.rows()} where member_id = {member_id}"
-  tx.page<Listed>(rows, "id", wanted)
+  loadable_page(edit tx, rows, wanted)
+}
+
+// A page of nodes from any trees. It's shorter than was wanted if that many couldn't be loaded.
+pub fn loadable_page(edit tx: Tx, rows: sql.Rows<Listed>, wanted: PageRequest) -> Page<Listed> {
+  var limit = wanted.limit
+  loop {
+    page = tx.page<Listed>(rows, "id", PageRequest { ..wanted, limit })
+    if can_load(edit tx, page.items.map(listed => listed.id)) { return page }
+    limit = page.items.size / 2
+  }
 }
 
 pub fn find_by_name(edit tx: Tx, folder_id: NodeId, name: Name) -> NodeId? {

@@ -9,7 +9,9 @@ import ./comments
 import ./feed
 import ./ids { NodeId }
 import ./items
+import ./notices { Notice }
 import ./proposals { Proposal }
+import ./storage
 import ./views { ShownComment, ShownItem }
 
 pub fn add_routes(edit router: http.Router<Text>) { router.query("GET /changes", list_changes) }
@@ -26,11 +28,15 @@ data Changes is Json { changes: List<Entry>, next: Int, has_more: Bool }
 
 // Each node is shown as it is now, so an old notice can't show what has since been hidden.
 fn list_changes(me: Member, edit tx: Tx, since: Since) -> Changes {
-  unread = feed.read_after(edit tx, me.id, since.after) else fail error.conflict(
+  var unread = feed.read_after(edit tx, me.id, since.after) else fail error.conflict(
     "The feed hasn't got that far. Start again from 0.",
     code: "bad_position",
   )
-  node_ids = unread.notices.filter_map(notice => if notice is :node(id) { id } else { none })
+  while not storage.can_load(edit tx, nodes_in(unread.notices)) {
+    unread.notices.truncate(unread.notices.size / 2)
+  }
+
+  node_ids = nodes_in(unread.notices)
   seen = items.view_of(edit tx, me, node_ids)
   listed = Map.of(items.show_all(edit tx, seen, node_ids), shown => (shown.id, copy shown))
   remarks = Map.of(comments.show_all(edit tx, seen, node_ids), shown => (shown.id, copy shown))
@@ -46,5 +52,10 @@ fn list_changes(me: Member, edit tx: Tx, since: Since) -> Changes {
     :node(id) => :removed(Removed { id, merged_into: none })
   })
 
-  Changes { changes, next: unread.position, has_more: unread.has_more }
+  next = since.after + changes.size
+  Changes { changes, next, has_more: next < unread.end }
+}
+
+fn nodes_in(unread: [Notice]) -> List<NodeId> {
+  unread.filter_map(notice => if notice is :node(id) { id } else { none })
 }

@@ -54,6 +54,22 @@ test "folders hold files and folders, which only their owner sees" {
   })
 }
 
+test "no route takes a name with a control character" {
+  with_server(() => {
+    ann = join("ann")
+    top = ann.folder(none, "Project")
+    for control in "\u{1}\u{1f}\u{7f}\u{80}\u{85}\u{9b}\u{9f}".chars {
+      name = "a{control}b"
+      expect ann.try_folder(top, name).status() == 400
+      expect ann.try_file(top, name, "c1").status() == 400
+      expect ann.http.put("/items/{top}/name", json.object().put("name", name).finish()).status()
+        == 400
+    }
+
+    expect ann.try_file(top, "a\u{a0}b", "c1").status() == 201
+  })
+}
+
 test "a folder refuses a name that differs only in case, even if both come at once" {
   with_server(() => {
     ann = join("ann")

@@ -8,7 +8,7 @@ import ./accounts { Member, Paging }
 import ./catalog { Catalog, ContentId, Node }
 import ./changes { Change }
 import ./ids { Added, NodeId }
-import ./names { Name }
+import ./names { GivenName }
 import ./quotas
 import ./stars
 import ./storage { Listed }
@@ -35,7 +35,7 @@ pub fn view_to_change(edit tx: Tx, me: Member, id: NodeId) -> View {
   view_of(edit tx, me, [id])
 }
 
-data NewFolder is Json { parent_id: NodeId?, name: Name }
+data NewFolder is Json { parent_id: NodeId?, name: GivenName }
 
 // Every folder in a tree has the same owner, so that an editor whose share ends doesn't keep seeing
 // what others put in a folder that they once made.
@@ -54,7 +54,7 @@ fn add_folder(me: Member, edit tx: Tx, new: NewFolder) -> Created<Added<NodeId>>
   add_node(edit tx, me, seen.catalog, Node { parent_id, owner_id, kind: :folder(new.name) })
 }
 
-data NewFile is Json { parent_id: NodeId, name: Name, content_id: ContentId }
+data NewFile is Json { parent_id: NodeId, name: GivenName, content_id: ContentId }
 
 fn add_file(me: Member, edit tx: Tx, new: NewFile) -> Created<Added<NodeId>> {
   seen = view_to_change(edit tx, me, new.parent_id)
@@ -78,7 +78,7 @@ fn check_name_is_free(edit tx: Tx, id: NodeId, node: Node) {
   }
 }
 
-data NewName is Json { name: Name }
+data NewName is Json { name: GivenName }
 
 fn rename(me: Member, edit tx: Tx, id: NodeId, new: NewName) {
   seen = view_to_change(edit tx, me, id)

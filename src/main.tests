@@ -588,6 +588,19 @@ fn force(statement: sql.Statement) -> Int {
   with db.Pool = db.new_pool(), Db = test_db.of_scene() { db.execute(statement) }
 }
 
+test "a stored name with a control character can still be merged and renamed" {
+  with_server(() => {
+    ann = join("ann")
+    (source, target) = (ann.folder(none, "Draft"), ann.folder(none, "Final"))
+    (file, _) = (ann.file(source, "a", "c1"), ann.file(target, "a", "c2"))
+    name = "a\u{9b}"
+    _ = force("update node set name = {name}, name_key = {name} where kind = 'file'")
+    expect ann.confirm(ann.merge(source, target)).text_at("status") == "applied"
+    expect ann.names_in(target) == [name, "{name} (2)"]
+    expect ann.http.put("/items/{file}/name", `{"name":"b"}`).status() == 204
+  })
+}
+
 test "a full tree refuses to grow, even by a merge, until there's room" {
   with_server(() => {
     ann = join("ann")

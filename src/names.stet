@@ -9,10 +9,18 @@ const max_extension_bytes = 32
 // Enough for " (999999)", which is more names than a folder can hold.
 const number_bytes = 9
 
-pub type Name = Text
+// A name that a request may give.
+pub type GivenName = Text
   where is_allowed(it), "must be 1 to 255 bytes, with no slash, control character or outer space"
 
 fn is_allowed(name: Str) -> Bool {
+  may_be_stored(name) and not name.chars.any(char => unicode.category(char) == :control)
+}
+
+// Older rows may have a control character from beyond ASCII, and still have to load.
+pub type Name = Text where may_be_stored(it)
+
+fn may_be_stored(name: Str) -> Bool {
   1 <= name.size <= max_name_bytes
     and name != "."
     and name != ".."

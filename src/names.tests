@@ -4,7 +4,7 @@ expect key("STRASSE") == key("Straße")
 expect key("resume") != key("résumé")
 
 test "a name that no disk could hold is refused" {
-  expect not is_allowed(each("", ".", "..", "a/b", " a", "a\u{a0}", "a\nb", "a\u{0}"))
+  expect not is_allowed(each("", ".", "..", "a/b", " a", "a\u{a0}", "a\nb", "a\u{0}", "a\u{9b}"))
   expect not is_allowed("a".repeat(256))
   expect is_allowed(each("a b", ".profile", "...", "日本語")) and is_allowed("a".repeat(255))
 }

@@ -215,6 +215,22 @@ test "sharing a colleague's comment waits for them, and they can decline" {
   })
 }
 
+test "a proposal that was left open doesn't bring back a share that was ended since" {
+  with_server(() => {
+    (ann, bo, cy) = (join("ann"), join("bo"), join("cy"))
+    top = ann.folder(none, "Project")
+    _ = (ann.share(top, bo, "viewer"), bo.comment(top, "Hello"))
+    (first, second) = (ann.share(top, cy, "editor"), ann.share(top, cy, "editor"))
+    expect bo.confirm(second.int_at("id")).text_at("status") == "applied"
+    expect ann.http.delete("/items/{top}/shares/{cy.id}").status() == 204
+
+    (id, position) = (first.int_at("id"), ann.get("/changes").int_at("next"))
+    expect bo.confirm(id).text_at("status") == "open" and cy.role_on(top) == "no_access"
+    expect ann.get("/changes?after={position}").int_at("changes.0.id") == id
+    expect ann.confirm(id).text_at("status") == "applied" and cy.role_on(top) == "editor"
+  })
+}
+
 test "only a file's owner links to it, and a link opens just that file until it's deleted" {
   with_server(() => {
     (ann, bo, cy) = (join("ann"), join("bo"), join("cy"))

@@ -135,6 +135,14 @@ pub fn History.play(edit self, action: Action) {
     replica.expect_exact(after, stars)
   }
 
+  // Once a share has been taken back, nobody's earlier word is enough to give it again.
+  for edit pending in @open {
+    :share(id, member_id, _) = pending.request else continue
+    if not after.share_of(id, member_id).includes(@stored.share_of(id, member_id)) {
+      pending.confirmed.clear()
+    }
+  }
+
   (@stored, @stars) = (after, stars)
 }
 

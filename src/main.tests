@@ -1018,6 +1018,15 @@ test "the rules hold whatever happens between a merge's confirmations" (
   )
 }
 
+// Each is about Dee's share of Draft. Giving it needs the word of Cy, who has a file there.
+test "the rules hold however a share is taken back while another request for it is open" {
+  set_time_limit(5m)
+  start: List<Action> = if each(false, true) { [:share(0, false, 4, :everyone)] } else { [] }
+  given: List<Action> = [:share(0, each(false, true), 4, :nobody), :share(0, true, 4, :everyone)]
+  ways: List<Action> = [:end_share(0, 4, none), :end_share(0, 4, 4), :share(0, false, 4, :everyone)]
+  check_history(start + given + [ways[each(0..3)], Action.confirm(0, 3)])
+}
+
 test "the rules hold through a history with every kind of step" {
   check_history([
     :share(0, false, 4, :everyone),

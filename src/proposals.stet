@@ -217,8 +217,31 @@ pub fn confirm_draft(edit tx: Tx, me: Member, proposal: Proposal, take draft: Dr
     news.get_or_insert(party_id, []).push(:proposal(id))
   }
 
+  if proposal.request.value is :share(request) {
+    void_confirmations(edit tx, proposal.requester_id, request.item_id, request.member_id)
+  }
+
   storage.save(edit tx, approved, news)
   Progress { id, status: :applied, waiting_for: [] }
+}
+
+// Call this under the item's lock whenever its share is set or ended. That can leave the preview of
+// an older request for the share just as it once was, which would let it undo the newer decision.
+pub fn void_confirmations(edit tx: Tx, owner_id: MemberId, item_id: NodeId, member_id: MemberId) {
+  pending = tx.all<Proposal>(
+    "select * from {Proposals.rows()} where requester_id = {owner_id} and status = 'open'"
+  )
+  overtaken_ids = pending.filter_map(proposal => {
+    :share(request) = proposal.request.value else return none
+    if request.item_id == item_id and request.member_id == member_id { proposal.id } else { none }
+  })
+
+  // No preview has this digest. A null would mean that they've already been asked again.
+  if overtaken_ids.is_empty() { return }
+  tx.execute("""
+    update {Parties.rows()} set digest = 'void'
+    where proposal_id = any({overtaken_ids}) and digest is not null
+    """)
 }
 
 // Tells those who haven't been asked yet, and those whose confirmation has lapsed.

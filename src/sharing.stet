@@ -69,6 +69,7 @@ fn end_share(me: Member, edit tx: Tx, id: NodeId, member_id: MemberId) {
   }
 
   if not seen.catalog.shares.has((id, member_id)) { fail error.not_found() }
+  proposals.void_confirmations(edit tx, seen.catalog.node(id).owner_id, id, member_id)
   before = storage.load_trees(edit tx, [id])
   storage.save_for(edit tx, me.id, Change(before, after => {
     _ = after.shares.swap_remove((id, member_id))

@@ -4,6 +4,9 @@
 
 - **Does rule 9 rule out a step whose ends I can see, but not the folders around them?** Here it's shown, as it always has been. But it tells me that my item's hidden folder has the same name as the one that it pairs with, and a fold tells me that no hidden copy came first. To close that, steps would only go to someone who sees both of the merge's folders, and the target's owner wouldn't be told of an arriving item that's been shared with them.
 - **May I tell how much is hidden from me?** Here I can, a little. Ids are given out in order, so a gap counts what others have added. A refusal at a quota, even of a preview, counts hidden items too. A proposal that I'm asked about says that it has lapsed, even if the cause is hidden. Hidden stars make my list of stars slower. And a page is cut short if its items have over 100,000 folders above them, hidden or not.
+- **May a folder's owner test guesses about the other side of a merge?** Here they can, while it's open. If I add a folder or a file to my target, `arriving` and `shares` tell me whether the hidden source has that folder's name or that content identifier. Rule 9 allows those numbers. To close it, any change to my own side would have to wait for the requester to confirm again before I saw a new preview.
+- **Should one member be kept from slowing the others?** Here nothing limits their requests, and they may share with anyone unasked. Sixty confirmations of the largest merge at once made another member's read wait 11 s. Sharing and unsharing a large folder grows the other person's feed each time, and feeds are never trimmed. A rate limit would stop both, but would also refuse a busy client.
+- **Should a merge be refused for having too many links on one file?** Here it is. If 101 empty files each have a link and fold into one, the preview gets `over_quota`, and doesn't say which file. Someone whose share has ended can also use up that quota, by linking to their own file, until the folder's owner ends those links.
 - **Who owns what?** Here a file belongs to whoever added it, a comment to its author, and every folder to the owner of the top folder that it's in. So one merge may need several people's confirmation.
 - **Does "nobody gains access without its owner's confirmation" cover plain sharing too?** Here it does. Sharing a folder that holds a colleague's file or comment waits for that colleague. If they never answer, the way out is to delete what they own.
 - **Which files fold together?** Here a file folds into one with the same content identifier in the folder that its own is paired with, whatever their names. Copies in unrelated subfolders, or on one side only, stay apart.
@@ -27,7 +30,7 @@
 
 Roles
 - A role on a folder reaches all that's in it. A folder's owner is an editor of other people's files in it.
-- A viewer may read, comment and star. An editor may also add to a folder, replace a file's content, and rename or delete what's in a folder. Only an item's owner may share it or link to it.
+- A viewer may read, comment and star. An editor may also add to a folder, replace a file's content, rename or delete what's in a folder, and delete anyone's comment on what they edit. Only an item's owner may share it or link to it.
 - Whoever may delete an item may end its shares and links. A member may always end their own.
 - Adding a file or a comment is its owner's consent to those who can see its place then.
 - People keep their own files and comments when their share ends, but can't rename those files.
@@ -35,8 +38,8 @@ Roles
 - Every member can list all members' names. The admin has no folders, but can make a token for anyone.
 
 Names
-- A name has 1 to 255 bytes, with no slash, control character or outer space, and isn't "." or "..".
-- Names are compared by Unicode's case folding, and however their accents were typed. Top folders may share a name.
+- A name has 1 to 255 bytes, with no slash, control character or outer space, and isn't "." or "..". An older name may have a control character from U+0080 to U+009F, until it's renamed.
+- Names are compared by Unicode's case folding, and however their accents were typed. So I pairs with i, and not with Turkish ı. Top folders may share a name.
 
 Merges
 - The requester has to own one folder and be able to edit the other, until it's applied. Neither folder may be inside the other. Both folders' owners have to confirm, and so does the owner of each file on which it creates or raises a share.
@@ -51,6 +54,6 @@ Merges
 - Nobody else hears of a proposal until its requester has confirmed it.
 
 Feeds, stars and links
-- A feed's entry shows its item as it is when it's read. One that's hidden by then looks the same as one that was deleted.
+- A feed's entry shows its item as it is when it's read. One that's hidden by then looks the same as one that was deleted. An entry's `merged_into` stays, even if the item that it names is hidden by then.
 - A star on an item that its member can't see is kept, but hidden. It takes no place in a page of stars.
 - A link shows its file's present name and content identifier, and no comments.

@@ -74,12 +74,12 @@ A confirmation counts only if your preview is the same as when you gave it. For 
 
 The numbers are those of the rules in NOTES.md.
 
-**Proved.** These proofs are about the rows that a request loaded and the values that it sends to the database. None can see what a SQL statement does, and none shows that a request comes to an end.
-- Roles are inherited rightly. A member sees just what they own or were given, and all that's inside that. They edit an item just if they own it or a folder above it, or were made an editor of one of those. A link opens its file and nothing else. The other proofs about access use these roles.
+**Proved.** These proofs are about the rows that a request loaded and the values that it sends to the database. None can see what a SQL statement does, or that a request loaded all that its change affects, and none shows that a request comes to an end.
+- Roles are inherited rightly. A member sees just what they own or were given, and all that's inside that. They edit an item just if they own it or a folder above it, or were made an editor of one of those. A link has a role on its file and nothing else. The other proofs about access use these roles. What `GET /open/:token` shows is only tested.
 - (1) No route saves a merge until it has asked for the stars on everything that pairs or folds, and has sent each of those back on the item that stays.
 - (2) If no folder had two names with the same key before a merge, none has in the merged catalog. That names which differ only in case have the same key is only tested.
 - (4, 7) A change is approved only if the owner of everything that someone gains, or gets a new or higher share of, is among those who confirmed, and the function that saves takes only an approved change.
-- (4, 5) Those who count as having confirmed a proposal each have the digest of their own preview of that very change on record. The route that confirms only goes on if it was sent the digest of its caller's preview. Any other write counts as confirmed by its caller alone.
+- (4, 5) Those who count as having confirmed a proposal each have the digest of their own preview of that very change on record. The route that confirms only goes on if it was sent the digest of its caller's preview. Asking for a share puts its requester's digest on record without their sending it. Any other write counts as confirmed by its caller alone. That a different preview has a different digest is only tested, and so is voiding a confirmation when its share is set or ended.
 - (5) The list that previews are made from has every change in any member's or link's role on the items and comments, and none that won't happen.
 - (5, 9) A proposal's *deciders* are the owners of a merge's folders, or the member who asks for a share. The preview that's worked out for a decider has just the changes in access to what they can see, and only steps whose two ends they can see. Anyone else's has just the changes to what they own, and no steps. Finding the deciders is only tested.
 - (7, 9) Each share that a merge creates or raises is in the preview that's worked out for its file's owner. It's in anyone else's only if they're a decider who can see the file.
@@ -101,10 +101,10 @@ The numbers are those of the rules in NOTES.md.
 - That work on a whole tree reads each row only a few times, even when Postgres's statistics are lopsided.
 - (6) That the feed, shares and stars can be read to their ends when they reach into many of the deepest trees.
 
-**Not kept hidden.** A step tells something of the hidden folders around its ends. Ids, quotas, a lapsed proposal, a short page and the time that a reply takes also tell a little. NOTES.md has these as open questions.
+**Not kept hidden.** A step tells something of the hidden folders around its ends, and an open merge lets a folder's owner test guesses about the other side. Ids, quotas, a lapsed proposal, a short page and the time that a reply takes also tell a little. NOTES.md has these as open questions.
 
 ## Size
 
 A top folder holds 50,000 items, comments, shares and links in all. An item can have 100 shares and links, counting those of the folders above it. A member can have 1,000 top folders and 100 open proposals. Feeds and closed proposals are never trimmed.
 
-The largest merge (slow/largest.sh: 49,800 files, which 100 members lose and 100 gain) takes 3 to 6 s to preview and 5 to 10 s to apply, in 700 MB. If all 100 have starred every file, it takes 100 s. Other writes to those two trees wait for it, and other requests on its core can wait for a few seconds.
+The largest merge (slow/largest.sh: 49,800 files, which 100 members lose and 100 gain) takes 3 to 6 s to preview and 5 to 10 s to apply, in 700 MB. If all 100 have starred every file, it takes 100 s. Other writes to those two trees wait for it, and other requests on its core can wait for a few seconds. Each waiting write holds one of the database's connections, so if there are more than about a dozen, everyone's requests wait too.

@@ -68,7 +68,7 @@ A merge's preview also has `shares`, which lists each share that it would create
 
 The target's owner, and nobody else, also gets `arriving`. Its `folders`, `files` and `comments` count what they can't see now and would have in the target afterward, at any depth. A folder that pairs and a file that folds aren't counted, but their comments are.
 
-A confirmation counts only if your preview is the same as when you gave it. For a share, it also stops counting once that member's share of that item is set or ended by another request. You're then asked again when someone next confirms.
+A confirmation counts only if your preview is the same as when you gave it. For a share, it also stops counting once that member's share of that item is set or ended by another request. For a merge, it stops counting once another request sets or ends a share of your item that the merge would create or raise. You're then asked again when someone next confirms.
 
 ## What's checked, and how
 

@@ -201,6 +201,13 @@ pub fn Applied.expect_shares_shown(self) {
   }
 }
 
+// Of these shares, it created or raised none that's of the member's own item.
+pub fn Applied.expect_none_raised(self, me: MemberId, shares: Set<(NodeId, MemberId)>) {
+  for (id, member_id, _, _) in raises_between(@before, @after) {
+    expect @before.node(id).owner_id != me or not shares.has((id, member_id))
+  }
+}
+
 // The target's owner confirmed just as much as arrived unseen, and nobody else was told of it.
 pub fn Applied.expect_arrivals_counted(self, target_id: NodeId) {
   owner_id = @before.node(target_id).owner_id

@@ -122,5 +122,17 @@ pub Migrations is db.Schema {
           size bigint not null check (size > 0))
         """,
     ),
+    db.step(
+      "create_share_decision",
+      """
+        create sequence turns;
+        create table share_decision (
+          node_id bigint not null references node on delete cascade,
+          member_id bigint not null references account,
+          turn bigint not null,
+          primary key (node_id, member_id));
+        alter table party add column turn bigint not null default 0
+        """,
+    ),
   ]
 }

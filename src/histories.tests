@@ -61,10 +61,16 @@ data Pending {
   request: Request,
   read: Map<MemberId, Reply> = Map(),
   confirmed: Map<MemberId, Reply> = Map(),
+  // the shares, since each confirmed
+  decided_since: Map<MemberId, Set<(NodeId, MemberId)>> = Map(),
 }
 
-// Who confirmed an action, and what it folded.
-data Outcome { confirmed_by: Set<MemberId> = Set(), heirs: Heirs = Heirs() }
+// Who confirmed an action, what it folded, and the share that it was asked to set.
+data Outcome {
+  confirmed_by: Set<MemberId> = Set(),
+  heirs: Heirs = Heirs(),
+  share: (NodeId, MemberId)? = none,
+}
 
 // `stored` and `stars` are as the last action left them.
 pub type History {
@@ -141,6 +147,13 @@ pub fn History.play(edit self, action: Action) {
     if not after.share_of(id, member_id).includes(@stored.share_of(id, member_id)) {
       pending.confirmed.clear()
     }
+  }
+
+  var decided = Set.of(@stored.shares.keys() + after.shares.keys())
+  decided.retain(key => @stored.shares.get(key) != after.shares.get(key))
+  if outcome.share is some(key) { decided.add(key) }
+  for edit pending in @open {
+    for _, edit shares in pending.decided_since { shares.add_all(decided) }
   }
 
   (@stored, @stars) = (after, stars)
@@ -360,7 +373,7 @@ fn History.propose(edit self, requester: Person, request: Request, pace: Pace) -
   (id, at) = (reply.int_at("id"), @open.size)
   if request is :share(item_id, member_id, role) and reply.text_at("status") == "applied" {
     expect audit.stored_catalog() == with_share(@stored, item_id, member_id, role)
-    return Outcome { confirmed_by: Set.of([MemberId(requester.id)]) }
+    return Outcome { confirmed_by: Set.of([MemberId(requester.id)]), share: (item_id, member_id) }
   }
 
   @open.push(Pending { id, requester, request })
@@ -412,7 +425,11 @@ fn History.confirm(edit self, at: Int, person: Person) -> Outcome? {
     copy preview
   }
 
-  if reply.status() == 200 { pending.confirmed[me] = preview }
+  if reply.status() == 200 {
+    pending.confirmed[me] = preview
+    pending.decided_since[me] = Set()
+  }
+
   if reply.status() == 200 and reply.text_at("status") == "applied" {
     return @judge(@open.remove(at))
   }
@@ -445,12 +462,17 @@ fn History.judge(self, pending: Pending) -> Outcome {
       applied.expect_as_confirmed()
       applied.expect_shares_shown()
       applied.expect_arrivals_counted(target_id)
+      for me, shares in pending.decided_since { applied.expect_none_raised(me, shares) }
     }
   }
 
   expect audit.stored_stars()
     == Set.of(@stars.map(((member_id, on)) => (member_id, applied.heir(on))))
-  Outcome { confirmed_by: Set.of(pending.confirmed.keys()), heirs: applied.model.heirs }
+  Outcome {
+    confirmed_by: Set.of(pending.confirmed.keys()),
+    heirs: applied.model.heirs,
+    share: if pending.request is :share(id, member_id, _) { (id, member_id) } else { none },
+  }
 }
 
 // ## What's hidden

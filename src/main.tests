@@ -12,6 +12,7 @@ import server/two_worlds
 import ./audit
 import ./clients { Person, admin, admin_token, join, open_link }
 import ./histories { Action }
+import ./samples { Someone }
 
 with scenarios
 
@@ -510,6 +511,72 @@ test "a confirmation doesn't cover a share that wasn't in its preview" {
     expect di.confirm_digest(id, digest).text_at("code") == "preview_changed"
     expect bo.confirm(id).text_at("status") == "open"
     expect di.confirm(id).text_at("status") == "applied"
+  })
+}
+
+// Ann's file folds into Bo's and would pass on Di's share. It waits for Ed, whose comment Bo gains.
+fn merge_that_passes_a_share() -> (Int, Int, [Person; 4]) {
+  (ann, bo, source, target) = draft_and_final()
+  (di, ed) = (join("di"), join("ed"))
+  (folded, kept) = (ann.file(source, "f", "c1"), bo.file(target, "g", "c1"))
+  _ = (ann.share(folded, di, "viewer"), ann.share(source, ed, "viewer"), ed.comment(source, "Hi"))
+  id = ann.merge(source, target)
+  _ = ann.confirm(id)
+  expect bo.confirm(id).text_at("status") == "open"
+  (id, kept, [ann, bo, di, ed])
+}
+
+test "a fold doesn't bring back a share that its file's owner gave and ended after confirming" {
+  (is_ended_by_di, is_from_before_turns) = (each(false, true), each(false, true))
+  with_server(() => {
+    (id, kept, [ann, bo, di, ed]) = merge_that_passes_a_share()
+    if is_from_before_turns { _ = force("update party set turn = default") }
+    _ = bo.share(kept, di, "viewer")
+    ender = if is_ended_by_di { di } else { bo }
+    expect ender.http.delete("/items/{kept}/shares/{di.id}").status() == 204
+    expect ann.preview(id).json_at("waiting_for") == "[{bo.id},{ed.id}]"
+
+    position = bo.get("/changes").int_at("next")
+    expect ed.confirm(id).text_at("status") == "open" and di.role_on(kept) == "no_access"
+    expect bo.get("/changes?after={position}").int_at("changes.0.id") == id
+    expect bo.confirm(id).text_at("status") == "applied" and di.role_on(kept) == "viewer"
+  })
+}
+
+test "a share that a merge would raise needs a new word once it's set, even to what it was" {
+  with_server(() => {
+    (id, kept, [ann, bo, _, ed]) = merge_that_passes_a_share()
+    _ = (bo.share(kept, ann, "viewer"), ann.confirm(id), bo.confirm(id))
+    expect ann.preview(id).json_at("waiting_for") == "[{ed.id}]"
+    _ = bo.share(kept, ann, "viewer")
+    expect ann.preview(id).json_at("waiting_for") == "[{bo.id},{ed.id}]"
+  })
+}
+
+test "a confirmation outlasts a share that the merge wouldn't make" {
+  is_from_before_turns = each(false, true)
+  with_server(() => {
+    (id, kept, [_, bo, _, ed]) = merge_that_passes_a_share()
+    if is_from_before_turns { _ = force("update party set turn = default") }
+    _ = (bo.share(kept, ed, "viewer"), bo.http.delete("/items/{kept}/shares/{ed.id}"))
+    expect ed.confirm(id).text_at("status") == "applied"
+  })
+}
+
+test "a share that's ended as the last confirmation comes in stays ended" {
+  with_server(() => {
+    (id, kept, [_, bo, di, ed]) = merge_that_passes_a_share()
+    digest = ed.preview(id).text_at("digest")
+    _ = bo.share(kept, di, "viewer")
+    _ = simulate(
+      only: [],
+      () => tasks.all(
+        () => ed.confirm_digest(id, digest),
+        () => bo.http.delete("/items/{kept}/shares/{di.id}"),
+      ),
+    )
+
+    expect di.role_on(kept) == "no_access"
   })
 }
 
@@ -1025,6 +1092,16 @@ test "the rules hold however a share is taken back while another request for it 
   given: List<Action> = [:share(0, each(false, true), 4, :nobody), :share(0, true, 4, :everyone)]
   ways: List<Action> = [:end_share(0, 4, none), :end_share(0, 4, 4), :share(0, false, 4, :everyone)]
   check_history(start + given + [ways[each(0..3)], Action.confirm(0, 3)])
+}
+
+// The merge would give Cy a share of Bo's file, which her own folds into.
+test "the rules hold however a share is taken back while a merge would make it" {
+  set_time_limit(5m)
+  start: List<Action> = [
+    :merge(0, 1, false, :all_but(3)),
+    :share(5, each(false, true), 3, :everyone),
+  ]
+  check_history(start + [Action.end_share(5, 3, each<Someone?>(none, 3, 1)), :confirm(0, 3)])
 }
 
 test "the rules hold through a history with every kind of step" {

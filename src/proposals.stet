@@ -9,7 +9,7 @@ import server/row
 import server/tables
 import server/verbs { Verbs }
 import ./accounts { Member, Paging }
-import ./consent { ShareGain }
+import ./consent { Review, ShareGain }
 import ./feed
 import ./ids { MemberId, NodeId, ProposalId }
 import ./merges { MergeRequest }
@@ -60,7 +60,16 @@ Proposals is tables.Shared { name = "proposal" }
 // The requester, and everyone who has been asked. `digest` is of the preview that they confirmed.
 type Parties {}
 Parties is tables.Shared { name = "party" }
-data Party is Row { proposal_id: ProposalId, member_id: MemberId, digest: Text? }
+data Party is Row { proposal_id: ProposalId, member_id: MemberId, digest: Text?, turn: Turn = 0 }
+
+// The last time that a request set or ended each share.
+type ShareDecisions {}
+ShareDecisions is tables.Shared { name = "share_decision" }
+data ShareDecision is Row { node_id: NodeId, member_id: MemberId, turn: Turn }
+
+// Confirmations and those decisions are numbered together, under their trees' locks, to tell which
+// came first.
+type Turn = Int
 
 fn known_to(me: Member) -> sql.Writable<Proposals, sql.Everyone> {
   mine = Parties.rows().where("member_id = {me.id}").read_only()
@@ -106,9 +115,24 @@ fn lapsed() -> error.Error {
   error.conflict("It's about something that its requester no longer has.", code: "lapsed")
 }
 
-fn digests_of(edit tx: Tx, id: ProposalId) -> Map<MemberId, Text> {
-  parties = tx.all<Party>("select * from {Parties.rows()} where proposal_id = {id}")
+// Leaves out the digest of an owner who confirmed before a decision that this change would undo.
+fn digests_of(edit tx: Tx, id: ProposalId, review: Review) -> Map<MemberId, Text> {
+  var parties = tx.all<Party>("select * from {Parties.rows()} where proposal_id = {id}")
+  for decision in decisions_on(edit tx, review.share_gains()) {
+    owner_id = review.change.before.node(decision.node_id).owner_id
+    parties.retain(party => party.member_id != owner_id or party.turn > decision.turn)
+  }
+
   Map.of_pairs(parties.filter_map(party => (party.member_id, try party.digest)))
+}
+
+fn decisions_on(edit tx: Tx, gains: [ShareGain]) -> List<ShareDecision> {
+  if gains.is_empty() { return [] }
+  (node_ids, member_ids) = (gains.map(gain => gain.item_id), gains.map(gain => gain.member_id))
+  tx.all<ShareDecision>("""
+    select * from {ShareDecisions.rows()} where (node_id, member_id) in
+      (select * from unnest({node_ids}::bigint[], {member_ids}::bigint[]))
+    """)
 }
 
 // Who else is being asked would show who has things in folders that are hidden from a party.
@@ -128,7 +152,7 @@ data ShownPreview is Json {
 fn show_preview(me: Member, edit tx: Tx, id: ProposalId) -> ShownPreview {
   proposal = still_open(tx.find<Proposal>(known_to(me), id))
   draft = draft_of(edit tx, proposal)
-  waiting_for = draft.waiting_for(draft.confirmed_by(digests_of(edit tx, id)))
+  waiting_for = draft.waiting_for(draft.confirmed_by(digests_of(edit tx, id, draft.review)))
   preview = draft.preview_for(me.id)
   ShownPreview {
     digest: draft.digest_for(me.id),
@@ -189,20 +213,22 @@ pub fn confirm_draft(edit tx: Tx, me: Member, proposal: Proposal, take draft: Dr
   claim before storage.save(_, approved, _) {
     identical(approved.review, (old draft).review)
       and approved.confirmed_by.has_all((old draft).needed)
-      and any digests_of(_, asked_id) returned digests {
-        asked_id == proposal.id and every member_id in approved.confirmed_by {
-          digests.get(member_id) == (old draft).digest_for(member_id)
-        }
+      and any digests_of(_, asked_id, review) returned digests {
+        asked_id == proposal.id
+          and identical(review, (old draft).review)
+          and every member_id in approved.confirmed_by {
+            digests.get(member_id) == (old draft).digest_for(member_id)
+          }
       }
   }
 
   id = proposal.id
   tx.must_change("""
-    update {Parties.rows()} set digest = {draft.digest_for(me.id)}
+    update {Parties.rows()} set digest = {draft.digest_for(me.id)}, turn = nextval('turns')
     where proposal_id = {id} and member_id = {me.id}
     """)
 
-  confirmed_by = draft.confirmed_by(digests_of(edit tx, id))
+  confirmed_by = draft.confirmed_by(digests_of(edit tx, id, draft.review))
   waiting_for = draft.waiting_for(confirmed_by)
   if not waiting_for.is_empty() {
     ask(edit tx, id, waiting_for)
@@ -226,8 +252,17 @@ pub fn confirm_draft(edit tx: Tx, me: Member, proposal: Proposal, take draft: Dr
 }
 
 // Call this under the item's lock whenever its share is set or ended. That can leave the preview of
-// an older request for the share just as it once was, which would let it undo the newer decision.
+// an older proposal just as it once was, which would let it undo the newer decision. A merge
+// needn't call it, since it only raises a share, and previews show that until the share is lowered
+// or ended.
 pub fn void_confirmations(edit tx: Tx, owner_id: MemberId, item_id: NodeId, member_id: MemberId) {
+  // Which shares a merge would make is only known from its draft, so `digests_of` looks for this.
+  tx.execute("""
+    insert into {ShareDecisions.rows()} (node_id, member_id, turn)
+    values ({item_id}, {member_id}, nextval('turns'))
+    on conflict (node_id, member_id) do update set turn = excluded.turn
+    """)
+
   pending = tx.all<Proposal>(
     "select * from {Proposals.rows()} where requester_id = {owner_id} and status = 'open'"
   )

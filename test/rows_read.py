@@ -8,7 +8,7 @@ from support.service import filled, running, sql
 
 SIZE = 1_000
 MOST_READS_PER_ITEM = 100
-TABLES = "node, comment_text, share, link, link_token, star, tree"
+TABLES = "node, comment_text, share, share_decision, link, link_token, star, tree"
 port = int(os.environ["PORT"])
 
 
@@ -53,6 +53,7 @@ def marked_files(owner, other):
     inside = f"from node where parent_id = {top}"
     sql(f"""
         insert into share select id, {other.id}, 'viewer' {inside};
+        insert into share_decision select id, {other.id}, nextval('turns') {inside};
         insert into link select nextval('link_ids'), id, {owner.id} {inside};
         insert into star select {other.id}, id {inside};
         update tree set size = size + {2 * SIZE} where id = {top}""")

@@ -1,12 +1,21 @@
 // Pours one folder into another. `plan` decides what folds and what's renamed, and `carry_out`
 // makes the catalog that follows from that.
+import ./access { Access, role_in }
 import ./catalog { Catalog, Children, ContentId, Link, Node, Role }
 import ./changes { Change, Folds }
 import ./ids { LinkId, MemberId, NodeId }
 import ./names { Name, Taken }
 
+// Whom the requester keeps.
+pub data Terms { kept_ids: Set<MemberId> = Set() }
+
 // `before` has both folders and all that's in them, and neither is inside the other.
-pub fn pour(take before: Catalog, source_id: NodeId, target_id: NodeId) -> Change {
+pub fn pour(
+  take before: Catalog,
+  source_id: NodeId,
+  target_id: NodeId,
+  terms: Terms = Terms {},
+) -> Change {
   // Every file's content is still there, in that file or in its heir.
   claim every id, node in (old before).nodes {
     result.after.nodes.get(result.folds.heir(id)) is some(kept)
@@ -34,7 +43,7 @@ pub fn pour(take before: Catalog, source_id: NodeId, target_id: NodeId) -> Chang
 
   claim identical(result.before, old before)
 
-  planned = plan(before, source_id, target_id)
+  planned = plan(before, source_id, target_id, terms)
   if not loses_nothing(before, planned.folds) { panic("a merge only folds like into like") }
   after = carry_out(before, planned)
   prove every id, node in before.nodes {
@@ -86,9 +95,12 @@ type Plan {
   new_owner_id: MemberId,
   folds: Folds,
   new_names: Map<NodeId, Name>,  // of each item that moves to another folder
+  kept_shares: Shares,
 }
 
-fn plan(before: Catalog, source_id: NodeId, target_id: NodeId) -> Plan {
+type Shares = Map<(NodeId, MemberId), Role>
+
+fn plan(before: Catalog, source_id: NodeId, target_id: NodeId, terms: Terms) -> Plan {
   claim names_every_mover(before, result.folds, result.new_names)
   claim clash_with_nothing(before, result.folds, result.new_names)
 
@@ -98,6 +110,7 @@ fn plan(before: Catalog, source_id: NodeId, target_id: NodeId) -> Plan {
     poured: Set.of(children.tree_of(source_id)),
     new_owner_id: before.node(target_id).owner_id,
     new_names: settle_names(before, children, folds),
+    kept_shares: shares_to_keep(before, folds.heirs, terms.kept_ids),
     folds,
   }
 }
@@ -147,6 +160,31 @@ fn Destination.twin_of(self, before: Catalog, name: Name, content_id: ContentId?
   }
 
   @oldest_by_content.get(try content_id)
+}
+
+// A kept member gets their role on each folder as a share of its twin, unless they'd have it
+// anyway.
+fn shares_to_keep(before: Catalog, twins: Map<NodeId, NodeId>, kept_ids: Set<MemberId>) -> Shares {
+  var shares = Shares()
+  if kept_ids.is_empty() { return shares }
+  found = Access(before)
+  pairs = twins.filter((id, _) => before.node(id).kind is :folder(_))
+  for member_id in kept_ids {
+    roles = found.roles_of(:member(member_id))
+    for id, twin_id in pairs {
+      role = if role_in(roles, id) == :owner { Role.editor } else { role_in(roles, id) }
+
+      // They keep their role on a parent that pairs, and it comes down from that parent's twin.
+      comes_down = before.node(id).parent_id is some(parent_id)
+        and pairs.has(parent_id)
+        and role_in(roles, parent_id).includes(role)
+      if not comes_down and not role_in(roles, twin_id).includes(role) {
+        shares[(twin_id, member_id)] = role
+      }
+    }
+  }
+
+  shares
 }
 
 // ## Naming
@@ -318,10 +356,12 @@ fn Plan.settled(self, id: NodeId, take node: Node) -> Node {
 }
 
 // Whoever owned a folded file, or was given that file itself, keeps it by a share of its heir. A
-// folded folder's shares end, since they would open all that the target has.
-fn shares_after(before: Catalog, planned: Plan) -> Map<(NodeId, MemberId), Role> {
+// folded folder's shares end, since they would open all that the target has to those who aren't
+// kept.
+fn shares_after(before: Catalog, planned: Plan) -> Shares {
   var shares = copy before.shares
   shares.retain(((id, _), _) => not planned.folds.heirs.has(id))
+  for key, role in planned.kept_shares { shares[key] = role }
 
   owners = planned.folds.heirs.keys().map(id => (id, before.node(id).owner_id, Role.editor))
   given = before.shares.map(((id, member_id), role) => (id, member_id, role))

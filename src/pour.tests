@@ -1,5 +1,5 @@
 import ./consent { AccessChange, Review }
-import ./samples { add, add_link, ann, bo, cy, dee, is_within }
+import ./samples { Someone, add, add_link, ann, bo, cy, dee, is_within }
 
 const source = NodeId(1)
 const target = NodeId(2)
@@ -82,6 +82,34 @@ test "a folded file's own people keep it, and a folded folder's don't" {
   expect after.links[link].file_id == heir and after.node(remark).parent_id == heir
 }
 
+test "a kept member gets a share of each pair where they'd otherwise have less" {
+  var sample = two_folders(["a", "a/b", "a/b/c"], ["a", "a/b", "a/b/c"])
+  (a, b) = (NodeId(6), NodeId(7))
+  sample.shares = Map.of_pairs([
+    ((source, cy), Role.viewer),
+    ((NodeId(4), cy), :editor),
+    ((NodeId(5), cy), :editor),
+    ((b, cy), :viewer),
+    ((NodeId(5), dee), :viewer),
+    ((a, dee), :editor),
+  ])
+
+  after = pour(sample, source, target, Terms { kept_ids: Set.of([ann, bo, cy, dee]) }).after
+  expect after.shares == Map.of_pairs([
+    ((target, ann), Role.editor),
+    ((target, cy), :viewer),
+    ((b, cy), :editor),
+    ((a, dee), :editor),
+  ])
+}
+
+test "a role that comes from above the source is kept too" {
+  var sample = two_folders(["a"], [])
+  sample.shares[(source, cy)] = :viewer
+  after = pour(sample, NodeId(3), target, Terms { kept_ids: Set.of([cy, dee]) }).after
+  expect after.shares == Map.of_pairs([((source, cy), Role.viewer), ((target, cy), :viewer)])
+}
+
 test "the check refuses a fold that would lose something" {
   var sample = two_folders(["a=1"], ["a=2", "b=1"])
   _ = add(edit sample, source, ann, :comment)
@@ -94,12 +122,18 @@ test "the check refuses a fold that would lose something" {
   expect not loses_nothing(sample, folds)
 }
 
-test "any merge keeps the rules" (steps: List<samples.Step>, from: u8, into: u8) {
+test "any merge keeps the rules" (
+  steps: List<samples.Step>,
+  from: u8,
+  into: u8,
+  kept: List<Someone>,
+) {
   before = samples.grown(steps)
   picked = (samples.pick_folder(before, from), samples.pick_folder(before, into))
   are_nested = is_within(before, picked.0, picked.1) or is_within(before, picked.1, picked.0)
   (from_id, into_id) = if are_nested { (source, target) } else { picked }
-  change = pour(before, from_id, into_id)
+  terms = Terms { kept_ids: Set.of(kept.map(who => MemberId(who))) }
+  change = pour(before, from_id, into_id, terms)
   after = change.after
 
   expect not after.nodes.has(from_id)
@@ -127,6 +161,10 @@ test "any merge keeps the rules" (steps: List<samples.Step>, from: u8, into: u8)
     for node_id, _ in before.nodes {
       had = samples.model_role(before, node_id, holder)
       has = samples.model_role(after, change.folds.heir(node_id), holder)
+      if holder is :member(id) and terms.kept_ids.has(id) {
+        expect has.includes(samples.short_of_owner(had))
+      }
+
       if had != has {
         expected.add(AccessChange { holder, node_id, before: had, after: has })
       }
@@ -142,11 +180,14 @@ test "any merge keeps the rules" (steps: List<samples.Step>, from: u8, into: u8)
   }
 }
 
-test "a merge folds, moves and renames just what the plain model does" (steps: List<samples.Step>) {
-  before = samples.grown(steps)
-  model = samples.model_merge(before, source, target)
-  change = pour(before, source, target)
-  expect change.folds.heirs == model.heirs
+test "a merge folds, moves, renames and shares just what the plain model does" (
+  steps: List<samples.Step>,
+  kept: List<Someone>,
+) {
+  (before, kept_ids) = (samples.grown(steps), kept.map(who => MemberId(who)))
+  model = samples.model_merge(before, source, target, kept_ids)
+  change = pour(before, source, target, Terms { kept_ids: Set.of(kept_ids) })
+  expect change.folds.heirs == model.heirs and change.after.shares == model.shares
   for id, node in change.after.nodes {
     name = node.name() else continue
     was = before.node(id)

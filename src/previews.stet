@@ -237,16 +237,16 @@ fn Draft.list_shares(edit self) {
   }
 }
 
-// Each of those shares is in the preview of its file's owner.
+// Each of those shares is in the preview of its item's owner.
 spec fn tells_owners(review: Review, previews: Map<MemberId, Preview>) -> Bool {
   every gain in review.share_gains() {
-    review.change.before.nodes.get(gain.item_id) is some(file)
-      and previews.get(file.owner_id) is some(preview)
+    review.change.before.nodes.get(gain.item_id) is some(item)
+      and previews.get(item.owner_id) is some(preview)
       and preview.shares.has(gain)
   }
 }
 
-// Nobody is shown a share of a file that they neither own nor can see as a decider.
+// Nobody is shown a share of an item that they neither own nor can see as a decider.
 spec fn tells_no_outsider(
   review: Review,
   sights: Sights,

@@ -142,12 +142,52 @@ pub fn model_role(sample: Catalog, id: NodeId, holder: Holder) -> Role {
 // It follows NOTES.md, and shares nothing with pour.stet.
 
 // `moves` has the new folder and name of each item that moves out of a folder that pairs.
-pub data Modeled { heirs: Map<NodeId, NodeId> = Map(), moves: Map<NodeId, (NodeId, Text)> = Map() }
+pub data Modeled {
+  kept_ids: List<MemberId> = [],
+  heirs: Map<NodeId, NodeId> = Map(),
+  moves: Map<NodeId, (NodeId, Text)> = Map(),
+  shares: Map<(NodeId, MemberId), Role> = Map(),
+}
 
-pub fn model_merge(before: Catalog, source_id: NodeId, target_id: NodeId) -> Modeled {
-  var model = Modeled {}
+pub fn model_merge(
+  before: Catalog,
+  source_id: NodeId,
+  target_id: NodeId,
+  kept_ids: [MemberId] = [],
+) -> Modeled {
+  var model = Modeled { kept_ids: copy kept_ids, shares: before.shares }
   model.pour(before, source_id, target_id)
+  model.shares.retain((key, _) => not model.heirs.has(key.0))
   model
+}
+
+// A role as a share can give it.
+pub fn short_of_owner(role: Role) -> Role {
+  if role == :owner { :editor } else { role }
+}
+
+fn Modeled.keep_members(edit self, before: Catalog, from_id: NodeId, into_id: NodeId) {
+  for member_id in @kept_ids {
+    role = short_of_owner(model_role(before, from_id, :member(member_id)))
+    anyway = model_role(Catalog { ..before, shares: @shares }, into_id, :member(member_id))
+    if not anyway.includes(role) { @shares[(into_id, member_id)] = role }
+  }
+}
+
+fn Modeled.fold(edit self, before: Catalog, id: NodeId, copy_id: NodeId, folder_id: NodeId) {
+  @heirs[id] = copy_id
+  for member_id in [ann, bo, cy, dee] {
+    if [copy_id, folder_id].any(at => before.node(at).owner_id == member_id) { continue }
+    role = if before.node(id).owner_id == member_id {
+      Role.editor
+    } else {
+      before.share_of(id, member_id)
+    }
+
+    if not (@shares.get((copy_id, member_id)) else :no_access).includes(role) {
+      @shares[(copy_id, member_id)] = role
+    }
+  }
 }
 
 pub fn items_in(sample: Catalog, folder_id: NodeId) -> List<(NodeId, Text)> {
@@ -158,6 +198,7 @@ pub fn items_in(sample: Catalog, folder_id: NodeId) -> List<(NodeId, Text)> {
 
 fn Modeled.pour(edit self, before: Catalog, from_id: NodeId, into_id: NodeId) {
   @heirs[from_id] = into_id
+  @keep_members(before, from_id, into_id)
   present = items_in(before, into_id)
   var moving = List<(NodeId, Text)>()
   for (id, name) in items_in(before, from_id) {
@@ -165,7 +206,7 @@ fn Modeled.pour(edit self, before: Catalog, from_id: NodeId, into_id: NodeId) {
     alike = present.filter(item => before.node(item.0).content_id() == content_id)
     namesake = alike.first_where(item => item.1.equals_no_case_ascii(name))?.0
     match (content_id, namesake else alike.first()?.0) {
-      (some(_), some(copy_id)) => @heirs[id] = copy_id
+      (some(_), some(copy_id)) => @fold(before, id, copy_id, into_id)
       _ if namesake is some(folder_id) => @pour(before, id, folder_id)
       else => moving.push((id, name))
     }

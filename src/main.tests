@@ -932,7 +932,7 @@ fn set_up_team(name: Str) -> Customer {
   _ = owner.comment(file, "{name} comment")
   _ = open_link(owner.link(file))
   owner.star(file)
-  _ = owner.preview(owner.merge(source, target))
+  _ = owner.preview(owner.merge(source, target, keep: [colleague.id]))
   Customer { people: [owner.http, colleague.http] }
 }
 
@@ -944,8 +944,170 @@ test "each route keeps teams apart" {
     :untested("POST /members/:id/token"),  // Only the admin can call it.
     :shared_input("GET /open/:token", "token"),
     :shared_input("POST /items/:id/shares", "member_id"),
+    :shared_input("POST /merges", ""),  // A list's entries have no name. Any member can be kept.
     :grants_access("POST /items/:id/shares"),
   ])
+}
+
+// ## Keeping members
+
+// Ann owns both.
+fn two_of_anns() -> (Person, Int, Int) {
+  ann = join("ann")
+  (ann, ann.folder(none, "S"), ann.folder(none, "T"))
+}
+
+fn list_at(reply: Reply, path: Str) -> List<Text> {
+  List.filled_by(reply.int_at("{path}.size"), i => reply.json_at("{path}.{i}"))
+}
+
+test "a kept member joins the target, and one who isn't kept loses the source" {
+  with_server(() => {
+    (ann, source, target) = two_of_anns()
+    (cy, di) = (join("cy"), join("di"))
+    (a, b) = (ann.file(source, "a.txt", "c1"), ann.file(target, "b.txt", "c2"))
+    _ = (ann.share(source, cy, "editor"), ann.share(source, di, "viewer"))
+    id = ann.merge(source, target, keep: [cy.id])
+
+    expect list_at(ann.preview(id), "shares") == [share_entry(target, cy, "no_access", "editor")]
+    expect list_at(ann.preview(id), "access") == [
+      `{"member_id":2,"before":"no_access","after":"editor","folders":[2],"files":[4],"comments":[]}`,
+      `{"member_id":3,"before":"viewer","after":"no_access","folders":[1],"files":[3],"comments":[]}`,
+    ]
+    expect ann.confirm(id).text_at("status") == "applied"
+    for (file, content_id) in [(a, "c1"), (b, "c2")] {
+      update = json.object().put("content_id", "c3").put("replaces", content_id).finish()
+      expect cy.http.put("/items/{file}/content", update).status() == 204
+      expect di.get("/items/{file}").status() == 404
+    }
+  })
+}
+
+test "kept members get shares of just the pairs where they need them" {
+  is_cy_in_target = each(false, true)
+  with_server(() => {
+    (ann, source, target) = two_of_anns()
+    (cy, di, ed) = (join("cy"), join("di"), join("ed"))
+    (old_docs, art) = (ann.folder(source, "Docs"), ann.folder(source, "Art"))
+    docs = ann.folder(target, "docs")
+    _ = (ann.share(source, cy, "viewer"), ann.share(old_docs, cy, "editor"))
+    _ = (ann.share(old_docs, di, "editor"), ann.share(art, ed, "viewer"))
+    if is_cy_in_target { _ = ann.share(target, cy, "editor") }
+    id = ann.merge(source, target, keep: [cy.id, di.id, ed.id])
+
+    entries = [
+      share_entry(target, cy, "no_access", "viewer"),
+      share_entry(docs, cy, "no_access", "editor"),
+      share_entry(docs, di, "no_access", "editor"),
+    ]
+    expect list_at(ann.preview(id), "shares") == entries[if is_cy_in_target { 2 } else { 0 }..]
+    expect ann.confirm(id).text_at("status") == "applied" and ed.role_on(art) == "viewer"
+    expect [di, ed].all(person => person.get("/items/{target}").status() == 404)
+  })
+}
+
+// Ann keeps herself and Cy, who edits her folder. Ed has a file in Bo's. Ann has confirmed.
+fn merge_that_keeps_cy() -> (Int, Int, [Person; 4]) {
+  (ann, bo, source, target) = draft_and_final()
+  (cy, ed) = (join("cy"), join("ed"))
+  _ = (bo.share(target, ed, "editor"), ed.file(target, "e.txt", "c1"))
+  _ = ann.share(source, cy, "editor")
+  id = ann.merge(source, target, keep: [ann.id, cy.id])
+  expect ann.preview(id).json_at("waiting_for") == "[{ann.id},{bo.id},{ed.id}]"
+  _ = ann.confirm(id)
+  (id, target, [ann, bo, cy, ed])
+}
+
+// The proposal's request, from each place where it's shown.
+fn requests_shown(reader: Person, id: Int) -> List<Text> {
+  changes = reader.get("/changes")
+  [
+    reader.get("/proposals/{id}").json_at("request"),
+    reader.get("/proposals").json_at("items.0.request"),
+    changes.json_at("changes.{changes.int_at("changes.size") - 1}.request"),
+  ]
+}
+
+test "what a kept member gains waits for its owners, who aren't shown the list" {
+  with_server(() => {
+    (id, target, [ann, bo, cy, ed]) = merge_that_keeps_cy()
+    for person in [ann, bo] {
+      expect list_at(person.preview(id), "shares")
+        == [share_entry(target, cy, "no_access", "editor")]
+    }
+
+    expect ed.preview(id).json_at("shares") == "[]"
+      and list_at(ed.preview(id), "access") == [
+        `{"member_id":3,"before":"no_access","after":"editor","folders":[],"files":[3],"comments":[]}`,
+      ]
+    expect bo.confirm(id).text_at("status") == "open"
+    expect ed.http.post("/proposals/{id}/decline", "").status() == 204
+    expect cy.get("/items/{target}").status() == 404
+
+    for request in requests_shown(bo, id) + requests_shown(ed, id) {
+      expect request == `{"type":"merge","source_id":1,"target_id":2}`
+    }
+
+    for request in requests_shown(ann, id) {
+      expect request == `{"type":"merge","source_id":1,"target_id":2,"keep_member_ids":[1,3]}`
+    }
+  })
+}
+
+test "keeping a member doesn't bring back a share that the folder's owner gave and ended" {
+  with_server(() => {
+    (id, target, [_, bo, cy, ed]) = merge_that_keeps_cy()
+    _ = bo.confirm(id)
+    expect ed.confirm(bo.share(target, cy, "viewer").int_at("id")).text_at("status") == "applied"
+    expect bo.http.delete("/items/{target}/shares/{cy.id}").status() == 204
+
+    expect ed.confirm(id).text_at("status") == "open" and cy.get("/items/{target}").status() == 404
+    expect bo.confirm(id).text_at("status") == "applied" and cy.role_on(target) == "editor"
+  })
+}
+
+test "up to 100 members can be listed, each counts once, and an outsider gains nothing" {
+  with_server(() => {
+    (ann, source, target) = two_of_anns()
+    cy = join("cy")
+    refusal = ann.try_merge(source, target, keep: [cy.id, 99])
+    expect refusal.status() == 409 and refusal.text_at("code") == "bad_member"
+    expect ann.try_merge(source, target, keep: List.filled(101, cy.id)).status() == 400
+    expect ann.get("/proposals").int_at("items.size") == 0
+
+    id = ann.merge(source, target, keep: List.filled(100, cy.id))
+    expect ann.get("/proposals/{id}").json_at("request.keep_member_ids") == "[{cy.id}]"
+    expect ann.confirm(id).text_at("status") == "applied" and cy.role_on(target) == "no_access"
+  })
+}
+
+test "a kept member's share counts toward both quotas" {
+  is_tree_full = each(false, true)
+  with_server(() => {
+    (ann, source, target) = two_of_anns()
+    (cy, file) = (join("cy"), ann.file(target, "a", "c1"))
+    _ = ann.share(source, cy, "viewer")
+    _ = if is_tree_full {
+      force("update tree set size = 50000 where id = {target}")
+    } else {
+      force(
+        "insert into link select nextval('link_ids'), {file}, {ann.id} from generate_series(1, 100)"
+      )
+    }
+
+    expect ann.preview(ann.merge(source, target, keep: [cy.id])).text_at("code") == "over_quota"
+    expect ann.preview(ann.merge(source, target)).status() == 200
+  })
+}
+
+test "a proposal from before the lists has neither, and can still be applied" {
+  with_server(() => {
+    (ann, source, target) = two_of_anns()
+    (id, request) = (ann.merge(source, target), `{"type":"merge","source_id":1,"target_id":2}`)
+    _ = force("update proposal set request = {request}")
+    expect ann.confirm(id).text_at("status") == "applied"
+    expect requests_shown(ann, id).all(shown => shown == request)
+  })
 }
 
 // ## What's hidden inside a team

@@ -6,7 +6,7 @@ import server/http { Created }
 import server/verbs { Verbs }
 import ./accounts { Member }
 import ./ids { Added, MemberId, NodeId, ProposalId }
-import ./pour
+import ./pour { Terms }
 import ./previews { Draft }
 import ./proposals
 import ./quotas
@@ -15,11 +15,29 @@ import ./views { View }
 
 pub fn add_routes(edit router: http.Router<Text>) { router.change("POST /merges", propose) }
 
-pub data MergeRequest is Json { source_id: NodeId, target_id: NodeId }
+pub type KeptIds = List<MemberId> where it.size <= 100
+
+pub data MergeRequest is Json {
+  source_id: NodeId,
+  target_id: NodeId,
+  keep_member_ids: KeptIds? = none,
+}
+
+fn MergeRequest.without_repeats(self) -> MergeRequest {
+  MergeRequest { ..self, keep_member_ids: @keep_member_ids.map(listed => Set.of(listed).keys()) }
+}
+
+fn MergeRequest.terms(self) -> Terms { Terms { kept_ids: Set.of(@keep_member_ids else []) } }
 
 fn propose(me: Member, edit tx: Tx, request: MergeRequest) -> Created<Added<ProposalId>> {
   _ = folder_owners(edit tx, me.id, request)
-  Created(Added { id: proposals.open(edit tx, me, :merge(request)).id })
+  for member_id in request.terms().kept_ids {
+    if not accounts.exists(edit tx, member_id) {
+      fail error.conflict("Only a member can be kept.", code: "bad_member")
+    }
+  }
+
+  Created(Added { id: proposals.open(edit tx, me, :merge(request.without_repeats())).id })
 }
 
 pub fn draft(edit tx: Tx, requester_id: MemberId, request: MergeRequest) -> Draft {
@@ -32,7 +50,7 @@ pub fn draft(edit tx: Tx, requester_id: MemberId, request: MergeRequest) -> Draf
 
   deciders = folder_owners(edit tx, requester_id, request)
   before = storage.load_trees(edit tx, [request.source_id, request.target_id])
-  change = pour.pour(before, request.source_id, request.target_id)
+  change = pour.pour(before, request.source_id, request.target_id, request.terms())
   _ = quotas.check(edit tx, change)
   Draft.of_merge(change, deciders, request.target_id)
 }

@@ -47,11 +47,36 @@ pub type Status = open | applied | declined
 pub Status is Json
 pub Status is Row
 
-pub data Proposal is Json, Row {
+pub data Proposal is Row {
   id: ProposalId,
   requester_id: MemberId,
   request: json.AsText<Request>,
   status: Status,
+}
+
+pub type ShownProposal {
+  pub readonly id: ProposalId,
+  requester_id: MemberId,
+  request: Request,
+  status: Status,
+}
+
+pub ShownProposal is Json
+
+// A merge's lists may name what's hidden from the others.
+fn Proposal.show(self, reader_id: MemberId) -> ShownProposal {
+  claim if reader_id == @requester_id { result.request == @request.value }
+  claim if reader_id != @requester_id and result.request is :merge(shown) {
+    shown.keep_member_ids is none
+  }
+
+  request: Request = match @request.value {
+    :merge(asked) if reader_id != @requester_id =>
+      :merge(MergeRequest { ..asked, keep_member_ids: none })
+    else => @request.value
+  }
+
+  ShownProposal { id: @id, requester_id: @requester_id, request, status: @status }
 }
 
 type Proposals {}
@@ -76,16 +101,18 @@ fn known_to(me: Member) -> sql.Writable<Proposals, sql.Everyone> {
   Proposals.rows().where("id in (select party.proposal_id from {mine})")
 }
 
-pub fn find_all(edit tx: Tx, me: Member, proposal_ids: [ProposalId]) -> List<Proposal> {
-  tx.all<Proposal>("select * from {known_to(me)} where id = any({proposal_ids})")
+pub fn show_all(edit tx: Tx, me: Member, proposal_ids: [ProposalId]) -> List<ShownProposal> {
+  found = tx.all<Proposal>("select * from {known_to(me)} where id = any({proposal_ids})")
+  found.map(proposal => proposal.show(me.id))
 }
 
-fn list_proposals(me: Member, edit tx: Tx, paging: Paging) -> Page<Proposal> {
-  tx.page<Proposal>(known_to(me), "id desc", paging.page())
+fn list_proposals(me: Member, edit tx: Tx, paging: Paging) -> Page<ShownProposal> {
+  page = tx.page<Proposal>(known_to(me), "id desc", paging.page())
+  Page { items: page.items.map(proposal => proposal.show(me.id)), next: page.next }
 }
 
-fn show_proposal(me: Member, edit tx: Tx, id: ProposalId) -> Proposal {
-  error.found(tx.find<Proposal>(known_to(me), id))
+fn show_proposal(me: Member, edit tx: Tx, id: ProposalId) -> ShownProposal {
+  error.found(tx.find<Proposal>(known_to(me), id)).show(me.id)
 }
 
 fn still_open(take found: Proposal?) -> Proposal {

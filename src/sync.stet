@@ -10,7 +10,7 @@ import ./feed
 import ./ids { NodeId }
 import ./items
 import ./notices { Notice }
-import ./proposals { Proposal }
+import ./proposals { ShownProposal }
 import ./storage
 import ./views { ShownComment, ShownItem }
 
@@ -21,7 +21,7 @@ data Since is http.Query { after: Size = 0 }
 // A node that was deleted looks the same as one that the member may no longer see.
 data Removed { id: NodeId, merged_into: NodeId? }
 
-type Entry = item(ShownItem) | comment(ShownComment) | removed(Removed) | proposal(Proposal)
+type Entry = item(ShownItem) | comment(ShownComment) | removed(Removed) | proposal(ShownProposal)
 Entry is Json { tag = :member("type") }
 
 data Changes is Json { changes: List<Entry>, next: Int, has_more: Bool }
@@ -42,7 +42,7 @@ fn list_changes(me: Member, edit tx: Tx, since: Since) -> Changes {
   remarks = Map.of(comments.show_all(edit tx, seen, node_ids), shown => (shown.id, copy shown))
   proposal_ids =
     unread.notices.filter_map(notice => if notice is :proposal(id) { id } else { none })
-  proposed = Map.of(proposals.find_all(edit tx, me, proposal_ids), found => (found.id, copy found))
+  proposed = Map.of(proposals.show_all(edit tx, me, proposal_ids), shown => (shown.id, copy shown))
 
   changes = unread.notices.map(notice => match notice {
     :folded(id, heir_id) => Entry.removed(Removed { id, merged_into: heir_id })

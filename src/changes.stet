@@ -3,7 +3,12 @@ import ./catalog { Catalog }
 import ./ids { NodeId }
 
 // `after` has any node of `before` that's neither deleted nor folded into another.
-pub data Change { before: Catalog, after: Catalog, folds: Folds = Folds.new() }
+pub data Change {
+  before: Catalog,
+  after: Catalog,
+  folds: Folds = Folds.new(),
+  remains: Remains = Remains {},
+}
 
 pub fn Change.new(before: Catalog, make: fn(edit Catalog)) -> Change {
   var after = copy before
@@ -31,3 +36,9 @@ pub fn Folds.heir(self, id: NodeId) -> NodeId { @heirs.get(id) else id }
 pub fn Folds.folded_into(self, heir_id: NodeId) -> List<NodeId> {
   copy @by_heir.get(heir_id) else []
 }
+
+// What a merge leaves in its source. The folders above the left items stay too, each with the
+// folder that it pairs with, and aren't folded away.
+pub data Remains { left_ids: Set<NodeId> = Set(), pairs: Map<NodeId, NodeId> = Map() }
+
+pub fn Remains.has(self, id: NodeId) -> Bool { @left_ids.has(id) or @pairs.has(id) }

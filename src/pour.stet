@@ -2,14 +2,31 @@
 // makes the catalog that follows from that.
 import ./access { Access, role_in }
 import ./catalog { Catalog, Children, ContentId, Link, Node, Role }
-import ./changes { Change, Folds }
+import ./changes { Change, Folds, Remains }
 import ./ids { LinkId, MemberId, NodeId }
 import ./names { Name, Taken }
 
-// Whom the requester keeps.
-pub data Terms { kept_ids: Set<MemberId> = Set() }
+// Whom the requester keeps, and what they leave behind.
+pub data Terms { kept_ids: Set<MemberId> = Set(), left_ids: Set<NodeId> = Set() }
 
-// `before` has both folders and all that's in them, and neither is inside the other.
+// The first of these that can't be left, since it's no item in the source or in a folder that
+// pairs.
+pub fn first_misfit(
+  before: Catalog,
+  source_id: NodeId,
+  target_id: NodeId,
+  left_ids: Set<NodeId>,
+) -> NodeId? {
+  if left_ids.is_empty() { return none }
+  twins = find_twins(before, before.children(), source_id, target_id, left_ids)
+  left_ids.keys().first_where(id => {
+    node = before.nodes.get(id) else return true
+    node.kind is :comment or not (node.parent_id is some(parent_id) and twins.has(parent_id))
+  })
+}
+
+// `before` has both folders and all that's in them, neither is inside the other, and none of the
+// left items is a misfit.
 pub fn pour(
   take before: Catalog,
   source_id: NodeId,
@@ -60,7 +77,7 @@ pub fn pour(
     after.nodes.get(planned.folds.heir(id)) is some(kept) and kept.content_id() == node.content_id()
   }
 
-  Change { after, before, folds: planned.folds }
+  Change { after, before, folds: planned.folds, remains: planned.remains }
 }
 
 pub spec fn has_unique_names(within: Catalog) -> Bool {
@@ -91,45 +108,77 @@ fn loses_nothing(before: Catalog, folds: Folds) -> Bool {
 // ## Planning
 
 type Plan {
-  poured: Set<NodeId>,  // the source, and all that's in it
-  new_owner_id: MemberId,
   folds: Folds,
+  remains: Remains,
   new_names: Map<NodeId, Name>,  // of each item that moves to another folder
+  moved: Set<NodeId>,            // those items, and all that's in them
+  new_owner_id: MemberId,
   kept_shares: Shares,
 }
 
 type Shares = Map<(NodeId, MemberId), Role>
 
 fn plan(before: Catalog, source_id: NodeId, target_id: NodeId, terms: Terms) -> Plan {
-  claim names_every_mover(before, result.folds, result.new_names)
-  claim clash_with_nothing(before, result.folds, result.new_names)
+  claim names_every_mover(before, result.folds, result.remains, result.new_names)
+  claim clash_with_nothing(before, result.folds, result.remains, result.new_names)
 
   children = before.children()
-  folds = pair_up(before, children, source_id, target_id)
+  twins = find_twins(before, children, source_id, target_id, terms.left_ids)
+  remains = remains_of(before, twins, terms.left_ids)
+  var folds = Folds.new()
+  for id, twin_id in twins {
+    if not remains.has(id) { folds.add(id, twin_id) }
+  }
+
+  new_names = settle_names(before, children, folds, remains)
   Plan {
-    poured: Set.of(children.tree_of(source_id)),
+    moved: Set.of(new_names.keys().flat_map(id => children.tree_of(id))),
     new_owner_id: before.node(target_id).owner_id,
-    new_names: settle_names(before, children, folds),
-    kept_shares: shares_to_keep(before, folds.heirs, terms.kept_ids),
+    kept_shares: shares_to_keep(before, twins, terms.kept_ids),
     folds,
+    remains,
+    new_names,
   }
 }
 
-fn pair_up(before: Catalog, children: Children, source_id: NodeId, target_id: NodeId) -> Folds {
-  var folds = Folds.new(), pairs: List<(NodeId, NodeId)> = [(source_id, target_id)]
-  folds.add(source_id, target_id)
+// What each folder pairs with, and what each file folds into.
+type Twins = Map<NodeId, NodeId>
+
+fn find_twins(
+  before: Catalog,
+  children: Children,
+  source_id: NodeId,
+  target_id: NodeId,
+  left_ids: Set<NodeId>,
+) -> Twins {
+  var twins = Twins(), pairs: List<(NodeId, NodeId)> = [(source_id, target_id)]
+  twins[source_id] = target_id
   while pairs.pop() is some((from_id, into_id)) {
     folder = Destination(before, children.of(into_id))
     for id in children.of(from_id) {
+      if left_ids.has(id) { continue }
       node = before.node(id)
       name = node.name() else continue  // A comment just follows its folder.
       twin_id = folder.twin_of(before, name, node.content_id()) else continue
-      folds.add(id, twin_id)
+      twins[id] = twin_id
       if node.kind is :folder(_) { pairs.push((id, twin_id)) }
     }
   }
 
-  folds
+  twins
+}
+
+fn remains_of(before: Catalog, twins: Twins, left_ids: Set<NodeId>) -> Remains {
+  var remains = Remains { left_ids }
+  for id in left_ids {
+    var above = before.node(id).parent_id
+    while above is some(folder_id) and not remains.pairs.has(folder_id) {
+      remains.pairs[folder_id] = twins.get(folder_id) else break
+      above = before.node(folder_id).parent_id
+    }
+  }
+
+  remains
 }
 
 // What a folder of the target already holds.
@@ -164,7 +213,7 @@ fn Destination.twin_of(self, before: Catalog, name: Name, content_id: ContentId?
 
 // A kept member gets their role on each folder as a share of its twin, unless they'd have it
 // anyway.
-fn shares_to_keep(before: Catalog, twins: Map<NodeId, NodeId>, kept_ids: Set<MemberId>) -> Shares {
+fn shares_to_keep(before: Catalog, twins: Twins, kept_ids: Set<MemberId>) -> Shares {
   var shares = Shares()
   if kept_ids.is_empty() { return shares }
   found = Access(before)
@@ -189,50 +238,68 @@ fn shares_to_keep(before: Catalog, twins: Map<NodeId, NodeId>, kept_ids: Set<Mem
 
 // ## Naming
 
-// The folder that an item moves to, if its own is folded away and it isn't.
-fn new_folder(before: Catalog, folds: Folds, id: NodeId) -> NodeId? {
+// The folder that an item moves to, if its own pairs, and it neither stays nor is folded away.
+fn new_folder(before: Catalog, folds: Folds, remains: Remains, id: NodeId) -> NodeId? {
   node = try before.nodes.get(id)
-  if folds.heirs.has(id) or node.kind is :comment { return none }
-  folds.heirs.get(try node.parent_id)
+  if folds.heirs.has(id) or remains.has(id) or node.kind is :comment { return none }
+  parent_id = try node.parent_id
+  folds.heirs.get(parent_id) else remains.pairs.get(parent_id)
 }
 
-spec fn names_every_mover(before: Catalog, folds: Folds, new_names: Map<NodeId, Name>) -> Bool {
-  every id, _ in before.nodes { new_folder(before, folds, id) is none or new_names.has(id) }
+spec fn names_every_mover(
+  before: Catalog,
+  folds: Folds,
+  remains: Remains,
+  new_names: Map<NodeId, Name>,
+) -> Bool {
+  every id, _ in before.nodes {
+    new_folder(before, folds, remains, id) is none or new_names.has(id)
+  }
 }
 
 // No new name clashes with one that's in its folder already, or with another that's going there.
-spec fn clash_with_nothing(before: Catalog, folds: Folds, new_names: Map<NodeId, Name>) -> Bool {
+spec fn clash_with_nothing(
+  before: Catalog,
+  folds: Folds,
+  remains: Remains,
+  new_names: Map<NodeId, Name>,
+) -> Bool {
   every id, name in new_names {
-    new_folder(before, folds, id) is some(into_id)
+    new_folder(before, folds, remains, id) is some(into_id)
       and (every _, node in before.nodes {
         node.parent_id != into_id or not is_clash(node.name(), name)
       })
       and every other_id, other in new_names {
         other_id == id
-          or new_folder(before, folds, other_id) != into_id
+          or new_folder(before, folds, remains, other_id) != into_id
           or not is_clash(other, name)
       }
   }
 }
 
 // An item keeps its name if that's free in its new folder, and is numbered otherwise.
-fn settle_names(before: Catalog, children: Children, folds: Folds) -> Map<NodeId, Name> {
+fn settle_names(
+  before: Catalog,
+  children: Children,
+  folds: Folds,
+  remains: Remains,
+) -> Map<NodeId, Name> {
   proved require children.agree_with(before)
-  claim names_every_mover(before, folds, result)
-  claim clash_with_nothing(before, folds, result)
+  claim names_every_mover(before, folds, remains, result)
+  claim clash_with_nothing(before, folds, remains, result)
 
   var taken = Map<NodeId, Taken>(), new_names = Map<NodeId, Name>()
   var clashing = List<NodeId>()
   in_order = ids.oldest_first(before.nodes.keys())
   prove every id, _ in before.nodes { in_order.has(id) }
   for at, id in in_order {
-    invariant are_taken(before, folds, new_names, taken)
-    invariant clash_with_nothing(before, folds, new_names)
+    invariant are_taken(before, folds, remains, new_names, taken)
+    invariant clash_with_nothing(before, folds, remains, new_names)
     invariant every done in in_order[..at] {
-      new_folder(before, folds, done) is none or new_names.has(done) or clashing.has(done)
+      new_folder(before, folds, remains, done) is none or new_names.has(done) or clashing.has(done)
     }
 
-    into_id = new_folder(before, folds, id) else continue
+    into_id = new_folder(before, folds, remains, id) else continue
     name = before.node(id).name() else panic("only items move")
     if not taken.has(into_id) { taken[into_id] = names_in(before, children, into_id) }
     if taken[into_id].add(name) { new_names[id] = name } else { clashing.push(id) }
@@ -240,16 +307,16 @@ fn settle_names(before: Catalog, children: Children, folds: Folds) -> Map<NodeId
 
   // These go last, so that a new name never displaces an item that could have kept its own.
   for at, id in clashing {
-    invariant are_taken(before, folds, new_names, taken)
-    invariant clash_with_nothing(before, folds, new_names)
+    invariant are_taken(before, folds, remains, new_names, taken)
+    invariant clash_with_nothing(before, folds, remains, new_names)
     invariant every other_id, _ in before.nodes {
-      new_folder(before, folds, other_id) is none
+      new_folder(before, folds, remains, other_id) is none
         or new_names.has(other_id)
         or clashing[at..].has(other_id)
     }
 
     node = before.node(id)
-    into_id = new_folder(before, folds, id) else panic("only an item that moves can clash")
+    into_id = new_folder(before, folds, remains, id) else panic("only an item that moves can clash")
     name = node.name() else panic("only items move")
     new_names[id] = taken[into_id].add_numbered(name, keeps_extension: node.kind is :file(_, _))
   }
@@ -261,6 +328,7 @@ fn settle_names(before: Catalog, children: Children, folds: Folds) -> Map<NodeId
 spec fn are_taken(
   before: Catalog,
   folds: Folds,
+  remains: Remains,
   new_names: Map<NodeId, Name>,
   taken: Map<NodeId, Taken>,
 ) -> Bool {
@@ -272,7 +340,7 @@ spec fn are_taken(
     }
   })
     and every id, name in new_names {
-      new_folder(before, folds, id) is some(into_id)
+      new_folder(before, folds, remains, id) is some(into_id)
         and taken.get(into_id) is some(folder)
         and folder.keys.has(names.key(name))
     }
@@ -315,12 +383,12 @@ fn carry_out(before: Catalog, planned: Plan) -> Catalog {
   claim every id, kept in result.nodes {
     not planned.folds.heirs.has(id)
       and before.nodes.get(id) is some(node)
-      and is_placed(id, node, kept, planned)
+      and is_placed(before, id, node, kept, planned)
   }
 
   var nodes = Map<NodeId, Node>()
   for id, node in before.nodes {
-    if not planned.folds.heirs.has(id) { nodes[id] = planned.settled(id, node) }
+    if not planned.folds.heirs.has(id) { nodes[id] = planned.settled(before, id, node) }
   }
 
   var links = Map<LinkId, Link>()
@@ -338,19 +406,26 @@ spec fn is_kept(node: Node, kept: Node, folds: Folds) -> Bool {
     }
 }
 
-spec fn is_placed(id: NodeId, node: Node, kept: Node, planned: Plan) -> Bool {
-  kept.parent_id == node.parent_id.map(parent_id => planned.folds.heir(parent_id))
+spec fn is_placed(before: Catalog, id: NodeId, node: Node, kept: Node, planned: Plan) -> Bool {
+  (node.kind is :comment
+      or kept.parent_id
+        == (new_folder(before, planned.folds, planned.remains, id) else node.parent_id))
     and kept.name()
       == if planned.new_names.has(id) { planned.new_names.get(id) } else { node.name() }
 }
 
 // A node that isn't folded away, as it is after the merge.
-fn Plan.settled(self, id: NodeId, take node: Node) -> Node {
+fn Plan.settled(self, before: Catalog, id: NodeId, take node: Node) -> Node {
   claim is_kept(old node, result, @folds)
-  claim is_placed(id, old node, result, self)
+  claim is_placed(before, id, old node, result, self)
 
-  if node.parent_id is some(parent_id) { node.parent_id = @folds.heir(parent_id) }
-  if node.kind is :folder(_) and @poured.has(id) { node.owner_id = @new_owner_id }
+  node.parent_id = if node.kind is :comment {
+    node.parent_id.map(item_id => @folds.heir(item_id))
+  } else {
+    new_folder(before, @folds, @remains, id) else node.parent_id
+  }
+
+  if node.kind is :folder(_) and @moved.has(id) { node.owner_id = @new_owner_id }
   if @new_names.get(id) is some(name) { node.rename(name) }
   node
 }

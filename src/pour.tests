@@ -110,6 +110,28 @@ test "a role that comes from above the source is kept too" {
   expect after.shares == Map.of_pairs([((source, cy), Role.viewer), ((target, cy), :viewer)])
 }
 
+test "a left item doesn't pair, fold, move or take up a name, and the folders above it stay" {
+  sample = two_folders(
+    ["a", "a/b", "a/b/x=1", "a/b/y=2", "c", "c/z=3", "d", "p=4", "p (2)=5"],
+    ["a", "a/b", "a/b/x=1", "c", "d", "p=6"],
+  )
+  left_ids = Set.of([5, 7, 11].map(id => NodeId(id)))
+  after = pour(sample, source, target, Terms { left_ids }).after
+  expect paths_in(after, source) == ["a", "a/b", "a/b/x=1", "c", "c/z=3", "p (2)=5"]
+  expect paths_in(after, target) == ["a", "a/b", "a/b/x=1", "a/b/y=2", "c", "d", "p (2)=4", "p=6"]
+}
+
+test "an item can be left just where the plain model says" (
+  steps: List<samples.Step>,
+  picks: List<u8>,
+) {
+  before = samples.paired(steps)
+  left_ids = picks.map(at => NodeId(Int(at) % (before.nodes.size + 1)))
+  model = samples.model_merge(before, source, target, left_ids: left_ids)
+  expect first_misfit(before, source, target, Set.of(left_ids))
+    == left_ids.first_where(id => not model.can_leave(before, id))
+}
+
 test "the check refuses a fold that would lose something" {
   var sample = two_folders(["a=1"], ["a=2", "b=1"])
   _ = add(edit sample, source, ann, :comment)
@@ -122,25 +144,33 @@ test "the check refuses a fold that would lose something" {
   expect not loses_nothing(sample, folds)
 }
 
+// The second kind has folders that pair.
+fn sample_of(steps: [samples.Step]) -> Catalog {
+  if each(false, true) { samples.paired(steps) } else { samples.grown(steps) }
+}
+
 test "any merge keeps the rules" (
   steps: List<samples.Step>,
   from: u8,
   into: u8,
   kept: List<Someone>,
+  left: List<u8>,
 ) {
-  before = samples.grown(steps)
+  before = sample_of(steps)
   picked = (samples.pick_folder(before, from), samples.pick_folder(before, into))
   are_nested = is_within(before, picked.0, picked.1) or is_within(before, picked.1, picked.0)
   (from_id, into_id) = if are_nested { (source, target) } else { picked }
-  terms = Terms { kept_ids: Set.of(kept.map(who => MemberId(who))) }
+  left_ids = samples.pick_left(before, from_id, into_id, left)
+  model = samples.model_merge(before, from_id, into_id, left_ids: left_ids)
+  terms = Terms { kept_ids: Set.of(kept.map(who => MemberId(who))), left_ids: Set.of(left_ids) }
   change = pour(before, from_id, into_id, terms)
   after = change.after
 
-  expect not after.nodes.has(from_id)
+  expect after.nodes.has(from_id) == not left_ids.is_empty()
   for id, node in before.nodes {
     heir_id = change.folds.heir(id)
     expect after.node(heir_id).content_id() == node.content_id()
-    if is_within(before, id, from_id) {
+    if is_within(before, id, from_id) and not model.stays(before, id) {
       expect is_within(after, heir_id, into_id)
     } else {
       expect after.node(id) == node
@@ -165,6 +195,7 @@ test "any merge keeps the rules" (
         expect has.includes(samples.short_of_owner(had))
       }
 
+      if model.stays(before, node_id) { expect has == had }
       if had != has {
         expected.add(AccessChange { holder, node_id, before: had, after: has })
       }
@@ -183,10 +214,14 @@ test "any merge keeps the rules" (
 test "a merge folds, moves, renames and shares just what the plain model does" (
   steps: List<samples.Step>,
   kept: List<Someone>,
+  left: List<u8>,
 ) {
-  (before, kept_ids) = (samples.grown(steps), kept.map(who => MemberId(who)))
-  model = samples.model_merge(before, source, target, kept_ids)
-  change = pour(before, source, target, Terms { kept_ids: Set.of(kept_ids) })
+  (before, kept_ids) = (sample_of(steps), kept.map(who => MemberId(who)))
+  left_ids = samples.pick_left(before, source, target, left)
+  model = samples.model_merge(before, source, target, kept_ids, left_ids)
+  change =
+    pour(before, source, target, Terms { kept_ids: Set.of(kept_ids), left_ids: Set.of(left_ids) })
+  expect change.remains.pairs == model.staying
   expect change.folds.heirs == model.heirs and change.after.shares == model.shares
   for id, node in change.after.nodes {
     name = node.name() else continue

@@ -69,6 +69,13 @@ pub fn grown(steps: [Step]) -> Catalog {
   sample
 }
 
+// Generated lists seldom make folders that pair, so this starts with three levels of them.
+pub fn paired(steps: [Step]) -> Catalog {
+  levels: List<Step> = List.filled_by(6, at => :folder(u8(at), at % 2))
+  files: List<Step> = List.filled_by(8, at => :file(u8(at), 2 + at % 2, at % 3, at % 4 + 1))
+  grown(levels + files + steps)
+}
+
 pub fn pick_folder(sample: Catalog, at: u8) -> NodeId {
   folder_ids = sample.nodes.keys().filter(id => sample.node(id).kind is :folder(_))
   folder_ids[Int(at) % folder_ids.size]
@@ -144,6 +151,8 @@ pub fn model_role(sample: Catalog, id: NodeId, holder: Holder) -> Role {
 // `moves` has the new folder and name of each item that moves out of a folder that pairs.
 pub data Modeled {
   kept_ids: List<MemberId> = [],
+  left_ids: List<NodeId> = [],
+  staying: Map<NodeId, NodeId> = Map(),  // the folders that pair, but stay
   heirs: Map<NodeId, NodeId> = Map(),
   moves: Map<NodeId, (NodeId, Text)> = Map(),
   shares: Map<(NodeId, MemberId), Role> = Map(),
@@ -154,11 +163,42 @@ pub fn model_merge(
   source_id: NodeId,
   target_id: NodeId,
   kept_ids: [MemberId] = [],
+  left_ids: [NodeId] = [],
 ) -> Modeled {
-  var model = Modeled { kept_ids: copy kept_ids, shares: before.shares }
+  var model = Modeled { kept_ids: copy kept_ids, left_ids: copy left_ids, shares: before.shares }
   model.pour(before, source_id, target_id)
   model.shares.retain((key, _) => not model.heirs.has(key.0))
   model
+}
+
+pub fn Modeled.can_leave(self, before: Catalog, id: NodeId) -> Bool {
+  @staying.keys().any(folder_id => items_in(before, folder_id).any(item => item.0 == id))
+}
+
+// What's left with all that's in it, and the folders that stay with their comments.
+pub fn Modeled.stays(self, before: Catalog, id: NodeId) -> Bool {
+  node = before.node(id)
+  @left_ids.any(left_id => is_within(before, id, left_id))
+    or @staying.has(id)
+    or (node.kind is :comment and node.parent_id is some(item_id) and @staying.has(item_id))
+}
+
+// Of the items that these pick in the source, as many as can be left together.
+pub fn pick_left(
+  sample: Catalog,
+  source_id: NodeId,
+  target_id: NodeId,
+  picks: [u8],
+) -> List<NodeId> {
+  inside = sample.nodes.keys().filter(id => is_within(sample, id, source_id))
+  var left_ids = List<NodeId>()
+  for at in picks {
+    more = left_ids + [inside[Int(at) % inside.size]]
+    model = model_merge(sample, source_id, target_id, left_ids: more)
+    if more.all(id => model.can_leave(sample, id)) { left_ids = more }
+  }
+
+  left_ids
 }
 
 // A role as a share can give it.
@@ -197,11 +237,17 @@ pub fn items_in(sample: Catalog, folder_id: NodeId) -> List<(NodeId, Text)> {
 }
 
 fn Modeled.pour(edit self, before: Catalog, from_id: NodeId, into_id: NodeId) {
-  @heirs[from_id] = into_id
+  if @left_ids.any(id => before.nodes.has(id) and is_within(before, id, from_id)) {
+    @staying[from_id] = into_id
+  } else {
+    @heirs[from_id] = into_id
+  }
+
   @keep_members(before, from_id, into_id)
   present = items_in(before, into_id)
   var moving = List<(NodeId, Text)>()
   for (id, name) in items_in(before, from_id) {
+    if @left_ids.has(id) { continue }
     content_id = before.node(id).content_id()
     alike = present.filter(item => before.node(item.0).content_id() == content_id)
     namesake = alike.first_where(item => item.1.equals_no_case_ascii(name))?.0

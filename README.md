@@ -57,14 +57,16 @@ Send a token as `Authorization: Bearer …`. An item is a file or a folder, and 
 | `GET /items/:id/members` | | Who has which role on it |
 | `POST /items/:id/shares` | `member_id`, `role` | Proposes a share, as `viewer` or `editor`, and confirms it for you |
 | `DELETE /items/:id/shares/:member_id` | | Ends a share |
-| `POST /merges` | `source_id`, `target_id`, and optionally `keep_member_ids` | Proposes a merge |
+| `POST /merges` | `source_id`, `target_id`, and optionally `keep_member_ids` and `leave_ids` | Proposes a merge |
 | `GET /proposals`, `/proposals/:id` | | Those that you made or were asked about: `open`, `applied` or `declined` |
 | `GET /proposals/:id/preview` | | Its `steps`, its changes in `access`, who it's `waiting_for`, and a `digest`. A merge's has more, as below |
 | `POST /proposals/:id/confirm` | `digest` | Confirms that preview. The last confirmation applies it |
 | `POST /proposals/:id/decline` | | Closes it, for everyone |
 | `GET /changes?after=0` | | Your feed: `item`, `comment`, `removed` (perhaps with `merged_into`) and `proposal` entries. Go on from `next` while it `has_more` |
 
-A merge drops the source's members, apart from those in `keep_member_ids` (100 at most), who get the same roles on the folders that theirs pair with. An unknown member gets `bad_member`. Only the requester is shown that list.
+A merge drops the source's members, apart from those in `keep_member_ids` (100 at most), who get the same roles on the folders that theirs pair with. An unknown member gets `bad_member`.
+
+The items in `leave_ids` (1,000 at most) stay as they are, and so do the folders above them, up to the source. Each has to be directly in the source or in a folder that pairs, or the request gets `cannot_leave`. If that stops being so, the proposal has `lapsed`. A left item's step has the action `leave` and no `into_id`, and the `pair` step of a folder that stays has `"stays": true`. Only the requester is shown either list.
 
 A merge's preview also has `shares`, which lists each share that it would create or raise on a file or a folder of the target, in order of item and then member. An entry has `item_id`, `member_id`, and the share's role `before` and `after`, with `no_access` for no share.
 

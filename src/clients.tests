@@ -91,12 +91,25 @@ pub fn Person.star(self, item_id: Int) {
   expect @http.put("/items/{item_id}/star", "").status() == 204
 }
 
-pub fn Person.try_merge(self, source_id: Int, target_id: Int, keep: [Int] = []) -> Reply {
+pub fn Person.try_merge(
+  self,
+  source_id: Int,
+  target_id: Int,
+  keep: [Int] = [],
+  leave: [Int] = [],
+) -> Reply {
   var body = json.object().put("source_id", source_id).put("target_id", target_id)
   if not keep.is_empty() { body = body.put("keep_member_ids", keep) }
+  if not leave.is_empty() { body = body.put("leave_ids", leave) }
   @http.post("/merges", body.finish())
 }
 
-pub fn Person.merge(self, source_id: Int, target_id: Int, keep: [Int] = []) -> Int {
-  @try_merge(source_id, target_id, keep).int_at("id")
+pub fn Person.merge(
+  self,
+  source_id: Int,
+  target_id: Int,
+  keep: [Int] = [],
+  leave: [Int] = [],
+) -> Int {
+  @try_merge(source_id, target_id, keep, leave).int_at("id")
 }

@@ -12,6 +12,7 @@ import server/two_worlds
 import ./audit
 import ./clients { Person, admin, admin_token, join, open_link }
 import ./histories { Action }
+import ./ids { NodeId }
 import ./samples { Someone }
 
 with scenarios
@@ -932,7 +933,10 @@ fn set_up_team(name: Str) -> Customer {
   _ = owner.comment(file, "{name} comment")
   _ = open_link(owner.link(file))
   owner.star(file)
-  _ = owner.preview(owner.merge(source, target, keep: [colleague.id]))
+  _ = owner.preview(owner.merge(source, target, keep: [colleague.id], leave: [
+    file,
+    owner.folder(source, "{name} old"),
+  ]))
   Customer { people: [owner.http, colleague.http] }
 }
 
@@ -1107,6 +1111,165 @@ test "a proposal from before the lists has neither, and can still be applied" {
     _ = force("update proposal set request = {request}")
     expect ann.confirm(id).text_at("status") == "applied"
     expect requests_shown(ann, id).all(shown => shown == request)
+  })
+}
+
+// ## Leaving items
+
+test "a merge that leaves an absent colleague's file doesn't wait for them, or touch what's theirs" {
+  with_server(() => {
+    (ann, source, target) = two_of_anns()
+    (bo, cy) = (join("bo"), join("cy"))
+    (old_docs, _) = (ann.folder(source, "Docs"), ann.folder(target, "Docs"))
+    _ = (ann.share(source, cy, "editor"), ann.share(target, bo, "viewer"))
+    (c, d) = (cy.file(old_docs, "c.txt", "c1"), ann.file(old_docs, "d.txt", "c2"))
+    remark = cy.comment(old_docs, "Mine")
+    cy.star(old_docs)
+    (before, stars) = (audit.stored_catalog(), audit.stored_stars())
+    position = cy.get("/changes").int_at("next")
+
+    id = ann.merge(source, target, leave: [c])
+    expect list_at(ann.preview(id), "steps") == [
+      `{"action":"pair","id":1,"name":"S","into_id":2,"stays":true}`,
+      `{"action":"pair","id":3,"name":"Docs","into_id":4,"stays":true}`,
+      `{"action":"leave","id":5,"name":"c.txt"}`,
+      `{"action":"move","id":6,"name":"d.txt","into_id":4}`,
+    ]
+    expect ann.confirm(id).text_at("status") == "applied"
+
+    var expected = before
+    expected.nodes[NodeId(d)].parent_id = NodeId(4)
+    expect audit.stored_catalog() == expected and audit.stored_stars() == stars
+    expect bo.role_on(d) == "viewer" and bo.get("/items/{c}").status() == 404
+    expect bo.get("/comments/{remark}").status() == 404
+    expect cy.get("/changes?after={position}").json_at("changes") == `[{"type":"removed","id":6}]`
+  })
+}
+
+test "a left file doesn't take up a name or fold" {
+  with_server(() => {
+    (ann, source, target) = two_of_anns()
+    plan = ann.file(source, "plan.txt", "c1")
+    left = [ann.file(source, "plan (2).txt", "c2"), ann.file(source, "copy.txt", "c3")]
+    (token, _) = (ann.link(left[1]), ann.file(target, "plan.txt", "c3"))
+    expect ann.confirm(ann.merge(source, target, leave: left)).text_at("status") == "applied"
+
+    expect ann.get("/items/{plan}").text_at("name") == "plan (2).txt"
+    expect ann.names_in(target) == ["plan (2).txt", "plan.txt"]
+    expect ann.names_in(source) == ["copy.txt", "plan (2).txt"]
+    expect open_link(token).text_at("name") == "copy.txt"
+  })
+}
+
+test "the target's owner is only told of what's left if they can see it" {
+  with_server(() => {
+    (ann, bo, source, target) = draft_and_final()
+    _ = (bo.folder(target, "Docs"), bo.folder(target, "Old"))
+    (docs, old_things) = (ann.folder(source, "Docs"), ann.folder(source, "Old"))
+    (_, y) = (ann.file(docs, "x", "c1"), ann.file(docs, "y", "c2"))
+    _ = (ann.comment(docs, "Hello"), ann.file(old_things, "z", "c3"))
+    id = ann.merge(source, target, leave: [y, old_things])
+    expect list_at(ann.preview(id), "steps") == [
+      `{"action":"pair","id":1,"name":"Draft","into_id":2,"stays":true}`,
+      `{"action":"pair","id":5,"name":"Docs","into_id":3,"stays":true}`,
+      `{"action":"leave","id":6,"name":"Old"}`,
+      `{"action":"move","id":7,"name":"x","into_id":3}`,
+      `{"action":"leave","id":8,"name":"y"}`,
+    ]
+
+    _ = ann.confirm(id)
+    expect bo.preview(id).json_at("steps") == "[]"
+    expect bo.preview(id).json_at("arriving") == `{"folders":0,"files":1,"comments":0}`
+    for request in requests_shown(bo, id) {
+      expect request == `{"type":"merge","source_id":1,"target_id":2}`
+    }
+
+    expect ann.get("/proposals/{id}").json_at("request.leave_ids") == "[{y},{old_things}]"
+    _ = ann.share(y, bo, "viewer")
+    expect bo.preview(id).json_at("steps") == `[{"action":"leave","id":8,"name":"y"}]`
+  })
+}
+
+test "only what's in the source or in a folder that pairs can be left" {
+  with_server(() => {
+    (ann, source, target) = two_of_anns()
+    (bo, art) = (join("bo"), ann.folder(source, "Art"))
+    (x, b) = (ann.file(art, "x", "c1"), ann.file(target, "b.txt", "c2"))
+    misfits: List<List<Int>> = [[x], [art, x], [source], [b], [ann.folder(none, "Other")]]
+    for leave in misfits {
+      refusal = ann.try_merge(source, target, leave: leave)
+      expect refusal.status() == 409 and refusal.text_at("code") == "cannot_leave"
+    }
+
+    hidden = bo.file(bo.folder(none, "Own"), "f", "c3")
+    for id in [hidden, 99, ann.comment(source, "Hello")] {
+      refusal = ann.try_merge(source, target, leave: [id])
+      expect refusal.status() == 404 and refusal.body == ann.get("/items/99").body
+    }
+
+    expect ann.try_merge(source, target, leave: List.filled(1_001, art)).status() == 400
+    expect ann.get("/proposals").int_at("items.size") == 0
+
+    _ = ann.folder(target, "Art")
+    expect ann.try_merge(source, target, leave: [art, x]).text_at("code") == "cannot_leave"
+    id = ann.merge(source, target, leave: List.filled(1_000, x))
+    expect ann.get("/proposals/{id}").json_at("request.leave_ids") == "[{x}]"
+  })
+}
+
+test "a proposal lapses if what it leaves is deleted, or stops fitting" {
+  is_deleted = each(false, true)
+  with_server(() => {
+    (ann, source, target) = two_of_anns()
+    (old_art, art) = (ann.folder(source, "Art"), ann.folder(target, "Art"))
+    x = ann.file(old_art, "x", "c1")
+    id = ann.merge(source, target, leave: [x])
+    digest = ann.preview(id).text_at("digest")
+    _ = if is_deleted {
+      ann.http.delete("/items/{x}")
+    } else {
+      ann.http.put("/items/{art}/name", `{"name":"Other"}`)
+    }
+
+    for refusal in [ann.preview(id), ann.confirm_digest(id, digest)] {
+      expect refusal.status() == 409 and refusal.text_at("code") == "lapsed"
+    }
+  })
+}
+
+test "a kept member gets a share of the pair of a folder that stays, and the folder keeps its owner" {
+  with_server(() => {
+    (ann, bo, source, target) = draft_and_final()
+    (cy, old_docs, docs) = (join("cy"), ann.folder(source, "Docs"), bo.folder(target, "Docs"))
+    (left, _) = (ann.folder(old_docs, "Old"), ann.share(old_docs, cy, "editor"))
+    id = ann.merge(source, target, keep: [cy.id], leave: [left])
+    _ = ann.confirm(id)
+    expect list_at(bo.preview(id), "shares") == [share_entry(docs, cy, "no_access", "editor")]
+    expect bo.confirm(id).text_at("status") == "applied"
+
+    expect [old_docs, left, docs].all(item => cy.role_on(item) == "editor")
+    for item in [source, old_docs, left] {
+      expect ann.role_on(item) == "owner" and bo.role_on(item) == "no_access"
+    }
+  })
+}
+
+test "a left file that's deleted during the merge is never half dealt with" {
+  with_server(() => {
+    (ann, source, target) = two_of_anns()
+    (left, _) = (ann.file(source, "a", "c1"), ann.file(source, "b", "c2"))
+    id = ann.merge(source, target, leave: [left])
+    digest = ann.preview(id).text_at("digest")
+    (merged, deleted) = simulate(only: [], () => {
+      tasks.all(() => ann.confirm_digest(id, digest), () => ann.http.delete("/items/{left}"))
+    })
+
+    expect deleted.status() == 204
+    if merged.status() == 200 {
+      expect ann.names_in(source).is_empty() and ann.names_in(target) == ["b"]
+    } else {
+      expect merged.text_at("code") == "lapsed" and ann.names_in(source) == ["b"]
+    }
   })
 }
 

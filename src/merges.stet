@@ -6,6 +6,7 @@ import server/http { Created }
 import server/verbs { Verbs }
 import ./accounts { Member }
 import ./ids { Added, MemberId, NodeId, ProposalId }
+import ./items
 import ./pour { Terms }
 import ./previews { Draft }
 import ./proposals
@@ -13,21 +14,31 @@ import ./quotas
 import ./storage
 import ./views { View }
 
-pub fn add_routes(edit router: http.Router<Text>) { router.change("POST /merges", propose) }
+pub fn add_routes(edit router: http.Router<Text>) {
+  router.with(quotas.whole_trees, group => group.change("POST /merges", propose))
+}
 
 pub type KeptIds = List<MemberId> where it.size <= 100
+pub type LeftIds = List<NodeId> where it.size <= 1_000
 
 pub data MergeRequest is Json {
   source_id: NodeId,
   target_id: NodeId,
   keep_member_ids: KeptIds? = none,
+  leave_ids: LeftIds? = none,
 }
 
 fn MergeRequest.without_repeats(self) -> MergeRequest {
-  MergeRequest { ..self, keep_member_ids: @keep_member_ids.map(listed => Set.of(listed).keys()) }
+  MergeRequest {
+    ..self,
+    keep_member_ids: @keep_member_ids.map(listed => Set.of(listed).keys()),
+    leave_ids: @leave_ids.map(listed => Set.of(listed).keys()),
+  }
 }
 
-fn MergeRequest.terms(self) -> Terms { Terms { kept_ids: Set.of(@keep_member_ids else []) } }
+fn MergeRequest.terms(self) -> Terms {
+  Terms { kept_ids: Set.of(@keep_member_ids else []), left_ids: Set.of(@leave_ids else []) }
+}
 
 fn propose(me: Member, edit tx: Tx, request: MergeRequest) -> Created<Added<ProposalId>> {
   _ = folder_owners(edit tx, me.id, request)
@@ -37,7 +48,21 @@ fn propose(me: Member, edit tx: Tx, request: MergeRequest) -> Created<Added<Prop
     }
   }
 
+  check_can_leave(edit tx, me, request)
   Created(Added { id: proposals.open(edit tx, me, :merge(request.without_repeats())).id })
+}
+
+// The requester sees all of both folders, so whether an item fits tells them nothing that's hidden.
+fn check_can_leave(edit tx: Tx, me: Member, request: MergeRequest) {
+  left_ids = request.terms().left_ids
+  if left_ids.is_empty() { return }
+  trees = storage.load_trees(edit tx, [request.source_id, request.target_id])
+  id = pour.first_misfit(trees, request.source_id, request.target_id, left_ids) else return
+  _ = items.view_of(edit tx, me, [id]).item(id, :viewer)
+  fail error.conflict(
+    "Only what's directly in the source, or in a folder that pairs, can be left.",
+    code: "cannot_leave",
+  )
 }
 
 pub fn draft(edit tx: Tx, requester_id: MemberId, request: MergeRequest) -> Draft {
@@ -50,7 +75,12 @@ pub fn draft(edit tx: Tx, requester_id: MemberId, request: MergeRequest) -> Draf
 
   deciders = folder_owners(edit tx, requester_id, request)
   before = storage.load_trees(edit tx, [request.source_id, request.target_id])
-  change = pour.pour(before, request.source_id, request.target_id, request.terms())
+  terms = request.terms()
+  if pour.first_misfit(before, request.source_id, request.target_id, terms.left_ids) is not none {
+    fail proposals.lapsed()
+  }
+
+  change = pour.pour(before, request.source_id, request.target_id, terms)
   _ = quotas.check(edit tx, change)
   Draft.of_merge(change, deciders, request.target_id)
 }

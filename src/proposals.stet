@@ -67,12 +67,12 @@ pub ShownProposal is Json
 fn Proposal.show(self, reader_id: MemberId) -> ShownProposal {
   claim if reader_id == @requester_id { result.request == @request.value }
   claim if reader_id != @requester_id and result.request is :merge(shown) {
-    shown.keep_member_ids is none
+    shown.keep_member_ids is none and shown.leave_ids is none
   }
 
   request: Request = match @request.value {
     :merge(asked) if reader_id != @requester_id =>
-      :merge(MergeRequest { ..asked, keep_member_ids: none })
+      :merge(MergeRequest { ..asked, keep_member_ids: none, leave_ids: none })
     else => @request.value
   }
 
@@ -138,7 +138,8 @@ fn draft_of(edit tx: Tx, proposal: Proposal) -> Draft {
   }
 }
 
-fn lapsed() -> error.Error {
+// It's the same whatever the cause, which may be hidden from whoever is told.
+pub fn lapsed() -> error.Error {
   error.conflict("It's about something that its requester no longer has.", code: "lapsed")
 }
 

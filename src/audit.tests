@@ -176,7 +176,13 @@ pub fn Applied.expect_as_confirmed(self) {
 fn Applied.step_for(self, me: MemberId, id: NodeId) -> Text? {
   (was, now) = (@before.node(id), @after.nodes.get(id))
   name = try was.name()
-  (action, into_id) = if now is some(moved) {
+  if @model.left_ids.has(id) and @decides_on(me, id) {
+    return json.object().put("action", "leave").put("id", id).put("name", name).finish()
+  }
+
+  (action, into_id) = if @model.staying.get(id) is some(pair_id) {
+    ("pair", pair_id)
+  } else if now is some(moved) {
     if moved.parent_id == was.parent_id and moved.name() == name { return none }
     (if moved.name() == name { "move" } else { "rename" }, try moved.parent_id)
   } else {
@@ -188,12 +194,14 @@ fn Applied.step_for(self, me: MemberId, id: NodeId) -> Text? {
   sees_folder = was.parent_id is some(parent_id) and @decides_on(me, parent_id)
   if action == "rename" and sees_folder {
     step.put("new_name", now?.name()).finish()
+  } else if @model.staying.has(id) {
+    step.put("stays", true).finish()
   } else {
     step.finish()
   }
 }
 
-// Each new or higher share was confirmed by its file's owner, and shown to just the right people.
+// Each new or higher share was confirmed by its item's owner, and shown to just the right people.
 pub fn Applied.expect_shares_shown(self) {
   raises = raises_between(@before, @after)
   for me in @needed() {
@@ -224,7 +232,8 @@ pub fn Applied.expect_all_kept(self) {
     expect @after.node(@heir(id)).content_id() == node.content_id()
     if @model.heirs.has(id) { continue }
     kept = @after.node(id)
-    expect kept.parent_id == node.parent_id.map(parent_id => @heir(parent_id))
+    expect kept.parent_id
+      == (@model.moves.get(id)?.0 else node.parent_id.map(parent_id => @heir(parent_id)))
     expect kept.owner_id
       == if node.kind is :folder(_) and kept.parent_id is some(parent_id) {
         @after.node(parent_id).owner_id
@@ -240,6 +249,21 @@ pub fn Applied.expect_all_kept(self) {
   for link_id, link in @before.links {
     expect @after.links[link_id] == Link { ..link, file_id: @heir(link.file_id) }
     expect @after.node(@heir(link.file_id)).content_id() == @before.node(link.file_id).content_id()
+  }
+}
+
+// It made the model's shares. No kept member lost a role, and nothing that stays was touched.
+pub fn Applied.expect_terms_kept(self) {
+  expect @after.shares == @model.shares
+  for (holder, id, had, has) in shifts_between(@before, @after, @model.heirs) {
+    expect not @model.stays(@before, id)
+    if holder is :member(member_id) and @model.kept_ids.has(member_id) {
+      expect has.includes(samples.short_of_owner(had))
+    }
+  }
+
+  for id, node in @before.nodes {
+    if @model.stays(@before, id) { expect @after.nodes.get(id) == node }
   }
 }
 

@@ -25,10 +25,17 @@ pub type Action =
   | delete(u8, Someone)
   | end_share(u8, of: Someone, by: Someone?)  // by its item's owner, unless it names another
   | share(u8, may_edit: Bool, to: Someone, Pace)
-  | merge(u8, into: u8, by_target_owner: Bool, Pace)
+  | merge(u8, into: u8, by_target_owner: Bool, Lists, Pace)
   | read_preview(u8, Someone)
   | confirm(u8, Someone)  // the preview that they last read, however old, or else a new one
   | finish(u8, Pace)
+
+// Whom a merge keeps and what it leaves. `left` only picks what fits, and `stray` picks any item.
+pub data Lists { kept: KeptPicks = [], left: LeftPicks = [], stray: u8? = none }
+
+// A history has few members and items. Other tests try the longest lists, and longer ones.
+pub type KeptPicks = List<Someone> where it.size <= 8
+pub type LeftPicks = List<u8> where it.size <= 8
 
 // Who answers a proposal straight away. If it stays open, later actions may answer it.
 pub type Pace = everyone | all_but(Someone) | nobody
@@ -53,7 +60,9 @@ fn set_up_projects(people: [Person]) {
   cy.star(folded)
 }
 
-type Request = share(item_id: NodeId, MemberId, Role) | merge(source_id: NodeId, target_id: NodeId)
+type Request =
+  | share(item_id: NodeId, MemberId, Role)
+  | merge(source_id: NodeId, target_id: NodeId, kept_ids: List<MemberId>, left_ids: List<NodeId>)
 
 data Pending {
   id: Int,
@@ -94,7 +103,7 @@ pub fn check(actions: [Action]) {
   var history = History()
   for action in actions { history.play(action) }
   for at in reverse 0..history.open.size { history.play(:finish(u8(at), :everyone)) }
-  history.play(:merge(0, 1, false, :everyone))
+  history.play(:merge(0, 1, false, Lists {}, :everyone))
 }
 
 // Generated lists are short, and often delete all there is. These keep adding more than they
@@ -119,12 +128,21 @@ pub fn drawn(seed: u64, count: Int) -> List<Action> {
       23 => :delete(at, who)
       24..=25 => :end_share(at, other, if at % 2 == 0 { who } else { none })
       26..=29 => :share(at, rng.below(3) > 0, who, pace)
-      30..=33 => :merge(at, u8(rng.below(256)), rng.below(3) == 0, pace)
+      30..=33 => :merge(at, u8(rng.below(256)), rng.below(3) == 0, drawn_lists(edit rng), pace)
       34..=35 => :read_preview(at, who)
       36..=38 => :confirm(at, who)
       else => :finish(at, pace)
     }
   })
+}
+
+fn drawn_lists(edit rng: random.Rng) -> Lists {
+  (kept_count, left_count) = (rng.below(4), rng.below(4))
+  Lists {
+    kept: List.filled_by(kept_count, _ => rng.below(4) + 1),
+    left: List.filled_by(left_count, _ => u8(rng.below(256))),
+    stray: if rng.below(8) == 0 { u8(rng.below(256)) } else { none },
+  }
 }
 
 pub fn History.play(edit self, action: Action) {
@@ -168,10 +186,13 @@ fn History.act(edit self, action: Action) -> Outcome {
       role: Role = if may_edit { :editor } else { :viewer }
       @propose(@owner_of(id), :share(id, MemberId(other), role), pace)
     }
-    :merge(from, into, by_target_owner, pace) => {
+    :merge(from, into, by_target_owner, lists, pace) => {
       (source_id, target_id) = (pick_folder(@stored, from), pick_folder(@stored, into))
       requester = @owner_of(if by_target_owner { target_id } else { source_id })
-      @propose(requester, :merge(source_id, target_id), pace)
+      var left_ids = samples.pick_left(@stored, source_id, target_id, lists.left)
+      if lists.stray is some(at) { left_ids.push(pick_item(@stored, at)) }
+      kept_ids = lists.kept.map(who => MemberId(who))
+      @propose(requester, :merge(source_id, target_id, kept_ids, left_ids), pace)
     }
     :read_preview(_, _) | :confirm(_, _) | :finish(_, _) if @open.is_empty() => Outcome {}
     :read_preview(at, who) => {
@@ -348,12 +369,16 @@ fn History.may_ask(self, requester: Person, request: Request) -> Bool {
   me = MemberId(requester.id)
   match request {
     :share(id, member_id, _) => member_id != me and model_role(@stored, id, :member(me)) == :owner
-    :merge(source_id, target_id) => {
+    :merge(source_id, target_id, _, left_ids) => {
       roles = [source_id, target_id].map(id => model_role(@stored, id, :member(me)))
       roles.all(role => role.includes(:editor))
         and roles.has(:owner)
         and not is_within(@stored, source_id, target_id)
         and not is_within(@stored, target_id, source_id)
+        and left_ids.all(
+          id => samples.model_merge(@stored, source_id, target_id, left_ids: left_ids)
+            .can_leave(@stored, id)
+        )
     }
   }
 }
@@ -361,7 +386,12 @@ fn History.may_ask(self, requester: Person, request: Request) -> Bool {
 fn History.propose(edit self, requester: Person, request: Request, pace: Pace) -> Outcome {
   reply = match request {
     :share(id, member_id, role) => requester.share(Int(id), @people[Int(member_id) - 1], role.name)
-    :merge(source_id, target_id) => requester.try_merge(Int(source_id), Int(target_id))
+    :merge(source_id, target_id, kept_ids, left_ids) => requester.try_merge(
+      Int(source_id),
+      Int(target_id),
+      kept_ids.map(id => Int(id)),
+      left_ids.map(id => Int(id)),
+    )
   }
 
   if not @may_ask(requester, request) {
@@ -455,10 +485,11 @@ fn History.judge(self, pending: Pending) -> Outcome {
       expect applied.after == with_share(@stored, id, member_id, role)
       applied.expect_as_confirmed()
     }
-    :merge(source_id, target_id) => {
+    :merge(source_id, target_id, kept_ids, left_ids) => {
       applied.deciders = [source_id, target_id].map(id => @stored.node(id).owner_id)
-      applied.model = samples.model_merge(@stored, source_id, target_id)
+      applied.model = samples.model_merge(@stored, source_id, target_id, kept_ids, left_ids)
       applied.expect_all_kept()
+      applied.expect_terms_kept()
       applied.expect_as_confirmed()
       applied.expect_shares_shown()
       applied.expect_arrivals_counted(target_id)
@@ -515,7 +546,7 @@ fn History.is_hidden_from(self, watcher: Someone, action: Action) -> Bool {
   match action {
     :read_preview(_, _) | :confirm(_, _) | :finish(_, _) => false
     :share(at, _, other, _) => other != watcher and @sees_nothing_in(me, pick_item(@stored, at))
-    :merge(from, into, _, _) =>
+    :merge(from, into, _, _, _) =>
       [from, into].all(at => @sees_nothing_in(me, pick_folder(@stored, at)))
     else => {
       (id, actor) = @subject_of(action) else return false

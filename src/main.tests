@@ -11,7 +11,7 @@ import server/test_db
 import server/two_worlds
 import ./audit
 import ./clients { Person, admin, admin_token, join, open_link }
-import ./histories { Action }
+import ./histories { Action, Lists }
 import ./ids { NodeId }
 import ./samples { Someone }
 
@@ -1347,6 +1347,22 @@ test "the target's owner can't tell what arrives, but only how much" {
   )  // His confirmation applies it, and then it's all his to see.
 }
 
+test "the target's owner can't tell whom a merge keeps in vain, or what it leaves" {
+  with_server(() => {
+    (ann, bo, source, target) = draft_and_final()
+    (cy, _) = (join("cy"), bo.folder(target, "Docs"))
+    (_, docs) = (ann.file(source, "a", "c1"), ann.folder(source, "Docs"))
+    plain = ann.merge(source, target)
+    _ = ann.confirm(plain)
+    seen = (bo.preview(plain).body, requests_shown(bo, plain))
+
+    leave = [ann.file(docs, "secret.txt", "c2"), ann.folder(source, "Secret")]
+    id = ann.merge(source, target, keep: [ann.id, cy.id], leave: leave)
+    _ = ann.confirm(id)
+    expect (bo.preview(id).body, requests_shown(bo, id)) == seen
+  })
+}
+
 test "the number in a new name doesn't tell the target's owner of a hidden file's name" {
   hidden_name = each("plan (2).txt", "other.txt")
   with_server(() => {
@@ -1396,10 +1412,12 @@ type FewActions = List<Action> where it.size <= 3
 test "the rules hold whatever happens between a merge's confirmations" (
   between: [FewActions; 3],
   is_bo_first: Bool,
+  kept: histories.KeptPicks,
+  left: histories.LeftPicks,
 ) {
   set_time_limit(5m)
   (second, third) = if is_bo_first { (2, 3) } else { (3, 2) }
-  start: List<Action> = [:merge(0, 1, false, :nobody)]
+  start: List<Action> = [:merge(0, 1, false, Lists { kept, left }, :nobody)]
   check_history(
     start
       + between[0]
@@ -1423,10 +1441,26 @@ test "the rules hold however a share is taken back while another request for it 
 test "the rules hold however a share is taken back while a merge would make it" {
   set_time_limit(5m)
   start: List<Action> = [
-    :merge(0, 1, false, :all_but(3)),
+    :merge(0, 1, false, Lists {}, :all_but(3)),
     :share(5, each(false, true), 3, :everyone),
   ]
   check_history(start + [Action.end_share(5, 3, each<Someone?>(none, 3, 1)), :confirm(0, 3)])
+}
+
+// Draft holds the folder A (1), Cy's file in that (2), and a file of Ann's (3).
+test "the rules hold for a merge that keeps members and leaves items, whoever asks for it" {
+  set_time_limit(5m)
+  lefts: List<List<u8>> = [[], [1], [2], [2, 3]]
+  (left, by_bo) = (lefts[each(0..4)], each(false, true))
+  start: List<Action> = if by_bo { [:share(0, true, 2, :everyone)] } else { [] }
+  check_history(
+    start + [
+      Action.comment(2, 3),
+      :star(2, 3),
+      :share(2, true, 4, :everyone),
+      :merge(0, 1, by_bo, Lists { kept: [1, 3, 4], left }, :everyone),
+    ]
+  )
 }
 
 test "the rules hold through a history with every kind of step" {
@@ -1440,11 +1474,11 @@ test "the rules hold through a history with every kind of step" {
     :share(5, false, 1, :everyone),
     :link(5),
     :rename(6, 5, 3),
-    :merge(0, 1, false, :all_but(3)),
+    :merge(0, 1, false, Lists {}, :all_but(3)),
     :read_preview(0, 3),
     :end_share(0, 3, none),
     :confirm(0, 3),
-    :merge(2, 3, false, :everyone),
+    :merge(2, 3, false, Lists {}, :everyone),
     :end_share(3, 3, none),
     :delete(5, 1),
     :end_share(0, 4, none),

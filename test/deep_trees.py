@@ -34,6 +34,10 @@ with running(int(os.environ["PORT"])) as admin:
     assert listed(bo, "/starred") == bottoms + [own]
     assert told(bo) == [("item", id) for id in bottoms + [own]]
 
+    # A merge's list of items to leave can span them too.
+    request = {"source_id": ann.folder("S"), "target_id": ann.folder("T"), "leave_ids": bottoms}
+    assert ann.send("POST", "/merges", request)[1]["code"] == "cannot_leave"
+
     # The trees are still loaded once they're hidden, to find that out.
     sql("delete from share")
     assert listed(bo, "/starred") == [own]

@@ -41,11 +41,12 @@ def kept_busy(member):
         print(f"longest other write: {renaming.result():.1f} s")
 
 
-def merge(title, owner, source, target, requester=None):
+def merge(title, owner, source, target, requester=None, **lists):
     """Returns the owner's preview. If someone else is the requester, they confirm first."""
     sql("analyze node")  # as Postgres soon would by itself
-    request = {"source_id": source, "target_id": target}
-    proposal = (requester or owner).call("POST", "/merges", request)["id"]
+    request = {"source_id": source, "target_id": target, **lists}
+    with timed(f"request for {title}"):
+        proposal = (requester or owner).call("POST", "/merges", request)["id"]
     if requester:
         digest = requester.call("GET", f"/proposals/{proposal}/preview")["digest"]
         requester.call("POST", f"/proposals/{proposal}/confirm", {"digest": digest})
@@ -109,6 +110,23 @@ with running(int(os.environ["PORT"])) as admin:
         preview = merge(title, bo, source, target, requester=ann)
         assert preview["arriving"] == {"folders": 0, "files": count - folded, "comments": 0}
         assert [share["item_id"] - target for share in preview["shares"]] == [*range(1, folded + 1)]
+
+    # Everyone is kept, and gains all of the target. Every folder pairs, but for those that are left.
+    team = [member.id for member in leaving]
+    source = filled(ann, leaving, SIZE, "top", "folder", "'folder ' || n", "null")
+    target = filled(ann, [], SIZE, "top", "folder", "'folder ' || n", "null")
+    left = [source + n for n in range(1, 1_001)]
+    preview = merge("both lists", ann, source, target, keep_member_ids=team, leave_ids=left)
+    assert actions(preview, "leave") == 1_000 and actions(preview, "pair") == SIZE - 1_000 + 1
+    assert [(share["item_id"], share["member_id"]) for share in preview["shares"]] == [
+        (target, member_id) for member_id in team]
+
+    # Every folder above the deepest one stays.
+    source = filled(ann, leaving, SIZE, "id - 1", "folder", "'a'", "null")
+    target = filled(ann, [], SIZE, "id - 1", "folder", "'a'", "null")
+    lists = {"keep_member_ids": team, "leave_ids": [source + SIZE]}
+    preview = merge("a chain that stays", ann, source, target, **lists)
+    assert sum("stays" in step for step in preview["steps"]) == SIZE
 
     source, target = (filled(ann, [], SIZE, "id - 1", "folder", "'a'", "null") for _ in range(2))
     assert actions(merge("two chains of folders", ann, source, target), "pair") == SIZE + 1

@@ -186,6 +186,58 @@ pub fn Review.owners_to_ask(self) -> Set<MemberId> {
   owners
 }
 
+// A member still sees all that they saw and edits all that they edited, or else its heir.
+pub spec fn Review.loses_no_role(self, member_id: MemberId) -> Bool {
+  opaque
+  every id, _ in @change.before.nodes {
+    had = role_in(roles(@change.before, :member(member_id)), id)
+    has = role_in(roles(@change.after, :member(member_id)), @change.folds.heir(id))
+    has.rank >= min(had.rank, Role.editor.rank)
+  }
+}
+
+pub fn Review.keeps(self, member_ids: Set<MemberId>) -> Bool {
+  claim if result {
+    every member_id in member_ids { @loses_no_role(member_id) }
+  }
+
+  member_ids.is_empty() or @access_changes.all(entry => {
+    entry.is_gain()
+      or entry.after.includes(:editor)
+      or not (entry.holder is :member(id) and member_ids.has(id))
+  })
+}
+
+// A node is just as it was, with the same shares, and every member and link has the same role on
+// it.
+pub spec fn Review.is_untouched(self, id: NodeId) -> Bool {
+  opaque
+  @change.after.nodes.get(id) == @change.before.nodes.get(id)
+    and (every member_id: MemberId {
+      @change.after.share_of(id, member_id) == @change.before.share_of(id, member_id)
+    })
+    and every holder: Holder {
+      role_in(roles(@change.after, holder), id) == role_in(roles(@change.before, holder), id)
+    }
+}
+
+pub fn Review.spares(self, node_ids: Set<NodeId>) -> Bool {
+  claim if result {
+    every id in node_ids { @is_untouched(id) }
+  }
+
+  (before, after) = (@change.before, @change.after)
+  node_ids.is_empty()
+    or (node_ids.all(id => {
+      before.nodes.has(id)
+        and @change.folds.heir(id) == id
+        and after.nodes.get(id) == before.nodes.get(id)
+    })
+      and before.shares.all((key, role) => not node_ids.has(key.0) or after.shares.get(key) == role)
+      and after.shares.all((key, _) => not node_ids.has(key.0) or before.shares.has(key))
+      and @access_changes.all(entry => not node_ids.has(entry.node_id)))
+}
+
 pub type Approved { pub readonly review: Review, pub readonly confirmed_by: Set<MemberId> }
   // Nobody gains access to a node without its owner's confirmation.
   claim every holder: Holder {

@@ -44,3 +44,38 @@ test "whoever sees a folded file's heir gains that file" {
     AccessChange { holder: :member(cy), node_id: folded, before: :no_access, after: :viewer },
   ]
 }
+
+// Ann's folder, which Cy edits, with a file of Bo's.
+const folder_id = NodeId(1)
+const file_id = NodeId(2)
+
+fn review_of(make: fn(edit Catalog)) -> Review {
+  var sample = Catalog {}
+  _ = add(edit sample, none, ann, :folder("Project"))
+  _ = add(edit sample, folder_id, bo, :file("plan.txt", "x"))
+  sample.shares[(folder_id, cy)] = :editor
+  Review(Change(sample, make))
+}
+
+test "a member is kept unless they lose a role, and an owner may become an editor" {
+  lowered = review_of(after => after.shares[(folder_id, cy)] = :viewer)
+  expect lowered.keeps(Set.of([ann, bo, dee])) and not lowered.keeps(Set.of([ann, cy]))
+  handed_over = review_of(after => after.nodes[folder_id].owner_id = cy)
+  expect handed_over.keeps(Set.of([cy])) and not handed_over.keeps(Set.of([ann]))
+  expect review_of(after => {
+    after.nodes[folder_id].owner_id = cy
+    after.shares[(folder_id, ann)] = :editor
+  }).keeps(Set.of([ann]))
+}
+
+test "a node isn't spared if it changes, or its shares do, or anyone's role on it" {
+  way = each(0..4)
+  review = review_of(after => match way {
+    0 => after.nodes[file_id].rename("other.txt")
+    1 => after.shares[(file_id, cy)] = :viewer
+    2 => { _ = add_link(edit after, file_id) }
+    else => after.shares[(folder_id, dee)] = :viewer
+  })
+
+  expect not review.spares(Set.of([file_id])) and review.spares(Set.of([folder_id])) == (way < 3)
+}

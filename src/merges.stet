@@ -5,6 +5,8 @@ import server/db { Tx }
 import server/http { Created }
 import server/verbs { Verbs }
 import ./accounts { Member }
+import ./catalog { Catalog }
+import ./consent { Review }
 import ./ids { Added, MemberId, NodeId, ProposalId }
 import ./items
 import ./pour { Terms }
@@ -37,6 +39,14 @@ fn MergeRequest.without_repeats(self) -> MergeRequest {
 }
 
 fn MergeRequest.terms(self) -> Terms {
+  claim if @keep_member_ids is some(listed) {
+    every id in listed { result.kept_ids.has(id) }
+  }
+
+  claim if @leave_ids is some(listed) {
+    every id in listed { result.left_ids.has(id) }
+  }
+
   Terms { kept_ids: Set.of(@keep_member_ids else []), left_ids: Set.of(@leave_ids else []) }
 }
 
@@ -73,6 +83,12 @@ pub fn draft(edit tx: Tx, requester_id: MemberId, request: MergeRequest) -> Draf
     }
   }
 
+  claim if succeeds {
+    any check_terms(review, asked) returned _ {
+      identical(review, result.review) and asked == request
+    }
+  }
+
   deciders = folder_owners(edit tx, requester_id, request)
   before = storage.load_trees(edit tx, [request.source_id, request.target_id])
   terms = request.terms()
@@ -82,7 +98,35 @@ pub fn draft(edit tx: Tx, requester_id: MemberId, request: MergeRequest) -> Draf
 
   change = pour.pour(before, request.source_id, request.target_id, terms)
   _ = quotas.check(edit tx, change)
-  Draft.of_merge(change, deciders, request.target_id)
+  drafted = Draft.of_merge(change, deciders, request.target_id)
+  check_terms(drafted.review, request)
+  drafted
+}
+
+// Kept members lose nothing, and what's left is untouched, or else the draft isn't made.
+fn check_terms(review: Review, request: MergeRequest) {
+  claim if request.keep_member_ids is some(listed) {
+    every id in listed { review.loses_no_role(id) }
+  }
+
+  claim if request.leave_ids is some(listed) {
+    every id in listed { review.is_untouched(id) }
+  }
+
+  terms = request.terms()
+  if not review.keeps(terms.kept_ids) { panic("a kept member loses no role") }
+  if not review.spares(all_within(review.change.before, terms.left_ids)) {
+    panic("what's left is untouched")
+  }
+}
+
+// These items, and all that's in them.
+fn all_within(loaded: Catalog, item_ids: Set<NodeId>) -> Set<NodeId> {
+  claim result.has_all(item_ids)
+
+  if item_ids.is_empty() { return Set() }
+  children = loaded.children()
+  item_ids.union(Set.of(item_ids.keys().flat_map(id => children.tree_of(id))))
 }
 
 // Fails unless the requester may ask for this merge.

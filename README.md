@@ -64,13 +64,13 @@ Send a token as `Authorization: Bearer …`. An item is a file or a folder, and 
 | `POST /proposals/:id/decline` | | Closes it, for everyone |
 | `GET /changes?after=0` | | Your feed: `item`, `comment`, `removed` (perhaps with `merged_into`) and `proposal` entries. Go on from `next` while it `has_more` |
 
-A merge drops the source's members, apart from those in `keep_member_ids` (100 at most), who get the same roles on the folders that theirs pair with. An unknown member gets `bad_member`.
+A merge drops the source's members, apart from those in `keep_member_ids` (100 at most). Their role on each folder that pairs becomes a share of its pair, unless they'd have that role there anyway. An unknown member gets `bad_member`.
 
 The items in `leave_ids` (1,000 at most) stay as they are, and so do the folders above them, up to the source. Each has to be directly in the source or in a folder that pairs, or the request gets `cannot_leave`. If that stops being so, the proposal has `lapsed`. A left item's step has the action `leave` and no `into_id`, and the `pair` step of a folder that stays has `"stays": true`. Only the requester is shown either list.
 
 A merge's preview also has `shares`, which lists each share that it would create or raise on a file or a folder of the target, in order of item and then member. An entry has `item_id`, `member_id`, and the share's role `before` and `after`, with `no_access` for no share.
 
-The target's owner, and nobody else, also gets `arriving`. Its `folders`, `files` and `comments` count what they can't see now and would have in the target afterward, at any depth. A folder that pairs and a file that folds aren't counted, but their comments are.
+The target's owner, and nobody else, also gets `arriving`. Its `folders`, `files` and `comments` count what they can't see now and would have in the target afterward, at any depth. A folder that pairs and a file that folds aren't counted, but their comments are. Nothing that stays in the source is counted.
 
 A confirmation counts only if your preview is the same as when you gave it. For a share, it also stops counting once that member's share of that item is set or ended by another request. For a merge, it stops counting once another request sets or ends a share of your item that the merge would create or raise. You're then asked again when someone next confirms.
 
@@ -80,35 +80,37 @@ The numbers are those of the rules in NOTES.md.
 
 **Proved.** These proofs are about the rows that a request loaded and the values that it sends to the database. None can see what a SQL statement does, or that a request loaded all that its change affects, and none shows that a request comes to an end.
 - Roles are inherited rightly. A member sees just what they own or were given, and all that's inside that. They edit an item just if they own it or a folder above it, or were made an editor of one of those. A link has a role on its file and nothing else. The other proofs about access use these roles. What `GET /open/:token` shows is only tested.
-- (1) No route saves a merge until it has asked for the stars on everything that pairs or folds, and has sent each of those back on the item that stays.
+- (1) No route saves a merge until it has asked for the stars on everything that's paired or folded away, and has sent each of those back on the item that it becomes.
 - (2) If no folder had two names with the same key before a merge, none has in the merged catalog. That names which differ only in case have the same key is only tested.
 - (4, 7) A change is approved only if the owner of everything that someone gains, or gets a new or higher share of, is among those who confirmed, and the function that saves takes only an approved change.
-- (4, 5) Those who count as having confirmed a proposal each have the digest of their own preview of that very change on record. The route that confirms only goes on if it was sent the digest of its caller's preview. Asking for a share puts its requester's digest on record without their sending it. Any other write counts as confirmed by its caller alone. That a different preview has a different digest is only tested, and so is voiding a confirmation when its share is set or ended.
+- (4, 5) Those who count as having confirmed a proposal each have the digest of their own preview of that very change on record. The route that confirms only goes on if it was sent the digest of its caller's preview. Asking for a share puts its requester's digest on record without their sending it. Any other write counts as confirmed by its caller alone. That a different preview has a different digest is only tested, and so is voiding a confirmation when a share that it covers is set or ended.
 - (5) The list that previews are made from has every change in any member's or link's role on the items and comments, and none that won't happen.
-- (5, 9) A proposal's *deciders* are the owners of a merge's folders, or the member who asks for a share. The preview that's worked out for a decider has just the changes in access to what they can see, and only steps whose two ends they can see. Anyone else's has just the changes to what they own, and no steps. Finding the deciders is only tested.
-- (7, 9) Each share that a merge creates or raises is in the preview that's worked out for its file's owner. It's in anyone else's only if they're a decider who can see the file.
+- (5, 9) A proposal's *deciders* are the owners of a merge's folders, or the member who asks for a share. The preview that's worked out for a decider has just the changes in access to what they can see, and only steps whose ends they can see. Anyone else's has just the changes to what they own, and no steps. Finding the deciders is only tested.
+- (7, 9) Each share that a merge creates or raises is in the preview that's worked out for the owner of its file or folder. It's in anyone else's only if they're a decider who can see that item.
+- The function that shows a proposal gives its requester the whole request, and gives anyone else neither of a merge's lists. That each route tells it who is reading is only tested.
 - (6) Saving a change hands the feed a notice for each member of everything that now looks different to them. The notices that are worked out for it are of nothing else, and only say what an item was folded into if their member can see that. Notices of stars and proposals are only tested.
 - (6) The two functions that show an item or a comment, in the feed and elsewhere, show it just if the member has a role on it, and never name a parent on which they have none.
 - A route only saves a change to what it loaded in the same transaction, after it had asked to lock the trees of those very nodes. For a new top folder, it has asked to lock a member's list of them instead. Stars are added and carried over under the trees' locks too.
 
 **Checked on every call**
 - (1, 3) A merge's plan may only fold an item into one that stays and has the same content. Given that check, it's proved that the merged catalog has every file's content, that every link opens the same content, and that every comment follows its item.
+- (10, 11) No merge is previewed or applied unless each kept member keeps every role, with an owner counting as an editor, and each item in `leave_ids` is just as it was, with the same shares and the same role for every member and link. It's proved that a merge which passes the check does that. The check also goes through all that's in a left folder, but finding those is only tested.
 - (2) The database refuses two names in a folder that have the same key, whichever route writes them.
 
 **Only tested**
-- Which items pair, fold and are renamed, against a plain model.
+- Which items pair, fold, are renamed, can be left and stay, and which shares are made, against a plain model. That includes that the folders above a left item are untouched, and that stars on what stays are.
 - Who may use each route, and the SQL that loads and saves rows. Generated histories of up to 80 steps have every kind of write to the catalog. Each has to be accepted just when the rules allow it, and its rows are compared with a plain model.
-- (5, 7, 8) The rest of each preview, including `arriving`, and sending it. In those histories things change between one confirmation and the next. When a proposal is applied, what each owner who was needed last confirmed is compared with what was saved.
+- (5, 7, 8) The rest of each preview, including `arriving`, and sending it. In those histories things change between one confirmation and the next. When a proposal is applied, what each owner who was needed last confirmed is compared with what was saved, and no share may be made that was set or ended since its item's owner confirmed.
 - (5) The SQL that finds a node's tree and locks it. Tests hold a tree's lock against each kind of write, race merges with other writes, and cut them off with crashes and network faults.
 - (6) Storing and reading the feed. In those histories, a copy that's built from it alone has just what its member may see.
-- (6, 9) That a reply doesn't depend on what's hidden from its reader. Every read but the preview has to stay the same while others do generated things that are hidden from the reader. Three scenes are played with and without a secret, and compare previews and writes too. The target's owner has to get the same steps whatever the hidden files are.
+- (6, 9) That a reply doesn't depend on what's hidden from its reader. Every read but the preview has to stay the same while others do generated things that are hidden from the reader. Three scenes are played with and without a secret, and compare previews and writes too. The target's owner has to get the same steps whatever the hidden files are, and one scene checks that hidden items that are left, and members who gain nothing, change nothing that they're shown.
 - That work on a whole tree reads each row only a few times, even when Postgres's statistics are lopsided.
 - (6) That the feed, shares and stars can be read to their ends when they reach into many of the deepest trees.
 
-**Not kept hidden.** A step tells something of the hidden folders around its ends, and an open merge lets a folder's owner test guesses about the other side. Ids, quotas, a lapsed proposal, a short page and the time that a reply takes also tell a little. NOTES.md has these as open questions.
+**Not kept hidden.** A step tells something of the hidden folders around its ends, and an open merge lets a folder's owner test guesses about the other side. Ids, quotas, a lapsed proposal, a short page and the time that a reply takes also tell a little. NOTES.md has these under Limits.
 
 ## Size
 
 A top folder holds 50,000 items, comments, shares and links in all. An item can have 100 shares and links, counting those of the folders above it. A member can have 1,000 top folders and 100 open proposals. Feeds and closed proposals are never trimmed.
 
-The largest merge (slow/largest.sh: 49,800 files, which 100 members lose and 100 gain) takes 3 to 6 s to preview and 5 to 10 s to apply, in 700 MB. If all 100 have starred every file, it takes 100 s. Other writes to those two trees wait for it, and other requests on its core can wait for a few seconds. Each waiting write holds one of the database's connections, so if there are more than about a dozen, everyone's requests wait too.
+The largest merge (slow/largest.sh: 49,800 files, which 100 members lose and 100 gain) takes 3 to 6 s to preview and 5 to 10 s to apply, in 700 MB. Keeping 100 members and leaving 1,000 items takes about as long. If all 100 have starred every file, it takes 100 s. Other writes to those two trees wait for it, and other requests on its core can wait for a few seconds. Each waiting write holds one of the database's connections, so if there are more than about a dozen, everyone's requests wait too.

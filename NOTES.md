@@ -2,7 +2,8 @@
 
 ## Open questions about the spec
 
-- **Do repeats count toward a list's limit?** Here they do: 101 copies of one id are a longer list, and get 400. In a list that's accepted they count once, and the proposal shows each id once.
+- **Should a move that would open someone else's file or comment wait for them, as a share does?** The ticket has such a move answer 204, which would break rule 4. Here it gets 403, and nothing moves. That includes moving my own file with a colleague's comment on it, if someone new would read the comment.
+- **Should a move that opens only folders need their owner?** Here it doesn't, since rule 4 is about files and comments. So an editor can show a folder to more people by moving it, if all else that they'd gain is the editor's own.
 
 ## Rules that must always hold
 
@@ -17,6 +18,9 @@
 9. A preview tells me nothing of what I can't see, apart from what follows from those three numbers, from the steps whose ends I can see, and from the shares and changes in access that are listed for me. A `leave` step's only end is its item. What a refused preview tells is under Limits.
 10. After a merge, each kept member still sees all that they saw and edits all that they edited, or whatever it was paired or folded into.
 11. A merge changes nothing in what I left behind, nor who may see or edit it.
+12. A move never loses a file's content, a comment, a star or a link.
+13. No folder ever ends up inside itself.
+14. A move happens whole or not at all, and one that's refused changes nothing.
 
 ## Other rules
 
@@ -35,6 +39,12 @@ Names
 - A name has 1 to 255 bytes, with no slash, control character or outer space, and isn't "." or "..". An older name may have a control character from U+0080 to U+009F, until it's renamed.
 - Names are compared by Unicode's case folding, and however their accents were typed. So I pairs with i, and not with Turkish ı. Top folders may share a name.
 
+Moves
+- Moving is the mover's own confirmation, for their files and comments in what moves, and nobody else's.
+- Owning a file isn't enough to move it. That takes an editor of its folder.
+- Moving an item to the folder that it's in needs the same roles as any other move.
+- A link stays even if its creator no longer sees the file after the move. They can still end it.
+
 Merges
 - The requester has to own one folder and be able to edit the other, until it's applied. Neither folder may be inside the other. Both folders' owners have to confirm, and so does the owner of each item on which it creates or raises a share.
 - A higher role is a gain. So is a link that comes to open another file, and so is seeing the item that another was folded into.
@@ -46,6 +56,7 @@ Merges
 - The folders' owners are shown the changes to all that they can see, and a step only if they see both of its ends. A step has its `new_name` only if they see the folder that the item leaves, since the number would tell what else is there. Anyone else who's asked is shown only the changes to what they own.
 - A share that the merge creates or raises is listed even if its member has that role through a folder. It's shown to its item's owner, to either folder's owner who can see that item now, and to nobody else.
 - If another request sets or ends such a share after its item's owner has confirmed, that owner has to confirm again, even if the share is back as it was.
+- Repeats count toward the limit of either list, so 101 copies of one member's id get 400. In a list that's accepted they count once, and the proposal shows each id once.
 - Nobody else hears of a proposal until its requester has confirmed it. Those who are asked then get the ids of both its folders, even of one that they can't see. Only the requester gets `keep_member_ids` and `leave_ids`.
 
 Keeping members
@@ -56,7 +67,7 @@ Keeping members
 Leaving items
 - A left file or folder stays as it is, with all that's in it. It doesn't pair, fold, move or take up a name in the target.
 - It has to be directly in the source, or in a folder that pairs. The first id in the list that isn't gets `cannot_leave`, or 404 if it's no item that the requester can see. A comment isn't an item.
-- If it's later deleted or stops fitting, the proposal has lapsed, for as long as that's so.
+- If it's later deleted or stops fitting, by a move for instance, the proposal has lapsed, for as long as that's so.
 - The folders above it, up to the source, stay too, with their ids, owners, shares, comments and stars. They still pair, the rest of what's in them is poured, and kept members get shares of their pairs.
 - Nobody has to confirm on account of what stays, and `arriving` doesn't count it.
 
@@ -68,6 +79,7 @@ Feeds, stars and links
 Limits
 - A step is shown even if the folders around its ends are hidden. So it can tell me that my item's hidden folder pairs, and a fold tells me that no hidden copy came first.
 - I can tell a little of how much is hidden from me. Ids are given out in order, so a gap counts what others have added. A refusal at a quota, even of a preview, counts hidden items too. A proposal that I'm asked about says that it has lapsed or that its folders are nested, even if the cause is hidden. Hidden stars make my list of stars slower. And a page is cut short if its items have over 100,000 folders above them, hidden or not.
+- A move tells an editor of two folders whether they're under the same top folder, even if that's hidden.
 - While a merge is open, a folder's owner can test guesses about the other side. If I add a folder or a file to my target, `arriving` and `shares` tell me whether the hidden source has that folder's name or that content identifier. If I rename a folder and the proposal lapses, something is being left in the one that paired with it.
 - Nothing limits a member's rate of requests, so one can slow the others, and they may share with anyone unasked. Each share and unshare of a folder grows the other person's feed, which is never trimmed.
 - A merge is refused if it would put too many links on one file. If 101 linked files fold into one, the preview gets `over_quota`, and doesn't say which file. Someone whose share has ended can also use up that quota, by linking to their own file, until the folder's owner ends those links.

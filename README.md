@@ -46,6 +46,7 @@ Send a token as `Authorization: Bearer …`. An item is a file or a folder, and 
 | `GET /folders`, `/shared`, `/starred` | | Your top folders, what's shared with you, and what you've starred |
 | `GET /items/:id`, `/items/:id/children` | | An item, and what's in it |
 | `PUT /items/:id/name` | `name` | Renames it |
+| `PUT /items/:id/parent` | `parent_id` | Moves it, with all that's in it, to another folder under the same top folder |
 | `PUT /items/:id/content` | `content_id`, `replaces` | Replaces a file's content, if that's still `replaces` |
 | `DELETE /items/:id` | | Deletes it, with all that's in it |
 | `POST`, `GET /items/:id/comments` | `text` | Adds a comment, or lists them |
@@ -63,6 +64,20 @@ Send a token as `Authorization: Bearer …`. An item is a file or a folder, and 
 | `POST /proposals/:id/confirm` | `digest` | Confirms that preview. The last confirmation applies it |
 | `POST /proposals/:id/decline` | | Closes it, for everyone |
 | `GET /changes?after=0` | | Your feed: `item`, `comment`, `removed` (perhaps with `merged_into`) and `proposal` entries. Go on from `next` while it `has_more` |
+
+A move answers 204. What moves keeps its id, name, owner, own shares, links, comments and stars, and inherits roles from its new place alone. Nothing pairs, folds or is renamed, and moving an item to the folder that it's in changes nothing. An open merge goes on from the folders as they are afterward. A move that's refused changes nothing, and gets the first of these that applies:
+
+| Refusal | When |
+|-|-|
+| 400 | The body isn't just a `parent_id` that's an id |
+| 404 | You can't see the item or the destination, or either is no item |
+| 403 | The item is a top folder, or you aren't an editor of both the folder that it's in and the destination |
+| 409 `not_a_folder` | The destination is a file |
+| 409 `other_tree` | The destination is under another top folder |
+| 409 `nested` | The destination is the folder that's moving, or is inside it |
+| 409 `name_taken` | The destination has that name already, in any case, for a file or a folder |
+| 403 | Someone would gain access to anything that isn't yours, or a higher role on it. Its owner can make the move, or the item's owner can first share it with those people, which asks everyone who's needed |
+| 409 `over_quota` | An item would have over 100 shares and links, with those of its new folders |
 
 A merge drops the source's members, apart from those in `keep_member_ids` (100 at most). Their role on each folder that pairs becomes a share of its pair, unless they'd have that role there anyway. An unknown member gets `bad_member`.
 

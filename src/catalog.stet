@@ -70,6 +70,12 @@ pub fn Catalog.is_within(self, id: NodeId, folder_id: NodeId) -> Bool {
   true
 }
 
+pub fn Catalog.top_of(self, id: NodeId) -> NodeId {
+  var at = id
+  while @node(at).parent_id is some(parent_id) { at = parent_id }
+  at
+}
+
 // Deletes a node and all that's inside it, with their shares and links.
 pub fn Catalog.delete(edit self, id: NodeId) {
   doomed = Set.of(@children().tree_of(id))

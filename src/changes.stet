@@ -16,6 +16,14 @@ pub fn Change.new(before: Catalog, make: fn(edit Catalog)) -> Change {
   Change { before, after }
 }
 
+// Puts an item in another folder. It's none if that folder is the item, or is inside it.
+pub fn Change.of_move(take before: Catalog, id: NodeId, parent_id: NodeId) -> Change? {
+  if before.is_within(parent_id, id) { return none }
+  var after = copy before
+  after.nodes[id].parent_id = parent_id
+  Change { before, after }
+}
+
 // The items that a merge folds away, each with its heir, which is the item that it becomes.
 pub type Folds {
   pub readonly heirs: Map<NodeId, NodeId> = Map(),

@@ -51,6 +51,10 @@ pub fn Person.file(self, parent_id: Int, name: Str, content_id: Str) -> Int {
   @try_file(parent_id, name, content_id).int_at("id")
 }
 
+pub fn Person.move(self, item_id: Int, parent_id: Int) -> Reply {
+  @http.put("/items/{item_id}/parent", json.object().put("parent_id", parent_id).finish())
+}
+
 pub fn Person.names_in(self, folder_id: Int) -> List<Text> {
   page = @get("/items/{folder_id}/children")
   List.filled_by(page.int_at("items.size"), i => page.text_at("items.{i}.name")).sorted()

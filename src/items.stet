@@ -22,7 +22,10 @@ pub fn add_routes(edit router: http.Router<Text>) {
   router.query("GET /items/:id/children", list_children)
   router.change("PUT /items/:id/name", rename)
   router.change("PUT /items/:id/content", replace_content)
-  router.with(quotas.whole_trees, group => group.change("DELETE /items/:id", delete_item))
+  router.with(quotas.whole_trees, group => {
+    group.change("PUT /items/:id/parent", move_item)
+    group.change("DELETE /items/:id", delete_item)
+  })
 }
 
 pub fn view_of(edit tx: Tx, me: Member, node_ids: [NodeId]) -> View {
@@ -104,6 +107,36 @@ fn replace_content(me: Member, edit tx: Tx, id: NodeId, new: NewContent) {
 
   node = Node { ..seen.catalog.node(id), kind: :file(name, new.content_id) }
   storage.save_for(edit tx, me.id, Change(seen.catalog, after => after.nodes[id] = node))
+}
+
+data NewParent is Json { parent_id: NodeId }
+
+// Saving refuses a move that would give anyone access to what isn't the mover's.
+fn move_item(me: Member, edit tx: Tx, id: NodeId, new: NewParent) {
+  storage.lock(edit tx, [id, new.parent_id])
+  seen = view_of(edit tx, me, [id, new.parent_id])
+  check_may_move(seen, id, new.parent_id)
+  if seen.catalog.node(id).parent_id == new.parent_id { return }
+
+  before = storage.load_to_move(edit tx, id, new.parent_id)
+  change = Change.of_move(before, id, new.parent_id)
+    else fail error.conflict("A folder can't go inside itself.", code: "nested")
+  check_name_is_free(edit tx, id, change.after.node(id))
+  storage.save_for(edit tx, me.id, change)
+}
+
+// Each 404 comes first, as it does for an id that doesn't exist.
+fn check_may_move(seen: View, id: NodeId, parent_id: NodeId) {
+  _ = seen.item(id, :viewer)
+  _ = seen.item(parent_id, :viewer)
+  if not seen.may_move(id) {
+    fail error.forbidden("Only an editor of its folder can move it.")
+  }
+
+  _ = seen.folder(parent_id, :editor)
+  if seen.catalog.top_of(id) != seen.catalog.top_of(parent_id) {
+    fail error.conflict("That folder is under another top folder.", code: "other_tree")
+  }
 }
 
 fn delete_item(me: Member, edit tx: Tx, id: NodeId) {

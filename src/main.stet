@@ -34,8 +34,11 @@ spec fn was_loaded_under_lock(before: Catalog) -> Bool {
     (any storage.load(_, node_ids) returned loaded {
       node_ids == locked_ids and identical(loaded, before)
     })
-      or any storage.load_trees(_, node_ids) returned loaded {
+      or (any storage.load_trees(_, node_ids) returned loaded {
         node_ids == locked_ids and identical(loaded, before)
+      })
+      or any storage.load_to_move(_, id, parent_id) returned loaded {
+        locked_ids == [id, parent_id] and identical(loaded, before)
       }
   }
 }

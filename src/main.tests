@@ -10,9 +10,10 @@ import server/scenarios { Reply, anonymous, wait }
 import server/test_db
 import server/two_worlds
 import ./audit
+import ./catalog { Catalog }
 import ./clients { Person, admin, admin_token, join, open_link }
 import ./histories { Action, Lists }
-import ./ids { NodeId }
+import ./ids { MemberId, NodeId }
 import ./samples { Someone }
 
 with scenarios
@@ -931,6 +932,7 @@ fn set_up_team(name: Str) -> Customer {
   )
   _ = colleague.share(colleague.folder(none, "{name} notes"), owner, "viewer")
   _ = owner.comment(file, "{name} comment")
+  _ = owner.move(owner.folder(owner.folder(source, "{name} outer"), "{name} inner"), source)
   _ = open_link(owner.link(file))
   owner.star(file)
   _ = owner.preview(owner.merge(source, target, keep: [colleague.id], leave: [
@@ -1273,6 +1275,228 @@ test "a left file that's deleted during the merge is never half dealt with" {
   })
 }
 
+// ## Moving items
+
+// Ann owns the top folder T, which has the folders Art and Docs. Art has her file logo.png.
+data Project { ann: Person, top: Int, art: Int, docs: Int, logo: Int }
+
+fn Project.new() -> Project {
+  ann = join("ann")
+  top = ann.folder(none, "T")
+  (art, docs) = (ann.folder(top, "Art"), ann.folder(top, "Docs"))
+  Project { ann, top, art, docs, logo: ann.file(art, "logo.png", "c1") }
+}
+
+fn feed_end(reader: Person) -> Int { reader.get("/changes").int_at("next") }
+
+fn news_since(reader: Person, position: Int) -> List<Text> {
+  list_at(reader.get("/changes?after={position}"), "changes")
+}
+
+// Returns the status, with a 409's code. No row of the catalog, star or feed may have changed.
+fn move_in_vain(mover: Person, item_id: Int, parent_id: Int) -> Text {
+  before = all_stored()
+  reply = mover.move(item_id, parent_id)
+  expect all_stored() == before
+  if reply.status() == 409 { "409 {reply.text_at("code")}" } else { "{reply.status()}" }
+}
+
+fn all_stored() -> (Catalog, Set<(MemberId, NodeId)>, List<List<Text?>>) {
+  feeds = test_db.rows("select member_id, position from feed order by member_id")
+  (audit.stored_catalog(), audit.stored_stars(), feeds)
+}
+
+test "a file moves with its link, star and comment, and moving it there again changes nothing" {
+  with_server(() => {
+    Project { ann, top, art, docs, logo } = Project()
+    bo = join("bo")
+    _ = ann.share(top, bo, "viewer")
+    bo.star(logo)
+    (remark, token) = (bo.comment(logo, "Too blue"), ann.link(logo))
+    position = feed_end(bo)
+
+    expect ann.move(logo, docs).status() == 204
+    expect clients.ids_in(ann.get("/items/{docs}/children")) == [logo]
+    expect ann.names_in(art).is_empty()
+    expect open_link(token).body == `{"name":"logo.png","content_id":"c1"}`
+    expect clients.ids_in(bo.get("/starred")) == [logo]
+    expect clients.ids_in(bo.get("/items/{logo}/comments")) == [remark]
+    expect news_since(bo, position) == [
+      `{"type":"item","id":4,"kind":"file","parent_id":3,"name":"logo.png","content_id":"c1","owner_id":1,"role":"viewer","is_starred":true}`,
+    ]
+
+    expect move_in_vain(ann, logo, docs) == "204" and feed_end(bo) == position + 1
+    expect move_in_vain(bo, logo, docs) == "403"
+  })
+}
+
+test "a folder moves with a colleague's file in it, and an editor can move it too" {
+  with_server(() => {
+    Project { ann, top, art, docs, .. } = Project()
+    (cy, old_things) = (join("cy"), ann.folder(art, "Old"))
+    _ = ann.share(top, cy, "editor")
+    file = cy.file(old_things, "c.txt", "c2")
+
+    expect ann.move(old_things, docs).status() == 204 and ann.names_in(docs) == ["Old"]
+    expect ann.names_in(old_things) == ["c.txt"] and cy.role_on(file) == "owner"
+    expect cy.move(old_things, top).status() == 204 and ann.names_in(top) == ["Art", "Docs", "Old"]
+    expect ann.role_on(old_things) == "owner"
+  })
+}
+
+test "what moves inherits roles from its new place alone, and keeps its own shares" {
+  with_server(() => {
+    Project { ann, art, docs, logo, .. } = Project()
+    (bo, di, ed) = (join("bo"), join("di"), join("ed"))
+    _ = (ann.share(art, bo, "viewer"), ann.share(docs, di, "editor"), ann.share(logo, ed, "viewer"))
+    positions = [bo, di, ed].map(person => feed_end(person))
+
+    expect ann.move(logo, docs).status() == 204
+    expect [bo, di, ed].map(person => person.role_on(logo)) == ["no_access", "editor", "viewer"]
+    expect news_since(bo, positions[0]) == [`{"type":"removed","id":4}`]
+    expect news_since(di, positions[1]) == [
+      `{"type":"item","id":4,"kind":"file","parent_id":3,"name":"logo.png","content_id":"c1","owner_id":1,"role":"editor","is_starred":false}`,
+    ]
+    expect news_since(ed, positions[2]).is_empty()  // He sees neither folder.
+  })
+}
+
+test "a move doesn't fold, pair or rename what has the same name" {
+  is_folder = each(false, true)
+  with_server(() => {
+    Project { ann, docs, logo, .. } = Project()
+    _ = if is_folder { ann.folder(docs, "LOGO.PNG") } else { ann.file(docs, "LOGO.PNG", "c1") }
+    expect move_in_vain(ann, logo, docs) == "409 name_taken"
+  })
+}
+
+test "an item only moves to a folder that's in its own tree and outside itself" {
+  with_server(() => {
+    Project { ann, top, art, docs, logo } = Project()
+    (old_things, other) = (ann.folder(art, "Old"), ann.folder(none, "U"))
+    for inside in [art, old_things, ann.folder(old_things, "Older")] {
+      expect move_in_vain(ann, art, inside) == "409 nested"
+    }
+
+    expect move_in_vain(ann, old_things, logo) == "409 not_a_folder"
+    expect move_in_vain(ann, logo, logo) == "409 not_a_folder"
+    expect move_in_vain(ann, art, other) == "409 other_tree"
+    for into in [other, top, docs] { expect move_in_vain(ann, top, into) == "403" }
+
+    for no_item in [99, ann.comment(logo, "Hello")] {
+      expect move_in_vain(ann, logo, no_item) == "404" and move_in_vain(ann, no_item, docs) == "404"
+    }
+
+    expect ann.http.put("/items/{art}/parent", `{"parent_id":null}`).status() == 400
+  })
+}
+
+test "a move needs an editor of both folders, and a hidden one looks like one that's missing" {
+  with_server(() => {
+    Project { ann, top, art, docs, logo } = Project()
+    (bo, di, file) = (join("bo"), join("di"), ann.file(docs, "d.txt", "c2"))
+    _ = (ann.share(top, bo, "viewer"), ann.share(art, bo, "editor"), ann.share(art, di, "editor"))
+    expect move_in_vain(bo, logo, docs) == "403" and move_in_vain(bo, file, art) == "403"
+    expect move_in_vain(di, logo, docs) == "404" and move_in_vain(di, file, art) == "404"
+
+    // Di may not move Art or her own file, since she doesn't edit the folders that they're in.
+    expect di.move(art, docs).body == di.move(art, 99).body
+    own = di.file(art, "own.txt", "c3")
+    _ = (ann.http.delete("/items/{art}/shares/{di.id}"), ann.share(docs, di, "editor"))
+    expect move_in_vain(di, own, docs) == "403" and move_in_vain(di, own, art) == "404"
+  })
+}
+
+test "a move can't put too many shares and links on a file, even one that's inside what moves" {
+  is_folder = each(false, true)
+  with_server(() => {
+    Project { ann, art, docs, logo, .. } = Project()
+    _ = ann.share(docs, join("bo"), "viewer")
+    for _ in 0..100 { _ = ann.link(logo) }
+    moved = if is_folder { art } else { logo }
+    expect move_in_vain(ann, moved, docs) == "409 over_quota"
+    expect ann.http.delete("/links/1").status() == 204
+    expect ann.move(moved, docs).status() == 204
+  })
+}
+
+test "a move takes no room in a full tree" {
+  with_server(() => {
+    Project { ann, art, docs, .. } = Project()
+    _ = force("update tree set size = 50000")
+    expect ann.move(art, docs).status() == 204
+    expect test_db.rows("select size from tree") == [[some("50000")]]
+  })
+}
+
+test "an open merge goes on from the folders as they are after a move" {
+  with_server(() => {
+    Project { ann, top, logo, .. } = Project()
+    other = ann.folder(none, "U")
+    _ = ann.file(other, "mark.png", "c1")
+    id = ann.merge(top, other)
+    preview = ann.preview(id)
+    steps: List<Text> = [
+      `{"action":"pair","id":1,"name":"T","into_id":5}`,
+      `{"action":"move","id":2,"name":"Art","into_id":5}`,
+      `{"action":"move","id":3,"name":"Docs","into_id":5}`,
+      `{"action":"fold","id":4,"name":"logo.png","into_id":6}`,
+    ]
+    expect list_at(preview, "steps") == steps[..3]
+
+    expect ann.move(logo, top).status() == 204
+    expect ann.confirm_digest(id, preview.text_at("digest")).text_at("code") == "preview_changed"
+    expect list_at(ann.preview(id), "steps") == steps
+    expect ann.confirm(id).text_at("status") == "applied"
+  })
+}
+
+test "a merge can't go on while a move has nested its folders, or taken away what it leaves" {
+  with_server(() => {
+    Project { ann, top, art, docs, logo } = Project()
+    id = ann.merge(art, docs, leave: [logo])
+    digest = ann.preview(id).text_at("digest")
+    for (moved, into, home, code) in [
+      (art, docs, top, "nested"),
+      (docs, art, top, "nested"),
+      (logo, docs, art, "lapsed"),
+    ] {
+      expect ann.move(moved, into).status() == 204
+      expect ann.confirm_digest(id, digest).text_at("code") == code
+      expect ann.move(moved, home).status() == 204
+    }
+
+    expect ann.confirm_digest(id, digest).text_at("status") == "applied"
+  })
+}
+
+test "a move can't open a colleague's file or comment to anyone, or raise a role on their file" {
+  way = each(0..4)
+  with_server(() => {
+    Project { ann, top, art, docs, logo } = Project()
+    (bo, cy) = (join("bo"), join("cy"))
+    _ = (ann.share(top, cy, "editor"), ann.share(docs, bo, "editor"))
+    if way == 3 { _ = ann.share(logo, bo, "viewer") }
+    if way == 0 { _ = cy.file(ann.folder(art, "Old"), "c.txt", "c2") }
+    if way == 1 { _ = cy.comment(logo, "Don't tell Bo") }
+    mover = if way < 2 { ann } else { cy }
+    expect move_in_vain(mover, art, docs) == "403"
+    if way > 0 { expect move_in_vain(mover, logo, docs) == "403" }
+  })
+}
+
+test "a move that needs a colleague goes through once they've confirmed a share of it" {
+  with_server(() => {
+    Project { ann, top, docs, logo, .. } = Project()
+    (bo, cy) = (join("bo"), join("cy"))
+    _ = (ann.share(top, cy, "viewer"), ann.share(docs, bo, "viewer"), cy.comment(logo, "Hello"))
+    id = ann.share(logo, bo, "viewer").int_at("id")
+    expect move_in_vain(ann, logo, docs) == "403"
+    expect cy.confirm(id).text_at("status") == "applied"
+    expect ann.move(logo, docs).status() == 204
+  })
+}
+
 // ## What's hidden inside a team
 
 test "a member can't tell whether an item that they once starred still exists" {
@@ -1293,6 +1517,7 @@ test "a member can't tell whether an item that they once starred still exists" {
       ann.http.delete("/items/{tops[3]}")
     })
 
+    _ = (bo.move(tops[0], tops[1]), bo.move(tops[1], tops[3]))
     worlds.also_get(["/starred?limit=1", "/starred?limit=2"])
   })
 }
@@ -1315,7 +1540,7 @@ test "a colleague who's asked about a merge can't tell what else it has in it" {
       ann.http.put("/items/{hidden}/name", `{"name":"secret.txt"}`)
     })
 
-    _ = ann.confirm(id)
+    _ = (ann.confirm(id), cy.move(own, hidden), cy.move(hidden, target))
     expect cy.confirm(id).text_at("status") == "open" and cy.role_on(own) == "owner"
   })
 }

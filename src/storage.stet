@@ -135,11 +135,22 @@ pub fn load(edit tx: Tx, node_ids: [NodeId]) -> Catalog {
 
 // Like `load`, with everything that's inside those nodes too.
 pub fn load_trees(edit tx: Tx, node_ids: [NodeId]) -> Catalog {
+  inside = ids_within(edit tx, node_ids)
+  load(edit tx, inside)
+}
+
+// An item with all that's inside it, and the folder that it's going to without what's in that.
+pub fn load_to_move(edit tx: Tx, id: NodeId, parent_id: NodeId) -> Catalog {
+  inside = ids_within(edit tx, [id])
+  load(edit tx, inside + [parent_id])
+}
+
+fn ids_within(edit tx: Tx, node_ids: [NodeId]) -> List<NodeId> {
   // If most nodes are in a few folders, Postgres expects every node to have that many children, and
   // scans the whole table for each. It would do so to delete them too, so this lasts to the commit.
   _ = tx.one<Text>("select set_config('enable_seqscan', 'off', true)")
 
-  inside = tx.all<NodeId>("""
+  tx.all<NodeId>("""
     with recursive below (id) as (
       select unnest({node_ids}::bigint[])
       union
@@ -147,8 +158,6 @@ pub fn load_trees(edit tx: Tx, node_ids: [NodeId]) -> Catalog {
       from below)
     select id from below where id is not null
     """)
-
-  load(edit tx, inside)
 }
 
 pub data Listed is Row { id: NodeId }

@@ -49,6 +49,8 @@ pub fn View.may_rename(self, id: NodeId) -> Bool {
   if @catalog.node(id).parent_id is none { @role(id) == :owner } else { @edits_parent_of(id) }
 }
 
+pub fn View.may_move(self, id: NodeId) -> Bool { @edits_parent_of(id) }
+
 pub fn View.may_delete(self, id: NodeId) -> Bool { @role(id) == :owner or @edits_parent_of(id) }
 
 fn View.edits_parent_of(self, id: NodeId) -> Bool {

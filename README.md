@@ -76,7 +76,7 @@ A move answers 204. What moves keeps its id, name, owner, own shares, links, com
 | 409 `other_tree` | The destination is under another top folder |
 | 409 `nested` | The destination is the folder that's moving, or is inside it |
 | 409 `name_taken` | The destination has that name already, in any case, for a file or a folder |
-| 403 | Someone would gain access to anything that isn't yours, or a higher role on it. Its owner can make the move, or the item's owner can first share it with those people, which asks everyone who's needed |
+| 403 | Someone would gain access to a file or a comment that isn't yours, or a higher role on it. The item's owner can first share it with those people, which asks everyone who's needed |
 | 409 `over_quota` | An item would have over 100 shares and links, with those of its new folders |
 
 A merge drops the source's members, apart from those in `keep_member_ids` (100 at most). Their role on each folder that pairs becomes a share of its pair, unless they'd have that role there anyway. An unknown member gets `bad_member`.

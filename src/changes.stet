@@ -8,6 +8,7 @@ pub data Change {
   after: Catalog,
   folds: Folds = Folds.new(),
   remains: Remains = Remains {},
+  is_move: Bool = false,
 }
 
 pub fn Change.new(before: Catalog, make: fn(edit Catalog)) -> Change {
@@ -21,7 +22,7 @@ pub fn Change.of_move(take before: Catalog, id: NodeId, parent_id: NodeId) -> Ch
   if before.is_within(parent_id, id) { return none }
   var after = copy before
   after.nodes[id].parent_id = parent_id
-  Change { before, after }
+  Change { before, after, is_move: true }
 }
 
 // The items that a merge folds away, each with its heir, which is the item that it becomes.

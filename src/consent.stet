@@ -157,11 +157,12 @@ pub fn Review.share_gains(self) -> List<ShareGain> {
   })
 }
 
-// The owners of everything that someone would gain access to, or a share of.
+// The owners of everything that someone would gain access to, or a share of. An editor may move a
+// folder, so a move asks for its files and comments, and not for the folder itself.
 pub fn Review.owners_to_ask(self) -> Set<MemberId> {
   claim every entry in @access_changes {
     if entry.is_gain() and @change.before.nodes.get(entry.node_id) is some(node) {
-      result.has(node.owner_id)
+      result.has(node.owner_id) or (@change.is_move and node.kind is :folder(_))
     }
   }
 
@@ -174,7 +175,9 @@ pub fn Review.owners_to_ask(self) -> Set<MemberId> {
 
   var owners = Set<MemberId>()
   for entry in @access_changes {
-    if entry.is_gain() { owners.add(@change.before.node(entry.node_id).owner_id) }
+    if not entry.is_gain() { continue }
+    node = @change.before.node(entry.node_id)
+    if not (@change.is_move and node.kind is :folder(_)) { owners.add(node.owner_id) }
   }
 
   gains = @share_gains()
@@ -239,12 +242,14 @@ pub fn Review.spares(self, node_ids: Set<NodeId>) -> Bool {
 }
 
 pub type Approved { pub readonly review: Review, pub readonly confirmed_by: Set<MemberId> }
-  // Nobody gains access to a node without its owner's confirmation.
+  // Nobody gains access to a node without its owner's confirmation, except to a folder by a move.
   claim every holder: Holder {
     every id, node in @review.change.before.nodes {
       had = role_in(roles(@review.change.before, holder), id)
       has = role_in(roles(@review.change.after, holder), @review.change.folds.heir(id))
-      has.rank <= had.rank or @confirmed_by.has(node.owner_id)
+      has.rank <= had.rank
+        or @confirmed_by.has(node.owner_id)
+        or (@review.change.is_move and node.kind is :folder(_))
     }
   }
 

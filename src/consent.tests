@@ -45,6 +45,19 @@ test "whoever sees a folded file's heir gains that file" {
   ]
 }
 
+test "a move needs the owners of the files and comments that it opens, and not of the folders" {
+  var sample = Catalog {}
+  top = add(edit sample, none, ann, :folder("Project"))
+  moved = add(edit sample, top, ann, :folder("Art"))
+  into = add(edit sample, top, ann, :folder("Docs"))
+  _ = (add(edit sample, moved, bo, :file("plan.txt", "x")), add(edit sample, moved, cy, :comment))
+  sample.shares[(into, dee)] = :viewer
+
+  change = Change.of_move(sample, moved, into) else panic("they aren't nested")
+  expect Review(change).owners_to_ask() == Set.of([bo, cy])
+  expect Review(Change { ..change, is_move: false }).owners_to_ask() == Set.of([ann, bo, cy])
+}
+
 // Ann's folder, which Cy edits, with a file of Bo's.
 const folder_id = NodeId(1)
 const file_id = NodeId(2)

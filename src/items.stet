@@ -111,7 +111,8 @@ fn replace_content(me: Member, edit tx: Tx, id: NodeId, new: NewContent) {
 
 data NewParent is Json { parent_id: NodeId }
 
-// Saving refuses a move that would give anyone access to what isn't the mover's.
+// Saving refuses a move that would give anyone access to a file or a comment that isn't the
+// mover's.
 fn move_item(me: Member, edit tx: Tx, id: NodeId, new: NewParent) {
   storage.lock(edit tx, [id, new.parent_id])
   seen = view_of(edit tx, me, [id, new.parent_id])

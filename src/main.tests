@@ -1485,6 +1485,19 @@ test "a move can't open a colleague's file or comment to anyone, or raise a role
   })
 }
 
+test "an editor's move may open their own files and comments, and the folders that hold them" {
+  with_server(() => {
+    Project { ann, top, art, docs, .. } = Project()
+    (bo, cy) = (join("bo"), join("cy"))
+    _ = (ann.share(top, cy, "editor"), ann.share(docs, bo, "viewer"))
+    drafts = cy.folder(art, "Drafts")
+    (file, remark) = (cy.file(drafts, "c.txt", "c2"), cy.comment(drafts, "Ready"))
+
+    expect cy.move(drafts, docs).status() == 204 and ann.role_on(drafts) == "owner"
+    expect bo.role_on(file) == "viewer" and bo.get("/comments/{remark}").status() == 200
+  })
+}
+
 test "a move that needs a colleague goes through once they've confirmed a share of it" {
   with_server(() => {
     Project { ann, top, docs, logo, .. } = Project()

@@ -49,6 +49,11 @@ pub fn stored_stars() -> Set<(MemberId, NodeId)> {
 pub fn expect_tidy(stored: Catalog) {
   for id, node in stored.nodes {
     expect stored.nodes.all((other_id, other) => other_id == id or not samples.clash(node, other))
+
+    // Only a ring of folders could make a longer way up than this.
+    var above = node.parent_id
+    for _ in 0..stored.nodes.size { above = stored.node(above else break).parent_id }
+    expect above is none
   }
 
   counted = test_db.rows("select size from tree").sum(cells => number(cells[0]))

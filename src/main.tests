@@ -838,7 +838,7 @@ test "each write waits for the trees that it changes, and for no other" {
     (source, target) = (ann.folder(tops[0], "Inner"), ann.folder(tops[1], "Inner"))
     (file, spare) = (ann.file(source, "a", "c1"), ann.file(source, "b", "c2"))
     (remark, _) = (ann.comment(file, "Hello"), ann.link(file))
-    for step in 0..13 {
+    for step in 0..14 {
       took = time_behind(
         () => hold_tree(tops[held], 2s),
         () => match step {
@@ -854,7 +854,8 @@ test "each write waits for the trees that it changes, and for no other" {
           9 => ann.http.post("/items/{file}/links", "")
           10 => ann.http.delete("/links/1")
           11 => ann.share(file, bo, "viewer")
-          else => ann.http.delete("/items/{file}/shares/{bo.id}")
+          12 => ann.http.delete("/items/{file}/shares/{bo.id}")
+          else => ann.move(file, tops[0])
         },
       )
 
@@ -1507,6 +1508,108 @@ test "a move that needs a colleague goes through once they've confirmed a share 
     expect move_in_vain(ann, logo, docs) == "403"
     expect cy.confirm(id).text_at("status") == "applied"
     expect ann.move(logo, docs).status() == 204
+  })
+}
+
+test "of folders that are moved into one another at once, the last to close the ring is refused" {
+  count = each(2, 3)
+  with_server(() => {
+    ann = join("ann")
+    top = ann.folder(none, "T")
+    outer = List.filled_by(count, i => ann.folder(top, "{i}"))
+    inner = outer.map(id => ann.folder(id, "Inner"))
+    replies = simulate(only: [], () => {
+      tasks.map_index(count, i => ann.move(outer[i], inner[(i + 1) % count]))
+    })
+
+    [refusal] = replies.filter(reply => reply.status() != 204) else panic("just one is refused")
+    expect refusal.text_at("code") == "nested" and ann.names_in(top).size == 1
+    audit.expect_tidy(audit.stored_catalog())
+  })
+}
+
+test "of a move and a new file that want one name at once, just one gets it" {
+  with_server(() => {
+    Project { ann, docs, logo, .. } = Project()
+    (moved, added) = simulate(only: [], () => {
+      tasks.all(() => ann.move(logo, docs), () => ann.try_file(docs, "LOGO.PNG", "c2"))
+    })
+
+    (loser, name) = if moved.status() == 204 { (added, "logo.png") } else { (moved, "LOGO.PNG") }
+    expect loser.text_at("code") == "name_taken" and ann.names_in(docs) == [name]
+  })
+}
+
+test "a share that races with a move never opens a comment behind its author's back" {
+  with_server(() => {
+    Project { ann, art, docs, logo, .. } = Project()
+    (bo, cy) = (join("bo"), join("cy"))
+    _ = ann.share(art, cy, "viewer")
+    remark = cy.comment(logo, "Don't tell Bo")
+    (moved, shared) = simulate(only: [], () => {
+      tasks.all(() => ann.move(logo, docs), () => ann.share(docs, bo, "viewer"))
+    })
+
+    expect bo.get("/comments/{remark}").status() == 404
+    expect (moved.status(), shared.text_at("status")) is ((204, "open") | (403, "applied"))
+  })
+}
+
+test "a file that's moved out of a folder as that's deleted is either kept whole or never moved" {
+  with_server(() => {
+    Project { ann, art, docs, logo, .. } = Project()
+    token = ann.link(logo)
+    (moved, deleted) = simulate(only: [], () => {
+      tasks.all(() => ann.move(logo, docs), () => ann.http.delete("/items/{art}"))
+    })
+
+    expect deleted.status() == 204
+    expect (moved.status(), open_link(token).status()) is ((204, 200) | (404, 404))
+    audit.expect_tidy(audit.stored_catalog())
+  })
+}
+
+test "a move that races with a merge comes wholly before it or wholly after" {
+  with_server(() => {
+    Project { ann, top, docs, logo, .. } = Project()
+    other = ann.folder(none, "U")
+    (_, own_docs) = (ann.file(other, "mark.png", "c1"), ann.folder(other, "Docs"))
+    id = ann.merge(top, other)
+    digest = ann.preview(id).text_at("digest")
+    (merged, moved) = simulate(only: [], () => {
+      tasks.all(() => ann.confirm_digest(id, digest), () => ann.move(logo, docs))
+    })
+
+    if merged.status() == 200 {
+      expect moved.status() == 404 and ann.names_in(own_docs).is_empty()
+    } else {
+      expect merged.text_at("code") == "preview_changed" and ann.names_in(docs) == ["logo.png"]
+    }
+
+    expect ann.get("/items/{logo}").text_at("content_id") == "c1"
+  })
+}
+
+test "whatever fails, a move is all done or not at all, and a retry finishes it" {
+  set_time_limit(5m)
+  with_server(() => {
+    Project { ann, art, docs, logo, .. } = Project()
+    bo = join("bo")
+    _ = (ann.share(docs, bo, "viewer"), ann.link(logo), ann.comment(logo, "Hello"))
+    ann.star(logo)
+    (before, position) = (all_stored(), feed_end(bo))
+    var moved = copy before.0
+    moved.nodes[NodeId(art)].parent_id = NodeId(docs)
+
+    reply = simulate(() => ann.move(art, docs))
+    wait(31s)  // By now the database has ended any transaction that was cut off.
+    if reply.end is :status(204) or all_stored() != before {
+      expect audit.stored_catalog() == moved and feed_end(bo) == position + 3
+    }
+
+    expect ann.move(art, docs).status() == 204
+    expect audit.stored_catalog() == moved and audit.stored_stars() == before.1
+    expect feed_end(bo) == position + 3
   })
 }
 

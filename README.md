@@ -114,7 +114,7 @@ The numbers are those of the rules in NOTES.md.
 
 **Only tested**
 - Which items pair, fold, are renamed, can be left and stay, and which shares are made, against a plain model. That includes that the folders above a left item are untouched, and that stars on what stays are.
-- Who may use each route, and the SQL that loads and saves rows. Generated histories of up to 80 steps have every kind of write to the catalog. Each has to be accepted just when the rules allow it, and its rows are compared with a plain model.
+- Who may use each route, and the SQL that loads and saves rows. Generated histories of up to 96 steps have every kind of write to the catalog. Each has to be accepted just when the rules allow it, and its rows are compared with a plain model.
 - (5, 7, 8) The rest of each preview, including `arriving`, and sending it. In those histories things change between one confirmation and the next. When a proposal is applied, what each owner who was needed last confirmed is compared with what was saved, and no share may be made that was set or ended since its item's owner confirmed.
 - (5) The SQL that finds a node's tree and locks it. Tests hold a tree's lock against each kind of write, race merges with other writes, and cut them off with crashes and network faults.
 - (6) Storing and reading the feed. In those histories, a copy that's built from it alone has just what its member may see.

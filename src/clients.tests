@@ -55,6 +55,11 @@ pub fn Person.move(self, item_id: Int, parent_id: Int) -> Reply {
   @http.put("/items/{item_id}/parent", json.object().put("parent_id", parent_id).finish())
 }
 
+// The status, with a 409's code.
+pub fn verdict(reply: Reply) -> Text {
+  if reply.status() == 409 { "409 {reply.text_at("code")}" } else { "{reply.status()}" }
+}
+
 pub fn Person.names_in(self, folder_id: Int) -> List<Text> {
   page = @get("/items/{folder_id}/children")
   List.filled_by(page.int_at("items.size"), i => page.text_at("items.{i}.name")).sorted()

@@ -15,6 +15,7 @@ pub type Action =
   | add_folder(u8, NameIndex, Someone)
   | add_file(u8, NameIndex, ContentIndex, Someone)
   | rename(u8, NameIndex, Someone)
+  | move(u8, into: u8, Someone?)  // by the destination's owner, unless it names another
   | replace(u8, ContentIndex, Someone)
   | comment(u8, Someone)
   | delete_comment(u8, Someone)
@@ -79,6 +80,7 @@ data Outcome {
   confirmed_by: Set<MemberId> = Set(),
   heirs: Heirs = Heirs(),
   share: (NodeId, MemberId)? = none,
+  is_move: Bool = false,
 }
 
 // `stored` and `stars` are as the last action left them.
@@ -114,7 +116,7 @@ pub fn drawn(seed: u64, count: Int) -> List<Action> {
     (at, who, other) = (u8(rng.below(256)), rng.below(4) + 1, rng.below(4) + 1)
     (name, content) = (rng.below(6), rng.below(3))
     pace = [Pace.everyone, :all_but(other), :nobody][rng.below(3)]
-    match rng.below(40) {
+    match rng.below(48) {
       0..=4 => :add_folder(at, name, who)
       5..=11 => :add_file(at, name, content, who)
       12 => :rename(at, name, who)
@@ -131,6 +133,7 @@ pub fn drawn(seed: u64, count: Int) -> List<Action> {
       30..=33 => :merge(at, u8(rng.below(256)), rng.below(3) == 0, drawn_lists(edit rng), pace)
       34..=35 => :read_preview(at, who)
       36..=38 => :confirm(at, who)
+      39..=46 => :move(at, u8(rng.below(256)), if rng.below(2) == 0 { who } else { none })
       else => :finish(at, pace)
     }
   })
@@ -151,6 +154,7 @@ pub fn History.play(edit self, action: Action) {
   (after, stars) = (audit.stored_catalog(), audit.stored_stars())
   audit.expect_tidy(after)
   for (_, id, had, has) in audit.shifts_between(@stored, after, outcome.heirs) {
+    if outcome.is_move and @stored.node(id).kind is :folder(_) { continue }
     expect had.includes(has) or outcome.confirmed_by.has(@stored.node(id).owner_id)
   }
 
@@ -203,6 +207,10 @@ fn History.act(edit self, action: Action) -> Outcome {
     }
     :confirm(at, who) => @confirm(Int(at) % @open.size, @people[who - 1]) else Outcome {}
     :finish(at, pace) => @gather(Int(at) % @open.size, pace)
+    :move(at, into, who) => {
+      (id, parent_id) = pick_move(@stored, at, into)
+      @move(if who is some(n) { @people[n - 1] } else { @owner_of(parent_id) }, id, parent_id)
+    }
     else => @write(action)
   }
 }
@@ -361,6 +369,67 @@ fn written(before: Catalog, me: MemberId, id: NodeId, action: Action, new_id: In
 fn History.unchanged(self) -> Outcome {
   expect audit.stored_catalog() == @stored and audit.stored_stars() == @stars
   Outcome {}
+}
+
+// ## Moves
+
+// An item and a folder. Few such pairs fit, so most picks are from those that do.
+fn pick_move(stored: Catalog, at: u8, into: u8) -> (NodeId, NodeId) {
+  any_pair = (pick_item(stored, at), pick_folder(stored, into))
+  if into < 96 { return any_pair }
+  var fitting = List<(NodeId, NodeId)>()
+  for id, node in stored.nodes {
+    for into_id, folder in stored.nodes {
+      if node.kind is :comment or folder.kind is not :folder(_) { continue }
+      if node.parent_id == into_id or is_within(stored, into_id, id) { continue }
+      if share_a_tree(stored, id, into_id) { fitting.push((id, into_id)) }
+    }
+  }
+
+  pick(fitting, at) else any_pair
+}
+
+fn share_a_tree(stored: Catalog, id: NodeId, other_id: NodeId) -> Bool {
+  stored.nodes.any((at, _) => is_within(stored, id, at) and is_within(stored, other_id, at))
+}
+
+fn History.move(self, mover: Person, id: NodeId, parent_id: NodeId) -> Outcome {
+  me = MemberId(mover.id)
+  due = move_verdict(@stored, me, id, parent_id)
+  expect clients.verdict(mover.move(Int(id), Int(parent_id))) == due
+  if due != "204" { return @unchanged() }
+  expect audit.stored_catalog() == with_parent(@stored, id, parent_id)
+  expect audit.stored_stars() == @stars
+  Outcome { confirmed_by: Set.of([me]), is_move: true }
+}
+
+fn with_parent(take stored: Catalog, id: NodeId, parent_id: NodeId) -> Catalog {
+  stored.nodes[id].parent_id = parent_id
+  stored
+}
+
+// The reply to a move into a folder, as README.md gives it. No history reaches a quota.
+fn move_verdict(stored: Catalog, me: MemberId, id: NodeId, into_id: NodeId) -> Text {
+  if not audit.sees(stored, me, id) or not audit.sees(stored, me, into_id) { return "404" }
+  from_id = stored.node(id).parent_id else return "403"
+  if [from_id, into_id].any(at => not model_role(stored, at, :member(me)).includes(:editor)) {
+    return "403"
+  }
+
+  if from_id == into_id { return "204" }
+  if not share_a_tree(stored, id, into_id) { return "409 other_tree" }
+  if is_within(stored, into_id, id) { return "409 nested" }
+  after = with_parent(stored, id, into_id)
+  if stored.nodes.any((_, other) => samples.clash(after.node(id), other)) {
+    return "409 name_taken"
+  }
+
+  opens_anothers = audit.shifts_between(stored, after, Heirs()).any(((_, at, had, has)) => {
+    node = stored.node(at)
+    not had.includes(has) and node.kind is not :folder(_) and node.owner_id != me
+  })
+
+  if opens_anothers { "403" } else { "204" }
 }
 
 // ## Proposals
@@ -548,6 +617,10 @@ fn History.is_hidden_from(self, watcher: Someone, action: Action) -> Bool {
     :share(at, _, other, _) => other != watcher and @sees_nothing_in(me, pick_item(@stored, at))
     :merge(from, into, _, _, _) =>
       [from, into].all(at => @sees_nothing_in(me, pick_folder(@stored, at)))
+    :move(at, into, _) => {
+      (id, parent_id) = pick_move(@stored, at, into)
+      @sees_nothing_in(me, id) and not audit.sees(@stored, me, parent_id)
+    }
     else => {
       (id, actor) = @subject_of(action) else return false
       role = model_role(@stored, id, :member(me))

@@ -1294,12 +1294,12 @@ fn news_since(reader: Person, position: Int) -> List<Text> {
   list_at(reader.get("/changes?after={position}"), "changes")
 }
 
-// Returns the status, with a 409's code. No row of the catalog, star or feed may have changed.
+// No row of the catalog, star or feed may have changed.
 fn move_in_vain(mover: Person, item_id: Int, parent_id: Int) -> Text {
   before = all_stored()
   reply = mover.move(item_id, parent_id)
   expect all_stored() == before
-  if reply.status() == 409 { "409 {reply.text_at("code")}" } else { "{reply.status()}" }
+  clients.verdict(reply)
 }
 
 fn all_stored() -> (Catalog, Set<(MemberId, NodeId)>, List<List<Text?>>) {
@@ -1737,14 +1737,14 @@ type Seed = u8 where it < 32  // A run takes a second or two.
 
 test "the rules hold after every step of a long history" (seed: Seed) {
   set_time_limit(5m)
-  check_history(histories.drawn(seed, 80))
+  check_history(histories.drawn(seed, 96))
 }
 
 test "no reply changes when others do what's hidden from its reader" (seed: Seed) {
   set_time_limit(5m)
-  actions = histories.drawn(seed, 100)
+  actions = histories.drawn(seed, 120)
   with_server(
-    () => histories.check_hidden(actions[..20], watcher: Int(seed) % 4 + 1, later: actions[20..])
+    () => histories.check_hidden(actions[..24], watcher: Int(seed) % 4 + 1, later: actions[24..])
   )
 }
 
@@ -1804,6 +1804,22 @@ test "the rules hold for a merge that keeps members and leaves items, whoever as
   )
 }
 
+// Draft holds a file of Ann's (6), a new folder (8, or 4 among folders), and the folder A (2),
+// which Dee sees and which has Cy's file (4).
+test "the rules hold whoever moves what, while a merge waits for its last confirmation" {
+  set_time_limit(5m)
+  (item, into) = [(u8(2), u8(4)), (4, 0), (4, 4), (6, 2), (8, 2)][each(0..5)]
+  check_history([
+    :add_folder(0, 4, 3),
+    :rename(6, 5, 1),
+    :share(2, false, 4, :everyone),
+    :merge(0, 1, false, Lists {}, :all_but(3)),
+    :read_preview(0, 3),
+    :move(item, into, each<Someone?>(1, 3)),
+    :confirm(0, 3),
+  ])
+}
+
 test "the rules hold through a history with every kind of step" {
   check_history([
     :share(0, false, 4, :everyone),
@@ -1815,6 +1831,7 @@ test "the rules hold through a history with every kind of step" {
     :share(5, false, 1, :everyone),
     :link(5),
     :rename(6, 5, 3),
+    :move(5, 4, none),
     :merge(0, 1, false, Lists {}, :all_but(3)),
     :read_preview(0, 3),
     :end_share(0, 3, none),

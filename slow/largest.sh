@@ -2,4 +2,6 @@
 # The largest trees, each shared with as many members as the quotas allow.
 # It needs PROGRAM, PORT and an empty database in DATABASE_URL, as the scripts in test/ do.
 set -e
-MEMBERS=100 exec "$(dirname "$0")/../test/largest.py"
+export MEMBERS=100
+"$(dirname "$0")/../test/largest.py"
+"$(dirname "$0")/../test/largest_moves.py"

@@ -6,17 +6,10 @@ import threading
 import time
 from concurrent.futures import ThreadPoolExecutor
 
-from support.service import filled, running, sql
+from support.service import filled, running, sql, timed
 
 SIZE = 49_800  # With 100 shares and a top folder, this nearly fills a tree.
 MEMBERS = int(os.environ.get("MEMBERS", 10))
-
-
-@contextlib.contextmanager
-def timed(title):
-    start = time.monotonic()
-    yield
-    print(f"{title}: {time.monotonic() - start:.1f} s", flush=True)
 
 
 @contextlib.contextmanager

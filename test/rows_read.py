@@ -74,6 +74,11 @@ for shape in [files, chain, comments, marked_files]:
         digest = ann.call("GET", f"/proposals/{proposal}/preview")["digest"]
     with measured(f"merging {shape.__name__}"):
         ann.call("POST", f"/proposals/{proposal}/confirm", {"digest": digest})
+    with running(port):
+        moved, into = ann.folder("Moved", target), ann.folder("Into", target)
+    sql(f"update node set parent_id = {moved} where parent_id = {target} and id < {moved}")
+    with measured(f"moving {shape.__name__}"):
+        ann.call("PUT", f"/items/{moved}/parent", {"parent_id": into})
     with measured(f"sharing {shape.__name__}"):
         ann.call("POST", f"/items/{target}/shares", {"member_id": bo.id, "role": "editor"})
     with measured(f"unsharing {shape.__name__}"):

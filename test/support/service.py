@@ -69,6 +69,13 @@ def running(port):
         server.wait()
 
 
+@contextlib.contextmanager
+def timed(title):
+    start = time.monotonic()
+    yield
+    print(f"{title}: {time.monotonic() - start:.1f} s", flush=True)
+
+
 def sql(statement):
     command = ["psql", os.environ["DATABASE_URL"], "-qAt", "-v", "ON_ERROR_STOP=1", "-c", statement]
     return subprocess.run(command, check=True, stdout=subprocess.PIPE, text=True).stdout.strip()

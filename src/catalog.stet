@@ -65,9 +65,36 @@ pub fn Catalog.share_of(self, id: NodeId, member_id: MemberId) -> Role {
 
 // A folder counts as being within itself.
 pub fn Catalog.is_within(self, id: NodeId, folder_id: NodeId) -> Bool {
+  // Otherwise its way up ends at a top folder, so it leaves any group without passing that folder.
+  claim every group: Set<NodeId> {
+    if not result and group.has(id) {
+      any at in group { at != folder_id and not @has_parent_in(at, group) }
+    }
+  }
+
   var at = id
-  while at != folder_id { at = @node(at).parent_id else return false }
+  while at != folder_id {
+    invariant every group: Set<NodeId> {
+      if group.has(id) {
+        group.has(at)
+          or any below in group { below != folder_id and not @has_parent_in(below, group) }
+      }
+    }
+
+    at = @node(at).parent_id else return false
+  }
+
   true
+}
+
+pub spec fn Catalog.has_parent_in(self, id: NodeId, group: Set<NodeId>) -> Bool {
+  @nodes.get(id) is some(node) and node.parent_id is some(parent_id) and group.has(parent_id)
+}
+
+// Each of these is directly inside one of them. Only folders that are inside themselves allow that,
+// unless the group is empty.
+pub spec fn Catalog.is_ring(self, group: Set<NodeId>) -> Bool {
+  every id in group { @has_parent_in(id, group) }
 }
 
 pub fn Catalog.top_of(self, id: NodeId) -> NodeId {

@@ -1,5 +1,5 @@
 // A change to the catalog, before it's saved. Every write is described as one of these.
-import ./catalog { Catalog }
+import ./catalog { Catalog, Node }
 import ./ids { NodeId }
 
 // `after` has any node of `before` that's neither deleted nor folded into another.
@@ -19,6 +19,25 @@ pub fn Change.new(before: Catalog, make: fn(edit Catalog)) -> Change {
 
 // Puts an item in another folder. It's none if that folder is the item, or is inside it.
 pub fn Change.of_move(take before: Catalog, id: NodeId, parent_id: NodeId) -> Change? {
+  claim if result is some(change) { change.is_move and identical(change.before, old before) }
+
+  // The item has its new parent, and every node, share and link is otherwise just as it was.
+  claim if result is some(change) {
+    (old before).nodes.get(id) is some(node)
+      and change.after.nodes.get(id) == Node { ..node, parent_id }
+      and (every other_id: NodeId {
+        other_id == id or change.after.nodes.get(other_id) == (old before).nodes.get(other_id)
+      })
+      and change.after.shares == (old before).shares
+      and change.after.links == (old before).links
+      and change.folds.heirs.is_empty()
+  }
+
+  // If no folder was inside itself, none is now.
+  claim every group: Set<NodeId> {
+    if result is some(change) and change.after.is_ring(group) { (old before).is_ring(group) }
+  }
+
   if before.is_within(parent_id, id) { return none }
   var after = copy before
   after.nodes[id].parent_id = parent_id

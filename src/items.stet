@@ -114,6 +114,16 @@ data NewParent is Json { parent_id: NodeId }
 // Saving refuses a move that would give anyone access to a file or a comment that isn't the
 // mover's.
 fn move_item(me: Member, edit tx: Tx, id: NodeId, new: NewParent) {
+  // It saves nothing but the move that was asked for.
+  claim before storage.save_for(_, _, saved) {
+    any Change.of_move(_, moved_id, parent_id) returned moved {
+      moved_id == id
+        and parent_id == new.parent_id
+        and moved is some(change)
+        and identical(change, saved)
+    }
+  }
+
   storage.lock(edit tx, [id, new.parent_id])
   seen = view_of(edit tx, me, [id, new.parent_id])
   check_may_move(seen, id, new.parent_id)

@@ -97,7 +97,7 @@ The numbers are those of the rules in NOTES.md.
 - Roles are inherited rightly. A member sees just what they own or were given, and all that's inside that. They edit an item just if they own it or a folder above it, or were made an editor of one of those. A link has a role on its file and nothing else. The other proofs about access use these roles. What `GET /open/:token` shows is only tested.
 - (1) No route saves a merge until it has asked for the stars on everything that's paired or folded away, and has sent each of those back on the item that it becomes.
 - (2) If no folder had two names with the same key before a merge, none has in the merged catalog. That names which differ only in case have the same key is only tested.
-- (4, 7) A change is approved only if the owner of everything that someone gains, or gets a new or higher share of, is among those who confirmed, and the function that saves takes only an approved change.
+- (4, 7) A change is approved only if the owner of everything that someone gains, or gets a new or higher share of, is among those who confirmed, and the function that saves takes only an approved change. The one exception is a folder that someone gains by a move, and no share or merge is saved as a move.
 - (4, 5) Those who count as having confirmed a proposal each have the digest of their own preview of that very change on record. The route that confirms only goes on if it was sent the digest of its caller's preview. Asking for a share puts its requester's digest on record without their sending it. Any other write counts as confirmed by its caller alone. That a different preview has a different digest is only tested, and so is voiding a confirmation when a share that it covers is set or ended.
 - (5) The list that previews are made from has every change in any member's or link's role on the items and comments, and none that won't happen.
 - (5, 9) A proposal's *deciders* are the owners of a merge's folders, or the member who asks for a share. The preview that's worked out for a decider has just the changes in access to what they can see, and only steps whose ends they can see. Anyone else's has just the changes to what they own, and no steps. Finding the deciders is only tested.
@@ -105,6 +105,7 @@ The numbers are those of the rules in NOTES.md.
 - The function that shows a proposal gives its requester the whole request, and gives anyone else neither of a merge's lists. That each route tells it who is reading is only tested.
 - (6) Saving a change hands the feed a notice for each member of everything that now looks different to them. The notices that are worked out for it are of nothing else, and only say what an item was folded into if their member can see that. Notices of stars and proposals are only tested.
 - (6) The two functions that show an item or a comment, in the feed and elsewhere, show it just if the member has a role on it, and never name a parent on which they have none.
+- (12, 13) The route that moves an item saves only a change in which that item has the new parent, and every file, folder, comment, share and link is otherwise as it was. If no folder was inside itself before that change, none is after it. That stars stay, and that a move is refused just when it should be, is only tested. So is rule 13 for the other writes.
 - A route only saves a change to what it loaded in the same transaction, after it had asked to lock the trees of those very nodes. For a new top folder, it has asked to lock a member's list of them instead. Stars are added and carried over under the trees' locks too.
 
 **Checked on every call**
@@ -115,8 +116,9 @@ The numbers are those of the rules in NOTES.md.
 **Only tested**
 - Which items pair, fold, are renamed, can be left and stay, and which shares are made, against a plain model. That includes that the folders above a left item are untouched, and that stars on what stays are.
 - Who may use each route, and the SQL that loads and saves rows. Generated histories of up to 96 steps have every kind of write to the catalog. Each has to be accepted just when the rules allow it, and its rows are compared with a plain model.
+- (12 to 14) In those histories, a move has to get the very reply that's given above, apart from the 400, `not_a_folder` and `over_quota`, which have plain tests. It has to leave the stars alone, and every row of the catalog if it's refused. No step may leave a folder inside itself.
 - (5, 7, 8) The rest of each preview, including `arriving`, and sending it. In those histories things change between one confirmation and the next. When a proposal is applied, what each owner who was needed last confirmed is compared with what was saved, and no share may be made that was set or ended since its item's owner confirmed.
-- (5) The SQL that finds a node's tree and locks it. Tests hold a tree's lock against each kind of write, race merges with other writes, and cut them off with crashes and network faults.
+- (5, 13, 14) The SQL that finds a node's tree and locks it. Tests hold a tree's lock against each kind of write, race merges and moves with each other and with other writes, and cut them off with crashes and network faults.
 - (6) Storing and reading the feed. In those histories, a copy that's built from it alone has just what its member may see.
 - (6, 9) That a reply doesn't depend on what's hidden from its reader. Every read but the preview has to stay the same while others do generated things that are hidden from the reader. Three scenes are played with and without a secret, and compare previews and writes too. The target's owner has to get the same steps whatever the hidden files are, and one scene checks that hidden items that are left, and members who gain nothing, change nothing that they're shown.
 - That work on a whole tree reads each row only a few times, even when Postgres's statistics are lopsided.
@@ -129,3 +131,5 @@ The numbers are those of the rules in NOTES.md.
 A top folder holds 50,000 items, comments, shares and links in all. An item can have 100 shares and links, counting those of the folders above it. A member can have 1,000 top folders and 100 open proposals. Feeds and closed proposals are never trimmed.
 
 The largest merge (slow/largest.sh: 49,800 files, which 100 members lose and 100 gain) takes 3 to 6 s to preview and 5 to 10 s to apply, in 700 MB. Keeping 100 members and leaving 1,000 items takes about as long. If all 100 have starred every file, it takes 100 s. Other writes to those two trees wait for it, and other requests on its core can wait for a few seconds. Each waiting write holds one of the database's connections, so if there are more than about a dozen, everyone's requests wait too.
+
+The largest move (a folder of as many files, which 100 members lose and 100 gain) takes 3 to 4 s, and other writes to its tree wait for it. A move loads what's in the item, and not what's in the destination.

@@ -1362,6 +1362,24 @@ test "what moves inherits roles from its new place alone, and keeps its own shar
   })
 }
 
+test "a move keeps the link and the star of someone who no longer sees the file" {
+  with_server(() => {
+    Project { ann, top, art, docs, logo } = Project()
+    (bo, inbox) = (join("bo"), ann.folder(top, "Inbox"))
+    _ = (ann.share(inbox, bo, "editor"), ann.share(art, bo, "editor"))
+    token = bo.link(bo.file(inbox, "copy.png", "c1"))
+    id = ann.merge(inbox, art)
+    _ = ann.confirm(id)
+    expect bo.confirm(id).text_at("status") == "applied"
+    expect ann.http.delete("/items/{logo}/shares/{bo.id}").status() == 204
+    bo.star(logo)
+
+    expect ann.move(logo, docs).status() == 204 and bo.role_on(logo) == "no_access"
+    expect open_link(token).text_at("name") == "logo.png" and audit.stored_stars().size == 1
+    expect bo.http.delete("/links/1").status() == 204
+  })
+}
+
 test "a move doesn't fold, pair or rename what has the same name" {
   is_folder = each(false, true)
   with_server(() => {

@@ -93,29 +93,45 @@ A confirmation counts only if your preview is the same as when you gave it. For 
 
 The numbers are those of the rules in NOTES.md.
 
-**Proved.** These proofs are about the rows that a request loaded and the values that it sends to the database. None can see what a SQL statement does, or that a request loaded all that its change affects, and none shows that a request comes to an end.
-- Roles are inherited rightly. A member sees just what they own or were given, and all that's inside that. They edit an item just if they own it or a folder above it, or were made an editor of one of those. A link has a role on its file and nothing else. The other proofs about access use these roles. What `GET /open/:token` shows is only tested.
-- (1) No route saves a merge until it has asked for the stars on everything that's paired or folded away, and has sent each of those back on the item that it becomes.
-- (2) If no folder had two names with the same key before a merge, none has in the merged catalog. That names which differ only in case have the same key is only tested.
-- (4, 7) A change is approved only if the owner of everything that someone gains, or gets a new or higher share of, is among those who confirmed, and the function that saves takes only an approved change. The one exception is a folder that someone gains by a move, and no share or merge is saved as a move.
-- (4, 5) Those who count as having confirmed a proposal each have the digest of their own preview of that very change on record. The route that confirms only goes on if it was sent the digest of its caller's preview. Asking for a share puts its requester's digest on record without their sending it. Any other write counts as confirmed by its caller alone. That a different preview has a different digest is only tested, and so is voiding a confirmation when a share that it covers is set or ended.
-- (5) The list that previews are made from has every change in any member's or link's role on the items and comments, and none that won't happen.
-- (5, 9) A proposal's *deciders* are the owners of a merge's folders, or the member who asks for a share. The preview that's worked out for a decider has just the changes in access to what they can see, and only steps whose ends they can see. Anyone else's has just the changes to what they own, and no steps. Finding the deciders is only tested.
-- (7, 9) Each share that a merge creates or raises is in the preview that's worked out for the owner of its file or folder. It's in anyone else's only if they're a decider who can see that item.
-- The function that shows a proposal gives its requester the whole request, and gives anyone else neither of a merge's lists. That each route tells it who is reading is only tested.
-- (6) Saving a change hands the feed a notice for each member of everything that now looks different to them. The notices that are worked out for it are of nothing else, and only say what an item was folded into if their member can see that. Notices of stars and proposals are only tested.
-- (6) The two functions that show an item or a comment, in the feed and elsewhere, show it just if the member has a role on it, and never name a parent on which they have none.
-- (12, 13) The route that moves an item saves only a change in which that item has the new parent, and every file, folder, comment, share and link is otherwise as it was. If no folder was inside itself before that change, none is after it. That stars stay, and that a move is refused just when it should be, is only tested. So is rule 13 for the other writes.
-- A route only saves a change to what it loaded in the same transaction, after it had asked to lock the trees of those very nodes. For a new top folder, it has asked to lock a member's list of them instead. Stars are added and carried over under the trees' locks too.
+**Proved.** A request loads the part of the catalog that it needs, works out a *change* to that part, and saves it. The proofs are about working it out. The gaps that they share are listed after them.
+
+Roles
+- A member sees just what they own or were given, and all that's inside that. They edit an item just if they own it or a folder above it, or were made an editor of one of those. A link has a role on its file and nothing else.
+- (6) An item or a comment is shown, in the feed or elsewhere, just if the member has a role on it. It never names a parent that they can't see.
+
+Consent
+- (4, 7) A change is saved only if the owner of everything that someone gains, or gets a new or higher share of, has confirmed it. There are two exceptions: a move can open a folder without its owner, and something that's just being added is open to those who see its place. No share or merge is saved as a move.
+- (4, 5) Confirming a proposal takes the digest of your own preview, and counts only while your preview still has that digest. Asking for a share counts as confirming it. Any other write counts as confirmed by its caller alone.
+
+Previews. A proposal's *deciders* are the owners of a merge's two folders, or the member who asks for a share.
+- (5, 9) A decider's preview lists every change in access to what they can see, and no other. Anyone else's does the same for what they own. That covers members and links, on both items and comments.
+- (9) Only a decider's preview has steps, and only ones whose ends they can see.
+- (7, 9) Each share that a merge creates or raises is in the preview of its item's owner. It's in anyone else's only if they're a decider who can see that item.
+- A proposal shows its requester the whole request, and shows nobody else a merge's lists of whom to keep and what to leave.
+
+Merges and moves
+- (1) Before a merge is saved, each star on what's paired or folded away is copied to the item that it becomes.
+- (2) If no folder had two names that clash before a merge, none has afterward. That names which differ only in case do clash is only tested.
+- (12, 13) A move changes only its item's parent. Every file, folder, comment, share and link is otherwise as it was, and it puts no folder inside itself. That stars stay is only tested, and so is rule 13 for the other writes.
+
+Feeds and locks
+- (6) A change gives each member a feed entry for every item and comment that now looks different to them, and for no other. It says what an item was folded into only if they can see that. Entries for stars and proposals are only tested.
+- A write asks to lock the trees that it changes before it loads them, in the same transaction. So does adding a star. A new top folder asks to lock a member's list of them instead.
+
+The proofs leave out these things, which are only tested:
+- Loading and saving. That's the SQL, the code that turns its rows into a catalog and a change back into rows, and whether a request loaded all that its change affects.
+- Most of the routes' own work: that each uses the proved code, for the right member, and sends what that gives. For instance, it isn't proved that a merge's route saves the merge that the proofs are about, or finds the right deciders, or that `GET /open/:token` shows the right file.
+- That a request which should succeed does, or that it ends at all. A route that refused everything would pass.
+- That different previews have different digests, and that a confirmation is voided when a share that it covers is set or ended.
 
 **Checked on every call**
-- (1, 3) A merge's plan may only fold an item into one that stays and has the same content. Given that check, it's proved that the merged catalog has every file's content, that every link opens the same content, and that every comment follows its item.
-- (10, 11) No merge is previewed or applied unless each kept member keeps every role, with an owner counting as an editor, and each item in `leave_ids` is just as it was, with the same shares and the same role for every member and link. It's proved that a merge which passes the check does that. The check also goes through all that's in a left folder, but finding those is only tested.
-- (2) The database refuses two names in a folder that have the same key, whichever route writes them.
+- (1, 3) A merge may only fold an item into one that stays and has the same content. Given that check, it's proved that every file's content is still there, that every link opens the same content, and that every comment follows its item.
+- (10, 11) No merge is previewed or applied unless each kept member keeps every role, with an owner counting as an editor. Each item in `leave_ids` also has to be just as it was, with the same shares and the same role for every member and link. It's proved that a merge which passes the check does both. The check also goes through all that's in a left folder, but finding those is only tested.
+- (2) The database refuses two names that clash in one folder, whichever route writes them.
 
 **Only tested**
 - Which items pair, fold, are renamed, can be left and stay, and which shares are made, against a plain model. That includes that the folders above a left item are untouched, and that stars on what stays are.
-- Who may use each route, and the SQL that loads and saves rows. Generated histories of up to 96 steps have every kind of write to the catalog. Each has to be accepted just when the rules allow it, and its rows are compared with a plain model.
+- Who may use each route, and loading and saving rows. Generated histories of up to 96 steps have every kind of write to the catalog. Each has to be accepted just when the rules allow it, and its rows are compared with a plain model.
 - (12 to 14) In those histories, a move has to get the very reply that's given above, apart from the 400, `not_a_folder` and `over_quota`, which have plain tests. It has to leave the stars alone, and every row of the catalog if it's refused. No step may leave a folder inside itself.
 - (5, 7, 8) The rest of each preview, including `arriving`, and sending it. In those histories things change between one confirmation and the next. When a proposal is applied, what each owner who was needed last confirmed is compared with what was saved, and no share may be made that was set or ended since its item's owner confirmed.
 - (5, 13, 14) The SQL that finds a node's tree and locks it. Tests hold a tree's lock against each kind of write, race merges and moves with each other and with other writes, and cut them off with crashes and network faults.

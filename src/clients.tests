@@ -74,6 +74,10 @@ pub fn Person.share(self, item_id: Int, other: Person, role: Str) -> Reply {
   @http.post("/items/{item_id}/shares", body)
 }
 
+pub fn Person.end_share(self, item_id: Int, other: Person) -> Reply {
+  @http.delete("/items/{item_id}/shares/{other.id}")
+}
+
 pub fn Person.role_on(self, item_id: Int) -> Text {
   reply = @get("/items/{item_id}")
   if reply.status() == 404 { "no_access" } else { reply.text_at("role") }

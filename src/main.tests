@@ -1631,6 +1631,55 @@ test "whatever fails, a move is all done or not at all, and a retry finishes it"
   })
 }
 
+// ## Ending a share
+
+// Ann owns the top folder T. Bo is an editor of it, and has a file there.
+fn folder_with_bos_file() -> (Int, [Person; 4]) {
+  [ann, bo, cy, di] = ["ann", "bo", "cy", "di"].map(name => join(name)) else panic("there are four")
+  top = ann.folder(none, "T")
+  _ = (ann.share(top, bo, "editor"), bo.file(top, "b", "c1"))
+  (top, [ann, bo, cy, di])
+}
+
+test "a share that's ended while it waits isn't made until its item's owner confirms again" {
+  is_by_merge = each(false, true)
+  with_server(() => {
+    (top, [ann, bo, cy, _]) = folder_with_bos_file()
+    id = if is_by_merge {
+      source = ann.folder(none, "S")
+      _ = ann.share(source, cy, "viewer")
+      merge = ann.merge(source, top, keep: [cy.id])
+      _ = ann.confirm(merge)
+      merge
+    } else {
+      ann.share(top, cy, "viewer").int_at("id")
+    }
+
+    ended = ann.end_share(top, cy)
+    expect bo.confirm(id).text_at("status") == "open" and cy.get("/items/{top}").status() == 404
+    expect ended.status() == 204
+    expect ann.confirm(id).text_at("status") == "applied" and cy.role_on(top) == "viewer"
+  })
+}
+
+test "only an item's owner can end a share that isn't there, and only another member's" {
+  with_server(() => {
+    (top, [ann, bo, cy, di]) = folder_with_bos_file()
+    before = all_stored()
+    expect ann.end_share(top, di).status() == 204 and all_stored() == before
+    expect ann.http.delete("/items/{top}/shares/99").status() == 404
+    expect ann.end_share(top, ann).status() == 404
+
+    // Nobody else's request stops the share that's waiting.
+    inner = ann.folder(top, "A")
+    _ = bo.comment(inner, "Hello")
+    id = ann.share(inner, di, "viewer").int_at("id")
+    expect [bo, cy, di].all(person => person.end_share(inner, di).status() == 404)
+    expect bo.end_share(inner, bo).status() == 404 and bo.end_share(top, di).status() == 403
+    expect bo.confirm(id).text_at("status") == "applied"
+  })
+}
+
 // ## What's hidden inside a team
 
 test "a member can't tell whether an item that they once starred still exists" {

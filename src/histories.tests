@@ -30,6 +30,7 @@ pub type Action =
   | read_preview(u8, Someone)
   | confirm(u8, Someone)  // the preview that they last read, however old, or else a new one
   | finish(u8, Pace)
+  | take_back(u8, share: u8)  // A share that it would make is ended by its item's owner.
 
 // Whom a merge keeps and what it leaves. `left` only picks what fits, and `stray` picks any item.
 pub data Lists { kept: KeptPicks = [], left: LeftPicks = [], stray: u8? = none }
@@ -75,7 +76,7 @@ data Pending {
   decided_since: Map<MemberId, Set<(NodeId, MemberId)>> = Map(),
 }
 
-// Who confirmed an action, what it folded, and the share that it was asked to set.
+// Who confirmed an action, what it folded, and the share that it was asked to set or end.
 data Outcome {
   confirmed_by: Set<MemberId> = Set(),
   heirs: Heirs = Heirs(),
@@ -166,9 +167,8 @@ pub fn History.play(edit self, action: Action) {
   // Once a share has been taken back, nobody's earlier word is enough to give it again.
   for edit pending in @open {
     :share(id, member_id, _) = pending.request else continue
-    if not after.share_of(id, member_id).includes(@stored.share_of(id, member_id)) {
-      pending.confirmed.clear()
-    }
+    is_lowered = not after.share_of(id, member_id).includes(@stored.share_of(id, member_id))
+    if is_lowered or outcome.share == (id, member_id) { pending.confirmed.clear() }
   }
 
   var decided = Set.of(@stored.shares.keys() + after.shares.keys())
@@ -198,7 +198,8 @@ fn History.act(edit self, action: Action) -> Outcome {
       kept_ids = lists.kept.map(who => MemberId(who))
       @propose(requester, :merge(source_id, target_id, kept_ids, left_ids), pace)
     }
-    :read_preview(_, _) | :confirm(_, _) | :finish(_, _) if @open.is_empty() => Outcome {}
+    :read_preview(_, _) | :confirm(_, _) | :finish(_, _) | :take_back(_, _)
+      if @open.is_empty() => Outcome {}
     :read_preview(at, who) => {
       edit pending = @open[Int(at) % @open.size]
       preview = @people[who - 1].preview(pending.id)
@@ -207,6 +208,10 @@ fn History.act(edit self, action: Action) -> Outcome {
     }
     :confirm(at, who) => @confirm(Int(at) % @open.size, @people[who - 1]) else Outcome {}
     :finish(at, pace) => @gather(Int(at) % @open.size, pace)
+    :take_back(at, share) => {
+      (id, member_id) = pick(@shares_due(@open[Int(at) % @open.size]), share) else return Outcome {}
+      @write(:end_share(@pick_of(id), Int(member_id), none))
+    }
     :move(at, into, who) => {
       (id, parent_id) = pick_move(@stored, at, into)
       @move(if who is some(n) { @people[n - 1] } else { @owner_of(parent_id) }, id, parent_id)
@@ -236,7 +241,16 @@ fn History.write(self, action: Action) -> Outcome {
   if action is :star(_, _) { stars.add((me, id)) }
   if action is :unstar(_, _) { _ = stars.swap_remove((me, id)) }
   expect audit.stored_catalog() == after and audit.stored_stars() == stars
-  Outcome { confirmed_by: Set.of([me]) }
+  Outcome {
+    confirmed_by: Set.of([me]),
+    share: if action is :end_share(_, other, _) { (id, MemberId(other)) } else { none },
+  }
+}
+
+// The number by which an action picks this item.
+fn History.pick_of(self, id: NodeId) -> u8 {
+  item_ids = @stored.nodes.keys().filter(other_id => @stored.node(other_id).kind is not :comment)
+  u8(item_ids.find(id) else panic("it's an item"))
 }
 
 fn pick<T: Copy>(choices: [T], at: u8) -> T? {
@@ -314,6 +328,7 @@ fn is_allowed(stored: Catalog, me: MemberId, id: NodeId, action: Action) -> Bool
     :end_link(at, _) => may_delete
       or (pick_link(stored, at) is some(link_id) and stored.links[link_id].creator_id == me)
     :delete(_, _) | :delete_comment(_, _) => may_delete
+    :end_share(_, other, _) if role == :owner and me != MemberId(other) => true
     :end_share(_, other, _) =>
       stored.shares.has((id, MemberId(other))) and (may_delete or me == MemberId(other))
     else => role != :no_access
@@ -450,6 +465,18 @@ fn History.may_ask(self, requester: Person, request: Request) -> Bool {
         )
     }
   }
+}
+
+// The shares that a proposal would create or raise, if it were applied now.
+fn History.shares_due(self, pending: Pending) -> List<(NodeId, MemberId)> {
+  if not @may_ask(pending.requester, pending.request) { return [] }
+  shares = match pending.request {
+    :share(id, member_id, role) => with_share(@stored, id, member_id, role).shares
+    :merge(source_id, target_id, kept_ids, left_ids) =>
+      samples.model_merge(@stored, source_id, target_id, kept_ids, left_ids).shares
+  }
+
+  shares.keys().filter(key => not @stored.share_of(key.0, key.1).includes(shares[key]))
 }
 
 fn History.propose(edit self, requester: Person, request: Request, pace: Pace) -> Outcome {
@@ -613,7 +640,7 @@ fn History.is_hidden_from(self, watcher: Someone, action: Action) -> Bool {
   if @stored.nodes.is_empty() { return false }
   me = MemberId(watcher)
   match action {
-    :read_preview(_, _) | :confirm(_, _) | :finish(_, _) => false
+    :read_preview(_, _) | :confirm(_, _) | :finish(_, _) | :take_back(_, _) => false
     :share(at, _, other, _) => other != watcher and @sees_nothing_in(me, pick_item(@stored, at))
     :merge(from, into, _, _, _) =>
       [from, into].all(at => @sees_nothing_in(me, pick_folder(@stored, at)))

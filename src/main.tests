@@ -1855,6 +1855,24 @@ test "the rules hold however a share is taken back while a merge would make it" 
   check_history(start + [Action.end_share(5, 3, each<Someone?>(none, 3, 1)), :confirm(0, 3)])
 }
 
+// Each waits for Cy alone. The merge would give her shares of Bo's folder and of his file.
+test "no waiting proposal makes a share that its item's owner ends, whatever else happens" (
+  is_merge: Bool,
+  share: u8,
+  between: [FewActions; 2],
+) {
+  set_time_limit(5m)
+  proposal: Action = if is_merge {
+    :merge(0, 1, false, Lists { kept: [3] }, :all_but(3))
+  } else {
+    :share(0, share % 2 == 0, 4, :nobody)
+  }
+
+  check_history(
+    [proposal] + between[0] + [Action.take_back(0, share)] + between[1] + [Action.confirm(0, 3)]
+  )
+}
+
 // Draft holds the folder A (1), Cy's file in that (2), and a file of Ann's (3).
 test "the rules hold for a merge that keeps members and leaves items, whoever asks for it" {
   set_time_limit(5m)
@@ -1901,6 +1919,7 @@ test "the rules hold through a history with every kind of step" {
     :move(5, 4, none),
     :merge(0, 1, false, Lists {}, :all_but(3)),
     :read_preview(0, 3),
+    :take_back(0, 0),
     :end_share(0, 3, none),
     :confirm(0, 3),
     :merge(2, 3, false, Lists {}, :everyone),

@@ -21,6 +21,7 @@
 12. A move never loses a file's content, a comment, a star or a link.
 13. No folder ever ends up inside itself.
 14. A move happens whole or not at all, and one that's refused changes nothing.
+15. Once I've ended a member's share of my item, no proposal makes it unless I confirm afterward.
 
 ## Other rules
 

@@ -951,6 +951,7 @@ test "each route keeps teams apart" {
     :untested("POST /members/:id/token"),  // Only the admin can call it.
     :shared_input("GET /open/:token", "token"),
     :shared_input("POST /items/:id/shares", "member_id"),
+    :shared_input("DELETE /items/:id/shares/:member_id", "member_id"),
     :shared_input("POST /merges", ""),  // A list's entries have no name. Any member can be kept.
     :grants_access("POST /items/:id/shares"),
   ])
@@ -1677,6 +1678,19 @@ test "only an item's owner can end a share that isn't there, and only another me
     expect [bo, cy, di].all(person => person.end_share(inner, di).status() == 404)
     expect bo.end_share(inner, bo).status() == 404 and bo.end_share(top, di).status() == 403
     expect bo.confirm(id).text_at("status") == "applied"
+  })
+}
+
+test "a waiting share that's ended as its last confirmation comes in is gone either way" {
+  with_server(() => {
+    (top, [ann, bo, cy, _]) = folder_with_bos_file()
+    id = ann.share(top, cy, "viewer").int_at("id")
+    digest = bo.preview(id).text_at("digest")
+    (confirmed, ended) = simulate(only: [], () => {
+      tasks.all(() => bo.confirm_digest(id, digest), () => ann.end_share(top, cy))
+    })
+
+    expect confirmed.status() == 200 and ended.status() == 204 and cy.role_on(top) == "no_access"
   })
 }
 

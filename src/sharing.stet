@@ -69,7 +69,13 @@ fn end_share(me: Member, edit tx: Tx, id: NodeId, member_id: MemberId) {
     fail error.forbidden("Only someone who could delete it can end another member's share.")
   }
 
-  if not seen.catalog.shares.has((id, member_id)) { fail error.not_found() }
+  // Its owner may end a share that isn't there yet, since a waiting proposal could still make it.
+  may_forestall = seen.role(id) == :owner and member_id != me.id
+  if not seen.catalog.shares.has((id, member_id))
+      and not (may_forestall and accounts.exists(edit tx, member_id)) {
+    fail error.not_found()
+  }
+
   proposals.void_confirmations(edit tx, seen.catalog.node(id).owner_id, id, member_id)
   before = storage.load_trees(edit tx, [id])
   storage.save_for(edit tx, me.id, Change(before, after => {

@@ -1694,6 +1694,57 @@ test "a waiting share that's ended as its last confirmation comes in is gone eit
   })
 }
 
+// ## Shares that come with a folder
+
+fn incoming_entry(member: Person, role: Str, folders: Int) -> Text {
+  json.object().put("member_id", member.id).put("role", role).put("folders", folders).finish()
+}
+
+test "a confirmation doesn't cover a share that's added to an arriving folder afterward" {
+  with_server(() => {
+    (ann, bo, _, di) = (join("ann"), join("bo"), join("cy"), join("di"))
+    (target, source) = (ann.folder(none, "T"), bo.folder(none, "S"))
+    (invoices, _) = (bo.folder(source, "Invoices"), ann.share(target, bo, "editor"))
+    id = bo.merge(source, target)
+    _ = bo.confirm(id)
+    first = ann.preview(id)
+
+    _ = bo.share(invoices, di, "editor")
+    expect clients.verdict(ann.confirm_digest(id, first.text_at("digest"))) == "409 preview_changed"
+    expect first.json_at("incoming_shares") == "[]"
+    expect list_at(ann.preview(id), "incoming_shares") == [incoming_entry(di, "editor", 1)]
+    expect not bo.preview(id).contains("incoming_shares")
+    expect ann.confirm(id).text_at("status") == "applied" and di.role_on(invoices) == "editor"
+  })
+}
+
+test "the target's owner is told of other members' shares of just the folders that become theirs" {
+  with_server(() => {
+    (ann, bo, cy, di) = (join("ann"), join("bo"), join("cy"), join("di"))
+    (target, source) = (ann.folder(none, "T"), bo.folder(none, "S"))
+    _ = (ann.folder(target, "Art"), ann.share(target, bo, "editor"))
+    [art, old_things, invoices] =
+      ["Art", "Old", "Invoices"].map(name => bo.folder(source, name)) else panic("there are three")
+    (paid, due) = (bo.folder(invoices, "Paid"), bo.folder(invoices, "Due"))
+    file = bo.file(invoices, "f", "c1")
+    for item in [paid, due] { _ = bo.share(item, di, "editor") }
+    for item in [source, art, old_things, file] { _ = bo.share(item, cy, "editor") }
+    _ = (bo.share(invoices, di, "viewer"), bo.share(paid, cy, "viewer"))
+    _ = bo.share(due, ann, "viewer")
+    id = bo.merge(source, target, leave: [old_things])
+    _ = bo.confirm(id)
+    expect list_at(ann.preview(id), "incoming_shares") == [
+      incoming_entry(cy, "viewer", 1),
+      incoming_entry(di, "viewer", 1),
+      incoming_entry(di, "editor", 2),
+    ]
+
+    own = ann.folder(none, "U")
+    _ = ann.share(ann.folder(own, "Inner"), di, "editor")
+    expect ann.preview(ann.merge(own, target)).json_at("incoming_shares") == "[]"
+  })
+}
+
 // ## What's hidden inside a team
 
 test "a member can't tell whether an item that they once starred still exists" {

@@ -230,6 +230,18 @@ pub fn Applied.expect_arrivals_counted(self, target_id: NodeId) {
   expect @needed().all(me => me == owner_id or not @previews[me].contains("arriving"))
 }
 
+// They confirmed just the shares that their new folders came with, and nobody else was told of
+// those.
+pub fn Applied.expect_incoming_counted(self, target_id: NodeId) {
+  owner_id = @before.node(target_id).owner_id
+  entries = samples.model_incoming(@before, @after, owner_id).map(((member_id, held, count)) => {
+    json.object().put("member_id", member_id).put("role", held).put("folders", count).finish()
+  })
+
+  expect @previews[owner_id].json_at("incoming_shares") == "[{entries.join(",")}]"
+  expect @needed().all(me => me == owner_id or not @previews[me].contains("incoming_shares"))
+}
+
 // It folded, moved and renamed what the model does, and lost nothing.
 pub fn Applied.expect_all_kept(self) {
   expect @after.nodes.size == @before.nodes.size - @model.heirs.size

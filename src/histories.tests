@@ -589,6 +589,7 @@ fn History.judge(self, pending: Pending) -> Outcome {
       applied.expect_as_confirmed()
       applied.expect_shares_shown()
       applied.expect_arrivals_counted(target_id)
+      applied.expect_incoming_counted(target_id)
       for me, shares in pending.decided_since { applied.expect_none_raised(me, shares) }
     }
   }

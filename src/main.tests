@@ -1938,6 +1938,23 @@ test "no waiting proposal makes a share that its item's owner ends, whatever els
   )
 }
 
+// Ann adds a folder (8, or 4 among folders) to Draft, and another (9) inside that. Both pass to Bo.
+test "the rules hold whoever gets a share of a folder that a waiting merge hands over" (
+  shares: [(Bool, Bool, Someone); 3],
+) {
+  set_time_limit(5m)
+  given = shares.map(((is_inner, may_edit, who)) => {
+    Action.share(if is_inner { 9 } else { 8 }, may_edit, who, :everyone)
+  })
+
+  start: List<Action> = [:add_folder(0, 4, 1), :add_folder(4, 0, 1)]
+  check_history(
+    start
+      + given[..2]
+      + [Action.merge(0, 1, false, Lists {}, :all_but(3)), given[2], :confirm(0, 3)]
+  )
+}
+
 // Draft holds the folder A (1), Cy's file in that (2), and a file of Ann's (3).
 test "the rules hold for a merge that keeps members and leaves items, whoever asks for it" {
   set_time_limit(5m)

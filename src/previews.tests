@@ -65,6 +65,22 @@ test "whatever happens next, a confirmation only counts for the same arrivals an
   }
 }
 
+fn incoming_in(draft: Draft) -> List<(MemberId, Role, Int)> {
+  samples.model_incoming(draft.review.change.before, draft.review.change.after, bo)
+}
+
+test "a confirmation only counts while the folders that become mine would have the same shares" (
+  steps: List<samples.Step>,
+  next: samples.Step,
+) {
+  // Ann has a folder that pairs with none of Bo's at first, and another inside that.
+  start: List<samples.Step> = [:folder(0, 4), :folder(2, 0)]
+  (first, second) = (merge_of(start + steps), merge_of(start + steps + [next]))
+  if second.digest_for(bo) == first.digest_for(bo) {
+    expect incoming_in(second) == incoming_in(first)
+  }
+}
+
 // The same catalog, with other names and contents for each file that's hidden from the member, and
 // without the comments that are. A new name is picked by `shift`, if it's free.
 fn with_other_secrets(sample: Catalog, me: MemberId, shift: samples.NameIndex) -> Catalog {

@@ -119,6 +119,28 @@ pub fn model_arrivals(before: Catalog, after: Catalog, target_id: NodeId) -> (In
   )
 }
 
+// For each other member and role, how many folders become the receiver's with such a share.
+pub fn model_incoming(
+  before: Catalog,
+  after: Catalog,
+  receiver_id: MemberId,
+) -> List<(MemberId, Role, Int)> {
+  gained_ids = after.nodes.filter_map((id, node) => {
+    is_gained = node.owner_id == receiver_id and before.node(id).owner_id != receiver_id
+    if is_gained and node.kind is :folder(_) { id } else { none }
+  })
+
+  var counts = List<(MemberId, Role, Int)>()
+  for member_id in [ann, bo, cy, dee] {
+    for role in [Role.viewer, :editor] {
+      count = gained_ids.count(id => after.shares.get((id, member_id)) == role)
+      if count > 0 and member_id != receiver_id { counts.push((member_id, role, count)) }
+    }
+  }
+
+  counts
+}
+
 pub fn all_holders(sample: Catalog) -> List<Holder> {
   members: List<Holder> = [:member(ann), :member(bo), :member(cy), :member(dee)]
   members + sample.links.keys().map(id => Holder.link(id))

@@ -15,13 +15,14 @@
 6. I get every change that I'm allowed to see, and nothing that I'm not.
 7. A merge never creates or raises a share of my file or my folder unless my preview listed it and I confirmed.
 8. If my confirmation lets a merge into my folder, as many unseen folders, files and comments arrive as my preview said.
-9. A preview tells me nothing of what I can't see, apart from what follows from those three numbers, from the steps whose ends I can see, and from the shares and changes in access that are listed for me. A `leave` step's only end is its item. What a refused preview tells is under Limits.
+9. A preview tells me nothing of what I can't see, apart from what follows from those three numbers, from my `incoming_shares`, from the steps whose ends I can see, and from the shares and changes in access that are listed for me. A `leave` step's only end is its item. What a refused preview tells is under Limits.
 10. After a merge, each kept member still sees all that they saw and edits all that they edited, or whatever it was paired or folded into.
 11. A merge changes nothing in what I left behind, nor who may see or edit it.
 12. A move never loses a file's content, a comment, a star or a link.
 13. No folder ever ends up inside itself.
 14. A move happens whole or not at all, and one that's refused changes nothing.
 15. Once I've ended a member's share of my item, no proposal makes it unless I confirm afterward.
+16. No merge hands me a folder with a share that my preview didn't count.
 
 ## Other rules
 
@@ -57,6 +58,7 @@ Merges
 - The folders' owners are shown the changes to all that they can see, and a step only if they see both of its ends. A step has its `new_name` only if they see the folder that the item leaves, since the number would tell what else is there. Anyone else who's asked is shown only the changes to what they own.
 - A share that the merge creates or raises is listed even if its member has that role through a folder. It's shown to its item's owner, to either folder's owner who can see that item now, and to nobody else.
 - If another request sets or ends such a share after its item's owner has confirmed, that owner has to confirm again, even if the share is back as it was.
+- `incoming_shares` only counts. If a share ends on one arriving folder and the same share is given on another, the target's owner's confirmation stands, unless the rest of their preview changes.
 - Repeats count toward the limit of either list, so 101 copies of one member's id get 400. In a list that's accepted they count once, and the proposal shows each id once.
 - Nobody else hears of a proposal until its requester has confirmed it. Those who are asked then get the ids of both its folders, even of one that they can't see. Only the requester gets `keep_member_ids` and `leave_ids`.
 
@@ -81,6 +83,6 @@ Limits
 - A step is shown even if the folders around its ends are hidden. So it can tell me that my item's hidden folder pairs, and a fold tells me that no hidden copy came first.
 - I can tell a little of how much is hidden from me. Ids are given out in order, so a gap counts what others have added. A refusal at a quota, even of a preview, counts hidden items too. A proposal that I'm asked about says that it has lapsed or that its folders are nested, even if the cause is hidden. Hidden stars make my list of stars slower. And a page is cut short if its items have over 100,000 folders above them, hidden or not.
 - A move tells an editor of two folders whether they're under the same top folder, even if that's hidden.
-- While a merge is open, a folder's owner can test guesses about the other side. If I add a folder or a file to my target, `arriving` and `shares` tell me whether the hidden source has that folder's name or that content identifier. If I rename a folder and the proposal lapses, something is being left in the one that paired with it.
+- While a merge is open, a folder's owner can test guesses about the other side. If I add a folder or a file to my target, `arriving`, `shares` and `incoming_shares` tell me whether the hidden source has that folder's name or that content identifier. They can also tell me who has a share of that folder. If I rename a folder and the proposal lapses, something is being left in the one that paired with it.
 - Nothing limits a member's rate of requests, so one can slow the others, and they may share with anyone unasked. Each share and unshare of a folder grows the other person's feed, which is never trimmed.
 - A merge is refused if it would put too many links on one file. If 101 linked files fold into one, the preview gets `over_quota`, and doesn't say which file. Someone whose share has ended can also use up that quota, by linking to their own file, until the folder's owner ends those links.

@@ -87,6 +87,8 @@ A merge's preview also has `shares`, which lists each share that it would create
 
 The target's owner, and nobody else, also gets `arriving`. Its `folders`, `files` and `comments` count what they can't see now and would have in the target afterward, at any depth. A folder that pairs and a file that folds aren't counted, but their comments are. Nothing that stays in the source is counted.
 
+They alone get `incoming_shares` too. It covers each folder that would pass to them from another owner, at any depth, whether or not they can see it now. It has one entry for each `member_id` and `role`, with `folders`, the number of those folders on which that member would have a share with that role. They aren't listed themselves. Entries are in order of member, with viewer before editor.
+
 A confirmation counts only if your preview is the same as when you gave it. For a share, it also stops counting once that member's share of that item is set or ended by another request. For a merge, it stops counting once another request sets or ends a share of your item that the merge would create or raise. You're then asked again when someone next confirms.
 
 An item's owner can end any other member's share of it, even if there's none yet. That answers 204 and counts as ending it, so a proposal that would make the share stays open and needs their word again. Anyone else can only end a share that exists.
@@ -135,7 +137,7 @@ The proofs leave out these things, which are only tested:
 - Which items pair, fold, are renamed, can be left and stay, and which shares are made, against a plain model. That includes that the folders above a left item are untouched, and that stars on what stays are.
 - Who may use each route, and loading and saving rows. Generated histories of up to 96 steps have every kind of write to the catalog. Each has to be accepted just when the rules allow it, and its rows are compared with a plain model.
 - (12 to 14) In those histories, a move has to get the very reply that's given above, apart from the 400, `not_a_folder` and `over_quota`, which have plain tests. It has to leave the stars alone, and every row of the catalog if it's refused. No step may leave a folder inside itself.
-- (5, 7, 8, 15) The rest of each preview, including `arriving`, and sending it. In those histories things change between one confirmation and the next. When a proposal is applied, what each owner who was needed last confirmed is compared with what was saved, and no share may be made that was set or ended since its item's owner confirmed, even one that didn't exist yet.
+- (5, 7, 8, 15, 16) The rest of each preview, including `arriving` and `incoming_shares`, and sending it. In those histories things change between one confirmation and the next. When a proposal is applied, what each owner who was needed last confirmed is compared with what was saved, and no share may be made that was set or ended since its item's owner confirmed, even one that didn't exist yet.
 - (5, 13, 14) The SQL that finds a node's tree and locks it. Tests hold a tree's lock against each kind of write, race merges and moves with each other and with other writes, and cut them off with crashes and network faults.
 - (6) Storing and reading the feed. In those histories, a copy that's built from it alone has just what its member may see.
 - (6, 9) That a reply doesn't depend on what's hidden from its reader. Every read but the preview has to stay the same while others do generated things that are hidden from the reader. Three scenes are played with and without a secret, and compare previews and writes too. The target's owner has to get the same steps whatever the hidden files are, and one scene checks that hidden items that are left, and members who gain nothing, change nothing that they're shown.

@@ -1,7 +1,9 @@
 // These tests run the real server beside an empty database, on a simulated network and clock.
+import codec
 import error
 import json
 import keys { FakeKeys }
+import sha256
 import sql
 import tasks
 import server/access_test { Customer }
@@ -600,7 +602,7 @@ test "the target's owner is told how much arrives unseen, and not what it is" {
     _ = ann.confirm(id)
 
     expect bo.preview(id).body.cut(',').1
-      == `"waiting_for":[2],"steps":[],"access":[],"shares":[{"item_id":11,"member_id":1,"before":"no_access","after":"editor"}],"arriving":{"folders":1,"files":2,"comments":2}}`
+      == `"waiting_for":[2],"steps":[],"access":[],"shares":[{"item_id":11,"member_id":1,"before":"no_access","after":"editor"}],"arriving":{"folders":1,"files":2,"comments":2},"incoming_shares":[]}`
     expect not ann.preview(id).contains("arriving")
   })
 }
@@ -1742,6 +1744,41 @@ test "the target's owner is told of other members' shares of just the folders th
     own = ann.folder(none, "U")
     _ = ann.share(ann.folder(own, "Inner"), di, "editor")
     expect ann.preview(ann.merge(own, target)).json_at("incoming_shares") == "[]"
+  })
+}
+
+test "a confirmation from before `incoming_shares` counts just if no share comes with a folder" {
+  is_shared = each(false, true)
+  with_server(() => {
+    (ann, bo, source, target) = draft_and_final()
+    (cy, invoices) = (join("cy"), ann.folder(source, "Invoices"))
+    if is_shared { _ = ann.share(invoices, cy, "editor") }
+    id = ann.merge(source, target)
+    _ = ann.confirm(id)
+    preview = `{"steps":[],"access":[],"shares":[],"arriving":{"folders":1,"files":0,"comments":0}}`
+    digest = codec.hex(sha256.sha256(preview))
+    _ = force("update party set digest = {digest} where member_id = {bo.id} and proposal_id = {id}")
+    expect ann.confirm(id).text_at("status") == if is_shared { "open" } else { "applied" }
+  })
+}
+
+test "a share that races with the target's owner's confirmation never arrives uncounted" {
+  with_server(() => {
+    (ann, bo, source, target) = draft_and_final()
+    (cy, invoices) = (join("cy"), ann.folder(source, "Invoices"))
+    id = ann.merge(source, target)
+    _ = ann.confirm(id)
+    digest = bo.preview(id).text_at("digest")
+    (merged, shared) = simulate(only: [], () => {
+      tasks.all(() => bo.confirm_digest(id, digest), () => ann.share(invoices, cy, "editor"))
+    })
+
+    expect (
+      clients.verdict(merged),
+      shared.status(),
+      bo.role_on(invoices),
+      cy.role_on(invoices),
+    ) is (("200", 403, "owner", "no_access") | ("409 preview_changed", 201, "no_access", "editor"))
   })
 }
 

@@ -35,11 +35,16 @@ pub data Step is Json {
 // How much would come into the target that its owner can't see now. They're told no more of it.
 pub data Arrivals is Json { folders: Int, files: Int, comments: Int }
 
+// Of the folders that would pass to the target's owner, this many have such a share.
+pub data IncomingShare is Json { member_id: MemberId, role: Role, folders: Int }
+
 pub data Preview is Json {
   steps: List<Step> = [],
   access: List<RoleChange> = [],
   shares: List<ShareGain> = [],  // only in a merge
   arriving: Arrivals? = none,    // only for the owner of a merge's target
+  // Only for them too. It's none if it's empty, so a stored digest that lacks it still counts then.
+  incoming_shares: List<IncomingShare>? = none,
 }
 
 // A confirmation names its preview by this, so it doesn't count for any other outcome.
@@ -225,7 +230,10 @@ pub fn Draft.of_merge(take change: Change, deciders: Set<MemberId>, target_id: N
   var draft = Draft(change, deciders)
   receiver_id = draft.review.change.before.node(target_id).owner_id
   arriving = arrivals(draft.review.change.after, target_id, draft.sights[receiver_id])
-  draft.previews.get_or_insert(receiver_id, Preview {}).arriving = arriving
+  incoming = incoming_shares(draft.review.change, receiver_id)
+  edit preview = draft.previews.get_or_insert(receiver_id, Preview {})
+  preview.arriving = arriving
+  if not incoming.is_empty() { preview.incoming_shares = incoming }
   draft.list_shares()
   draft
 }
@@ -278,6 +286,20 @@ fn arrivals(after: Catalog, target_id: NodeId, sight: Roles) -> Arrivals {
     files: unseen.count(id => after.node(id).kind is :file(_, _)),
     comments: unseen.count(id => after.node(id).kind is :comment),
   }
+}
+
+// Other members' shares of what passes to the receiver, in order of member and then of role. Only
+// folders change hands.
+fn incoming_shares(change: Change, receiver_id: MemberId) -> List<IncomingShare> {
+  var counts = Map<(MemberId, Role), Int>()
+  for (id, member_id), role in change.after.shares {
+    passes = change.before.node(id).owner_id != receiver_id
+      and change.after.node(id).owner_id == receiver_id
+    if passes and member_id != receiver_id { counts.increment((member_id, role)) }
+  }
+
+  entries = counts.map(((member_id, role), folders) => IncomingShare { member_id, role, folders })
+  entries.sorted_by(entry => (Int(entry.member_id), entry.role.rank))
 }
 
 fn step_of(change: Change, id: NodeId) -> Step? {

@@ -13,7 +13,7 @@ import ./consent { Review, ShareGain }
 import ./feed
 import ./ids { MemberId, NodeId, ProposalId }
 import ./merges { MergeRequest }
-import ./previews { Arrivals, Draft, RoleChange, Step }
+import ./previews { Arrivals, Draft, IncomingShare, RoleChange, Step }
 import ./quotas
 import ./sharing { ShareRequest }
 import ./stars
@@ -177,6 +177,7 @@ data ShownPreview is Json {
   access: List<RoleChange>,
   shares: List<ShareGain>?,
   arriving: Arrivals?,
+  incoming_shares: List<IncomingShare>?,
 }
 
 fn show_preview(me: Member, edit tx: Tx, id: ProposalId) -> ShownPreview {
@@ -191,6 +192,7 @@ fn show_preview(me: Member, edit tx: Tx, id: ProposalId) -> ShownPreview {
     access: preview.access,
     shares: if proposal.request.value is :merge(_) { preview.shares } else { none },
     arriving: preview.arriving,
+    incoming_shares: if preview.arriving is none { none } else { preview.incoming_shares else [] },
   }
 }
 

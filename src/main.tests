@@ -1507,6 +1507,20 @@ test "a move can't open a colleague's file or comment to anyone, or raise a role
   })
 }
 
+test "an editor's move can't open a folder to anyone, though its owner's can" {
+  with_server(() => {
+    (ann, bo, cy) = (join("ann"), join("bo"), join("cy"))
+    top = ann.folder(none, "T")
+    (x, y, layoffs) = (ann.folder(top, "X"), ann.folder(top, "Y"), ann.folder(top, "Layoffs"))
+    _ = (ann.share(top, bo, "editor"), ann.share(x, cy, "editor"))
+
+    expect bo.move(layoffs, y).status() == 204
+    expect bo.move(layoffs, x).status() == 403 and cy.get("/items/{layoffs}").status() == 404
+    expect bo.move(bo.file(top, "b", "c1"), x).status() == 204
+    expect ann.move(layoffs, x).status() == 204 and cy.role_on(layoffs) == "editor"
+  })
+}
+
 test "an editor's move may open their own files and comments, and the folders that hold them" {
   with_server(() => {
     Project { ann, top, art, docs, .. } = Project()

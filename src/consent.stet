@@ -242,14 +242,12 @@ pub fn Review.spares(self, node_ids: Set<NodeId>) -> Bool {
 }
 
 pub type Approved { pub readonly review: Review, pub readonly confirmed_by: Set<MemberId> }
-  // Nobody gains access to a node without its owner's confirmation, except to a folder by a move.
+  // Nobody gains access to a node without its owner's confirmation.
   claim every holder: Holder {
     every id, node in @review.change.before.nodes {
       had = role_in(roles(@review.change.before, holder), id)
       has = role_in(roles(@review.change.after, holder), @review.change.folds.heir(id))
-      has.rank <= had.rank
-        or @confirmed_by.has(node.owner_id)
-        or (@review.change.is_move and node.kind is :folder(_))
+      has.rank <= had.rank or @confirmed_by.has(node.owner_id)
     }
   }
 

@@ -81,7 +81,6 @@ data Outcome {
   confirmed_by: Set<MemberId> = Set(),
   heirs: Heirs = Heirs(),
   share: (NodeId, MemberId)? = none,
-  is_move: Bool = false,
 }
 
 // `stored` and `stars` are as the last action left them.
@@ -155,7 +154,6 @@ pub fn History.play(edit self, action: Action) {
   (after, stars) = (audit.stored_catalog(), audit.stored_stars())
   audit.expect_tidy(after)
   for (_, id, had, has) in audit.shifts_between(@stored, after, outcome.heirs) {
-    if outcome.is_move and @stored.node(id).kind is :folder(_) { continue }
     expect had.includes(has) or outcome.confirmed_by.has(@stored.node(id).owner_id)
   }
 
@@ -415,7 +413,7 @@ fn History.move(self, mover: Person, id: NodeId, parent_id: NodeId) -> Outcome {
   if due != "204" { return @unchanged() }
   expect audit.stored_catalog() == with_parent(@stored, id, parent_id)
   expect audit.stored_stars() == @stars
-  Outcome { confirmed_by: Set.of([me]), is_move: true }
+  Outcome { confirmed_by: Set.of([me]) }
 }
 
 fn with_parent(take stored: Catalog, id: NodeId, parent_id: NodeId) -> Catalog {
@@ -439,10 +437,8 @@ fn move_verdict(stored: Catalog, me: MemberId, id: NodeId, into_id: NodeId) -> T
     return "409 name_taken"
   }
 
-  opens_anothers = audit.shifts_between(stored, after, Heirs()).any(((_, at, had, has)) => {
-    node = stored.node(at)
-    not had.includes(has) and node.kind is not :folder(_) and node.owner_id != me
-  })
+  opens_anothers = audit.shifts_between(stored, after, Heirs())
+    .any(((_, at, had, has)) => { not had.includes(has) and stored.node(at).owner_id != me })
 
   if opens_anothers { "403" } else { "204" }
 }

@@ -2,8 +2,7 @@
 
 ## Open questions about the spec
 
-- **Should a move that would open someone else's file or comment wait for them, as a share does?** The ticket has such a move answer 204, which would break rule 4. Here it gets 403, and nothing moves. That includes moving my own file with a colleague's comment on it, if someone new would read the comment.
-- **Should a move that opens only folders need their owner?** Here it doesn't, since rule 4 is about files and comments. So an editor can show a folder to more people by moving it, if all else that they'd gain is the editor's own.
+None.
 
 ## Rules that must always hold
 
@@ -23,6 +22,7 @@
 14. A move happens whole or not at all, and one that's refused changes nothing.
 15. Once I've ended a member's share of my item, no proposal makes it unless I confirm afterward.
 16. No merge hands me a folder with a share that my preview didn't count.
+17. Nobody else's move opens my folder to anyone.
 
 ## Other rules
 
@@ -42,7 +42,8 @@ Names
 - Names are compared by Unicode's case folding, and however their accents were typed. So I pairs with i, and not with Turkish ı. Top folders may share a name.
 
 Moves
-- Moving is the mover's own confirmation, for their files and comments in what moves, and nobody else's.
+- Moving is the mover's own confirmation, for what they own in what moves, and nobody else's. A move never waits for anyone.
+- A folder that an editor added is still the top folder's owner's, so the editor can't move it to where more people see it.
 - Owning a file isn't enough to move it. That takes an editor of its folder.
 - Moving an item to the folder that it's in needs the same roles as any other move.
 - A link stays even if its creator no longer sees the file after the move. They can still end it.

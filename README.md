@@ -76,7 +76,7 @@ A move answers 204. What moves keeps its id, name, owner, own shares, links, com
 | 409 `other_tree` | The destination is under another top folder |
 | 409 `nested` | The destination is the folder that's moving, or is inside it |
 | 409 `name_taken` | The destination has that name already, in any case, for a file or a folder |
-| 403 | Someone would gain access to a file or a comment that isn't yours, or a higher role on it. The item's owner can first share it with those people, which asks everyone who's needed |
+| 403 | Someone would gain access to a folder, a file or a comment that isn't yours, or a higher role on it. The item's owner can first share it with those people, which asks everyone who's needed |
 | 409 `over_quota` | An item would have over 100 shares and links, with those of its new folders |
 
 A merge drops the source's members, apart from those in `keep_member_ids` (100 at most). Their role on each folder that pairs becomes a share of its pair, unless they'd have that role there anyway. An unknown member gets `bad_member`.
@@ -104,7 +104,7 @@ Roles
 - (6) An item or a comment is shown, in the feed or elsewhere, just if the member has a role on it. It never names a parent that they can't see.
 
 Consent
-- (4, 7) A change is saved only if the owner of everything that someone gains, or gets a new or higher share of, has confirmed it. There are two exceptions: a move can open a folder without its owner, and something that's just being added is open to those who see its place. No share or merge is saved as a move.
+- (4, 7, 17) A change is saved only if the owner of everything that someone gains, or gets a new or higher share of, has confirmed it. The one exception is something that's just being added, which is open to those who see its place.
 - (4, 5) Confirming a proposal takes the digest of your own preview, and counts only while your preview still has that digest. Asking for a share counts as confirming it. Any other write counts as confirmed by its caller alone.
 
 Previews. A proposal's *deciders* are the owners of a merge's two folders, or the member who asks for a share.

@@ -8,7 +8,6 @@ pub data Change {
   after: Catalog,
   folds: Folds = Folds.new(),
   remains: Remains = Remains {},
-  is_move: Bool = false,
 }
 
 pub fn Change.new(before: Catalog, make: fn(edit Catalog)) -> Change {
@@ -19,7 +18,7 @@ pub fn Change.new(before: Catalog, make: fn(edit Catalog)) -> Change {
 
 // Puts an item in another folder. It's none if that folder is the item, or is inside it.
 pub fn Change.of_move(take before: Catalog, id: NodeId, parent_id: NodeId) -> Change? {
-  claim if result is some(change) { change.is_move and identical(change.before, old before) }
+  claim if result is some(change) { identical(change.before, old before) }
 
   // The item has its new parent, and every node, share and link is otherwise just as it was.
   claim if result is some(change) {
@@ -41,7 +40,7 @@ pub fn Change.of_move(take before: Catalog, id: NodeId, parent_id: NodeId) -> Ch
   if before.is_within(parent_id, id) { return none }
   var after = copy before
   after.nodes[id].parent_id = parent_id
-  Change { before, after, is_move: true }
+  Change { before, after }
 }
 
 // The items that a merge folds away, each with its heir, which is the item that it becomes.

@@ -157,12 +157,11 @@ pub fn Review.share_gains(self) -> List<ShareGain> {
   })
 }
 
-// The owners of everything that someone would gain access to, or a share of. An editor may move a
-// folder, so a move asks for its files and comments, and not for the folder itself.
+// The owners of everything that someone would gain access to, or a share of.
 pub fn Review.owners_to_ask(self) -> Set<MemberId> {
   claim every entry in @access_changes {
     if entry.is_gain() and @change.before.nodes.get(entry.node_id) is some(node) {
-      result.has(node.owner_id) or (@change.is_move and node.kind is :folder(_))
+      result.has(node.owner_id)
     }
   }
 
@@ -175,9 +174,7 @@ pub fn Review.owners_to_ask(self) -> Set<MemberId> {
 
   var owners = Set<MemberId>()
   for entry in @access_changes {
-    if not entry.is_gain() { continue }
-    node = @change.before.node(entry.node_id)
-    if not (@change.is_move and node.kind is :folder(_)) { owners.add(node.owner_id) }
+    if entry.is_gain() { owners.add(@change.before.node(entry.node_id).owner_id) }
   }
 
   gains = @share_gains()

@@ -45,7 +45,7 @@ test "whoever sees a folded file's heir gains that file" {
   ]
 }
 
-test "a move needs the owners of the files and comments that it opens, and not of the folders" {
+test "a move needs the owners of the folders, files and comments that it opens" {
   var sample = Catalog {}
   top = add(edit sample, none, ann, :folder("Project"))
   moved = add(edit sample, top, ann, :folder("Art"))
@@ -54,8 +54,7 @@ test "a move needs the owners of the files and comments that it opens, and not o
   sample.shares[(into, dee)] = :viewer
 
   change = Change.of_move(sample, moved, into) else panic("they aren't nested")
-  expect Review(change).owners_to_ask() == Set.of([bo, cy])
-  expect Review(Change { ..change, is_move: false }).owners_to_ask() == Set.of([ann, bo, cy])
+  expect Review(change).owners_to_ask() == Set.of([ann, bo, cy])
 }
 
 // Ann's folder, which Cy edits, with a file of Bo's.

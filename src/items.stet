@@ -111,8 +111,7 @@ fn replace_content(me: Member, edit tx: Tx, id: NodeId, new: NewContent) {
 
 data NewParent is Json { parent_id: NodeId }
 
-// Saving refuses a move that would give anyone access to a file or a comment that isn't the
-// mover's.
+// Saving refuses a move that would give anyone a new or higher role on what isn't the mover's.
 fn move_item(me: Member, edit tx: Tx, id: NodeId, new: NewParent) {
   // It saves nothing but the move that was asked for.
   claim before storage.save_for(_, _, saved) {

@@ -10,7 +10,6 @@ import server/db { Db }
 import server/http
 import ./accounts
 import ./catalog { Catalog }
-import ./changes
 import ./comments
 import ./database
 import ./items
@@ -50,13 +49,6 @@ claim never uses storage.save except [storage.save_for, proposals.confirm_draft]
 // Asking directly only counts as the confirmation of the member who's calling.
 claim before storage.save_for(_, member_id, _) inside db.change {
   any accounts.Member.admit(_, _, _) returned me { me.id == member_id }
-}
-
-// A move needs nobody's word for its folders, so no other change may pass for one.
-claim before storage.save(_, approved, _) inside db.change {
-  not approved.review.change.is_move or any changes.Change.of_move(_, _, _) returned moved {
-    moved is some(change) and identical(change, approved.review.change)
-  }
 }
 
 // Saving deletes a folded item with its stars, so no route does that until they've been carried

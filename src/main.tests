@@ -1521,15 +1521,35 @@ test "an editor's move can't open a folder to anyone, though its owner's can" {
   })
 }
 
-test "an editor's move may open their own files and comments, and the folders that hold them" {
+test "an editor's move can't raise a role on a folder, but may leave it as it was" {
+  inner_role = each("viewer", "editor")
+  with_server(() => {
+    Project { ann, top, docs, .. } = Project()
+    (bo, cy, outer) = (join("bo"), join("cy"), ann.folder(top, "Outer"))
+    _ = (
+      ann.share(top, bo, "editor"),
+      ann.share(docs, cy, "editor"),
+      ann.share(outer, cy, "viewer"),
+    )
+    inner = ann.folder(outer, "Inner")
+    _ = ann.share(inner, cy, inner_role)
+
+    expect move_in_vain(bo, outer, docs) == "403"
+    expect bo.move(inner, docs).status() == if inner_role == "editor" { 204 } else { 403 }
+  })
+}
+
+test "an editor's move may open their own files and comments, but not a folder that they added" {
   with_server(() => {
     Project { ann, top, art, docs, .. } = Project()
     (bo, cy) = (join("bo"), join("cy"))
     _ = (ann.share(top, cy, "editor"), ann.share(docs, bo, "viewer"))
     drafts = cy.folder(art, "Drafts")
-    (file, remark) = (cy.file(drafts, "c.txt", "c2"), cy.comment(drafts, "Ready"))
+    file = cy.file(drafts, "c.txt", "c2")
+    remark = cy.comment(file, "Ready")
 
-    expect cy.move(drafts, docs).status() == 204 and ann.role_on(drafts) == "owner"
+    expect move_in_vain(cy, drafts, docs) == "403"
+    expect cy.move(file, docs).status() == 204
     expect bo.role_on(file) == "viewer" and bo.get("/comments/{remark}").status() == 200
   })
 }

@@ -76,7 +76,6 @@ fn check_can_leave(edit tx: Tx, me: Member, request: MergeRequest) {
 }
 
 pub fn draft(edit tx: Tx, requester_id: MemberId, request: MergeRequest) -> Draft {
-  claim if succeeds { not result.review.change.is_move }
   claim if succeeds {
     any storage.load_trees(_, node_ids) returned loaded {
       node_ids == [request.source_id, request.target_id]

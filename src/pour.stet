@@ -59,7 +59,6 @@ pub fn pour(
   claim if has_unique_names(old before) { has_unique_names(result.after) }
 
   claim identical(result.before, old before)
-  claim not result.is_move
 
   planned = plan(before, source_id, target_id, terms)
   if not loses_nothing(before, planned.folds) { panic("a merge only folds like into like") }

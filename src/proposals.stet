@@ -130,8 +130,6 @@ fn lock_open(edit tx: Tx, me: Member, id: ProposalId) -> Proposal {
 
 // The requester's right to ask is checked each time, so a proposal doesn't outlast it.
 fn draft_of(edit tx: Tx, proposal: Proposal) -> Draft {
-  claim if succeeds { not result.review.change.is_move }
-
   match proposal.request.value {
     :share(request) => sharing.draft(edit tx, proposal.requester_id, request)
     :merge(request) => merges.draft(edit tx, proposal.requester_id, request)

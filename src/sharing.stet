@@ -39,7 +39,6 @@ fn share(me: Member, edit tx: Tx, id: NodeId, new: NewShare) -> Created<Progress
 }
 
 pub fn draft(edit tx: Tx, requester_id: MemberId, request: ShareRequest) -> Draft {
-  claim if succeeds { not result.review.change.is_move }
   claim if succeeds {
     any storage.load_trees(_, node_ids) returned loaded {
       node_ids == [request.item_id] and identical(loaded, result.review.change.before)

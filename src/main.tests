@@ -1730,6 +1730,26 @@ test "a waiting share that's ended as its last confirmation comes in is gone eit
   })
 }
 
+test "ending a share deletes its member's link to a file that has moved out of their sight" {
+  with_server(() => {
+    (ann, bo) = (join("ann"), join("bo"))
+    top = ann.folder(none, "T")
+    (shared, hidden) = (ann.folder(top, "A"), ann.folder(top, "Private"))
+    (file, source) = (ann.file(shared, "f", "c1"), bo.folder(none, "S"))
+    (anns_link, _) = (ann.link(file), ann.share(shared, bo, "editor"))
+    (own_link, folded_link) =
+      (bo.link(bo.file(shared, "b", "c2")), bo.link(bo.file(source, "f", "c1")))
+    id = bo.merge(source, shared)
+    _ = bo.confirm(id)
+    expect ann.confirm(id).text_at("status") == "applied"
+
+    expect ann.end_share(file, bo).status() == 204 and ann.move(file, hidden).status() == 204
+    expect open_link(folded_link).status() == 200
+    expect ann.end_share(shared, bo).status() == 204 and open_link(folded_link).status() == 404
+    expect open_link(own_link).status() == 200 and open_link(anns_link).status() == 200
+  })
+}
+
 // ## Shares that come with a folder
 
 fn incoming_entry(member: Person, role: Str, folders: Int) -> Text {

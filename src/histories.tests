@@ -369,7 +369,7 @@ fn written(before: Catalog, me: MemberId, id: NodeId, action: Action, new_id: In
       _ = after.shares.swap_remove((id, leaver_id))
       after.links = before.links.filter((_, link) => {
         link.creator_id != leaver_id
-          or not is_within(before, link.file_id, id)
+          or not share_a_tree(before, link.file_id, id)
           or audit.sees(after, leaver_id, link.file_id)
       })
     }

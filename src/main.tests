@@ -2078,6 +2078,26 @@ test "the rules hold whoever moves what, while a merge waits for its last confir
   ])
 }
 
+// Cy's linked file folds into Bo's (3), which then leaves the folder that she's given (2). Draft
+// (0) stays, as another tree.
+test "the rules hold whichever share ends once a link's file is out of its creator's sight" (
+  between: FewActions,
+  is_given: Bool,
+  by: Someone?,
+) {
+  set_time_limit(5m)
+  item = u8(each(0..6))
+  start: List<Action> = [
+    :merge(0, 1, false, Lists { left: [3] }, :everyone),
+    :share(2, false, 3, :everyone),
+    :end_share(3, 3, none),
+    :rename(3, 4, 2),
+    :move(3, 1, none),
+  ]
+  given: List<Action> = if is_given { [:share(item, false, 3, :everyone)] } else { [] }
+  check_history(start + between + given + [Action.end_share(item, 3, by)])
+}
+
 test "the rules hold through a history with every kind of step" {
   check_history([
     :share(0, false, 4, :everyone),

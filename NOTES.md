@@ -34,7 +34,7 @@ Roles
 - Whoever may delete an item may end its shares and links. A member may always end their own.
 - Adding a file or a comment is its owner's consent to those who can see its place then.
 - People keep their own files and comments when their share ends, but can't rename those files.
-- Ending a share also deletes that member's links to files that they no longer see.
+- A member's links to files that they can't see are deleted whoever ends their share, even if it wasn't there yet. Lowering a share, or deleting its item, doesn't count as ending it.
 - Every member can list all members' names. The admin has no folders, but can make a token for anyone.
 
 Names
@@ -46,7 +46,7 @@ Moves
 - A folder that an editor added is still the top folder's owner's, so the editor can't move it to where more people see it.
 - Owning a file isn't enough to move it. That takes an editor of its folder.
 - Moving an item to the folder that it's in needs the same roles as any other move.
-- A link stays even if its creator no longer sees the file after the move. They can still end it.
+- A link stays even if its creator no longer sees the file after the move, until a share of theirs under that top folder is next ended. They can still end it themselves.
 
 Merges
 - The requester has to own one folder and be able to edit the other, until it's applied. Neither folder may be inside the other. Both folders' owners have to confirm, and so does the owner of each item on which it creates or raises a share.

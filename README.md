@@ -93,6 +93,8 @@ A confirmation counts only if your preview is the same as when you gave it. For 
 
 An item's owner can end any other member's share of it, even if there's none yet. That answers 204 and counts as ending it, so a proposal that would make the share stays open and needs their word again. Anyone else can only end a share that exists.
 
+Ending a member's share also deletes each of their links to a file that they can't see afterward, anywhere under that top folder. A move or a merge alone deletes no link.
+
 ## What's checked, and how
 
 The numbers are those of the rules in NOTES.md.

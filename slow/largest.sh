@@ -5,3 +5,4 @@ set -e
 export MEMBERS=100
 "$(dirname "$0")/../test/largest.py"
 "$(dirname "$0")/../test/largest_moves.py"
+"$(dirname "$0")/../test/largest_unshares.py"

@@ -37,8 +37,11 @@ spec fn was_loaded_under_lock(before: Catalog) -> Bool {
       or (any storage.load_trees(_, node_ids) returned loaded {
         node_ids == locked_ids and identical(loaded, before)
       })
-      or any storage.load_to_move(_, id, parent_id) returned loaded {
+      or (any storage.load_to_move(_, id, parent_id) returned loaded {
         locked_ids == [id, parent_id] and identical(loaded, before)
+      })
+      or any storage.load_to_unshare(_, id, _, _) returned loaded {
+        locked_ids == [id] and identical(loaded, before)
       }
   }
 }

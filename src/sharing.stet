@@ -76,7 +76,7 @@ fn end_share(me: Member, edit tx: Tx, id: NodeId, member_id: MemberId) {
   }
 
   proposals.void_confirmations(edit tx, seen.catalog.node(id).owner_id, id, member_id)
-  before = storage.load_trees(edit tx, [id])
+  before = storage.load_to_unshare(edit tx, id, seen.catalog.top_of(id), member_id)
   storage.save_for(edit tx, me.id, Change(before, after => {
     _ = after.shares.swap_remove((id, member_id))
 

@@ -145,6 +145,17 @@ pub fn load_to_move(edit tx: Tx, id: NodeId, parent_id: NodeId) -> Catalog {
   load(edit tx, inside + [parent_id])
 }
 
+// An item with all that's inside it, and each file under its top folder that the member has linked
+// to. It searches down from that folder, since nothing limits their links in other trees.
+pub fn load_to_unshare(edit tx: Tx, id: NodeId, top_id: NodeId, member_id: MemberId) -> Catalog {
+  in_tree = ids_within(edit tx, [top_id])
+  linked = tx.all<NodeId>(
+    "select file_id from {Links.rows()} where file_id = any({in_tree}) and creator_id = {member_id}"
+  )
+  inside = if id == top_id { in_tree } else { ids_within(edit tx, [id]) }
+  load(edit tx, inside + linked)
+}
+
 fn ids_within(edit tx: Tx, node_ids: [NodeId]) -> List<NodeId> {
   // If most nodes are in a few folders, Postgres expects every node to have that many children, and
   // scans the whole table for each. It would do so to delete them too, so this lasts to the commit.

@@ -29,8 +29,20 @@ pub fn Person.pages(self, path: Str, limit: Int) -> List<Reply> {
   }
 }
 
-pub fn ids_in(page: Reply) -> List<Int> {
-  List.filled_by(page.int_at("items.size"), i => page.int_at("items.{i}.id"))
+// The rest of their feed. Each page is a list of its entries' JSON.
+pub fn Person.feed_pages(self, after: Int, limit: Int?) -> List<List<Text>> {
+  var pages = List<List<Text>>(), position = after
+  loop {
+    reply = @get("/changes?after={position}{limit.map(n => "&limit={n}") else ""}")
+    page = json.parse(reply.body)
+    pages.push(page.at("changes").items().map(entry => entry.json()))
+    position = page.at("next").int()
+    if not page.at("has_more").bool() { return pages }
+  }
+}
+
+pub fn ids_in(page: Reply, list: Str = "items") -> List<Int> {
+  List.filled_by(page.int_at("{list}.size"), i => page.int_at("{list}.{i}.id"))
 }
 
 pub fn Person.try_folder(self, parent_id: Int?, name: Str) -> Reply {

@@ -161,6 +161,43 @@ test "the feed goes on from any position, even among the entries of one change" 
   })
 }
 
+test "the feed takes a limit from 1 to 500" {
+  with_server(() => {
+    cy = join("cy")
+    tops = ["a", "b", "c"].map(name => cy.folder(none, name))
+    first = cy.get("/changes?after=0&limit=1")
+    expect clients.ids_in(first, "changes") == tops[..1]
+    expect first.int_at("next") == 1 and first.json_at("has_more") == "true"
+    rest = cy.get("/changes?after=1&limit=2")
+    expect clients.ids_in(rest, "changes") == tops[1..]
+    expect rest.int_at("next") == 3 and rest.json_at("has_more") == "false"
+    for limit in ["0", "501", "x"] { expect cy.get("/changes?limit={limit}").status() == 400 }
+  })
+}
+
+// Adds files straight to the database, so nobody's feed has them.
+fn fill(folder_id: Int, owner: Person, count: Int) {
+  _ = force("""
+    insert into node (id, parent_id, owner_id, kind, name, name_key, content_id)
+    select nextval('node_ids'), {folder_id}, {owner.id}, 'file', n::text, n::text, 'c1'
+    from generate_series(1, {count}::bigint) n
+    """)
+}
+
+test "one change's entries come in pages of the size that's asked for" {
+  with_server(() => {
+    (ann, bo) = (join("ann"), join("bo"))
+    top = ann.folder(none, "T")
+    fill(top, ann, 600)
+    _ = ann.share(top, bo, "viewer")
+
+    (small, whole) = (bo.feed_pages(0, limit: 250), bo.feed_pages(0, limit: none))
+    expect small.map(page => page.size) == [250, 250, 101]
+    expect whole.map(page => page.size) == [500, 101]
+    expect small.flat_map(page => copy page) == whole.flat_map(page => copy page)
+  })
+}
+
 test "a share gives its role and no more, until it ends" {
   with_server(() => {
     (ann, bo, cy) = (join("ann"), join("bo"), join("cy"))

@@ -198,6 +198,62 @@ test "one change's entries come in pages of the size that's asked for" {
   })
 }
 
+test "every list of any length accepts and refuses the same limits" {
+  with_server(() => {
+    ann = join("ann")
+    top = ann.folder(none, "T")
+    lists: List<Text> = ["/members", "/shared", "/starred", "/proposals", "/changes"]
+    for limit in ["", "0", "1", "500", "501", "-1", "%2B1", "01", "1.5", "x", "1&limit=2"] {
+      due = ann.get("/folders?limit={limit}")
+      for path in lists + ["/items/{top}/children", "/items/{top}/comments"] {
+        reply = ann.get("{path}?limit={limit}")
+        expect (path, limit, reply.status()) == (path, limit, due.status())
+        expect reply.status() == 200 or reply.body == due.body
+      }
+    }
+  })
+}
+
+type FileCount = Int where 0 <= it <= 600
+type Limit = Int where 1 <= it <= 500
+
+// Bo is given a folder with each number of files. He then reads a page from each position, with its
+// limit, and has to get just that part of his whole feed.
+fn check_feed_pages(counts: [FileCount], reads: [(u16, Limit)]) {
+  with_server(() => {
+    (ann, bo) = (join("ann"), join("bo"))
+    for count in counts {
+      top = ann.folder(none, "T")
+      fill(top, ann, count)
+      _ = ann.share(top, bo, "viewer")
+    }
+
+    whole = bo.feed_pages(0, limit: none).flat_map(page => copy page)
+    expect whole.size == counts.sum() + counts.size
+    for (at, limit) in reads {
+      after = Int(at) % (whole.size + 1)
+      end = min(after + limit, whole.size)
+      page = json.parse(bo.get("/changes?after={after}&limit={limit}").body)
+      expect page.at("changes").items().map(entry => entry.json()) == whole[after..end]
+      expect page.at("next").int() == end and page.at("has_more").bool() == (end < whole.size)
+    }
+  })
+}
+
+test "a feed has the same entries in the same order, wherever its pages begin and end" (
+  counts: [FileCount; 3],
+  reads: [(u16, Limit); 8],
+) {
+  set_time_limit(5m)
+  check_feed_pages(counts, reads)
+}
+
+// A large change is stored 250 entries to a row.
+test "a page of the feed can begin and end on either side of a stored row" {
+  (positions, limits): (List<u16>, List<Limit>) = ([0, 1, 2, 250, 251, 601], [1, 250, 251, 500])
+  check_feed_pages([0, 600, 0], positions.flat_map(at => limits.map(limit => (at, limit))))
+}
+
 test "a share gives its role and no more, until it ends" {
   with_server(() => {
     (ann, bo, cy) = (join("ann"), join("bo"), join("cy"))

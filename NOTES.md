@@ -23,6 +23,7 @@ None.
 15. Once I've ended a member's share of my item, no proposal makes it unless I confirm afterward.
 16. No merge hands me a folder with a share that my preview didn't count.
 17. Nobody else's move opens my folder to anyone.
+18. My feed has the same entries in the same order, whatever the size of its pages.
 
 ## Other rules
 
@@ -77,6 +78,7 @@ Leaving items
 
 Feeds, stars and links
 - A feed's entry shows its item as it is when it's read. One that's hidden by then looks the same as one that was deleted. An entry's `merged_into` stays, even if the item that it names is hidden by then.
+- With no `limit`, a page of the feed has up to 500 entries, and may have fewer though there are more.
 - A star on an item that its member can't see is kept, but hidden. It takes no place in a page of stars.
 - A link can only be to a file. It shows that file's present name and content identifier, and no comments.
 

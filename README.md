@@ -34,7 +34,7 @@ call $ann /changes
 
 ## The API
 
-Send a token as `Authorization: Bearer …`. An item is a file or a folder, and one that you can't see gets 404. A 409 has a `code`. Lists of any length take `limit`, and `after` from the last page's `next`. A page of very deep items may be short, so go on while there's a `next`. A write can be retried under an `Idempotency-Key`, unless it makes a token.
+Send a token as `Authorization: Bearer …`. An item is a file or a folder, and one that you can't see gets 404. A 409 has a `code`. Lists of any length, including the feed, take a `limit` from 1 to 500, and `after` from the last page's `next`. A page of very deep items may be short, so go on while there's a `next`. A write can be retried under an `Idempotency-Key`, unless it makes a token.
 
 | Route | Body | What it does |
 |-|-|-|
@@ -141,7 +141,7 @@ The proofs leave out these things, which are only tested:
 - (12 to 14) In those histories, a move has to get the very reply that's given above, apart from the 400, `not_a_folder` and `over_quota`, which have plain tests. It has to leave the stars alone, and every row of the catalog if it's refused. No step may leave a folder inside itself.
 - (5, 7, 8, 15, 16) The rest of each preview, including `arriving` and `incoming_shares`, and sending it. In those histories things change between one confirmation and the next. When a proposal is applied, what each owner who was needed last confirmed is compared with what was saved, and no share may be made that was set or ended since its item's owner confirmed, even one that didn't exist yet.
 - (5, 13, 14) The SQL that finds a node's tree and locks it. Tests hold a tree's lock against each kind of write, race merges and moves with each other and with other writes, and cut them off with crashes and network faults.
-- (6) Storing and reading the feed. In those histories, a copy that's built from it alone has just what its member may see.
+- (6, 18) Storing and reading the feed. In those histories, a copy that's built from it alone has just what its member may see. In feeds of drawn shapes, a page from any position and with any limit is just that part of the whole.
 - (6, 9) That a reply doesn't depend on what's hidden from its reader. Every read but the preview has to stay the same while others do generated things that are hidden from the reader. Three scenes are played with and without a secret, and compare previews and writes too. The target's owner has to get the same steps whatever the hidden files are, and one scene checks that hidden items that are left, and members who gain nothing, change nothing that they're shown.
 - That work on a whole tree reads each row only a few times, even when Postgres's statistics are lopsided.
 - (6) That the feed, shares and stars can be read to their ends when they reach into many of the deepest trees.

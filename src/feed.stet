@@ -20,8 +20,10 @@ data Batch is Row { member_id: MemberId, position: Int, notices: json.AsText<Lis
 
 const batch_size = 250
 
-// This is at least a batch, so that a page always makes progress.
+// With no limit, a page ends where a batch does. This is at least a batch, so it makes progress.
 const page_size = 2 * batch_size
+
+pub type Limit = Int where 1 <= it <= 500
 
 // It locks the members' feeds, so a transaction should call it once, at its end.
 pub fn publish(edit tx: Tx, news: Notices) {
@@ -58,16 +60,21 @@ pub fn tell(edit tx: Tx, member_ids: [MemberId], notice: Notice) {
 pub data Unread { notices: List<Notice>, end: Int }
 
 // Returns none for a position that the feed hasn't reached.
-pub fn read_after(edit tx: Tx, member_id: MemberId, after: Size) -> Unread? {
+pub fn read_after(edit tx: Tx, member_id: MemberId, after: Size, limit: Limit?) -> Unread? {
   end = tx.one<Int>("select position from {Feeds.rows()} where member_id = {member_id}") else 0
   if after > end { return none }
+
+  // A limit may fall partway through a batch, whose position is then further on.
+  reach = if limit is some(most) { most + batch_size - 1 } else { page_size }
   batches = tx.all<Batch>("""
     select * from {Batches.rows()}
-    where member_id = {member_id} and position > {after} and position <= {after + page_size}
+    where member_id = {member_id} and position > {after} and position <= {after + reach}
     order by position
     """)
 
   // The last page may have ended partway through the first of these.
-  notices = batches.flat_map(batch => copy batch.notices.value.last_items(batch.position - after))
+  var notices =
+    batches.flat_map(batch => copy batch.notices.value.last_items(batch.position - after))
+  if limit is some(most) { notices.truncate(most) }
   Unread { notices, end }
 }

@@ -16,7 +16,8 @@ import ./views { ShownComment, ShownItem }
 
 pub fn add_routes(edit router: http.Router<Text>) { router.query("GET /changes", list_changes) }
 
-data Since is http.Query { after: Size = 0 }
+data Since { after: Size = 0, limit: feed.Limit? }
+Since is http.Query { null_is_none = false }  // An empty limit gets 400, as in the other lists.
 
 // A node that was deleted looks the same as one that the member may no longer see.
 data Removed { id: NodeId, merged_into: NodeId? }
@@ -28,7 +29,7 @@ data Changes is Json { changes: List<Entry>, next: Int, has_more: Bool }
 
 // Each node is shown as it is now, so an old notice can't show what has since been hidden.
 fn list_changes(me: Member, edit tx: Tx, since: Since) -> Changes {
-  var unread = feed.read_after(edit tx, me.id, since.after) else fail error.conflict(
+  var unread = feed.read_after(edit tx, me.id, since.after, since.limit) else fail error.conflict(
     "The feed hasn't got that far. Start again from 0.",
     code: "bad_position",
   )

@@ -17,7 +17,9 @@ def listed(member, path):
 
 
 def told(member):
-    return [(entry["type"], entry["id"]) for entry in member.changes()[0]]
+    entries = member.changes()[0]
+    assert member.changes(limit=500)[0] == entries
+    return [(entry["type"], entry["id"]) for entry in entries]
 
 
 with running(int(os.environ["PORT"])) as admin:

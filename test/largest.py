@@ -67,7 +67,10 @@ with running(int(os.environ["PORT"])) as admin:
     preview = merge("files that move", ann, source, target)
     assert sum(len(group["files"]) for group in preview["access"]) == 2 * MEMBERS * SIZE
     with timed("reading the feed"):
-        assert len({entry["id"] for entry in joining[0].changes(position)[0]}) == SIZE
+        entries = joining[0].changes(position)[0]
+    assert len({entry["id"] for entry in entries}) == SIZE
+    with timed("reading it with a limit"):
+        assert joining[0].changes(position, limit=499)[0] == entries
 
     source = filled(ann, leaving, SIZE, "top", "file", "'copy ' || n", "n::text")
     with kept_busy(joining[0]), kept_busy(leaving[0]):

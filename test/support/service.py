@@ -39,11 +39,11 @@ class Client:
     def folder(self, name, parent_id=None):
         return self.call("POST", "/folders", {"name": name, "parent_id": parent_id})["id"]
 
-    def changes(self, after=0):
+    def changes(self, after=0, limit=None):
         """Returns the rest of the feed, and the position at its end."""
         entries = []
         while True:
-            page = self.call("GET", f"/changes?after={after}")
+            page = self.call("GET", f"/changes?after={after}" + (f"&limit={limit}" if limit else ""))
             entries += page["changes"]
             after = page["next"]
             if not page["has_more"]:

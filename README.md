@@ -113,6 +113,7 @@ Previews. A proposal's *deciders* are the owners of a merge's two folders, or th
 - (5, 9) A decider's preview lists every change in access to what they can see, and no other. Anyone else's does the same for what they own. That covers members and links, on both items and comments.
 - (9) Only a decider's preview has steps, and only ones whose ends they can see.
 - (7, 9) Each share that a merge creates or raises is in the preview of its item's owner. It's in anyone else's only if they're a decider who can see that item.
+- (16) The `incoming_shares` in the target's owner's preview counts every other member's share of what passes to them, under the right member and role, and counts nothing else. Its order, and that nobody else gets it, are only tested.
 - A proposal shows its requester the whole request, and shows nobody else a merge's lists of whom to keep and what to leave.
 
 Merges and moves
@@ -139,7 +140,7 @@ The proofs leave out these things, which are only tested:
 - Which items pair, fold, are renamed, can be left and stay, and which shares are made, against a plain model. That includes that the folders above a left item are untouched, and that stars on what stays are.
 - Who may use each route, and loading and saving rows. Generated histories of up to 96 steps have every kind of write to the catalog. Each has to be accepted just when the rules allow it, and its rows are compared with a plain model.
 - (12 to 14) In those histories, a move has to get the very reply that's given above, apart from the 400, `not_a_folder` and `over_quota`, which have plain tests. It has to leave the stars alone, and every row of the catalog if it's refused. No step may leave a folder inside itself.
-- (5, 7, 8, 15, 16) The rest of each preview, including `arriving` and `incoming_shares`, and sending it. In those histories things change between one confirmation and the next. When a proposal is applied, what each owner who was needed last confirmed is compared with what was saved, and no share may be made that was set or ended since its item's owner confirmed, even one that didn't exist yet.
+- (5, 7, 8, 15, 16) The rest of each preview, including `arriving`, and sending it. In those histories things change between one confirmation and the next. When a proposal is applied, what each owner who was needed last confirmed is compared with what was saved, and no share may be made that was set or ended since its item's owner confirmed, even one that didn't exist yet.
 - (5, 13, 14) The SQL that finds a node's tree and locks it. Tests hold a tree's lock against each kind of write, race merges and moves with each other and with other writes, and cut them off with crashes and network faults.
 - (6, 18) Storing and reading the feed. In those histories, a copy that's built from it alone has just what its member may see. In feeds of drawn shapes, a page from any position and with any limit is just that part of the whole.
 - (6, 9) That a reply doesn't depend on what's hidden from its reader. Every read but the preview has to stay the same while others do generated things that are hidden from the reader. Three scenes are played with and without a secret, and compare previews and writes too. The target's owner has to get the same steps whatever the hidden files are, and one scene checks that hidden items that are left, and members who gain nothing, change nothing that they're shown.

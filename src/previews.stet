@@ -227,14 +227,19 @@ pub fn Draft.of_merge(take change: Change, deciders: Set<MemberId>, target_id: N
   claim tells_owners(result.review, result.previews)
   claim tells_no_outsider(result.review, result.sights, result.previews)
 
+  // The target's owner is told of every share that comes with their new folders.
+  claim result.review.change.before.nodes.get(target_id) is some(target)
+    and result.previews.get(target.owner_id) is some(shown)
+    and counts_all_incoming(shown.incoming_shares else [], result.review.change, target.owner_id)
+
   var draft = Draft(change, deciders)
+  draft.list_shares()
   receiver_id = draft.review.change.before.node(target_id).owner_id
   arriving = arrivals(draft.review.change.after, target_id, draft.sights[receiver_id])
   incoming = incoming_shares(draft.review.change, receiver_id)
   edit preview = draft.previews.get_or_insert(receiver_id, Preview {})
   preview.arriving = arriving
-  if not incoming.is_empty() { preview.incoming_shares = incoming }
-  draft.list_shares()
+  preview.incoming_shares = if incoming.is_empty() { none } else { incoming }
   draft
 }
 
@@ -244,10 +249,17 @@ fn Draft.list_shares(edit self) {
   claim tells_owners(@review, @previews)
   claim tells_no_outsider(@review, @sights, @previews)
 
-  for gain in @review.share_gains() {
+  gains = @review.share_gains()
+  for at, gain in gains {
+    invariant are_told(gains[..at], @review.change.before, @previews)
+    invariant tells_no_outsider(@review, @sights, @previews)
+
     owner_id = @review.change.before.node(gain.item_id).owner_id
     @previews.get_or_insert(owner_id, Preview {}).shares.push(gain)
     for id, sight in @sights {
+      invariant are_told(gains[..at + 1], @review.change.before, @previews)
+      invariant tells_no_outsider(@review, @sights, @previews)
+
       if id != owner_id and sight.has(gain.item_id) {
         @previews.get_or_insert(id, Preview {}).shares.push(gain)
       }
@@ -257,8 +269,12 @@ fn Draft.list_shares(edit self) {
 
 // Each of those shares is in the preview of its item's owner.
 spec fn tells_owners(review: Review, previews: Map<MemberId, Preview>) -> Bool {
-  every gain in review.share_gains() {
-    review.change.before.nodes.get(gain.item_id) is some(item)
+  are_told(review.share_gains(), review.change.before, previews)
+}
+
+spec fn are_told(gains: [ShareGain], before: Catalog, previews: Map<MemberId, Preview>) -> Bool {
+  every gain in gains {
+    before.nodes.get(gain.item_id) is some(item)
       and previews.get(item.owner_id) is some(preview)
       and preview.shares.has(gain)
   }
@@ -291,15 +307,59 @@ fn arrivals(after: Catalog, target_id: NodeId, sight: Roles) -> Arrivals {
 // Other members' shares of what passes to the receiver, in order of member and then of role. Only
 // folders change hands.
 fn incoming_shares(change: Change, receiver_id: MemberId) -> List<IncomingShare> {
+  claim counts_all_incoming(result, change, receiver_id)
+
   var counts = Map<(MemberId, Role), Int>()
-  for (id, member_id), role in change.after.shares {
+  shares = change.after.shares.entry_list()
+  for at, share in shares {
+    invariant every key: (MemberId, Role) {
+      (counts.get(key) else 0) == count_incoming(shares[..at], change, receiver_id, key.0, key.1)
+    }
+
+    invariant every _, count in counts { 0 < count <= at }
+
+    (id, member_id) = share.key
     passes = change.before.node(id).owner_id != receiver_id
       and change.after.node(id).owner_id == receiver_id
-    if passes and member_id != receiver_id { counts.increment((member_id, role)) }
+    if passes and member_id != receiver_id { counts.increment((member_id, share.value)) }
   }
 
   entries = counts.map(((member_id, role), folders) => IncomingShare { member_id, role, folders })
   entries.sorted_by(entry => (Int(entry.member_id), entry.role.rank))
+}
+
+// There's an entry for just the members and roles that have such shares, with the number of them.
+spec fn counts_all_incoming(
+  entries: [IncomingShare],
+  change: Change,
+  receiver_id: MemberId,
+) -> Bool {
+  opaque
+  shares = change.after.shares.entry_list()
+  (every entry in entries {
+    entry.folders > 0
+      and entry.folders == count_incoming(shares, change, receiver_id, entry.member_id, entry.role)
+  })
+    and every key: (MemberId, Role) {
+      count_incoming(shares, change, receiver_id, key.0, key.1) == 0
+        or any entry in entries { entry.member_id == key.0 and entry.role == key.1 }
+    }
+}
+
+spec fn count_incoming(
+  shares: [MapEntry<(NodeId, MemberId), Role>],
+  change: Change,
+  receiver_id: MemberId,
+  member_id: MemberId,
+  role: Role,
+) -> Int {
+  shares.count(share => {
+    share.key.1 == member_id
+      and member_id != receiver_id
+      and share.value == role
+      and change.before.nodes.get(share.key.0)?.owner_id != receiver_id
+      and change.after.nodes.get(share.key.0)?.owner_id == receiver_id
+  })
 }
 
 fn step_of(change: Change, id: NodeId) -> Step? {

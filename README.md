@@ -156,3 +156,5 @@ A top folder holds 50,000 items, comments, shares and links in all. An item can 
 The largest merge (slow/largest.sh: 49,800 files, which 100 members lose and 100 gain) takes 3 to 6 s to preview and 5 to 10 s to apply, in 700 MB. Keeping 100 members and leaving 1,000 items takes about as long. If all 100 have starred every file, it takes 100 s. Other writes to those two trees wait for it, and other requests on its core can wait for a few seconds. Each waiting write holds one of the database's connections, so if there are more than about a dozen, everyone's requests wait too.
 
 The largest move (a folder of as many files, which 100 members lose and 100 gain) takes 3 to 4 s, and other writes to its tree wait for it. A move loads what's in the item, and not what's in the destination.
+
+Ending a share searches its whole tree for the member's links, which takes about 0.2 s in the largest. It takes up to about 3 s if the item or the linked files, with the folders above them, are most of that tree.

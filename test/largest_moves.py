@@ -40,3 +40,10 @@ with running(int(os.environ["PORT"])) as admin:
     assert move("one chain's end to another's", ann, top + SIZE, other + SIZE) == "other_tree"
     assert move("a chain", ann, top + 1, ann.folder("b", top)) == 204
     assert move("a folder to the chain's end", ann, ann.folder("c", top), top + SIZE) == 204
+
+    # An editor would open every folder of a chain.
+    top = filled(ann, leaving[2:], SIZE, "id - 1", "folder", "'a'", "null")
+    there = ann.folder("There", top)
+    for folder, member in [(top, leaving[0]), (there, joining[0])]:
+        ann.call("POST", f"/items/{folder}/shares", {"member_id": member.id, "role": "editor"})
+    assert move("someone else's chain", leaving[0], top + 1, there) == 403

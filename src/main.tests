@@ -2175,11 +2175,11 @@ test "the rules hold whoever moves what, while a merge waits for its last confir
 // (0) stays, as another tree.
 test "the rules hold whichever share ends once a link's file is out of its creator's sight" (
   between: FewActions,
+  item: u8,
   is_given: Bool,
   by: Someone?,
 ) {
   set_time_limit(5m)
-  item = u8(each(0..6))
   start: List<Action> = [
     :merge(0, 1, false, Lists { left: [3] }, :everyone),
     :share(2, false, 3, :everyone),

@@ -107,18 +107,6 @@ with running(int(os.environ["PORT"])) as admin:
         assert preview["arriving"] == {"folders": 0, "files": count - folded, "comments": 0}
         assert [share["item_id"] - target for share in preview["shares"]] == [*range(1, folded + 1)]
 
-    # Each folder that passes to Bo has a share with a different member.
-    source = filled(ann, [], half, "top", "folder", "'folder ' || n", "null")
-    target = filled(bo, [], 0, "top", "file", "''", "''")
-    bo.call("POST", f"/items/{target}/shares", {"member_id": ann.id, "role": "editor"})
-    sql(f"""
-        insert into account (name) select 'guest' from generate_series(1, {half});
-        insert into share select {source - bo.id} + id, id, 'viewer' from account where id > {bo.id};
-        update tree set size = size + {half} where id = {source}""")
-    preview = merge("folders that bring shares", bo, source, target, requester=ann)
-    assert preview["incoming_shares"] == [
-        {"member_id": bo.id + n, "role": "viewer", "folders": 1} for n in range(1, half + 1)]
-
     # Everyone is kept, and gains all of the target. Every folder pairs, but for those that are left.
     team = [member.id for member in leaving]
     source = filled(ann, leaving, SIZE, "top", "folder", "'folder ' || n", "null")

@@ -106,20 +106,20 @@ Roles
 - (6) An item or a comment is shown, in the feed or elsewhere, just if the member has a role on it. It never names a parent that they can't see.
 
 Consent
-- (4, 7, 17) A change is saved only if the owner of everything that someone gains, or gets a new or higher share of, has confirmed it. The one exception is something that's just being added, which is open to those who see its place.
+- (4) A change is saved only if the owner of everything that someone gains, or gets a new or higher share of, has confirmed it. The one exception is something that's just being added, which is open to those who see its place.
 - (4, 5) Confirming a proposal takes the digest of your own preview, and counts only while your preview still has that digest. Asking for a share counts as confirming it. Any other write counts as confirmed by its caller alone.
 
 Previews. A proposal's *deciders* are the owners of a merge's two folders, or the member who asks for a share.
-- (5, 9) A decider's preview lists every change in access to what they can see, and no other. Anyone else's does the same for what they own. That covers members and links, on both items and comments.
-- (9) Only a decider's preview has steps, and only ones whose ends they can see.
-- (7, 9) Each share that a merge creates or raises is in the preview of its item's owner. It's in anyone else's only if they're a decider who can see that item.
-- (16) The `incoming_shares` in the target's owner's preview counts every other member's share of what passes to them, under the right member and role, and counts nothing else. Its order, and that nobody else gets it, are only tested.
+- (5, 7) A decider's preview lists every change in access to what they can see, and no other. Anyone else's does the same for what they own. That covers members and links, on both items and comments.
+- (7) Only a decider's preview has steps, and only ones whose ends they can see.
+- (4, 7) Each share that a merge creates or raises is in the preview of its item's owner. It's in anyone else's only if they're a decider who can see that item.
+- (5) The `incoming_shares` in the target's owner's preview counts every other member's share of what passes to them, under the right member and role, and counts nothing else. Its order, and that nobody else gets it, are only tested.
 - A proposal shows its requester the whole request, and shows nobody else a merge's lists of whom to keep and what to leave.
 
 Merges and moves
 - (1) Before a merge is saved, each star on what's paired or folded away is copied to the item that it becomes.
 - (2) If no folder had two names that clash before a merge, none has afterward. That names which differ only in case do clash is only tested.
-- (12, 13) A move changes only its item's parent. Every file, folder, comment, share and link is otherwise as it was, and it puts no folder inside itself. That stars stay is only tested, and so is rule 13 for the other writes.
+- (1, 3) A move changes only its item's parent. Every file, folder, comment, share and link is otherwise as it was, and it puts no folder inside itself. That stars stay is only tested, and so is rule 3 for the other writes.
 
 Feeds and locks
 - (6) A change gives each member a feed entry for every item and comment that now looks different to them, and for no other. It says what an item was folded into only if they can see that. Entries for stars and proposals are only tested.
@@ -132,22 +132,22 @@ The proofs leave out these things, which are only tested:
 - That different previews have different digests, and that a confirmation is voided when a share that it covers is set or ended.
 
 **Checked on every call**
-- (1, 3) A merge may only fold an item into one that stays and has the same content. Given that check, it's proved that every file's content is still there, that every link opens the same content, and that every comment follows its item.
-- (10, 11) No merge is previewed or applied unless each kept member keeps every role, with an owner counting as an editor. Each item in `leave_ids` also has to be just as it was, with the same shares and the same role for every member and link. It's proved that a merge which passes the check does both. The check also goes through all that's in a left folder, but finding those is only tested.
+- (1) A merge may only fold an item into one that stays and has the same content. Given that check, it's proved that every file's content is still there, that every link opens the same content, and that every comment follows its item.
+- (8, 9) No merge is previewed or applied unless each kept member keeps every role, with an owner counting as an editor. Each item in `leave_ids` also has to be just as it was, with the same shares and the same role for every member and link. It's proved that a merge which passes the check does both. The check also goes through all that's in a left folder, but finding those is only tested.
 - (2) The database refuses two names that clash in one folder, whichever route writes them.
 
 **Only tested**
 - Which items pair, fold, are renamed, can be left and stay, and which shares are made, against a plain model. That includes that the folders above a left item are untouched, and that stars on what stays are.
 - Who may use each route, and loading and saving rows. Generated histories of up to 96 steps have every kind of write to the catalog. Each has to be accepted just when the rules allow it, and its rows are compared with a plain model.
-- (12 to 14) In those histories, a move has to get the very reply that's given above, apart from the 400, `not_a_folder` and `over_quota`, which have plain tests. It has to leave the stars alone, and every row of the catalog if it's refused. No step may leave a folder inside itself.
-- (5, 7, 8, 15, 16) The rest of each preview, including `arriving`, and sending it. In those histories things change between one confirmation and the next. When a proposal is applied, what each owner who was needed last confirmed is compared with what was saved, and no share may be made that was set or ended since its item's owner confirmed, even one that didn't exist yet.
-- (5, 13, 14) The SQL that finds a node's tree and locks it. Tests hold a tree's lock against each kind of write, race merges and moves with each other and with other writes, and cut them off with crashes and network faults.
-- (6, 18) Storing and reading the feed. In those histories, a copy that's built from it alone has just what its member may see. In feeds of drawn shapes, a page from any position and with any limit is just that part of the whole.
-- (6, 9) That a reply doesn't depend on what's hidden from its reader. Every read but the preview has to stay the same while others do generated things that are hidden from the reader. Three scenes are played with and without a secret, and compare previews and writes too. The target's owner has to get the same steps whatever the hidden files are, and one scene checks that hidden items that are left, and members who gain nothing, change nothing that they're shown.
+- (1, 3, 10) In those histories, a move has to get the very reply that's given above, apart from the 400, `not_a_folder` and `over_quota`, which have plain tests. It has to leave the stars alone, and every row of the catalog if it's refused. No step may leave a folder inside itself.
+- (4, 5) The rest of each preview, including `arriving`, and sending it. In those histories things change between one confirmation and the next. When a proposal is applied, what each owner who was needed last confirmed is compared with what was saved, and no share may be made that was set or ended since its item's owner confirmed, even one that didn't exist yet.
+- (3, 5, 10) The SQL that finds a node's tree and locks it. Tests hold a tree's lock against each kind of write, race merges and moves with each other and with other writes, and cut them off with crashes and network faults.
+- (6) Storing and reading the feed. In those histories, a copy that's built from it alone has just what its member may see. In feeds of drawn shapes, a page from any position and with any limit is just that part of the whole.
+- (6, 7) That a reply doesn't depend on what's hidden from its reader. Every read but the preview has to stay the same while others do generated things that are hidden from the reader. Three scenes are played with and without a secret, and compare previews and writes too. The target's owner has to get the same steps whatever the hidden files are, and one scene checks that hidden items that are left, and members who gain nothing, change nothing that they're shown.
 - That work on a whole tree reads each row only a few times, even when Postgres's statistics are lopsided.
 - (6) That the feed, shares and stars can be read to their ends when they reach into many of the deepest trees.
 
-**Not kept hidden.** A step tells something of the hidden folders around its ends, and an open merge lets a folder's owner test guesses about the other side. Ids, quotas, a lapsed proposal, a short page and the time that a reply takes also tell a little. NOTES.md has these under Limits.
+**Not kept hidden.** A step tells something of the hidden folders around its ends, and an open merge lets a folder's owner test guesses about the other side. Ids, quotas, a lapsed proposal, a short page and the time that a reply takes also tell a little. NOTES.md has these under "What isn't hidden".
 
 ## Size
 

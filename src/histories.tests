@@ -44,11 +44,11 @@ pub type Pace = everyone | all_but(Someone) | nobody
 
 // Two projects that overlap. Ann owns the first, and edits the second, which is Bo's.
 fn set_up_projects(people: [Person]) {
-  [ann, bo, cy, dee] = people else panic("there are four")
+  [ann, bo, cy, di] = people else panic("there are four")
   (source, target) = (ann.folder(none, "Draft"), bo.folder(none, "Final"))
   _ = (
     bo.share(target, ann, "editor"),
-    bo.share(target, dee, "viewer"),
+    bo.share(target, di, "viewer"),
     ann.share(source, cy, "editor"),
   )
   (old_art, art) = (ann.folder(source, "A"), bo.folder(target, "a"))
@@ -93,7 +93,7 @@ pub type History {
 }
 
 pub fn History.new() -> History {
-  people = ["ann", "bo", "cy", "dee"].map(name => join(name))
+  people = ["ann", "bo", "cy", "di"].map(name => join(name))
   set_up_projects(people)
   var replicas = people.map(person => Replica(person))
   for edit replica in replicas { replica.catch_up() }

@@ -13,7 +13,7 @@ import server/test_db
 import server/two_worlds
 import ./audit
 import ./catalog { Catalog }
-import ./clients { Person, admin, admin_token, join, open_link }
+import ./clients { Person, admin, admin_token, ids_in, join, list_at, open_link, verdict }
 import ./histories { Action, Lists }
 import ./ids { MemberId, NodeId }
 import ./samples { Someone }
@@ -29,12 +29,12 @@ fn with_server(scene: fn()) { test_db.run(main, database.Migrations.steps, scene
 test "only the admin hands out tokens, and a new token ends the last one" {
   with_server(() => {
     ann = join("ann")
-    expect ann.http.get("/members").text_at("items.0.name") == "ann"
+    expect ann.get("/members").text_at("items.0.name") == "ann"
     expect anonymous().get("/members").status() == 401
     expect ann.http.post("/members", `{"name":"bo"}`).status() == 403
     expect ann.http.post("/members/{ann.id}/token", "").status() == 403
     expect admin().post("/members/{ann.id}/token", "").status() == 201
-    expect ann.http.get("/members").status() == 401
+    expect ann.get("/members").status() == 401
   })
 }
 
@@ -67,8 +67,7 @@ test "no route takes a name with a control character" {
       name = "a{control}b"
       expect ann.try_folder(top, name).status() == 400
       expect ann.try_file(top, name, "c1").status() == 400
-      expect ann.http.put("/items/{top}/name", json.object().put("name", name).finish()).status()
-        == 400
+      expect ann.rename(top, name).status() == 400
     }
 
     expect ann.try_file(top, "a\u{a0}b", "c1").status() == 201
@@ -93,14 +92,13 @@ test "a file is renamed, and its content is only replaced by someone who knows i
     top = ann.folder(none, "Project")
     (plan, _) = (ann.file(top, "plan.txt", "c1"), ann.file(top, "notes.txt", "c2"))
 
-    expect ann.http.put("/items/{plan}/name", `{"name":"NOTES.txt"}`).status() == 409
-    expect ann.http.put("/items/{plan}/name", `{"name":"Plan.txt"}`).status() == 204
+    expect ann.rename(plan, "NOTES.txt").status() == 409
+    expect ann.rename(plan, "Plan.txt").status() == 204
     expect ann.names_in(top) == ["Plan.txt", "notes.txt"]
 
-    update = `{"content_id":"c3","replaces":"c1"}`
-    expect ann.http.put("/items/{plan}/content", update).status() == 204
-    expect ann.http.put("/items/{plan}/content", update).text_at("code") == "content_changed"
-    expect ann.http.put("/items/{top}/content", update).text_at("code") == "not_a_file"
+    expect ann.replace(plan, from: "c1", to: "c3").status() == 204
+    expect ann.replace(plan, from: "c1", to: "c3").text_at("code") == "content_changed"
+    expect ann.replace(top, from: "c1", to: "c3").text_at("code") == "not_a_file"
     expect ann.get("/items/{plan}").text_at("content_id") == "c3"
   })
 }
@@ -115,11 +113,11 @@ test "comments are listed apart from files, and go with a deleted folder" {
     expect ann.names_in(art).is_empty()
     expect ann.get("/items/{first}").status() == 404 and ann.get("/comments/{art}").status() == 404
     expect bo.get("/comments/{first}").status() == 404
-    expect bo.http.delete("/comments/{first}").status() == 404
+    expect bo.delete_comment(first).status() == 404
 
-    expect ann.http.delete("/comments/{first}").status() == 204
+    expect ann.delete_comment(first).status() == 204
     expect ann.get("/items/{art}/comments").int_at("items.size") == 1
-    expect ann.http.delete("/items/{art}").status() == 204
+    expect ann.delete(art).status() == 204
     expect ann.get("/comments/{second}").status() == 404 and ann.names_in(top).is_empty()
     expect test_db.rows("select id from comment_text").is_empty()
   })
@@ -136,11 +134,11 @@ test "the feed has a member's own changes in order, as things are now" {
     expect [0, 1, 2].map(i => first.text_at("changes.{i}.type")) == ["item", "item", "comment"]
     expect first.int_at("next") == 3 and first.json_at("has_more") == "false"
     expect bo.get("/changes").body == `{"changes":[],"next":0,"has_more":false}`
-    expect ann.get("/changes?after=3").int_at("changes.size") == 0
-    expect ann.get("/changes?after=4").text_at("code") == "bad_position"
+    expect ann.feed_after(3).int_at("changes.size") == 0
+    expect ann.feed_after(4).text_at("code") == "bad_position"
 
-    _ = ann.http.delete("/items/{plan}")
-    expect ann.get("/changes?after=3").json_at("changes")
+    _ = ann.delete(plan)
+    expect ann.feed_after(3).json_at("changes")
       == `[{"type":"removed","id":2},{"type":"removed","id":3}]`
     expect not ann.get("/changes").contains("plan.txt")
   })
@@ -153,9 +151,8 @@ test "the feed goes on from any position, even among the entries of one change" 
     for name in ["a", "b"] { _ = ann.file(top, name, "c1") }
     _ = (ann.share(top, bo, "viewer"), ann.file(top, "c", "c1"))
     for after in 0..=4 {
-      page = bo.get("/changes?after={after}")
-      expect List.filled_by(page.int_at("changes.size"), i => page.int_at("changes.{i}.id"))
-        == [1, 2, 3, 4][after..]
+      page = bo.feed_after(after)
+      expect ids_in(page, "changes") == [1, 2, 3, 4][after..]
       expect page.int_at("next") == 4
     }
   })
@@ -166,10 +163,10 @@ test "the feed takes a limit from 1 to 500" {
     cy = join("cy")
     tops = ["a", "b", "c"].map(name => cy.folder(none, name))
     first = cy.get("/changes?after=0&limit=1")
-    expect clients.ids_in(first, "changes") == tops[..1]
+    expect ids_in(first, "changes") == tops[..1]
     expect first.int_at("next") == 1 and first.json_at("has_more") == "true"
     rest = cy.get("/changes?after=1&limit=2")
-    expect clients.ids_in(rest, "changes") == tops[1..]
+    expect ids_in(rest, "changes") == tops[1..]
     expect rest.int_at("next") == 3 and rest.json_at("has_more") == "false"
     for limit in ["0", "501", "x"] { expect cy.get("/changes?limit={limit}").status() == 400 }
   })
@@ -267,20 +264,19 @@ test "a share gives its role and no more, until it ends" {
     expect bo.get("/items/{logo}/members").body
       == `[{"member_id":1,"role":"owner"},{"member_id":2,"role":"viewer"}]`
     expect bo.try_file(art, "x", "c2").status() == 403
-    expect bo.http.delete("/items/{logo}").status() == 403
-    expect bo.http.put("/items/{logo}/name", `{"name":"x"}`).status() == 403
-    expect bo.http.put("/items/{logo}/content", `{"content_id":"x","replaces":"c1"}`).status()
-      == 403
+    expect bo.delete(logo).status() == 403
+    expect bo.rename(logo, "x").status() == 403
+    expect bo.replace(logo, from: "c1", to: "x").status() == 403
 
     _ = ann.share(art, bo, "editor")
     (drafts, sketch) = (bo.folder(art, "Drafts"), bo.file(art, "sketch.svg", "c2"))
     expect bo.share(art, cy, "viewer").status() == 403
-    expect bo.http.delete("/items/{art}").status() == 403
+    expect bo.delete(art).status() == 403
     expect ann.share(art, ann, "viewer").text_at("code") == "bad_member"
 
-    expect ann.http.delete("/items/{art}/shares/{bo.id}").status() == 204
+    expect ann.end_share(art, bo).status() == 204
     expect [logo, drafts, sketch].map(id => bo.role_on(id)) == ["no_access", "no_access", "owner"]
-    expect bo.http.put("/items/{sketch}/name", `{"name":"logo.svg"}`).status() == 403
+    expect bo.rename(sketch, "logo.svg").status() == 403
     expect not bo.get("/changes").contains("logo.svg")
   })
 }
@@ -291,20 +287,19 @@ test "sharing a colleague's comment waits for them, and they can decline" {
     top = ann.folder(none, "Project")
     _ = ann.share(top, bo, "viewer")
     remark = bo.comment(top, "Don't tell Cy")
-    position = bo.get("/changes").int_at("next")
+    position = bo.feed_end()
 
     asked = ann.share(top, cy, "viewer")
     id = asked.int_at("id")
     expect asked.json_at("waiting_for") == "[{bo.id}]" and cy.role_on(top) == "no_access"
-    expect bo.get("/changes?after={position}").int_at("changes.0.id") == id
+    expect bo.feed_after(position).int_at("changes.0.id") == id
     expect bo.get("/proposals").text_at("items.0.request.type") == "share"
     expect bo.preview(id).json_at("access.0.comments") == "[{remark}]"
     expect not ann.preview(id).contains("shares") and not ann.preview(id).contains("arriving")
     expect cy.preview(id).status() == 404 and cy.get("/proposals").int_at("items.size") == 0
-    expect bo.confirm_digest(id, ann.preview(id).text_at("digest")).text_at("code")
-      == "preview_changed"
+    expect bo.confirm_digest(id, ann.digest(id)).text_at("code") == "preview_changed"
 
-    expect bo.http.post("/proposals/{id}/decline", "").status() == 204
+    expect bo.decline(id).status() == 204
     expect bo.preview(id).text_at("code") == "closed" and cy.role_on(top) == "no_access"
 
     again = ann.share(top, cy, "viewer").int_at("id")
@@ -320,11 +315,11 @@ test "a proposal that was left open doesn't bring back a share that was ended si
     _ = (ann.share(top, bo, "viewer"), bo.comment(top, "Hello"))
     (first, second) = (ann.share(top, cy, "editor"), ann.share(top, cy, "editor"))
     expect bo.confirm(second.int_at("id")).text_at("status") == "applied"
-    expect ann.http.delete("/items/{top}/shares/{cy.id}").status() == 204
+    expect ann.end_share(top, cy).status() == 204
 
-    (id, position) = (first.int_at("id"), ann.get("/changes").int_at("next"))
+    (id, position) = (first.int_at("id"), ann.feed_end())
     expect bo.confirm(id).text_at("status") == "open" and cy.role_on(top) == "no_access"
-    expect ann.get("/changes?after={position}").int_at("changes.0.id") == id
+    expect ann.feed_after(position).int_at("changes.0.id") == id
     expect ann.confirm(id).text_at("status") == "applied" and cy.role_on(top) == "editor"
   })
 }
@@ -335,8 +330,8 @@ test "only a file's owner links to it, and a link opens just that file until it'
     top = ann.folder(none, "Project")
     _ = (ann.share(top, bo, "editor"), ann.share(top, cy, "viewer"))
     plan = bo.file(top, "plan.txt", "c1")
-    expect ann.http.post("/items/{plan}/links", "").status() == 403
-    expect ann.http.post("/items/{top}/links", "").text_at("code") == "not_a_file"
+    expect ann.try_link(plan).status() == 403
+    expect ann.try_link(top).text_at("code") == "not_a_file"
 
     (first, second) = (bo.link(plan), bo.link(plan))
     expect open_link(first).body == `{"name":"plan.txt","content_id":"c1"}`
@@ -344,10 +339,10 @@ test "only a file's owner links to it, and a link opens just that file until it'
     expect cy.get("/items/{plan}/links").body == "[]"
 
     id = ann.get("/items/{plan}/links").int_at("0.id")
-    expect cy.http.delete("/links/{id}").status() == 404
-    expect ann.http.delete("/links/{id}").status() == 204
+    expect cy.end_link(id).status() == 404
+    expect ann.end_link(id).status() == 204
     expect open_link(first).status() == 404 and open_link(second).status() == 200
-    _ = ann.http.delete("/items/{top}")
+    _ = ann.delete(top)
     expect open_link(second).status() == 404
   })
 }
@@ -356,19 +351,19 @@ test "a star is its member's alone, and is hidden while its item is" {
   with_server(() => {
     (ann, bo) = (join("ann"), join("bo"))
     top = ann.folder(none, "Project")
-    expect bo.http.put("/items/{top}/star", "").status() == 404
+    expect bo.try_star(top).status() == 404
     _ = ann.share(top, bo, "viewer")
-    position = ann.get("/changes").int_at("next")
+    position = ann.feed_end()
     for _ in 0..2 { bo.star(top) }
     expect bo.get("/starred").json_at("items.0.is_starred") == "true"
     expect ann.get("/items/{top}").json_at("is_starred") == "false"
-    expect ann.get("/changes?after={position}").int_at("changes.size") == 0
+    expect ann.feed_after(position).int_at("changes.size") == 0
 
-    _ = bo.http.delete("/items/{top}/shares/{bo.id}")
+    _ = bo.end_share(top, bo)
     expect bo.get("/starred").int_at("items.size") == 0
     _ = ann.share(top, bo, "viewer")
     expect bo.get("/starred").int_at("items.size") == 1
-    expect bo.http.delete("/items/{top}/star").status() == 204
+    expect bo.unstar(top).status() == 204
     expect bo.get("/starred").int_at("items.size") == 0
   })
 }
@@ -381,11 +376,11 @@ test "pages of stars are full, and end at the last one that's visible" {
     for top in tops {
       _ = ann.share(top, bo, "viewer")
       bo.star(top)
-      if not kept.has(top) { _ = ann.http.delete("/items/{top}/shares/{bo.id}") }
+      if not kept.has(top) { _ = ann.end_share(top, bo) }
     }
 
     for limit in 1..=5 {
-      pages = bo.pages("/starred", limit).map(page => clients.ids_in(page))
+      pages = bo.pages("/starred", limit).map(page => ids_in(page))
       expect pages == kept.chunks(limit).map(chunk => copy chunk)
     }
   })
@@ -402,11 +397,11 @@ test "a merge is previewed, confirmed by each owner, and then told to each membe
     remark = bo.comment(old_logo, "Too blue")
     (folded_link, renamed_link) = (ann.link(old_logo), ann.link(plan))
     ann.star(old_logo)
-    positions = [ann, bo, cy].map(person => person.get("/changes").int_at("next"))
+    positions = [ann, bo, cy].map(person => person.feed_end())
 
     id = ann.merge(source, target)
     preview = ann.preview(id)
-    expect List.filled_by(preview.int_at("steps.size"), i => preview.json_at("steps.{i}")) == [
+    expect list_at(preview, "steps") == [
       `{"action":"pair","id":1,"name":"Draft","into_id":2}`,
       `{"action":"pair","id":3,"name":"ART","into_id":4}`,
       `{"action":"fold","id":5,"name":"old.svg","into_id":6}`,
@@ -432,11 +427,10 @@ test "a merge is previewed, confirmed by each owner, and then told to each membe
     expect open_link(folded_link).text_at("content_id") == "c1"
     expect open_link(renamed_link).text_at("content_id") == "c2"
 
-    expect ann.get("/changes?after={positions[0]}")
-      .contains(`{"type":"removed","id":5,"merged_into":6}`)
-    told_bo = bo.get("/changes?after={positions[1]}")
+    expect ann.feed_after(positions[0]).contains(`{"type":"removed","id":5,"merged_into":6}`)
+    told_bo = bo.feed_after(positions[1])
     expect told_bo.contains(`{"type":"removed","id":5}`) and not told_bo.contains("Plan (2).txt")
-    told_cy = cy.get("/changes?after={positions[2]}")
+    told_cy = cy.feed_after(positions[2])
     expect [0, 1].map(i => told_cy.int_at("changes.{i}.id")) == [plan, remark]
     expect told_cy.int_at("changes.size") == 2
   })
@@ -463,9 +457,9 @@ test "a merge needs an owner of one folder who edits the other, and both owners'
     id = ann.merge(source, target)
     expect ann.confirm(id).json_at("waiting_for") == "[{bo.id}]"
     expect not bo.preview(id).contains("Art")
-    digest = bo.preview(id).text_at("digest")
+    digest = bo.digest(id)
 
-    _ = bo.http.delete("/items/{target}/shares/{ann.id}")
+    _ = bo.end_share(target, ann)
     expect bo.confirm_digest(id, digest).text_at("code") == "lapsed"
     _ = bo.share(target, ann, "editor")
     expect bo.confirm(id).text_at("status") == "applied"
@@ -475,23 +469,23 @@ test "a merge needs an owner of one folder who edits the other, and both owners'
 
 test "a confirmation doesn't cover someone who joins the target afterward" {
   with_server(() => {
-    (ann, bo, cy, dee) = (join("ann"), join("bo"), join("cy"), join("dee"))
+    (ann, bo, cy, di) = (join("ann"), join("bo"), join("cy"), join("di"))
     (source, target) = (ann.folder(none, "Draft"), ann.folder(none, "Final"))
     _ = (ann.share(source, bo, "editor"), ann.share(target, cy, "viewer"))
     secret = bo.file(source, "secret.txt", "c1")
     id = ann.merge(source, target)
     _ = ann.confirm(id)
-    seen_by_bo = bo.preview(id).text_at("digest")
+    seen_by_bo = bo.digest(id)
 
-    _ = ann.share(target, dee, "viewer")
+    _ = ann.share(target, di, "viewer")
     expect bo.confirm_digest(id, seen_by_bo).text_at("code") == "preview_changed"
-    position = ann.get("/changes").int_at("next")
-    expect bo.confirm(id).text_at("status") == "open" and dee.role_on(secret) == "no_access"
-    expect ann.get("/changes?after={position}").int_at("changes.0.id") == id
+    position = ann.feed_end()
+    expect bo.confirm(id).text_at("status") == "open" and di.role_on(secret) == "no_access"
+    expect ann.feed_after(position).int_at("changes.0.id") == id
 
-    _ = ann.http.delete("/items/{target}/shares/{cy.id}")
+    _ = ann.end_share(target, cy)
     expect ann.confirm(id).json_at("waiting_for") == "[{bo.id}]"
-    expect bo.confirm(id).text_at("status") == "applied" and dee.role_on(secret) == "viewer"
+    expect bo.confirm(id).text_at("status") == "applied" and di.role_on(secret) == "viewer"
   })
 }
 
@@ -537,7 +531,7 @@ test "a merge that shares a colleague's file waits for them, and they can declin
     expect preview.json_at("shares") == "[{share_entry(kept, ann, "no_access", "editor")}]"
     expect preview.json_at("access") == "[]" and not preview.contains("arriving")
     expect bo.confirm(id).text_at("status") == "open"
-    expect di.http.post("/proposals/{id}/decline", "").status() == 204
+    expect di.decline(id).status() == 204
     expect audit.stored_catalog() == before
   })
 }
@@ -600,7 +594,7 @@ test "a confirmation doesn't cover a share that wasn't in its preview" {
     (folded, _) = (ann.file(source, "f", "c1"), di.file(target, "g", "c1"))
     id = ann.merge(source, target)
     _ = ann.confirm(id)
-    digest = di.preview(id).text_at("digest")
+    digest = di.digest(id)
     _ = di.confirm_digest(id, digest)
 
     _ = ann.share(folded, cy, "viewer")  // Cy sees Di's file already, so only `shares` shows this.
@@ -630,12 +624,12 @@ test "a fold doesn't bring back a share that its file's owner gave and ended aft
     if is_from_before_turns { _ = force("update party set turn = default") }
     _ = bo.share(kept, di, "viewer")
     ender = if is_ended_by_di { di } else { bo }
-    expect ender.http.delete("/items/{kept}/shares/{di.id}").status() == 204
+    expect ender.end_share(kept, di).status() == 204
     expect ann.preview(id).json_at("waiting_for") == "[{bo.id},{ed.id}]"
 
-    position = bo.get("/changes").int_at("next")
+    position = bo.feed_end()
     expect ed.confirm(id).text_at("status") == "open" and di.role_on(kept) == "no_access"
-    expect bo.get("/changes?after={position}").int_at("changes.0.id") == id
+    expect bo.feed_after(position).int_at("changes.0.id") == id
     expect bo.confirm(id).text_at("status") == "applied" and di.role_on(kept) == "viewer"
   })
 }
@@ -655,7 +649,7 @@ test "a confirmation outlasts a share that the merge wouldn't make" {
   with_server(() => {
     (id, kept, [_, bo, _, ed]) = merge_that_passes_a_share()
     if is_from_before_turns { _ = force("update party set turn = default") }
-    _ = (bo.share(kept, ed, "viewer"), bo.http.delete("/items/{kept}/shares/{ed.id}"))
+    _ = (bo.share(kept, ed, "viewer"), bo.end_share(kept, ed))
     expect ed.confirm(id).text_at("status") == "applied"
   })
 }
@@ -663,14 +657,11 @@ test "a confirmation outlasts a share that the merge wouldn't make" {
 test "a share that's ended as the last confirmation comes in stays ended" {
   with_server(() => {
     (id, kept, [_, bo, di, ed]) = merge_that_passes_a_share()
-    digest = ed.preview(id).text_at("digest")
+    digest = ed.digest(id)
     _ = bo.share(kept, di, "viewer")
     _ = simulate(
       only: [],
-      () => tasks.all(
-        () => ed.confirm_digest(id, digest),
-        () => bo.http.delete("/items/{kept}/shares/{di.id}"),
-      ),
+      () => tasks.all(() => ed.confirm_digest(id, digest), () => bo.end_share(kept, di)),
     )
 
     expect di.role_on(kept) == "no_access"
@@ -708,7 +699,7 @@ test "a confirmation doesn't cover a file that's added to the source afterward" 
     _ = cy.comment(add_docs_and_art(ann, bo, source, target), "Too long")
     id = ann.merge(source, target)
     _ = ann.confirm(id)
-    digest = bo.preview(id).text_at("digest")
+    digest = bo.digest(id)
     expect bo.confirm_digest(id, digest).text_at("status") == "open"
 
     _ = ann.file(source, "new.txt", "c4")
@@ -748,7 +739,7 @@ test "a file that races with the target's owner's confirmation never arrives unc
     (ann, bo, source, target) = draft_and_final()
     id = ann.merge(source, target)
     _ = ann.confirm(id)
-    digest = bo.preview(id).text_at("digest")
+    digest = bo.digest(id)
 
     (merged, added) = simulate(only: [], () => {
       tasks.all(() => bo.confirm_digest(id, digest), () => ann.try_file(source, "late", "c1"))
@@ -777,7 +768,7 @@ test "a stored name with a control character can still be merged and renamed" {
     _ = force("update node set name = {name}, name_key = {name} where kind = 'file'")
     expect ann.confirm(ann.merge(source, target)).text_at("status") == "applied"
     expect ann.names_in(target) == [name, "{name} (2)"]
-    expect ann.http.put("/items/{file}/name", `{"name":"b"}`).status() == 204
+    expect ann.rename(file, "b").status() == 204
   })
 }
 
@@ -792,7 +783,7 @@ test "a full tree refuses to grow, even by a merge, until there's room" {
 
     id = ann.merge(source, target)
     expect ann.preview(id).text_at("code") == "over_quota"
-    _ = ann.http.delete("/items/{last}")
+    _ = ann.delete(last)
     expect ann.confirm(id).text_at("status") == "applied"
     expect test_db.rows("select size from tree") == [[some("50000")]]
   })
@@ -820,7 +811,7 @@ test "links, proposals and top folders have their quotas" {
       select nextval('node_ids'), {ann.id}, 'folder', 'a', 'a' from generate_series(1, 997)
       """)
     _ = ann.folder(none, "Last")
-    expect ann.http.post("/folders", `{"name":"More"}`).text_at("code") == "over_quota"
+    expect ann.try_folder(none, "More").text_at("code") == "over_quota"
   })
 }
 
@@ -831,7 +822,7 @@ test "a share that races with a merge never opens a file behind its owner's back
     _ = (ann.share(source, bo, "editor"), ann.share(target, bo, "editor"))
     secret = bo.file(source, "secret.txt", "c1")
     id = ann.merge(source, target)
-    digest = ann.preview(id).text_at("digest")
+    digest = ann.digest(id)
 
     (merged, shared) = simulate(only: [], () => {
       tasks.all(() => ann.confirm_digest(id, digest), () => ann.share(target, cy, "viewer"))
@@ -853,12 +844,12 @@ test "what's added during a merge is either carried over or refused" {
     inner = ann.folder(source, "Inner")
     (folded, heir) = (ann.file(source, "a", "c1"), ann.file(target, "a", "c1"))
     id = ann.merge(source, target)
-    digest = ann.preview(id).text_at("digest")
+    digest = ann.digest(id)
 
     statuses = simulate(only: [], () => tasks.map_index(4, i => match i {
       0 => ann.confirm_digest(id, digest).status()
-      1 => ann.http.put("/items/{folded}/star", "").status()
-      2 => ann.http.post("/items/{folded}/comments", `{"text":"Late"}`).status()
+      1 => ann.try_star(folded).status()
+      2 => ann.try_comment(folded, "Late").status()
       else => ann.try_file(inner, "b", "c2").status()
     }))
 
@@ -876,7 +867,7 @@ test "of two folders that are poured into each other at once, one is left with e
     tops = [ann.folder(none, "One"), ann.folder(none, "Two")]
     _ = (ann.file(tops[0], "a", "c1"), ann.file(tops[1], "b", "c2"))
     merges = [ann.merge(tops[0], tops[1]), ann.merge(tops[1], tops[0])]
-    digests = merges.map(id => ann.preview(id).text_at("digest"))
+    digests = merges.map(id => ann.digest(id))
 
     replies =
       simulate(only: [], () => tasks.map_index(2, i => ann.confirm_digest(merges[i], digests[i])))
@@ -889,14 +880,14 @@ test "of two folders that are poured into each other at once, one is left with e
 test "the last two owners confirm at once, and it's applied once" {
   with_server(() => {
     (ann, others) = (join("ann"), [join("bo"), join("cy")])
-    (top, dee) = (ann.folder(none, "Project"), join("dee"))
+    (top, di) = (ann.folder(none, "Project"), join("di"))
     for other in others { _ = ann.share(top, other, "viewer") }
     for other in others { _ = other.comment(top, "Hello") }
-    id = ann.share(top, dee, "viewer").int_at("id")
+    id = ann.share(top, di, "viewer").int_at("id")
 
     statuses =
       simulate(only: [], () => tasks.map_index(2, i => others[i].confirm(id).text_at("status")))
-    expect statuses.sorted() == ["applied", "open"] and dee.role_on(top) == "viewer"
+    expect statuses.sorted() == ["applied", "open"] and di.role_on(top) == "viewer"
   })
 }
 
@@ -939,17 +930,17 @@ test "each write waits for the trees that it changes, and for no other" {
         () => match step {
           0 => ann.try_folder(source, "c")
           1 => ann.try_file(source, "d", "c3")
-          2 => ann.http.put("/items/{file}/name", `{"name":"e"}`)
-          3 => ann.http.put("/items/{file}/content", `{"content_id":"c4","replaces":"c1"}`)
-          4 => ann.http.delete("/items/{spare}")
-          5 => ann.http.post("/items/{file}/comments", `{"text":"Hello"}`)
-          6 => ann.http.delete("/comments/{remark}")
-          7 => ann.http.put("/items/{file}/star", "")
-          8 => ann.http.delete("/items/{file}/star")
-          9 => ann.http.post("/items/{file}/links", "")
-          10 => ann.http.delete("/links/1")
+          2 => ann.rename(file, "e")
+          3 => ann.replace(file, from: "c1", to: "c4")
+          4 => ann.delete(spare)
+          5 => ann.try_comment(file, "Hello")
+          6 => ann.delete_comment(remark)
+          7 => ann.try_star(file)
+          8 => ann.unstar(file)
+          9 => ann.try_link(file)
+          10 => ann.end_link(1)
           11 => ann.share(file, bo, "viewer")
-          12 => ann.http.delete("/items/{file}/shares/{bo.id}")
+          12 => ann.end_share(file, bo)
           else => ann.move(file, tops[0])
         },
       )
@@ -974,7 +965,7 @@ test "a write whose item moves to another tree while it waits then waits for tha
           () => hold_tree(target, 2s),
         )
       },
-      () => ann.http.post("/items/{inner}/comments", `{"text":"Hello"}`),
+      () => ann.try_comment(inner, "Hello"),
     )
 
     expect took >= 2s
@@ -991,8 +982,8 @@ test "whatever fails, a merge is all done or not at all, and a retry finishes it
     token = ann.link(folded)
     ann.star(folded)
     id = ann.merge(source, target)
-    (digest, before) = (ann.preview(id).text_at("digest"), audit.stored_catalog())
-    retrying = Person { ..ann, http: ann.http.with_header("idempotency-key", "k") }
+    (digest, before) = (ann.digest(id), audit.stored_catalog())
+    retrying = ann.with_key("k")
 
     _ = simulate(() => retrying.confirm_digest(id, digest))
     wait(31s)  // By now the database has ended any transaction that was cut off.
@@ -1022,10 +1013,7 @@ fn set_up_team(name: Str) -> Customer {
   (source, target) = (owner.folder(none, "{name} draft"), owner.folder(none, "{name} final"))
   file = owner.file(source, "{name}.txt", "{name} content")
   _ = owner.share(source, colleague, "editor")
-  _ = owner.http.put(
-    "/items/{file}/content",
-    json.object().put("content_id", "{name} newer").put("replaces", "{name} content").finish(),
-  )
+  _ = owner.replace(file, from: "{name} content", to: "{name} newer")
   _ = colleague.share(colleague.folder(none, "{name} notes"), owner, "viewer")
   _ = owner.comment(file, "{name} comment")
   _ = owner.move(owner.folder(owner.folder(source, "{name} outer"), "{name} inner"), source)
@@ -1060,10 +1048,6 @@ fn two_of_anns() -> (Person, Int, Int) {
   (ann, ann.folder(none, "S"), ann.folder(none, "T"))
 }
 
-fn list_at(reply: Reply, path: Str) -> List<Text> {
-  List.filled_by(reply.int_at("{path}.size"), i => reply.json_at("{path}.{i}"))
-}
-
 test "a kept member joins the target, and one who isn't kept loses the source" {
   with_server(() => {
     (ann, source, target) = two_of_anns()
@@ -1079,8 +1063,7 @@ test "a kept member joins the target, and one who isn't kept loses the source" {
     ]
     expect ann.confirm(id).text_at("status") == "applied"
     for (file, content_id) in [(a, "c1"), (b, "c2")] {
-      update = json.object().put("content_id", "c3").put("replaces", content_id).finish()
-      expect cy.http.put("/items/{file}/content", update).status() == 204
+      expect cy.replace(file, from: content_id, to: "c3").status() == 204
       expect di.get("/items/{file}").status() == 404
     }
   })
@@ -1144,7 +1127,7 @@ test "what a kept member gains waits for its owners, who aren't shown the list" 
         `{"member_id":3,"before":"no_access","after":"editor","folders":[],"files":[3],"comments":[]}`,
       ]
     expect bo.confirm(id).text_at("status") == "open"
-    expect ed.http.post("/proposals/{id}/decline", "").status() == 204
+    expect ed.decline(id).status() == 204
     expect cy.get("/items/{target}").status() == 404
 
     for request in requests_shown(bo, id) + requests_shown(ed, id) {
@@ -1162,7 +1145,7 @@ test "keeping a member doesn't bring back a share that the folder's owner gave a
     (id, target, [_, bo, cy, ed]) = merge_that_keeps_cy()
     _ = bo.confirm(id)
     expect ed.confirm(bo.share(target, cy, "viewer").int_at("id")).text_at("status") == "applied"
-    expect bo.http.delete("/items/{target}/shares/{cy.id}").status() == 204
+    expect bo.end_share(target, cy).status() == 204
 
     expect ed.confirm(id).text_at("status") == "open" and cy.get("/items/{target}").status() == 404
     expect bo.confirm(id).text_at("status") == "applied" and cy.role_on(target) == "editor"
@@ -1225,7 +1208,7 @@ test "a merge that leaves an absent colleague's file doesn't wait for them, or t
     remark = cy.comment(old_docs, "Mine")
     cy.star(old_docs)
     (before, stars) = (audit.stored_catalog(), audit.stored_stars())
-    position = cy.get("/changes").int_at("next")
+    position = cy.feed_end()
 
     id = ann.merge(source, target, leave: [c])
     expect list_at(ann.preview(id), "steps") == [
@@ -1241,7 +1224,7 @@ test "a merge that leaves an absent colleague's file doesn't wait for them, or t
     expect audit.stored_catalog() == expected and audit.stored_stars() == stars
     expect bo.role_on(d) == "viewer" and bo.get("/items/{c}").status() == 404
     expect bo.get("/comments/{remark}").status() == 404
-    expect cy.get("/changes?after={position}").json_at("changes") == `[{"type":"removed","id":6}]`
+    expect cy.feed_after(position).json_at("changes") == `[{"type":"removed","id":6}]`
   })
 }
 
@@ -1323,12 +1306,8 @@ test "a proposal lapses if what it leaves is deleted, or stops fitting" {
     (old_art, art) = (ann.folder(source, "Art"), ann.folder(target, "Art"))
     x = ann.file(old_art, "x", "c1")
     id = ann.merge(source, target, leave: [x])
-    digest = ann.preview(id).text_at("digest")
-    _ = if is_deleted {
-      ann.http.delete("/items/{x}")
-    } else {
-      ann.http.put("/items/{art}/name", `{"name":"Other"}`)
-    }
+    digest = ann.digest(id)
+    _ = if is_deleted { ann.delete(x) } else { ann.rename(art, "Other") }
 
     for refusal in [ann.preview(id), ann.confirm_digest(id, digest)] {
       expect refusal.status() == 409 and refusal.text_at("code") == "lapsed"
@@ -1358,9 +1337,9 @@ test "a left file that's deleted during the merge is never half dealt with" {
     (ann, source, target) = two_of_anns()
     (left, _) = (ann.file(source, "a", "c1"), ann.file(source, "b", "c2"))
     id = ann.merge(source, target, leave: [left])
-    digest = ann.preview(id).text_at("digest")
+    digest = ann.digest(id)
     (merged, deleted) = simulate(only: [], () => {
-      tasks.all(() => ann.confirm_digest(id, digest), () => ann.http.delete("/items/{left}"))
+      tasks.all(() => ann.confirm_digest(id, digest), () => ann.delete(left))
     })
 
     expect deleted.status() == 204
@@ -1384,18 +1363,12 @@ fn Project.new() -> Project {
   Project { ann, top, art, docs, logo: ann.file(art, "logo.png", "c1") }
 }
 
-fn feed_end(reader: Person) -> Int { reader.get("/changes").int_at("next") }
-
-fn news_since(reader: Person, position: Int) -> List<Text> {
-  list_at(reader.get("/changes?after={position}"), "changes")
-}
-
 // No row of the catalog, star or feed may have changed.
 fn move_in_vain(mover: Person, item_id: Int, parent_id: Int) -> Text {
   before = all_stored()
   reply = mover.move(item_id, parent_id)
   expect all_stored() == before
-  clients.verdict(reply)
+  verdict(reply)
 }
 
 fn all_stored() -> (Catalog, Set<(MemberId, NodeId)>, List<List<Text?>>) {
@@ -1410,19 +1383,19 @@ test "a file moves with its link, star and comment, and moving it there again ch
     _ = ann.share(top, bo, "viewer")
     bo.star(logo)
     (remark, token) = (bo.comment(logo, "Too blue"), ann.link(logo))
-    position = feed_end(bo)
+    position = bo.feed_end()
 
     expect ann.move(logo, docs).status() == 204
-    expect clients.ids_in(ann.get("/items/{docs}/children")) == [logo]
+    expect ids_in(ann.get("/items/{docs}/children")) == [logo]
     expect ann.names_in(art).is_empty()
     expect open_link(token).body == `{"name":"logo.png","content_id":"c1"}`
-    expect clients.ids_in(bo.get("/starred")) == [logo]
-    expect clients.ids_in(bo.get("/items/{logo}/comments")) == [remark]
-    expect news_since(bo, position) == [
+    expect ids_in(bo.get("/starred")) == [logo]
+    expect ids_in(bo.get("/items/{logo}/comments")) == [remark]
+    expect bo.news_since(position) == [
       `{"type":"item","id":4,"kind":"file","parent_id":3,"name":"logo.png","content_id":"c1","owner_id":1,"role":"viewer","is_starred":true}`,
     ]
 
-    expect move_in_vain(ann, logo, docs) == "204" and feed_end(bo) == position + 1
+    expect move_in_vain(ann, logo, docs) == "204" and bo.feed_end() == position + 1
     expect move_in_vain(bo, logo, docs) == "403"
   })
 }
@@ -1446,15 +1419,15 @@ test "what moves inherits roles from its new place alone, and keeps its own shar
     Project { ann, art, docs, logo, .. } = Project()
     (bo, di, ed) = (join("bo"), join("di"), join("ed"))
     _ = (ann.share(art, bo, "viewer"), ann.share(docs, di, "editor"), ann.share(logo, ed, "viewer"))
-    positions = [bo, di, ed].map(person => feed_end(person))
+    positions = [bo, di, ed].map(person => person.feed_end())
 
     expect ann.move(logo, docs).status() == 204
     expect [bo, di, ed].map(person => person.role_on(logo)) == ["no_access", "editor", "viewer"]
-    expect news_since(bo, positions[0]) == [`{"type":"removed","id":4}`]
-    expect news_since(di, positions[1]) == [
+    expect bo.news_since(positions[0]) == [`{"type":"removed","id":4}`]
+    expect di.news_since(positions[1]) == [
       `{"type":"item","id":4,"kind":"file","parent_id":3,"name":"logo.png","content_id":"c1","owner_id":1,"role":"editor","is_starred":false}`,
     ]
-    expect news_since(ed, positions[2]).is_empty()  // He sees neither folder.
+    expect ed.news_since(positions[2]).is_empty()  // He sees neither folder.
   })
 }
 
@@ -1467,12 +1440,12 @@ test "a move keeps the link and the star of someone who no longer sees the file"
     id = ann.merge(inbox, art)
     _ = ann.confirm(id)
     expect bo.confirm(id).text_at("status") == "applied"
-    expect ann.http.delete("/items/{logo}/shares/{bo.id}").status() == 204
+    expect ann.end_share(logo, bo).status() == 204
     bo.star(logo)
 
     expect ann.move(logo, docs).status() == 204 and bo.role_on(logo) == "no_access"
     expect open_link(token).text_at("name") == "logo.png" and audit.stored_stars().size == 1
-    expect bo.http.delete("/links/1").status() == 204
+    expect bo.end_link(1).status() == 204
   })
 }
 
@@ -1517,7 +1490,7 @@ test "a move needs an editor of both folders, and a hidden one looks like one th
     // Di may not move Art or her own file, since she doesn't edit the folders that they're in.
     expect di.move(art, docs).body == di.move(art, 99).body
     own = di.file(art, "own.txt", "c3")
-    _ = (ann.http.delete("/items/{art}/shares/{di.id}"), ann.share(docs, di, "editor"))
+    _ = (ann.end_share(art, di), ann.share(docs, di, "editor"))
     expect move_in_vain(di, own, docs) == "403" and move_in_vain(di, own, art) == "404"
   })
 }
@@ -1530,7 +1503,7 @@ test "a move can't put too many shares and links on a file, even one that's insi
     for _ in 0..100 { _ = ann.link(logo) }
     moved = if is_folder { art } else { logo }
     expect move_in_vain(ann, moved, docs) == "409 over_quota"
-    expect ann.http.delete("/links/1").status() == 204
+    expect ann.end_link(1).status() == 204
     expect ann.move(moved, docs).status() == 204
   })
 }
@@ -1570,7 +1543,7 @@ test "a merge can't go on while a move has nested its folders, or taken away wha
   with_server(() => {
     Project { ann, top, art, docs, logo } = Project()
     id = ann.merge(art, docs, leave: [logo])
-    digest = ann.preview(id).text_at("digest")
+    digest = ann.digest(id)
     for (moved, into, home, code) in [
       (art, docs, top, "nested"),
       (docs, art, top, "nested"),
@@ -1707,9 +1680,8 @@ test "a file that's moved out of a folder as that's deleted is either kept whole
   with_server(() => {
     Project { ann, art, docs, logo, .. } = Project()
     token = ann.link(logo)
-    (moved, deleted) = simulate(only: [], () => {
-      tasks.all(() => ann.move(logo, docs), () => ann.http.delete("/items/{art}"))
-    })
+    (moved, deleted) =
+      simulate(only: [], () => { tasks.all(() => ann.move(logo, docs), () => ann.delete(art)) })
 
     expect deleted.status() == 204
     expect (moved.status(), open_link(token).status()) is ((204, 200) | (404, 404))
@@ -1723,7 +1695,7 @@ test "a move that races with a merge comes wholly before it or wholly after" {
     other = ann.folder(none, "U")
     (_, own_docs) = (ann.file(other, "mark.png", "c1"), ann.folder(other, "Docs"))
     id = ann.merge(top, other)
-    digest = ann.preview(id).text_at("digest")
+    digest = ann.digest(id)
     (merged, moved) = simulate(only: [], () => {
       tasks.all(() => ann.confirm_digest(id, digest), () => ann.move(logo, docs))
     })
@@ -1745,19 +1717,19 @@ test "whatever fails, a move is all done or not at all, and a retry finishes it"
     bo = join("bo")
     _ = (ann.share(docs, bo, "viewer"), ann.link(logo), ann.comment(logo, "Hello"))
     ann.star(logo)
-    (before, position) = (all_stored(), feed_end(bo))
+    (before, position) = (all_stored(), bo.feed_end())
     var moved = copy before.0
     moved.nodes[NodeId(art)].parent_id = NodeId(docs)
 
     reply = simulate(() => ann.move(art, docs))
     wait(31s)  // By now the database has ended any transaction that was cut off.
     if reply.end is :status(204) or all_stored() != before {
-      expect audit.stored_catalog() == moved and feed_end(bo) == position + 3
+      expect audit.stored_catalog() == moved and bo.feed_end() == position + 3
     }
 
     expect ann.move(art, docs).status() == 204
     expect audit.stored_catalog() == moved and audit.stored_stars() == before.1
-    expect feed_end(bo) == position + 3
+    expect bo.feed_end() == position + 3
   })
 }
 
@@ -1814,7 +1786,7 @@ test "a waiting share that's ended as its last confirmation comes in is gone eit
   with_server(() => {
     (top, [ann, bo, cy, _]) = folder_with_bos_file()
     id = ann.share(top, cy, "viewer").int_at("id")
-    digest = bo.preview(id).text_at("digest")
+    digest = bo.digest(id)
     (confirmed, ended) = simulate(only: [], () => {
       tasks.all(() => bo.confirm_digest(id, digest), () => ann.end_share(top, cy))
     })
@@ -1859,7 +1831,7 @@ test "a confirmation doesn't cover a share that's added to an arriving folder af
     first = ann.preview(id)
 
     _ = bo.share(invoices, di, "editor")
-    expect clients.verdict(ann.confirm_digest(id, first.text_at("digest"))) == "409 preview_changed"
+    expect verdict(ann.confirm_digest(id, first.text_at("digest"))) == "409 preview_changed"
     expect first.json_at("incoming_shares") == "[]"
     expect list_at(ann.preview(id), "incoming_shares") == [incoming_entry(di, "editor", 1)]
     expect not bo.preview(id).contains("incoming_shares")
@@ -1915,17 +1887,17 @@ test "a share that races with the target's owner's confirmation never arrives un
     (cy, invoices) = (join("cy"), ann.folder(source, "Invoices"))
     id = ann.merge(source, target)
     _ = ann.confirm(id)
-    digest = bo.preview(id).text_at("digest")
+    digest = bo.digest(id)
     (merged, shared) = simulate(only: [], () => {
       tasks.all(() => bo.confirm_digest(id, digest), () => ann.share(invoices, cy, "editor"))
     })
 
-    expect (
-      clients.verdict(merged),
-      shared.status(),
-      bo.role_on(invoices),
-      cy.role_on(invoices),
-    ) is (("200", 403, "owner", "no_access") | ("409 preview_changed", 201, "no_access", "editor"))
+    expect (verdict(merged), shared.status(), bo.role_on(invoices), cy.role_on(invoices)) is ((
+      "200",
+      403,
+      "owner",
+      "no_access",
+    ) | ("409 preview_changed", 201, "no_access", "editor"))
   })
 }
 
@@ -1943,10 +1915,10 @@ test "a member can't tell whether an item that they once starred still exists" {
 
     // This gives Bo a proposal's id and a digest to try.
     _ = ann.confirm_digest(ann.merge(tops[1], tops[2]), "0".repeat(64))
-    for top in [tops[0], tops[3]] { _ = ann.http.delete("/items/{top}/shares/{bo.id}") }
+    for top in [tops[0], tops[3]] { _ = ann.end_share(top, bo) }
     _ = worlds.secretly(owner: ann.http, outsiders: [bo.http], () => {
-      _ = ann.http.delete("/items/{tops[0]}")
-      ann.http.delete("/items/{tops[3]}")
+      _ = ann.delete(tops[0])
+      ann.delete(tops[3])
     })
 
     _ = (bo.move(tops[0], tops[1]), bo.move(tops[1], tops[3]))
@@ -1961,15 +1933,15 @@ test "a colleague who's asked about a merge can't tell what else it has in it" {
     cy = join("cy")
     _ = ann.share(source, cy, "editor")
     (own, hidden) = (cy.file(source, "cy.txt", "c1"), ann.file(source, "ann.txt", "c2"))
-    _ = (bo.file(target, "bo.txt", "c3"), ann.http.delete("/items/{source}/shares/{cy.id}"))
+    _ = (bo.file(target, "bo.txt", "c3"), ann.end_share(source, cy))
     id = ann.merge(source, target)
     _ = ann.confirm(id)
 
     // In one world, Ann's file folds into Bo's, and has a star and another name.
     _ = worlds.secretly(owner: ann.http, outsiders: [cy.http], () => {
       ann.star(hidden)
-      _ = ann.http.put("/items/{hidden}/content", `{"content_id":"c3","replaces":"c2"}`)
-      ann.http.put("/items/{hidden}/name", `{"name":"secret.txt"}`)
+      _ = ann.replace(hidden, from: "c2", to: "c3")
+      ann.rename(hidden, "secret.txt")
     })
 
     _ = (ann.confirm(id), cy.move(own, hidden), cy.move(hidden, target))
@@ -1990,15 +1962,15 @@ test "the target's owner can't tell what arrives, but only how much" {
       _ = worlds.secretly_either(
         owner: ann.http,
         outsiders: [bo.http],
-        () => ann.http.post("/items/{plan}/comments", `{"text":"Too long"}`),
+        () => ann.try_comment(plan, "Too long"),
         () => {
-          _ = ann.http.put("/items/{plan}/name", `{"name":"secret.txt"}`)
-          ann.http.post("/items/{source}/comments", `{"text":"Secret"}`)
+          _ = ann.rename(plan, "secret.txt")
+          ann.try_comment(source, "Secret")
         },
       )
 
       expect ann.confirm(id).text_at("status") == "open" and bo.preview(id).status() == 200
-      _ = bo.http.put("/items/{plan}/content", `{"content_id":"c4","replaces":"c1"}`)
+      _ = bo.replace(plan, from: "c1", to: "c4")
     },
     except: ["POST /proposals/:id/confirm"],
   )  // His confirmation applies it, and then it's all his to see.
@@ -2085,7 +2057,7 @@ test "the rules hold whatever happens between a merge's confirmations" (
   )
 }
 
-// Each is about Dee's share of Draft. Giving it needs the word of Cy, who has a file there.
+// Each is about Di's share of Draft. Giving it needs the word of Cy, who has a file there.
 test "the rules hold however a share is taken back while another request for it is open" {
   set_time_limit(5m)
   start: List<Action> = if each(false, true) { [:share(0, false, 4, :everyone)] } else { [] }
@@ -2156,7 +2128,7 @@ test "the rules hold for a merge that keeps members and leaves items, whoever as
 }
 
 // Draft holds a file of Ann's (6), a new folder (8, or 4 among folders), and the folder A (2),
-// which Dee sees and which has Cy's file (4).
+// which Di sees and which has Cy's file (4).
 test "the rules hold whoever moves what, while a merge waits for its last confirmation" {
   set_time_limit(5m)
   (item, into) = [(u8(2), u8(4)), (4, 0), (4, 4), (6, 2), (8, 2)][each(0..5)]

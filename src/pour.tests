@@ -1,5 +1,5 @@
 import ./consent { AccessChange, Review }
-import ./samples { Someone, add, add_link, ann, bo, cy, dee, is_within }
+import ./samples { Someone, add, add_link, ann, bo, cy, di, is_within }
 
 const source = NodeId(1)
 const target = NodeId(2)
@@ -73,12 +73,12 @@ test "a folded file's own people keep it, and a folded folder's don't" {
   var sample = two_folders(["a=1"], ["a=1"])
   (folded, heir) = (NodeId(3), NodeId(4))
   sample.shares[(source, cy)] = :editor
-  sample.shares[(folded, dee)] = :viewer
+  sample.shares[(folded, di)] = :viewer
   link = add_link(edit sample, folded)
   remark = add(edit sample, folded, cy, :comment)
 
   after = pour(sample, source, target).after
-  expect after.shares == Map.of_pairs([((heir, ann), Role.editor), ((heir, dee), :viewer)])
+  expect after.shares == Map.of_pairs([((heir, ann), Role.editor), ((heir, di), :viewer)])
   expect after.links[link].file_id == heir and after.node(remark).parent_id == heir
 }
 
@@ -90,23 +90,23 @@ test "a kept member gets a share of each pair where they'd otherwise have less" 
     ((NodeId(4), cy), :editor),
     ((NodeId(5), cy), :editor),
     ((b, cy), :viewer),
-    ((NodeId(5), dee), :viewer),
-    ((a, dee), :editor),
+    ((NodeId(5), di), :viewer),
+    ((a, di), :editor),
   ])
 
-  after = pour(sample, source, target, Terms { kept_ids: Set.of([ann, bo, cy, dee]) }).after
+  after = pour(sample, source, target, Terms { kept_ids: Set.of([ann, bo, cy, di]) }).after
   expect after.shares == Map.of_pairs([
     ((target, ann), Role.editor),
     ((target, cy), :viewer),
     ((b, cy), :editor),
-    ((a, dee), :editor),
+    ((a, di), :editor),
   ])
 }
 
 test "a role that comes from above the source is kept too" {
   var sample = two_folders(["a"], [])
   sample.shares[(source, cy)] = :viewer
-  after = pour(sample, NodeId(3), target, Terms { kept_ids: Set.of([cy, dee]) }).after
+  after = pour(sample, NodeId(3), target, Terms { kept_ids: Set.of([cy, di]) }).after
   expect after.shares == Map.of_pairs([((source, cy), Role.viewer), ((target, cy), :viewer)])
 }
 

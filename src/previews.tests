@@ -1,6 +1,6 @@
 import ./catalog { Catalog, Node }
 import ./pour
-import ./samples { add, ann, bo, cy, dee }
+import ./samples { add, ann, bo, cy, di }
 
 const top = NodeId(1)
 
@@ -13,29 +13,29 @@ fn project() -> Catalog {
   sample
 }
 
-fn shared_with_dee(sample: Catalog) -> Draft {
-  Draft(Change(sample, after => after.shares[(top, dee)] = :viewer), Set.of([ann]))
+fn shared_with_di(sample: Catalog) -> Draft {
+  Draft(Change(sample, after => after.shares[(top, di)] = :viewer), Set.of([ann]))
 }
 
 test "whoever decides sees every change, and another owner only those to what's theirs" {
-  draft = shared_with_dee(project())
-  gain = RoleChange { member_id: dee, link_id: none, before: :no_access, after: :viewer }
+  draft = shared_with_di(project())
+  gain = RoleChange { member_id: di, link_id: none, before: :no_access, after: :viewer }
   expect draft.preview_for(ann).access
     == [RoleChange { ..gain, folders: [top], files: [NodeId(2)], comments: [NodeId(3)] }]
   expect draft.preview_for(bo).access == [RoleChange { ..gain, files: [NodeId(2)] }]
   expect draft.preview_for(cy).access == [RoleChange { ..gain, comments: [NodeId(3)] }]
-  expect draft.preview_for(dee).access.is_empty()
+  expect draft.preview_for(di).access.is_empty()
   expect draft.waiting_for(Set.of([bo])) == [ann, cy]
 }
 
 test "a confirmation lapses only if its own preview changes" {
   var sample = project()
-  first = shared_with_dee(sample)
+  first = shared_with_di(sample)
   digests = Map.of([ann, bo, cy], id => (id, first.digest_for(id)))
   expect first.confirmed_by(digests) == Set.of([ann, bo, cy])
 
   _ = add(edit sample, top, bo, :file("secret.txt", "y"))
-  expect shared_with_dee(sample).confirmed_by(digests) == Set.of([cy])
+  expect shared_with_di(sample).confirmed_by(digests) == Set.of([cy])
 }
 
 const target = NodeId(2)
@@ -56,7 +56,7 @@ test "whatever happens next, a confirmation only counts for the same arrivals an
   next: samples.Step,
 ) {
   (first, second) = (merge_of(steps), merge_of(steps + [next]))
-  digests = Map.of([ann, bo, cy, dee], id => (id, first.digest_for(id)))
+  digests = Map.of([ann, bo, cy, di], id => (id, first.digest_for(id)))
   confirmed_by = second.confirmed_by(digests)
   if confirmed_by.has(bo) { expect arrivals_in(second) == arrivals_in(first) }
   for gain in second.review.share_gains() {

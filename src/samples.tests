@@ -7,7 +7,7 @@ import ./names { Name }
 pub const ann = MemberId(1)
 pub const bo = MemberId(2)
 pub const cy = MemberId(3)
-pub const dee = MemberId(4)
+pub const di = MemberId(4)
 
 pub fn add(edit sample: Catalog, parent_id: NodeId?, owner_id: MemberId, kind: Kind) -> NodeId {
   id = NodeId(sample.nodes.size + 1)
@@ -131,7 +131,7 @@ pub fn model_incoming(
   })
 
   var counts = List<(MemberId, Role, Int)>()
-  for member_id in [ann, bo, cy, dee] {
+  for member_id in [ann, bo, cy, di] {
     for role in [Role.viewer, :editor] {
       count = gained_ids.count(id => after.shares.get((id, member_id)) == role)
       if count > 0 and member_id != receiver_id { counts.push((member_id, role, count)) }
@@ -142,7 +142,7 @@ pub fn model_incoming(
 }
 
 pub fn all_holders(sample: Catalog) -> List<Holder> {
-  members: List<Holder> = [:member(ann), :member(bo), :member(cy), :member(dee)]
+  members: List<Holder> = [:member(ann), :member(bo), :member(cy), :member(di)]
   members + sample.links.keys().map(id => Holder.link(id))
 }
 
@@ -238,7 +238,7 @@ fn Modeled.keep_members(edit self, before: Catalog, from_id: NodeId, into_id: No
 
 fn Modeled.fold(edit self, before: Catalog, id: NodeId, copy_id: NodeId, folder_id: NodeId) {
   @heirs[id] = copy_id
-  for member_id in [ann, bo, cy, dee] {
+  for member_id in [ann, bo, cy, di] {
     if [copy_id, folder_id].any(at => before.node(at).owner_id == member_id) { continue }
     role = if before.node(id).owner_id == member_id {
       Role.editor

@@ -2,29 +2,26 @@
 import codec
 import error
 import json
-import keys { FakeKeys }
 import sha256
-import sql
 import tasks
 import server/access_test { Customer }
-import server/db { Db, Schema }
+import server/db { Db }
 import server/scenarios { Reply, anonymous, wait }
 import server/test_db
 import server/two_worlds
 import ./audit
-import ./catalog { Catalog }
-import ./clients { Person, admin, admin_token, ids_in, join, list_at, open_link, verdict }
+import ./clients { Person, admin, ids_in, join, list_at, open_link, verdict }
 import ./histories { Action, Lists }
-import ./ids { MemberId, NodeId }
+import ./ids { NodeId }
 import ./samples { Someone }
+import ./scenes/setup {
+  Project, add_docs_and_art, all_stored, draft_and_final, fill, folder_with_bos_file, force,
+  incoming_entry, merge_that_passes_a_share, move_in_vain, requests_shown, share_entry, two_of_anns,
+  with_server,
+}
 
 with scenarios
-
-// The test database accepts any client, so its password is empty.
-with Keys, KeyChecks =
-  FakeKeys.with_keys([("DATABASE_URL", "".bytes), ("ADMIN_TOKEN", admin_token.bytes)])
-
-fn with_server(scene: fn()) { test_db.run(main, database.Migrations.steps, scene) }
+with Keys, KeyChecks = setup.fake_keys()
 
 test "only the admin hands out tokens, and a new token ends the last one" {
   with_server(() => {
@@ -170,15 +167,6 @@ test "the feed takes a limit from 1 to 500" {
     expect rest.int_at("next") == 3 and rest.json_at("has_more") == "false"
     for limit in ["0", "501", "x"] { expect cy.get("/changes?limit={limit}").status() == 400 }
   })
-}
-
-// Adds files straight to the database, so nobody's feed has them.
-fn fill(folder_id: Int, owner: Person, count: Int) {
-  _ = force("""
-    insert into node (id, parent_id, owner_id, kind, name, name_key, content_id)
-    select nextval('node_ids'), {folder_id}, {owner.id}, 'file', n::text, n::text, 'c1'
-    from generate_series(1, {count}::bigint) n
-    """)
 }
 
 test "one change's entries come in pages of the size that's asked for" {
@@ -388,8 +376,8 @@ test "pages of stars are full, and end at the last one that's visible" {
 
 test "a merge is previewed, confirmed by each owner, and then told to each member" {
   with_server(() => {
-    (ann, bo, cy) = (join("ann"), join("bo"), join("cy"))
-    (source, target) = (ann.folder(none, "Draft"), ann.folder(none, "Final"))
+    (ann, source, target) = two_of_anns()
+    (bo, cy) = (join("bo"), join("cy"))
     _ = (ann.share(source, bo, "editor"), ann.share(target, cy, "viewer"))
     (old_art, art) = (ann.folder(source, "ART"), ann.folder(target, "Art"))
     (old_logo, logo) = (ann.file(old_art, "old.svg", "c1"), ann.file(art, "logo.svg", "c1"))
@@ -469,8 +457,8 @@ test "a merge needs an owner of one folder who edits the other, and both owners'
 
 test "a confirmation doesn't cover someone who joins the target afterward" {
   with_server(() => {
-    (ann, bo, cy, di) = (join("ann"), join("bo"), join("cy"), join("di"))
-    (source, target) = (ann.folder(none, "Draft"), ann.folder(none, "Final"))
+    (ann, source, target) = two_of_anns()
+    (bo, cy, di) = (join("bo"), join("cy"), join("di"))
     _ = (ann.share(source, bo, "editor"), ann.share(target, cy, "viewer"))
     secret = bo.file(source, "secret.txt", "c1")
     id = ann.merge(source, target)
@@ -487,19 +475,6 @@ test "a confirmation doesn't cover someone who joins the target afterward" {
     expect ann.confirm(id).json_at("waiting_for") == "[{bo.id}]"
     expect bo.confirm(id).text_at("status") == "applied" and di.role_on(secret) == "viewer"
   })
-}
-
-// Ann owns Draft, which Bo can't see. Bo owns Final, and Ann is an editor of it.
-fn draft_and_final() -> (Person, Person, Int, Int) {
-  (ann, bo) = (join("ann"), join("bo"))
-  (source, target) = (ann.folder(none, "Draft"), bo.folder(none, "Final"))
-  _ = bo.share(target, ann, "editor")
-  (ann, bo, source, target)
-}
-
-fn share_entry(item_id: Int, member: Person, before: Str, after: Str) -> Text {
-  entry = json.object().put("item_id", item_id).put("member_id", member.id)
-  entry.put("before", before).put("after", after).finish()
 }
 
 test "a share that a fold creates is previewed, even if its member has that role already" {
@@ -605,18 +580,6 @@ test "a confirmation doesn't cover a share that wasn't in its preview" {
   })
 }
 
-// Ann's file folds into Bo's and would pass on Di's share. It waits for Ed, whose comment Bo gains.
-fn merge_that_passes_a_share() -> (Int, Int, [Person; 4]) {
-  (ann, bo, source, target) = draft_and_final()
-  (di, ed) = (join("di"), join("ed"))
-  (folded, kept) = (ann.file(source, "f", "c1"), bo.file(target, "g", "c1"))
-  _ = (ann.share(folded, di, "viewer"), ann.share(source, ed, "viewer"), ed.comment(source, "Hi"))
-  id = ann.merge(source, target)
-  _ = ann.confirm(id)
-  expect bo.confirm(id).text_at("status") == "open"
-  (id, kept, [ann, bo, di, ed])
-}
-
 test "a fold doesn't bring back a share that its file's owner gave and ended after confirming" {
   (is_ended_by_di, is_from_before_turns) = (each(false, true), each(false, true))
   with_server(() => {
@@ -668,16 +631,6 @@ test "a share that's ended as the last confirmation comes in stays ended" {
   })
 }
 
-// Docs pairs, logo.png folds, plan.txt is renamed and Art moves. Returns Draft's plan.txt.
-fn add_docs_and_art(ann: Person, bo: Person, source: Int, target: Int) -> Int {
-  (old_docs, docs) = (ann.folder(source, "Docs"), bo.folder(target, "docs"))
-  plan = ann.file(old_docs, "plan.txt", "c1")
-  _ = ann.comment(ann.file(old_docs, "logo.png", "c2"), "Too blue")
-  _ = ann.file(ann.folder(source, "Art"), "a.png", "c3")
-  _ = (bo.file(docs, "Plan.txt", "c9"), bo.file(docs, "logo.png", "c2"))
-  plan
-}
-
 test "the target's owner is told how much arrives unseen, and not what it is" {
   with_server(() => {
     (ann, bo, source, target) = draft_and_final()
@@ -712,8 +665,7 @@ test "a confirmation doesn't cover a file that's added to the source afterward" 
 
 test "someone who owns it all is shown no shares, and nothing arriving unseen" {
   with_server(() => {
-    ann = join("ann")
-    (source, target) = (ann.folder(none, "Draft"), ann.folder(none, "Final"))
+    (ann, source, target) = two_of_anns()
     _ = (ann.file(source, "f", "c1"), ann.file(source, "h", "c2"), ann.file(target, "g", "c1"))
     id = ann.merge(source, target)
     expect ann.preview(id).json_at("shares") == "[]"
@@ -754,15 +706,9 @@ test "a file that races with the target's owner's confirmation never arrives unc
   })
 }
 
-// Sends a statement straight to the scene's database.
-fn force(statement: sql.Statement) -> Int {
-  with db.Pool = db.new_pool(), Db = test_db.of_scene() { db.execute(statement) }
-}
-
 test "a stored name with a control character can still be merged and renamed" {
   with_server(() => {
-    ann = join("ann")
-    (source, target) = (ann.folder(none, "Draft"), ann.folder(none, "Final"))
+    (ann, source, target) = two_of_anns()
     (file, _) = (ann.file(source, "a", "c1"), ann.file(target, "a", "c2"))
     name = "a\u{9b}"
     _ = force("update node set name = {name}, name_key = {name} where kind = 'file'")
@@ -774,8 +720,7 @@ test "a stored name with a control character can still be merged and renamed" {
 
 test "a full tree refuses to grow, even by a merge, until there's room" {
   with_server(() => {
-    ann = join("ann")
-    (source, target) = (ann.folder(none, "Draft"), ann.folder(none, "Final"))
+    (ann, source, target) = two_of_anns()
     _ = ann.file(source, "a", "c1")
     _ = force("update tree set size = 49999 where id = {target}")
     last = ann.file(target, "b", "c2")
@@ -791,8 +736,8 @@ test "a full tree refuses to grow, even by a merge, until there's room" {
 
 test "links, proposals and top folders have their quotas" {
   with_server(() => {
-    (ann, bo) = (join("ann"), join("bo"))
-    (source, target) = (ann.folder(none, "Draft"), ann.folder(none, "Final"))
+    (ann, source, target) = two_of_anns()
+    bo = join("bo")
     file = ann.file(source, "a", "c1")
     _ = force(
       "insert into link select nextval('link_ids'), {file}, {ann.id} from generate_series(1, 99)"
@@ -817,8 +762,8 @@ test "links, proposals and top folders have their quotas" {
 
 test "a share that races with a merge never opens a file behind its owner's back" {
   with_server(() => {
-    (ann, bo, cy) = (join("ann"), join("bo"), join("cy"))
-    (source, target) = (ann.folder(none, "Draft"), ann.folder(none, "Final"))
+    (ann, source, target) = two_of_anns()
+    (bo, cy) = (join("bo"), join("cy"))
     _ = (ann.share(source, bo, "editor"), ann.share(target, bo, "editor"))
     secret = bo.file(source, "secret.txt", "c1")
     id = ann.merge(source, target)
@@ -839,8 +784,7 @@ test "a share that races with a merge never opens a file behind its owner's back
 
 test "what's added during a merge is either carried over or refused" {
   with_server(() => {
-    ann = join("ann")
-    (source, target) = (ann.folder(none, "Draft"), ann.folder(none, "Final"))
+    (ann, source, target) = two_of_anns()
     inner = ann.folder(source, "Inner")
     (folded, heir) = (ann.file(source, "a", "c1"), ann.file(target, "a", "c1"))
     id = ann.merge(source, target)
@@ -955,8 +899,7 @@ test "each write waits for the trees that it changes, and for no other" {
 
 test "a write whose item moves to another tree while it waits then waits for that tree" {
   with_server(() => {
-    ann = join("ann")
-    (source, target) = (ann.folder(none, "Draft"), ann.folder(none, "Final"))
+    (ann, source, target) = two_of_anns()
     inner = ann.folder(source, "Inner")
     took = time_behind(
       () => {
@@ -975,8 +918,7 @@ test "a write whose item moves to another tree while it waits then waits for tha
 test "whatever fails, a merge is all done or not at all, and a retry finishes it" {
   set_time_limit(5m)
   with_server(() => {
-    ann = join("ann")
-    (source, target) = (ann.folder(none, "Draft"), ann.folder(none, "Final"))
+    (ann, source, target) = two_of_anns()
     folded = ann.file(source, "a", "c1")
     _ = (ann.file(source, "b", "c2"), ann.file(target, "a", "c1"), ann.file(target, "B", "c3"))
     token = ann.link(folded)
@@ -1042,12 +984,6 @@ test "each route keeps teams apart" {
 
 // ## Keeping members
 
-// Ann owns both.
-fn two_of_anns() -> (Person, Int, Int) {
-  ann = join("ann")
-  (ann, ann.folder(none, "S"), ann.folder(none, "T"))
-}
-
 test "a kept member joins the target, and one who isn't kept loses the source" {
   with_server(() => {
     (ann, source, target) = two_of_anns()
@@ -1102,16 +1038,6 @@ fn merge_that_keeps_cy() -> (Int, Int, [Person; 4]) {
   expect ann.preview(id).json_at("waiting_for") == "[{ann.id},{bo.id},{ed.id}]"
   _ = ann.confirm(id)
   (id, target, [ann, bo, cy, ed])
-}
-
-// The proposal's request, from each place where it's shown.
-fn requests_shown(reader: Person, id: Int) -> List<Text> {
-  changes = reader.get("/changes")
-  [
-    reader.get("/proposals/{id}").json_at("request"),
-    reader.get("/proposals").json_at("items.0.request"),
-    changes.json_at("changes.{changes.int_at("changes.size") - 1}.request"),
-  ]
 }
 
 test "what a kept member gains waits for its owners, who aren't shown the list" {
@@ -1212,7 +1138,7 @@ test "a merge that leaves an absent colleague's file doesn't wait for them, or t
 
     id = ann.merge(source, target, leave: [c])
     expect list_at(ann.preview(id), "steps") == [
-      `{"action":"pair","id":1,"name":"S","into_id":2,"stays":true}`,
+      `{"action":"pair","id":1,"name":"Draft","into_id":2,"stays":true}`,
       `{"action":"pair","id":3,"name":"Docs","into_id":4,"stays":true}`,
       `{"action":"leave","id":5,"name":"c.txt"}`,
       `{"action":"move","id":6,"name":"d.txt","into_id":4}`,
@@ -1352,29 +1278,6 @@ test "a left file that's deleted during the merge is never half dealt with" {
 }
 
 // ## Moving items
-
-// Ann owns the top folder T, which has the folders Art and Docs. Art has her file logo.png.
-data Project { ann: Person, top: Int, art: Int, docs: Int, logo: Int }
-
-fn Project.new() -> Project {
-  ann = join("ann")
-  top = ann.folder(none, "T")
-  (art, docs) = (ann.folder(top, "Art"), ann.folder(top, "Docs"))
-  Project { ann, top, art, docs, logo: ann.file(art, "logo.png", "c1") }
-}
-
-// No row of the catalog, star or feed may have changed.
-fn move_in_vain(mover: Person, item_id: Int, parent_id: Int) -> Text {
-  before = all_stored()
-  reply = mover.move(item_id, parent_id)
-  expect all_stored() == before
-  verdict(reply)
-}
-
-fn all_stored() -> (Catalog, Set<(MemberId, NodeId)>, List<List<Text?>>) {
-  feeds = test_db.rows("select member_id, position from feed order by member_id")
-  (audit.stored_catalog(), audit.stored_stars(), feeds)
-}
 
 test "a file moves with its link, star and comment, and moving it there again changes nothing" {
   with_server(() => {
@@ -1735,14 +1638,6 @@ test "whatever fails, a move is all done or not at all, and a retry finishes it"
 
 // ## Ending a share
 
-// Ann owns the top folder T. Bo is an editor of it, and has a file there.
-fn folder_with_bos_file() -> (Int, [Person; 4]) {
-  [ann, bo, cy, di] = ["ann", "bo", "cy", "di"].map(name => join(name)) else panic("there are four")
-  top = ann.folder(none, "T")
-  _ = (ann.share(top, bo, "editor"), bo.file(top, "b", "c1"))
-  (top, [ann, bo, cy, di])
-}
-
 test "a share that's ended while it waits isn't made until its item's owner confirms again" {
   is_by_merge = each(false, true)
   with_server(() => {
@@ -1816,10 +1711,6 @@ test "ending a share deletes its member's link to a file that has moved out of t
 }
 
 // ## Shares that come with a folder
-
-fn incoming_entry(member: Person, role: Str, folders: Int) -> Text {
-  json.object().put("member_id", member.id).put("role", role).put("folders", folders).finish()
-}
 
 test "a confirmation doesn't cover a share that's added to an arriving folder afterward" {
   with_server(() => {

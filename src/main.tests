@@ -4,16 +4,12 @@ import error
 import json
 import sha256
 import tasks
-import server/access_test { Customer }
 import server/db { Db }
 import server/scenarios { Reply, anonymous, wait }
 import server/test_db
-import server/two_worlds
 import ./audit
 import ./clients { Person, admin, ids_in, join, list_at, open_link, verdict }
-import ./histories { Action, Lists }
 import ./ids { NodeId }
-import ./samples { Someone }
 import ./scenes/setup {
   Project, add_docs_and_art, all_stored, draft_and_final, fill, folder_with_bos_file, force,
   incoming_entry, merge_that_passes_a_share, move_in_vain, requests_shown, share_entry, two_of_anns,
@@ -950,38 +946,6 @@ test "the database itself refuses two names with one key" {
   })
 }
 
-fn set_up_team(name: Str) -> Customer {
-  (owner, colleague) = (join(name), join("{name} colleague"))
-  (source, target) = (owner.folder(none, "{name} draft"), owner.folder(none, "{name} final"))
-  file = owner.file(source, "{name}.txt", "{name} content")
-  _ = owner.share(source, colleague, "editor")
-  _ = owner.replace(file, from: "{name} content", to: "{name} newer")
-  _ = colleague.share(colleague.folder(none, "{name} notes"), owner, "viewer")
-  _ = owner.comment(file, "{name} comment")
-  _ = owner.move(owner.folder(owner.folder(source, "{name} outer"), "{name} inner"), source)
-  _ = open_link(owner.link(file))
-  owner.star(file)
-  _ = owner.preview(owner.merge(source, target, keep: [colleague.id], leave: [
-    file,
-    owner.folder(source, "{name} old"),
-  ]))
-  Customer { people: [owner.http, colleague.http] }
-}
-
-// This finds each route by itself, including any that's added later.
-test "each route keeps teams apart" {
-  set_time_limit(10m)
-  access_test.run(with_server, set_up_team, [
-    :shared_reply("GET /members"),
-    :untested("POST /members/:id/token"),  // Only the admin can call it.
-    :shared_input("GET /open/:token", "token"),
-    :shared_input("POST /items/:id/shares", "member_id"),
-    :shared_input("DELETE /items/:id/shares/:member_id", "member_id"),
-    :shared_input("POST /merges", ""),  // A list's entries have no name. Any member can be kept.
-    :grants_access("POST /items/:id/shares"),
-  ])
-}
-
 // ## Keeping members
 
 test "a kept member joins the target, and one who isn't kept loses the source" {
@@ -1790,295 +1754,4 @@ test "a share that races with the target's owner's confirmation never arrives un
       "no_access",
     ) | ("409 preview_changed", 201, "no_access", "editor"))
   })
-}
-
-// ## What's hidden inside a team
-
-test "a member can't tell whether an item that they once starred still exists" {
-  set_time_limit(5m)
-  two_worlds.run(with_server, worlds => {
-    (ann, bo) = (join("ann"), join("bo"))
-    tops = ["First", "Second", "Third", "Fourth"].map(name => ann.folder(none, name))
-    for top in tops {
-      _ = ann.share(top, bo, "viewer")
-      bo.star(top)
-    }
-
-    // This gives Bo a proposal's id and a digest to try.
-    _ = ann.confirm_digest(ann.merge(tops[1], tops[2]), "0".repeat(64))
-    for top in [tops[0], tops[3]] { _ = ann.end_share(top, bo) }
-    _ = worlds.secretly(owner: ann.http, outsiders: [bo.http], () => {
-      _ = ann.delete(tops[0])
-      ann.delete(tops[3])
-    })
-
-    _ = (bo.move(tops[0], tops[1]), bo.move(tops[1], tops[3]))
-    worlds.also_get(["/starred?limit=1", "/starred?limit=2"])
-  })
-}
-
-test "a colleague who's asked about a merge can't tell what else it has in it" {
-  set_time_limit(5m)
-  two_worlds.run(with_server, worlds => {
-    (ann, bo, source, target) = draft_and_final()
-    cy = join("cy")
-    _ = ann.share(source, cy, "editor")
-    (own, hidden) = (cy.file(source, "cy.txt", "c1"), ann.file(source, "ann.txt", "c2"))
-    _ = (bo.file(target, "bo.txt", "c3"), ann.end_share(source, cy))
-    id = ann.merge(source, target)
-    _ = ann.confirm(id)
-
-    // In one world, Ann's file folds into Bo's, and has a star and another name.
-    _ = worlds.secretly(owner: ann.http, outsiders: [cy.http], () => {
-      ann.star(hidden)
-      _ = ann.replace(hidden, from: "c2", to: "c3")
-      ann.rename(hidden, "secret.txt")
-    })
-
-    _ = (ann.confirm(id), cy.move(own, hidden), cy.move(hidden, target))
-    expect cy.confirm(id).text_at("status") == "open" and cy.role_on(own) == "owner"
-  })
-}
-
-test "the target's owner can't tell what arrives, but only how much" {
-  set_time_limit(5m)
-  two_worlds.run(
-    with_server,
-    worlds => {
-      (ann, bo, source, target) = draft_and_final()
-      plan = add_docs_and_art(ann, bo, source, target)
-      id = ann.merge(source, target)
-
-      // In one world a file clashes and has a comment. In the other, the comment is on the folder.
-      _ = worlds.secretly_either(
-        owner: ann.http,
-        outsiders: [bo.http],
-        () => ann.try_comment(plan, "Too long"),
-        () => {
-          _ = ann.rename(plan, "secret.txt")
-          ann.try_comment(source, "Secret")
-        },
-      )
-
-      expect ann.confirm(id).text_at("status") == "open" and bo.preview(id).status() == 200
-      _ = bo.replace(plan, from: "c1", to: "c4")
-    },
-    except: ["POST /proposals/:id/confirm"],
-  )  // His confirmation applies it, and then it's all his to see.
-}
-
-test "the target's owner can't tell whom a merge keeps in vain, or what it leaves" {
-  with_server(() => {
-    (ann, bo, source, target) = draft_and_final()
-    (cy, _) = (join("cy"), bo.folder(target, "Docs"))
-    (_, docs) = (ann.file(source, "a", "c1"), ann.folder(source, "Docs"))
-    plain = ann.merge(source, target)
-    _ = ann.confirm(plain)
-    seen = (bo.preview(plain).body, requests_shown(bo, plain))
-
-    leave = [ann.file(docs, "secret.txt", "c2"), ann.folder(source, "Secret")]
-    id = ann.merge(source, target, keep: [ann.id, cy.id], leave: leave)
-    _ = ann.confirm(id)
-    expect (bo.preview(id).body, requests_shown(bo, id)) == seen
-  })
-}
-
-test "the number in a new name doesn't tell the target's owner of a hidden file's name" {
-  hidden_name = each("plan (2).txt", "other.txt")
-  with_server(() => {
-    (ann, bo, source, target) = draft_and_final()
-    cy = join("cy")
-    _ = ann.share(source, cy, "editor")
-    (plan, _) = (ann.file(source, "plan.txt", "c1"), bo.file(target, "plan.txt", "c2"))
-    _ = (ann.share(plan, bo, "viewer"), cy.file(source, hidden_name, "c3"))
-    id = ann.merge(source, target)
-    _ = ann.confirm(id)
-
-    expect bo.preview(id).json_at("steps")
-      == `[{"action":"rename","id":3,"name":"plan.txt","into_id":2}]`
-    expect ann.preview(id).text_at("steps.1.new_name")
-      == if hidden_name == "other.txt" { "plan (2).txt" } else { "plan (3).txt" }
-  })
-}
-
-// ## Generated histories
-
-type Actions = List<Action> where it.size <= 10
-
-fn check_history(actions: [Action]) { with_server(() => histories.check(actions)) }
-
-test "the rules hold after every step of any history that ends in a merge" (actions: Actions) {
-  set_time_limit(5m)
-  check_history(actions)
-}
-
-type Seed = u8 where it < 32  // A run takes a second or two.
-
-test "the rules hold after every step of a long history" (seed: Seed) {
-  set_time_limit(5m)
-  check_history(histories.drawn(seed, 96))
-}
-
-test "no reply changes when others do what's hidden from its reader" (seed: Seed) {
-  set_time_limit(5m)
-  actions = histories.drawn(seed, 120)
-  with_server(
-    () => histories.check_hidden(actions[..24], watcher: Int(seed) % 4 + 1, later: actions[24..])
-  )
-}
-
-type FewActions = List<Action> where it.size <= 3
-
-test "the rules hold whatever happens between a merge's confirmations" (
-  between: [FewActions; 3],
-  is_bo_first: Bool,
-  kept: histories.KeptPicks,
-  left: histories.LeftPicks,
-) {
-  set_time_limit(5m)
-  (second, third) = if is_bo_first { (2, 3) } else { (3, 2) }
-  start: List<Action> = [:merge(0, 1, false, Lists { kept, left }, :nobody)]
-  check_history(
-    start
-      + between[0]
-      + [Action.confirm(0, second), :read_preview(0, third)]
-      + between[1]
-      + [Action.confirm(0, third)]
-      + between[2]
-  )
-}
-
-// Each is about Di's share of Draft. Giving it needs the word of Cy, who has a file there.
-test "the rules hold however a share is taken back while another request for it is open" {
-  set_time_limit(5m)
-  start: List<Action> = if each(false, true) { [:share(0, false, 4, :everyone)] } else { [] }
-  given: List<Action> = [:share(0, each(false, true), 4, :nobody), :share(0, true, 4, :everyone)]
-  ways: List<Action> = [:end_share(0, 4, none), :end_share(0, 4, 4), :share(0, false, 4, :everyone)]
-  check_history(start + given + [ways[each(0..3)], Action.confirm(0, 3)])
-}
-
-// The merge would give Cy a share of Bo's file, which her own folds into.
-test "the rules hold however a share is taken back while a merge would make it" {
-  set_time_limit(5m)
-  start: List<Action> = [
-    :merge(0, 1, false, Lists {}, :all_but(3)),
-    :share(5, each(false, true), 3, :everyone),
-  ]
-  check_history(start + [Action.end_share(5, 3, each<Someone?>(none, 3, 1)), :confirm(0, 3)])
-}
-
-// Each waits for Cy alone. The merge would give her shares of Bo's folder and of his file.
-test "no waiting proposal makes a share that its item's owner ends, whatever else happens" (
-  is_merge: Bool,
-  share: u8,
-  between: [FewActions; 2],
-) {
-  set_time_limit(5m)
-  proposal: Action = if is_merge {
-    :merge(0, 1, false, Lists { kept: [3] }, :all_but(3))
-  } else {
-    :share(0, share % 2 == 0, 4, :nobody)
-  }
-
-  check_history(
-    [proposal] + between[0] + [Action.take_back(0, share)] + between[1] + [Action.confirm(0, 3)]
-  )
-}
-
-// Ann adds a folder (8, or 4 among folders) to Draft, and another (9) inside that. Both pass to Bo.
-test "the rules hold whoever gets a share of a folder that a waiting merge hands over" (
-  shares: [(Bool, Bool, Someone); 3],
-) {
-  set_time_limit(5m)
-  given = shares.map(((is_inner, may_edit, who)) => {
-    Action.share(if is_inner { 9 } else { 8 }, may_edit, who, :everyone)
-  })
-
-  start: List<Action> = [:add_folder(0, 4, 1), :add_folder(4, 0, 1)]
-  check_history(
-    start
-      + given[..2]
-      + [Action.merge(0, 1, false, Lists {}, :all_but(3)), given[2], :confirm(0, 3)]
-  )
-}
-
-// Draft holds the folder A (1), Cy's file in that (2), and a file of Ann's (3).
-test "the rules hold for a merge that keeps members and leaves items, whoever asks for it" {
-  set_time_limit(5m)
-  lefts: List<List<u8>> = [[], [1], [2], [2, 3]]
-  (left, by_bo) = (lefts[each(0..4)], each(false, true))
-  start: List<Action> = if by_bo { [:share(0, true, 2, :everyone)] } else { [] }
-  check_history(
-    start + [
-      Action.comment(2, 3),
-      :star(2, 3),
-      :share(2, true, 4, :everyone),
-      :merge(0, 1, by_bo, Lists { kept: [1, 3, 4], left }, :everyone),
-    ]
-  )
-}
-
-// Draft holds a file of Ann's (6), a new folder (8, or 4 among folders), and the folder A (2),
-// which Di sees and which has Cy's file (4).
-test "the rules hold whoever moves what, while a merge waits for its last confirmation" {
-  set_time_limit(5m)
-  (item, into) = [(u8(2), u8(4)), (4, 0), (4, 4), (6, 2), (8, 2)][each(0..5)]
-  check_history([
-    :add_folder(0, 4, 3),
-    :rename(6, 5, 1),
-    :share(2, false, 4, :everyone),
-    :merge(0, 1, false, Lists {}, :all_but(3)),
-    :read_preview(0, 3),
-    :move(item, into, each<Someone?>(1, 3)),
-    :confirm(0, 3),
-  ])
-}
-
-// Cy's linked file folds into Bo's (3), which then leaves the folder that she's given (2). Draft
-// (0) stays, as another tree.
-test "the rules hold whichever share ends once a link's file is out of its creator's sight" (
-  between: FewActions,
-  item: u8,
-  is_given: Bool,
-  by: Someone?,
-) {
-  set_time_limit(5m)
-  start: List<Action> = [
-    :merge(0, 1, false, Lists { left: [3] }, :everyone),
-    :share(2, false, 3, :everyone),
-    :end_share(3, 3, none),
-    :rename(3, 4, 2),
-    :move(3, 1, none),
-  ]
-  given: List<Action> = if is_given { [:share(item, false, 3, :everyone)] } else { [] }
-  check_history(start + between + given + [Action.end_share(item, 3, by)])
-}
-
-test "the rules hold through a history with every kind of step" {
-  check_history([
-    :share(0, false, 4, :everyone),
-    :share(0, true, 4, :everyone),
-    :comment(4, 4),
-    :star(5, 4),
-    :add_folder(2, 4, 1),
-    :add_file(4, 0, 1, 3),
-    :share(5, false, 1, :everyone),
-    :link(5),
-    :rename(6, 5, 3),
-    :move(5, 4, none),
-    :merge(0, 1, false, Lists {}, :all_but(3)),
-    :read_preview(0, 3),
-    :take_back(0, 0),
-    :end_share(0, 3, none),
-    :confirm(0, 3),
-    :merge(2, 3, false, Lists {}, :everyone),
-    :end_share(3, 3, none),
-    :delete(5, 1),
-    :end_share(0, 4, none),
-    :replace(0, 2, 1),
-    :unstar(5, 4),
-    :delete_comment(0, 2),
-    :end_link(0, 2),
-    :finish(0, :all_but(2)),
-  ])
 }

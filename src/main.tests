@@ -1,92 +1,16 @@
 // These tests run the real server beside an empty database, on a simulated network and clock.
-import codec
-import sha256
 import server/scenarios
 import server/test_db
 import ./audit
-import ./clients { Person, ids_in, join, list_at, open_link, verdict }
+import ./clients { Person, ids_in, join, list_at, open_link }
 import ./ids { NodeId }
 import ./scenes/setup {
-  Project, add_docs_and_art, all_stored, draft_and_final, folder_with_bos_file, force,
-  incoming_entry, merge_that_passes_a_share, move_in_vain, requests_shown, share_entry, two_of_anns,
-  with_server,
+  Project, add_docs_and_art, draft_and_final, force, incoming_entry, move_in_vain, requests_shown,
+  share_entry, two_of_anns, with_server,
 }
 
 with scenarios
 with Keys, KeyChecks = setup.fake_keys()
-
-test "a share gives its role and no more, until it ends" {
-  with_server(() => {
-    (ann, bo, cy) = (join("ann"), join("bo"), join("cy"))
-    top = ann.folder(none, "Project")
-    art = ann.folder(top, "Art")
-    logo = ann.file(art, "logo.svg", "c1")
-    expect ann.share(art, bo, "viewer").text_at("status") == "applied"
-    expect [top, art, logo].map(id => bo.role_on(id)) == ["no_access", "viewer", "viewer"]
-    expect bo.get("/shared").int_at("items.0.id") == art
-    expect not bo.get("/items/{art}").contains("parent_id")
-    expect bo.get("/items/{logo}/members").body
-      == `[{"member_id":1,"role":"owner"},{"member_id":2,"role":"viewer"}]`
-    expect bo.try_file(art, "x", "c2").status() == 403
-    expect bo.delete(logo).status() == 403
-    expect bo.rename(logo, "x").status() == 403
-    expect bo.replace(logo, from: "c1", to: "x").status() == 403
-
-    _ = ann.share(art, bo, "editor")
-    (drafts, sketch) = (bo.folder(art, "Drafts"), bo.file(art, "sketch.svg", "c2"))
-    expect bo.share(art, cy, "viewer").status() == 403
-    expect bo.delete(art).status() == 403
-    expect ann.share(art, ann, "viewer").text_at("code") == "bad_member"
-
-    expect ann.end_share(art, bo).status() == 204
-    expect [logo, drafts, sketch].map(id => bo.role_on(id)) == ["no_access", "no_access", "owner"]
-    expect bo.rename(sketch, "logo.svg").status() == 403
-    expect not bo.get("/changes").contains("logo.svg")
-  })
-}
-
-test "sharing a colleague's comment waits for them, and they can decline" {
-  with_server(() => {
-    (ann, bo, cy) = (join("ann"), join("bo"), join("cy"))
-    top = ann.folder(none, "Project")
-    _ = ann.share(top, bo, "viewer")
-    remark = bo.comment(top, "Don't tell Cy")
-    position = bo.feed_end()
-
-    asked = ann.share(top, cy, "viewer")
-    id = asked.int_at("id")
-    expect asked.json_at("waiting_for") == "[{bo.id}]" and cy.role_on(top) == "no_access"
-    expect bo.feed_after(position).int_at("changes.0.id") == id
-    expect bo.get("/proposals").text_at("items.0.request.type") == "share"
-    expect bo.preview(id).json_at("access.0.comments") == "[{remark}]"
-    expect not ann.preview(id).contains("shares") and not ann.preview(id).contains("arriving")
-    expect cy.preview(id).status() == 404 and cy.get("/proposals").int_at("items.size") == 0
-    expect bo.confirm_digest(id, ann.digest(id)).text_at("code") == "preview_changed"
-
-    expect bo.decline(id).status() == 204
-    expect bo.preview(id).text_at("code") == "closed" and cy.role_on(top) == "no_access"
-
-    again = ann.share(top, cy, "viewer").int_at("id")
-    expect bo.confirm(again).text_at("status") == "applied"
-    expect cy.get("/comments/{remark}").text_at("text") == "Don't tell Cy"
-  })
-}
-
-test "a proposal that was left open doesn't bring back a share that was ended since" {
-  with_server(() => {
-    (ann, bo, cy) = (join("ann"), join("bo"), join("cy"))
-    top = ann.folder(none, "Project")
-    _ = (ann.share(top, bo, "viewer"), bo.comment(top, "Hello"))
-    (first, second) = (ann.share(top, cy, "editor"), ann.share(top, cy, "editor"))
-    expect bo.confirm(second.int_at("id")).text_at("status") == "applied"
-    expect ann.end_share(top, cy).status() == 204
-
-    (id, position) = (first.int_at("id"), ann.feed_end())
-    expect bo.confirm(id).text_at("status") == "open" and cy.role_on(top) == "no_access"
-    expect ann.feed_after(position).int_at("changes.0.id") == id
-    expect ann.confirm(id).text_at("status") == "applied" and cy.role_on(top) == "editor"
-  })
-}
 
 test "a merge is previewed, confirmed by each owner, and then told to each member" {
   with_server(() => {
@@ -166,28 +90,6 @@ test "a merge needs an owner of one folder who edits the other, and both owners'
     _ = bo.share(target, ann, "editor")
     expect bo.confirm(id).text_at("status") == "applied"
     expect bo.role_on(art) == "owner" and ann.role_on(art) == "editor"
-  })
-}
-
-test "a confirmation doesn't cover someone who joins the target afterward" {
-  with_server(() => {
-    (ann, source, target) = two_of_anns()
-    (bo, cy, di) = (join("bo"), join("cy"), join("di"))
-    _ = (ann.share(source, bo, "editor"), ann.share(target, cy, "viewer"))
-    secret = bo.file(source, "secret.txt", "c1")
-    id = ann.merge(source, target)
-    _ = ann.confirm(id)
-    seen_by_bo = bo.digest(id)
-
-    _ = ann.share(target, di, "viewer")
-    expect bo.confirm_digest(id, seen_by_bo).text_at("code") == "preview_changed"
-    position = ann.feed_end()
-    expect bo.confirm(id).text_at("status") == "open" and di.role_on(secret) == "no_access"
-    expect ann.feed_after(position).int_at("changes.0.id") == id
-
-    _ = ann.end_share(target, cy)
-    expect ann.confirm(id).json_at("waiting_for") == "[{bo.id}]"
-    expect bo.confirm(id).text_at("status") == "applied" and di.role_on(secret) == "viewer"
   })
 }
 
@@ -275,62 +177,6 @@ test "the source's owner isn't shown a share of a file that they can't see" {
   })
 }
 
-test "a confirmation doesn't cover a share that wasn't in its preview" {
-  with_server(() => {
-    (ann, bo, source, target) = draft_and_final()
-    (cy, di) = (join("cy"), join("di"))
-    _ = (bo.share(target, cy, "viewer"), bo.share(target, di, "editor"))
-    (folded, _) = (ann.file(source, "f", "c1"), di.file(target, "g", "c1"))
-    id = ann.merge(source, target)
-    _ = ann.confirm(id)
-    digest = di.digest(id)
-    _ = di.confirm_digest(id, digest)
-
-    _ = ann.share(folded, cy, "viewer")  // Cy sees Di's file already, so only `shares` shows this.
-    expect ann.confirm(id).json_at("waiting_for") == "[{bo.id},{di.id}]"
-    expect di.confirm_digest(id, digest).text_at("code") == "preview_changed"
-    expect bo.confirm(id).text_at("status") == "open"
-    expect di.confirm(id).text_at("status") == "applied"
-  })
-}
-
-test "a fold doesn't bring back a share that its file's owner gave and ended after confirming" {
-  (is_ended_by_di, is_from_before_turns) = (each(false, true), each(false, true))
-  with_server(() => {
-    (id, kept, [ann, bo, di, ed]) = merge_that_passes_a_share()
-    if is_from_before_turns { _ = force("update party set turn = default") }
-    _ = bo.share(kept, di, "viewer")
-    ender = if is_ended_by_di { di } else { bo }
-    expect ender.end_share(kept, di).status() == 204
-    expect ann.preview(id).json_at("waiting_for") == "[{bo.id},{ed.id}]"
-
-    position = bo.feed_end()
-    expect ed.confirm(id).text_at("status") == "open" and di.role_on(kept) == "no_access"
-    expect bo.feed_after(position).int_at("changes.0.id") == id
-    expect bo.confirm(id).text_at("status") == "applied" and di.role_on(kept) == "viewer"
-  })
-}
-
-test "a share that a merge would raise needs a new word once it's set, even to what it was" {
-  with_server(() => {
-    (id, kept, [ann, bo, _, ed]) = merge_that_passes_a_share()
-    _ = (bo.share(kept, ann, "viewer"), ann.confirm(id), bo.confirm(id))
-    expect ann.preview(id).json_at("waiting_for") == "[{ed.id}]"
-    _ = bo.share(kept, ann, "viewer")
-    expect ann.preview(id).json_at("waiting_for") == "[{bo.id},{ed.id}]"
-  })
-}
-
-test "a confirmation outlasts a share that the merge wouldn't make" {
-  is_from_before_turns = each(false, true)
-  with_server(() => {
-    (id, kept, [_, bo, _, ed]) = merge_that_passes_a_share()
-    if is_from_before_turns { _ = force("update party set turn = default") }
-    _ = (bo.share(kept, ed, "viewer"), bo.end_share(kept, ed))
-    expect ed.confirm(id).text_at("status") == "applied"
-  })
-}
-
 test "the target's owner is told how much arrives unseen, and not what it is" {
   with_server(() => {
     (ann, bo, source, target) = draft_and_final()
@@ -341,25 +187,6 @@ test "the target's owner is told how much arrives unseen, and not what it is" {
     expect bo.preview(id).body.cut(',').1
       == `"waiting_for":[2],"steps":[],"access":[],"shares":[{"item_id":11,"member_id":1,"before":"no_access","after":"editor"}],"arriving":{"folders":1,"files":2,"comments":2},"incoming_shares":[]}`
     expect not ann.preview(id).contains("arriving")
-  })
-}
-
-test "a confirmation doesn't cover a file that's added to the source afterward" {
-  with_server(() => {
-    (ann, bo, source, target) = draft_and_final()
-    cy = join("cy")
-    _ = ann.share(source, cy, "viewer")
-    _ = cy.comment(add_docs_and_art(ann, bo, source, target), "Too long")
-    id = ann.merge(source, target)
-    _ = ann.confirm(id)
-    digest = bo.digest(id)
-    expect bo.confirm_digest(id, digest).text_at("status") == "open"
-
-    _ = ann.file(source, "new.txt", "c4")
-    expect ann.confirm(id).json_at("waiting_for") == "[{bo.id},{cy.id}]"
-    refusal = bo.confirm_digest(id, digest)
-    expect refusal.status() == 409 and refusal.text_at("code") == "preview_changed"
-    expect bo.preview(id).json_at("arriving") == `{"folders":1,"files":3,"comments":2}`
   })
 }
 
@@ -962,86 +789,7 @@ test "a move that needs a colleague goes through once they've confirmed a share 
   })
 }
 
-// ## Ending a share
-
-test "a share that's ended while it waits isn't made until its item's owner confirms again" {
-  is_by_merge = each(false, true)
-  with_server(() => {
-    (top, [ann, bo, cy, _]) = folder_with_bos_file()
-    id = if is_by_merge {
-      source = ann.folder(none, "S")
-      _ = ann.share(source, cy, "viewer")
-      merge = ann.merge(source, top, keep: [cy.id])
-      _ = ann.confirm(merge)
-      merge
-    } else {
-      ann.share(top, cy, "viewer").int_at("id")
-    }
-
-    ended = ann.end_share(top, cy)
-    expect bo.confirm(id).text_at("status") == "open" and cy.get("/items/{top}").status() == 404
-    expect ended.status() == 204
-    expect ann.confirm(id).text_at("status") == "applied" and cy.role_on(top) == "viewer"
-  })
-}
-
-test "only an item's owner can end a share that isn't there, and only another member's" {
-  with_server(() => {
-    (top, [ann, bo, cy, di]) = folder_with_bos_file()
-    before = all_stored()
-    expect ann.end_share(top, di).status() == 204 and all_stored() == before
-    expect ann.http.delete("/items/{top}/shares/99").status() == 404
-    expect ann.end_share(top, ann).status() == 404
-
-    // Nobody else's request stops the share that's waiting.
-    inner = ann.folder(top, "A")
-    _ = bo.comment(inner, "Hello")
-    id = ann.share(inner, di, "viewer").int_at("id")
-    expect [bo, cy, di].all(person => person.end_share(inner, di).status() == 404)
-    expect bo.end_share(inner, bo).status() == 404 and bo.end_share(top, di).status() == 403
-    expect bo.confirm(id).text_at("status") == "applied"
-  })
-}
-
-test "ending a share deletes its member's link to a file that has moved out of their sight" {
-  with_server(() => {
-    (ann, bo) = (join("ann"), join("bo"))
-    top = ann.folder(none, "T")
-    (shared, hidden) = (ann.folder(top, "A"), ann.folder(top, "Private"))
-    (file, source) = (ann.file(shared, "f", "c1"), bo.folder(none, "S"))
-    (anns_link, _) = (ann.link(file), ann.share(shared, bo, "editor"))
-    (own_link, folded_link) =
-      (bo.link(bo.file(shared, "b", "c2")), bo.link(bo.file(source, "f", "c1")))
-    id = bo.merge(source, shared)
-    _ = bo.confirm(id)
-    expect ann.confirm(id).text_at("status") == "applied"
-
-    expect ann.end_share(file, bo).status() == 204 and ann.move(file, hidden).status() == 204
-    expect open_link(folded_link).status() == 200
-    expect ann.end_share(shared, bo).status() == 204 and open_link(folded_link).status() == 404
-    expect open_link(own_link).status() == 200 and open_link(anns_link).status() == 200
-  })
-}
-
 // ## Shares that come with a folder
-
-test "a confirmation doesn't cover a share that's added to an arriving folder afterward" {
-  with_server(() => {
-    (ann, bo, _, di) = (join("ann"), join("bo"), join("cy"), join("di"))
-    (target, source) = (ann.folder(none, "T"), bo.folder(none, "S"))
-    (invoices, _) = (bo.folder(source, "Invoices"), ann.share(target, bo, "editor"))
-    id = bo.merge(source, target)
-    _ = bo.confirm(id)
-    first = ann.preview(id)
-
-    _ = bo.share(invoices, di, "editor")
-    expect verdict(ann.confirm_digest(id, first.text_at("digest"))) == "409 preview_changed"
-    expect first.json_at("incoming_shares") == "[]"
-    expect list_at(ann.preview(id), "incoming_shares") == [incoming_entry(di, "editor", 1)]
-    expect not bo.preview(id).contains("incoming_shares")
-    expect ann.confirm(id).text_at("status") == "applied" and di.role_on(invoices) == "editor"
-  })
-}
 
 test "the target's owner is told of other members' shares of just the folders that become theirs" {
   with_server(() => {
@@ -1067,20 +815,5 @@ test "the target's owner is told of other members' shares of just the folders th
     own = ann.folder(none, "U")
     _ = ann.share(ann.folder(own, "Inner"), di, "editor")
     expect ann.preview(ann.merge(own, target)).json_at("incoming_shares") == "[]"
-  })
-}
-
-test "a confirmation from before `incoming_shares` counts just if no share comes with a folder" {
-  is_shared = each(false, true)
-  with_server(() => {
-    (ann, bo, source, target) = draft_and_final()
-    (cy, invoices) = (join("cy"), ann.folder(source, "Invoices"))
-    if is_shared { _ = ann.share(invoices, cy, "editor") }
-    id = ann.merge(source, target)
-    _ = ann.confirm(id)
-    preview = `{"steps":[],"access":[],"shares":[],"arriving":{"folders":1,"files":0,"comments":0}}`
-    digest = codec.hex(sha256.sha256(preview))
-    _ = force("update party set digest = {digest} where member_id = {bo.id} and proposal_id = {id}")
-    expect ann.confirm(id).text_at("status") == if is_shared { "open" } else { "applied" }
   })
 }

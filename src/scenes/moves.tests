@@ -1,77 +1,14 @@
-// These tests run the real server beside an empty database, on a simulated network and clock.
+// Moving an item to another folder.
+import keys
 import server/scenarios
-import server/test_db
-import ./audit
-import ./clients { ids_in, join, list_at, open_link }
-import ./scenes/setup { Project, force, move_in_vain, two_of_anns, with_server }
+import ../audit
+import ../clients { ids_in, join, list_at, open_link }
+import ./setup { Project, move_in_vain, with_server }
 
 with scenarios
-with Keys, KeyChecks = setup.fake_keys()
+with Keys, keys.KeyChecks = setup.fake_keys()
 
-test "a full tree refuses to grow, even by a merge, until there's room" {
-  with_server(() => {
-    (ann, source, target) = two_of_anns()
-    _ = ann.file(source, "a", "c1")
-    _ = force("update tree set size = 49999 where id = {target}")
-    last = ann.file(target, "b", "c2")
-    expect ann.try_file(target, "c", "c3").text_at("code") == "over_quota"
-
-    id = ann.merge(source, target)
-    expect ann.preview(id).text_at("code") == "over_quota"
-    _ = ann.delete(last)
-    expect ann.confirm(id).text_at("status") == "applied"
-    expect test_db.rows("select size from tree") == [[some("50000")]]
-  })
-}
-
-test "links, proposals and top folders have their quotas" {
-  with_server(() => {
-    (ann, source, target) = two_of_anns()
-    bo = join("bo")
-    file = ann.file(source, "a", "c1")
-    _ = force(
-      "insert into link select nextval('link_ids'), {file}, {ann.id} from generate_series(1, 99)"
-    )
-    _ = ann.link(file)
-    expect ann.share(source, bo, "viewer").text_at("code") == "over_quota"
-
-    _ = force(
-      "insert into proposal (requester_id, request, status) select {ann.id}, '', 'open' from generate_series(1, 99)"
-    )
-    _ = ann.merge(source, target)
-    expect ann.try_merge(source, target).text_at("code") == "over_quota"
-
-    _ = force("""
-      insert into node (id, owner_id, kind, name, name_key)
-      select nextval('node_ids'), {ann.id}, 'folder', 'a', 'a' from generate_series(1, 997)
-      """)
-    _ = ann.folder(none, "Last")
-    expect ann.try_folder(none, "More").text_at("code") == "over_quota"
-  })
-}
-
-// ## Keeping members
-
-test "a kept member's share counts toward both quotas" {
-  is_tree_full = each(false, true)
-  with_server(() => {
-    (ann, source, target) = two_of_anns()
-    (cy, file) = (join("cy"), ann.file(target, "a", "c1"))
-    _ = ann.share(source, cy, "viewer")
-    _ = if is_tree_full {
-      force("update tree set size = 50000 where id = {target}")
-    } else {
-      force(
-        "insert into link select nextval('link_ids'), {file}, {ann.id} from generate_series(1, 100)"
-      )
-    }
-
-    expect ann.preview(ann.merge(source, target, keep: [cy.id])).text_at("code") == "over_quota"
-    expect ann.preview(ann.merge(source, target)).status() == 200
-  })
-}
-
-// ## Moving items
+// ## What moves
 
 test "a file moves with its link, star and comment, and moving it there again changes nothing" {
   with_server(() => {
@@ -146,6 +83,8 @@ test "a move keeps the link and the star of someone who no longer sees the file"
   })
 }
 
+// ## Where it can go, and who can move it
+
 test "a move doesn't fold, pair or rename what has the same name" {
   is_folder = each(false, true)
   with_server(() => {
@@ -192,68 +131,7 @@ test "a move needs an editor of both folders, and a hidden one looks like one th
   })
 }
 
-test "a move can't put too many shares and links on a file, even one that's inside what moves" {
-  is_folder = each(false, true)
-  with_server(() => {
-    Project { ann, art, docs, logo, .. } = Project()
-    _ = ann.share(docs, join("bo"), "viewer")
-    for _ in 0..100 { _ = ann.link(logo) }
-    moved = if is_folder { art } else { logo }
-    expect move_in_vain(ann, moved, docs) == "409 over_quota"
-    expect ann.end_link(1).status() == 204
-    expect ann.move(moved, docs).status() == 204
-  })
-}
-
-test "a move takes no room in a full tree" {
-  with_server(() => {
-    Project { ann, art, docs, .. } = Project()
-    _ = force("update tree set size = 50000")
-    expect ann.move(art, docs).status() == 204
-    expect test_db.rows("select size from tree") == [[some("50000")]]
-  })
-}
-
-test "an open merge goes on from the folders as they are after a move" {
-  with_server(() => {
-    Project { ann, top, logo, .. } = Project()
-    other = ann.folder(none, "U")
-    _ = ann.file(other, "mark.png", "c1")
-    id = ann.merge(top, other)
-    preview = ann.preview(id)
-    steps: List<Text> = [
-      `{"action":"pair","id":1,"name":"T","into_id":5}`,
-      `{"action":"move","id":2,"name":"Art","into_id":5}`,
-      `{"action":"move","id":3,"name":"Docs","into_id":5}`,
-      `{"action":"fold","id":4,"name":"logo.png","into_id":6}`,
-    ]
-    expect list_at(preview, "steps") == steps[..3]
-
-    expect ann.move(logo, top).status() == 204
-    expect ann.confirm_digest(id, preview.text_at("digest")).text_at("code") == "preview_changed"
-    expect list_at(ann.preview(id), "steps") == steps
-    expect ann.confirm(id).text_at("status") == "applied"
-  })
-}
-
-test "a merge can't go on while a move has nested its folders, or taken away what it leaves" {
-  with_server(() => {
-    Project { ann, top, art, docs, logo } = Project()
-    id = ann.merge(art, docs, leave: [logo])
-    digest = ann.digest(id)
-    for (moved, into, home, code) in [
-      (art, docs, top, "nested"),
-      (docs, art, top, "nested"),
-      (logo, docs, art, "lapsed"),
-    ] {
-      expect ann.move(moved, into).status() == 204
-      expect ann.confirm_digest(id, digest).text_at("code") == code
-      expect ann.move(moved, home).status() == 204
-    }
-
-    expect ann.confirm_digest(id, digest).text_at("status") == "applied"
-  })
-}
+// ## What it may open
 
 test "a move can't open a colleague's file or comment to anyone, or raise a role on their file" {
   way = each(0..4)
@@ -326,5 +204,48 @@ test "a move that needs a colleague goes through once they've confirmed a share 
     expect move_in_vain(ann, logo, docs) == "403"
     expect cy.confirm(id).text_at("status") == "applied"
     expect ann.move(logo, docs).status() == 204
+  })
+}
+
+// ## While a merge is open
+
+test "an open merge goes on from the folders as they are after a move" {
+  with_server(() => {
+    Project { ann, top, logo, .. } = Project()
+    other = ann.folder(none, "U")
+    _ = ann.file(other, "mark.png", "c1")
+    id = ann.merge(top, other)
+    preview = ann.preview(id)
+    steps: List<Text> = [
+      `{"action":"pair","id":1,"name":"T","into_id":5}`,
+      `{"action":"move","id":2,"name":"Art","into_id":5}`,
+      `{"action":"move","id":3,"name":"Docs","into_id":5}`,
+      `{"action":"fold","id":4,"name":"logo.png","into_id":6}`,
+    ]
+    expect list_at(preview, "steps") == steps[..3]
+
+    expect ann.move(logo, top).status() == 204
+    expect ann.confirm_digest(id, preview.text_at("digest")).text_at("code") == "preview_changed"
+    expect list_at(ann.preview(id), "steps") == steps
+    expect ann.confirm(id).text_at("status") == "applied"
+  })
+}
+
+test "a merge can't go on while a move has nested its folders, or taken away what it leaves" {
+  with_server(() => {
+    Project { ann, top, art, docs, logo } = Project()
+    id = ann.merge(art, docs, leave: [logo])
+    digest = ann.digest(id)
+    for (moved, into, home, code) in [
+      (art, docs, top, "nested"),
+      (docs, art, top, "nested"),
+      (logo, docs, art, "lapsed"),
+    ] {
+      expect ann.move(moved, into).status() == 204
+      expect ann.confirm_digest(id, digest).text_at("code") == code
+      expect ann.move(moved, home).status() == 204
+    }
+
+    expect ann.confirm_digest(id, digest).text_at("status") == "applied"
   })
 }

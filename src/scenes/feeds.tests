@@ -29,6 +29,22 @@ test "the feed has a member's own changes in order, as things are now" {
   })
 }
 
+test "an older entry says that a folder is removed before the merge's entries say where it went" {
+  with_server(() => {
+    ann = join("ann")
+    (top, draft) = (ann.folder(none, "T"), ann.folder(none, "Draft"))
+    _ = ann.file(ann.folder(draft, "Art"), "logo.png", "c1")
+    position = ann.feed_end()
+    _ = (ann.rename(draft, "Old"), ann.confirm(ann.merge(draft, top)))
+    expect ann.news_since(position) == [
+      `{"type":"removed","id":2}`,
+      `{"type":"item","id":3,"kind":"folder","parent_id":1,"name":"Art","owner_id":1,"role":"owner","is_starred":false}`,
+      `{"type":"removed","id":2,"merged_into":1}`,
+      `{"type":"proposal","id":1,"requester_id":1,"request":{"type":"merge","source_id":2,"target_id":1},"status":"applied"}`,
+    ]
+  })
+}
+
 test "the feed goes on from any position, even among the entries of one change" {
   with_server(() => {
     (ann, bo) = (join("ann"), join("bo"))

@@ -63,6 +63,31 @@ test "a file is renamed, and its content is only replaced by someone who knows i
   })
 }
 
+test "a retry under one key adds one file, but makes a second link" {
+  with_server(() => {
+    ann = join("ann")
+    top = ann.folder(none, "T")
+    added = List.filled_by(2, _ => ann.with_key("first").try_file(top, "a", "c1"))
+    file = added[0].int_at("id")
+    expect added.all(reply => reply.status() == 201 and reply.int_at("id") == file)
+    expect ann.names_in(top) == ["a"]
+
+    links = List.filled_by(2, _ => ann.with_key("second").try_link(file))
+    expect links[0].int_at("id") != links[1].int_at("id")
+    expect links.all(reply => open_link(reply.text_at("token")).status() == 200)
+  })
+}
+
+test "a content identifier has 1 to 255 bytes" {
+  with_server(() => {
+    ann = join("ann")
+    top = ann.folder(none, "T")
+    expect ann.try_file(top, "a", "c".repeat(255)).status() == 201
+    expect ann.try_file(top, "b", "é".repeat(128)).status() == 400
+    expect ann.try_file(top, "b", "").status() == 400
+  })
+}
+
 test "every list of any length accepts and refuses the same limits" {
   with_server(() => {
     ann = join("ann")
@@ -93,6 +118,15 @@ test "no route takes a name with a control character" {
     }
 
     expect ann.try_file(top, "a\u{a0}b", "c1").status() == 201
+  })
+}
+
+test "a name may have a backslash" {
+  with_server(() => {
+    ann = join("ann")
+    top = ann.folder(none, "T")
+    expect ann.try_file(top, `..\run.bat`, "c1").status() == 201
+    expect ann.names_in(top) == [`..\run.bat`]
   })
 }
 
@@ -138,6 +172,16 @@ test "comments are listed apart from files, and go with a deleted folder" {
     expect ann.delete(art).status() == 204
     expect ann.get("/comments/{second}").status() == 404 and ann.names_in(top).is_empty()
     expect test_db.rows("select id from comment_text").is_empty()
+  })
+}
+
+test "a comment has 1 to 10,000 characters" {
+  with_server(() => {
+    ann = join("ann")
+    top = ann.folder(none, "T")
+    expect ann.try_comment(top, "é".repeat(10_000)).status() == 201
+    expect ann.try_comment(top, "é".repeat(10_001)).status() == 400
+    expect ann.try_comment(top, "").status() == 400
   })
 }
 

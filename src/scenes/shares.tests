@@ -1,7 +1,7 @@
 // Giving a share, and ending it.
 import keys
 import server/scenarios
-import ../clients { join, open_link }
+import ../clients { ids_in, join, open_link }
 import ./setup { all_stored, folder_with_bos_file, with_server }
 
 with scenarios
@@ -103,5 +103,42 @@ test "ending a share deletes its member's link to a file that has moved out of t
     expect open_link(folded_link).status() == 200
     expect ann.end_share(shared, bo).status() == 204 and open_link(folded_link).status() == 404
     expect open_link(own_link).status() == 200 and open_link(anns_link).status() == 200
+  })
+}
+
+test "lowering a share or deleting its item leaves a link, and ending any share in the tree doesn't" {
+  with_server(() => {
+    (ann, bo) = (join("ann"), join("bo"))
+    top = ann.folder(none, "T")
+    (shared, hidden) = (ann.folder(top, "A"), ann.folder(top, "Private"))
+    (file, source) = (ann.file(shared, "f", "c1"), bo.folder(none, "S"))
+    (token, _) = (bo.link(bo.file(source, "f", "c1")), ann.share(shared, bo, "editor"))
+    id = bo.merge(source, shared)
+    _ = (bo.confirm(id), ann.confirm(id))
+    expect ann.end_share(file, bo).status() == 204 and ann.move(file, hidden).status() == 204
+
+    expect ann.share(shared, bo, "viewer").text_at("status") == "applied"
+    expect open_link(token).status() == 200
+    expect ann.delete(shared).status() == 204 and open_link(token).status() == 200
+    expect ann.end_share(top, bo).status() == 204 and open_link(token).status() == 404
+  })
+}
+
+test "someone whose share has ended still follows the file that they added, until it's deleted" {
+  with_server(() => {
+    (ann, bo) = (join("ann"), join("bo"))
+    top = ann.folder(none, "T")
+    _ = ann.share(top, bo, "editor")
+    plan = bo.file(top, "plan.txt", "c1")
+    _ = (ann.end_share(top, bo), ann.replace(plan, from: "c1", to: "c2"))
+    remark = ann.comment(plan, "Better")
+
+    seen = bo.get("/items/{plan}")
+    expect seen.text_at("content_id") == "c2" and seen.text_at("role") == "owner"
+    expect not seen.contains("parent_id") and ids_in(bo.get("/items/{plan}/comments")) == [remark]
+
+    expect ann.delete(plan).status() == 204
+    own = ann.file(top, "plan.txt", "c2")
+    expect [plan, own].all(id => bo.get("/items/{id}").status() == 404)
   })
 }

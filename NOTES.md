@@ -1,5 +1,9 @@
 # Notes
 
+## Open questions about the spec
+
+- Should setting or ending a share void everyone's confirmation of a waiting share, even if the folder belongs to someone other than its requester at that moment? Today it voids only the requester's, which shows if a merge hands the folder back. If it may void everyone's, the column `share_decision.turns_by_owner` can go.
+
 ## Rules that must always hold
 
 1. No merge or move loses any of my file contents, comments, stars or links, and my link then opens the same content as before.

@@ -134,5 +134,9 @@ pub Migrations is db.Schema {
         alter table party add column turn bigint not null default 0
         """,
     ),
+    db.step(
+      "add_turns_by_owner",
+      `alter table share_decision add column turns_by_owner jsonb not null default '{}'`,
+    ),
   ]
 }

@@ -1,4 +1,4 @@
-// What each person is shown of a proposed change, and whether they've confirmed just that.
+// What each person is shown of a proposed change.
 import codec
 import json { Json }
 import sha256
@@ -432,19 +432,4 @@ pub fn Draft.preview_for(self, member_id: MemberId) -> Preview {
 
 pub fn Draft.digest_for(self, member_id: MemberId) -> Text {
   if @previews.get(member_id) is some(preview) { preview.digest() } else { Preview {}.digest() }
-}
-
-// Of the digests that members have sent, those that still match.
-pub fn Draft.confirmed_by(self, digests: Map<MemberId, Text>) -> Set<MemberId> {
-  claim every id: MemberId {
-    result.has(id) == (digests.get(id) is some(digest) and digest == @digest_for(id))
-  }
-
-  Set.of(digests.keys().filter(id => digests[id] == @digest_for(id)))
-}
-
-pub fn Draft.waiting_for(self, confirmed_by: Set<MemberId>) -> List<MemberId> {
-  claim result.is_empty() == confirmed_by.has_all(@needed)
-
-  @needed.difference(confirmed_by).keys().sorted_by(id => Int(id))
 }

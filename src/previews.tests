@@ -1,4 +1,5 @@
 import ./catalog { Catalog, Node }
+import ./confirmations { matching, waiting_for }
 import ./pour
 import ./samples { add, ann, bo, cy, di }
 
@@ -25,17 +26,17 @@ test "whoever decides sees every change, and another owner only those to what's 
   expect draft.preview_for(bo).access == [RoleChange { ..gain, files: [NodeId(2)] }]
   expect draft.preview_for(cy).access == [RoleChange { ..gain, comments: [NodeId(3)] }]
   expect draft.preview_for(di).access.is_empty()
-  expect draft.waiting_for(Set.of([bo])) == [ann, cy]
+  expect waiting_for(draft, Set.of([bo])) == [ann, cy]
 }
 
 test "a confirmation lapses only if its own preview changes" {
   var sample = project()
   first = shared_with_di(sample)
   digests = Map.of([ann, bo, cy], id => (id, first.digest_for(id)))
-  expect first.confirmed_by(digests) == Set.of([ann, bo, cy])
+  expect matching(digests, first) == Set.of([ann, bo, cy])
 
   _ = add(edit sample, top, bo, :file("secret.txt", "y"))
-  expect shared_with_di(sample).confirmed_by(digests) == Set.of([cy])
+  expect matching(digests, shared_with_di(sample)) == Set.of([cy])
 }
 
 const target = NodeId(2)
@@ -57,7 +58,7 @@ test "whatever happens next, a confirmation only counts for the same arrivals an
 ) {
   (first, second) = (merge_of(steps), merge_of(steps + [next]))
   digests = Map.of([ann, bo, cy, di], id => (id, first.digest_for(id)))
-  confirmed_by = second.confirmed_by(digests)
+  confirmed_by = matching(digests, second)
   if confirmed_by.has(bo) { expect arrivals_in(second) == arrivals_in(first) }
   for gain in second.review.share_gains() {
     owner_id = second.review.change.before.node(gain.item_id).owner_id

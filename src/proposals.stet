@@ -9,7 +9,8 @@ import server/row
 import server/tables
 import server/verbs { Verbs }
 import ./accounts { Member, Paging }
-import ./consent { Review, ShareGain }
+import ./confirmations
+import ./consent { ShareGain }
 import ./feed
 import ./ids { MemberId, NodeId, ProposalId }
 import ./merges { MergeRequest }
@@ -82,22 +83,8 @@ fn Proposal.show(self, reader_id: MemberId) -> ShownProposal {
 type Proposals {}
 Proposals is tables.Shared { name = "proposal" }
 
-// The requester, and everyone who has been asked. `digest` is of the preview that they confirmed.
-type Parties {}
-Parties is tables.Shared { name = "party" }
-data Party is Row { proposal_id: ProposalId, member_id: MemberId, digest: Text?, turn: Turn = 0 }
-
-// The last time that a request set or ended each share.
-type ShareDecisions {}
-ShareDecisions is tables.Shared { name = "share_decision" }
-data ShareDecision is Row { node_id: NodeId, member_id: MemberId, turn: Turn }
-
-// Confirmations and those decisions are numbered together, under their trees' locks, to tell which
-// came first.
-type Turn = Int
-
 fn known_to(me: Member) -> sql.Writable<Proposals, sql.Everyone> {
-  mine = Parties.rows().where("member_id = {me.id}").read_only()
+  mine = confirmations.of_member(me.id)
   Proposals.rows().where("id in (select party.proposal_id from {mine})")
 }
 
@@ -143,26 +130,6 @@ pub fn lapsed() -> error.Error {
   error.conflict("It's about something that its requester no longer has.", code: "lapsed")
 }
 
-// Leaves out the digest of an owner who confirmed before a decision that this change would undo.
-fn digests_of(edit tx: Tx, id: ProposalId, review: Review) -> Map<MemberId, Text> {
-  var parties = tx.all<Party>("select * from {Parties.rows()} where proposal_id = {id}")
-  for decision in decisions_on(edit tx, review.share_gains()) {
-    owner_id = review.change.before.node(decision.node_id).owner_id
-    parties.retain(party => party.member_id != owner_id or party.turn > decision.turn)
-  }
-
-  Map.of_pairs(parties.filter_map(party => (party.member_id, try party.digest)))
-}
-
-fn decisions_on(edit tx: Tx, gains: [ShareGain]) -> List<ShareDecision> {
-  if gains.is_empty() { return [] }
-  (node_ids, member_ids) = (gains.map(gain => gain.item_id), gains.map(gain => gain.member_id))
-  tx.all<ShareDecision>("""
-    select * from {ShareDecisions.rows()} where (node_id, member_id) in
-      (select * from unnest({node_ids}::bigint[], {member_ids}::bigint[]))
-    """)
-}
-
 // Who else is being asked would show who has things in folders that are hidden from a party.
 fn shown_to(me: Member, proposal: Proposal, waiting_for: [MemberId]) -> List<MemberId> {
   waiting_for.filter(id => id == me.id or proposal.requester_id == me.id)
@@ -181,7 +148,8 @@ data ShownPreview is Json {
 fn show_preview(me: Member, edit tx: Tx, id: ProposalId) -> ShownPreview {
   proposal = still_open(tx.find<Proposal>(known_to(me), id))
   draft = draft_of(edit tx, proposal)
-  waiting_for = draft.waiting_for(draft.confirmed_by(digests_of(edit tx, id, draft.review)))
+  digests = confirmations.digests_of(edit tx, proposal, draft.review)
+  waiting_for = confirmations.waiting_for(draft, confirmations.matching(digests, draft))
   preview = draft.preview_for(me.id)
   ShownPreview {
     digest: draft.digest_for(me.id),
@@ -208,7 +176,7 @@ pub fn open(edit tx: Tx, me: Member, request: Request) -> Proposal {
     insert into {Proposals.rows()} (requester_id, request, status)
     values ({me.id}, {json.AsText(request)}, 'open') returning *
     """))
-  tx.insert(Parties.rows(), Party { proposal_id: proposal.id, member_id: me.id, digest: none })
+  confirmations.add_requester(edit tx, proposal.id, me.id)
   proposal
 }
 
@@ -243,8 +211,8 @@ pub fn confirm_draft(edit tx: Tx, me: Member, proposal: Proposal, take draft: Dr
   claim before storage.save(_, approved, _) {
     identical(approved.review, (old draft).review)
       and approved.confirmed_by.has_all((old draft).needed)
-      and any digests_of(_, asked_id, review) returned digests {
-        asked_id == proposal.id
+      and any confirmations.digests_of(_, asked, review) returned digests {
+        identical(asked, proposal)
           and identical(review, (old draft).review)
           and every member_id in approved.confirmed_by {
             digests.get(member_id) == (old draft).digest_for(member_id)
@@ -253,15 +221,12 @@ pub fn confirm_draft(edit tx: Tx, me: Member, proposal: Proposal, take draft: Dr
   }
 
   id = proposal.id
-  tx.must_change("""
-    update {Parties.rows()} set digest = {draft.digest_for(me.id)}, turn = nextval('turns')
-    where proposal_id = {id} and member_id = {me.id}
-    """)
-
-  confirmed_by = draft.confirmed_by(digests_of(edit tx, id, draft.review))
-  waiting_for = draft.waiting_for(confirmed_by)
+  confirmations.record(edit tx, id, me.id, draft.digest_for(me.id))
+  digests = confirmations.digests_of(edit tx, proposal, draft.review)
+  confirmed_by = confirmations.matching(digests, draft)
+  waiting_for = confirmations.waiting_for(draft, confirmed_by)
   if not waiting_for.is_empty() {
-    ask(edit tx, id, waiting_for)
+    confirmations.ask(edit tx, id, waiting_for)
     return Progress { id, status: :open, waiting_for: shown_to(me, proposal, waiting_for) }
   }
 
@@ -274,50 +239,16 @@ pub fn confirm_draft(edit tx: Tx, me: Member, proposal: Proposal, take draft: Dr
   }
 
   if proposal.request.value is :share(request) {
-    void_confirmations(edit tx, proposal.requester_id, request.item_id, request.member_id)
+    confirmations.record_decision(
+      edit tx,
+      proposal.requester_id,
+      request.item_id,
+      request.member_id,
+    )
   }
 
   storage.save(edit tx, approved, news)
   Progress { id, status: :applied, waiting_for: [] }
-}
-
-// Call this under the item's lock whenever its share is set or ended. That can leave the preview of
-// an older proposal just as it once was, which would let it undo the newer decision. A merge
-// needn't call it, since it only raises a share, and previews show that until the share is lowered
-// or ended.
-pub fn void_confirmations(edit tx: Tx, owner_id: MemberId, item_id: NodeId, member_id: MemberId) {
-  // Which shares a merge would make is only known from its draft, so `digests_of` looks for this.
-  tx.execute("""
-    insert into {ShareDecisions.rows()} (node_id, member_id, turn)
-    values ({item_id}, {member_id}, nextval('turns'))
-    on conflict (node_id, member_id) do update set turn = excluded.turn
-    """)
-
-  pending = tx.all<Proposal>(
-    "select * from {Proposals.rows()} where requester_id = {owner_id} and status = 'open'"
-  )
-  overtaken_ids = pending.filter_map(proposal => {
-    :share(request) = proposal.request.value else return none
-    if request.item_id == item_id and request.member_id == member_id { proposal.id } else { none }
-  })
-
-  // No preview has this digest. A null would mean that they've already been asked again.
-  if overtaken_ids.is_empty() { return }
-  tx.execute("""
-    update {Parties.rows()} set digest = 'void'
-    where proposal_id = any({overtaken_ids}) and digest is not null
-    """)
-}
-
-// Tells those who haven't been asked yet, and those whose confirmation has lapsed.
-fn ask(edit tx: Tx, id: ProposalId, member_ids: [MemberId]) {
-  already_asked = tx.all<MemberId>(
-    "select member_id from {Parties.rows()} where proposal_id = {id} and digest is null"
-  )
-  to_ask = member_ids.filter(member_id => not already_asked.has(member_id))
-  parties = to_ask.map(member_id => Party { proposal_id: id, member_id, digest: none })
-  _ = tx.insert_all(Parties.rows(), parties, "(proposal_id, member_id) do update set digest = null")
-  feed.tell(edit tx, to_ask, :proposal(id))
 }
 
 // Any party may, which is also how the requester cancels it, or an owner takes their word back.
@@ -330,5 +261,5 @@ fn decline(me: Member, edit tx: Tx, id: ProposalId) {
 // Returns the parties, who are to be told.
 fn close(edit tx: Tx, id: ProposalId, status: Status) -> List<MemberId> {
   tx.must_change("update {Proposals.rows()} set status = {status} where id = {id}")
-  tx.all<MemberId>("select member_id from {Parties.rows()} where proposal_id = {id}")
+  confirmations.party_ids(edit tx, id)
 }

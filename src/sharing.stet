@@ -8,6 +8,7 @@ import ./access { Access }
 import ./accounts { Member, Paging }
 import ./catalog { Role }
 import ./changes { Change }
+import ./confirmations
 import ./ids { MemberId, NodeId }
 import ./items
 import ./previews { Draft }
@@ -75,7 +76,7 @@ fn end_share(me: Member, edit tx: Tx, id: NodeId, member_id: MemberId) {
     fail error.not_found()
   }
 
-  proposals.void_confirmations(edit tx, seen.catalog.node(id).owner_id, id, member_id)
+  confirmations.record_decision(edit tx, seen.catalog.node(id).owner_id, id, member_id)
   before = storage.load_to_unshare(edit tx, id, seen.catalog.top_of(id), member_id)
   storage.save_for(edit tx, me.id, Change(before, after => {
     _ = after.shares.swap_remove((id, member_id))

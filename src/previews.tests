@@ -1,4 +1,4 @@
-import ./catalog { Catalog, Node }
+import ./catalog { Catalog, Node, Role }
 import ./confirmations { matching, waiting_for }
 import ./pour
 import ./samples { add, ann, bo, cy, di }

@@ -9,16 +9,19 @@ import server/row
 import server/tables
 import server/verbs { Verbs }
 import ./accounts { Member, Paging }
+import ./arrivals { Arrivals, IncomingShare }
 import ./confirmations
 import ./consent { ShareGain }
 import ./feed
 import ./ids { MemberId, NodeId, ProposalId }
 import ./merges { MergeRequest }
-import ./previews { Arrivals, Draft, IncomingShare, RoleChange, Step }
+import ./previews { Draft }
 import ./quotas
 import ./sharing { ShareRequest }
 import ./stars
+import ./steps { Step }
 import ./storage
+import ./tallies { RoleChange }
 
 pub fn add_routes(edit router: http.Router<Text>) {
   router.query("GET /proposals", list_proposals)

@@ -1,101 +1,139 @@
-// What each person is shown of a proposed change.
+// Who is shown which part of a proposed change, and what their confirmation's digest covers. Each
+// part is worked out in a module of its own.
 import codec
 import json { Json }
 import sha256
-import ./access
+import ./access { follow_the_rule }
 import ./arrivals { Arrivals, IncomingShare, counts_all_incoming }
-import ./catalog { Catalog }
 import ./changes { Change }
 import ./consent { AccessChange, Review, ShareGain }
 import ./ids { MemberId, NodeId }
+import ./share_lists { ShareLists, tells_no_outsider, tells_owners }
 import ./sights { Sights, is_for, sights_of }
-import ./steps { Step, step_of }
-import ./tallies { RoleChange, are_listing, tallies_of }
+import ./steps { Step, StepLists, have_seen_ends }
+import ./tallies { AccessLists, RoleChange, are_listing, lists_what_is_due }
 
+// ## A member's preview
+
+// Just as it's sent. A part that's none is left out.
 pub data Preview is Json {
-  steps: List<Step> = [],
-  access: List<RoleChange> = [],
-  shares: List<ShareGain> = [],  // only in a merge
-  arriving: Arrivals? = none,    // only for the owner of a merge's target
-  // Only for them too. It's none if it's empty, so a stored digest that lacks it still counts then.
-  incoming_shares: List<IncomingShare>? = none,
+  steps: [Step] = [],
+  access: [RoleChange],
+  shares: [ShareGain]? = none,
+  arriving: Arrivals? = none,
+  incoming_shares: [IncomingShare]? = none,
 }
 
-// A confirmation names its preview by this, so it doesn't count for any other outcome.
-pub fn Preview.digest(self) -> Text { codec.hex(sha256.sha256(json.encode(self))) }
+// Everyone gets `access`. A merge adds `shares` for everyone, `steps` for its deciders, and the two
+// kinds of count for the target's owner.
+pub fn Draft.preview_for(self, reader_id: MemberId) -> Preview {
+  // A decider is shown just the changes in access to what they see, and anyone else just those to
+  // what they own.
+  claim every entry: AccessChange {
+    are_listing(result.access, entry)
+      == (@review.access_changes.has(entry)
+        and is_for(reader_id, entry.node_id, @review.change.before, @sights))
+  }
+
+  // Only a decider is shown a step, and only if they see each of its ends.
+  claim every step in result.steps {
+    @sights.get(reader_id) is some(sight) and step.has_ends_in(sight)
+  }
+
+  // In a merge, they're shown each new or higher share of what they own. They're shown no other,
+  // unless they're a decider who can see its item.
+  claim if @merge is not none {
+    every gain in @review.share_gains() {
+      @review.change.before.nodes.get(gain.item_id) is some(item)
+        and if item.owner_id == reader_id { result.shares is some(shown) and shown.has(gain) }
+    }
+  }
+
+  claim if result.shares is some(shown) {
+    every gain in shown {
+      @review.change.before.nodes.get(gain.item_id)?.owner_id == reader_id
+        or (@sights.get(reader_id) is some(sight) and sight.has(gain.item_id))
+    }
+  }
+
+  // The target's owner is told of every share that comes with their new folders, and nobody else
+  // gets the counts.
+  claim if @merge is some(merge) and merge.target_owner_id == reader_id {
+    result.incoming_shares is some(shown) and counts_all_incoming(shown, @review.change, reader_id)
+  } else {
+    result.arriving is none and result.incoming_shares is none
+  }
+
+  access = listed_for(@access, reader_id)
+  merge = @merge else return Preview { access }
+  owns_target = reader_id == merge.target_owner_id
+  Preview {
+    steps: listed_for(merge.steps, reader_id),
+    access,
+    shares: listed_for(merge.shares, reader_id),
+    arriving: if owns_target { merge.arriving } else { none },
+    incoming_shares: if owns_target { merge.incoming_shares[..] } else { none },
+  }
+}
+
+fn listed_for<T>(lists: Map<MemberId, List<T>>, reader_id: MemberId) -> [T] {
+  if lists.get(reader_id) is some(listed) { listed } else { [] }
+}
+
+// A confirmation names its preview by this, so it doesn't count for any other outcome. It covers
+// every part. Stored digests depend on how two of them are written when they have nothing in them:
+// `shares` is always there, and an empty `incoming_shares` never is.
+pub fn Draft.digest_for(self, reader_id: MemberId) -> Text {
+  var covered = @preview_for(reader_id)
+  if covered.shares is none { covered.shares = some([]) }
+  if covered.incoming_shares is some([]) { covered.incoming_shares = none }
+  codec.hex(sha256.sha256(json.encode(covered)))
+}
+
+// ## Working out the parts
 
 // A proposal, worked out on the catalog as it is now.
 pub type Draft {
   pub readonly review: Review,
-  pub readonly needed: Set<MemberId>,
+  pub readonly needed: Set<MemberId>,  // whose confirmation it takes
   sights: Sights,
-  previews: Map<MemberId, Preview>,
+  access: AccessLists,
+  merge: MergeParts? = none,
 }
-  // A decider is shown just the changes in access to what they see, and anyone else just those to
-  // what they own.
-  claim shows_what_is_due(@previews, @review, @sights)
-
-  // Only a decider is shown a step, and only if they see each of its ends.
-  claim every id, preview in @previews {
-    every step in preview.steps {
-      @sights.get(id) is some(sight)
-        and sight.has(step.id)
-        and if step.into_id is some(into_id) { sight.has(into_id) }
-    }
-  }
-
   // What a decider is taken to see is what the rule gives them.
-  claim every id, sight in @sights {
-    access.follow_the_rule(sight, @review.change.before, :member(id))
+  claim every id, sight in @sights { follow_the_rule(sight, @review.change.before, :member(id)) }
+
+  claim lists_what_is_due(@access, @review, @sights)
+  claim if @merge is some(merge) {
+    have_seen_ends(merge.steps, @sights)
+      and tells_owners(@review, merge.shares)
+      and tells_no_outsider(@review, @sights, merge.shares)
+      and counts_all_incoming(merge.incoming_shares, @review.change, merge.target_owner_id)
   }
 
-spec fn shows_what_is_due(
-  previews: Map<MemberId, Preview>,
-  review: Review,
-  sights: Sights,
-) -> Bool {
-  every id: MemberId {
-    every entry: AccessChange {
-      (previews.get(id) is some(preview) and are_listing(preview.access, entry))
-        == (review.access_changes.has(entry)
-          and is_for(id, entry.node_id, review.change.before, sights))
-    }
-  }
+data MergeParts {
+  steps: StepLists,
+  shares: ShareLists,
+  target_owner_id: MemberId,
+  arriving: Arrivals,
+  incoming_shares: List<IncomingShare>,
 }
 
-// The `deciders` have to confirm in any case, and are shown the changes to all that they can see.
-// Anyone else is shown the changes to what they own, so no other change undoes their confirmation.
+// The `deciders` have to confirm in any case.
 pub fn Draft.new(take change: Change, deciders: Set<MemberId>) -> Draft {
   claim identical(result.review.change, old change)
-  claim every _, preview in result.previews { preview.shares.is_empty() }
+  claim result.merge is none
   claim every id: MemberId { result.sights.has(id) == deciders.has(id) }
   claim result.needed.has_all(deciders)
 
   review = Review(change)
   sights = sights_of(review.change.before, deciders)
-  var previews = Map<MemberId, Preview>()
-  tallies = tallies_of(review, sights)
-  for id, tally in tallies {
-    invariant every reader_id: MemberId {
-      every entry: AccessChange {
-        (previews.get(reader_id) is some(preview) and are_listing(preview.access, entry))
-          == (tallies.get(reader_id) is some(done) and not _rest.has(reader_id) and done.has(entry))
-      }
-    }
-
-    previews[id] = Preview { access: tally.role_changes() }
+  Draft {
+    needed: deciders.union(review.owners_to_ask()),
+    access: tallies.by_reader(review, sights),
+    review,
+    sights,
   }
-
-  steps =
-    ids.oldest_first(review.change.before.nodes.keys()).filter_map(id => step_of(review.change, id))
-  for id, sight in sights {
-    invariant shows_what_is_due(previews, review, sights)
-
-    previews.get_or_insert(id, Preview {}).steps =
-      steps.filter_map(step => step.as_seen(review.change.before, sight))
-  }
-
-  Draft { needed: deciders.union(review.owners_to_ask()), review, sights, previews }
 }
 
 // The `deciders` are the two folders' owners.
@@ -103,80 +141,20 @@ pub fn Draft.of_merge(take change: Change, deciders: Set<MemberId>, target_id: N
   claim identical(result.review.change, old change)
   claim every id: MemberId { result.sights.has(id) == deciders.has(id) }
   claim result.needed.has_all(deciders)
-  claim tells_owners(result.review, result.previews)
-  claim tells_no_outsider(result.review, result.sights, result.previews)
-
-  // The target's owner is told of every share that comes with their new folders.
   claim result.review.change.before.nodes.get(target_id) is some(target)
-    and result.previews.get(target.owner_id) is some(shown)
-    and counts_all_incoming(shown.incoming_shares else [], result.review.change, target.owner_id)
+    and result.merge is some(merge)
+    and merge.target_owner_id == target.owner_id
 
   var draft = Draft(change, deciders)
-  draft.list_shares()
-  receiver_id = draft.review.change.before.node(target_id).owner_id
-  arriving = arrivals.unseen(draft.review.change.after, target_id, draft.sights[receiver_id])
-  incoming = arrivals.incoming_shares(draft.review.change, receiver_id)
-  edit preview = draft.previews.get_or_insert(receiver_id, Preview {})
-  preview.arriving = arriving
-  preview.incoming_shares = if incoming.is_empty() { none } else { incoming }
+  review = draft.review
+  target_owner_id = review.change.before.node(target_id).owner_id
+  draft.merge = MergeParts {
+    steps: steps.by_reader(review.change, draft.sights),
+    shares: share_lists.by_reader(review, draft.sights),
+    target_owner_id,
+    arriving: arrivals.unseen(review.change.after, target_id, draft.sights[target_owner_id]),
+    incoming_shares: arrivals.incoming_shares(review.change, target_owner_id),
+  }
+
   draft
-}
-
-// A merge's previews list the shares that it creates or raises, since nobody asked for those.
-fn Draft.list_shares(edit self) {
-  proved require every _, preview in @previews { preview.shares.is_empty() }
-  claim tells_owners(@review, @previews)
-  claim tells_no_outsider(@review, @sights, @previews)
-
-  gains = @review.share_gains()
-  for at, gain in gains {
-    invariant are_told(gains[..at], @review.change.before, @previews)
-    invariant tells_no_outsider(@review, @sights, @previews)
-
-    owner_id = @review.change.before.node(gain.item_id).owner_id
-    @previews.get_or_insert(owner_id, Preview {}).shares.push(gain)
-    for id, sight in @sights {
-      invariant are_told(gains[..at + 1], @review.change.before, @previews)
-      invariant tells_no_outsider(@review, @sights, @previews)
-
-      if id != owner_id and sight.has(gain.item_id) {
-        @previews.get_or_insert(id, Preview {}).shares.push(gain)
-      }
-    }
-  }
-}
-
-// Each of those shares is in the preview of its item's owner.
-spec fn tells_owners(review: Review, previews: Map<MemberId, Preview>) -> Bool {
-  are_told(review.share_gains(), review.change.before, previews)
-}
-
-spec fn are_told(gains: [ShareGain], before: Catalog, previews: Map<MemberId, Preview>) -> Bool {
-  every gain in gains {
-    before.nodes.get(gain.item_id) is some(item)
-      and previews.get(item.owner_id) is some(preview)
-      and preview.shares.has(gain)
-  }
-}
-
-// Nobody is shown a share of an item that they neither own nor can see as a decider.
-spec fn tells_no_outsider(
-  review: Review,
-  sights: Sights,
-  previews: Map<MemberId, Preview>,
-) -> Bool {
-  every id, preview in previews {
-    every gain in preview.shares {
-      review.change.before.nodes.get(gain.item_id)?.owner_id == id
-        or (sights.get(id) is some(sight) and sight.has(gain.item_id))
-    }
-  }
-}
-
-pub fn Draft.preview_for(self, member_id: MemberId) -> Preview {
-  @previews.get(member_id) else Preview {}
-}
-
-pub fn Draft.digest_for(self, member_id: MemberId) -> Text {
-  if @previews.get(member_id) is some(preview) { preview.digest() } else { Preview {}.digest() }
 }

@@ -62,7 +62,9 @@ test "whatever happens next, a confirmation only counts for the same arrivals an
   if confirmed_by.has(bo) { expect arrivals_in(second) == arrivals_in(first) }
   for gain in second.review.share_gains() {
     owner_id = second.review.change.before.node(gain.item_id).owner_id
-    if confirmed_by.has(owner_id) { expect first.preview_for(owner_id).shares.has(gain) }
+    if confirmed_by.has(owner_id) {
+      expect first.preview_for(owner_id).shares is some(shown) and shown.has(gain)
+    }
   }
 }
 

@@ -1,6 +1,7 @@
 // A proposal is a change that may need several people's confirmation. Only the request is stored.
 // It's worked out afresh each time, and applied in the transaction of the last confirmation.
 import error
+import format { Flat }
 import json { Json }
 import sql { Row }
 import server/db { Page, Tx }
@@ -9,19 +10,16 @@ import server/row
 import server/tables
 import server/verbs { Verbs }
 import ./accounts { Member, Paging }
-import ./arrivals { Arrivals, IncomingShare }
 import ./confirmations
-import ./consent { ShareGain }
+import ./consent
 import ./feed
 import ./ids { MemberId, NodeId, ProposalId }
 import ./merges { MergeRequest }
-import ./previews { Draft }
+import ./previews { Draft, Preview }
 import ./quotas
 import ./sharing { ShareRequest }
 import ./stars
-import ./steps { Step }
 import ./storage
-import ./tallies { RoleChange }
 
 pub fn add_routes(edit router: http.Router<Text>) {
   router.query("GET /proposals", list_proposals)
@@ -138,31 +136,21 @@ fn shown_to(me: Member, proposal: Proposal, waiting_for: [MemberId]) -> List<Mem
   waiting_for.filter(id => id == me.id or proposal.requester_id == me.id)
 }
 
-data ShownPreview is Json {
-  digest: Text,
-  waiting_for: List<MemberId>,
-  steps: List<Step>,
-  access: List<RoleChange>,
-  shares: List<ShareGain>?,
-  arriving: Arrivals?,
-  incoming_shares: List<IncomingShare>?,
-}
+data ShownPreview is Json { digest: Text, waiting_for: List<MemberId>, parts: Flat<Preview> }
 
-fn show_preview(me: Member, edit tx: Tx, id: ProposalId) -> ShownPreview {
+// It's encoded here, since a preview borrows from its draft.
+fn show_preview(me: Member, edit tx: Tx, id: ProposalId) -> http.Response {
   proposal = still_open(tx.find<Proposal>(known_to(me), id))
   draft = draft_of(edit tx, proposal)
   digests = confirmations.digests_of(edit tx, proposal, draft.review)
   waiting_for = confirmations.waiting_for(draft, confirmations.matching(digests, draft))
-  preview = draft.preview_for(me.id)
-  ShownPreview {
+  shown = ShownPreview {
     digest: draft.digest_for(me.id),
     waiting_for: shown_to(me, proposal, waiting_for),
-    steps: preview.steps,
-    access: preview.access,
-    shares: if proposal.request.value is :merge(_) { preview.shares } else { none },
-    arriving: preview.arriving,
-    incoming_shares: if preview.arriving is none { none } else { preview.incoming_shares else [] },
+    parts: Flat(draft.preview_for(me.id)),
   }
+
+  http.json(200, json.encode(shown))
 }
 
 // Nobody else hears of it until the requester has confirmed it.

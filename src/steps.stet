@@ -3,7 +3,8 @@ import json { Json }
 import ./access { Roles }
 import ./catalog { Catalog }
 import ./changes { Change }
-import ./ids { NodeId }
+import ./ids { MemberId, NodeId }
+import ./sights { Sights }
 
 // A folder pairs and a file folds into the item `into_id`. Anything else moves into that folder
 // with all that's in it, and is renamed if it has to be, unless it's left where it is.
@@ -18,7 +19,32 @@ pub data Step is Json {
   stays: Bool? = none,  // only on the pair of a folder that has something left in it
 }
 
-pub fn step_of(change: Change, id: NodeId) -> Step? {
+pub type StepLists = Map<MemberId, List<Step>>
+
+// Only the deciders get any.
+pub fn by_reader(change: Change, sights: Sights) -> StepLists {
+  claim have_seen_ends(result, sights)
+
+  in_order = ids.oldest_first(change.before.nodes.keys()).filter_map(id => step_of(change, id))
+  var lists = StepLists()
+  for id, sight in sights {
+    lists[id] = in_order.filter_map(step => step.as_seen(change.before, sight))
+  }
+
+  lists
+}
+
+pub spec fn have_seen_ends(lists: StepLists, sights: Sights) -> Bool {
+  every id, listed in lists {
+    every step in listed { sights.get(id) is some(sight) and step.has_ends_in(sight) }
+  }
+}
+
+pub spec fn Step.has_ends_in(self, sight: Roles) -> Bool {
+  sight.has(@id) and if @into_id is some(into_id) { sight.has(into_id) }
+}
+
+fn step_of(change: Change, id: NodeId) -> Step? {
   was = change.before.node(id)
   name = try was.name()
   if change.remains.left_ids.has(id) { return Step { action: :leave, id, name, into_id: none } }
@@ -42,7 +68,7 @@ pub fn step_of(change: Change, id: NodeId) -> Step? {
 // A step tells what the target holds, so it's only shown to someone who sees each of its ends. A
 // new name's number skips those of the item's siblings, so that takes seeing its present folder
 // too.
-pub fn Step.as_seen(self, before: Catalog, sight: Roles) -> Step? {
+fn Step.as_seen(self, before: Catalog, sight: Roles) -> Step? {
   if not sight.has(@id) or (@into_id is some(into_id) and not sight.has(into_id)) { return none }
   sees_siblings = before.node(@id).parent_id is some(parent_id) and sight.has(parent_id)
   if sees_siblings { self } else { Step { ..self, new_name: none } }

@@ -17,6 +17,38 @@ pub data RoleChange is Json {
   comments: List<NodeId> = [],
 }
 
+pub type AccessLists = Map<MemberId, List<RoleChange>>
+
+pub fn by_reader(review: Review, sights: Sights) -> AccessLists {
+  claim lists_what_is_due(result, review, sights)
+
+  var lists = AccessLists()
+  tallies = tallies_of(review, sights)
+  for id, tally in tallies {
+    invariant every reader_id: MemberId {
+      every entry: AccessChange {
+        (lists.get(reader_id) is some(groups) and are_listing(groups, entry))
+          == (tallies.get(reader_id) is some(done) and not _rest.has(reader_id) and done.has(entry))
+      }
+    }
+
+    lists[id] = tally.role_changes()
+  }
+
+  lists
+}
+
+// Each reader's list has just the changes in access that are for them.
+pub spec fn lists_what_is_due(lists: AccessLists, review: Review, sights: Sights) -> Bool {
+  every id: MemberId {
+    every entry: AccessChange {
+      (lists.get(id) is some(groups) and are_listing(groups, entry))
+        == (review.access_changes.has(entry)
+          and is_for(id, entry.node_id, review.change.before, sights))
+    }
+  }
+}
+
 pub spec fn are_listing(groups: [RoleChange], entry: AccessChange) -> Bool {
   opaque
   any group in groups {
@@ -35,7 +67,7 @@ spec fn RoleChange.is_of(self, holder: Holder, before: Role, after: Role) -> Boo
   }
 }
 
-pub fn tallies_of(review: Review, sights: Sights) -> Map<MemberId, Tally> {
+fn tallies_of(review: Review, sights: Sights) -> Map<MemberId, Tally> {
   claim has_tallied(result, review.access_changes, review.change.before, sights)
   claim has_nothing_else(result, review, sights)
 
@@ -91,15 +123,15 @@ spec fn has_nothing_else(tallies: Map<MemberId, Tally>, review: Review, sights: 
   }
 }
 
-pub type Tally { groups: Map<(Holder, Role, Role), RoleChange> = Map() }
+type Tally { groups: Map<(Holder, Role, Role), RoleChange> = Map() }
   claim every key, group in @groups { group.is_of(key.0, key.1, key.2) }
 
-pub spec fn Tally.has(self, entry: AccessChange) -> Bool {
+spec fn Tally.has(self, entry: AccessChange) -> Bool {
   @groups.get((entry.holder, entry.before, entry.after)) is some(group)
     and group.names(entry.node_id)
 }
 
-pub fn Tally.role_changes(self) -> List<RoleChange> {
+fn Tally.role_changes(self) -> List<RoleChange> {
   claim every entry: AccessChange { are_listing(result, entry) == @has(entry) }
 
   @groups.values()

@@ -2,13 +2,19 @@
 import ./catalog { Catalog, Node }
 import ./ids { NodeId }
 
-// `after` has any node of `before` that's neither deleted nor folded into another.
+// `after` has any node of `before` that's neither deleted nor merged into another. Only a merge has
+// the other fields. In a merge, a folder *pairs* with a folder of the target, and a file *folds*
+// into a copy of itself there.
 pub data Change {
   before: Catalog,
   after: Catalog,
-  folds: Folds = Folds.new(),
-  remains: Remains = Remains {},
+  heirs: Heirs = Heirs.new(),
+  pairs: Pairs = Pairs(),
+  left_ids: Set<NodeId> = Set(),
 }
+
+// Each folder that pairs, with its pair in the target, whether or not it stays in the source too.
+pub type Pairs = Map<NodeId, NodeId>
 
 pub fn Change.new(before: Catalog, make: fn(edit Catalog)) -> Change {
   var after = copy before
@@ -29,7 +35,7 @@ pub fn Change.of_move(take before: Catalog, id: NodeId, parent_id: NodeId) -> Ch
       })
       and change.after.shares == (old before).shares
       and change.after.links == (old before).links
-      and change.folds.heirs.is_empty()
+      and change.heirs.by_item.is_empty()
   }
 
   // If no folder was inside itself, none is now.
@@ -43,29 +49,24 @@ pub fn Change.of_move(take before: Catalog, id: NodeId, parent_id: NodeId) -> Ch
   Change { before, after }
 }
 
-// The items that a merge folds away, each with its heir, which is the item that it becomes.
-pub type Folds {
-  pub readonly heirs: Map<NodeId, NodeId> = Map(),
+// The items that are merged away, each with its *heir*, which takes over its comments, stars and
+// links. They're the files that fold, and the folders that pair and don't stay.
+pub type Heirs {
+  pub readonly by_item: Map<NodeId, NodeId> = Map(),
   by_heir: Map<NodeId, List<NodeId>> = Map(),
 }
-  claim every id, heir_id in @heirs { @by_heir.get(heir_id) is some(ids) and ids.has(id) }
+  claim every id, heir_id in @by_item { @by_heir.get(heir_id) is some(ids) and ids.has(id) }
 
-pub fn Folds.new() -> Folds { Folds {} }
+pub fn Heirs.new() -> Heirs { Heirs {} }
 
-pub fn Folds.add(edit self, id: NodeId, heir_id: NodeId) {
+pub fn Heirs.add(edit self, id: NodeId, heir_id: NodeId) {
   @by_heir.get_or_insert(heir_id, []).push(id)
-  @heirs[id] = heir_id
+  @by_item[id] = heir_id
 }
 
-// A node that isn't folded away is its own heir.
-pub fn Folds.heir(self, id: NodeId) -> NodeId { @heirs.get(id) else id }
+// A node that isn't merged away is its own heir.
+pub fn Heirs.of(self, id: NodeId) -> NodeId { @by_item.get(id) else id }
 
-pub fn Folds.folded_into(self, heir_id: NodeId) -> List<NodeId> {
+pub fn Heirs.merged_into(self, heir_id: NodeId) -> List<NodeId> {
   copy @by_heir.get(heir_id) else []
 }
-
-// What a merge leaves in its source. The folders above the left items stay too, each with the
-// folder that it pairs with, and aren't folded away.
-pub data Remains { left_ids: Set<NodeId> = Set(), pairs: Map<NodeId, NodeId> = Map() }
-
-pub fn Remains.has(self, id: NodeId) -> Bool { @left_ids.has(id) or @pairs.has(id) }

@@ -5,7 +5,7 @@ import ./catalog { Catalog, Role }
 import ./changes { Change }
 import ./ids { MemberId, NodeId }
 
-// For an item that's folded away, `after` is the role on its heir.
+// For an item that's merged away, `after` is the role on its heir.
 pub data AccessChange { holder: Holder, node_id: NodeId, before: Role, after: Role }
 
 pub fn AccessChange.is_gain(self) -> Bool { @after.rank > @before.rank }
@@ -37,7 +37,7 @@ pub type Review { pub readonly change: Change, pub readonly access_changes: List
 spec fn is_accurate(entry: AccessChange, change: Change, had: Roles, has: Roles) -> Bool {
   change.before.nodes.has(entry.node_id)
     and entry.before == role_in(had, entry.node_id)
-    and entry.after == role_in(has, change.folds.heir(entry.node_id))
+    and entry.after == role_in(has, change.heirs.of(entry.node_id))
     and entry.before != entry.after
 }
 
@@ -52,7 +52,7 @@ spec fn lists_all(
   has: Roles,
 ) -> Bool {
   every node_id, _ in change.before.nodes {
-    (before, after) = (role_in(had, node_id), role_in(has, change.folds.heir(node_id)))
+    (before, after) = (role_in(had, node_id), role_in(has, change.heirs.of(node_id)))
     before == after or entries.has(AccessChange { holder, node_id, before, after })
   }
 }
@@ -112,7 +112,7 @@ fn changes_for(change: Change, holder: Holder, had: Roles, has: Roles) -> List<A
   }
 
   seen_at_some_time(change, had, has).filter_map(node_id => {
-    (before, after) = (role_in(had, node_id), role_in(has, change.folds.heir(node_id)))
+    (before, after) = (role_in(had, node_id), role_in(has, change.heirs.of(node_id)))
     if before == after or not change.before.nodes.has(node_id) { return none }
     AccessChange { holder, node_id, before, after }
   })
@@ -121,12 +121,12 @@ fn changes_for(change: Change, holder: Holder, had: Roles, has: Roles) -> List<A
 // The nodes that a holder saw before, or whose heirs they see afterward.
 fn seen_at_some_time(change: Change, had: Roles, has: Roles) -> List<NodeId> {
   claim every id: NodeId {
-    if had.has(id) or has.has(change.folds.heir(id)) { result.has(id) }
+    if had.has(id) or has.has(change.heirs.of(id)) { result.has(id) }
   }
 
   var seen = Set.of(had.keys())
   seen.extend(has.keys())
-  seen.extend(has.keys().flat_map(id => change.folds.folded_into(id)))
+  seen.extend(has.keys().flat_map(id => change.heirs.merged_into(id)))
   ids.oldest_first(seen.keys())
 }
 
@@ -191,7 +191,7 @@ pub spec fn Review.loses_no_role(self, member_id: MemberId) -> Bool {
   opaque
   every id, _ in @change.before.nodes {
     had = role_in(roles(@change.before, :member(member_id)), id)
-    has = role_in(roles(@change.after, :member(member_id)), @change.folds.heir(id))
+    has = role_in(roles(@change.after, :member(member_id)), @change.heirs.of(id))
     has.rank >= min(had.rank, Role.editor.rank)
   }
 }
@@ -230,7 +230,7 @@ pub fn Review.spares(self, node_ids: Set<NodeId>) -> Bool {
   node_ids.is_empty()
     or (node_ids.all(id => {
       before.nodes.has(id)
-        and @change.folds.heir(id) == id
+        and @change.heirs.of(id) == id
         and after.nodes.get(id) == before.nodes.get(id)
     })
       and before.shares.all((key, role) => not node_ids.has(key.0) or after.shares.get(key) == role)
@@ -243,7 +243,7 @@ pub type Approved { pub readonly review: Review, pub readonly confirmed_by: Set<
   claim every holder: Holder {
     every id, node in @review.change.before.nodes {
       had = role_in(roles(@review.change.before, holder), id)
-      has = role_in(roles(@review.change.after, holder), @review.change.folds.heir(id))
+      has = role_in(roles(@review.change.after, holder), @review.change.heirs.of(id))
       has.rank <= had.rank or @confirmed_by.has(node.owner_id)
     }
   }

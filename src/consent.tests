@@ -36,7 +36,7 @@ test "whoever sees a folded file's heir gains that file" {
   folded = add(edit before, top, bo, :file("b", "x"))
   before.shares[(kept, cy)] = :viewer
   var change = Change(before, after => { _ = after.nodes.swap_remove(folded) })
-  change.folds.add(folded, kept)
+  change.heirs.add(folded, kept)
 
   expect Review(change).access_changes == [
     AccessChange { holder: :member(ann), node_id: folded, before: :editor, after: :owner },

@@ -54,10 +54,10 @@ claim before storage.save_for(_, member_id, _) inside db.change {
   any accounts.Member.admit(_, _, _) returned me { me.id == member_id }
 }
 
-// Saving deletes a folded item with its stars, so no route does that until they've been carried
-// over.
+// Saving deletes an item that's merged away with its stars, so no route does that until they've
+// been carried over.
 claim before storage.save(_, approved, _) inside db.change {
-  approved.review.change.folds.heirs.is_empty()
+  approved.review.change.heirs.by_item.is_empty()
     or any stars.carry_over(_, change) returned _ { identical(change, approved.review.change) }
 }
 

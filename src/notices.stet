@@ -6,8 +6,12 @@ import ./changes { Change }
 import ./ids { MemberId, NodeId, ProposalId }
 
 // A notice only has ids. What it shows is decided when it's read, by what its member may see then.
-pub type Notice = node(NodeId) | folded(id: NodeId, heir_id: NodeId) | proposal(ProposalId)
-pub Notice is Json { is_saved = true }
+pub type Notice = node(NodeId) | merged(id: NodeId, heir_id: NodeId) | proposal(ProposalId)
+
+pub Notice is Json {
+  merged as "folded"  // Stored feeds have this name.
+  is_saved = true
+}
 
 pub type Notices = Map<MemberId, List<Notice>>
 
@@ -47,20 +51,20 @@ pub fn of_change(change: Change) -> Notices {
 }
 
 // A member is told of each node that now looks different to them, and of nothing else. They only
-// hear what an item was folded into if they can see that.
+// hear what an item was merged into if they can see that.
 spec fn are_due(found: [Notice], change: Change, had: Roles, has: Roles) -> Bool {
   (every id: NodeId {
     looks_the_same(change, had, has, id)
       or found.has(:node(id))
-      or found.has(:folded(id, change.folds.heir(id)))
+      or found.has(:merged(id, change.heirs.of(id)))
   }) and every notice in found { is_due(notice, change, had, has) }
 }
 
 spec fn is_due(notice: Notice, change: Change, had: Roles, has: Roles) -> Bool {
   match notice {
     :node(id) => not looks_the_same(change, had, has, id)
-    :folded(id, heir_id) =>
-      had.has(id) and not has.has(id) and has.has(heir_id) and heir_id == change.folds.heir(id)
+    :merged(id, heir_id) =>
+      had.has(id) and not has.has(id) and has.has(heir_id) and heir_id == change.heirs.of(id)
     :proposal(_) => false
   }
 }
@@ -108,12 +112,12 @@ fn for_member(change: Change, had: Roles, has: Roles) -> List<Notice> {
     }
 
     invariant every done in seen_before[..at] {
-      has.has(done) or found.has(:node(done)) or found.has(:folded(done, change.folds.heir(done)))
+      has.has(done) or found.has(:node(done)) or found.has(:merged(done, change.heirs.of(done)))
     }
 
     if has.has(id) { continue }
-    heir_id = change.folds.heir(id)
-    found.push(if has.has(heir_id) { :folded(id, heir_id) } else { :node(id) })
+    heir_id = change.heirs.of(id)
+    found.push(if has.has(heir_id) { :merged(id, heir_id) } else { :node(id) })
   }
 
   found

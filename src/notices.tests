@@ -1,5 +1,7 @@
 import ./samples { add, ann, bo, cy }
 
+expect json.encode(Notice.merged(NodeId(1), NodeId(2))) == `{"folded":[1,2]}`
+
 test "a member only hears of what looks different to them" {
   var sample = Catalog {}
   (old_top, new_top) =
@@ -13,10 +15,10 @@ test "a member only hears of what looks different to them" {
     after.delete(old_top)
   })
 
-  change.folds.add(old_top, new_top)
+  change.heirs.add(old_top, new_top)
 
   told = of_change(change)
-  expect told[ann] == [:node(file), :folded(old_top, new_top)]
+  expect told[ann] == [:node(file), :merged(old_top, new_top)]
   expect not told.has(bo)
   expect told[cy] == [:node(old_top), :node(file)]
 }

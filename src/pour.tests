@@ -65,11 +65,11 @@ test "a true clash renames the source's item, and displaces nothing" {
 }
 
 test "a file folds into its namesake, or else the oldest copy" {
-  folds = pour(two_folders(["b=1", "c=1"], ["a=1", "B=1"]), source, target).folds
-  expect folds.heir(NodeId(3)) == NodeId(6) and folds.heir(NodeId(4)) == NodeId(5)
+  heirs = pour(two_folders(["b=1", "c=1"], ["a=1", "B=1"]), source, target).heirs
+  expect heirs.of(NodeId(3)) == NodeId(6) and heirs.of(NodeId(4)) == NodeId(5)
 }
 
-test "a folded file's own people keep it, and a folded folder's don't" {
+test "a folded file's own people keep it, and a paired folder's don't" {
   var sample = two_folders(["a=1"], ["a=1"])
   (folded, heir) = (NodeId(3), NodeId(4))
   sample.shares[(source, cy)] = :editor
@@ -135,13 +135,13 @@ test "an item can be left just where the plain model says" (
 test "the check refuses a fold that would lose something" {
   var sample = two_folders(["a=1"], ["a=2", "b=1"])
   _ = add(edit sample, source, ann, :comment)
-  var folds = Folds.new()
-  folds.add(NodeId(3), NodeId(5))
-  expect loses_nothing(sample, folds)
+  var heirs = Heirs.new()
+  heirs.add(NodeId(3), NodeId(5))
+  expect loses_nothing(sample, heirs)
 
   (id, heir_id) = each((3, 4), (3, 2), (3, 3), (3, 99), (5, 3), (6, 2))
-  folds.add(NodeId(id), NodeId(heir_id))
-  expect not loses_nothing(sample, folds)
+  heirs.add(NodeId(id), NodeId(heir_id))
+  expect not loses_nothing(sample, heirs)
 }
 
 // The second kind has folders that pair.
@@ -168,7 +168,7 @@ test "any merge keeps the rules" (
 
   expect after.nodes.has(from_id) == not left_ids.is_empty()
   for id, node in before.nodes {
-    heir_id = change.folds.heir(id)
+    heir_id = change.heirs.of(id)
     expect after.node(heir_id).content_id() == node.content_id()
     if is_within(before, id, from_id) and not model.stays(before, id) {
       expect is_within(after, heir_id, into_id)
@@ -190,7 +190,7 @@ test "any merge keeps the rules" (
   for holder in samples.all_holders(before) {
     for node_id, _ in before.nodes {
       had = samples.model_role(before, node_id, holder)
-      has = samples.model_role(after, change.folds.heir(node_id), holder)
+      has = samples.model_role(after, change.heirs.of(node_id), holder)
       if holder is :member(id) and terms.kept_ids.has(id) {
         expect has.includes(samples.short_of_owner(had))
       }
@@ -221,8 +221,10 @@ test "a merge folds, moves, renames and shares just what the plain model does" (
   model = samples.model_merge(before, source, target, kept_ids, left_ids)
   change =
     pour(before, source, target, Terms { kept_ids: Set.of(kept_ids), left_ids: Set.of(left_ids) })
-  expect change.remains.pairs == model.staying
-  expect change.folds.heirs == model.heirs and change.after.shares == model.shares
+  gone_folders = model.heirs.filter((id, _) => before.node(id).kind is :folder(_))
+  expect change.pairs.filter((id, _) => change.after.nodes.has(id)) == model.staying
+  expect change.pairs.filter((id, _) => not change.after.nodes.has(id)) == gone_folders
+  expect change.heirs.by_item == model.heirs and change.after.shares == model.shares
   for id, node in change.after.nodes {
     name = node.name() else continue
     was = before.node(id)

@@ -6,7 +6,7 @@ import server/tables
 import server/verbs { Verbs }
 import ./access { Access }
 import ./accounts { Member, Paging }
-import ./changes { Change, Folds }
+import ./changes { Change, Heirs }
 import ./feed
 import ./ids { MemberId, NodeId }
 import ./items
@@ -40,19 +40,19 @@ fn remove_star(me: Member, edit tx: Tx, id: NodeId) {
   if removed > 0 { feed.tell(edit tx, [me.id], :node(id)) }
 }
 
-// Copies each star on an item that's folded away to its heir. Returns the notices to publish.
+// Copies each star on an item that's merged away to its heir. Returns the notices to publish.
 pub fn carry_over(edit tx: Tx, change: Change) -> Notices {
-  // It looks on every folded item, and saves each star that it finds there, and no other.
-  claim if succeeds and not change.folds.heirs.is_empty() {
+  // It looks on every such item, and saves each star that it finds there, and no other.
+  claim if succeeds and not change.heirs.by_item.is_empty() {
     any stars_on(_, node_ids) returned found {
-      (every id, _ in change.folds.heirs { node_ids.has(id) })
-        and any save_all(_, saved) returned _ { are_carried(found, change.folds, saved) }
+      (every id, _ in change.heirs.by_item { node_ids.has(id) })
+        and any save_all(_, saved) returned _ { are_carried(found, change.heirs, saved) }
     }
   }
 
-  if change.folds.heirs.is_empty() { return Notices() }
-  found = stars_on(edit tx, change.folds.heirs.keys())
-  carried = on_heirs(found, change.folds)
+  if change.heirs.by_item.is_empty() { return Notices() }
+  found = stars_on(edit tx, change.heirs.by_item.keys())
+  carried = on_heirs(found, change.heirs)
   _ = save_all(edit tx, carried)
 
   after = Access(change.after)
@@ -68,21 +68,21 @@ pub fn carry_over(edit tx: Tx, change: Change) -> Notices {
   news
 }
 
-spec fn are_carried(found: [Star], folds: Folds, carried: [Star]) -> Bool {
+spec fn are_carried(found: [Star], heirs: Heirs, carried: [Star]) -> Bool {
   (every star in found {
-    carried.has(Star { ..star, node_id: folds.heir(star.node_id) })
+    carried.has(Star { ..star, node_id: heirs.of(star.node_id) })
   })
     and every star in carried {
       any was in found {
-        was.member_id == star.member_id and folds.heir(was.node_id) == star.node_id
+        was.member_id == star.member_id and heirs.of(was.node_id) == star.node_id
       }
     }
 }
 
-fn on_heirs(found: [Star], folds: Folds) -> List<Star> {
-  claim are_carried(found, folds, result)
+fn on_heirs(found: [Star], heirs: Heirs) -> List<Star> {
+  claim are_carried(found, heirs, result)
 
-  Set.of(found.map(star => Star { ..star, node_id: folds.heir(star.node_id) })).keys()
+  Set.of(found.map(star => Star { ..star, node_id: heirs.of(star.node_id) })).keys()
 }
 
 fn stars_on(edit tx: Tx, node_ids: [NodeId]) -> List<Star> {

@@ -47,14 +47,14 @@ pub spec fn Step.has_ends_in(self, sight: Roles) -> Bool {
 fn step_of(change: Change, id: NodeId) -> Step? {
   was = change.before.node(id)
   name = try was.name()
-  if change.remains.left_ids.has(id) { return Step { action: :leave, id, name, into_id: none } }
-  if change.remains.pairs.get(id) is some(into_id) {
-    return Step { action: :pair, id, name, into_id, stays: true }
+  if change.left_ids.has(id) { return Step { action: :leave, id, name, into_id: none } }
+  if change.pairs.get(id) is some(into_id) {
+    stays = if change.after.nodes.has(id) { some(true) } else { none }
+    return Step { action: :pair, id, name, into_id, stays }
   }
 
-  if change.folds.heirs.get(id) is some(into_id) {
-    action: Action = if was.kind is :folder(_) { :pair } else { :fold }
-    return Step { action, id, name, into_id }
+  if change.heirs.by_item.get(id) is some(into_id) {
+    return Step { action: :fold, id, name, into_id }
   }
 
   now = change.after.node(id)

@@ -237,7 +237,7 @@ pub fn new_link_id(edit tx: Tx) -> LinkId {
 
 // Saves what a member has asked for directly. Asking is their own confirmation, and nobody else's.
 pub fn save_for(edit tx: Tx, member_id: MemberId, take change: Change) {
-  proved require change.folds.heirs.is_empty()
+  proved require change.heirs.by_item.is_empty()
   claim before save(_, approved, _) {
     identical(approved.review.change, old change)
       and every id in approved.confirmed_by { id == member_id }

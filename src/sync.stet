@@ -46,7 +46,7 @@ fn list_changes(me: Member, edit tx: Tx, since: Since) -> Changes {
   proposed = Map.of(proposals.show_all(edit tx, me, proposal_ids), shown => (shown.id, copy shown))
 
   changes = unread.notices.map(notice => match notice {
-    :folded(id, heir_id) => Entry.removed(Removed { id, merged_into: heir_id })
+    :merged(id, heir_id) => Entry.removed(Removed { id, merged_into: heir_id })
     :proposal(id) => :proposal(proposed.get(id) else panic("only its parties are told of it"))
     :node(id) if listed.get(id) is some(shown) => :item(shown)
     :node(id) if remarks.get(id) is some(shown) => :comment(shown)

@@ -1,46 +1,32 @@
-// Plays a list of actions on a running server, and checks the rules after each one.
+// Plays steps on a running server, and checks the rules after each one.
 import json
-import random
 import server/scenarios { Reply }
 import ./audit { Applied, Heirs, Replica }
-import ./catalog { Catalog, Link, Node, Role }
+import ./catalog { Catalog, Role }
 import ./clients { Person, join }
-import ./ids { LinkId, MemberId, NodeId }
-import ./samples {
-  ContentIndex, NameIndex, Someone, is_within, model_role, pick_folder, pick_item, sample_names,
-}
+import ./ids { MemberId, NodeId }
+import ./samples { is_within, model_role }
+import ./writes { Write }
 
-// Each acts on a folder, an item, a link or an open proposal that's picked by its `u8`.
-pub type Action =
-  | add_folder(u8, NameIndex, Someone)
-  | add_file(u8, NameIndex, ContentIndex, Someone)
-  | rename(u8, NameIndex, Someone)
-  | move(u8, into: u8, Someone?)  // by the destination's owner, unless it names another
-  | replace(u8, ContentIndex, Someone)
-  | comment(u8, Someone)
-  | delete_comment(u8, Someone)
-  | star(u8, Someone)
-  | unstar(u8, Someone)
-  | link(u8)
-  | end_link(u8, Someone)
-  | delete(u8, Someone)
-  | end_share(u8, of: Someone, by: Someone?)  // by its item's owner, unless it names another
-  | share(u8, may_edit: Bool, to: Someone, Pace)
-  | merge(u8, into: u8, by_target_owner: Bool, Lists, Pace)
-  | read_preview(u8, Someone)
-  | confirm(u8, Someone)  // the preview that they last read, however old, or else a new one
-  | finish(u8, Pace)
-  | take_back(u8, share: u8)  // A share that it would make is ended by its item's owner.
+// Each names the member who acts, and then what they act on.
+pub type Step =
+  | write(MemberId, NodeId, Write)
+  | move(MemberId, NodeId, into: NodeId)
+  | propose(MemberId, Request, Pace)
+  | read_preview(MemberId, Open)
+  | confirm(MemberId, Open)  // the preview that they last read, however old, or else a new one
+  | finish(Open, Pace)       // Those whom it's waiting for confirm it.
 
-// Whom a merge keeps and what it leaves. `left` only picks what fits, and `stray` picks any item.
-pub data Lists { kept: KeptPicks = [], left: LeftPicks = [], stray: u8? = none }
+pub type Request =
+  | share(item_id: NodeId, MemberId, Role)
+  | merge(source_id: NodeId, target_id: NodeId, kept_ids: List<MemberId>, left_ids: List<NodeId>)
 
-// A history has few members and items. Other tests try the longest lists, and longer ones.
-pub type KeptPicks = List<Someone> where it.size <= 8
-pub type LeftPicks = List<u8> where it.size <= 8
+// A place among the proposals that are still open. If none is, the step does nothing.
+pub type Open = Int
+pub const oldest: Open = 0
 
-// Who answers a proposal straight away. If it stays open, later actions may answer it.
-pub type Pace = everyone | all_but(Someone) | nobody
+// Who answers a proposal straight away. If it stays open, later steps may answer it.
+pub type Pace = everyone | all_but(MemberId) | nobody
 
 // Two projects that overlap. Ann owns the first, and edits the second, which is Bo's.
 fn set_up_projects(people: [Person]) {
@@ -62,10 +48,6 @@ fn set_up_projects(people: [Person]) {
   cy.star(folded)
 }
 
-type Request =
-  | share(item_id: NodeId, MemberId, Role)
-  | merge(source_id: NodeId, target_id: NodeId, kept_ids: List<MemberId>, left_ids: List<NodeId>)
-
 data Pending {
   id: Int,
   requester: Person,
@@ -76,18 +58,18 @@ data Pending {
   decided_since: Map<MemberId, Set<(NodeId, MemberId)>> = Map(),
 }
 
-// Who confirmed an action, what it folded, and the share that it was asked to set or end.
+// Who confirmed a step, what it merged away, and the share that it was asked to set or end.
 data Outcome {
   confirmed_by: Set<MemberId> = Set(),
   heirs: Heirs = Heirs(),
   share: (NodeId, MemberId)? = none,
 }
 
-// `stored` and `stars` are as the last action left them.
+// `stored` and `stars` are as the last step left them.
 pub type History {
   people: List<Person>,
   replicas: List<Replica>,
-  stored: Catalog,
+  pub readonly stored: Catalog,
   stars: Set<(MemberId, NodeId)>,
   open: List<Pending> = [],
 }
@@ -100,57 +82,8 @@ pub fn History.new() -> History {
   History { people, replicas, stored: audit.stored_catalog(), stars: audit.stored_stars() }
 }
 
-// It ends by finishing each proposal that can still be applied, and then with a merge.
-pub fn check(actions: [Action]) {
-  var history = History()
-  for action in actions { history.play(action) }
-  for at in reverse 0..history.open.size { history.play(:finish(u8(at), :everyone)) }
-  history.play(:merge(0, 1, false, Lists {}, :everyone))
-}
-
-// Generated lists are short, and often delete all there is. These keep adding more than they
-// remove.
-pub fn drawn(seed: u64, count: Int) -> List<Action> {
-  var rng = random.new(seed)
-  List.filled_by(count, _ => {
-    (at, who, other) = (u8(rng.below(256)), rng.below(4) + 1, rng.below(4) + 1)
-    (name, content) = (rng.below(6), rng.below(3))
-    pace = [Pace.everyone, :all_but(other), :nobody][rng.below(3)]
-    match rng.below(48) {
-      0..=4 => :add_folder(at, name, who)
-      5..=11 => :add_file(at, name, content, who)
-      12 => :rename(at, name, who)
-      13..=14 => :replace(at, content, who)
-      15..=16 => :comment(at, who)
-      17 => :delete_comment(at, who)
-      18..=19 => :star(at, who)
-      20 => :unstar(at, who)
-      21 => :link(at)
-      22 => :end_link(at, who)
-      23 => :delete(at, who)
-      24..=25 => :end_share(at, other, if at % 2 == 0 { who } else { none })
-      26..=29 => :share(at, rng.below(3) > 0, who, pace)
-      30..=33 => :merge(at, u8(rng.below(256)), rng.below(3) == 0, drawn_lists(edit rng), pace)
-      34..=35 => :read_preview(at, who)
-      36..=38 => :confirm(at, who)
-      39..=46 => :move(at, u8(rng.below(256)), if rng.below(2) == 0 { who } else { none })
-      else => :finish(at, pace)
-    }
-  })
-}
-
-fn drawn_lists(edit rng: random.Rng) -> Lists {
-  (kept_count, left_count) = (rng.below(4), rng.below(4))
-  Lists {
-    kept: List.filled_by(kept_count, _ => rng.below(4) + 1),
-    left: List.filled_by(left_count, _ => u8(rng.below(256))),
-    stray: if rng.below(8) == 0 { u8(rng.below(256)) } else { none },
-  }
-}
-
-pub fn History.play(edit self, action: Action) {
-  if @stored.nodes.is_empty() { return }
-  outcome = @act(action)
+pub fn History.play(edit self, step: Step) {
+  outcome = @act(step)
   (after, stars) = (audit.stored_catalog(), audit.stored_stars())
   audit.expect_tidy(after)
   for (_, id, had, has) in audit.shifts_between(@stored, after, outcome.heirs) {
@@ -179,268 +112,84 @@ pub fn History.play(edit self, action: Action) {
   (@stored, @stars) = (after, stars)
 }
 
-fn History.owner_of(self, id: NodeId) -> Person { @people[Int(@stored.node(id).owner_id) - 1] }
+pub fn History.person(self, id: MemberId) -> Person { @people[Int(id) - 1] }
 
-fn History.act(edit self, action: Action) -> Outcome {
-  match action {
-    :share(at, may_edit, other, pace) => {
-      id = pick_item(@stored, at)
-      role: Role = if may_edit { :editor } else { :viewer }
-      @propose(@owner_of(id), :share(id, MemberId(other), role), pace)
-    }
-    :merge(from, into, by_target_owner, lists, pace) => {
-      (source_id, target_id) = (pick_folder(@stored, from), pick_folder(@stored, into))
-      requester = @owner_of(if by_target_owner { target_id } else { source_id })
-      var left_ids = samples.pick_left(@stored, source_id, target_id, lists.left)
-      if lists.stray is some(at) { left_ids.push(pick_item(@stored, at)) }
-      kept_ids = lists.kept.map(who => MemberId(who))
-      @propose(requester, :merge(source_id, target_id, kept_ids, left_ids), pace)
-    }
-    :read_preview(_, _) | :confirm(_, _) | :finish(_, _) | :take_back(_, _)
-      if @open.is_empty() => Outcome {}
-    :read_preview(at, who) => {
-      edit pending = @open[Int(at) % @open.size]
-      preview = @people[who - 1].preview(pending.id)
-      if preview.status() == 200 { pending.read[MemberId(who)] = preview }
+pub fn History.open_count(self) -> Int { @open.size }
+
+fn History.act(edit self, step: Step) -> Outcome {
+  match step {
+    :write(me, id, write) => @write(me, id, write)
+    :move(me, id, parent_id) => @move(me, id, parent_id)
+    :propose(me, request, pace) => @propose(@person(me), request, pace)
+    :read_preview(_, _) | :confirm(_, _) | :finish(_, _) if @open.is_empty() => Outcome {}
+    :read_preview(me, at) => {
+      preview = @person(me).preview(@open[at].id)
+      if preview.status() == 200 { @open[at].read[me] = preview }
       Outcome {}
     }
-    :confirm(at, who) => @confirm(Int(at) % @open.size, @people[who - 1]) else Outcome {}
-    :finish(at, pace) => @gather(Int(at) % @open.size, pace)
-    :take_back(at, share) => {
-      (id, member_id) = pick(@shares_due(@open[Int(at) % @open.size]), share) else return Outcome {}
-      @write(:end_share(@pick_of(id), Int(member_id), none))
-    }
-    :move(at, into, who) => {
-      (id, parent_id) = pick_move(@stored, at, into)
-      @move(if who is some(n) { @people[n - 1] } else { @owner_of(parent_id) }, id, parent_id)
-    }
-    else => @write(action)
+    :confirm(me, at) => @confirm(at, @person(me)) else Outcome {}
+    :finish(at, pace) => @gather(at, pace)
   }
 }
 
 // ## Writes that need nobody else
-
 // The reply and the rows have to be just what the plain rules say.
-fn History.write(self, action: Action) -> Outcome {
-  (id, actor) = @subject_of(action) else return Outcome {}
-  reply = @send(action, id, actor)
-  me = MemberId(actor.id)
-  if not is_allowed(@stored, me, id, action) {
+
+fn History.write(self, me: MemberId, id: NodeId, write: Write) -> Outcome {
+  reply = @send(@person(me), id, write)
+  if not writes.is_allowed(@stored, me, id, write) {
     // A link is hidden from those who may not end it.
-    is_hidden = action is :end_link(_, _) or not audit.sees(@stored, me, id)
+    is_hidden = write is :end_link(_) or not audit.sees(@stored, me, id)
     expect if is_hidden { reply.status() == 404 } else { reply.status() is (403 | 404 | 409) }
     return @unchanged()
   }
 
   expect reply.status() is (201 | 204)
-  after =
-    written(@stored, me, id, action, if reply.status() == 201 { reply.int_at("id") } else { 0 })
+  new_id = if reply.status() == 201 { reply.int_at("id") } else { 0 }
+  after = writes.written(@stored, me, id, write, new_id)
   var stars = @stars.filter(star => after.nodes.has(star.1))
-  if action is :star(_, _) { stars.add((me, id)) }
-  if action is :unstar(_, _) { _ = stars.swap_remove((me, id)) }
+  if write is :star { stars.add((me, id)) }
+  if write is :unstar { _ = stars.swap_remove((me, id)) }
   expect audit.stored_catalog() == after and audit.stored_stars() == stars
   Outcome {
     confirmed_by: Set.of([me]),
-    share: if action is :end_share(_, other, _) { (id, MemberId(other)) } else { none },
+    share: if write is :end_share(member_id) { (id, member_id) } else { none },
   }
 }
 
-// The number by which an action picks this item.
-fn History.pick_of(self, id: NodeId) -> u8 {
-  item_ids = @stored.nodes.keys().filter(other_id => @stored.node(other_id).kind is not :comment)
-  u8(item_ids.find(id) else panic("it's an item"))
-}
-
-fn pick<T: Copy>(choices: [T], at: u8) -> T? {
-  if choices.is_empty() { none } else { copy choices[Int(at) % choices.size] }
-}
-
-fn pick_link(stored: Catalog, at: u8) -> LinkId? {
-  pick(stored.links.keys().sorted_by(id => Int(id)), at)
-}
-
-// The node that it acts on, and who acts.
-fn History.subject_of(self, action: Action) -> (NodeId, Person)? {
-  files = @stored.nodes.keys().filter(id => @stored.node(id).kind is :file(_, _))
-  comments = @stored.nodes.keys().filter(id => @stored.node(id).kind is :comment)
-  (id, who): (NodeId, Someone?) = match action {
-    :add_folder(at, _, who) | :add_file(at, _, _, who) => (pick_folder(@stored, at), some(who))
-    :rename(at, _, who)
-      | :comment(at, who)
-      | :star(at, who)
-      | :unstar(at, who)
-      | :delete(at, who) => (pick_item(@stored, at), some(who))
-    :replace(at, _, who) => (try pick(files, at), some(who))
-    :delete_comment(at, who) => (try pick(comments, at), some(who))
-    :link(at) => (pick_item(@stored, at), none)
-    :end_link(at, who) => (@stored.links[try pick_link(@stored, at)].file_id, some(who))
-    :end_share(at, _, who) => (pick_item(@stored, at), who)
-    else => panic("it's about a proposal")
-  }
-
-  (id, if who is some(n) { @people[n - 1] } else { @owner_of(id) })
-}
-
-fn History.send(self, action: Action, id: NodeId, actor: Person) -> Reply {
-  match action {
-    :add_folder(_, name, _) => actor.try_folder(Int(id), sample_names[name])
-    :add_file(_, name, content, _) =>
-      actor.try_file(Int(id), sample_names[name], "content {content}")
-    :rename(_, name, _) =>
-      actor.http.put("/items/{id}/name", json.object().put("name", sample_names[name]).finish())
-    :replace(_, content, _) => {
-      body = json.object().put("content_id", "content {content}")
-      actor.http.put(
-        "/items/{id}/content",
-        body.put("replaces", @stored.node(id).content_id()).finish(),
-      )
+fn History.send(self, actor: Person, node_id: NodeId, write: Write) -> Reply {
+  id = Int(node_id)
+  match write {
+    :add_folder(name) => actor.try_folder(id, name)
+    :add_file(name, content_id) => actor.try_file(id, name, content_id)
+    :rename(name) => actor.rename(id, name)
+    :replace(content_id) => {
+      present = @stored.node(node_id).content_id() else panic("only a file is replaced")
+      actor.replace(id, from: present, to: content_id)
     }
-    :comment(_, _) => actor.http.post("/items/{id}/comments", `{"text":"Hello"}`)
-    :delete_comment(_, _) => actor.http.delete("/comments/{id}")
-    :star(_, _) => actor.http.put("/items/{id}/star", "")
-    :unstar(_, _) => actor.http.delete("/items/{id}/star")
-    :link(_) => actor.http.post("/items/{id}/links", "")
-    :end_link(at, _) =>
-      actor.http.delete("/links/{pick_link(@stored, at) else panic("it has one")}")
-    :delete(_, _) => actor.http.delete("/items/{id}")
-    :end_share(_, other, _) => actor.http.delete("/items/{id}/shares/{other}")
-    else => panic("it's about a proposal")
+    :comment => actor.try_comment(id, "Hello")
+    :delete_comment => actor.delete_comment(id)
+    :star => actor.try_star(id)
+    :unstar => actor.unstar(id)
+    :link => actor.try_link(id)
+    :end_link(link_id) => actor.end_link(Int(link_id))
+    :delete => actor.delete(id)
+    :end_share(member_id) => actor.end_share(id, @person(member_id))
   }
 }
 
-// Who may do what, as NOTES.md says.
-fn is_allowed(stored: Catalog, me: MemberId, id: NodeId, action: Action) -> Bool {
-  (node, role) = (stored.node(id), model_role(stored, id, :member(me)))
-  edits_parent = node.parent_id is some(parent_id)
-    and model_role(stored, parent_id, :member(me)).includes(:editor)
-  may_delete = role == :owner or edits_parent
-  match action {
-    :add_folder(_, name, _) | :add_file(_, name, _, _) =>
-      role.includes(:editor) and bearer_of(stored, id, name) is none
-    :rename(_, name, _) => {
-      parent_id = node.parent_id else return role == :owner
-      edits_parent and (bearer_of(stored, parent_id, name) else id) == id
-    }
-    :replace(_, _, _) => role.includes(:editor)
-    :link(_) => role == :owner and node.kind is :file(_, _)
-    :end_link(at, _) => may_delete
-      or (pick_link(stored, at) is some(link_id) and stored.links[link_id].creator_id == me)
-    :delete(_, _) | :delete_comment(_, _) => may_delete
-    :end_share(_, other, _) if role == :owner and me != MemberId(other) => true
-    :end_share(_, other, _) =>
-      stored.shares.has((id, MemberId(other))) and (may_delete or me == MemberId(other))
-    else => role != :no_access
-  }
-}
-
-fn bearer_of(stored: Catalog, folder_id: NodeId, name: NameIndex) -> NodeId? {
-  samples.items_in(stored, folder_id)
-    .first_where(item => item.1.equals_no_case_ascii(sample_names[name]))?.0
-}
-
-// The catalog after a write that's allowed. `new_id` is the id of anything that it adds.
-fn written(before: Catalog, me: MemberId, id: NodeId, action: Action, new_id: Int) -> Catalog {
-  var after = copy before
-  child = Node { parent_id: id, owner_id: me, kind: :comment }
-  match action {
-    :add_folder(_, name, _) => after.nodes[NodeId(new_id)] = Node {
-      ..child,
-      owner_id: before.node(id).owner_id,
-      kind: :folder(sample_names[name]),
-    }
-    :add_file(_, name, content, _) => after.nodes[NodeId(new_id)] = Node {
-      ..child,
-      kind: :file(sample_names[name], "content {content}"),
-    }
-    :comment(_, _) => after.nodes[NodeId(new_id)] = child
-    :rename(_, name, _) => after.nodes[id].rename(sample_names[name])
-    :replace(_, content, _) => if before.node(id).kind is :file(name, _) {
-      after.nodes[id].kind = :file(name, "content {content}")
-    }
-    :link(_) => after.links[LinkId(new_id)] = Link { file_id: id, creator_id: me }
-    :end_link(at, _) => after.links.retain((link_id, _) => link_id != pick_link(before, at))
-    :delete(_, _) | :delete_comment(_, _) => {
-      after.nodes.retain((node_id, _) => not is_within(before, node_id, id))
-      after.shares.retain((key, _) => not is_within(before, key.0, id))
-      after.links.retain((_, link) => not is_within(before, link.file_id, id))
-    }
-    :end_share(_, other, _) => {
-      leaver_id = MemberId(other)
-      _ = after.shares.swap_remove((id, leaver_id))
-      after.links = before.links.filter((_, link) => {
-        link.creator_id != leaver_id
-          or not share_a_tree(before, link.file_id, id)
-          or audit.sees(after, leaver_id, link.file_id)
-      })
-    }
-    else => {}
-  }
-
-  after
+fn History.move(self, me: MemberId, id: NodeId, parent_id: NodeId) -> Outcome {
+  due = writes.move_verdict(@stored, me, id, parent_id)
+  expect clients.verdict(@person(me).move(Int(id), Int(parent_id))) == due
+  if due != "204" { return @unchanged() }
+  expect audit.stored_catalog() == writes.with_parent(@stored, id, parent_id)
+  expect audit.stored_stars() == @stars
+  Outcome { confirmed_by: Set.of([me]) }
 }
 
 fn History.unchanged(self) -> Outcome {
   expect audit.stored_catalog() == @stored and audit.stored_stars() == @stars
   Outcome {}
-}
-
-// ## Moves
-
-// An item and a folder. Few such pairs fit, so most picks are from those that do.
-fn pick_move(stored: Catalog, at: u8, into: u8) -> (NodeId, NodeId) {
-  any_pair = (pick_item(stored, at), pick_folder(stored, into))
-  if into < 96 { return any_pair }
-  var fitting = List<(NodeId, NodeId)>()
-  for id, node in stored.nodes {
-    for into_id, folder in stored.nodes {
-      if node.kind is :comment or folder.kind is not :folder(_) { continue }
-      if node.parent_id == into_id or is_within(stored, into_id, id) { continue }
-      if share_a_tree(stored, id, into_id) { fitting.push((id, into_id)) }
-    }
-  }
-
-  pick(fitting, at) else any_pair
-}
-
-fn share_a_tree(stored: Catalog, id: NodeId, other_id: NodeId) -> Bool {
-  stored.nodes.any((at, _) => is_within(stored, id, at) and is_within(stored, other_id, at))
-}
-
-fn History.move(self, mover: Person, id: NodeId, parent_id: NodeId) -> Outcome {
-  me = MemberId(mover.id)
-  due = move_verdict(@stored, me, id, parent_id)
-  expect clients.verdict(mover.move(Int(id), Int(parent_id))) == due
-  if due != "204" { return @unchanged() }
-  expect audit.stored_catalog() == with_parent(@stored, id, parent_id)
-  expect audit.stored_stars() == @stars
-  Outcome { confirmed_by: Set.of([me]) }
-}
-
-fn with_parent(take stored: Catalog, id: NodeId, parent_id: NodeId) -> Catalog {
-  stored.nodes[id].parent_id = parent_id
-  stored
-}
-
-// The reply to a move into a folder, as README.md gives it. No history reaches a quota.
-fn move_verdict(stored: Catalog, me: MemberId, id: NodeId, into_id: NodeId) -> Text {
-  if not audit.sees(stored, me, id) or not audit.sees(stored, me, into_id) { return "404" }
-  from_id = stored.node(id).parent_id else return "403"
-  if [from_id, into_id].any(at => not model_role(stored, at, :member(me)).includes(:editor)) {
-    return "403"
-  }
-
-  if from_id == into_id { return "204" }
-  if not share_a_tree(stored, id, into_id) { return "409 other_tree" }
-  if is_within(stored, into_id, id) { return "409 nested" }
-  after = with_parent(stored, id, into_id)
-  if stored.nodes.any((_, other) => samples.clash(after.node(id), other)) {
-    return "409 name_taken"
-  }
-
-  opens_anothers = audit.shifts_between(stored, after, Heirs())
-    .any(((_, at, had, has)) => { not had.includes(has) and stored.node(at).owner_id != me })
-
-  if opens_anothers { "403" } else { "204" }
 }
 
 // ## Proposals
@@ -464,7 +213,8 @@ fn History.may_ask(self, requester: Person, request: Request) -> Bool {
 }
 
 // The shares that a proposal would create or raise, if it were applied now.
-fn History.shares_due(self, pending: Pending) -> List<(NodeId, MemberId)> {
+pub fn History.shares_due(self, at: Open) -> List<(NodeId, MemberId)> {
+  pending = @open[at]
   if not @may_ask(pending.requester, pending.request) { return [] }
   shares = match pending.request {
     :share(id, member_id, role) => with_share(@stored, id, member_id, role).shares
@@ -477,7 +227,7 @@ fn History.shares_due(self, pending: Pending) -> List<(NodeId, MemberId)> {
 
 fn History.propose(edit self, requester: Person, request: Request, pace: Pace) -> Outcome {
   reply = match request {
-    :share(id, member_id, role) => requester.share(Int(id), @people[Int(member_id) - 1], role.name)
+    :share(id, member_id, role) => requester.share(Int(id), @person(member_id), role.name)
     :merge(source_id, target_id, kept_ids, left_ids) => requester.try_merge(
       Int(source_id),
       Int(target_id),
@@ -515,7 +265,7 @@ fn with_share(take stored: Catalog, id: NodeId, member_id: MemberId, role: Role)
 }
 
 // Of the others, only those that it's waiting for answer, so an old confirmation may still count.
-fn History.gather(edit self, at: Int, pace: Pace) -> Outcome {
+fn History.gather(edit self, at: Open, pace: Pace) -> Outcome {
   Pending { id, requester, request, .. } = copy @open[at]
   preview = requester.preview(id)
   if not @may_ask(requester, request) {
@@ -527,7 +277,7 @@ fn History.gather(edit self, at: Int, pace: Pace) -> Outcome {
   waiting_for = json.parse(preview.body).at("waiting_for").items().map(entry => entry.int())
   asked = @people.filter(person => waiting_for.has(person.id) and person.id != requester.id)
   for person in [copy requester] + asked {
-    if pace == :nobody or pace == :all_but(person.id) { continue }
+    if pace == :nobody or pace == :all_but(MemberId(person.id)) { continue }
     _ = @open[at].read.swap_remove(MemberId(person.id))
     if @confirm(at, person) is some(outcome) { return outcome }
   }
@@ -537,7 +287,7 @@ fn History.gather(edit self, at: Int, pace: Pace) -> Outcome {
 }
 
 // Returns none unless this applies it.
-fn History.confirm(edit self, at: Int, person: Person) -> Outcome? {
+fn History.confirm(edit self, at: Open, person: Person) -> Outcome? {
   edit pending = @open[at]
   me = MemberId(person.id)
   preview = pending.read.swap_remove(me) else person.preview(pending.id)
@@ -598,91 +348,3 @@ fn History.judge(self, pending: Pending) -> Outcome {
     share: if pending.request is :share(id, member_id, _) { (id, member_id) } else { none },
   }
 }
-
-// ## What's hidden
-
-// After some history, the others do things that are hidden from the watcher. None of the watcher's
-// replies may change.
-pub fn check_hidden(start: [Action], watcher: Someone, later: [Action]) {
-  var history = History()
-  for action in start { history.play(action) }
-  history.leave_traces(watcher)
-
-  // The ids include those that are hidden, deleted or not yet given out.
-  last_id = (history.stored.nodes.keys().map(id => Int(id)).max() else 0) + 3
-  before = all_reads(history.people[watcher - 1], last_id)
-  for action in later {
-    if history.is_hidden_from(watcher, action) { history.play(action) }
-  }
-
-  for path, reply in all_reads(history.people[watcher - 1], last_id) {
-    expect (path, reply) == (path, before[path])
-  }
-}
-
-// They star all that they see, and then leave one share, so their stars and feed name hidden
-// things.
-fn History.leave_traces(edit self, watcher: Someone) {
-  item_ids = @stored.nodes.keys().filter(id => @stored.node(id).kind is not :comment)
-  for at, id in item_ids {
-    if audit.sees(@stored, MemberId(watcher), id) { @play(:star(u8(at), watcher)) }
-  }
-
-  if item_ids.find_where(id => @stored.shares.has((id, MemberId(watcher)))) is some(at) {
-    @play(:end_share(u8(at), watcher, watcher))
-  }
-}
-
-fn History.is_hidden_from(self, watcher: Someone, action: Action) -> Bool {
-  if @stored.nodes.is_empty() { return false }
-  me = MemberId(watcher)
-  match action {
-    :read_preview(_, _) | :confirm(_, _) | :finish(_, _) | :take_back(_, _) => false
-    :share(at, _, other, _) => other != watcher and @sees_nothing_in(me, pick_item(@stored, at))
-    :merge(from, into, _, _, _) =>
-      [from, into].all(at => @sees_nothing_in(me, pick_folder(@stored, at)))
-    :move(at, into, _) => {
-      (id, parent_id) = pick_move(@stored, at, into)
-      @sees_nothing_in(me, id) and not audit.sees(@stored, me, parent_id)
-    }
-    else => {
-      (id, actor) = @subject_of(action) else return false
-      role = model_role(@stored, id, :member(me))
-      actor.id != watcher and match action {
-        :star(_, _) | :unstar(_, _) => true
-        :link(_) => not role.includes(:editor)
-        :delete(_, _) | :end_share(_, _, _) => @sees_nothing_in(me, id)
-        else => role == :no_access
-      }
-    }
-  }
-}
-
-fn History.sees_nothing_in(self, me: MemberId, top_id: NodeId) -> Bool {
-  not @stored.nodes.any((id, _) => is_within(@stored, id, top_id) and audit.sees(@stored, me, id))
-}
-
-// Each route that reads, apart from a preview, which may count what's hidden.
-fn all_reads(reader: Person, last_id: Int) -> Map<Text, Text> {
-  var paths: List<Text> = ["/changes"]
-  var lists: List<Text> = ["/folders", "/shared", "/starred", "/proposals"]
-  for id in 1..=last_id {
-    paths += [
-      "/items/{id}",
-      "/items/{id}/members",
-      "/items/{id}/links",
-      "/comments/{id}",
-      "/proposals/{id}",
-    ]
-    lists += ["/items/{id}/children", "/items/{id}/comments"]
-  }
-
-  var replies = Map.of(paths, path => (copy path, shown(reader.get(path))))
-  for path in lists {
-    replies[path] = reader.pages(path, limit: 1).map(page => shown(page)).join("\n")
-  }
-
-  replies
-}
-
-fn shown(reply: Reply) -> Text { "{reply.status()} {reply.body}" }

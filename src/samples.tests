@@ -82,8 +82,12 @@ pub fn pick_folder(sample: Catalog, at: u8) -> NodeId {
 }
 
 pub fn pick_item(sample: Catalog, at: u8) -> NodeId {
-  item_ids = sample.nodes.keys().filter(id => sample.node(id).kind is not :comment)
-  item_ids[Int(at) % item_ids.size]
+  choices = item_ids(sample)
+  choices[Int(at) % choices.size]
+}
+
+pub fn item_ids(sample: Catalog) -> List<NodeId> {
+  sample.nodes.keys().filter(id => sample.node(id).kind is not :comment)
 }
 
 fn add_if_free(edit sample: Catalog, node: Node) {
@@ -102,6 +106,10 @@ pub fn clash(a: Node, b: Node) -> Bool {
 pub fn is_within(sample: Catalog, id: NodeId, folder_id: NodeId) -> Bool {
   id == folder_id
     or (sample.node(id).parent_id is some(parent_id) and is_within(sample, parent_id, folder_id))
+}
+
+pub fn share_a_tree(sample: Catalog, id: NodeId, other_id: NodeId) -> Bool {
+  sample.nodes.any((at, _) => is_within(sample, id, at) and is_within(sample, other_id, at))
 }
 
 // The folders, files and comments that end up in the target, and that its owner didn't see before.

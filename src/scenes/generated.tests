@@ -1,8 +1,10 @@
 // Histories, in which every rule is checked after each step.
 import keys
 import server/scenarios
-import ../histories { Action, Lists }
+import ../actions { Action, Lists }
+import ../histories { History }
 import ../samples { Someone }
+import ../watchers
 import ./setup { with_server }
 
 with scenarios
@@ -10,26 +12,30 @@ with Keys, keys.KeyChecks = setup.fake_keys()
 
 type Actions = List<Action> where it.size <= 10
 
-fn check_history(actions: [Action]) { with_server(() => histories.check(actions)) }
+fn check_history(all: [Action]) {
+  with_server(() => {
+    var history = History()
+    actions.play(edit history, all)
+    actions.play_ending(edit history)
+  })
+}
 
-test "the rules hold after every step of any history that ends in a merge" (actions: Actions) {
+test "the rules hold after every step of any history that ends in a merge" (all: Actions) {
   set_time_limit(5m)
-  check_history(actions)
+  check_history(all)
 }
 
 type Seed = u8 where it < 32  // A run takes a second or two.
 
 test "the rules hold after every step of a long history" (seed: Seed) {
   set_time_limit(5m)
-  check_history(histories.drawn(seed, 96))
+  check_history(actions.drawn(seed, 96))
 }
 
 test "no reply changes when others do what's hidden from its reader" (seed: Seed) {
   set_time_limit(5m)
-  actions = histories.drawn(seed, 120)
-  with_server(
-    () => histories.check_hidden(actions[..24], watcher: Int(seed) % 4 + 1, later: actions[24..])
-  )
+  all = actions.drawn(seed, 120)
+  with_server(() => watchers.check_hidden(all[..24], watcher: Int(seed) % 4 + 1, later: all[24..]))
 }
 
 type FewActions = List<Action> where it.size <= 3
@@ -37,8 +43,8 @@ type FewActions = List<Action> where it.size <= 3
 test "the rules hold whatever happens between a merge's confirmations" (
   between: [FewActions; 3],
   is_bo_first: Bool,
-  kept: histories.KeptPicks,
-  left: histories.LeftPicks,
+  kept: actions.KeptPicks,
+  left: actions.LeftPicks,
 ) {
   set_time_limit(5m)
   (second, third) = if is_bo_first { (2, 3) } else { (3, 2) }

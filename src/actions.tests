@@ -154,7 +154,7 @@ fn on_item(stored: Catalog, at: u8, who: Someone?, take write: Write) -> Step {
   :write(named_or_owner(stored, who, id), id, write)
 }
 
-pub fn named_or_owner(stored: Catalog, who: Someone?, id: NodeId) -> MemberId {
+fn named_or_owner(stored: Catalog, who: Someone?, id: NodeId) -> MemberId {
   if who is some(number) { MemberId(number) } else { stored.node(id).owner_id }
 }
 

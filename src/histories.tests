@@ -28,7 +28,15 @@ pub const oldest: Open = 0
 // Who answers a proposal straight away. If it stays open, later steps may answer it.
 pub type Pace = everyone | all_but(MemberId) | nobody
 
-// Two projects that overlap. Ann owns the first, and edits the second, which is Bo's.
+// Every history starts with two projects that overlap, and these are their paths:
+//   Draft           Ann's, and Cy is an editor
+//   Draft/A
+//   Draft/A/b.txt   Cy's, with her link and star, and a comment of Ann's
+//   Draft/b.txt     Ann's
+//   Final           Bo's. Ann is an editor, and Di is a viewer.
+//   Final/a         which Draft/A pairs with
+//   Final/a/a       Bo's file, which Draft/A/b.txt folds into
+//   Final/B.TXT     Bo's, which Draft/b.txt clashes with
 fn set_up_projects(people: [Person]) {
   [ann, bo, cy, di] = people else panic("there are four")
   (source, target) = (ann.folder(none, "Draft"), bo.folder(none, "Final"))
@@ -113,6 +121,21 @@ pub fn History.play(edit self, step: Step) {
 }
 
 pub fn History.person(self, id: MemberId) -> Person { @people[Int(id) - 1] }
+
+// The item that has this path now.
+pub fn History.at(self, path: Str) -> NodeId {
+  var found: NodeId? = none
+  for name in path.split('/') {
+    found = @stored.nodes.keys().first_where(id => {
+      node = @stored.node(id)
+      node.parent_id == found and node.name() is some(own) and own == name
+    })
+
+    if found is none { break }
+  }
+
+  found else panic("an item has that path")
+}
 
 pub fn History.open_count(self) -> Int { @open.size }
 

@@ -1,81 +1,175 @@
-// Histories, in which every rule is checked after each step.
+// Histories, in which every rule is checked after each step. src/histories.tests lists the folders
+// and files that they start with.
 import keys
 import server/scenarios
-import ../actions { Action, Lists }
-import ../histories { History }
-import ../samples { Someone }
+import ../actions { Action, KeptPicks, LeftPicks, Lists }
+import ../catalog { Role }
+import ../histories { History, Request, oldest }
+import ../ids { LinkId, MemberId, NodeId }
+import ../samples { Someone, ann, bo, cy, di }
 import ../watchers
 import ./setup { with_server }
 
 with scenarios
 with Keys, keys.KeyChecks = setup.fake_keys()
 
-type Actions = List<Action> where it.size <= 10
-
-fn check_history(all: [Action]) {
+// After the scene, it finishes the proposals that are open, and ends with a merge.
+fn with_history(scene: fn(edit History)) {
   with_server(() => {
     var history = History()
-    actions.play(edit history, all)
+    scene(edit history)
     actions.play_ending(edit history)
   })
 }
 
-test "the rules hold after every step of any history that ends in a merge" (all: Actions) {
+// ## Drawn from start to end
+
+type SomeActions = List<Action> where it.size <= 10
+
+test "the rules hold after every step of any history that ends in a merge" (drawn: SomeActions) {
   set_time_limit(5m)
-  check_history(all)
+  with_history(history => actions.play(edit history, drawn))
 }
 
 type Seed = u8 where it < 32  // A run takes a second or two.
 
 test "the rules hold after every step of a long history" (seed: Seed) {
   set_time_limit(5m)
-  check_history(actions.drawn(seed, 96))
+  with_history(history => actions.play(edit history, actions.drawn(seed, 96)))
 }
 
 test "no reply changes when others do what's hidden from its reader" (seed: Seed) {
   set_time_limit(5m)
-  all = actions.drawn(seed, 120)
-  with_server(() => watchers.check_hidden(all[..24], watcher: Int(seed) % 4 + 1, later: all[24..]))
+  drawn = actions.drawn(seed, 120)
+  with_server(
+    () => watchers.check_hidden(drawn[..24], watcher: Int(seed) % 4 + 1, later: drawn[24..])
+  )
 }
 
+// ## Around a merge
+
 type FewActions = List<Action> where it.size <= 3
+
+fn draft_into_final(history: History, keep: [MemberId] = [], leave: [NodeId] = []) -> Request {
+  :merge(history.at("Draft"), history.at("Final"), copy keep, copy leave)
+}
 
 test "the rules hold whatever happens between a merge's confirmations" (
   between: [FewActions; 3],
   is_bo_first: Bool,
-  kept: actions.KeptPicks,
-  left: actions.LeftPicks,
+  kept: KeptPicks,
+  left: LeftPicks,
 ) {
   set_time_limit(5m)
-  (second, third) = if is_bo_first { (2, 3) } else { (3, 2) }
-  start: List<Action> = [:merge(0, 1, false, Lists { kept, left }, :nobody)]
-  check_history(
-    start
-      + between[0]
-      + [Action.confirm(0, second), :read_preview(0, third)]
-      + between[1]
-      + [Action.confirm(0, third)]
-      + between[2]
-  )
+  (second, third) = if is_bo_first { (bo, cy) } else { (cy, bo) }
+  with_history(history => {
+    merge = Lists { kept, left }.request(history.stored, history.at("Draft"), history.at("Final"))
+    history.play(:propose(ann, merge, :nobody))
+    actions.play(edit history, between[0])
+    history.play(:confirm(second, oldest))
+    history.play(:read_preview(third, oldest))
+    actions.play(edit history, between[1])
+    history.play(:confirm(third, oldest))
+    actions.play(edit history, between[2])
+  })
 }
 
-// Each is about Di's share of Draft. Giving it needs the word of Cy, who has a file there.
+test "the rules hold whoever gets a share of a folder that a waiting merge hands over" (
+  shares: [(Bool, Bool, Someone); 3],
+) {
+  set_time_limit(5m)
+  with_history(history => {
+    history.play(:write(ann, history.at("Draft"), :add_folder("Outer")))
+    outer = history.at("Draft/Outer")
+    history.play(:write(ann, outer, :add_folder("Inner")))
+    inner = history.at("Draft/Outer/Inner")
+    given = shares.map(((is_inner, may_edit, who)) => {
+      role: Role = if may_edit { :editor } else { :viewer }
+      Request.share(if is_inner { inner } else { outer }, MemberId(who), role)
+    })
+
+    for share in given[..2] { history.play(:propose(ann, share, :everyone)) }
+    history.play(:propose(ann, draft_into_final(history), :all_but(cy)))
+    history.play(:propose(ann, given[2], :everyone))
+    history.play(:confirm(cy, oldest))
+  })
+}
+
+test "the rules hold for a merge that keeps members and leaves items, whoever asks for it" {
+  set_time_limit(5m)
+  lefts: List<List<Text>> = [[], ["Draft/A"], ["Draft/A/b.txt"], ["Draft/A/b.txt", "Draft/b.txt"]]
+  (left, requester) = (lefts[each(0..4)], each(ann, bo))
+  with_history(history => {
+    (draft, folder) = (history.at("Draft"), history.at("Draft/A"))
+    if requester == bo {
+      history.play(:propose(ann, :share(draft, bo, :editor), :everyone))
+    }
+
+    history.play(:write(cy, folder, :comment))
+    history.play(:write(cy, folder, :star))
+    history.play(:propose(ann, :share(folder, di, :editor), :everyone))
+    merge =
+      draft_into_final(history, keep: [ann, cy, di], leave: left.map(path => history.at(path)))
+    history.play(:propose(requester, merge, :everyone))
+  })
+}
+
+test "the rules hold whoever moves what, while a merge waits for its last confirmation" {
+  set_time_limit(5m)
+  (item, into) = each(
+    ("Draft/A", "Draft/New"),
+    ("Draft/A/b.txt", "Draft"),
+    ("Draft/A/b.txt", "Draft/New"),
+    ("Draft/b (2).txt", "Draft/A"),
+    ("Draft/New", "Draft/A"),
+  )
+  mover = each(ann, cy)
+  with_history(history => {
+    history.play(:write(cy, history.at("Draft"), :add_folder("New")))
+    history.play(:write(ann, history.at("Draft/b.txt"), :rename("b (2).txt")))
+    history.play(:propose(ann, :share(history.at("Draft/A"), di, :viewer), :everyone))
+    history.play(:propose(ann, draft_into_final(history), :all_but(cy)))
+    history.play(:read_preview(cy, oldest))
+    history.play(:move(mover, history.at(item), history.at(into)))
+    history.play(:confirm(cy, oldest))
+  })
+}
+
+// ## Around a share that ends
+
+// Giving Di a share of Draft needs the word of Cy, who has a file there.
 test "the rules hold however a share is taken back while another request for it is open" {
   set_time_limit(5m)
-  start: List<Action> = if each(false, true) { [:share(0, false, 4, :everyone)] } else { [] }
-  given: List<Action> = [:share(0, each(false, true), 4, :nobody), :share(0, true, 4, :everyone)]
-  ways: List<Action> = [:end_share(0, 4, none), :end_share(0, 4, 4), :share(0, false, 4, :everyone)]
-  check_history(start + given + [ways[each(0..3)], Action.confirm(0, 3)])
+  (is_viewer_at_first, waiting_role) = (each(false, true), each(Role.viewer, Role.editor))
+  ender = each<MemberId?>(ann, di, none)  // With none, Ann lowers it instead.
+  with_history(history => {
+    draft = history.at("Draft")
+    if is_viewer_at_first {
+      history.play(:propose(ann, :share(draft, di, :viewer), :everyone))
+    }
+
+    history.play(:propose(ann, :share(draft, di, waiting_role), :nobody))
+    history.play(:propose(ann, :share(draft, di, :editor), :everyone))
+    history.play(match ender {
+      some(member_id) => :write(member_id, draft, :end_share(di))
+      none => :propose(ann, :share(draft, di, :viewer), :everyone)
+    })
+
+    history.play(:confirm(cy, oldest))
+  })
 }
 
 // The merge would give Cy a share of Bo's file, which her own folds into.
 test "the rules hold however a share is taken back while a merge would make it" {
   set_time_limit(5m)
-  start: List<Action> = [
-    :merge(0, 1, false, Lists {}, :all_but(3)),
-    :share(5, each(false, true), 3, :everyone),
-  ]
-  check_history(start + [Action.end_share(5, 3, each<Someone?>(none, 3, 1)), :confirm(0, 3)])
+  (role, ender) = (each(Role.viewer, Role.editor), each(bo, cy, ann))
+  with_history(history => {
+    file = history.at("Final/a/a")
+    history.play(:propose(ann, draft_into_final(history), :all_but(cy)))
+    history.play(:propose(bo, :share(file, cy, role), :everyone))
+    history.play(:write(ender, file, :end_share(cy)))
+    history.play(:confirm(cy, oldest))
+  })
 }
 
 // Each waits for Cy alone. The merge would give her shares of Bo's folder and of his file.
@@ -85,68 +179,21 @@ test "no waiting proposal makes a share that its item's owner ends, whatever els
   between: [FewActions; 2],
 ) {
   set_time_limit(5m)
-  proposal: Action = if is_merge {
-    :merge(0, 1, false, Lists { kept: [3] }, :all_but(3))
-  } else {
-    :share(0, share % 2 == 0, 4, :nobody)
-  }
+  role: Role = if share % 2 == 0 { :editor } else { :viewer }
+  with_history(history => {
+    if is_merge {
+      history.play(:propose(ann, draft_into_final(history, keep: [cy]), :all_but(cy)))
+    } else {
+      history.play(:propose(ann, :share(history.at("Draft"), di, role), :nobody))
+    }
 
-  check_history(
-    [proposal] + between[0] + [Action.take_back(0, share)] + between[1] + [Action.confirm(0, 3)]
-  )
-}
-
-// Ann adds a folder (8, or 4 among folders) to Draft, and another (9) inside that. Both pass to Bo.
-test "the rules hold whoever gets a share of a folder that a waiting merge hands over" (
-  shares: [(Bool, Bool, Someone); 3],
-) {
-  set_time_limit(5m)
-  given = shares.map(((is_inner, may_edit, who)) => {
-    Action.share(if is_inner { 9 } else { 8 }, may_edit, who, :everyone)
+    actions.play(edit history, between[0] + [Action.take_back(u8(oldest), share)] + between[1])
+    history.play(:confirm(cy, oldest))
   })
-
-  start: List<Action> = [:add_folder(0, 4, 1), :add_folder(4, 0, 1)]
-  check_history(
-    start
-      + given[..2]
-      + [Action.merge(0, 1, false, Lists {}, :all_but(3)), given[2], :confirm(0, 3)]
-  )
 }
 
-// Draft holds the folder A (1), Cy's file in that (2), and a file of Ann's (3).
-test "the rules hold for a merge that keeps members and leaves items, whoever asks for it" {
-  set_time_limit(5m)
-  lefts: List<List<u8>> = [[], [1], [2], [2, 3]]
-  (left, by_bo) = (lefts[each(0..4)], each(false, true))
-  start: List<Action> = if by_bo { [:share(0, true, 2, :everyone)] } else { [] }
-  check_history(
-    start + [
-      Action.comment(2, 3),
-      :star(2, 3),
-      :share(2, true, 4, :everyone),
-      :merge(0, 1, by_bo, Lists { kept: [1, 3, 4], left }, :everyone),
-    ]
-  )
-}
-
-// Draft holds a file of Ann's (6), a new folder (8, or 4 among folders), and the folder A (2),
-// which Di sees and which has Cy's file (4).
-test "the rules hold whoever moves what, while a merge waits for its last confirmation" {
-  set_time_limit(5m)
-  (item, into) = [(u8(2), u8(4)), (4, 0), (4, 4), (6, 2), (8, 2)][each(0..5)]
-  check_history([
-    :add_folder(0, 4, 3),
-    :rename(6, 5, 1),
-    :share(2, false, 4, :everyone),
-    :merge(0, 1, false, Lists {}, :all_but(3)),
-    :read_preview(0, 3),
-    :move(item, into, each<Someone?>(1, 3)),
-    :confirm(0, 3),
-  ])
-}
-
-// Cy's linked file folds into Bo's (3), which then leaves the folder that she's given (2). Draft
-// (0) stays, as another tree.
+// Cy's linked file folds into Bo's, which then leaves the folder that she's given. Draft stays, as
+// another tree.
 test "the rules hold whichever share ends once a link's file is out of its creator's sight" (
   between: FewActions,
   item: u8,
@@ -154,42 +201,61 @@ test "the rules hold whichever share ends once a link's file is out of its creat
   by: Someone?,
 ) {
   set_time_limit(5m)
-  start: List<Action> = [
-    :merge(0, 1, false, Lists { left: [3] }, :everyone),
-    :share(2, false, 3, :everyone),
-    :end_share(3, 3, none),
-    :rename(3, 4, 2),
-    :move(3, 1, none),
-  ]
-  given: List<Action> = if is_given { [:share(item, false, 3, :everyone)] } else { [] }
-  check_history(start + between + given + [Action.end_share(item, 3, by)])
+  with_history(history => {
+    (folder, file) = (history.at("Final/a"), history.at("Final/a/a"))
+    merge = draft_into_final(history, leave: [history.at("Draft/b.txt")])
+    history.play(:propose(ann, merge, :everyone))
+    history.play(:propose(bo, :share(folder, cy, :viewer), :everyone))
+    history.play(:write(bo, file, :end_share(cy)))
+    history.play(:write(bo, file, :rename("a (2)")))
+    history.play(:move(bo, file, history.at("Final")))
+    actions.play(edit history, between)
+
+    id = actions.pick(samples.item_ids(history.stored), item) else return
+    owner_id = history.stored.node(id).owner_id
+    if is_given {
+      history.play(:propose(owner_id, :share(id, cy, :viewer), :everyone))
+    }
+
+    history.play(:write(by.map(who => MemberId(who)) else owner_id, id, :end_share(cy)))
+  })
 }
 
+// ## Every kind of step
+
 test "the rules hold through a history with every kind of step" {
-  check_history([
-    :share(0, false, 4, :everyone),
-    :share(0, true, 4, :everyone),
-    :comment(4, 4),
-    :star(5, 4),
-    :add_folder(2, 4, 1),
-    :add_file(4, 0, 1, 3),
-    :share(5, false, 1, :everyone),
-    :link(5),
-    :rename(6, 5, 3),
-    :move(5, 4, none),
-    :merge(0, 1, false, Lists {}, :all_but(3)),
-    :read_preview(0, 3),
-    :take_back(0, 0),
-    :end_share(0, 3, none),
-    :confirm(0, 3),
-    :merge(2, 3, false, Lists {}, :everyone),
-    :end_share(3, 3, none),
-    :delete(5, 1),
-    :end_share(0, 4, none),
-    :replace(0, 2, 1),
-    :unstar(5, 4),
-    :delete_comment(0, 2),
-    :end_link(0, 2),
-    :finish(0, :all_but(2)),
-  ])
+  with_history(history => {
+    (draft, folder, pair) = (history.at("Draft"), history.at("Draft/A"), history.at("Final/a"))
+    (folded, kept) = (history.at("Draft/A/b.txt"), history.at("Final/a/a"))
+    anns_comment = history.stored.children().of(folded)[0]
+    history.play(:propose(ann, :share(draft, di, :viewer), :everyone))
+    history.play(:propose(ann, :share(draft, di, :editor), :everyone))
+    history.play(:write(di, folded, :comment))
+    history.play(:write(di, kept, :star))
+    history.play(:write(ann, folder, :add_folder("New")))
+    new_folder = history.at("Draft/A/New")
+    history.play(:write(cy, new_folder, :add_file("a", "content 1")))
+    history.play(:propose(bo, :share(kept, ann, :viewer), :everyone))
+    history.play(:write(bo, kept, :link))
+    bos_link = LinkId(history.stored.links.size)
+    history.play(:write(cy, history.at("Draft/b.txt"), :rename("b (2).txt")))
+    history.play(:move(ann, kept, new_folder))
+
+    // This merge stays open, since Bo ends the share of his file that it would give Cy.
+    history.play(:propose(ann, draft_into_final(history), :all_but(cy)))
+    history.play(:read_preview(cy, oldest))
+    actions.play(edit history, [:take_back(u8(oldest), 0)])
+    history.play(:write(ann, draft, :end_share(cy)))
+    history.play(:confirm(cy, oldest))
+
+    history.play(:propose(ann, :merge(folder, pair, [], []), :everyone))
+    history.play(:write(bo, kept, :end_share(cy)))
+    history.play(:write(ann, history.at("Final/B.TXT"), :delete))
+    history.play(:write(ann, draft, :end_share(di)))
+    history.play(:write(ann, kept, :replace("content 2")))
+    history.play(:write(di, new_folder, :unstar))
+    history.play(:write(bo, anns_comment, :delete_comment))
+    history.play(:write(bo, kept, :end_link(bos_link)))
+    history.play(:finish(oldest, :all_but(bo)))
+  })
 }

@@ -2,7 +2,8 @@
 """Each list that spans trees can be read to its end, however deep those trees are."""
 import os
 
-from support.service import filled, running, sql
+from support import trees
+from support.service import running, sql
 
 TREES, DEPTH = 6, 49_800
 
@@ -26,8 +27,8 @@ with running(int(os.environ["PORT"])) as admin:
     ann, bo = admin.join("ann"), admin.join("bo")
     bottoms = []
     for _ in range(TREES):
-        bottom = filled(ann, [], DEPTH, "id - 1", "folder", "repeat('a', 255)", "null") + DEPTH
-        ann.call("POST", f"/items/{bottom}/shares", {"member_id": bo.id, "role": "viewer"})
+        bottom = trees.chain(ann, DEPTH, name="repeat('a', 255)") + DEPTH
+        ann.share(bottom, bo, "viewer")
         bottoms.append(bottom)
     own = bo.folder("Own")
     sql(f"insert into star select {bo.id}, unnest(array{bottoms + [own]})")

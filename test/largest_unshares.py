@@ -2,16 +2,12 @@
 """Ends shares in the widest and the deepest trees. MEMBERS is how many share each."""
 import os
 
-from support.service import filled, running, sql, timed
+from support import trees
+from support.service import running, sql
+from support.timing import timed
 
 SIZE = 49_800
 MEMBERS = int(os.environ.get("MEMBERS", 10))
-
-
-def end_share(title, owner, item, member):
-    sql("analyze node, link")  # as Postgres soon would by itself
-    with timed(f"ending a share {title}"):
-        owner.call("DELETE", f"/items/{item}/shares/{member.id}")
 
 
 def link_files(top, member):
@@ -33,24 +29,29 @@ with running(int(os.environ["PORT"])) as admin:
 
     # Bo has a link to every file of two trees, and can see none of them.
     half = SIZE // 2
-    top, other = (filled(ann, team, half, "top", "file", "'file ' || n", "n::text") for _ in range(2))
+    top, other = (trees.files(ann, half, viewers=team) for _ in range(2))
     for tree in (top, other):
         link_files(tree, bo)
     small = ann.folder("Small", top)
-    ann.call("POST", f"/items/{small}/shares", {"member_id": bo.id, "role": "viewer"})
-    end_share("beside the most links", ann, small, bo)
+    ann.share(small, bo, "viewer")
+    with timed("ending a share beside the most links", analyze=True):
+        ann.end_share(small, bo)
     assert links_of(bo) == half
-    end_share("that isn't there, above the most links", ann, other, bo)
+    with timed("ending a share that isn't there, above the most links", analyze=True):
+        ann.end_share(other, bo)
     assert links_of(bo) == 0
 
-    top = filled(ann, team, SIZE, "top", "file", "'file ' || n", "n::text")
-    end_share("of one file among the most", ann, top + 1, bo)
+    top = trees.files(ann, SIZE, viewers=team)
+    with timed("ending a share of one file among the most", analyze=True):
+        ann.end_share(top + 1, bo)
 
-    top = filled(ann, team, SIZE, "id - 1", "folder", "'a'", "null")
+    top = trees.chain(ann, SIZE, viewers=team)
     small = ann.folder("Small", top)
-    end_share("beside the longest chain", ann, small, bo)
-    ann.call("POST", "/files", {"parent_id": top + SIZE, "name": "f", "content_id": "c"})
+    with timed("ending a share beside the longest chain", analyze=True):
+        ann.end_share(small, bo)
+    assert ann.try_file("f", top + SIZE, "c")[0] == 201
     link_files(top + SIZE, bo)
     assert links_of(bo) == 1
-    end_share("far from a link at that chain's end", ann, small, bo)
+    with timed("ending a share far from a link at that chain's end", analyze=True):
+        ann.end_share(small, bo)
     assert links_of(bo) == 0

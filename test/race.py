@@ -16,9 +16,9 @@ with running(port) as admin, running(port + 1):
     members = [admin.join(f"member {n}") for n in range(6)]
     for member in members:
         for top in (source, target):
-            ann.call("POST", f"/items/{top}/shares", {"member_id": member.id, "role": "editor"})
-    proposal = ann.call("POST", "/merges", {"source_id": source, "target_id": target})["id"]
-    digest = ann.call("GET", f"/proposals/{proposal}/preview")["digest"]
+            ann.share(top, member, "editor")
+    proposal = ann.propose_merge(source, target)
+    preview = ann.preview(proposal)
     under_way = threading.Event()
 
     def add_files(n):
@@ -27,8 +27,7 @@ with running(port) as admin, running(port + 1):
         added, seen, position = set(), set(), 0
         for number in range(FILES_EACH):
             name = f"file {number}" if n % 2 else f"FILE {number}"
-            body = {"parent_id": inner if n < 4 else target, "name": name, "content_id": f"{n}"}
-            status, reply = member.send("POST", "/files", body)
+            status, reply = member.try_file(name, inner if n < 4 else target, f"{n}")
             assert status == 201 or reply["code"] == "name_taken", (status, reply)
             added |= {reply["id"]} if status == 201 else set()
             entries, position = member.changes(position)
@@ -40,8 +39,7 @@ with running(port) as admin, running(port + 1):
     with ThreadPoolExecutor(len(members)) as pool:
         work = pool.map(add_files, range(len(members)))
         under_way.wait(60)
-        done = ann.call("POST", f"/proposals/{proposal}/confirm", {"digest": digest})
-        assert done["status"] == "applied"
+        assert ann.confirm(proposal, preview) == "applied"
         results = list(work)
 
     added = set().union(*(result[0] for result in results))

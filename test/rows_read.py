@@ -4,7 +4,8 @@ import contextlib
 import os
 import time
 
-from support.service import filled, running, sql
+from support import trees
+from support.service import running, sql
 
 SIZE = 1_000
 MOST_READS_PER_ITEM = 100
@@ -33,30 +34,16 @@ def measured(title):
         too_many.append(f"{title} read {per_item} rows for each item")
 
 
-def files(owner, _):
-    return filled(owner, [], SIZE, "top", "file", "'file ' || n", "n::text")
-
-
-def chain(owner, _):
-    return filled(owner, [], SIZE, "id - 1", "folder", "'a'", "null")
-
-
-def comments(owner, _):
-    top = filled(owner, [], SIZE, "top", "comment", "null", "null")
-    sql(f"insert into comment_text select id, 'Hello' from node where parent_id = {top}")
-    return top
-
-
-def marked_files(owner, other):
-    """Each has a share, a link and a star."""
-    top = files(owner, other)
+def marked_files(owner, count):
+    """Each has a link, and a share and a star of Bo's."""
+    top = trees.files(owner, count)
     inside = f"from node where parent_id = {top}"
     sql(f"""
-        insert into share select id, {other.id}, 'viewer' {inside};
-        insert into share_decision select id, {other.id}, nextval('turns') {inside};
+        insert into share select id, {bo.id}, 'viewer' {inside};
+        insert into share_decision select id, {bo.id}, nextval('turns') {inside};
         insert into link select nextval('link_ids'), id, {owner.id} {inside};
-        insert into star select {other.id}, id {inside};
-        update tree set size = size + {2 * SIZE} where id = {top}""")
+        insert into star select {bo.id}, id {inside};
+        update tree set size = size + {2 * count} where id = {top}""")
     return top
 
 
@@ -65,25 +52,25 @@ with running(port) as admin:
 
 # The database has just one shape at a time, so that its statistics are as lopsided as they can be.
 too_many = []
-for shape in [files, chain, comments, marked_files]:
+for shape in [trees.files, trees.chain, trees.comments, marked_files]:
     with running(port):
-        source, target = shape(ann, bo), shape(ann, bo)
-        proposal = ann.call("POST", "/merges", {"source_id": source, "target_id": target})["id"]
+        source, target = shape(ann, SIZE), shape(ann, SIZE)
+        proposal = ann.propose_merge(source, target)
 
     with measured(f"previewing {shape.__name__}"):
-        digest = ann.call("GET", f"/proposals/{proposal}/preview")["digest"]
+        preview = ann.preview(proposal)
     with measured(f"merging {shape.__name__}"):
-        ann.call("POST", f"/proposals/{proposal}/confirm", {"digest": digest})
+        ann.confirm(proposal, preview)
     with running(port):
         moved, into = ann.folder("Moved", target), ann.folder("Into", target)
     sql(f"update node set parent_id = {moved} where parent_id = {target} and id < {moved}")
     with measured(f"moving {shape.__name__}"):
-        ann.call("PUT", f"/items/{moved}/parent", {"parent_id": into})
+        assert ann.move(moved, into) == 204
     with measured(f"sharing {shape.__name__}"):
-        ann.call("POST", f"/items/{target}/shares", {"member_id": bo.id, "role": "editor"})
+        ann.share(target, bo, "editor")
     with measured(f"unsharing {shape.__name__}"):
-        ann.call("DELETE", f"/items/{target}/shares/{bo.id}")
+        ann.end_share(target, bo)
     with measured(f"deleting {shape.__name__}"):
-        ann.call("DELETE", f"/items/{target}")
+        ann.delete(target)
 
 assert not too_many, "\n".join(too_many)

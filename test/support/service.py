@@ -39,6 +39,37 @@ class Client:
     def folder(self, name, parent_id=None):
         return self.call("POST", "/folders", {"name": name, "parent_id": parent_id})["id"]
 
+    def try_file(self, name, parent_id, content_id):
+        body = {"parent_id": parent_id, "name": name, "content_id": content_id}
+        return self.send("POST", "/files", body)
+
+    def move(self, item, parent_id):
+        """Returns the status, or a 409's code."""
+        status, reply = self.send("PUT", f"/items/{item}/parent", {"parent_id": parent_id})
+        return reply["code"] if status == 409 else status
+
+    def delete(self, item):
+        self.call("DELETE", f"/items/{item}")
+
+    def share(self, item, member, role):
+        self.call("POST", f"/items/{item}/shares", {"member_id": member.id, "role": role})
+
+    def end_share(self, item, member):
+        self.call("DELETE", f"/items/{item}/shares/{member.id}")
+
+    def propose_merge(self, source, target, **lists):
+        """Returns the proposal's id."""
+        body = {"source_id": source, "target_id": target, **lists}
+        return self.call("POST", "/merges", body)["id"]
+
+    def preview(self, proposal):
+        return self.call("GET", f"/proposals/{proposal}/preview")
+
+    def confirm(self, proposal, preview):
+        """Returns the proposal's status."""
+        body = {"digest": preview["digest"]}
+        return self.call("POST", f"/proposals/{proposal}/confirm", body)["status"]
+
     def changes(self, after=0, limit=None):
         """Returns the rest of the feed, and the position at its end."""
         entries = []
@@ -69,30 +100,6 @@ def running(port):
         server.wait()
 
 
-@contextlib.contextmanager
-def timed(title):
-    start = time.monotonic()
-    yield
-    print(f"{title}: {time.monotonic() - start:.1f} s", flush=True)
-
-
 def sql(statement):
     command = ["psql", os.environ["DATABASE_URL"], "-qAt", "-v", "ON_ERROR_STOP=1", "-c", statement]
     return subprocess.run(command, check=True, stdout=subprocess.PIPE, text=True).stdout.strip()
-
-
-def filled(owner, members, count, parent, kind, name, content):
-    """A top folder with `count` nodes, whose columns are SQL over their number n and their id.
-
-    They go straight into the database, since that many requests would take minutes.
-    """
-    top = owner.folder("Project")
-    for member in members:
-        owner.call("POST", f"/items/{top}/shares", {"member_id": member.id, "role": "viewer"})
-    sql(f"""
-        insert into node (id, parent_id, owner_id, kind, name, name_key, content_id)
-        select id, {parent}, {owner.id}, '{kind}', {name}, {name}, {content}
-        from (select {top} as top, {top} + n as id, n from generate_series(1, {count}) n) numbered;
-        select setval('node_ids', {top + count});
-        update tree set size = size + {count} where id = {top}""")
-    return top

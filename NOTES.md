@@ -25,11 +25,11 @@ Roles
 - A file belongs to whoever added it, a comment to its author, and every folder to the owner of the top folder that it's in.
 - A role on a folder reaches all that's in it. A folder's owner is an editor of other people's files in it.
 - A viewer may read, comment and star. An editor may also add to a folder, replace a file's content, rename or delete what's in a folder, and delete anyone's comment on what they edit. Only an item's owner may share it or link to it.
-- People keep their own files and comments when their share ends, but can't rename those files.
+- Someone whose share has ended keeps their comments as well as their files, but can't rename those files.
 - The admin has no folders.
 
 Sharing
-- Sharing a folder that holds a colleague's file or comment waits for that colleague, as a merge does. If they never answer, the way out is to delete what they own. A merge can leave it behind instead.
+- If a proposal waits for a colleague who never answers, the way out is to delete what they own. A merge can leave it behind instead.
 - Adding a file or a comment is its owner's consent to those who can see its place then.
 - Whoever may delete an item may end its shares and links. A member may always end their own, even a link to a file that they no longer see.
 - A member's links to files that they can't see are deleted whoever ends their share, even if it wasn't there yet. Lowering a share, or deleting its item, doesn't count as ending it.
@@ -44,8 +44,8 @@ Moves
 - Moving is the mover's own confirmation, and nobody else's, so a move never waits for anyone.
 
 Merges
-- The requester has to own one folder and be able to edit the other, until it's applied. Neither folder may be inside the other. Both folders' owners have to confirm, and so does the owner of each item on which it creates or raises a share.
-- A higher role is a gain. So is a link that comes to open another file, and so is seeing the item that another was paired with or folded into.
+- The requester has to own one folder and be able to edit the other, until it's applied. Neither folder may be inside the other.
+- A higher role is a gain, and so is a new or higher share. So is a link that comes to open another file, and so is seeing the item that another was paired with or folded into.
 - The source folder is paired with the target, and is gone afterward unless something is left in it. A pair keeps the target's spelling.
 - A file folds into one with the same content identifier in the folder that its own is paired with. That's the copy of the same name if there is one, and else the oldest. Copies in unrelated subfolders, or on one side only, stay apart.
 - In a clash the source's item is renamed, to the first free "plan (2).txt". A file and a folder clash too. A long name is cut to fit.

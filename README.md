@@ -13,7 +13,7 @@ You need Stet, and Postgres 14 or later. These commands build the server, and st
 ```sh
 stet build
 export ADMIN_TOKEN=$(openssl rand -hex 16)
-kit/bin/with-database tmp/main &
+kit/bin/with-database tmp/main > server.log 2>&1 &
 until curl -sf -o /dev/null 127.0.0.1:8080/healthz; do sleep 1; done
 ```
 
@@ -119,7 +119,7 @@ The list `incoming_shares` covers each folder that would pass to the target's ow
 
 ### When a confirmation stops counting
 
-A confirmation counts only if your preview is the same as when you gave it. It's also voided if another request sets or ends a share that the proposal would create or raise, even if that share ends up as it was. For a merge, that voids only the confirmation of the shared item's owner. For a share, it voids everyone's, unless the item had passed to another owner at the time. You're then asked again when someone next confirms.
+A confirmation counts only if your preview is the same as when you gave it. It's also voided if another request sets or ends a share that the proposal would create or raise, even if that share ends up as it was. For a merge, that voids only the confirmation of the shared item's owner. For a share, it voids everyone's, or only the requester's if the item belonged to someone else at the time. You're then asked again when someone next confirms.
 
 ### Keeping members in a merge
 
